@@ -1,0 +1,87 @@
+// Works out the moves that turn the lineup on the street into the settled one.
+import ./moves { Id, Move, followed, has_no_repeats, obeyed, place_of }
+import ./staying { Spot, are_pins_in_order, can_stay, who_stays }
+
+part proofs/plan
+
+// The pinned groups may not be told to move. `bulks` has a number for each group on the street.
+pub fn plan_moves(street: [Id], settled: [Id], pinned: [Id], bulks: [Int]) -> List<Move> {
+  require bulks.size == street.size
+  proved require has_no_repeats(street) and is_permutation(settled, street)
+  proved require keeps_order(street, settled, pinned)
+  claim followed(street, result) == settled
+  claim every move in result { street.has(move.group) and not pinned.has(move.group) }
+
+  // No other choice of who stays would leave fewer groups to move.
+  claim every stays: List<Bool> {
+    if could_stay(street, settled, pinned, stays) {
+      result.size <= street.size - stays.count_of(true)
+    }
+  }
+
+  spots = List.filled_by(street.size, at => {
+    Spot { rank: place_of(settled, street[at]), is_pinned: pinned.has(street[at]), bulk: bulks[at] }
+  })
+
+  prove are_pins_in_order(spots)
+  prove every stays: List<Bool> {
+    if could_stay(street, settled, pinned, stays) { can_stay(spots, stays) }
+  }
+
+  moves_around(street, settled, who_stays(spots))
+}
+
+// None of the pinned groups has passed another.
+pub spec fn keeps_order(street: [Id], settled: [Id], pinned: [Id]) -> Bool {
+  every j in 0..street.size {
+    every i in 0..j {
+      if pinned.has(street[i]) and pinned.has(street[j]) {
+        place_of(settled, street[i]) < place_of(settled, street[j])
+      }
+    }
+  }
+}
+
+pub spec fn could_stay(street: [Id], settled: [Id], pinned: [Id], stays: [Bool]) -> Bool {
+  stays.size == street.size
+    and (every i, id in street {
+      if pinned.has(id) { stays[i] }
+    })
+    and every j in 0..street.size {
+      every i in 0..j {
+        if stays[i] and stays[j] { place_of(settled, street[i]) < place_of(settled, street[j]) }
+      }
+    }
+}
+
+// Going from the head to the tail means that each group is sent behind one that's already in place.
+fn moves_around(street: [Id], settled: [Id], stays: [Bool]) -> List<Move> {
+  proved require has_no_repeats(street) and is_permutation(settled, street)
+  proved require stays.size == street.size and is_placed_up_to(street, street, settled, stays, 0)
+  claim followed(street, result) == settled
+  claim every move in result {
+    street.has(move.group) and not stays[place_of(street, move.group)]
+  }
+
+  claim result.size == street.size - stays.count_of(true)
+
+  var found = List<Move>()
+  for at, group in settled {
+    invariant found.size == at - settled[..at].count(id => stays_put(id, street, stays))
+    invariant is_permutation(followed(street, found), street)
+    invariant is_placed_up_to(followed(street, found), street, settled, stays, at)
+    invariant every move in found {
+      street.has(move.group) and not stays[place_of(street, move.group)]
+    }
+
+    spec current = followed(street, found)
+    if stays[place_of(street, group)] { continue }
+    move = Move { group, behind: if at == 0 { none } else { settled[at - 1] } }
+    proof move_places_one_more(current, street, settled, stays, at, move)
+    found.push(move)
+  }
+
+  proof stayers_are_counted(street, settled, stays)
+  proof all_placed_is_settled(followed(street, found), street, settled, stays)
+  found
+}
