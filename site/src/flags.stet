@@ -1,0 +1,111 @@
+// What's wrong with an order, which the marshal has to be told before he accepts it.
+import ./moves { Id }
+import ./program { Program }
+
+pub type Flag =
+  | bands_together(ahead: Id, behind: Id)
+  | separated(float: Id, escort: Id)
+  | escort_absent(float: Id, escort: Id)
+
+// Some group that isn't another of the float's escorts stands between these two places.
+pub spec fn is_separated(printed: Program, lineup: [Id], float_at: Int, escort_at: Int) -> Bool {
+  0 <= float_at < lineup.size
+    and 0 <= escort_at < lineup.size
+    and printed.float_of(lineup[escort_at]) == lineup[float_at]
+    and any at in 0..lineup.size {
+      (float_at < at < escort_at or escort_at < at < float_at)
+        and printed.float_of(lineup[at]) != lineup[float_at]
+    }
+}
+
+// Every two bands in a row are flagged, and so is every escort that's cut off from its float.
+pub spec fn misses_nothing(printed: Program, lineup: [Id], found: [Flag]) -> Bool {
+  (every at in 1..lineup.size {
+    if printed.is_band(lineup[at - 1]) and printed.is_band(lineup[at]) {
+      found.has(:bands_together(lineup[at - 1], lineup[at]))
+    }
+  })
+    and every float_at, float in lineup {
+      every escort_at, escort in lineup {
+        if is_separated(printed, lineup, float_at, escort_at) {
+          found.has(:separated(float, escort))
+        }
+      }
+    }
+}
+
+pub fn flags_for(printed: Program, lineup: [Id]) -> List<Flag> {
+  claim if moves.has_no_repeats(lineup) { misses_nothing(printed, lineup, result) }
+
+  band_flags(printed, lineup) + separation_flags(printed, lineup) + absence_flags(printed, lineup)
+}
+
+fn band_flags(printed: Program, lineup: [Id]) -> List<Flag> {
+  claim every at in 1..lineup.size {
+    if printed.is_band(lineup[at - 1]) and printed.is_band(lineup[at]) {
+      result.has(:bands_together(lineup[at - 1], lineup[at]))
+    }
+  }
+
+  var found = List<Flag>()
+  for at in 1..lineup.size {
+    (ahead, behind) = (lineup[at - 1], lineup[at])
+    if printed.is_band(ahead) and printed.is_band(behind) {
+      found.push(:bands_together(ahead, behind))
+    }
+  }
+
+  found
+}
+
+fn separation_flags(printed: Program, lineup: [Id]) -> List<Flag> {
+  claim if moves.has_no_repeats(lineup) {
+    every float_at, float in lineup {
+      every escort_at, escort in lineup {
+        if is_separated(printed, lineup, float_at, escort_at) {
+          result.has(:separated(float, escort))
+        }
+      }
+    }
+  }
+
+  lineup.filter_map(escort => separation(printed, lineup, escort))
+}
+
+fn separation(printed: Program, lineup: [Id], escort: Id) -> Flag? {
+  float = try printed.float_of(escort)
+  (float_at, escort_at) = (try lineup.find(float), try lineup.find(escort))
+  stretch = lineup[min(float_at, escort_at)..max(float_at, escort_at)]
+  if stretch.all(id => id == float or printed.float_of(id) == float) { return none }
+  :separated(float, escort)
+}
+
+// A float whose escort never came is as unguarded as one whose escort is elsewhere.
+fn absence_flags(printed: Program, lineup: [Id]) -> List<Flag> {
+  var found = List<Flag>()
+  for group in printed.groups {
+    if group.role is :escort(float) and lineup.has(float) and not lineup.has(group.id) {
+      found.push(:escort_absent(float, group.id))
+    }
+  }
+
+  found
+}
+
+pub fn Flag.groups(self) -> [Id; 2] {
+  match self {
+    :bands_together(one, other) | :separated(one, other) | :escort_absent(one, other) => [
+      one,
+      other,
+    ]
+  }
+}
+
+pub fn Flag.sentence(self, printed: Program) -> Text {
+  (one, other) = (printed.label(@groups()[0]), printed.label(@groups()[1]))
+  match self {
+    :bands_together(_, _) => "Two bands play back to back: {one} and {other}."
+    :separated(_, _) => "{one} is separated from its escort, {other}."
+    :escort_absent(_, _) => "{one} is without its escort, {other}, which isn't on the street."
+  }
+}

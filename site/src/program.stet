@@ -1,0 +1,105 @@
+// The printed program: which groups there are, and the order that they should march in.
+import ./moves { Id }
+
+pub type Role = float(is_immovable: Bool) | band | walkers | escort(float: Id)
+
+pub data Group {
+  key id: Id,
+  name: Text,
+  role: Role,
+  // What the announcer says about the group.
+  note: Text = "",
+  // A late entry turned up on the morning, and has no printed number.
+  is_late_entry: Bool = false,
+}
+
+pub table Role.label(self) -> Str {
+  :float(_)  => "Float"
+  :band      => "Band"
+  :walkers   => "Walking group"
+  :escort(_) => "Escort"
+}
+
+pub type Program { pub title: Text, pub readonly groups: List<Group> }
+  claim every j in 0..@groups.size {
+    every i in 0..j { @groups[i].id != @groups[j].id }
+  }
+
+pub fn Program.new(title: Str) -> Program { Program { title, groups: [] } }
+
+pub fn Program.ids(self) -> List<Id> { @groups.map(group => group.id) }
+
+pub fn Program.has(self, id: Id) -> Bool { @groups.any(group => group.id == id) }
+
+pub fn Program.place(self, id: Id) -> Size {
+  @groups.find_where(group => group.id == id) else @groups.size
+}
+
+pub fn Program.group(self, id: Id) -> read Group { @groups[@place(id)] }
+
+// The number that's printed beside the group, which a late entry doesn't have.
+pub fn Program.number(self, id: Id) -> Int? {
+  if @group(id).is_late_entry { return none }
+  @groups[..@place(id)].count(group => not group.is_late_entry) + 1
+}
+
+// How the page refers to a group, as in "No. 4 Dom-Spatzen".
+pub fn Program.label(self, id: Id) -> Text {
+  name = @group(id).name
+  if @number(id) is some(number) { "No. {number} {name}" } else { name }
+}
+
+fn Program.role(self, id: Id) -> Role? { @groups.get(@place(id))?.role }
+
+pub fn Program.is_band(self, id: Id) -> Bool {
+  claim every group in @groups {
+    if group.id == id { result == (group.role == :band) }
+  }
+
+  @role(id) is some(:band)
+}
+
+pub fn Program.is_immovable(self, id: Id) -> Bool {
+  claim every group in @groups {
+    if group.id == id { result == (group.role == :float(true)) }
+  }
+
+  @role(id) is some(:float(true))
+}
+
+// The float that this group escorts, if it's an escort.
+pub fn Program.float_of(self, id: Id) -> Id? {
+  claim every group in @groups {
+    if group.id == id {
+      if group.role is :escort(float) { result == float } else { result is none }
+    }
+  }
+
+  if @role(id) is some(:escort(float)) { float } else { none }
+}
+
+// Walkers slip past most easily, and a float is the hardest thing to turn in a side street.
+pub fn Program.bulk(self, id: Id) -> Int {
+  match @role(id) {
+    some(:float(_)) => 5
+    some(:band) => 2
+    else => 1
+  }
+}
+
+pub fn Program.add(
+  edit self,
+  name: Str,
+  role: Role,
+  note: Str = "",
+  is_late_entry: Bool = false,
+) -> ignorable Id {
+  claim @has(result)
+  claim every id: Id {
+    if (old self).has(id) { @has(id) }
+  }
+
+  id = (@ids().max() else 0) + 1
+  @groups.push(Group { id, name, role, note, is_late_entry })
+  id
+}
