@@ -12,6 +12,8 @@ pub fn plan_moves(street: [Id], settled: [Id], pinned: [Id], bulks: [Int]) -> Li
   claim followed(street, result) == settled
   claim every move in result { street.has(move.group) and not pinned.has(move.group) }
 
+  claim every move in result { has_leader(street, move) }
+
   // No other choice of who stays would leave fewer groups to move.
   claim every stays: List<Bool> {
     if could_stay(street, settled, pinned, stays) {
@@ -29,6 +31,11 @@ pub fn plan_moves(street: [Id], settled: [Id], pinned: [Id], bulks: [Int]) -> Li
   }
 
   moves_around(street, settled, who_stays(spots))
+}
+
+// The group to fall in behind is another one that's on the street.
+pub spec fn has_leader(street: [Id], move: Move) -> Bool {
+  if move.behind is some(leader) { street.has(leader) and leader != move.group } else { true }
 }
 
 // None of the pinned groups has passed another.
@@ -63,11 +70,13 @@ fn moves_around(street: [Id], settled: [Id], stays: [Bool]) -> List<Move> {
     street.has(move.group) and not stays[place_of(street, move.group)]
   }
 
+  claim every move in result { has_leader(street, move) }
   claim result.size == street.size - stays.count_of(true)
 
   var found = List<Move>()
   for at, group in settled {
     invariant found.size == at - settled[..at].count(id => stays_put(id, street, stays))
+    invariant every move in found { has_leader(street, move) }
     invariant is_permutation(followed(street, found), street)
     invariant is_placed_up_to(followed(street, found), street, settled, stays, at)
     invariant every move in found {

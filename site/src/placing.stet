@@ -1,0 +1,99 @@
+// Proposes where the groups that are out of place should fall in. Nothing here is proved, since
+// settle.stet makes a lawful lineup out of whatever it proposes.
+import ./moves { Id, place_of }
+import ./program { Program }
+import ./staying { Spot, who_stays }
+
+// A place on the street, and how far ahead of it (below 0) or behind it (above 0) to fall in.
+pub type Berth = (Int, Int)
+
+// Two immovable floats can't pass each other, so if they're the wrong way round, one has to give up
+// its printed place. This picks as few as it can, and of those the furthest from where they belong.
+pub fn blocked_floats(printed: Program, street: [Id], accepted: [Id]) -> List<Id> {
+  wanted = street.sorted_by(id => printed.place(id))
+  floats = street.filter(id => printed.is_immovable(id) and not accepted.has(id))
+  kept = largest_in_order(floats, id => {
+    Spot {
+      rank: printed.place(id),
+      bulk: -(Int(place_of(street, id)) - place_of(wanted, id)).abs(),
+    }
+  })
+
+  floats.filter(id => not kept.has(id))
+}
+
+pub fn largest_in_order(lineup: [Id], spot: fn(Id) -> Spot) -> List<Id> {
+  stays = who_stays(lineup.map(id => spot(id)))
+  lineup.filter(id => stays[place_of(lineup, id)])
+}
+
+// The `excused` groups have given up their printed places, and their escorts go with them. The
+// `sent` ones are left for the caller to place, and all the others are put in the printed order. A
+// group that gets no berth is right where it is.
+pub fn berths(printed: Program, street: [Id], excused: [Id], sent: [Id]) -> Map<Id, Berth> {
+  var found = Map<Id, Berth>(), regulars = List<Id>()
+  for id in street {
+    if excused.has(id) or sent.has(id) { continue }
+    if printed.float_of(id) is some(float) and excused.has(float) {
+      found[id] = (place_of(street, float), Int(printed.place(id)) - printed.place(float))
+    } else {
+      regulars.push(id)
+    }
+  }
+
+  for gap in gaps(printed, regulars) { fill(printed, street, excused, gap, edit found) }
+  found
+}
+
+// A stretch between two groups that stay, or an end of the parade, and who belongs in it.
+data Gap { ahead: Id? = none, movers: List<Id> = [], behind: Id? = none }
+
+fn gaps(printed: Program, regulars: [Id]) -> List<Gap> {
+  staying = largest_in_order(regulars, id => {
+    Spot { rank: printed.place(id), is_pinned: printed.is_immovable(id), bulk: printed.bulk(id) }
+  })
+
+  var found = List<Gap>(), gap = Gap {}
+  for id in regulars.sorted_by(id => printed.place(id)) {
+    if staying.has(id) {
+      found.push(Gap { ..gap, behind: id })
+      gap = Gap { ahead: id }
+    } else {
+      gap.movers.push(id)
+    }
+  }
+
+  found.push(gap)
+  found.filter(it => not it.movers.is_empty())
+}
+
+fn fill(printed: Program, street: [Id], excused: [Id], gap: Gap, edit found: Map<Id, Berth>) {
+  start = if gap.ahead is some(id) { Int(place_of(street, id)) } else { -1 }
+  end = if gap.behind is some(id) { place_of(street, id) } else { street.size }
+  guests = street[start + 1..end].filter(id => excused.has(id))
+  in_front = count_ahead_of_guests(printed, gap, guests)
+  for at, id in gap.movers {
+    found[id] = if at < in_front { (start, at + 1) } else { (end, Int(at) - gap.movers.size) }
+  }
+}
+
+// Excused groups may be standing in the gap. The movers part around them where it does least harm.
+fn count_ahead_of_guests(printed: Program, gap: Gap, guests: [Id]) -> Int {
+  if guests.is_empty() { return 0 }
+  line: List<Id?> = [gap.ahead] + gap.movers.map(id => some(id)) + [gap.behind]
+  cuts = List.filled_by(line.size - 1, at => Int(at))
+  least = cuts.min_by(at => {
+    friction(printed, line[at], guests.first())
+      + friction(printed, guests.last(), line[at + 1])
+      - friction(printed, line[at], line[at + 1])
+  })
+
+  least else panic("a gap has two ends")
+}
+
+// Two bands push each other apart, while a float and its escorts hold together.
+fn friction(printed: Program, ahead: Id?, behind: Id?) -> Int {
+  (some(one), some(other)) = (ahead, behind) else return 0
+  if printed.is_band(one) and printed.is_band(other) { return 1 }
+  if (printed.float_of(one) else one) == (printed.float_of(other) else other) { -1 } else { 0 }
+}

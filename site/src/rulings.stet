@@ -1,0 +1,13 @@
+// What the marshal has decided about the groups that are out of place.
+import ./moves { Id }
+
+pub type Verdict =
+  | accepted           // It marches where it stands.
+  | corrected          // It makes the move that the page proposed.
+  | sent(behind: Id?)  // It goes to a place that the marshal chose.
+
+pub data Ruling { group: Id, verdict: Verdict }
+
+pub fn verdict_on(rulings: [Ruling], group: Id) -> Verdict? {
+  rulings.first_where(ruling => ruling.group == group)?.verdict
+}

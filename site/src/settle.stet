@@ -1,0 +1,117 @@
+// Brings the program, the street and the marshal's rulings together into one plan.
+import ./flags { Flag, flags_for, misses_nothing }
+import ./moves { Id, Move, after_move, followed, has_no_repeats, place_of }
+import ./placing { Berth, berths, blocked_floats }
+import ./plan { could_stay, has_leader, keeps_order, plan_moves }
+import ./program { Program }
+import ./rulings { Ruling, verdict_on }
+
+pub data Settlement {
+  lineup: List<Id>,
+  moves: List<Move>,
+  flags: List<Flag>,
+  // The groups that may not be told to move.
+  pinned: List<Id>,
+  // The immovable floats that another one keeps from their printed places.
+  blocked: List<Id>,
+}
+
+// A difference that has no ruling yet is planned as a correction.
+pub fn settle(printed: Program, street: [Id], rulings: [Ruling]) -> Settlement {
+  proved require has_no_repeats(street)
+
+  // Following the moves in order gives exactly the settled lineup.
+  claim followed(street, result.moves) == result.lineup
+
+  // Every group that's present marches once, and no other does.
+  claim is_permutation(result.lineup, street) and has_no_repeats(result.lineup)
+
+  // An immovable float is never told to move, and nor is a group whose place was accepted.
+  claim every move in result.moves {
+    not printed.is_immovable(move.group) and verdict_on(rulings, move.group) != some(:accepted)
+  }
+
+  // No runner is sent to look for a group that isn't there.
+  claim every move in result.moves { street.has(move.group) and has_leader(street, move) }
+
+  // Only those groups are pinned, and no larger set that includes them could stay put.
+  claim every id in result.pinned {
+    printed.is_immovable(id) or verdict_on(rulings, id) == some(:accepted)
+  }
+
+  claim every stays: List<Bool> {
+    if could_stay(street, result.lineup, result.pinned, stays) {
+      result.moves.size <= street.size - stays.count_of(true)
+    }
+  }
+
+  // Bands together, and floats that are separated from their escorts, are always flagged.
+  claim misses_nothing(printed, result.lineup, result.flags)
+
+  accepted = street.filter(id => verdict_on(rulings, id) == some(:accepted))
+  pinned = street.filter(id => printed.is_immovable(id) or accepted.has(id))
+  blocked = blocked_floats(printed, street, accepted)
+  errands = rulings.flat_map(ruling => errands_for(printed, street, rulings, ruling))
+  sent = errands.map(errand => errand.group)
+  arranged = arrange(street, pinned, berths(printed, street, accepted + blocked, sent))
+  lineup = run_errands(street, arranged, pinned, errands)
+
+  // If it's all the same, the group that the marshal sent is the one to move.
+  bulks = street.map(id => if sent.has(id) { 0 } else { printed.bulk(id) })
+  moves = plan_moves(street, lineup, pinned, bulks)
+  Settlement { moves, flags: flags_for(printed, lineup), lineup, pinned, blocked }
+}
+
+fn arrange(street: [Id], pinned: [Id], proposed: Map<Id, Berth>) -> List<Id> {
+  proved require has_no_repeats(street)
+  claim is_permutation(result, street) and keeps_order(street, result, pinned)
+
+  street.sorted_by(id => berth_of(street, pinned, proposed, id))
+}
+
+fn berth_of(street: [Id], pinned: [Id], proposed: Map<Id, Berth>, id: Id) -> Berth {
+  if not pinned.has(id) and proposed.get(id) is some(berth) { return berth }
+  (place_of(street, id), 0)
+}
+
+// Where a ruling sends its group. A float takes along the escorts that have no place of their own.
+fn errands_for(printed: Program, street: [Id], rulings: [Ruling], ruling: Ruling) -> List<Move> {
+  :sent(leader) = ruling.verdict else return []
+  var errands = List<Move>(), behind = leader
+  for id in printed.ids() {
+    is_taken_along = printed.float_of(id) == ruling.group
+      and street.has(id)
+      and leader != id
+      and verdict_on(rulings, id) is none | some(:corrected)
+    if id == ruling.group or is_taken_along {
+      errands.push(Move { group: id, behind })
+      behind = id
+    }
+  }
+
+  errands
+}
+
+// A group may have been sent behind one that was itself sent on later, so the errands are gone
+// through again until it has caught up.
+fn run_errands(street: [Id], arranged: [Id], pinned: [Id], errands: [Move]) -> List<Id> {
+  proved require has_no_repeats(street)
+  proved require is_permutation(arranged, street) and keeps_order(street, arranged, pinned)
+  claim is_permutation(result, street) and keeps_order(street, result, pinned)
+
+  var lineup: List<Id> = arranged
+  for _ in errands {
+    invariant is_permutation(lineup, street) and keeps_order(street, lineup, pinned)
+
+    before = copy lineup
+    for errand in errands {
+      invariant is_permutation(lineup, street) and keeps_order(street, lineup, pinned)
+
+      if not pinned.has(errand.group) { lineup = after_move(lineup, errand) }
+    }
+
+    if lineup == before { break }
+  }
+
+  lineup
+}

@@ -1,0 +1,54 @@
+import ./helpers { program_of }
+
+fn accept(group: Id) -> Ruling { Ruling { group, verdict: :accepted } }
+
+fn send(group: Id, behind: Id?) -> Ruling { Ruling { group, verdict: :sent(behind) } }
+
+expect settle(program_of("BW"), [], []).lineup.is_empty()
+
+test "with no rulings, those who came are put in the printed order" {
+  settled = settle(program_of("WWWWW"), [5, 1, 2, 4], [])
+  expect settled.lineup == [1, 2, 4, 5] and settled.moves == [Move { group: 5, behind: 4 }]
+}
+
+test "walkers go round a float, and not the float round them" {
+  expect settle(program_of("FW"), [2, 1], []).moves == [Move { group: 2, behind: 1 }]
+  expect settle(program_of("WF"), [2, 1], []).moves == [Move { group: 1, behind: none }]
+}
+
+test "everyone passes an immovable float, unless its place is accepted" {
+  printed = program_of("WWWX")
+  expect settle(printed, [4, 1, 2, 3], []).moves.map(move => move.group) == [1, 2, 3]
+  expect settle(printed, [4, 1, 2, 3], [accept(4)]).moves.is_empty()
+}
+
+test "of two immovable floats the wrong way round, the one that strayed gives up its place" {
+  settled = settle(program_of("WXWWX5"), [5, 1, 2, 3, 4, 6], [])
+  expect settled.blocked == [5] and settled.lineup == [5, 6, 1, 2, 3, 4]
+}
+
+test "escorts are brought to a float whose place was accepted" {
+  settled = settle(program_of("2F2WWW"), [1, 3, 4, 5, 6, 2], [accept(2)])
+  expect settled.lineup == [4, 5, 6, 1, 2, 3] and settled.flags.is_empty()
+}
+
+test "accepting a stray escort or band is flagged" {
+  expect settle(program_of("F1W"), [1, 3, 2], [accept(2)]).flags == [:separated(1, 2)]
+  expect settle(program_of("BWB"), [1, 3, 2], [accept(3)]).flags == [:bands_together(1, 3)]
+}
+
+test "a mover picks the side of an accepted group that does no harm" {
+  expect settle(program_of("W3FWWW"), [1, 6, 3, 4, 5, 2], [accept(6)]).lineup == [1, 6, 2, 3, 4, 5]
+  expect settle(program_of("WWBWWB"), [1, 6, 3, 4, 5, 2], [accept(6)]).lineup == [1, 6, 2, 3, 4, 5]
+  expect settle(program_of("F1WWWW"), [1, 6, 3, 4, 5, 2], [accept(6)]).lineup == [1, 2, 6, 3, 4, 5]
+}
+
+test "a group goes where it's sent, and a float takes its escorts" {
+  expect settle(program_of("BBW"), [1, 2, 3], [send(3, 1)]).moves == [Move { group: 3, behind: 1 }]
+  expect settle(program_of("W3F3"), [1, 2, 3, 4], [send(3, none)]).lineup == [2, 3, 4, 1]
+}
+
+test "a group follows the one that it was sent behind" {
+  settled = settle(program_of("WWWW"), [1, 2, 3, 4], [send(1, 2), send(2, 4)])
+  expect settled.lineup == [3, 4, 2, 1]
+}
