@@ -1,3 +1,5 @@
+import random
+import ./parade { Parade }
 import ./program { Program, Role }
 
 // Makes a program from one letter for each group, whose ids count up from 1. F is a float, X an
@@ -16,5 +18,25 @@ pub fn program_of(letters: Str) -> Program {
     made.add("{role.label()} {at + 1}", role)
   }
 
+  made
+}
+
+pub fn parade_of(letters: Str, street: [Int]) -> Parade {
+  var made = Parade(program_of(letters))
+  for id in street { made.arrive(id) }
+  made
+}
+
+// A morning on which some groups are missing, the rest are muddled, and a few have been accepted.
+pub fn muddled_parade(seed: u32) -> Parade {
+  letters = "BW4X4BW9F9WBX"
+  var rng = random.new(seed), street = List.filled_by(letters.size, at => Int(at) + 1)
+  for _ in 0..rng.below(10) {
+    id = street.remove(rng.below(street.size))
+    if rng.below(5) > 0 { street.insert(rng.below(street.size + 1), id) }
+  }
+
+  var made = parade_of(letters, street)
+  for _ in 0..rng.below(4) { made.rule(street[rng.below(street.size)], :accepted) }
   made
 }

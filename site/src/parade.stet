@@ -1,0 +1,115 @@
+// All that the page knows about one parade morning, and the changes that the marshal can make.
+import ./moves { Id, Move, after_move, after_moves, has_no_repeats }
+import ./program { Program }
+import ./rulings { Ruling, Verdict, verdict_on }
+import ./settle { Settlement }
+
+// The plan is made from `start`, and ticking off a move only counts it. So the instructions that
+// the runners hold stay true for as long as nothing else changes.
+pub type Parade {
+  pub readonly printed: Program,
+  pub readonly start: List<Id> = [],
+  pub readonly rulings: List<Ruling> = [],
+  pub readonly done: Size = 0,
+  // The moves that were made under earlier plans.
+  pub readonly done_earlier: Size = 0,
+}
+  // No group is on the street twice, whatever is tapped.
+  claim every j in 0..@start.size {
+    every i in 0..j { @start[i] != @start[j] }
+  }
+
+pub fn Parade.new(take printed: Program) -> Parade { Parade { printed } }
+
+pub fn Parade.settlement(self) -> Settlement { settle.settle(@printed, @start, @rulings) }
+
+// How the groups stand now, after the moves that have been ticked off.
+pub fn Parade.street(self) -> List<Id> {
+  claim is_permutation(result, @start)
+
+  // Once the last move is ticked off, the street is the settled lineup.
+  claim if @settlement() returns settled {
+    if @done == settled.moves.size { result == settled.lineup }
+  }
+
+  if @done == 0 { return @start }
+  planned = @settlement().moves
+  after_moves(@start, planned[..min(@done, planned.size)])
+}
+
+pub fn Parade.absent(self) -> List<Id> { @printed.ids().filter(id => not @start.has(id)) }
+
+pub fn Parade.verdict(self, id: Id) -> Verdict? { verdict_on(@rulings, id) }
+
+// Any change to the facts makes a new plan, which has to start from where the groups stand now.
+fn Parade.catch_up(edit self) {
+  if @done == 0 { return }
+  settled = @settlement()
+  made = settled.moves[..min(@done, settled.moves.size)]
+  @start = after_moves(@start, made)
+  @rulings.retain(it => it.verdict != :corrected or not made.any(move => move.group == it.group))
+
+  // Groups have already walked on the strength of these floats staying out of order.
+  for id in settled.blocked { @record(id, :accepted) }
+  @done_earlier += made.size
+  @done = 0
+}
+
+fn Parade.record(edit self, id: Id, verdict: Verdict?) {
+  @rulings.retain(ruling => ruling.group != id)
+  if verdict is some(given) { @rulings.push(Ruling { group: id, verdict: given }) }
+}
+
+// A late entry has no printed place to go back to, so wherever it stands starts out accepted.
+fn Parade.forget_ruling(edit self, id: Id) {
+  @record(id, if @printed.group(id).is_late_entry { :accepted } else { none })
+}
+
+// Puts a group at the tail of the street.
+pub fn Parade.arrive(edit self, id: Id) {
+  if @start.has(id) or not @printed.has(id) { return }
+  @catch_up()
+  @start.push(id)
+  @forget_ruling(id)
+}
+
+pub fn Parade.arrive_rest(edit self) {
+  for id in @absent() { @arrive(id) }
+}
+
+pub fn Parade.leave(edit self, id: Id) {
+  @catch_up()
+  @start.retain(other => other != id)
+  @rulings.retain(ruling => ruling.group != id and ruling.verdict != :sent(id))
+}
+
+// Corrects where a group was tapped in. Its ruling was about the old place, so that goes.
+pub fn Parade.found_at(edit self, place: Move) {
+  if not @start.has(place.group) { return }
+  @catch_up()
+  @start = after_move(@start, place)
+  @forget_ruling(place.group)
+}
+
+pub fn Parade.clear_street(edit self) { self = Parade(@printed) }
+
+// A verdict of none reopens the question.
+pub fn Parade.rule(edit self, id: Id, verdict: Verdict?) {
+  if not @start.has(id) { return }
+  if @printed.is_immovable(id) and verdict is some(:corrected | :sent(_)) { return }
+
+  // An open difference is planned as a correction, so going between those two keeps the plan.
+  keeps_plan = verdict is none | some(:corrected) and @verdict(id) is none | some(:corrected)
+  if not keeps_plan { @catch_up() }
+  @record(id, verdict)
+}
+
+// What the plan would be after a ruling.
+pub fn Parade.supposing(self, id: Id, verdict: Verdict?) -> Settlement {
+  var changed = copy self
+  changed.rule(id, verdict)
+  changed.settlement()
+}
+
+// Says how many of this plan's moves have been made, counting from its first.
+pub fn Parade.set_done(edit self, count: Size) { @done = min(count, @settlement().moves.size) }

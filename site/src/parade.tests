@@ -1,0 +1,69 @@
+import ./helpers { muddled_parade, parade_of }
+
+test "a group that's tapped twice, or isn't in the program, is ignored" {
+  morning = parade_of("WWW", [3, 1, 3, 9])
+  expect morning.street() == [3, 1] and morning.absent() == [2]
+}
+
+test "ticking off moves changes the street and not the plan" {
+  var morning = parade_of("WWX", [3, 1, 2])
+  planned = morning.settlement()
+  morning.set_done(1)
+  morning.rule(2, :corrected)
+  expect morning.street() == [1, 3, 2] and morning.settlement() == planned
+}
+
+test "a latecomer is planned from where the groups stand by then" {
+  var morning = parade_of("WWWX", [4, 1, 3])
+  morning.set_done(1)
+  morning.arrive(2)
+  expect morning.street() == [1, 4, 3, 2] and morning.done_earlier == 1
+  expect morning.settlement().moves == [Move { group: 2, behind: 1 }, Move { group: 3, behind: 2 }]
+}
+
+test "a ruling goes when the place that it was about does" {
+  var morning = parade_of("WWWW", [4, 1, 2, 3])
+  morning.rule(4, :accepted)
+  morning.rule(1, :sent(3))
+  morning.found_at(Move { group: 4, behind: 1 })
+  morning.leave(3)
+  expect morning.rulings.is_empty()
+}
+
+test "an immovable float can't be sent anywhere" {
+  var morning = parade_of("WX", [1, 2])
+  morning.rule(2, :sent(none))
+  expect morning.rulings.is_empty()
+}
+
+test "planning again partway through leaves the same moves to make" {
+  for seed in 0..400 {
+    fresh = muddled_parade(u32(seed))
+    planned = fresh.settlement()
+    for count in 0..=planned.moves.size {
+      var morning = copy fresh
+      morning.set_done(count)
+      morning.catch_up()
+      expect morning.settlement().lineup == planned.lineup
+      expect morning.settlement().moves == planned.moves[count..]
+    }
+  }
+}
+
+test "groups that have no excuse end up in the printed order" (seed: u32) {
+  morning = muddled_parade(seed)
+  settled = morning.settlement()
+  excused = settled.blocked + morning.rulings.map(ruling => ruling.group)
+  regulars = settled.lineup.filter(id => {
+    not excused.has(id) and not excused.has(morning.printed.float_of(id) else id)
+  })
+
+  expect regulars == regulars.sorted()
+  expect settled.blocked.size <= 1
+}
+
+test "accepting every proposed move leaves the street as it is" (seed: u32) {
+  var morning = muddled_parade(seed)
+  while morning.settlement().moves.first() is some(move) { morning.rule(move.group, :accepted) }
+  expect morning.settlement().lineup == morning.street()
+}
