@@ -1,0 +1,25 @@
+// A picture of the street as it stands now.
+import ./desk
+import ./figure { Figure }
+import ./tags { Number }
+
+pub view StreetScene() {
+  <div
+    class="scene"
+    role="img"
+    aria-label="The street, with the head of the parade on the left"
+    tabindex="0"
+  >
+    <div class="road" style.--count="{max(desk.street.size, 1)}">
+      <span class="head">"← Head of the parade"</span>
+      // The elements keep the program's order, so that a group slides along when it moves.
+      for group in desk.printed.groups {
+        place = desk.street.find(group.id) else continue
+        <div class="stand" style.--place="{place}" data-place="{place}" title={group.name}>
+          <Figure group={group}/>
+          <Number id={group.id}/>
+        </div>
+      }
+    </div>
+  </div>
+}

@@ -1,0 +1,16 @@
+// The small marks that identify a group wherever it's shown.
+import icons { Icon }
+import ./desk
+import ./moves { Id }
+
+// The group's printed number, with a padlock if it can't move.
+pub view Number(id: Id) {
+  if not desk.printed.has(id) { return }
+
+  is_immovable = desk.printed.is_immovable(id)
+
+  <span class="plate" class.immovable={is_immovable}>
+    if desk.printed.number(id) is some(number) { "{number}" } else { "+" }
+    if is_immovable { <Icon name={icons.lock}/> }
+  </span>
+}
