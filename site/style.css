@@ -60,7 +60,40 @@ body { background: var(--paper); }
   background: url(/bunting.svg) 0 0 / auto 100%;
 }
 
+.steps {
+  position: sticky;
+  z-index: 2;
+  top: 0;
+  gap: 0;
+  padding-inline: var(--margin);
+  background: var(--card);
+}
+
+.steps [role="tab"] { flex: 1 1 auto; justify-content: center; min-height: 3rem; padding-inline: 0.25rem; font-weight: 600; }
+
+main { padding: 0.5rem var(--margin) 4rem; }
+h3 { font-family: var(--font-sans); font-size: 0.95rem; }
+
+.step-head { display: flex; flex-wrap: wrap; gap: 0.5rem; align-items: center; margin-bottom: 1.25rem; }
+.step-head hgroup { flex: 1 1 24rem; }
+.step-head h2 { font-size: 1.6rem; }
+
+.rows { display: grid; gap: 0.35rem; margin: 0; padding: 0; list-style: none; }
+
+.rows > li {
+  display: flex;
+  align-items: center;
+  min-width: 0;
+  min-height: 3.25rem;
+  margin: 0;
+  padding: 0.2rem 0.5rem;
+  border: 1px solid var(--border);
+  border-radius: var(--radius);
+  background: var(--card);
+}
+
 @media print {
   body { background: none; }
-  .masthead { display: none; }
+  main { padding: 0; }
+  .masthead, .steps, main button { display: none; }
 }

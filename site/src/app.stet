@@ -1,4 +1,6 @@
-import ./desk
+import widgets/tabs
+import ./desk { Step }
+import ./lineup_step { LineupStep }
 import ./street_scene { StreetScene }
 
 view Page() {
@@ -10,5 +12,22 @@ view Page() {
       </hgroup>
     </header>
     <StreetScene/>
+    <tabs.Tabs
+      id="steps"
+      class="steps"
+      aria-label="Steps"
+      items={Step.all}
+      selected={desk.step}
+      on.select={desk.go_to(value)}
+    >
+      view label(step) { {step.title} }
+    </tabs.Tabs>
+    <main>
+      <tabs.Panel id="steps">
+        match desk.step {
+          :lineup => <LineupStep/>
+        }
+      </tabs.Panel>
+    </main>
   </div>
 }

@@ -1,4 +1,5 @@
-import test_tabs { BrowserTab, css }
+import test_tabs { BrowserTab, css, open_tab }
+import ./sample
 
 // The numbers in the picture of the street, from left to right.
 pub fn drawn_street(tab: BrowserTab) -> Text {
@@ -8,4 +9,16 @@ pub fn drawn_street(tab: BrowserTab) -> Text {
   }
 
   numbers.join(" ")
+}
+
+pub fn go_to(tab: BrowserTab, step: Str) { tab.click(css("[role=tab]", showing: step)) }
+
+// Opens the sample's program, and taps in the groups that have these numbers.
+pub fn open_with_street(street: [Int]) -> BrowserTab {
+  tab = open_tab("/")
+  go_to(tab, "Lineup")
+  tab.click("Clear the street")
+  printed = sample.morning().printed
+  for id in street { tab.click("Tap in {printed.label(id)}") }
+  tab
 }

@@ -1,6 +1,6 @@
 // All that the page knows about one parade morning, and the changes that the marshal can make.
 import ./moves { Id, Move, after_move, after_moves, has_no_repeats }
-import ./program { Program }
+import ./program { Group, Program, Role }
 import ./rulings { Ruling, Verdict, verdict_on }
 import ./settle { Settlement }
 
@@ -113,3 +113,19 @@ pub fn Parade.supposing(self, id: Id, verdict: Verdict?) -> Settlement {
 
 // Says how many of this plan's moves have been made, counting from its first.
 pub fn Parade.set_done(edit self, count: Size) { @done = min(count, @settlement().moves.size) }
+
+pub fn Parade.add_late_entry(edit self, name: Str, role: Role) {
+  @catch_up()
+  id = @printed.add(name, role, is_late_entry: true)
+  @arrive(id)
+}
+
+pub fn Parade.update_group(edit self, group: Group) {
+  @catch_up()
+  @printed.update(group)
+
+  // A float that has broken down can't carry out the order that it was given.
+  if @printed.is_immovable(group.id) and @verdict(group.id) != some(:accepted) {
+    @record(group.id, none)
+  }
+}

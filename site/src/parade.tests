@@ -67,3 +67,11 @@ test "accepting every proposed move leaves the street as it is" (seed: u32) {
   while morning.settlement().moves.first() is some(move) { morning.rule(move.group, :accepted) }
   expect morning.settlement().lineup == morning.street()
 }
+
+test "a float that breaks down after its move stays where it got to" {
+  var morning = parade_of("WWFWWW", [3, 1, 2, 6, 4, 5])
+  morning.set_done(1)
+  morning.update_group(Group { id: 3, name: "Broken", role: :float(true) })
+  expect morning.street() == [1, 2, 3, 6, 4, 5]
+  expect morning.settlement().moves == [Move { group: 6, behind: 5 }]
+}

@@ -43,7 +43,7 @@ pub fn Program.number(self, id: Id) -> Int? {
   @groups[..@place(id)].count(group => not group.is_late_entry) + 1
 }
 
-// How the page refers to a group, as in "No. 4 Dom-Spatzen".
+// How the page refers to a group, as in "No. 4 Wagenengel".
 pub fn Program.label(self, id: Id) -> Text {
   name = @group(id).name
   if @number(id) is some(number) { "No. {number} {name}" } else { name }
@@ -102,4 +102,28 @@ pub fn Program.add(
   id = (@ids().max() else 0) + 1
   @groups.push(Group { id, name, role, note, is_late_entry })
   id
+}
+
+// Replaces the group that has this one's id.
+pub fn Program.update(edit self, take group: Group) {
+  id = group.id
+  is_float = group.role is :float(_)
+  @groups[@groups.find_where(it => it.id == id) else return] = group
+  if not is_float { @dismiss_escorts(id) }
+}
+
+fn Program.dismiss_escorts(edit self, float: Id) {
+  for edit group in @groups {
+    if group.role == :escort(float) { group.role = :walkers }
+  }
+}
+
+// What kind of group it is, as in "Escort of No. 5 Et Dömche".
+pub fn Program.description(self, id: Id) -> Text {
+  role = @group(id).role
+  match role {
+    :float(true) => "Float that can't move"
+    :escort(float) if @has(float) => "Escort of {@label(float)}"
+    else => role.label()
+  }
 }

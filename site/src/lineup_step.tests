@@ -1,0 +1,38 @@
+import test_tabs { css }
+import ./page_helpers { drawn_street, open_with_street }
+
+with test_tabs
+
+test "groups are listed and drawn in the order that they're tapped, once each" {
+  tab = open_with_street([3, 1, 3, 9])
+  expect tab.texts(css(".street .name")) == ["Pänz vum Veedel", "Standartenträger", "Narrenschiff"]
+  expect tab.texts(css(".street-count")) == ["On the street: 3 of 16"]
+  expect drawn_street(tab) == "3 1 9"
+}
+
+test "a wrong tap is taken off, and the rest are added as printed" {
+  tab = open_with_street([5, 9, 2])
+  tab.click("Take Narrenschiff off the street")
+  tab.click("Add the rest as printed")
+  expect drawn_street(tab) == "5 2 1 3 4 6 7 8 9 10 11 12 13 14 15 16"
+  expect tab.is_disabled("Add the rest as printed")
+}
+
+test "a group that was tapped out of turn is put right by its handle" {
+  tab = open_with_street([1, 2, 3])
+  tab.press_in(css(".street > li:first-child > button"), "space")
+  tab.press("down")
+  tab.press("space")
+  expect drawn_street(tab) == "2 1 3"
+}
+
+test "a late entry needs a name, and joins at the tail with no number" {
+  tab = open_with_street([1])
+  tab.type("A group that isn't in the program", "  ")
+  expect tab.is_disabled("Add late entry")
+  tab.type("A group that isn't in the program", " Dudelsäck ")
+  tab.type("Its kind", "Band")
+  tab.click("Add late entry")
+  expect drawn_street(tab) == "1 +"
+  expect tab.texts(css(".street .kind")) == ["Walking group", "Band"]
+}
