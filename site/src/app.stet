@@ -1,4 +1,5 @@
 import widgets/tabs
+import ./decide_step { DecideStep }
 import ./desk { Step }
 import ./lineup_step { LineupStep }
 import ./street_scene { StreetScene }
@@ -26,6 +27,7 @@ view Page() {
       <tabs.Panel id="steps">
         match desk.step {
           :lineup => <LineupStep/>
+          :decide => <DecideStep/>
         }
       </tabs.Panel>
     </main>

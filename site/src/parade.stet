@@ -1,7 +1,7 @@
 // All that the page knows about one parade morning, and the changes that the marshal can make.
 import ./moves { Id, Move, after_move, after_moves, has_no_repeats }
 import ./program { Group, Program, Role }
-import ./rulings { Ruling, Verdict, verdict_on }
+import ./rulings { Ruling, Verdict, is_accepted, verdict_on }
 import ./settle { Settlement }
 
 // The plan is made from `start`, and ticking off a move only counts it. So the instructions that
@@ -125,7 +125,7 @@ pub fn Parade.update_group(edit self, group: Group) {
   @printed.update(group)
 
   // A float that has broken down can't carry out the order that it was given.
-  if @printed.is_immovable(group.id) and @verdict(group.id) != some(:accepted) {
+  if @printed.is_immovable(group.id) and not is_accepted(@rulings, group.id) {
     @record(group.id, none)
   }
 }

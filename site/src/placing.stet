@@ -91,9 +91,10 @@ fn count_ahead_of_guests(printed: Program, gap: Gap, guests: [Id]) -> Int {
   least else panic("a gap has two ends")
 }
 
-// Two bands push each other apart, while a float and its escorts hold together.
+// Two bands push each other apart, while a float and its escorts hold together. That counts for
+// more, since an unguarded float is worse than a din.
 fn friction(printed: Program, ahead: Id?, behind: Id?) -> Int {
   (some(one), some(other)) = (ahead, behind) else return 0
   if printed.is_band(one) and printed.is_band(other) { return 1 }
-  if (printed.float_of(one) else one) == (printed.float_of(other) else other) { -1 } else { 0 }
+  if (printed.float_of(one) else one) == (printed.float_of(other) else other) { -2 } else { 0 }
 }

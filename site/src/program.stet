@@ -49,6 +49,11 @@ pub fn Program.label(self, id: Id) -> Text {
   if @number(id) is some(number) { "No. {number} {name}" } else { name }
 }
 
+// Words for the place that's directly behind this group, or at the head if there's none.
+pub fn Program.behind(self, leader: Id?) -> Text {
+  if leader is some(id) { "behind {@label(id)}" } else { "at the head of the parade" }
+}
+
 fn Program.role(self, id: Id) -> Role? { @groups.get(@place(id))?.role }
 
 pub fn Program.is_band(self, id: Id) -> Bool {

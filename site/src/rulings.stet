@@ -11,3 +11,8 @@ pub data Ruling { group: Id, verdict: Verdict }
 pub fn verdict_on(rulings: [Ruling], group: Id) -> Verdict? {
   rulings.first_where(ruling => ruling.group == group)?.verdict
 }
+
+// This has to be a pattern. In a page, Stet 56 compiles `== some(:accepted)` as a test for none.
+pub fn is_accepted(rulings: [Ruling], group: Id) -> Bool {
+  verdict_on(rulings, group) is some(:accepted)
+}

@@ -4,7 +4,7 @@ import ./moves { Id, Move, after_move, followed, has_no_repeats, place_of }
 import ./placing { Berth, berths, blocked_floats }
 import ./plan { could_stay, has_leader, keeps_order, plan_moves }
 import ./program { Program }
-import ./rulings { Ruling, verdict_on }
+import ./rulings { Ruling, is_accepted, verdict_on }
 
 pub data Settlement {
   lineup: List<Id>,
@@ -28,16 +28,14 @@ pub fn settle(printed: Program, street: [Id], rulings: [Ruling]) -> Settlement {
 
   // An immovable float is never told to move, and nor is a group whose place was accepted.
   claim every move in result.moves {
-    not printed.is_immovable(move.group) and verdict_on(rulings, move.group) != some(:accepted)
+    not printed.is_immovable(move.group) and not is_accepted(rulings, move.group)
   }
 
   // No runner is sent to look for a group that isn't there.
   claim every move in result.moves { street.has(move.group) and has_leader(street, move) }
 
   // Only those groups are pinned, and no larger set that includes them could stay put.
-  claim every id in result.pinned {
-    printed.is_immovable(id) or verdict_on(rulings, id) == some(:accepted)
-  }
+  claim every id in result.pinned { printed.is_immovable(id) or is_accepted(rulings, id) }
 
   claim every stays: List<Bool> {
     if could_stay(street, result.lineup, result.pinned, stays) {
@@ -48,7 +46,7 @@ pub fn settle(printed: Program, street: [Id], rulings: [Ruling]) -> Settlement {
   // Bands together, and floats that are separated from their escorts, are always flagged.
   claim misses_nothing(printed, result.lineup, result.flags)
 
-  accepted = street.filter(id => verdict_on(rulings, id) == some(:accepted))
+  accepted = street.filter(id => is_accepted(rulings, id))
   pinned = street.filter(id => printed.is_immovable(id) or accepted.has(id))
   blocked = blocked_floats(printed, street, accepted)
   errands = rulings.flat_map(ruling => errands_for(printed, street, rulings, ruling))

@@ -1,0 +1,75 @@
+import test_tabs { css, open_tab }
+import ./page_helpers { go_to, open_with_street }
+
+with test_tabs
+
+const bands = "Two bands play back to back: No. 11 Samba am Rhing and No. 14 Fanfarenzug."
+const escort = "No. 9 Narrenschiff is separated from its escort, No. 10 Rheinmatrosen."
+
+test "each difference says where the group goes, and what accepting it would do" {
+  tab = open_tab("/")
+  expect tab.texts(css("h2")) == ["10 of 15 groups can stay put"]
+  expect tab.is_visible("5 moves to make, 5 undecided. Absent: No. 12 Kegelclub Alle Nüng.")
+  expect tab.texts(css(".situation")) == [
+    "Stands behind No. 1 Standartenträger. Goes behind No. 2 Spillmannszoch.",
+    "It's out of place and can't move, so others have to go round it.",
+    "Stands behind No. 9 Narrenschiff. Goes behind No. 6 Tanzmariechen.",
+    "Stands behind No. 7 Decke Trumm, and follows it to its new place.",
+    "Stands behind No. 14 Fanfarenzug. Goes behind No. 11 Samba am Rhing.",
+    "Stands behind No. 13 Heinzelmännche. Goes behind No. 9 Narrenschiff.",
+  ]
+  expect tab.texts(css(".forecast")) == [
+    "Harmless to accept.",
+    "Harmless to accept. It saves 2 moves.",
+    "If you accept: Two bands play back to back: No. 7 Decke Trumm and No. 11 Samba am Rhing.",
+    "Harmless to accept.",
+    "If you accept: {bands}",
+    "If you accept: {escort}",
+  ]
+}
+
+test "an accepted order is flagged until the move is ordered or reopened" {
+  tab = open_tab("/")
+  tab.click("Accept Heinzelmännche")
+  tab.click("Accept Rheinmatrosen")
+  expect tab.texts(css(".flag p")) == [bands, escort]
+  tab.click("Order move of Heinzelmännche")
+  expect tab.texts(css(".flag p")) == [escort]
+  tab.click("Reopen Rheinmatrosen")
+  expect tab.count(css(".flag")) == 0
+}
+
+test "ordering the rest leaves what was accepted alone" {
+  tab = open_tab("/")
+  tab.click("Accept Narrenschiff")
+  tab.click("Accept Pänz vum Veedel")
+  tab.click("Order all undecided moves")
+  expect tab.texts(css(".verdict")) == ["Accepted", "Accepted", "Move ordered", "Move ordered"]
+  expect tab.texts(css("h2")) == ["13 of 15 groups can stay put"]
+}
+
+test "a float that breaks down loses its order, and the others go round it" {
+  tab = open_with_street([5, 1, 2, 4])
+  go_to(tab, "Decide")
+  tab.click("Order move of Et Dömche")
+  go_to(tab, "Lineup")
+  tab.click("Et Dömche can't move")
+  go_to(tab, "Decide")
+  expect tab.texts(css(".verdict")) == ["In the way", "To decide", "To decide", "To decide"]
+  expect not tab.is_visible("Order move of Et Dömche")
+}
+
+test "two immovable floats the wrong way round can't be fixed" {
+  tab = open_with_street([15, 16, 1, 9, 10])
+  go_to(tab, "Decide")
+  expect tab.texts(css(".difference .name")) == ["Prinzenwagen"]
+  expect tab.texts(css(".verdict")) == ["Can't be fixed"]
+  expect tab.is_visible("0 moves to make, 0 undecided. 11 groups are absent.")
+}
+
+test "an empty street leads back to the lineup" {
+  tab = open_with_street([])
+  go_to(tab, "Decide")
+  tab.click("Tap in the lineup")
+  expect tab.is_visible("Who is standing where?")
+}

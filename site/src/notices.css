@@ -1,0 +1,14 @@
+.notice {
+  display: flex;
+  flex-wrap: wrap;
+  gap: 0.5rem;
+  align-items: center;
+  margin-bottom: 0.75rem;
+  padding: 0.5rem 0.85rem;
+  border: 1px dashed var(--input);
+  border-radius: var(--radius);
+}
+
+.notice p { flex: 1 1 15rem; min-width: 0; margin: 0; }
+.notice button { max-width: 100%; white-space: normal; }
+.flag { border: 1px solid #e0a312; background: color-mix(in srgb, #f0b323 22%, var(--card)); font-weight: 600; }
