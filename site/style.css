@@ -71,12 +71,12 @@ body { background: var(--paper); }
 
 .steps [role="tab"] { flex: 1 1 auto; justify-content: center; min-height: 3rem; padding-inline: 0.25rem; font-weight: 600; }
 
-main { padding: 0.5rem var(--margin) 4rem; }
-h3 { font-family: var(--font-sans); font-size: 0.95rem; }
+main { padding: 1.25rem var(--margin) 4rem; }
+h3 { margin: 0; font-family: var(--font-sans); font-size: 0.95rem; }
 
 .step-head { display: flex; flex-wrap: wrap; gap: 0.5rem; align-items: center; margin-bottom: 1.25rem; }
 .step-head hgroup { flex: 1 1 24rem; }
-.step-head h2 { font-size: 1.6rem; }
+.step-head h2 { font-family: var(--font-heading); font-size: 1.7rem; }
 
 .rows { display: grid; gap: 0.35rem; margin: 0; padding: 0; list-style: none; }
 

@@ -1,4 +1,5 @@
 // Where the marshal accepts harmless swaps and orders corrections.
+import ./crossings { Crossings }
 import ./desk
 import ./difference_card { DifferenceCard }
 import ./differences { differences_in }
@@ -26,6 +27,7 @@ pub view DecideStep() {
         <li class="empty">"Everyone who came is in the printed order. Alaaf!"</li>
       }
     </ul>
+    <div class="overview"><Crossings/></div>
   </div>
 }
 

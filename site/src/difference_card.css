@@ -20,6 +20,7 @@
 .verdict { color: var(--tone); font-size: 0.8rem; font-weight: 700; white-space: nowrap; }
 .details { display: grid; flex: 1 1 14rem; gap: 0.25rem; min-width: 0; font-size: 0.875rem; }
 .details p { margin: 0; }
+.situation { white-space: pre-line; }
 .forecast { display: flex; gap: 0.4rem; }
 .forecast :global(svg) { flex: none; margin-top: 0.15rem; }
 

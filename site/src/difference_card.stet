@@ -28,7 +28,7 @@ fn situation(difference: Difference) -> Text {
   settled = desk.printed.behind(ahead_of(desk.settled.lineup, difference.id))
   match difference.status {
     :open | :ordered if now == settled => "Stands {now}, and follows it to its new place."
-    :open | :ordered => "Stands {now}. Goes {settled}."
+    :open | :ordered => "Stands {now}.\nGoes {settled}."
     :in_place => "It's out of place and can't move, so others have to go round it."
     :blocked => "It's on the wrong side of another float that can't move. Marches {settled}."
     :moved | :accepted => "Marches {settled}."

@@ -5,7 +5,7 @@ import ./parade { Parade }
 import ./settle { Settlement }
 
 pub table Status | label: Str       | is_to_move: Bool {
-  in_place       | "In place"       | false
+  in_place       | "Stays put"      | false
   open           | "To decide"      | true
   ordered        | "Move ordered"   | true
   moved          | "Moved"          | false

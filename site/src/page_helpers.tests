@@ -22,3 +22,7 @@ pub fn open_with_street(street: [Int]) -> BrowserTab {
   for id in street { tab.click("Tap in {printed.label(id)}") }
   tab
 }
+
+pub fn numbers_in(tab: BrowserTab, selector: Str) -> Text {
+  tab.texts(css("{selector} .plate")).join(" ")
+}
