@@ -15,7 +15,9 @@ pub view DecideStep() {
 
   <header class="step-head">
     <hgroup><h2>{headline()}</h2><p class="summary">{summary()}</p></hgroup>
-    if not desk.undecided.is_empty() {
+    if desk.undecided.is_empty() {
+      <button class="primary" on.click={desk.go_to(:runners)}>"On to the runners"</button>
+    } else {
       <button class="primary" on.click={desk.order_the_rest()}>"Order all undecided moves"</button>
     }
   </header>

@@ -8,6 +8,7 @@ import ./sample
 pub table Step | title: Str {
   lineup       | "Lineup"
   decide       | "Decide"
+  runners      | "Runners"
 }
 
 pub var step = Step.decide
@@ -16,7 +17,7 @@ pub var morning = sample.morning()
 pub live printed = @morning.printed
 pub live street = @morning.street()
 pub live settled = @morning.settlement()
-pub live moves_left = Int(@settled.moves.size) - @morning.done
+pub live moves_left = max(Int(@settled.moves.size) - @morning.done, 0)
 pub live undecided = differences.undecided(@morning, @settled)
 
 pub fn change(make_change: pure fn(edit Parade)) { make_change(edit @morning) }

@@ -19,3 +19,13 @@ pub view Flags() {
     }
   </div>
 }
+
+pub view Undecided() {
+  if desk.undecided.is_empty() { return }
+  <div class="notice undecided">
+    <p>
+      "This sheet counts on {desk.undecided.size.with_noun("proposed move", "proposed moves")} that you haven't ordered yet."
+    </p>
+    <button on.click={desk.order_the_rest()}>"Order all undecided moves"</button>
+  </div>
+}

@@ -1,0 +1,51 @@
+.slips { display: grid; gap: 0.6rem; margin: 0 0 1rem; padding: 0; list-style: none; }
+
+.slip {
+  display: grid;
+  grid-template: "stub who errand tick" / 4rem minmax(0, 17rem) minmax(0, 1fr) auto;
+  column-gap: 1rem;
+  align-items: center;
+  overflow: hidden;
+  margin: 0;
+  border: 1px solid var(--border);
+  border-radius: var(--radius);
+  background: var(--card);
+  break-inside: avoid;
+}
+
+.stub {
+  display: grid;
+  grid-area: stub;
+  place-content: center;
+  align-self: stretch;
+  border-inline-end: 2px dashed var(--border);
+  font: 700 1.7rem / 1.1 var(--font-heading);
+  text-align: center;
+}
+
+.stub small { color: inherit; font: 600 0.7rem var(--font-sans); }
+.who { grid-area: who; padding-block: 0.5rem; }
+.errand { grid-area: errand; padding-block: 0.9rem; }
+.errand p { margin: 0; }
+.go { font-weight: 700; }
+.tick { grid-area: tick; align-items: center; padding: 1rem; }
+.tick input { width: 1.5rem; height: 1.5rem; }
+
+.next { border-color: var(--moves); }
+.done .errand { color: var(--muted-foreground); text-decoration: line-through; }
+
+.ready { display: grid; gap: 0.25rem; justify-items: center; padding: 1.5rem; text-align: center; }
+.ready :global(svg) { width: 3rem; height: 3rem; color: #e0a312; }
+.ready h2 { margin: 0; color: var(--moves); font: italic 700 2.5rem var(--font-heading); }
+
+@media screen {
+  .next .stub { background: var(--moves); color: var(--card); }
+  .done .stub { background: var(--done); color: var(--card); }
+}
+
+@media (max-width: 54rem) {
+  .slip { grid-template: "stub who tick" "stub errand errand" / 3rem minmax(0, 1fr) auto; column-gap: 0.6rem; }
+  .errand { padding: 0 0.6rem 0.75rem 0; }
+  .tick { padding-inline: 0 0.6rem; }
+  .who :global(.figure) { display: none; }
+}

@@ -1,0 +1,75 @@
+import test_tabs { css, open_tab }
+import ./page_helpers { drawn_street, go_to, open_with_street }
+
+with test_tabs
+
+test "each slip describes the street as the earlier moves leave it" {
+  tab = open_tab("/")
+  go_to(tab, "Runners")
+  expect tab.texts(css(".slip .plate")) == ["3", "7", "8", "10", "13"]
+  expect tab.texts(css(".find")) == [
+    "Find them between No. 1 Standartenträger and No. 2 Spillmannszoch.",
+    "Find them between No. 9 Narrenschiff and No. 8 Lappeclowns.",
+    "Find them between No. 9 Narrenschiff and No. 11 Samba am Rhing.",
+    "Find them between No. 13 Heinzelmännche and No. 15 Leibgarde.",
+    "Find them between No. 14 Fanfarenzug and No. 15 Leibgarde.",
+  ]
+  expect tab.texts(css(".go")) == [
+    "Take them back past 1 group, to directly behind No. 2 Spillmannszoch.",
+    "Take them forward past 1 group, to directly behind No. 6 Tanzmariechen.",
+    "Take them forward past 1 group, to directly behind No. 7 Decke Trumm.",
+    "Take them forward past 3 groups, to directly behind No. 9 Narrenschiff.",
+    "Take them forward past 1 group, to directly behind No. 11 Samba am Rhing.",
+  ]
+}
+
+test "moves are ticked off in order, until the street is the settled lineup" {
+  tab = open_tab("/")
+  go_to(tab, "Runners")
+  expect tab.is_disabled("Move 2 is done")
+  for number in 1..=5 { tab.click("Move {number} is done") }
+  expect drawn_street(tab) == "1 2 3 4 5 6 7 8 9 10 11 13 14 15 16"
+  expect tab.is_visible("D'r Zoch kütt!") and tab.is_disabled("Move 4 is done")
+  tab.click("Move 5 is done")
+  expect drawn_street(tab) == "1 2 3 4 5 6 7 8 9 10 11 14 13 15 16"
+  expect not tab.is_visible("D'r Zoch kütt!")
+}
+
+test "a change of mind partway through keeps the moves that were made" {
+  tab = open_tab("/")
+  go_to(tab, "Runners")
+  for number in 1..=2 { tab.click("Move {number} is done") }
+  go_to(tab, "Decide")
+  tab.click("Accept Heinzelmännche")
+  go_to(tab, "Runners")
+  expect drawn_street(tab) == "1 2 3 4 5 6 7 9 8 11 14 13 10 15 16"
+  expect tab.texts(css(".stub")) == ["Move 3", "Move 4"]
+  expect tab.texts(css(".slip .plate")) == ["8", "10"]
+  expect tab.texts(css(".steps .badge")) == ["1", "2"] and tab.count(css(".flag")) == 1
+  expect tab.texts(css(".summary"))[0].starts_with("2 done, 2 to go.")
+}
+
+test "the sheet says so while it has moves that weren't ordered" {
+  tab = open_tab("/")
+  tab.click("Order move of Lappeclowns")
+  go_to(tab, "Runners")
+  expect tab.is_visible("This sheet counts on 4 proposed moves that you haven't ordered yet.")
+  tab.click("Order all undecided moves")
+  expect tab.count(css(".undecided")) == 0
+}
+
+test "the message has only the moves that are left" {
+  tab = open_with_street([3, 2, 7, 1])
+  go_to(tab, "Runners")
+  expect tab.texts(css(".find"))[0] == "Find them at the tail of the parade."
+  expect tab.texts(css(".go"))[0] == "Take them forward past 3 groups, to the very front."
+  tab.click("Move 1 is done")
+  tab.click("Copy as a message")
+  expect tab.copied() == """
+    Veedelszoch der KG Löstige Dürpel: moves to make, in this order
+
+    Move 2: No. 3 Pänz vum Veedel
+    Find them between No. 1 Standartenträger and No. 2 Spillmannszoch.
+    Take them back past 1 group, to directly behind No. 2 Spillmannszoch.
+    """
+}

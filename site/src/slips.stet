@@ -1,0 +1,60 @@
+// The runners' instructions. Each describes the street as it will be when that move's turn comes.
+import ./moves { Id, Move, after_move, ahead_of, next_after, place_of }
+import ./program { Program }
+
+pub data Slip {
+  move: Move,
+  // The group's neighbors before the move.
+  ahead: Id?,
+  behind: Id?,
+  // How many groups it passes toward the tail, which is negative if it goes forward.
+  distance: Int,
+}
+
+pub fn slips_for(start: [Id], planned: [Move]) -> List<Slip> {
+  // There's one slip for each move, in the same order.
+  claim result.map(slip => slip.move) == planned
+
+  var street: List<Id> = start, found = List<Slip>()
+  for move in planned {
+    next = after_move(street, move)
+    found.push(Slip {
+      move,
+      ahead: ahead_of(street, move.group),
+      behind: next_after(street, move.group),
+      distance: Int(place_of(next, move.group)) - place_of(street, move.group),
+    })
+
+    street = next
+  }
+
+  found
+}
+
+pub fn Slip.where_to_find(self, printed: Program) -> Text {
+  ahead = @ahead else return "Find them at the head of the parade."
+  behind = @behind else return "Find them at the tail of the parade."
+  "Find them between {printed.label(ahead)} and {printed.label(behind)}."
+}
+
+pub fn Slip.where_to_go(self, printed: Program) -> Text {
+  way = if @distance < 0 { "forward" } else { "back" }
+  goal = if @move.behind is some(id) {
+    "directly behind {printed.label(id)}"
+  } else {
+    "the very front"
+  }
+
+  "Take them {way} past {@distance.abs().with_noun("group", "groups")}, to {goal}."
+}
+
+// The slips as a message, numbered from `first`.
+pub fn message(printed: Program, slips: [Slip], first: Int) -> Text {
+  var text = "{printed.title}: moves to make, in this order"
+  for at, slip in slips {
+    text += "\n\nMove {first + at}: {printed.label(slip.move.group)}"
+    text += "\n{slip.where_to_find(printed)}\n{slip.where_to_go(printed)}"
+  }
+
+  text
+}
