@@ -1,6 +1,7 @@
 import icons { Icon }
 import widgets/tabs
 import widgets/toasts
+import ./announcer_step { AnnouncerStep }
 import ./decide_step { DecideStep }
 import ./desk { Step }
 import ./lineup_step { LineupStep }
@@ -32,6 +33,7 @@ view Page() {
           :lineup => <LineupStep/>
           :decide => <DecideStep/>
           :runners => <RunnersStep/>
+          :announcer => <AnnouncerStep/>
         }
       </tabs.Panel>
     </main>

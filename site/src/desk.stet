@@ -9,6 +9,7 @@ pub table Step | title: Str {
   lineup       | "Lineup"
   decide       | "Decide"
   runners      | "Runners"
+  announcer    | "Announcer"
 }
 
 pub var step = Step.decide

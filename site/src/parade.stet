@@ -37,7 +37,10 @@ pub fn Parade.street(self) -> List<Id> {
   after_moves(@start, planned[..min(@done, planned.size)])
 }
 
-pub fn Parade.absent(self) -> List<Id> { @printed.ids().filter(id => not @start.has(id)) }
+// The printed groups that aren't on the street.
+pub fn Parade.absent(self) -> List<Id> {
+  @printed.ids().filter(id => not @start.has(id) and not @printed.group(id).is_late_entry)
+}
 
 pub fn Parade.verdict(self, id: Id) -> Verdict? { verdict_on(@rulings, id) }
 

@@ -34,7 +34,7 @@
 .next { border-color: var(--moves); }
 .done .errand { color: var(--muted-foreground); text-decoration: line-through; }
 
-.ready { display: grid; gap: 0.25rem; justify-items: center; padding: 1.5rem; text-align: center; }
+.ready { display: grid; gap: 0.6rem; justify-items: center; padding: 1.5rem; text-align: center; }
 .ready :global(svg) { width: 3rem; height: 3rem; color: #e0a312; }
 .ready h2 { margin: 0; color: var(--moves); font: italic 700 2.5rem var(--font-heading); }
 

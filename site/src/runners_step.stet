@@ -37,6 +37,7 @@ pub view RunnersStep() {
       <Icon name={icons.party_popper}/>
       <h2>"D'r Zoch kütt!"</h2>
       <p>"The street matches the settled lineup. Here comes the parade."</p>
+      <button class="primary" on.click={desk.go_to(:announcer)}>"On to the announcer"</button>
     </div>
   }
 }

@@ -1,0 +1,62 @@
+// The announcer's list: the settled lineup, with a word on whatever the printed program has wrong.
+import ./moves { Id }
+import ./parade { Parade }
+import ./placing { largest_in_order }
+import ./program { Program }
+import ./settle { Settlement }
+import ./staying { Spot }
+
+pub table Change | cue: Str {
+  earlier        | "Earlier than printed"
+  later          | "Later than printed"
+  late_entry     | "Not in the printed program"
+}
+
+pub data Call { key id: Id, change: Change? }
+
+pub fn calls_for(morning: Parade, settled: Settlement) -> List<Call> {
+  // The announcer calls exactly the settled lineup.
+  claim result.map(call => call.id) == settled.lineup
+
+  unchanged = in_printed_order(morning, settled)
+  settled.lineup.map(id => Call {
+    id,
+    change: change_for(morning.printed, settled.lineup, unchanged, id),
+  })
+}
+
+// The crowd should hear of as few changes as will explain the order. Of two groups that swapped,
+// the one that the marshal ruled on is named.
+fn in_printed_order(morning: Parade, settled: Settlement) -> List<Id> {
+  numbered = settled.lineup.filter(id => not morning.printed.group(id).is_late_entry)
+  largest_in_order(numbered, id => {
+    is_excused = morning.verdict(id) is some(:accepted | :sent(_)) or settled.blocked.has(id)
+    Spot { rank: morning.printed.place(id), bulk: if is_excused { 0 } else { 1 } }
+  })
+}
+
+fn change_for(printed: Program, lineup: [Id], unchanged: [Id], id: Id) -> Change? {
+  if unchanged.has(id) { return none }
+  if printed.group(id).is_late_entry { return :late_entry }
+  was_overtaken = lineup[..moves.place_of(lineup, id)].any(ahead => {
+    unchanged.has(ahead) and printed.place(ahead) > printed.place(id)
+  })
+
+  if was_overtaken { :later } else { :earlier }
+}
+
+pub fn message(printed: Program, calls: [Call], absent: [Id]) -> Text {
+  var text = "{printed.title}: order of march\n"
+  for call in calls {
+    text += "\n{printed.label(call.id)}"
+    if call.change is some(change) { text += " [{change.cue}]" }
+    note = printed.group(call.id).note
+    if not note.is_empty() { text += ": {note}" }
+  }
+
+  if not absent.is_empty() {
+    text += "\n\nNot with us today: {absent.map(id => printed.label(id)).join(", ")}"
+  }
+
+  text
+}

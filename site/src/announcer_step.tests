@@ -1,0 +1,36 @@
+import test_tabs { css, open_tab }
+import ./page_helpers { go_to, numbers_in }
+
+with test_tabs
+
+test "the list is the settled lineup, with accepted changes and absences marked" {
+  tab = open_tab("/")
+  tab.click("Accept Pänz vum Veedel")
+  tab.click("Accept Rheinmatrosen")
+  go_to(tab, "Announcer")
+  expect numbers_in(tab, ".calls") == "1 3 2 4 5 6 7 8 9 11 13 14 10 15 16"
+  expect numbers_in(tab, ".changed") == "3 10"
+  expect tab.texts(css(".cue")) == ["Earlier than printed", "Later than printed"]
+  expect numbers_in(tab, ".absent") == "12" and tab.count(css(".flag")) == 1
+  expect tab.texts(css(".summary"))[0].starts_with("15 groups in order of march, with 2 changes")
+
+  tab.click("Copy as a message")
+  copied = tab.copied() else ""
+  lines = copied.lines()
+  expect lines.size == 19 and lines[18] == "Not with us today: No. 12 Kegelclub Alle Nüng"
+  expect lines[3]
+    == "No. 3 Pänz vum Veedel [Earlier than printed]: Our schoolchildren, in costumes they made."
+}
+
+test "a late entry is announced as one, and isn't missed if it leaves" {
+  tab = open_tab("/")
+  go_to(tab, "Lineup")
+  tab.type("A group that isn't in the program", "Dudelsäck")
+  tab.click("Add late entry")
+  go_to(tab, "Announcer")
+  expect tab.texts(css(".cue")) == ["Not in the printed program"]
+  go_to(tab, "Lineup")
+  tab.click("Take Dudelsäck off the street")
+  go_to(tab, "Announcer")
+  expect numbers_in(tab, ".absent") == "12"
+}
