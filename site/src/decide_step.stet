@@ -4,8 +4,10 @@ import ./desk
 import ./difference_card { DifferenceCard }
 import ./differences { differences_in }
 import ./notices { EmptyStreet, Flags }
+import ./send_dialog { SendDialog }
 
 pub view DecideStep() {
+  var is_sending = false
   live found = differences_in(desk.morning, desk.settled)
 
   if desk.street.is_empty() {
@@ -15,12 +17,14 @@ pub view DecideStep() {
 
   <header class="step-head">
     <hgroup><h2>{headline()}</h2><p class="summary">{summary()}</p></hgroup>
+    <button on.click={@is_sending = true}>"Send a group elsewhere…"</button>
     if desk.undecided.is_empty() {
       <button class="primary" on.click={desk.go_to(:runners)}>"On to the runners"</button>
     } else {
       <button class="primary" on.click={desk.order_the_rest()}>"Order all undecided moves"</button>
     }
   </header>
+  if @is_sending { <SendDialog on.close={@is_sending = false}/> }
   <Flags/>
   <div class="board">
     <ul class="cards">

@@ -1,5 +1,5 @@
 import test_tabs { css, open_tab }
-import ./page_helpers { go_to, open_with_street }
+import ./page_helpers { go_to, numbers_in, open_with_street }
 
 with test_tabs
 
@@ -72,4 +72,29 @@ test "an empty street leads back to the lineup" {
   go_to(tab, "Decide")
   tab.click("Tap in the lineup")
   expect tab.is_visible("Who is standing where?")
+}
+
+test "a flag's button clears it" {
+  tab = open_tab("/")
+  tab.click("Accept Heinzelmännche")
+  tab.click("Move No. 13 Heinzelmännche after all")
+  expect tab.count(css(".flag")) == 0
+  go_to(tab, "Lineup")
+  tab.click("Take Heinzelmännche off the street")
+  go_to(tab, "Decide")
+  expect tab.texts(css(".flag p")) == [bands]
+  tab.click("Send No. 8 Lappeclowns behind No. 11 Samba am Rhing")
+  expect numbers_in(tab, ".settled") == "1 2 3 4 5 6 7 9 10 11 8 14 15 16"
+  expect tab.count(css(".flag")) == 0
+}
+
+test "a float that's sent elsewhere takes its escort, and can't be sent behind itself" {
+  tab = open_tab("/")
+  tab.click("Send a group elsewhere…")
+  tab.type("Group", "No. 5 Et Dömche")
+  tab.type("Goes", "behind No. 5 Et Dömche")
+  expect tab.is_disabled("Send it")
+  tab.type("Goes", "behind No. 13 Heinzelmännche")
+  tab.click("Send it")
+  expect numbers_in(tab, ".settled") == "1 2 3 6 7 8 9 10 11 13 4 5 14 15 16"
 }

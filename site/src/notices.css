@@ -11,4 +11,5 @@
 
 .notice p { flex: 1 1 15rem; min-width: 0; margin: 0; }
 .notice button { max-width: 100%; white-space: normal; }
+.flag button { background: var(--card); }
 .flag { border: 1px solid #e0a312; background: color-mix(in srgb, #f0b323 22%, var(--card)); font-weight: 600; }

@@ -1,6 +1,8 @@
 // The warnings and hints that several steps share.
 import icons { Icon }
 import ./desk
+import ./remedies { remedy_for }
+import ./rulings { Ruling }
 
 pub view EmptyStreet() {
   <div class="empty">
@@ -15,9 +17,18 @@ pub view Flags() {
       <div class="notice flag">
         <Icon name={icons.flag}/>
         <p>{flag.sentence(desk.printed)}</p>
+        if remedy_for(desk.morning, desk.settled, flag) is some(remedy) {
+          <button on.click={desk.rule(remedy.group, remedy.verdict)}>{offer(remedy)}</button>
+        }
       </div>
     }
   </div>
+}
+
+fn offer(remedy: Ruling) -> Text {
+  group = desk.printed.label(remedy.group)
+  if remedy.verdict is :sent(leader) { return "Send {group} {desk.printed.behind(leader)}" }
+  "Move {group} after all"
 }
 
 pub view Undecided() {
