@@ -48,6 +48,9 @@ body { background: var(--paper); }
 }
 
 .masthead hgroup { flex: 1; min-width: 0; }
+.masthead button { color: inherit; }
+.masthead button:hover { background: #0003; }
+.masthead button:focus-visible { outline-color: #fff; }
 .masthead h1 { font-size: clamp(1.05rem, 4.4vw, 1.6rem); }
 .masthead p { color: inherit; font-size: 0.85rem; overflow-wrap: anywhere; }
 

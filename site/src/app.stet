@@ -1,6 +1,8 @@
 import icons { Icon }
+import widgets/shortcuts
 import widgets/tabs
 import widgets/toasts
+import widgets/tooltips
 import ./announcer_step { AnnouncerStep }
 import ./decide_step { DecideStep }
 import ./desk { Step }
@@ -8,14 +10,25 @@ import ./lineup_step { LineupStep }
 import ./runners_step { RunnersStep }
 import ./street_scene { StreetScene }
 
+type Shortcut = undo | redo
+
 view Page() {
-  <div class="page">
-    <header class="masthead">
-      <hgroup>
-        <h1>"Parade Lineup Put Right"</h1>
-        <p>{desk.printed.title}</p>
-      </hgroup>
-    </header>
+  var listener = shortcuts.Listener()
+  live commands = [
+    shortcuts.Command { id: Shortcut.undo, label: "Undo", keys: "mod+z" },
+    shortcuts.Command { id: Shortcut.redo, label: "Redo", keys: "mod+shift+z" },
+  ]
+
+  fn press(key: KeyEvent) {
+    shortcut = @listener.press(key, @commands) else return
+    match shortcut {
+      :undo => desk.undo_last()
+      :redo => desk.redo_last()
+    }
+  }
+
+  <div on.keydown={press(event)}>
+    <Masthead/>
     <StreetScene/>
     <tabs.Tabs
       id="steps"
@@ -28,6 +41,11 @@ view Page() {
       view label(step) { <StepLabel step={step}/> }
     </tabs.Tabs>
     <main>
+      if desk.is_unreadable {
+        <p class="alert danger" role="alert">
+          "The saved parade couldn't be read, so this is the sample."
+        </p>
+      }
       <tabs.Panel id="steps">
         match desk.step {
           :lineup => <LineupStep/>
@@ -38,7 +56,35 @@ view Page() {
       </tabs.Panel>
     </main>
     <toasts.ToastList/>
+    <tooltips.Tooltips/>
   </div>
+}
+
+view Masthead() {
+  <header class="masthead">
+    <hgroup>
+      <h1>"Parade Lineup Put Right"</h1>
+      <p>{desk.printed.title}</p>
+    </hgroup>
+    <button
+      class="ghost icon"
+      aria-label="Undo"
+      data-tip="Undo"
+      disabled={not desk.can_undo}
+      on.click={desk.undo_last()}
+    >
+      <Icon name={icons.undo_2}/>
+    </button>
+    <button
+      class="ghost icon"
+      aria-label="Redo"
+      data-tip="Redo"
+      disabled={not desk.can_redo}
+      on.click={desk.redo_last()}
+    >
+      <Icon name={icons.redo_2}/>
+    </button>
+  </header>
 }
 
 // The tabs never scroll away, so a flag that's raised far down a list is still seen here.

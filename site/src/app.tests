@@ -1,8 +1,48 @@
-import test_tabs { open_tab }
-import ./page_helpers { drawn_street }
+import test_tabs { css, open_tab }
+import ./page_helpers { drawn_street, go_to }
 
 with test_tabs
 
+const sample_street = "1 3 2 4 5 6 9 7 8 11 14 13 10 15 16"
+
 test "a first visit draws the sample's street" {
-  expect drawn_street(open_tab("/")) == "1 3 2 4 5 6 9 7 8 11 14 13 10 15 16"
+  expect drawn_street(open_tab("/")) == sample_street
+}
+
+test "a reload keeps the rulings, the ticks and the step" {
+  tab = open_tab("/")
+  tab.click("Accept Narrenschiff")
+  go_to(tab, "Runners")
+  tab.click("Move 1 is done")
+  tab.reload()
+  expect tab.texts(css(".slip .plate")) == ["3", "10", "13"] and tab.is_checked("Move 1 is done")
+}
+
+test "clearing the street by mistake can be undone" {
+  tab = open_tab("/")
+  expect tab.is_disabled("Undo")
+  go_to(tab, "Lineup")
+  tab.click("Clear the street")
+  tab.click("Undo")
+  expect drawn_street(tab) == sample_street
+  tab.click("Redo")
+  expect drawn_street(tab) == ""
+  tab.press("ctrl+z")
+  expect drawn_street(tab) == sample_street
+}
+
+test "two tabs share one parade, and neither can undo the other's work" {
+  (one, other) = (open_tab("/"), open_tab("/"))
+  one.click("Accept Pänz vum Veedel")
+  other.click("Accept Narrenschiff")
+  expect one.count(css(".difference.accepted")) == 2 and one.is_disabled("Undo")
+}
+
+test "a saved street with a stranger or a double in it is refused" {
+  tab = open_tab("/")
+  tab.click("Accept Narrenschiff")
+  saved = tab.stored(:unsent, "parade") else ""
+  tab.store(:unsent, "parade", saved.replace("[1,3,2,", each("[99,3,2,", "[3,3,2,")))
+  tab.reload()
+  expect tab.is_visible("The saved parade couldn't be read, so this is the sample.")
 }

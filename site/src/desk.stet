@@ -1,4 +1,7 @@
 // The marshal's desk: the page's state, and the one way to change it.
+import json { Json }
+import storage
+import extra/undo
 import ./differences
 import ./moves { Id }
 import ./parade { Parade }
@@ -12,18 +15,44 @@ pub table Step | title: Str {
   announcer    | "Announcer"
 }
 
-pub var step = Step.decide
-pub var morning = sample.morning()
+Step is Json
 
+var history = undo.History<Parade>.new(max_steps: 200)
+
+live saved_step = storage.slot("step", Step.decide, area: :session)
+
+// Undo mustn't erase what was done in another tab.
+live saved =
+  storage.slot("parade", sample.morning(), area: :unsent, on.outside_change: @history.clear())
+
+pub live step = @saved_step.value
+pub live morning = @saved.value
+pub live is_unreadable = @saved.is_unreadable
+pub live can_undo = @history.can_undo()
+pub live can_redo = @history.can_redo()
 pub live printed = @morning.printed
 pub live street = @morning.street()
 pub live settled = @morning.settlement()
 pub live moves_left = max(Int(@settled.moves.size) - @morning.done, 0)
 pub live undecided = differences.undecided(@morning, @settled)
 
-pub fn change(make_change: pure fn(edit Parade)) { make_change(edit @morning) }
+pub fn change(make_change: pure fn(edit Parade)) {
+  before = copy @saved.value
+  @saved.change(it => make_change(edit it))
+  if @saved.value != before { @history.record(before) }
+}
 
-pub fn go_to(next: Step) { @step = next }
+pub fn undo_last() {
+  var current = copy @morning
+  if @history.undo(edit current) { @saved.set(current) }
+}
+
+pub fn redo_last() {
+  var current = copy @morning
+  if @history.redo(edit current) { @saved.set(current) }
+}
+
+pub fn go_to(next: Step) { @saved_step.set(next) }
 
 pub fn rule(id: Id, verdict: Verdict?) { change(it => it.rule(id, verdict)) }
 

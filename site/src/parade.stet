@@ -1,4 +1,5 @@
 // All that the page knows about one parade morning, and the changes that the marshal can make.
+import json { Json }
 import ./moves { Id, Move, after_move, after_moves, has_no_repeats }
 import ./program { Group, Program, Role }
 import ./rulings { Ruling, Verdict, is_accepted, verdict_on }
@@ -15,9 +16,13 @@ pub type Parade {
   pub readonly done_earlier: Size = 0,
 }
   // No group is on the street twice, whatever is tapped.
+  // allow(slow-guard): A parade has a few hundred groups at most.
   claim every j in 0..@start.size {
     every i in 0..j { @start[i] != @start[j] }
   }
+  claim every id in @start { @printed.has(id) }
+
+pub Parade is Json
 
 pub fn Parade.new(take printed: Program) -> Parade { Parade { printed } }
 

@@ -1,4 +1,5 @@
 // The printed program: which groups there are, and the order that they should march in.
+import json { Json }
 import ./moves { Id }
 
 pub type Role = float(is_immovable: Bool) | band | walkers | escort(float: Id)
@@ -21,9 +22,14 @@ pub table Role.label(self) -> Str {
 }
 
 pub type Program { pub title: Text, pub readonly groups: List<Group> }
+  // allow(slow-guard): A parade has a few hundred groups at most.
   claim every j in 0..@groups.size {
     every i in 0..j { @groups[i].id != @groups[j].id }
   }
+
+pub Role is Json
+pub Group is Json
+pub Program is Json
 
 pub fn Program.new(title: Str) -> Program { Program { title, groups: [] } }
 

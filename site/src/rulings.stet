@@ -1,4 +1,5 @@
 // What the marshal has decided about the groups that are out of place.
+import json { Json }
 import ./moves { Id }
 
 pub type Verdict =
@@ -7,6 +8,9 @@ pub type Verdict =
   | sent(behind: Id?)  // It goes to a place that the marshal chose.
 
 pub data Ruling { group: Id, verdict: Verdict }
+
+pub Verdict is Json
+pub Ruling is Json
 
 pub fn verdict_on(rulings: [Ruling], group: Id) -> Verdict? {
   rulings.first_where(ruling => ruling.group == group)?.verdict
