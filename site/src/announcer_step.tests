@@ -25,8 +25,9 @@ test "the list is the settled lineup, with accepted changes and absences marked"
 test "a late entry is announced as one, and isn't missed if it leaves" {
   tab = open_tab("/")
   go_to(tab, "Lineup")
-  tab.type("A group that isn't in the program", "Dudelsäck")
-  tab.click("Add late entry")
+  tab.click("Add a late entry…")
+  tab.type("Name", "Dudelsäck")
+  tab.click("Save")
   go_to(tab, "Announcer")
   expect tab.texts(css(".cue")) == ["Not in the printed program"]
   go_to(tab, "Lineup")

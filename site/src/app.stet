@@ -7,6 +7,7 @@ import ./announcer_step { AnnouncerStep }
 import ./decide_step { DecideStep }
 import ./desk { Step }
 import ./lineup_step { LineupStep }
+import ./program_step { ProgramStep }
 import ./runners_step { RunnersStep }
 import ./street_scene { StreetScene }
 
@@ -48,6 +49,7 @@ view Page() {
       }
       <tabs.Panel id="steps">
         match desk.step {
+          :program => <ProgramStep/>
           :lineup => <LineupStep/>
           :decide => <DecideStep/>
           :runners => <RunnersStep/>

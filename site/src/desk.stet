@@ -9,6 +9,7 @@ import ./rulings { Verdict }
 import ./sample
 
 pub table Step | title: Str {
+  program      | "Program"
   lineup       | "Lineup"
   decide       | "Decide"
   runners      | "Runners"

@@ -15,7 +15,7 @@ pub fn program_of(letters: Str) -> Program {
       else => :escort(letter - '0')
     }
 
-    made.add("{role.label()} {at + 1}", role)
+    made.add("{role.kind().label()} {at + 1}", role)
   }
 
   made

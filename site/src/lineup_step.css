@@ -11,10 +11,7 @@ h3 { margin-bottom: 0.5rem; }
 .street-row { display: flex; flex: 1; column-gap: 0.5rem; align-items: center; min-width: 0; }
 .stuck { font-size: 0.8rem; white-space: nowrap; }
 
-.late-entry { display: flex; flex-flow: row wrap; gap: 0.5rem; align-items: end; margin-top: 1.5rem; }
-.late-entry label { flex: 0 1 24rem; }
-.late-entry select { width: auto; }
-.late-entry button { align-self: end; }
+.after { display: flex; flex-wrap: wrap; gap: 0.5rem; justify-content: end; margin-top: 0.75rem; }
 
 @media (max-width: 46rem) {
   .side-by-side { grid-template-columns: minmax(0, 5fr) minmax(0, 6fr); gap: 0.4rem; font-size: 0.78rem; }

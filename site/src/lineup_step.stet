@@ -1,13 +1,15 @@
 // Where the marshal taps in the actual lineup beside the printed one.
 import icons { Icon }
-import unicode
 import extra/sortable { Sortable }
 import ./desk
-import ./moves { Id, Move }
-import ./program { Group, Role }
+import ./group_dialog { GroupDialog }
+import ./moves { Id, move_to }
+import ./program { Group }
 import ./tags { Tag }
 
 pub view LineupStep() {
+  var is_adding = false
+
   <header class="step-head">
     <hgroup>
       <h2>"Who is standing where?"</h2>
@@ -32,9 +34,15 @@ pub view LineupStep() {
         "On the street: {desk.street.size} of {desk.printed.groups.size}"
       </h3>
       <StreetList/>
+      <div class="after">
+        <button on.click={@is_adding = true}>"Add a late entry…"</button>
+        <button class="primary" disabled={desk.street.is_empty()} on.click={desk.go_to(:decide)}>
+          "See the differences"
+        </button>
+      </div>
     </section>
   </div>
-  <LateEntry/>
+  if @is_adding { <GroupDialog is_late_entry on.close={@is_adding = false}/> }
 }
 
 // A group that has been tapped keeps its row, so that nothing shifts under a hurried finger.
@@ -75,8 +83,7 @@ view StreetList() {
 }
 
 fn drop(dragged: sortable.Move<Id>) {
-  others = desk.street.filter(id => id != dragged.id)
-  place = Move { group: dragged.id, behind: others.get(Int(dragged.to.index) - 1) }
+  place = move_to(desk.street, dragged.id, dragged.to.index)
   desk.change(it => it.found_at(place))
 }
 
@@ -102,36 +109,4 @@ view StreetRow(group: Group) {
       <Icon name={icons.x}/>
     </button>
   </div>
-}
-
-type Kind = walkers | band | float
-
-table Kind.role(self) -> Role {
-  :walkers => :walkers
-  :band    => :band
-  :float   => :float(false)
-}
-
-view LateEntry() {
-  var name = ""
-  var kind = Kind.walkers
-
-  fn add() {
-    (entered, role) = (Text(unicode.trim(@name)), @kind.role())
-    if entered.is_empty() { return }
-    desk.change(it => it.add_late_entry(entered, role))
-    @name = ""
-  }
-
-  <form class="late-entry" on.submit={add()}>
-    <label>
-      "A group that isn't in the program" <input placeholder="Its name" value={edit @name}/>
-    </label>
-    <select aria-label="Its kind" value={edit @kind}>
-      for choice in Kind.all {
-        <option value={choice.name}>{choice.role().label()}</option>
-      }
-    </select>
-    <button disabled={unicode.trim(@name).is_empty()}>"Add late entry"</button>
-  </form>
 }

@@ -28,11 +28,12 @@ test "a group that was tapped out of turn is put right by its handle" {
 
 test "a late entry needs a name, and joins at the tail with no number" {
   tab = open_with_street([1])
-  tab.type("A group that isn't in the program", "  ")
-  expect tab.is_disabled("Add late entry")
-  tab.type("A group that isn't in the program", " Dudelsäck ")
-  tab.type("Its kind", "Band")
-  tab.click("Add late entry")
+  tab.click("Add a late entry…")
+  tab.type("Name", "  ")
+  expect tab.is_disabled("Save")
+  tab.type("Name", " Dudelsäck ")
+  tab.type("Kind", "Band")
+  tab.click("Save")
   expect drawn_street(tab) == "1 +"
   expect tab.texts(css(".street .kind")) == ["Walking group", "Band"]
 }

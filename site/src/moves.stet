@@ -18,6 +18,11 @@ pub fn ahead_of(lineup: [Id], group: Id) -> Id? { lineup.get(Int(try lineup.find
 
 pub fn next_after(lineup: [Id], group: Id) -> Id? { lineup.get((try lineup.find(group)) + 1) }
 
+// The move that leaves a group with this many others ahead of it.
+pub fn move_to(lineup: [Id], group: Id, place: Int) -> Move {
+  Move { group, behind: lineup.filter(id => id != group).get(place - 1) }
+}
+
 // A move that names a group that isn't there changes nothing.
 pub fn after_move(lineup: [Id], move: Move) -> List<Id> {
   claim result == obeyed(lineup, move)

@@ -122,11 +122,23 @@ pub fn Parade.supposing(self, id: Id, verdict: Verdict?) -> Settlement {
 // Says how many of this plan's moves have been made, counting from its first.
 pub fn Parade.set_done(edit self, count: Size) { @done = min(count, @settlement().moves.size) }
 
-pub fn Parade.add_late_entry(edit self, name: Str, role: Role) {
-  @catch_up()
-  id = @printed.add(name, role, is_late_entry: true)
-  @arrive(id)
+// A late entry is only added because it has turned up, so it goes on the street too.
+pub fn Parade.add_group(edit self, name: Str, role: Role, note: Str, is_late_entry: Bool) {
+  id = @printed.add(name, role, note: note, is_late_entry: is_late_entry)
+  if is_late_entry { @arrive(id) }
 }
+
+pub fn Parade.remove_group(edit self, id: Id) {
+  @leave(id)
+  @printed.remove(id)
+}
+
+pub fn Parade.reorder_program(edit self, move: Move) {
+  @catch_up()
+  @printed.reorder(move)
+}
+
+pub fn Parade.set_title(edit self, title: Str) { @printed.title = title }
 
 pub fn Parade.update_group(edit self, group: Group) {
   @catch_up()

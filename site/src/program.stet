@@ -1,6 +1,6 @@
 // The printed program: which groups there are, and the order that they should march in.
 import json { Json }
-import ./moves { Id }
+import ./moves { Id, Move, after_move, place_of }
 
 pub type Role = float(is_immovable: Bool) | band | walkers | escort(float: Id)
 
@@ -14,11 +14,21 @@ pub data Group {
   is_late_entry: Bool = false,
 }
 
-pub table Role.label(self) -> Str {
-  :float(_)  => "Float"
-  :band      => "Band"
-  :walkers   => "Walking group"
-  :escort(_) => "Escort"
+pub table Role.kind(self) -> Kind {
+  :walkers   => :walkers
+  :band      => :band
+  :float(_)  => :float
+  :escort(_) => :escort
+}
+
+// A role without its details, for a person to choose.
+pub type Kind = walkers | band | float | escort
+
+pub table Kind.label(self) -> Str {
+  :walkers => "Walking group"
+  :band    => "Band"
+  :float   => "Float"
+  :escort  => "Escort"
 }
 
 pub type Program { pub title: Text, pub readonly groups: List<Group> }
@@ -123,6 +133,16 @@ pub fn Program.update(edit self, take group: Group) {
   if not is_float { @dismiss_escorts(id) }
 }
 
+pub fn Program.remove(edit self, id: Id) {
+  @groups.retain(group => group.id != id)
+  @dismiss_escorts(id)
+}
+
+pub fn Program.reorder(edit self, move: Move) {
+  order = after_move(@ids(), move)
+  @groups.sort_by(group => place_of(order, group.id))
+}
+
 fn Program.dismiss_escorts(edit self, float: Id) {
   for edit group in @groups {
     if group.role == :escort(float) { group.role = :walkers }
@@ -135,6 +155,6 @@ pub fn Program.description(self, id: Id) -> Text {
   match role {
     :float(true) => "Float that can't move"
     :escort(float) if @has(float) => "Escort of {@label(float)}"
-    else => role.label()
+    else => role.kind().label()
   }
 }

@@ -1,0 +1,3 @@
+.parade-name { max-width: 28rem; margin-bottom: 1rem; }
+.program-row { display: flex; flex: 1; gap: 0.5rem; align-items: center; min-width: 0; }
+.note { flex: 1.5; min-width: 0; color: var(--muted-foreground); font: italic 1rem var(--font-heading); }
