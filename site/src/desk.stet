@@ -32,6 +32,7 @@ pub live is_unreadable = @saved.is_unreadable
 pub live can_undo = @history.can_undo()
 pub live can_redo = @history.can_redo()
 pub live printed = @morning.printed
+pub live is_sample = @printed.title == sample.title
 pub live street = @morning.street()
 pub live settled = @morning.settlement()
 pub live moves_left = max(Int(@settled.moves.size) - @morning.done, 0)

@@ -7,7 +7,7 @@ pub view Handout(text: Str) {
   <button on.click={Window.print()}><Icon name={icons.printer}/>"Print"</button>
 }
 
-action copy_out(text: Text) {
+pub action copy_out(text: Text) {
   restart if running
 
   if await Clipboard.write(text) {

@@ -1,8 +1,22 @@
 // The warnings and hints that several steps share.
 import icons { Icon }
 import ./desk
+import ./new_parade_dialog { NewParadeDialog }
 import ./remedies { remedy_for }
 import ./rulings { Ruling }
+
+pub view Welcome() {
+  var is_starting = false
+
+  <div class="notice">
+    <p>
+      <b>"This sample parade has queued up wrong. "</b>
+      "Accept a difference and it's announced, or order the move and a runner puts it right."
+    </p>
+    <button class="small" on.click={@is_starting = true}>"Start your own…"</button>
+  </div>
+  if @is_starting { <NewParadeDialog on.close={@is_starting = false}/> }
+}
 
 pub view EmptyStreet() {
   <div class="empty">

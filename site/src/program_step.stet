@@ -3,11 +3,14 @@ import icons { Icon }
 import extra/sortable { Sortable }
 import ./desk
 import ./group_dialog { GroupDialog }
+import ./handout
 import ./moves { Id, move_to }
+import ./new_parade_dialog { NewParadeDialog }
 import ./program { Group }
+import ./program_text { write_program }
 import ./tags { Tag }
 
-type Form = adding | editing(Group)
+type Form = adding | editing(Group) | new_parade
 
 pub view ProgramStep() {
   var open_form: Form? = none
@@ -17,6 +20,13 @@ pub view ProgramStep() {
       <h2>"The printed program"</h2>
       <p>"The order that everyone was promised. Drag a group to change its number."</p>
     </hgroup>
+    <button on.click={@open_form = :new_parade}>"New parade…"</button>
+    <button
+      data-tip="To paste into a new parade on another device"
+      on.click={handout.copy_out(write_program(desk.printed))}
+    >
+      "Copy the list"
+    </button>
     <button class="primary" on.click={@open_form = :adding}>"Add a group…"</button>
   </header>
   <label class="parade-name">
@@ -50,6 +60,7 @@ pub view ProgramStep() {
   </Sortable>
   if @open_form is some(shown) {
     match shown {
+      :new_parade => <NewParadeDialog on.close={@open_form = none}/>
       :adding => <GroupDialog on.close={@open_form = none}/>
       :editing(group) => <GroupDialog key={group.id} existing={group} on.close={@open_form = none}/>
     }

@@ -55,3 +55,34 @@ test "the parade can be renamed" {
   go_to(tab, "Decide")
   expect tab.texts(css(".masthead p")) == ["Schullzoch"]
 }
+
+test "a pasted program replaces the sample only once it can be read" {
+  tab = open_tab("/")
+  tab.click("Start your own…")
+  tab.type("Its groups", "Garde; escort\nTuba; bnad")
+  tab.click("Start")
+  expect tab.is_visible("Garde: there's no float to escort.") and drawn_street(tab) != ""
+  tab.type("Its groups", "Garde; escort\nBötche; immovable float")
+  tab.click("Start")
+  expect tab.texts(css(".program .kind")) == ["Escort of No. 2 Bötche", "Float that can't move"]
+  expect drawn_street(tab) == ""
+  tab.click("Copy the list")
+  expect tab.copied() == "Garde;escort of 2;\nBötche;immovable float;\n"
+}
+
+test "every step copes with a parade that has no groups, and the sample can be had back" {
+  tab = open_program()
+  tab.click("New parade…")
+  tab.click("Start")
+  for step in ["Decide", "Runners", "Announcer"] {
+    go_to(tab, step)
+    expect tab.is_visible("Nobody is on the street yet.")
+  }
+
+  go_to(tab, "Lineup")
+  expect tab.is_visible("Enter the program first.")
+  go_to(tab, "Program")
+  tab.click("New parade…")
+  tab.click("Use the sample")
+  expect tab.count(css(".program .name")) == 16
+}

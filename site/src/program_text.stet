@@ -1,0 +1,99 @@
+// A program as lines of "name; kind; note", which is also what a spreadsheet's columns paste as.
+import csv
+import unicode
+import ./program { Program, Role }
+
+pub data Unreadable { reason: Text }
+
+data Line { name: Text, kind: Text, note: Text }
+
+pub fn read_program(title: Str, text: Str) -> Program fails Unreadable {
+  lines = lines_in(text)
+  var made = Program(title)
+
+  // A new program's ids count up from 1, so an escort can name its float by number.
+  for at, line in lines {
+    if line.name.is_empty() { fail Unreadable { reason: "Group {at + 1} has no name." } }
+    made.add(line.name, role_at(lines, at), note: line.note)
+  }
+
+  made
+}
+
+fn lines_in(text: Str) -> List<Line> fails Unreadable {
+  separator: csv.Separator = if text.has('\t') { '\t' } else { ';' }
+  repaired = csv.repair(text, separator, csv.Leniency { quotes: :allow_bare })
+  rows = csv.rows(repaired, separator) catch problem {
+    fail Unreadable { reason: "Check the quotation marks on line {problem.line}." }
+  }
+
+  rows.filter(cells => cells.any(cell => not cell.is_blank())).map(cells => Line {
+    name: unicode.trim(cells[0]),
+    kind: unicode.lower(unicode.trim(cells.get(1) else "")),
+    note: unicode.trim(cells[min(2, cells.size)..].join(if separator == ';' { ";" } else { " " })),
+  })
+}
+
+table plain_role(kind: Str) -> Role? {
+  "" or "walking group" => :walkers
+  "band"                => :band
+  "float"               => :float(false)
+  "immovable float"     => :float(true)
+  else                  => none
+}
+
+fn role_at(lines: [Line], at: Int) -> Role fails Unreadable {
+  line = lines[at]
+  if plain_role(line.kind) is some(role) { return role }
+  if line.kind == "escort" { return :escort(nearest_float(lines, at) + 1) }
+  number = line.kind.strip_prefix("escort of ")?.to_int()
+    else fail Unreadable { reason: "{line.name}: “{line.kind}” isn't a kind of group." }
+
+  if number < 1 or not is_float(lines, number - 1) {
+    fail Unreadable { reason: "{line.name}: No. {number} isn't a float." }
+  }
+
+  :escort(number)
+}
+
+fn is_float(lines: [Line], at: Int) -> Bool {
+  lines.get(at) is some(line) and plain_role(line.kind) is some(:float(_))
+}
+
+fn nearest_float(lines: [Line], at: Int) -> Int fails Unreadable {
+  name = lines[at].name
+  for distance in 1..lines.size {
+    (ahead, behind) = (at - distance, at + distance)
+    if is_float(lines, ahead) and is_float(lines, behind) {
+      fail Unreadable {
+        reason: "{name}: write “escort of {ahead + 1}” or “escort of {behind + 1}”.",
+      }
+    }
+
+    if is_float(lines, ahead) { return ahead }
+    if is_float(lines, behind) { return behind }
+  }
+
+  fail Unreadable { reason: "{name}: there's no float to escort." }
+}
+
+// Late entries are left out, since they were never printed.
+pub fn write_program(printed: Program) -> Text {
+  var writer = csv.Writer.for_programs(';', line_ending: :lf)
+  for group in printed.groups {
+    if not group.is_late_entry {
+      writer.write_row([group.name, kind_text(printed, group.role), group.note])
+    }
+  }
+
+  // A tab would be taken for the separator.
+  writer.take_text().replace("\t", " ")
+}
+
+fn kind_text(printed: Program, role: Role) -> Text {
+  match role {
+    :float(true) => "immovable float"
+    :escort(float) => if printed.number(float) is some(number) { "escort of {number}" } else { "" }
+    else => role.kind().label().lower_ascii()
+  }
+}

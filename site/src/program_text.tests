@@ -1,0 +1,31 @@
+import ./sample
+
+fn roles(text: Str) -> List<Role> { read_program("", text).groups.map(group => group.role) }
+
+fn refusal(text: Str) -> Text {
+  _ = roles(text) catch problem { return problem.reason }
+  "accepted"
+}
+
+expect roles(" \n\n").is_empty()
+
+expect roles("A\n\nB; BAND\r\nC; escort\nD; immovable float")
+  == [:walkers, :band, :escort(4), :float(true)]
+
+expect roles("A; B\tfloat\nC\tescort of 1\nD\tfloat") == [:float(false), :escort(1), :float(false)]
+expect refusal("A; tuba") == "A: “tuba” isn't a kind of group."
+expect refusal("A\n; band") == "Group 2 has no name."
+expect refusal("A; escort") == "A: there's no float to escort."
+expect refusal("A; escort of 1") == "A: No. 1 isn't a float."
+expect refusal("A; float\nB; escort\nC; float") == "B: write “escort of 1” or “escort of 3”."
+
+test "a name may have quotation marks, and a note semicolons" {
+  printed = read_program("", `KG "Alaaf"; band; Loud; very loud`)
+  expect printed.groups[0].name == `KG "Alaaf"` and printed.groups[0].note == "Loud; very loud"
+}
+
+test "a program that's written out reads back the same" {
+  var printed = copy sample.morning().printed
+  printed.add(`"Tünnes"; Schäl`, :escort(5))
+  expect read_program(printed.title, write_program(printed)) == printed
+}
