@@ -95,8 +95,17 @@ h3 { margin: 0; font-family: var(--font-sans); font-size: 0.95rem; }
   background: var(--card);
 }
 
+@media screen and (max-width: 40rem) {
+  .steps { padding-inline: 0; }
+  .steps [role="tab"] { position: relative; flex: 1; flex-direction: column; gap: 0.1rem; min-height: 3.5rem; font-size: 0.72rem; }
+  .steps [role="tab"] > svg { width: 1.15rem; height: 1.15rem; }
+  .steps .badge { position: absolute; top: 0.3rem; left: calc(50% + 0.7rem); gap: 0; padding-inline: 0.25rem; }
+  .step-head button { flex: 1 1 auto; }
+}
+
 @media print {
   body { background: none; }
   main { padding: 0; }
-  .masthead, .steps, main button { display: none; }
+  .masthead { padding: 0; background: none; color: inherit; }
+  .masthead h1, .masthead::after, .steps, button { display: none; }
 }

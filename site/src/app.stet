@@ -65,7 +65,7 @@ view Page() {
 }
 
 view Masthead() {
-  <header class="masthead">
+  <header class="masthead" id="masthead">
     <hgroup>
       <h1>"Parade Lineup Put Right"</h1>
       <p>{desk.printed.title}</p>
@@ -93,6 +93,15 @@ view Masthead() {
 
 // The tabs never scroll away, so a flag that's raised far down a list is still seen here.
 view StepLabel(step: Step) {
+  icon = match step {
+    :program => icons.scroll_text
+    :lineup => icons.footprints
+    :decide => icons.scale
+    :runners => icons.list_checks
+    :announcer => icons.megaphone
+  }
+
+  <Icon name={icon}/>
   {step.title}
   if step == :decide and not desk.settled.flags.is_empty() {
     <span class="badge warning"><Icon name={icons.flag}/>"{desk.settled.flags.size}"</span>

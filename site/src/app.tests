@@ -1,5 +1,5 @@
 import test_tabs { css, open_tab }
-import ./page_helpers { drawn_street, go_to }
+import ./page_helpers { drawn_street, go_to, numbers_in }
 
 with test_tabs
 
@@ -45,4 +45,31 @@ test "a saved street with a stranger or a double in it is refused" {
   tab.store(:unsent, "parade", saved.replace("[1,3,2,", each("[99,3,2,", "[3,3,2,")))
   tab.reload()
   expect tab.is_visible("The saved parade couldn't be read, so this is the sample.")
+}
+
+test "the picture marks who has to move" {
+  tab = open_tab("/")
+  tab.click("Accept Pänz vum Veedel")
+  expect numbers_in(tab, ".stand.open") == "7 8 10 13" and numbers_in(tab, ".stand.accepted") == "3"
+}
+
+test "every step fits a phone" {
+  tab = open_tab("/")
+  tab.resize(360, 740)
+  tab.click("Accept Heinzelmännche")
+  for step in Step.all {
+    go_to(tab, step.title)
+    expect not tab.overflows_horizontally(css("html"))
+    expect not tab.overflows_horizontally(css(".steps"))
+  }
+}
+
+test "a printed sheet has the parade's name and the flags, and no controls" {
+  tab = open_tab("/")
+  tab.click("Accept Heinzelmännche")
+  go_to(tab, each("Runners", "Announcer"))
+  expect tab.is_visible("Print")
+  tab.set_printing(true)
+  expect tab.is_visible(css(".masthead p")) and tab.is_visible(css(".flag p"))
+  expect not tab.is_visible("Print") and not tab.is_visible(css(".steps"))
 }

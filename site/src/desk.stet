@@ -54,7 +54,10 @@ pub fn redo_last() {
   if @history.redo(edit current) { @saved.set(current) }
 }
 
-pub fn go_to(next: Step) { @saved_step.set(next) }
+pub fn go_to(next: Step) {
+  @saved_step.set(next)
+  Window.scroll_to("masthead")
+}
 
 pub fn rule(id: Id, verdict: Verdict?) { change(it => it.rule(id, verdict)) }
 

@@ -28,10 +28,10 @@ pub view RunnersStep() {
     }
   </header>
   <Flags/>
+  <Undecided/>
   <ol class="slips">
     for at, slip in @all key slip.move.group { <SlipCard slip={slip} at={at}/> }
   </ol>
-  <Undecided/>
   if desk.moves_left == 0 {
     <div class="ready" role="status">
       <Icon name={icons.party_popper}/>

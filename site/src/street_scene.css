@@ -31,7 +31,19 @@
   translate: calc(var(--place) * 100%);
 }
 
+.open, .ordered { --tone: var(--moves); }
+.accepted, .blocked { --tone: var(--announced); }
+.moved { --tone: var(--done); }
+.stand:not(.in_place) :global(.plate) { border-color: var(--tone); background: var(--tone); color: var(--card); }
+
+/* When the last move is done, everyone links arms and sways, as Cologne does. */
+@keyframes sway {
+  25% { rotate: -7deg; }
+  75% { rotate: 7deg; }
+}
+
 @media (prefers-reduced-motion: no-preference) {
+  .marching :global(.figure) { transform-origin: bottom; animation: sway 1.2s ease-in-out 4; }
   .stand { transition: translate 0.8s ease-in-out, opacity 0.3s; }
   @starting-style { .stand { opacity: 0; } }
 }

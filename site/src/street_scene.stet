@@ -1,5 +1,6 @@
 // A picture of the street as it stands now.
 import ./desk
+import ./differences { status_of }
 import ./figure { Figure }
 import ./tags { Number }
 
@@ -10,12 +11,21 @@ pub view StreetScene() {
     aria-label="The street, with the head of the parade on the left"
     tabindex="0"
   >
-    <div class="road" style.--count="{max(desk.street.size, 1)}">
+    <div
+      class="road"
+      class.marching={desk.step == :runners and desk.moves_left == 0}
+      style.--count="{max(desk.street.size, 1)}"
+    >
       <span class="head">"← Head of the parade"</span>
       // The elements keep the program's order, so that a group slides along when it moves.
       for group in desk.printed.groups {
         place = desk.street.find(group.id) else continue
-        <div class="stand" style.--place="{place}" data-place="{place}" title={group.name}>
+        <div
+          class="stand {status_of(desk.morning, desk.settled, group.id).name}"
+          style.--place="{place}"
+          data-place="{place}"
+          title={group.name}
+        >
           <Figure group={group}/>
           <Number id={group.id}/>
         </div>
