@@ -1,0 +1,62 @@
+// Checks the brief's rules against what the page really shows, on mornings made at random.
+import json
+import test_tabs { BrowserTab, css, open_tab }
+import ./helpers { muddled_parade, parade_of }
+import ./page_helpers { drawn_street, go_to, numbers_in }
+import ./parade { Parade }
+
+with test_tabs
+
+fn open_with(morning: Parade) -> BrowserTab {
+  tab = open_tab("/")
+  tab.store(:unsent, "parade", json.encode(morning))
+  tab
+}
+
+// Does as the slips' own words say, counting the groups that are passed as a runner would.
+fn walk_the_slips(tab: BrowserTab) -> List<Text> {
+  var street = drawn_street(tab).words().list().map(word => Text(word))
+  errands = tab.texts(css(".go"))
+  for at, number in tab.texts(css(".slip .plate")) {
+    words = errands[at].words().list()
+    passed = words[4].to_int() else panic("the slip gives no count")
+    from = street.find(number) else panic("the group isn't on the street")
+    to = if words[2] == "forward" { from - passed } else { from + passed }
+    street.insert(to, street.remove(from))
+    expect errands[at].contains(
+      if to == 0 { "the very front" } else { "behind No. {street[to - 1]} " }
+    )
+  }
+
+  street
+}
+
+test "runners who follow their slips make the parade that the announcer calls" {
+  morning = muddled_parade(u32(each(0..25)))
+  tab = open_with(morning)
+  settled = numbers_in(tab, ".settled")
+  expect settled == morning.settlement().lineup.map(id => "{id}").join(" ")
+  expect tab.texts(css(".flag p"))
+    == morning.settlement().flags.map(it => it.sentence(morning.printed))
+  go_to(tab, "Runners")
+  expect walk_the_slips(tab).join(" ") == settled
+  expect not tab.texts(css(".slip .plate")).any(number => number == "4" or number == "13")
+  go_to(tab, "Announcer")
+  expect numbers_in(tab, ".calls") == settled
+}
+
+test "random taps never break the page" {
+  set_time_limit(3m)
+  tab = open_tab("/")
+  go_to(tab, each("Program", "Lineup", "Decide", "Runners", "Announcer"))
+  tab.run_random_steps(50)
+}
+
+test "a parade of 200 groups can be settled" {
+  set_time_limit(2m)
+  street = List.filled_by(200, at => (Int(at) ^ 1) + 1)
+  tab = open_with(parade_of("BWWFWWWXWW".repeat(20), street))
+  expect tab.texts(css("h2")) == ["100 of 200 groups can stay put"]
+  tab.click("Accept Walking group 2")
+  expect tab.texts(css("h2")) == ["101 of 200 groups can stay put"]
+}
