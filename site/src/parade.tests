@@ -1,3 +1,4 @@
+import random
 import ./helpers { muddled_parade, parade_of }
 
 test "a group that's tapped twice, or isn't in the program, is ignored" {
@@ -74,4 +75,26 @@ test "a float that breaks down after its move stays where it got to" {
   morning.update_group(Group { id: 3, name: "Broken", role: :float(true) })
   expect morning.street() == [1, 2, 3, 6, 4, 5]
   expect morning.settlement().moves == [Move { group: 6, behind: 5 }]
+}
+
+test "a group ends up where it was last sent, and stays there once the moves are made" {
+  for seed in 0..600 {
+    var morning = muddled_parade(u32(seed)), rng = random.new(u32(seed))
+    street = morning.street()
+    for _ in 0..3 {
+      (id, leader) = (street[rng.below(street.size)], street[rng.below(street.size)])
+      if id == leader or morning.printed.is_immovable(id) { continue }
+      morning.rule(id, :sent(leader))
+      expect moves.ahead_of(without_escorts_of(morning, id, leader), id) == leader
+    }
+
+    morning.set_done(street.size)
+    morning.catch_up()
+    expect morning.settlement().moves.is_empty()
+  }
+}
+
+// The settled lineup, leaving out the escorts that may walk between a float and its leader.
+fn without_escorts_of(morning: Parade, float: Id, leader: Id) -> List<Id> {
+  morning.settlement().lineup.filter(id => id == leader or morning.printed.float_of(id) != float)
 }
