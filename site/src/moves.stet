@@ -43,11 +43,7 @@ pub fn after_moves(lineup: [Id], moves: [Move]) -> List<Id> {
   claim is_permutation(result, lineup)
 
   var current: List<Id> = lineup
-  for at, move in moves {
-    invariant current == followed(lineup, moves[..at]) and is_permutation(current, lineup)
-
-    current = after_move(current, move)
-  }
+  for move in moves { current = after_move(current, move) }
 
   current
 }

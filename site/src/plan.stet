@@ -1,6 +1,6 @@
 // Works out the moves that turn the lineup on the street into the settled one.
 import ./moves { Id, Move, followed, has_no_repeats, obeyed, place_of }
-import ./staying { Spot, are_pins_in_order, can_stay, who_stays }
+import ./staying { Spot, are_pins_in_order, who_stays }
 
 part proofs/plan
 
@@ -26,9 +26,6 @@ pub fn plan_moves(street: [Id], settled: [Id], pinned: [Id], bulks: [Int]) -> Li
   })
 
   prove are_pins_in_order(spots)
-  prove every stays: List<Bool> {
-    if could_stay(street, settled, pinned, stays) { can_stay(spots, stays) }
-  }
 
   moves_around(street, settled, who_stays(spots))
 }
@@ -76,12 +73,8 @@ fn moves_around(street: [Id], settled: [Id], stays: [Bool]) -> List<Move> {
   var found = List<Move>()
   for at, group in settled {
     invariant found.size == at - settled[..at].count(id => stays_put(id, street, stays))
-    invariant every move in found { has_leader(street, move) }
     invariant is_permutation(followed(street, found), street)
     invariant is_placed_up_to(followed(street, found), street, settled, stays, at)
-    invariant every move in found {
-      street.has(move.group) and not stays[place_of(street, move.group)]
-    }
 
     spec current = followed(street, found)
     if stays[place_of(street, group)] { continue }

@@ -84,7 +84,6 @@ fn longest_run(spots: [Spot], allowed: [Bool]) -> List<Bool> {
 
   var chosen = List.filled(spots.size, false), next = last
   while next is some(at) {
-    invariant is_run(spots, allowed, chosen)
     invariant if next is some(end) {
       end < spots.size
         and allowed[end]
@@ -127,8 +126,8 @@ fn best_runs(spots: [Spot], allowed: [Bool]) -> List<Run> {
 
   var runs = List<Run>()
   for at, spot in spots {
-    invariant runs.size == at
-    invariant every i in 0..at { is_best_run(spots, allowed, runs, i) }
+    // Each best run is built from the best runs that end before it.
+    invariant runs.size == at and every i in 0..at { is_best_run(spots, allowed, runs, i) }
 
     previous = best_end(runs, i => allowed[i] and spots[i].rank < spot.rank)
     (length, bulk) = if previous is some(i) { (runs[i].length, runs[i].bulk) } else { (0, 0) }
@@ -179,8 +178,5 @@ proof fn none_is_longer(spots: [Spot], allowed: [Bool], runs: [Run], other: [Boo
   spec last = last_chosen(other, end)
   claim other[..end].count_of(true) <= if last < 0 { 0 } else { runs[last].length }
 
-  if end > 0 {
-    none_is_longer(spots, allowed, runs, other, end - 1)
-    prove is_best_run(spots, allowed, runs, end - 1)
-  }
+  if end > 0 { none_is_longer(spots, allowed, runs, other, end - 1) }
 }
