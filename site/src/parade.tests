@@ -98,3 +98,11 @@ test "a group ends up where it was last sent, and stays there once the moves are
 fn without_escorts_of(morning: Parade, float: Id, leader: Id) -> List<Id> {
   morning.settlement().lineup.filter(id => id == leader or morning.printed.float_of(id) != float)
 }
+
+test "an order is used up once it has been carried out" {
+  var morning = parade_of("WWWW", [3, 1, 2])
+  morning.rule(3, :corrected)
+  morning.set_done(1)
+  morning.arrive(4)
+  expect morning.verdict(3) is none
+}

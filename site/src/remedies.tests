@@ -16,3 +16,7 @@ test "no escort is taken from its float to part two bands" {
 test "an escort that's printed far from its float is sent to it" {
   expect remedy(parade_of("FW1", [1, 2, 3])) == Ruling { group: 3, verdict: :sent(1) }
 }
+
+test "walkers who already part two bands are left there" {
+  expect remedy(parade_of("BWBBFW", [1, 2, 3, 4, 5, 6])) == Ruling { group: 6, verdict: :sent(3) }
+}

@@ -1,5 +1,5 @@
 import test_tabs { css, open_tab }
-import ./page_helpers { drawn_street, go_to, open_with_street }
+import ./page_helpers { drawn_street, go_to, numbers_in, open_with_street }
 
 with test_tabs
 
@@ -72,4 +72,15 @@ test "the message has only the moves that are left" {
     Find them between No. 1 Standartenträger and No. 2 Spillmannszoch.
     Take them back past 1 group, to directly behind No. 2 Spillmannszoch.
     """
+}
+
+test "the differences take account of the moves that have been made" {
+  tab = open_tab("/")
+  go_to(tab, "Runners")
+  tab.click("Move 1 is done")
+  go_to(tab, "Decide")
+  expect tab.texts(css("h2")) == ["11 of 15 groups can stay put"]
+  expect numbers_in(tab, ".now") == "1 2 3 4 5 6 9 7 8 11 14 13 10 15 16"
+  expect tab.texts(css(".verdict"))[0] == "Moved"
+  expect tab.texts(css(".forecast"))[0] == "Harmless to accept. It saves 2 moves."
 }
