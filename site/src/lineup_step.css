@@ -19,7 +19,7 @@ h3 { margin-bottom: 0.5rem; }
   .side-by-side :global(.tag) { gap: 0.3rem; }
   .side-by-side :global(.name) { overflow: hidden; overflow-wrap: normal; text-overflow: ellipsis; }
   .side-by-side :global(.street > li) { gap: 0; padding-inline: 0; }
-  .side-by-side :global(.street > li > button) { width: 1.5rem; min-width: 0; padding-inline: 0; }
+  .side-by-side :global(.street > li > button) { width: 1.5rem; min-width: 0; padding-inline: 0.375rem; }
   .side-by-side :global(.plate) { min-width: 1.5rem; }
   .tap { padding-inline: 0.35rem; }
   .tap[aria-disabled="true"] { text-decoration: line-through; }
