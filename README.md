@@ -36,7 +36,7 @@ The proofs are about the source. Stet 56's browser build gets `verdict == some(:
 
 - A move takes one group out of line and puts it directly behind another, or at the head. The rest close up, so an immovable float may roll along but never passes anyone.
 - A group that isn't tapped in is absent. A late entry has no number, and starts out accepted where it stands.
-- An undecided difference is planned as a correction. The two sheets say so on screen and on paper, though not in a copied message.
+- An undecided difference is planned as a correction. The two sheets say so, and a copied message is marked as a draft.
 - If two sets that could stay are equally large, walkers move before bands, and bands before floats.
 - If immovable floats are the wrong way round, the printed order can't be had. As few as possible give up their places, and the order is announced as it is.
 - When a float gives up its printed place or is sent elsewhere, its escorts go with it, unless they have places of their own.

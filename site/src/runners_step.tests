@@ -58,12 +58,15 @@ test "the sheet says so while it has moves that weren't ordered" {
   expect tab.count(css(".undecided")) == 0
 }
 
-test "the message has only the moves that are left" {
+test "the message has only the moves that are left, and is a draft until they're ordered" {
   tab = open_with_street([3, 2, 7, 1])
   go_to(tab, "Runners")
   expect tab.texts(css(".find"))[0] == "Find them at the tail of the parade."
   expect tab.texts(css(".go"))[0] == "Take them forward past 3 groups, to the very front."
   tab.click("Move 1 is done")
+  tab.click("Copy as a message")
+  expect tab.copied()?.starts_with("DRAFT, with 1 move not yet ordered. Veedelszoch") else false
+  tab.click("Order all undecided moves")
   tab.click("Copy as a message")
   expect tab.copied() == """
     Veedelszoch der KG Löstige Dürpel: moves to make, in this order
