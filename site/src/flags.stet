@@ -1,5 +1,5 @@
 // What's wrong with an order, which the marshal has to be told before he accepts it.
-import ./moves { Id }
+import ./moves { Id, place_of }
 import ./program { Program }
 
 pub type Flag =
@@ -18,29 +18,60 @@ pub spec fn is_separated(printed: Program, lineup: [Id], float_at: Int, escort_a
     }
 }
 
-// Every two bands in a row are flagged, and so is every escort that's cut off from its float.
+// The float is in the lineup, and this escort of it isn't.
+pub spec fn lacks_escort(printed: Program, lineup: [Id], float: Id, escort: Id) -> Bool {
+  printed.float_of(escort) == float and lineup.has(float) and not lineup.has(escort)
+}
+
+pub spec fn misses_no_absence(printed: Program, lineup: [Id], found: [Flag]) -> Bool {
+  every float in lineup {
+    every group in printed.groups {
+      if lacks_escort(printed, lineup, float, group.id) {
+        found.has(:escort_absent(float, group.id))
+      }
+    }
+  }
+}
+
+// Every two bands in a row are flagged, and so is every escort that's cut off from its float, or
+// whose float has come without it.
 pub spec fn misses_nothing(printed: Program, lineup: [Id], found: [Flag]) -> Bool {
   (every at in 1..lineup.size {
     if printed.is_band(lineup[at - 1]) and printed.is_band(lineup[at]) {
       found.has(:bands_together(lineup[at - 1], lineup[at]))
     }
   })
-    and every float_at, float in lineup {
+    and (every float_at, float in lineup {
       every escort_at, escort in lineup {
         if is_separated(printed, lineup, float_at, escort_at) {
           found.has(:separated(float, escort))
         }
       }
-    }
+    })
+    and misses_no_absence(printed, lineup, found)
+}
+
+// What the flag says is so.
+pub spec fn is_warranted(printed: Program, lineup: [Id], flag: Flag) -> Bool {
+  match flag {
+    :bands_together(ahead, behind) => printed.is_band(ahead)
+      and printed.is_band(behind)
+      and any at in 1..lineup.size { lineup[at - 1] == ahead and lineup[at] == behind }
+    :separated(float, escort) =>
+      is_separated(printed, lineup, place_of(lineup, float), place_of(lineup, escort))
+    :escort_absent(float, escort) => lacks_escort(printed, lineup, float, escort)
+  }
 }
 
 pub fn flags_for(printed: Program, lineup: [Id]) -> List<Flag> {
   claim if moves.has_no_repeats(lineup) { misses_nothing(printed, lineup, result) }
+  claim every flag in result { is_warranted(printed, lineup, flag) }
 
   band_flags(printed, lineup) + separation_flags(printed, lineup) + absence_flags(printed, lineup)
 }
 
 fn band_flags(printed: Program, lineup: [Id]) -> List<Flag> {
+  claim every flag in result { is_warranted(printed, lineup, flag) }
   claim every at in 1..lineup.size {
     if printed.is_band(lineup[at - 1]) and printed.is_band(lineup[at]) {
       result.has(:bands_together(lineup[at - 1], lineup[at]))
@@ -59,6 +90,7 @@ fn band_flags(printed: Program, lineup: [Id]) -> List<Flag> {
 }
 
 fn separation_flags(printed: Program, lineup: [Id]) -> List<Flag> {
+  claim every flag in result { is_warranted(printed, lineup, flag) }
   claim if moves.has_no_repeats(lineup) {
     every float_at, float in lineup {
       every escort_at, escort in lineup {
@@ -82,6 +114,9 @@ fn separation(printed: Program, lineup: [Id], escort: Id) -> Flag? {
 
 // A float whose escort never came is as unguarded as one whose escort is elsewhere.
 fn absence_flags(printed: Program, lineup: [Id]) -> List<Flag> {
+  claim every flag in result { is_warranted(printed, lineup, flag) }
+  claim misses_no_absence(printed, lineup, result)
+
   var found = List<Flag>()
   for group in printed.groups {
     if group.role is :escort(float) and lineup.has(float) and not lineup.has(group.id) {

@@ -73,6 +73,7 @@ pub fn Program.behind(self, leader: Id?) -> Text {
 fn Program.role(self, id: Id) -> Role? { @groups.get(@place(id))?.role }
 
 pub fn Program.is_band(self, id: Id) -> Bool {
+  claim if result { @has(id) }
   claim every group in @groups {
     if group.id == id { result == (group.role == :band) }
   }
@@ -81,6 +82,7 @@ pub fn Program.is_band(self, id: Id) -> Bool {
 }
 
 pub fn Program.is_immovable(self, id: Id) -> Bool {
+  claim if result { @has(id) }
   claim every group in @groups {
     if group.id == id { result == (group.role == :float(true)) }
   }
@@ -90,6 +92,7 @@ pub fn Program.is_immovable(self, id: Id) -> Bool {
 
 // The float that this group escorts, if it's an escort.
 pub fn Program.float_of(self, id: Id) -> Id? {
+  claim if result is not none { @has(id) }
   claim every group in @groups {
     if group.id == id {
       if group.role is :escort(float) { result == float } else { result is none }

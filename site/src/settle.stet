@@ -1,5 +1,5 @@
 // Brings the program, the street and the marshal's rulings together into one plan.
-import ./flags { Flag, flags_for, misses_nothing }
+import ./flags { Flag, flags_for, is_warranted, misses_nothing }
 import ./moves { Id, Move, after_move, followed, has_no_repeats, place_of }
 import ./placing { Berth, berths, blocked_floats }
 import ./plan { could_stay, has_leader, keeps_order, plan_moves }
@@ -43,8 +43,9 @@ pub fn settle(printed: Program, street: [Id], rulings: [Ruling]) -> Settlement {
     }
   }
 
-  // Bands together, and floats that are separated from their escorts, are always flagged.
+  // Bands together, separated escorts and absent escorts are always flagged, and no flag is false.
   claim misses_nothing(printed, result.lineup, result.flags)
+  claim every flag in result.flags { is_warranted(printed, result.lineup, flag) }
 
   accepted = street.filter(id => is_accepted(rulings, id))
   pinned = street.filter(id => printed.is_immovable(id) or accepted.has(id))
