@@ -1,17 +1,46 @@
-// Proposes where the groups that are out of place should fall in. Nothing here is proved, since
-// settle.stet makes a lawful lineup out of whatever it proposes.
-import ./moves { Id, place_of }
+// Proposes where the groups that are out of place should fall in.
+import ./moves { Id, has_no_repeats, place_of }
 import ./program { Program }
-import ./staying { Spot, who_stays }
+import ./staying { Spot, can_stay, who_stays }
+
+part proofs/placing
 
 // A place on the street, and how far ahead of it (below 0) or behind it (above 0) to fall in.
 pub type Berth = (Int, Int)
 
+// Each two of the chosen groups in this lineup stand the way round that they were printed.
+pub spec fn is_as_printed(printed: Program, lineup: [Id], is_chosen: fn(Id) -> Bool) -> Bool {
+  every j in 0..lineup.size {
+    every i in 0..j {
+      if is_chosen(lineup[i]) and is_chosen(lineup[j]) {
+        printed.place(lineup[i]) < printed.place(lineup[j])
+      }
+    }
+  }
+}
+
+// Without the blocked ones, these floats are in the printed order, and no fewer would do.
+pub spec fn are_fewest_blocked(printed: Program, floats: [Id], blocked: [Id]) -> Bool {
+  (every id in blocked { floats.has(id) })
+    and is_as_printed(printed, floats, id => not blocked.has(id))
+    and every other: List<Id> {
+      if is_as_printed(printed, floats, id => not other.has(id)) {
+        blocked.size <= floats.count(id => other.has(id))
+      }
+    }
+}
+
 // Two immovable floats can't pass each other, so if they're the wrong way round, one has to give up
 // its printed place. This picks as few as it can, and of those the furthest from where they belong.
 pub fn blocked_floats(printed: Program, street: [Id], accepted: [Id]) -> List<Id> {
+  proved require has_no_repeats(street)
+
+  spec stuck = street.filter(id => printed.is_immovable(id) and not accepted.has(id))
+  claim are_fewest_blocked(printed, stuck, result)
+
   wanted = street.sorted_by(id => printed.place(id))
   floats = street.filter(id => printed.is_immovable(id) and not accepted.has(id))
+  prove has_no_repeats(floats)
   kept = largest_in_order(floats, id => {
     Spot {
       rank: printed.place(id),
@@ -19,12 +48,57 @@ pub fn blocked_floats(printed: Program, street: [Id], accepted: [Id]) -> List<Id
     }
   })
 
-  floats.filter(id => not kept.has(id))
+  blocked = floats.filter(id => not kept.has(id))
+  prove blocked.size == floats.count(id => not kept.has(id))
+  prove are_fewest_blocked(printed, floats, blocked)
+  prove floats == stuck
+  blocked
+}
+
+pub spec fn ranks_rise(lineup: [Id], spot: fn(Id) -> Spot, is_chosen: fn(Id) -> Bool) -> Bool {
+  every j in 0..lineup.size {
+    every i in 0..j {
+      if is_chosen(lineup[i]) and is_chosen(lineup[j]) {
+        spot(lineup[i]).rank < spot(lineup[j]).rank
+      }
+    }
+  }
 }
 
 pub fn largest_in_order(lineup: [Id], spot: fn(Id) -> Spot) -> List<Id> {
-  stays = who_stays(lineup.map(id => spot(id)))
-  lineup.filter(id => stays[place_of(lineup, id)])
+  claim every id in result { lineup.has(id) }
+  claim every id in lineup {
+    if spot(id).is_pinned { result.has(id) }
+  }
+
+  claim if has_no_repeats(lineup) and ranks_rise(lineup, spot, id => spot(id).is_pinned) {
+    ranks_rise(lineup, spot, id => result.has(id))
+  }
+
+  claim every other: List<Id> {
+    if has_no_repeats(lineup)
+        and ranks_rise(lineup, spot, id => not other.has(id))
+        and every id in lineup { not spot(id).is_pinned } {
+      lineup.count(id => not result.has(id)) <= lineup.count(id => other.has(id))
+    }
+  }
+
+  spots = lineup.map(id => spot(id))
+  stays = who_stays(spots)
+  kept = lineup.filter(id => stays[place_of(lineup, id)])
+  prove every other: List<Id> {
+    if has_no_repeats(lineup)
+        and ranks_rise(lineup, spot, id => not other.has(id))
+        and every id in lineup { not spot(id).is_pinned } {
+      lineup.count(id => not kept.has(id)) <= lineup.count(id => other.has(id))
+    }
+  } by {
+    prove can_stay(spots, lineup.map(id => not other.has(id)))
+    leavers_are_counted(lineup, stays, id => not kept.has(id))
+    leavers_are_counted(lineup, lineup.map(id => not other.has(id)), id => other.has(id))
+  }
+
+  kept
 }
 
 // The `excused` groups have given up their printed places, and their escorts go with them. The

@@ -48,6 +48,8 @@ pub fn Program.ids(self) -> List<Id> { @groups.map(group => group.id) }
 pub fn Program.has(self, id: Id) -> Bool { @groups.any(group => group.id == id) }
 
 pub fn Program.place(self, id: Id) -> Size {
+  claim every at, group in @groups { (group.id == id) == (result == at) }
+
   @groups.find_where(group => group.id == id) else @groups.size
 }
 

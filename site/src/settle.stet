@@ -1,7 +1,7 @@
 // Brings the program, the street and the marshal's rulings together into one plan.
 import ./flags { Flag, flags_for, is_warranted, misses_nothing }
 import ./moves { Id, Move, after_move, followed, has_no_repeats, place_of }
-import ./placing { Berth, berths, blocked_floats }
+import ./placing { Berth, are_fewest_blocked, berths, blocked_floats }
 import ./plan { could_stay, has_leader, keeps_order, plan_moves }
 import ./program { Program }
 import ./rulings { Ruling, is_accepted, verdict_on }
@@ -43,6 +43,10 @@ pub fn settle(printed: Program, street: [Id], rulings: [Ruling]) -> Settlement {
     }
   }
 
+  // A float is only blocked if immovable floats are the wrong way round, and no fewer would do.
+  spec stuck = street.filter(id => printed.is_immovable(id) and not is_accepted(rulings, id))
+  claim are_fewest_blocked(printed, stuck, result.blocked)
+
   // Bands together, separated escorts and absent escorts are always flagged, and no flag is false.
   claim misses_nothing(printed, result.lineup, result.flags)
   claim every flag in result.flags { is_warranted(printed, result.lineup, flag) }
@@ -50,6 +54,7 @@ pub fn settle(printed: Program, street: [Id], rulings: [Ruling]) -> Settlement {
   accepted = street.filter(id => is_accepted(rulings, id))
   pinned = street.filter(id => printed.is_immovable(id) or accepted.has(id))
   blocked = blocked_floats(printed, street, accepted)
+  prove stuck == street.filter(id => printed.is_immovable(id) and not accepted.has(id))
   errands = rulings.flat_map(ruling => errands_for(printed, street, rulings, ruling))
   sent = errands.map(errand => errand.group)
   arranged = arrange(street, pinned, berths(printed, street, accepted + blocked, sent))
