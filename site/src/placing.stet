@@ -101,12 +101,42 @@ pub fn largest_in_order(lineup: [Id], spot: fn(Id) -> Spot) -> List<Id> {
   kept
 }
 
+// This group has no reason to be anywhere but in its printed place.
+pub spec fn is_regular(printed: Program, excused: [Id], sent: [Id], id: Id) -> Bool {
+  not excused.has(id)
+    and not sent.has(id)
+    and not (printed.float_of(id) is some(float) and excused.has(float))
+}
+
 // The `excused` groups have given up their printed places, and their escorts go with them. The
-// `sent` ones are left for the caller to place, and all the others are put in the printed order. A
-// group that gets no berth is right where it is.
+// `sent` ones are left for the caller to place, and all the others are put in the printed order.
 pub fn berths(printed: Program, street: [Id], excused: [Id], sent: [Id]) -> Map<Id, Berth> {
+  proved require has_no_repeats(street)
+  proved require is_as_printed(
+    printed,
+    street,
+    id => printed.is_immovable(id) and not excused.has(id),
+  )
+  claim every id in street {
+    if is_regular(printed, excused, sent, id) {
+      result.has(id) and if printed.is_immovable(id) { is_standing_at(street, id, result[id]) }
+    }
+  }
+
+  claim every one in street {
+    every other in street {
+      if is_regular(printed, excused, sent, one)
+          and is_regular(printed, excused, sent, other)
+          and printed.place(one) < printed.place(other) {
+        result[one] < result[other]
+      }
+    }
+  }
+
   var found = Map<Id, Berth>(), regulars = List<Id>()
-  for id in street {
+  for at, id in street {
+    invariant regulars == street[..at].filter(it => is_regular(printed, excused, sent, it))
+
     if excused.has(id) or sent.has(id) { continue }
     if printed.float_of(id) is some(float) and excused.has(float) {
       found[id] = (place_of(street, float), Int(printed.place(id)) - printed.place(float))
@@ -115,40 +145,114 @@ pub fn berths(printed: Program, street: [Id], excused: [Id], sent: [Id]) -> Map<
     }
   }
 
-  for gap in gaps(printed, regulars) { fill(printed, street, excused, gap, edit found) }
+  prove has_no_repeats(regulars)
+  prove every j in 0..regulars.size {
+    every i in 0..j {
+      place_of(street, regulars[i]) < place_of(street, regulars[j])
+    }
+  }
+
+  prove is_as_printed(printed, regulars, id => printed.is_immovable(id))
+  staying = largest_in_order(regulars, id => {
+    Spot { rank: printed.place(id), is_pinned: printed.is_immovable(id), bulk: printed.bulk(id) }
+  })
+
+  prove is_as_printed(printed, regulars, id => staying.has(id))
+  wanted = regulars.sorted_by(id => printed.place(id))
+  prove has_no_repeats(wanted)
+  in_order = berths_in_order(printed, street, excused, wanted, staying)
+  for at, id in wanted {
+    invariant every i in 0..at { found.get(wanted[i]) == in_order[i] }
+
+    found[id] = in_order[at]
+  }
+
   found
+}
+
+pub spec fn is_standing_at(street: [Id], id: Id, berth: Berth) -> Bool {
+  berth.0 == place_of(street, id) and berth.1 == 0
+}
+
+spec fn are_rising(found: [Berth]) -> Bool {
+  every j in 0..found.size {
+    every i in 0..j { found[i] < found[j] }
+  }
 }
 
 // A stretch between two groups that stay, or an end of the parade, and who belongs in it.
 data Gap { ahead: Id? = none, movers: List<Id> = [], behind: Id? = none }
 
-fn gaps(printed: Program, regulars: [Id]) -> List<Gap> {
-  staying = largest_in_order(regulars, id => {
-    Spot { rank: printed.place(id), is_pinned: printed.is_immovable(id), bulk: printed.bulk(id) }
-  })
+fn Gap.start(self, street: [Id]) -> Int {
+  if @ahead is some(id) { place_of(street, id) } else { -1 }
+}
 
-  var found = List<Gap>(), gap = Gap {}
-  for id in regulars.sorted_by(id => printed.place(id)) {
+fn Gap.end(self, street: [Id]) -> Int {
+  if @behind is some(id) { place_of(street, id) } else { street.size }
+}
+
+// A berth for each of the `wanted` groups, which puts them in that order around those that stay.
+fn berths_in_order(
+  printed: Program,
+  street: [Id],
+  excused: [Id],
+  wanted: [Id],
+  staying: [Id],
+) -> List<Berth> {
+  proved require every id in staying { street.has(id) }
+  proved require every j in 0..wanted.size {
+    every i in 0..j {
+      if staying.has(wanted[i]) and staying.has(wanted[j]) {
+        place_of(street, wanted[i]) < place_of(street, wanted[j])
+      }
+    }
+  }
+
+  claim result.size == wanted.size and are_rising(result)
+  claim every at, id in wanted {
+    if staying.has(id) { is_standing_at(street, id, result[at]) }
+  }
+
+  var found = List<Berth>(), gap = Gap {}
+  for at, id in wanted {
+    invariant found.size + gap.movers.size == at and are_rising(found)
+    invariant every i in 0..at {
+      if staying.has(wanted[i]) {
+        i < found.size and is_standing_at(street, wanted[i], found[i])
+      }
+    }
+
+    invariant if gap.ahead is some(ahead) {
+      found.size > 0 and wanted[found.size - 1] == ahead and staying.has(ahead)
+    } else {
+      found.is_empty()
+    }
+
     if staying.has(id) {
-      found.push(Gap { ..gap, behind: id })
+      found += fill(printed, street, excused, Gap { ..gap, behind: id })
+      found.push((place_of(street, id), 0))
       gap = Gap { ahead: id }
     } else {
       gap.movers.push(id)
     }
   }
 
-  found.push(gap)
-  found.filter(it => not it.movers.is_empty())
+  found + fill(printed, street, excused, gap)
 }
 
-fn fill(printed: Program, street: [Id], excused: [Id], gap: Gap, edit found: Map<Id, Berth>) {
-  start = if gap.ahead is some(id) { Int(place_of(street, id)) } else { -1 }
-  end = if gap.behind is some(id) { place_of(street, id) } else { street.size }
+// A berth for each of the gap's movers.
+fn fill(printed: Program, street: [Id], excused: [Id], gap: Gap) -> List<Berth> {
+  proved require gap.start(street) < gap.end(street)
+  claim result.size == gap.movers.size and are_rising(result)
+  claim every berth in result { (gap.start(street), 0) < berth < (gap.end(street), 0) }
+
+  if gap.movers.is_empty() { return [] }
+  (start, end) = (gap.start(street), gap.end(street))
   guests = street[start + 1..end].filter(id => excused.has(id))
   in_front = count_ahead_of_guests(printed, gap, guests)
-  for at, id in gap.movers {
-    found[id] = if at < in_front { (start, at + 1) } else { (end, Int(at) - gap.movers.size) }
-  }
+  List.filled_by(gap.movers.size, at => {
+    if at < in_front { (start, Int(at) + 1) } else { (end, Int(at) - gap.movers.size) }
+  })
 }
 
 // Excused groups may be standing in the gap. The movers part around them where it does least harm.

@@ -18,5 +18,11 @@ pub fn verdict_on(rulings: [Ruling], group: Id) -> Verdict? {
 
 // This has to be a pattern. In a page, Stet 56 compiles `== some(:accepted)` as a test for none.
 pub fn is_accepted(rulings: [Ruling], group: Id) -> Bool {
+  claim if result { rulings.has(Ruling { group, verdict: :accepted }) }
+
   verdict_on(rulings, group) is some(:accepted)
+}
+
+pub spec fn was_sent(rulings: [Ruling], group: Id) -> Bool {
+  any ruling in rulings { ruling.group == group and ruling.verdict is :sent(_) }
 }

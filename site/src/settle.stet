@@ -1,10 +1,12 @@
 // Brings the program, the street and the marshal's rulings together into one plan.
 import ./flags { Flag, flags_for, is_warranted, misses_nothing }
 import ./moves { Id, Move, after_move, followed, has_no_repeats, place_of }
-import ./placing { Berth, are_fewest_blocked, berths, blocked_floats }
+import ./placing { Berth, are_fewest_blocked, berths, blocked_floats, is_as_printed, is_regular }
 import ./plan { could_stay, has_leader, keeps_order, plan_moves }
 import ./program { Program }
-import ./rulings { Ruling, is_accepted, verdict_on }
+import ./rulings { Ruling, is_accepted, verdict_on, was_sent }
+
+part proofs/settle
 
 pub data Settlement {
   lineup: List<Id>,
@@ -14,6 +16,17 @@ pub data Settlement {
   pinned: List<Id>,
   // The immovable floats that another one keeps from their printed places.
   blocked: List<Id>,
+}
+
+// The only reasons for a group to march out of its printed order: it was accepted, sent elsewhere
+// or blocked, or the float that it escorts was.
+pub spec fn has_excuse(printed: Program, rulings: [Ruling], blocked: [Id], id: Id) -> Bool {
+  gave_up_place(rulings, blocked, id)
+    or (printed.float_of(id) is some(float) and gave_up_place(rulings, blocked, float))
+}
+
+pub spec fn gave_up_place(rulings: [Ruling], blocked: [Id], id: Id) -> Bool {
+  is_accepted(rulings, id) or was_sent(rulings, id) or blocked.has(id)
 }
 
 // A difference that has no ruling yet is planned as a correction.
@@ -43,6 +56,11 @@ pub fn settle(printed: Program, street: [Id], rulings: [Ruling]) -> Settlement {
     }
   }
 
+  // The groups that have no excuse march in the printed order.
+  claim is_as_printed(printed, result.lineup, id => {
+    printed.has(id) and not has_excuse(printed, rulings, result.blocked, id)
+  })
+
   // A float is only blocked if immovable floats are the wrong way round, and no fewer would do.
   spec stuck = street.filter(id => printed.is_immovable(id) and not is_accepted(rulings, id))
   claim are_fewest_blocked(printed, stuck, result.blocked)
@@ -57,7 +75,18 @@ pub fn settle(printed: Program, street: [Id], rulings: [Ruling]) -> Settlement {
   prove stuck == street.filter(id => printed.is_immovable(id) and not accepted.has(id))
   errands = rulings.flat_map(ruling => errands_for(printed, street, rulings, ruling))
   sent = errands.map(errand => errand.group)
-  arranged = arrange(street, pinned, berths(printed, street, accepted + blocked, sent))
+  excused = accepted + blocked
+  arranged = arrange(street, pinned, berths(printed, street, excused, sent))
+  prove is_as_printed(
+    printed,
+    arranged,
+    id => printed.has(id) and is_regular(printed, excused, sent, id),
+  )
+  prove every id in sent { has_excuse(printed, rulings, blocked, id) }
+  prove every id in street {
+    has_excuse(printed, rulings, blocked, id) or is_regular(printed, excused, sent, id)
+  }
+
   lineup = run_errands(street, arranged, pinned, errands)
 
   // If it's all the same, the group that the marshal sent is the one to move.
@@ -69,6 +98,11 @@ pub fn settle(printed: Program, street: [Id], rulings: [Ruling]) -> Settlement {
 fn arrange(street: [Id], pinned: [Id], proposed: Map<Id, Berth>) -> List<Id> {
   proved require has_no_repeats(street)
   claim is_permutation(result, street) and keeps_order(street, result, pinned)
+  claim every j in 0..result.size {
+    every i in 0..j {
+      berth_of(street, pinned, proposed, result[i]) <= berth_of(street, pinned, proposed, result[j])
+    }
+  }
 
   street.sorted_by(id => berth_of(street, pinned, proposed, id))
 }
@@ -80,6 +114,11 @@ fn berth_of(street: [Id], pinned: [Id], proposed: Map<Id, Berth>, id: Id) -> Ber
 
 // Where a ruling sends its group. A float takes along the escorts that have no place of their own.
 fn errands_for(printed: Program, street: [Id], rulings: [Ruling], ruling: Ruling) -> List<Move> {
+  claim every errand in result {
+    ruling.verdict is :sent(_)
+      and (errand.group == ruling.group or printed.float_of(errand.group) == ruling.group)
+  }
+
   :sent(leader) = ruling.verdict else return []
   var errands = List<Move>(), behind = leader
   for id in printed.ids() {
@@ -102,14 +141,19 @@ fn run_errands(street: [Id], arranged: [Id], pinned: [Id], errands: [Move]) -> L
   proved require has_no_repeats(street)
   proved require is_permutation(arranged, street) and keeps_order(street, arranged, pinned)
   claim is_permutation(result, street) and keeps_order(street, result, pinned)
+  claim only_moves(arranged, result, errands)
 
   var lineup: List<Id> = arranged
   for _ in errands {
-    invariant is_permutation(lineup, street) and keeps_order(street, lineup, pinned)
+    invariant is_permutation(lineup, street)
+      and keeps_order(street, lineup, pinned)
+      and only_moves(arranged, lineup, errands)
 
     before = copy lineup
     for errand in errands {
-      invariant is_permutation(lineup, street) and keeps_order(street, lineup, pinned)
+      invariant is_permutation(lineup, street)
+        and keeps_order(street, lineup, pinned)
+        and only_moves(arranged, lineup, errands)
 
       if not pinned.has(errand.group) { lineup = after_move(lineup, errand) }
     }
