@@ -1,5 +1,6 @@
 // Proposes where the groups that are out of place should fall in.
 import ./moves { Id, has_no_repeats, place_of }
+import ./printed_order { are_fewest_blocked, is_as_printed }
 import ./program { Program }
 import ./staying { Spot, can_stay, who_stays }
 
@@ -7,28 +8,6 @@ part proofs/placing
 
 // A place on the street, and how far ahead of it (below 0) or behind it (above 0) to fall in.
 pub type Berth = (Int, Int)
-
-// Each two of the chosen groups in this lineup stand the way round that they were printed.
-pub spec fn is_as_printed(printed: Program, lineup: [Id], is_chosen: fn(Id) -> Bool) -> Bool {
-  every j in 0..lineup.size {
-    every i in 0..j {
-      if is_chosen(lineup[i]) and is_chosen(lineup[j]) {
-        printed.place(lineup[i]) < printed.place(lineup[j])
-      }
-    }
-  }
-}
-
-// Without the blocked ones, these floats are in the printed order, and no fewer would do.
-pub spec fn are_fewest_blocked(printed: Program, floats: [Id], blocked: [Id]) -> Bool {
-  (every id in blocked { floats.has(id) })
-    and is_as_printed(printed, floats, id => not blocked.has(id))
-    and every other: List<Id> {
-      if is_as_printed(printed, floats, id => not other.has(id)) {
-        blocked.size <= floats.count(id => other.has(id))
-      }
-    }
-}
 
 // Two immovable floats can't pass each other, so if they're the wrong way round, one has to give up
 // its printed place. This picks as few as it can, and of those the furthest from where they belong.
@@ -78,7 +57,7 @@ pub fn largest_in_order(lineup: [Id], spot: fn(Id) -> Spot) -> List<Id> {
   claim every other: List<Id> {
     if has_no_repeats(lineup)
         and ranks_rise(lineup, spot, id => not other.has(id))
-        and every id in lineup { not spot(id).is_pinned } {
+        and every id in lineup { not (spot(id).is_pinned and other.has(id)) } {
       lineup.count(id => not result.has(id)) <= lineup.count(id => other.has(id))
     }
   }
@@ -89,7 +68,7 @@ pub fn largest_in_order(lineup: [Id], spot: fn(Id) -> Spot) -> List<Id> {
   prove every other: List<Id> {
     if has_no_repeats(lineup)
         and ranks_rise(lineup, spot, id => not other.has(id))
-        and every id in lineup { not spot(id).is_pinned } {
+        and every id in lineup { not (spot(id).is_pinned and other.has(id)) } {
       lineup.count(id => not kept.has(id)) <= lineup.count(id => other.has(id))
     }
   } by {
@@ -117,21 +96,9 @@ pub fn berths(printed: Program, street: [Id], excused: [Id], sent: [Id]) -> Map<
     street,
     id => printed.is_immovable(id) and not excused.has(id),
   )
-  claim every id in street {
-    if is_regular(printed, excused, sent, id) {
-      result.has(id) and if printed.is_immovable(id) { is_standing_at(street, id, result[id]) }
-    }
-  }
-
-  claim every one in street {
-    every other in street {
-      if is_regular(printed, excused, sent, one)
-          and is_regular(printed, excused, sent, other)
-          and printed.place(one) < printed.place(other) {
-        result[one] < result[other]
-      }
-    }
-  }
+  spec regular = street.filter(id => is_regular(printed, excused, sent, id))
+  claim restores_order(printed, street, regular, result)
+  claim moves_fewest(printed, street, regular, result)
 
   var found = Map<Id, Berth>(), regulars = List<Id>()
   for at, id in street {
@@ -145,19 +112,28 @@ pub fn berths(printed: Program, street: [Id], excused: [Id], sent: [Id]) -> Map<
     }
   }
 
-  prove has_no_repeats(regulars)
-  prove every j in 0..regulars.size {
-    every i in 0..j {
-      place_of(street, regulars[i]) < place_of(street, regulars[j])
-    }
-  }
+  put_in_order(printed, street, excused, regulars, edit found)
+  prove regulars == regular
+  found
+}
 
-  prove is_as_printed(printed, regulars, id => printed.is_immovable(id))
+fn put_in_order(
+  printed: Program,
+  street: [Id],
+  excused: [Id],
+  regulars: [Id],
+  edit found: Map<Id, Berth>,
+) {
+  proved require is_part_of(street, regulars)
+  proved require is_as_printed(printed, regulars, id => printed.is_immovable(id))
+  claim restores_order(printed, street, regulars, found)
+  claim moves_fewest(printed, street, regulars, found)
+
   staying = largest_in_order(regulars, id => {
     Spot { rank: printed.place(id), is_pinned: printed.is_immovable(id), bulk: printed.bulk(id) }
   })
 
-  prove is_as_printed(printed, regulars, id => staying.has(id))
+  prove has_no_repeats(regulars) and is_as_printed(printed, regulars, id => staying.has(id))
   wanted = regulars.sorted_by(id => printed.place(id))
   prove has_no_repeats(wanted)
   in_order = berths_in_order(printed, street, excused, wanted, staying)
@@ -167,17 +143,50 @@ pub fn berths(printed: Program, street: [Id], excused: [Id], sent: [Id]) -> Map<
     found[id] = in_order[at]
   }
 
-  found
+  prove every id in staying { keeps_berth(street, found, id) }
+  prove regulars.count(id => not keeps_berth(street, found, id))
+    <= regulars.count(id => not staying.has(id))
+}
+
+// The berths put these groups in the printed order, and leave the immovable floats where they are.
+pub spec fn restores_order(
+  printed: Program,
+  street: [Id],
+  groups: [Id],
+  found: Map<Id, Berth>,
+) -> Bool {
+  every id in groups {
+    found.has(id)
+      and (not printed.is_immovable(id) or keeps_berth(street, found, id))
+      and every other in groups {
+        if printed.place(id) < printed.place(other) {
+          found.has(other) and found[id] < found[other]
+        }
+      }
+  }
+}
+
+// No other way to put these groups in the printed order would move fewer of them.
+pub spec fn moves_fewest(
+  printed: Program,
+  street: [Id],
+  groups: [Id],
+  found: Map<Id, Berth>,
+) -> Bool {
+  every movers: List<Id> {
+    if is_as_printed(printed, groups, id => not movers.has(id))
+        and every id in movers { not printed.is_immovable(id) } {
+      groups.count(id => not keeps_berth(street, found, id)) <= groups.count(id => movers.has(id))
+    }
+  }
 }
 
 pub spec fn is_standing_at(street: [Id], id: Id, berth: Berth) -> Bool {
   berth.0 == place_of(street, id) and berth.1 == 0
 }
 
-spec fn are_rising(found: [Berth]) -> Bool {
-  every j in 0..found.size {
-    every i in 0..j { found[i] < found[j] }
-  }
+pub spec fn keeps_berth(street: [Id], found: Map<Id, Berth>, id: Id) -> Bool {
+  found.has(id) and is_standing_at(street, id, found[id])
 }
 
 // A stretch between two groups that stay, or an end of the parade, and who belongs in it.

@@ -1,8 +1,12 @@
 // Brings the program, the street and the marshal's rulings together into one plan.
 import ./flags { Flag, flags_for, is_warranted, misses_nothing }
 import ./moves { Id, Move, after_move, followed, has_no_repeats, place_of }
-import ./placing { Berth, are_fewest_blocked, berths, blocked_floats, is_as_printed, is_regular }
+import ./placing {
+  Berth, berths, blocked_floats, is_regular, keeps_berth, leavers_are_counted, moves_fewest,
+  restores_order,
+}
 import ./plan { could_stay, has_leader, keeps_order, plan_moves }
+import ./printed_order { are_fewest_blocked, has_excuse, is_as_printed, is_pinned, would_do }
 import ./program { Program }
 import ./rulings { Ruling, is_accepted, verdict_on, was_sent }
 
@@ -16,17 +20,6 @@ pub data Settlement {
   pinned: List<Id>,
   // The immovable floats that another one keeps from their printed places.
   blocked: List<Id>,
-}
-
-// The only reasons for a group to march out of its printed order: it was accepted, sent elsewhere
-// or blocked, or the float that it escorts was.
-pub spec fn has_excuse(printed: Program, rulings: [Ruling], blocked: [Id], id: Id) -> Bool {
-  gave_up_place(rulings, blocked, id)
-    or (printed.float_of(id) is some(float) and gave_up_place(rulings, blocked, float))
-}
-
-pub spec fn gave_up_place(rulings: [Ruling], blocked: [Id], id: Id) -> Bool {
-  is_accepted(rulings, id) or was_sent(rulings, id) or blocked.has(id)
 }
 
 // A difference that has no ruling yet is planned as a correction.
@@ -61,6 +54,13 @@ pub fn settle(printed: Program, street: [Id], rulings: [Ruling]) -> Settlement {
     printed.has(id) and not has_excuse(printed, rulings, result.blocked, id)
   })
 
+  // The printed order couldn't be restored by moving fewer groups.
+  claim every movers: List<Id> {
+    if would_do(printed, street, rulings, result.blocked, movers) {
+      result.moves.size <= street.count(id => movers.has(id))
+    }
+  }
+
   // A float is only blocked if immovable floats are the wrong way round, and no fewer would do.
   spec stuck = street.filter(id => printed.is_immovable(id) and not is_accepted(rulings, id))
   claim are_fewest_blocked(printed, stuck, result.blocked)
@@ -76,23 +76,50 @@ pub fn settle(printed: Program, street: [Id], rulings: [Ruling]) -> Settlement {
   errands = rulings.flat_map(ruling => errands_for(printed, street, rulings, ruling))
   sent = errands.map(errand => errand.group)
   excused = accepted + blocked
-  arranged = arrange(street, pinned, berths(printed, street, excused, sent))
-  prove is_as_printed(
-    printed,
-    arranged,
-    id => printed.has(id) and is_regular(printed, excused, sent, id),
-  )
-  prove every id in sent { has_excuse(printed, rulings, blocked, id) }
-  prove every id in street {
-    has_excuse(printed, rulings, blocked, id) or is_regular(printed, excused, sent, id)
-  }
-
+  proposed = berths(printed, street, excused, sent)
+  arranged = arrange(street, pinned, proposed)
   lineup = run_errands(street, arranged, pinned, errands)
 
   // If it's all the same, the group that the marshal sent is the one to move.
   bulks = street.map(id => if sent.has(id) { 0 } else { printed.bulk(id) })
   moves = plan_moves(street, lineup, pinned, bulks)
+
+  spec regulars = street.filter(id => is_regular(printed, excused, sent, id))
+  prove every id in sent { has_excuse(printed, rulings, blocked, id) }
+  prove every id in street {
+    regulars.has(id) or has_excuse(printed, rulings, blocked, id)
+  }
+
+  prove is_berthed(street, lineup, pinned, regulars, proposed)
+  proof regulars_are_as_printed(printed, street, lineup, pinned, regulars, proposed)
+  proof only_new_berths_cost_moves(street, lineup, pinned, regulars, proposed, moves.size)
+  prove regulars == street.filter(id => regulars.has(id))
+  proof no_plan_moves_fewer(printed, street, rulings, blocked, pinned, regulars, proposed)
   Settlement { moves, flags: flags_for(printed, lineup), lineup, pinned, blocked }
+}
+
+// If the marshal lets nothing pass, and the immovable floats are the right way round, the crowd
+// sees the parade just as it was printed, less those that didn't come.
+pub proof fn is_put_right(printed: Program, street: [Id], rulings: [Ruling]) {
+  require has_no_repeats(street) and every id in street { printed.has(id) }
+  require every ruling in rulings { ruling.verdict is :corrected }
+  require is_as_printed(printed, street, id => printed.is_immovable(id))
+
+  spec ids = printed.groups.map(group => group.id)
+  claim if settle(printed, street, rulings) returns settled {
+    settled.lineup == ids.filter(id => street.has(id))
+  }
+
+  if settle(printed, street, rulings) returns settled {
+    none_is_blocked(
+      printed,
+      street.filter(id => printed.is_immovable(id) and not is_accepted(rulings, id)),
+      settled.blocked,
+      [],
+    )
+    prove every id in street { not has_excuse(printed, rulings, settled.blocked, id) }
+    printed_order_is_unique(printed, street, settled.lineup, ids)
+  }
 }
 
 fn arrange(street: [Id], pinned: [Id], proposed: Map<Id, Berth>) -> List<Id> {
@@ -141,19 +168,19 @@ fn run_errands(street: [Id], arranged: [Id], pinned: [Id], errands: [Move]) -> L
   proved require has_no_repeats(street)
   proved require is_permutation(arranged, street) and keeps_order(street, arranged, pinned)
   claim is_permutation(result, street) and keeps_order(street, result, pinned)
-  claim only_moves(arranged, result, errands)
+  claim only_moves(arranged, result, pinned, errands)
 
   var lineup: List<Id> = arranged
   for _ in errands {
     invariant is_permutation(lineup, street)
       and keeps_order(street, lineup, pinned)
-      and only_moves(arranged, lineup, errands)
+      and only_moves(arranged, lineup, pinned, errands)
 
     before = copy lineup
     for errand in errands {
       invariant is_permutation(lineup, street)
         and keeps_order(street, lineup, pinned)
-        and only_moves(arranged, lineup, errands)
+        and only_moves(arranged, lineup, pinned, errands)
 
       if not pinned.has(errand.group) { lineup = after_move(lineup, errand) }
     }
