@@ -1,6 +1,6 @@
 // All that the page knows about one parade morning, and the changes that the marshal can make.
 import json { Json }
-import ./moves { Id, Move, after_move, after_moves, has_no_repeats }
+import ./moves { Id, Move, after_move, after_moves, followed, has_no_repeats, obeyed }
 import ./program { Group, Program, Role }
 import ./rulings { Ruling, Verdict, is_accepted, verdict_on }
 import ./settle { Settlement }
@@ -26,11 +26,23 @@ pub Parade is Json
 
 pub fn Parade.new(take printed: Program) -> Parade { Parade { printed } }
 
-pub fn Parade.settlement(self) -> Settlement { settle.settle(@printed, @start, @rulings) }
+pub fn Parade.settlement(self) -> Settlement {
+  settle.settle(@printed, @start, exceptions(@rulings))
+}
+
+// The rulings that depart from the program. An open difference is already planned as a correction,
+// so the plan is made from these alone, and ordering a move can't change it.
+fn exceptions(given: [Ruling]) -> List<Ruling> {
+  given.filter(ruling => ruling.verdict is not :corrected)
+}
 
 // How the groups stand now, after the moves that have been ticked off.
 pub fn Parade.street(self) -> List<Id> {
   claim is_permutation(result, @start)
+  claim if @done == 0 { result == @start }
+  claim if @settlement() returns settled {
+    result == followed(@start, settled.moves[..min(@done, settled.moves.size)])
+  }
 
   // Once the last move is ticked off, the street is the settled lineup.
   claim if @settlement() returns settled {
@@ -44,6 +56,11 @@ pub fn Parade.street(self) -> List<Id> {
 
 // The printed groups that aren't on the street.
 pub fn Parade.absent(self) -> List<Id> {
+  claim has_no_repeats(result) and every id in result { @printed.has(id) and not @start.has(id) }
+  claim every group in @printed.groups {
+    result.has(group.id) == not (group.is_late_entry or @start.has(group.id))
+  }
+
   @printed.ids().filter(id => not @start.has(id) and not @printed.group(id).is_late_entry)
 }
 
@@ -51,6 +68,8 @@ pub fn Parade.verdict(self, id: Id) -> Verdict? { verdict_on(@rulings, id) }
 
 // Any change to the facts makes a new plan, which has to start from where the groups stand now.
 fn Parade.catch_up(edit self) {
+  claim @start == (old self).street() and @done == 0 and identical(@printed, old @printed)
+
   if @done == 0 { return }
   settled = @settlement()
   made = settled.moves[..min(@done, settled.moves.size)]
@@ -64,7 +83,13 @@ fn Parade.catch_up(edit self) {
 }
 
 fn Parade.record(edit self, id: Id, verdict: Verdict?) {
+  claim identical(self, Parade { ..old self, rulings: @rulings })
+  claim if keeps_plan(old @rulings, id, verdict) {
+    exceptions(@rulings) == exceptions(old @rulings)
+  }
+
   @rulings.retain(ruling => ruling.group != id)
+  proof exceptions_are_kept(old @rulings, id)
   if verdict is some(given) { @rulings.push(Ruling { group: id, verdict: given }) }
 }
 
@@ -75,6 +100,14 @@ fn Parade.forget_ruling(edit self, id: Id) {
 
 // Puts a group at the tail of the street.
 pub fn Parade.arrive(edit self, id: Id) {
+  claim if @printed.has(id) and not (old @start).has(id) {
+    @done == 0 and @start == (old self).street() + [id]
+  } else {
+    identical(self, old self)
+  }
+
+  claim identical(@printed, old @printed)
+
   if @start.has(id) or not @printed.has(id) { return }
   @catch_up()
   @start.push(id)
@@ -82,10 +115,24 @@ pub fn Parade.arrive(edit self, id: Id) {
 }
 
 pub fn Parade.arrive_rest(edit self) {
-  for id in @absent() { @arrive(id) }
+  claim @street() == (old self).street() + (old self).absent()
+
+  missing = @absent()
+  for at, id in missing {
+    invariant identical(@printed, old @printed)
+    invariant if at == 0 {
+      identical(self, old self)
+    } else {
+      @done == 0 and @start == (old self).street() + missing[..at]
+    }
+
+    @arrive(id)
+  }
 }
 
 pub fn Parade.leave(edit self, id: Id) {
+  claim @street() == (old self).street().filter(other => other != id)
+
   @catch_up()
   @start.retain(other => other != id)
   @rulings.retain(ruling => ruling.group != id and ruling.verdict != :sent(id))
@@ -93,6 +140,8 @@ pub fn Parade.leave(edit self, id: Id) {
 
 // Corrects where a group was tapped in. Its ruling was about the old place, so that goes.
 pub fn Parade.found_at(edit self, place: Move) {
+  claim @street() == obeyed((old self).street(), place)
+
   if not @start.has(place.group) { return }
   @catch_up()
   @start = after_move(@start, place)
@@ -103,13 +152,25 @@ pub fn Parade.clear_street(edit self) { self = Parade(@printed) }
 
 // A verdict of none reopens the question.
 pub fn Parade.rule(edit self, id: Id, verdict: Verdict?) {
+  // A decision moves nobody, however many moves have been ticked off.
+  claim @street() == (old self).street()
+
+  // Ordering a proposed move, or reopening it, changes neither the plan nor the ticks.
+  claim if keeps_plan(old @rulings, id, verdict) {
+    @settlement() == (old self).settlement() and @done == old @done
+  }
+
   if not @start.has(id) { return }
   if @printed.is_immovable(id) and verdict is some(:corrected | :sent(_)) { return }
 
-  // An open difference is planned as a correction, so going between those two keeps the plan.
-  keeps_plan = verdict is none | some(:corrected) and @verdict(id) is none | some(:corrected)
-  if not keeps_plan { @catch_up() }
+  if not keeps_plan(@rulings, id, verdict) { @catch_up() }
   @record(id, verdict)
+}
+
+// Going between an open difference and a correction leaves the runners' slips as they are.
+fn keeps_plan(given: [Ruling], id: Id, verdict: Verdict?) -> Bool {
+  verdict is none | some(:corrected)
+    and given.all(ruling => ruling.group != id or ruling.verdict is :corrected)
 }
 
 // What the plan would be after a ruling.
@@ -120,32 +181,56 @@ pub fn Parade.supposing(self, id: Id, verdict: Verdict?) -> Settlement {
 }
 
 // Says how many of this plan's moves have been made, counting from its first.
-pub fn Parade.set_done(edit self, count: Size) { @done = min(count, @settlement().moves.size) }
+pub fn Parade.set_done(edit self, count: Size) {
+  claim @settlement() == (old self).settlement() and @start == old @start
+  claim if @settlement() returns settled { @done == min(count, settled.moves.size) }
+
+  @done = min(count, @settlement().moves.size)
+}
 
 // A late entry is only added because it has turned up, so it goes on the street too.
 pub fn Parade.add_group(edit self, name: Str, role: Role, note: Str, is_late_entry: Bool) {
+  tested claim @street().filter(id => (old self).printed.has(id)) == (old self).street()
+
   id = @printed.add(name, role, note: note, is_late_entry: is_late_entry)
   if is_late_entry { @arrive(id) }
 }
 
 pub fn Parade.remove_group(edit self, id: Id) {
+  claim @street() == (old self).street().filter(other => other != id)
+
   @leave(id)
   @printed.remove(id)
 }
 
 pub fn Parade.reorder_program(edit self, move: Move) {
+  claim @street() == (old self).street()
+
   @catch_up()
   @printed.reorder(move)
 }
 
-pub fn Parade.set_title(edit self, title: Str) { @printed.title = title }
+pub fn Parade.set_title(edit self, title: Str) {
+  claim @street() == (old self).street()
+
+  @printed.title = title
+}
 
 pub fn Parade.update_group(edit self, group: Group) {
+  claim @street() == (old self).street()
+
   @catch_up()
   @printed.update(group)
 
   // A float that has broken down can't carry out the order that it was given.
   if @printed.is_immovable(group.id) and not is_accepted(@rulings, group.id) {
     @record(group.id, none)
+  }
+}
+
+proof fn exceptions_are_kept(given: [Ruling], id: Id) {
+  claim if every ruling in given { ruling.group != id or ruling.verdict is :corrected } {
+    given.filter(ruling => ruling.group != id).filter(ruling => ruling.verdict is not :corrected)
+      == given.filter(ruling => ruling.verdict is not :corrected)
   }
 }
