@@ -1,5 +1,6 @@
 import random
 import ./helpers { muddled_parade, parade_of }
+import ./mornings { Event, apply, eventful_morning, random_event, random_start }
 
 test "a group that's tapped twice, or isn't in the program, is ignored" {
   morning = parade_of("WWW", [3, 1, 3, 9])
@@ -105,4 +106,69 @@ test "an order is used up once it has been carried out" {
   morning.set_done(1)
   morning.arrive(4)
   expect morning.verdict(3) is none
+}
+
+test "only a tick, or news of the street, changes where anyone stands" {
+  for seed in 0..300 {
+    var rng = random.new(seed)
+    var morning = random_start(edit rng)
+    var street = morning.street()
+    for _ in 0..20 {
+      event = random_event(morning, edit rng)
+      before = copy morning
+      apply(edit morning, event)
+      match event {
+        :arrives(id) => street.push(id)
+        :rest_arrive => street += before.absent()
+        :added(_, _, true) =>
+          street += morning.printed.ids().filter(id => not before.printed.has(id))
+        :leaves(id) | :deleted(id) => street.retain(other => other != id)
+        :found_at(id, place) => {
+          street.retain(other => other != id)
+          street.insert(place, id)
+        }
+        :ticked => street = after_move(street, before.settlement().moves[before.done])
+        :unticked => {
+          expect after_move(morning.street(), before.settlement().moves[morning.done]) == street
+          street = morning.street()
+        }
+        else => {}
+      }
+
+      expect morning.street() == street
+    }
+  }
+}
+
+// Whether this event is a reason to drop the ruling.
+fn overtakes(event: Event, ruling: Ruling) -> Bool {
+  match event {
+    :ruled(id, _) | :found_at(id, _) => id == ruling.group
+    :leaves(id) | :deleted(id) => id == ruling.group or ruling.verdict == :sent(id)
+    :breaks_down(id) | :edited(id, :float(true)) =>
+      id == ruling.group and ruling.verdict is :sent(_)
+    else => false
+  }
+}
+
+test "an acceptance or a sending stands until something overtakes it" {
+  for seed in 0..300 {
+    var rng = random.new(seed)
+    var morning = random_start(edit rng)
+    for _ in 0..20 {
+      event = random_event(morning, edit rng)
+      standing = morning.rulings.filter(it => it.verdict != :corrected and not overtakes(event, it))
+      apply(edit morning, event)
+      expect standing.all(ruling => morning.verdict(ruling.group) == ruling.verdict)
+      for ruling in morning.rulings {
+        expect morning.start.has(ruling.group)
+        expect morning.rulings.count(other => other.group == ruling.group) == 1
+      }
+    }
+  }
+}
+
+test "a morning that's saved reads back the same" (seed: u32) {
+  morning = eventful_morning(seed)
+  expect json.decode<Parade>(json.encode(morning)) == morning
 }

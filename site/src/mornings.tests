@@ -1,0 +1,130 @@
+// Makes mornings at random: any program, any street, and anything that the page lets happen next.
+import random { Rng }
+import ./moves { Id, move_to }
+import ./parade { Parade }
+import ./program { Group, Program, Role }
+import ./rulings { Verdict }
+
+pub type Event =
+  | arrives(id: Id)
+  | rest_arrive
+  | leaves(id: Id)
+  | found_at(id: Id, place: Int)
+  | ruled(id: Id, verdict: Verdict?)
+  | ticked
+  | unticked
+  | added(name: Text, role: Role, is_late_entry: Bool)
+  | breaks_down(float: Id)
+  | edited(id: Id, role: Role)
+  | reprinted(id: Id, place: Int)
+  | deleted(id: Id)
+
+pub fn apply(edit morning: Parade, event: Event) {
+  match event {
+    :arrives(id) => morning.arrive(id)
+    :rest_arrive => morning.arrive_rest()
+    :leaves(id) => morning.leave(id)
+    :found_at(id, place) => morning.found_at(move_to(morning.street(), id, place))
+    :ruled(id, verdict) => morning.rule(id, verdict)
+    :ticked => morning.set_done(morning.done + 1)
+    :unticked => morning.set_done(morning.done - 1)
+    :added(name, role, is_late_entry) => morning.add_group(name, role, "", is_late_entry)
+    :breaks_down(id) => apply(edit morning, :edited(id, :float(true)))
+    :edited(id, role) => morning.update_group(Group { ..morning.printed.group(id), role })
+    :reprinted(id, place) => morning.reorder_program(move_to(morning.printed.ids(), id, place))
+    :deleted(id) => morning.remove_group(id)
+  }
+}
+
+// A program, and the street as it's first tapped in.
+pub fn random_start(edit rng: Rng) -> Parade {
+  printed = random_program(edit rng)
+  var street = printed.ids()
+  for _ in 0..rng.below(street.size + 1) {
+    id = street.remove(rng.below(street.size))
+    if rng.chance(0.8) { street.insert(rng.below(street.size + 1), id) }
+  }
+
+  var made = Parade(printed)
+  for id in street { made.arrive(id) }
+  made
+}
+
+// A morning that's well under way.
+pub fn eventful_morning(seed: Int) -> Parade {
+  var rng = random.new(seed)
+  var made = random_start(edit rng)
+  for _ in 0..rng.below(20) { apply(edit made, random_event(made, edit rng)) }
+  made
+}
+
+// The ids aren't in the printed order, so code that takes one for the other is caught.
+fn random_program(edit rng: Rng) -> Program {
+  var made = Program("Test parade")
+  for at in 0..rng.between(2, 14) {
+    role = random_role(floats_in(made), edit rng)
+    id = made.add("Group {at + 1}", role)
+    place = if role is :escort(float) and rng.chance(0.8) {
+      made.place(float) + rng.below(2)
+    } else {
+      rng.below(at + 1)
+    }
+
+    made.reorder(move_to(made.ids(), id, place))
+  }
+
+  made
+}
+
+fn floats_in(printed: Program) -> List<Id> {
+  printed.ids().filter(id => printed.group(id).role is :float(_))
+}
+
+fn random_role(floats: [Id], edit rng: Rng) -> Role {
+  match rng.below(4) {
+    0 => :band
+    1 => :float(rng.chance(0.5))
+    2 => if rng.choice(floats) is some(float) { :escort(float) } else { :walkers }
+    else => :walkers
+  }
+}
+
+pub fn random_event(morning: Parade, edit rng: Rng) -> Event {
+  loop {
+    if try_event(morning, edit rng) is some(event) { return event }
+  }
+}
+
+// This is none if the kind of event that it picks can't happen now.
+fn try_event(morning: Parade, edit rng: Rng) -> Event? {
+  (printed, street) = (morning.printed, morning.start)
+  floats = floats_in(printed)
+  movable = street.filter(id => not printed.is_immovable(id))
+  to_move = morning.settlement().moves[morning.done..].map(move => move.group)
+  name = "Newcomer {rng.below(1_000_000)}"
+  match rng.below(26) {
+    0 => :arrives(try rng.choice(morning.absent()))
+    1 => if morning.absent().is_empty() { none } else { :rest_arrive }
+    2 => :leaves(try rng.choice(street))
+    3 => :found_at(try rng.choice(street), rng.below(street.size))
+    4 => :added(name, random_role(floats, edit rng), false)
+    5 | 6 => :added(name, random_role(floats, edit rng), true)
+    7 | 8 => :breaks_down(try rng.choice(movable.filter(id => floats.has(id))))
+    9 => {
+      id = try rng.choice(printed.ids())
+      :edited(id, random_role(floats.filter(float => float != id), edit rng))
+    }
+    10 => :reprinted(try rng.choice(printed.ids()), rng.below(printed.groups.size))
+    11 => :deleted(try rng.choice(printed.ids()))
+    12 | 13 => :ruled(try rng.choice(to_move), :accepted)
+    14 => :ruled(try rng.choice(street.filter(id => printed.is_immovable(id))), :accepted)
+    15 => :ruled(try rng.choice(to_move), :corrected)
+    16 => :ruled((try rng.choice(morning.rulings)).group, none)
+    17..=19 => {
+      id = try rng.choice(movable)
+      :ruled(id, :sent(move_to(street, id, rng.below(street.size)).behind))
+    }
+    20 => if morning.done == 0 { none } else { :unticked }
+    else => if to_move.is_empty() { none } else { :ticked }
+  }
+}
