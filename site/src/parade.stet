@@ -135,7 +135,9 @@ pub fn Parade.leave(edit self, id: Id) {
 
   @catch_up()
   @start.retain(other => other != id)
-  @rulings.retain(ruling => ruling.group != id and ruling.verdict != :sent(id))
+  @record(id, none)
+  followers = @start.filter(group => @rulings.has(Ruling { group, verdict: :sent(id) }))
+  for follower in followers { @forget_ruling(follower) }
 }
 
 // Corrects where a group was tapped in. Its ruling was about the old place, so that goes.
@@ -223,8 +225,10 @@ pub fn Parade.update_group(edit self, group: Group) {
   @printed.update(group)
 
   // A float that has broken down can't carry out the order that it was given.
-  if @printed.is_immovable(group.id) and not is_accepted(@rulings, group.id) {
-    @record(group.id, none)
+  if @start.has(group.id)
+      and @printed.is_immovable(group.id)
+      and not is_accepted(@rulings, group.id) {
+    @forget_ruling(group.id)
   }
 }
 

@@ -172,3 +172,38 @@ test "a morning that's saved reads back the same" (seed: u32) {
   morning = eventful_morning(seed)
   expect json.decode<Parade>(json.encode(morning)) == morning
 }
+
+// A late float has been sent behind No. 1, and has got there.
+fn with_late_float() -> Parade {
+  var morning = parade_of("WWW", [1, 2, 3])
+  morning.add_group("Latecomer", :float(false), "", true)
+  morning.rule(4, :sent(1))
+  morning.set_done(1)
+  morning
+}
+
+test "a late entry isn't sent back to the tail because the group ahead of it leaves" {
+  var morning = with_late_float()
+  morning.leave(1)
+  expect morning.settlement().lineup == [4, 2, 3]
+}
+
+test "nobody is sent round a late float that breaks down" {
+  var morning = with_late_float()
+  apply(edit morning, :breaks_down(4))
+  expect morning.settlement().lineup == [1, 4, 2, 3]
+}
+
+test "only the marshal makes a late entry's place an open question" {
+  for seed in 0..300 {
+    var rng = random.new(seed)
+    var morning = random_start(edit rng), reopened = List<Id>()
+    for _ in 0..20 {
+      event = random_event(morning, edit rng)
+      apply(edit morning, event)
+      if event is :ruled(id, none | some(:corrected)) { reopened.push(id) }
+      late = morning.start.filter(id => morning.printed.group(id).is_late_entry)
+      expect late.all(id => reopened.has(id) or morning.verdict(id) is not none)
+    }
+  }
+}
