@@ -207,3 +207,17 @@ test "only the marshal makes a late entry's place an open question" {
     }
   }
 }
+
+test "however groups are sent, planning again after the last move finds no more to make" {
+  for seed in 0..600 {
+    var morning = eventful_morning(seed), rng = random.new(seed)
+    for id in rng.sample(morning.street(), min(morning.start.size, 5)) {
+      leader = moves.move_to(morning.start, id, rng.below(morning.start.size)).behind
+      morning.rule(id, :sent(leader))
+    }
+
+    morning.set_done(morning.start.size)
+    morning.catch_up()
+    expect morning.settlement().moves.is_empty()
+  }
+}

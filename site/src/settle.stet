@@ -73,7 +73,7 @@ pub fn settle(printed: Program, street: [Id], rulings: [Ruling]) -> Settlement {
   pinned = street.filter(id => printed.is_immovable(id) or accepted.has(id))
   blocked = blocked_floats(printed, street, accepted)
   prove stuck == street.filter(id => printed.is_immovable(id) and not accepted.has(id))
-  errands = rulings.flat_map(ruling => errands_for(printed, street, rulings, ruling))
+  errands = leaders_first(rulings.flat_map(ruling => errands_for(printed, street, rulings, ruling)))
   sent = errands.map(errand => errand.group)
   excused = accepted + blocked
   proposed = berths(printed, street, excused, sent)
@@ -162,8 +162,31 @@ fn errands_for(printed: Program, street: [Id], rulings: [Ruling], ruling: Ruling
   errands
 }
 
-// A group may have been sent behind one that was itself sent on later, so the errands are gone
-// through again until it has caught up.
+// A group may have been sent behind one that was itself sent on, which then has to go first. Of two
+// that were sent to the same place, the later goes last, and so gets it.
+fn leaders_first(errands: [Move]) -> List<Move> {
+  claim every errand in result { errands.has(errand) }
+
+  turns = List.filled_by(errands.size, at => (count_leaders(errands, at), at))
+  turns.sorted().map(turn => errands[turn.1])
+}
+
+// How many errands this one has to wait for. If they go round in a circle, its oldest waits for
+// none.
+fn count_leaders(errands: [Move], first: Size) -> Size {
+  var chain: List<Size> = [first], at = first
+  while errands.find_where(errand => errands[at].behind == errand.group) is some(next) {
+    if chain.find(next) is some(start) {
+      return chain.find_where(it => it == chain[start..].min()) else panic("a circle has an oldest")
+    }
+
+    chain.push(next)
+    at = next
+  }
+
+  chain.size - 1
+}
+
 fn run_errands(street: [Id], arranged: [Id], pinned: [Id], errands: [Move]) -> List<Id> {
   proved require has_no_repeats(street)
   proved require is_permutation(arranged, street) and keeps_order(street, arranged, pinned)
@@ -171,21 +194,11 @@ fn run_errands(street: [Id], arranged: [Id], pinned: [Id], errands: [Move]) -> L
   claim only_moves(arranged, result, pinned, errands)
 
   var lineup: List<Id> = arranged
-  for _ in errands {
-    invariant is_permutation(lineup, street)
-      and keeps_order(street, lineup, pinned)
-      and only_moves(arranged, lineup, pinned, errands)
+  for errand in errands {
+    invariant is_permutation(lineup, street) and keeps_order(street, lineup, pinned)
+    invariant only_moves(arranged, lineup, pinned, errands)
 
-    before = copy lineup
-    for errand in errands {
-      invariant is_permutation(lineup, street)
-        and keeps_order(street, lineup, pinned)
-        and only_moves(arranged, lineup, pinned, errands)
-
-      if not pinned.has(errand.group) { lineup = after_move(lineup, errand) }
-    }
-
-    if lineup == before { break }
+    if not pinned.has(errand.group) { lineup = after_move(lineup, errand) }
   }
 
   lineup

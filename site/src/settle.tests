@@ -1,3 +1,4 @@
+import random
 import ./helpers { program_of }
 
 fn accept(group: Id) -> Ruling { Ruling { group, verdict: :accepted } }
@@ -51,4 +52,50 @@ test "a group goes where it's sent, and a float takes its escorts" {
 test "a group follows the one that it was sent behind" {
   settled = settle(program_of("WWWW"), [1, 2, 3, 4], [send(1, 2), send(2, 4)])
   expect settled.lineup == [3, 4, 2, 1]
+}
+
+test "a group still follows its leader when another is sent to the leader's place" {
+  settled = settle(program_of("WWWW"), [1, 2, 3, 4], [send(3, 2), send(4, 1), send(2, 1)])
+  expect settled.lineup == [1, 2, 3, 4]
+}
+
+test "in a circle of sendings the oldest gives way, and once the moves are made that's the end" {
+  circle = [send(2, 3), send(3, 1), send(1, 2)]
+  expect settle(program_of("WWWW"), [1, 3, 2, 4], circle).lineup == [2, 1, 3, 4]
+  expect settle(program_of("WWWW"), [2, 1, 3, 4], circle).moves.is_empty()
+}
+
+test "two groups that are sent behind each other swap where the first was sent" {
+  settled = settle(program_of("WWWW"), [1, 2, 3, 4], [send(1, 4), send(4, 1)])
+  expect settled.lineup == [2, 3, 1, 4]
+}
+
+// Whether the sendings after this one lead from its leader back round to its group.
+fn is_oldest_of_circle(sendings: [Move], at: Int) -> Bool {
+  var leader = sendings[at].behind
+  for _ in sendings {
+    leader = (sendings[at + 1..].first_where(it => it.group == leader) else return false).behind
+    if leader == sendings[at].group { return true }
+  }
+
+  false
+}
+
+test "every sending is obeyed, unless later ones contradict it" {
+  for seed in 0..2000 {
+    var rng = random.new(seed)
+    street = rng.sample([1, 2, 3, 4, 5, 6, 7], 7)
+    var sendings = List<Move>()
+    for id in rng.sample([1, 2, 3, 4, 5, 6], 1 + rng.below(6)) {
+      sendings.push(moves.move_to(street, id, rng.below(7)))
+    }
+
+    given = sendings.map(it => send(it.group, it.behind))
+    lineup = settle(program_of("WBFWBWX"), street, given).lineup
+    for at, sending in sendings {
+      is_displaced = sendings[at + 1..].any(later => later.behind == sending.behind)
+      if is_displaced or is_oldest_of_circle(sendings, at) { continue }
+      expect moves.ahead_of(lineup, sending.group) == sending.behind
+    }
+  }
 }
