@@ -22,7 +22,9 @@ pub view GroupDialog(existing: Group? = none, is_late_entry: Bool = false, on.cl
   fn save() {
     chosen = copy (@role else return)
     (called, said) = (Text(unicode.trim(@name)), Text(unicode.trim(@note)))
-    if existing is some(group) {
+    if existing is some(group) and group.role == chosen {
+      desk.change(it => it.reword_group(group.id, called, said))
+    } else if existing is some(group) {
       desk.change(it => it.update_group(Group { ..group, name: called, role: chosen, note: said }))
     } else {
       is_late = is_late_entry

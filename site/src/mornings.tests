@@ -16,6 +16,7 @@ pub type Event =
   | added(name: Text, role: Role, is_late_entry: Bool)
   | breaks_down(float: Id)
   | edited(id: Id, role: Role)
+  | renamed(id: Id, name: Text)
   | reprinted(id: Id, place: Int)
   | deleted(id: Id)
 
@@ -31,6 +32,7 @@ pub fn apply(edit morning: Parade, event: Event) {
     :added(name, role, is_late_entry) => morning.add_group(name, role, "", is_late_entry)
     :breaks_down(id) => apply(edit morning, :edited(id, :float(true)))
     :edited(id, role) => morning.update_group(Group { ..morning.printed.group(id), role })
+    :renamed(id, name) => morning.reword_group(id, name, "")
     :reprinted(id, place) => morning.reorder_program(move_to(morning.printed.ids(), id, place))
     :deleted(id) => morning.remove_group(id)
   }
@@ -102,7 +104,7 @@ fn try_event(morning: Parade, edit rng: Rng) -> Event? {
   movable = street.filter(id => not printed.is_immovable(id))
   to_move = morning.settlement().moves[morning.done..].map(move => move.group)
   name = "Newcomer {rng.below(1_000_000)}"
-  match rng.below(26) {
+  match rng.below(28) {
     0 => :arrives(try rng.choice(morning.absent()))
     1 => if morning.absent().is_empty() { none } else { :rest_arrive }
     2 => :leaves(try rng.choice(street))
@@ -112,7 +114,8 @@ fn try_event(morning: Parade, edit rng: Rng) -> Event? {
     7 | 8 => :breaks_down(try rng.choice(movable.filter(id => floats.has(id))))
     9 => {
       id = try rng.choice(printed.ids())
-      :edited(id, random_role(floats.filter(float => float != id), edit rng))
+      role = random_role(floats.filter(float => float != id), edit rng)
+      if role == printed.group(id).role { none } else { :edited(id, role) }
     }
     10 => :reprinted(try rng.choice(printed.ids()), rng.below(printed.groups.size))
     11 => :deleted(try rng.choice(printed.ids()))
@@ -125,6 +128,7 @@ fn try_event(morning: Parade, edit rng: Rng) -> Event? {
       :ruled(id, :sent(move_to(street, id, rng.below(street.size)).behind))
     }
     20 => if morning.done == 0 { none } else { :unticked }
+    21 => :renamed(try rng.choice(printed.ids()), name)
     else => if to_move.is_empty() { none } else { :ticked }
   }
 }

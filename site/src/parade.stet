@@ -218,6 +218,13 @@ pub fn Parade.set_title(edit self, title: Str) {
   @printed.title = title
 }
 
+// Mending a name or a note makes no new plan, since that could differ from the slips that are out.
+pub fn Parade.reword_group(edit self, id: Id, name: Str, note: Str) {
+  tested claim @settlement() == (old self).settlement() and @street() == (old self).street()
+
+  @printed.reword(id, name, note)
+}
+
 pub fn Parade.update_group(edit self, group: Group) {
   claim @street() == (old self).street()
 

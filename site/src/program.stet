@@ -138,6 +138,12 @@ pub fn Program.update(edit self, take group: Group) {
   if not is_float { @dismiss_escorts(id) }
 }
 
+pub fn Program.reword(edit self, id: Id, name: Str, note: Str) {
+  edit group = @groups[@groups.find_where(it => it.id == id) else return]
+  group.name = name
+  group.note = note
+}
+
 pub fn Program.remove(edit self, id: Id) {
   @groups.retain(group => group.id != id)
   @dismiss_escorts(id)

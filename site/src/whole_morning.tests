@@ -45,6 +45,24 @@ test "runners who follow their slips make the parade that the announcer calls" {
   expect numbers_in(tab, ".calls") == settled
 }
 
+// On this morning, planning again after the first move would settle on another lineup.
+test "mending a note leaves the slips that the runners hold, and their ticks" {
+  var morning = parade_of("WBWX4WWW4", [4, 6, 5, 7, 8, 1, 3, 2, 9])
+  morning.rule(9, :accepted)
+  morning.rule(4, :accepted)
+  morning.set_done(1)
+  tab = open_with(morning)
+  go_to(tab, "Runners")
+  handed_out = tab.texts(css(".go"))
+  go_to(tab, "Program")
+  tab.click("Edit Band 2")
+  tab.type("What the announcer says", "Sing along!")
+  tab.click("Save")
+  expect tab.is_visible("Sing along!")
+  go_to(tab, "Runners")
+  expect tab.texts(css(".go")) == handed_out and tab.is_checked("Move 1 is done")
+}
+
 test "random taps never break the page" {
   set_time_limit(3m)
   tab = open_tab("/")
