@@ -1,4 +1,6 @@
+import json
 import test_tabs { BrowserTab, css, open_tab }
+import ./parade { Parade }
 import ./sample
 
 // The numbers in the picture of the street, from left to right.
@@ -12,6 +14,12 @@ pub fn drawn_street(tab: BrowserTab) -> Text {
 }
 
 pub fn go_to(tab: BrowserTab, step: Str) { tab.click(css("[role=tab]", showing: step)) }
+
+pub fn open_with(morning: Parade) -> BrowserTab {
+  tab = open_tab("/")
+  tab.store(:unsent, "parade", json.encode(morning))
+  tab
+}
 
 // Opens the sample's program, and taps in the groups that have these numbers.
 pub fn open_with_street(street: [Int]) -> BrowserTab {

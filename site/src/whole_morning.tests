@@ -1,17 +1,9 @@
 // Checks the brief's rules against what the page really shows, on mornings made at random.
-import json
 import test_tabs { BrowserTab, css, open_tab }
 import ./helpers { muddled_parade, parade_of }
-import ./page_helpers { drawn_street, go_to, numbers_in }
-import ./parade { Parade }
+import ./page_helpers { drawn_street, go_to, numbers_in, open_with }
 
 with test_tabs
-
-fn open_with(morning: Parade) -> BrowserTab {
-  tab = open_tab("/")
-  tab.store(:unsent, "parade", json.encode(morning))
-  tab
-}
 
 // Does as the slips' own words say, counting the groups that are passed as a runner would.
 fn walk_the_slips(tab: BrowserTab) -> List<Text> {
