@@ -108,7 +108,7 @@ fn try_event(morning: Parade, edit rng: Rng) -> Event? {
     0 => :arrives(try rng.choice(morning.absent()))
     1 => if morning.absent().is_empty() { none } else { :rest_arrive }
     2 => :leaves(try rng.choice(street))
-    3 => :found_at(try rng.choice(street), rng.below(street.size))
+    3 => random_shift(street, edit rng).map(((id, place)) => Event.found_at(id, place))
     4 => :added(name, random_role(floats, edit rng), false)
     5 | 6 => :added(name, random_role(floats, edit rng), true)
     7 | 8 => :breaks_down(try rng.choice(movable.filter(id => floats.has(id))))
@@ -117,7 +117,7 @@ fn try_event(morning: Parade, edit rng: Rng) -> Event? {
       role = random_role(floats.filter(float => float != id), edit rng)
       if role == printed.group(id).role { none } else { :edited(id, role) }
     }
-    10 => :reprinted(try rng.choice(printed.ids()), rng.below(printed.groups.size))
+    10 => random_shift(printed.ids(), edit rng).map(((id, place)) => Event.reprinted(id, place))
     11 => :deleted(try rng.choice(printed.ids()))
     12 | 13 => :ruled(try rng.choice(to_move), :accepted)
     14 => :ruled(try rng.choice(street.filter(id => printed.is_immovable(id))), :accepted)
@@ -131,4 +131,11 @@ fn try_event(morning: Parade, edit rng: Rng) -> Event? {
     21 => :renamed(try rng.choice(printed.ids()), name)
     else => if to_move.is_empty() { none } else { :ticked }
   }
+}
+
+// One of these groups, and a place that it isn't in.
+fn random_shift(lineup: [Id], edit rng: Rng) -> (Id, Int)? {
+  id = try rng.choice(lineup)
+  place = rng.below(lineup.size)
+  if lineup[place] == id { none } else { (id, place) }
 }
