@@ -1,6 +1,7 @@
 // All that the page knows about one parade morning, and the changes that the marshal can make.
 import json { Json }
 import ./moves { Id, Move, after_move, after_moves, followed, has_no_repeats, obeyed }
+import ./printed_order { has_excuse, is_as_printed, is_pinned }
 import ./program { Group, Program, Role }
 import ./rulings { Ruling, Verdict, is_accepted, verdict_on }
 import ./settle { Settlement }
@@ -27,12 +28,25 @@ pub Parade is Json
 pub fn Parade.new(take printed: Program) -> Parade { Parade { printed } }
 
 pub fn Parade.settlement(self) -> Settlement {
+  spec departures = @rulings.filter(ruling => ruling.verdict is not :corrected)
+
+  // The plan takes account of the marshal's rulings, and of no others.
+  claim every move in result.moves { not is_pinned(@printed, @rulings, move.group) }
+  claim is_as_printed(@printed, result.lineup, id => {
+    not has_excuse(@printed, departures, result.blocked, id)
+  })
+
   settle.settle(@printed, @start, exceptions(@rulings))
 }
 
 // The rulings that depart from the program. An open difference is already planned as a correction,
 // so the plan is made from these alone, and ordering a move can't change it.
 fn exceptions(given: [Ruling]) -> List<Ruling> {
+  claim result == given.filter(ruling => ruling.verdict is not :corrected)
+  claim every id: Id {
+    if is_accepted(given, id) { is_accepted(result, id) }
+  }
+
   given.filter(ruling => ruling.verdict is not :corrected)
 }
 
@@ -84,6 +98,7 @@ fn Parade.catch_up(edit self) {
 
 fn Parade.record(edit self, id: Id, verdict: Verdict?) {
   claim identical(self, Parade { ..old self, rulings: @rulings })
+  claim verdict_on(@rulings, id) == verdict
   claim if keeps_plan(old @rulings, id, verdict) {
     exceptions(@rulings) == exceptions(old @rulings)
   }
@@ -156,6 +171,11 @@ pub fn Parade.clear_street(edit self) { self = Parade(@printed) }
 pub fn Parade.rule(edit self, id: Id, verdict: Verdict?) {
   // A decision moves nobody, however many moves have been ticked off.
   claim @street() == (old self).street()
+
+  // It's recorded, unless it would move an immovable float.
+  claim if @start.has(id) and (verdict is none | some(:accepted) or not @printed.is_immovable(id)) {
+    @verdict(id) == verdict
+  }
 
   // Ordering a proposed move, or reopening it, changes neither the plan nor the ticks.
   claim if keeps_plan(old @rulings, id, verdict) {

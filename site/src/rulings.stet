@@ -13,12 +13,18 @@ pub Verdict is Json
 pub Ruling is Json
 
 pub fn verdict_on(rulings: [Ruling], group: Id) -> Verdict? {
+  claim if result is some(verdict) {
+    rulings.has(Ruling { group, verdict })
+  } else {
+    every ruling in rulings { ruling.group != group }
+  }
+
   rulings.first_where(ruling => ruling.group == group)?.verdict
 }
 
 // This has to be a pattern. In a page, Stet 56 compiles `== some(:accepted)` as a test for none.
 pub fn is_accepted(rulings: [Ruling], group: Id) -> Bool {
-  claim if result { rulings.has(Ruling { group, verdict: :accepted }) }
+  claim result == (verdict_on(rulings, group) == some(:accepted))
 
   verdict_on(rulings, group) is some(:accepted)
 }
