@@ -1,7 +1,8 @@
 // The announcer's list: the settled lineup, with a word on whatever the printed program has wrong.
-import ./moves { Id }
+import ./moves { Id, has_no_repeats }
 import ./parade { Parade }
 import ./placing { largest_in_order }
+import ./printed_order { is_as_printed }
 import ./program { Program }
 import ./settle { Settlement }
 import ./staying { Spot }
@@ -18,6 +19,17 @@ pub fn calls_for(morning: Parade, settled: Settlement) -> List<Call> {
   // The announcer calls exactly the settled lineup.
   claim result.map(call => call.id) == settled.lineup
 
+  // No change goes unannounced, since the groups that have no cue are in the printed order.
+  claim if has_no_repeats(settled.lineup) {
+    every j in 0..result.size {
+      every i in 0..j {
+        if result[i].change is none and result[j].change is none {
+          morning.printed.place(result[i].id) < morning.printed.place(result[j].id)
+        }
+      }
+    }
+  }
+
   unchanged = in_printed_order(morning, settled)
   settled.lineup.map(id => Call {
     id,
@@ -28,6 +40,10 @@ pub fn calls_for(morning: Parade, settled: Settlement) -> List<Call> {
 // The crowd should hear of as few changes as will explain the order. Of two groups that swapped,
 // the one that the marshal ruled on is named.
 fn in_printed_order(morning: Parade, settled: Settlement) -> List<Id> {
+  claim if has_no_repeats(settled.lineup) {
+    is_as_printed(morning.printed, settled.lineup, id => result.has(id))
+  }
+
   numbered = settled.lineup.filter(id => not morning.printed.group(id).is_late_entry)
   largest_in_order(numbered, id => {
     is_excused = morning.verdict(id) is some(:accepted | :sent(_)) or settled.blocked.has(id)

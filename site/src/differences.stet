@@ -48,6 +48,14 @@ fn difference(morning: Parade, settled: Settlement, id: Id) -> Difference? {
 }
 
 fn outlook(morning: Parade, settled: Settlement, id: Id) -> Outlook {
+  // The forecast has just the flags that accepting would add, so "harmless" means that there are
+  // none.
+  claim if morning.supposing(id, :accepted) returns after {
+    every flag: Flag {
+      result.new_flags.has(flag) == (after.flags.has(flag) and not settled.flags.has(flag))
+    }
+  }
+
   supposed = morning.supposing(id, :accepted)
   Outlook {
     moves_saved: Int(settled.moves.size) - morning.done - supposed.moves.size,
@@ -56,5 +64,13 @@ fn outlook(morning: Parade, settled: Settlement, id: Id) -> Outlook {
 }
 
 pub fn undecided(morning: Parade, settled: Settlement) -> List<Id> {
+  // The sheets are drafts for as long as a move that's still to be made has no ruling.
+  claim every id in morning.start {
+    result.has(id)
+      == (morning.verdict(id) is none
+        and settled.moves.map(move => move.group).find(id) is some(at)
+        and at >= morning.done)
+  }
+
   morning.start.filter(id => status_of(morning, settled, id) == :open)
 }
