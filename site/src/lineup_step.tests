@@ -1,5 +1,5 @@
 import test_tabs { css }
-import ./page_helpers { drawn_street, open_with_street }
+import ./page_helpers { drawn_street, go_to, open_with_street }
 
 with test_tabs
 
@@ -36,4 +36,15 @@ test "a late entry needs a name, and joins at the tail with no number" {
   tab.click("Save")
   expect drawn_street(tab) == "1 +"
   expect tab.texts(css(".street .kind")) == ["Walking group", "Band"]
+}
+
+test "a handle goes by where the groups stand after the moves that were made" {
+  tab = open_with_street([4, 1, 2, 3])
+  go_to(tab, "Runners")
+  tab.click("Move 1 is done")
+  go_to(tab, "Lineup")
+  tab.press_in(css(".street > li:first-child > button"), "space")
+  tab.press("down")
+  tab.press("space")
+  expect drawn_street(tab) == "2 1 3 4"
 }

@@ -221,3 +221,23 @@ test "however groups are sent, planning again after the last move finds no more 
     expect morning.settlement().moves.is_empty()
   }
 }
+
+test "escorts go with a float that gives up its place, unless they have places of their own" {
+  var followed_count = 0
+  for seed in 0..1000 {
+    morning = eventful_morning(seed)
+    settled = morning.settlement()
+    for escort in morning.start {
+      float = morning.printed.float_of(escort) else continue
+      gave_up = morning.verdict(float) is some(:accepted | :sent(_)) or settled.blocked.has(float)
+      if not gave_up or morning.verdict(escort) is some(:accepted) { continue }
+
+      // Another sending may put a group between them.
+      if morning.rulings.any(it => it.verdict is :sent(_) and it.group != float) { continue }
+      expect not settled.flags.has(:separated(float, escort))
+      followed_count += 1
+    }
+  }
+
+  expect followed_count > 50
+}

@@ -99,3 +99,18 @@ test "every sending is obeyed, unless later ones contradict it" {
     }
   }
 }
+
+test "an escort that was sent somewhere itself isn't taken along by its float" {
+  settled = settle(program_of("WF2WW"), [1, 2, 3, 4, 5], [send(3, none), send(2, 5)])
+  expect settled.lineup == [3, 1, 4, 5, 2]
+}
+
+test "an escort whose move was ordered is still taken along by its float" {
+  given = [Ruling { group: 3, verdict: :corrected }, send(2, 5)]
+  expect settle(program_of("WF2WW"), [3, 1, 2, 4, 5], given).lineup == [1, 4, 5, 2, 3]
+}
+
+test "of two swapped neighbors, walkers move before a band, and a band before a float" {
+  (letters, mover) = each(("WB", 1), ("BW", 2), ("BF", 1), ("FB", 2))
+  expect settle(program_of(letters), [2, 1], []).moves.map(move => move.group) == [mover]
+}
