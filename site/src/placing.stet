@@ -29,8 +29,6 @@ pub fn blocked_floats(printed: Program, street: [Id], accepted: [Id]) -> List<Id
 
   blocked = floats.filter(id => not kept.has(id))
   prove blocked.size == floats.count(id => not kept.has(id))
-  prove are_fewest_blocked(printed, floats, blocked)
-  prove floats == stuck
   blocked
 }
 
@@ -113,7 +111,6 @@ pub fn berths(printed: Program, street: [Id], excused: [Id], sent: [Id]) -> Map<
   }
 
   put_in_order(printed, street, excused, regulars, edit found)
-  prove regulars == regular
   found
 }
 

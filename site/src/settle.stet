@@ -195,6 +195,7 @@ fn run_errands(street: [Id], arranged: [Id], pinned: [Id], errands: [Move]) -> L
 
   var lineup: List<Id> = arranged
   for errand in errands {
+    // An errand loses no group, and changes the place of none but its own.
     invariant is_permutation(lineup, street) and keeps_order(street, lineup, pinned)
     invariant only_moves(arranged, lineup, pinned, errands)
 

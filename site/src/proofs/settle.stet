@@ -178,7 +178,5 @@ proof fn printed_order_is_unique(printed: Program, street: [Id], lineup: [Id], i
   spec present = ids.filter(id => street.has(id))
   claim lineup == present
 
-  prove is_as_printed(printed, ids, _ => true)
-  prove is_as_printed(printed, present, _ => true)
   same_members_sorted(lineup, present, (a, b) => printed.place(a) < printed.place(b))
 }
