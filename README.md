@@ -14,37 +14,69 @@ To run it, use `stet run`, which needs Node 22.15 or later. To check it, use `st
 
 ## The rules, and what's proved
 
-These are proved for every program, street and set of decisions, for calls that return. Most of the claims are on `settle`, in [settle.stet](site/src/settle.stet).
+These are proved for every program, street and set of decisions. They cover the calls that return, so that planning never panics is only tested. Most of the claims are in [settle.stet](site/src/settle.stet) and [parade.stet](site/src/parade.stet).
+
+**The moves**
 
 - Following the moves in order gives exactly the settled lineup.
 - Every group that's present is in the settled lineup once, and no other is. No group is lost or doubled along the way, and no move names a group that isn't there.
 - An immovable float is never told to move, and nor is a group whose place was accepted.
-- The set that stays put is the largest that could, given the settled lineup and those groups.
-- Any two bands in a row in the settled lineup are flagged. So is any escort that has a group between it and its float, other than a fellow escort.
-- The runners' slips are those moves in that order, and the announcer's list is that lineup.
+
+**The printed order.** A group has an *excuse* if it was accepted, sent elsewhere or blocked by another immovable float, or if the float that it escorts was.
+
+- The groups that have no excuse march in the printed order.
+- Only an immovable float that wasn't accepted is ever blocked, and no fewer would leave the rest of those floats in order.
+- If nothing is accepted or sent, and the immovable floats are the right way round, the settled lineup is exactly the program, less the absent groups.
+- No larger set could stay put, given the immovable and accepted groups. That holds for the settled lineup, and against any other plan that restores the printed order with the same floats blocked. Such a plan is taken to move each group that was sent, and each escort that follows its float out of order.
+
+**The flags**
+
+- Any two bands in a row in the settled lineup are flagged. So is any escort that has a group between it and its float, other than a fellow escort, and any escort whose float has come without it.
+- No flag is false.
+- A forecast names just the flags that accepting would add, so a harmless swap adds none.
+
+**Partway through**
+
+- The street is what the moves that are ticked off have made of it, and ticking never changes the plan. Nor does ordering a proposed move, or reopening that order.
+- A decision leaves every group where it stands by then. So does a breakdown, a change of a group's kind, or reordering the program.
+- A printed group that arrives, or any that leaves, is deleted or is found elsewhere, changes only its own place.
+- A decision about a group on the street is recorded, unless it would move an immovable float.
+
+**The sheets**
+
+- The runners' slips are those moves in that order. A move counts as undecided just when it's still to be made and has no ruling.
+- The announcer's list is that lineup, and the groups that have no cue on it are in the printed order. The absent groups are exactly the printed ones that aren't on the street.
 
 These are only tested:
 
-- **Which lineup is settled on.** That it's the printed order but for the marshal's decisions, and the choices below.
-- That there are no false flags, and that an absent escort is flagged.
-- The forecasts, the remedies for flags, a slip's landmarks and count, and the announcer's "earlier" and "later".
-- Reading a pasted program, saving, undo, and all that the page draws. One test plays the runners: it obeys the words on the slips, on random mornings, and compares the outcome with the announcer's list. The largest parade that's tested has 200 groups.
+- **Where a group that has an excuse ends up.** That a sending is obeyed, that escorts follow their float, and which side of an accepted group the others fall in.
+- That adding a group or a late entry, or mending a name or a note, moves nobody. These are the two `tested claim`s.
+- That a decision stands until something overtakes it, how ties are broken, and the other choices below.
+- The moves that a forecast saves, the remedies for flags, a slip's landmarks and count, and which groups get which cue.
+- What an edit does to the program, reading a pasted one, saving, undo, and all that the page draws. The largest parade that's tested has 200 groups.
 
-The proofs are about the source. Stet 56's browser build gets `verdict == some(:accepted)` wrong, so the code uses `is` there, and page tests compare the page's plans with the rules' own.
+One thing is checked at run time: a saved parade is refused if it has a group twice, or a stranger on the street.
+
+The proofs are about the source, and not the JavaScript that's built from it. Stet 56's browser build gets `verdict == some(:accepted)` wrong, so the code uses `is` there. To catch another such fault, [random mornings](site/src/mornings.tests) are taken to the page. Each has its own program, and among them they have late entries, sendings, ticks, breakdowns and edits.
+
+- [One test](site/src/eventful_page.tests) opens 100 of them. It obeys the words on the slips, compares the outcome with the announcer's list, works out the flags from that list, and compares the page's plan with the rules' own.
+- [Another](site/src/played_page.tests) plays 12 with the page's controls, and after each event compares what the browser saved with what the rules make of that event.
 
 ## Where the brief is silent
 
 - A move takes one group out of line and puts it directly behind another, or at the head. The rest close up, so an immovable float may roll along but never passes anyone.
 - A group that isn't tapped in is absent. A late entry has no number, and starts out accepted where it stands.
+- A sending is dropped if the group that it names leaves, or if the float that was sent breaks down. A late entry is then accepted where it stands, and any other group is planned back to its printed place.
+- Of two groups that are sent to the same place, the later gets it. If sendings go round in a circle, the oldest gives way.
 - An undecided difference is planned as a correction. The two sheets say so, and a copied message is marked as a draft.
 - If two sets that could stay are equally large, walkers move before bands, and bands before floats.
 - If immovable floats are the wrong way round, the printed order can't be had. As few as possible give up their places, and the order is announced as it is.
 - When a float gives up its printed place or is sent elsewhere, its escorts go with it, unless they have places of their own.
 - A flag warns and doesn't forbid. It's raised whatever the cause, even an absence or the program itself.
-- Ticking off moves never changes the plan. A new decision or fact may, and then the plan starts from where the groups stand by then, so hand the sheets out again.
+- Ticking off moves never changes the plan, and nor does mending a name or a note. A new decision or fact may, even for groups that it isn't about. The plan then starts from where the groups stand by then, so hand the sheets out again. If moves were made while a float was blocked, the new plan takes its place as accepted.
 
 ## The code
 
-In site/src, the rules are `moves`, `staying`, `plan`, `program`, `flags`, `rulings`, `placing`, `settle` and `parade`. From those, `differences`, `remedies`, `slips` and `announcements` work out what to show, and `program_text` reads a pasted list. `desk` has the state, and `sample` the first parade. The other files are views.
+In site/src, the rules are `moves`, `staying`, `plan`, `program`, `flags`, `rulings`, `placing`, `settle` and `parade`. `printed_order` has the definitions that their claims use, and proofs/ the lemmas. From the rules, `differences`, `remedies`, `slips` and `announcements` work out what to show, and `program_text` reads a pasted list. `desk` has the state, and `sample` the first parade. The other files are views.
 
 The page uses Stet's look, icons, tabs, dialogs, toasts, tooltips, shortcuts, sortable lists and undo. It leaves out extra/data_table, since each list here has one right order, and sorting or filtering it would mislead. It leaves out the combobox, since a phone's own picker suits choosing a place in a line.
