@@ -3,6 +3,7 @@
 import test_tabs { BrowserTab, css }
 import ./announcements { calls_for }
 import ./differences { differences_in }
+import ./helpers { parade_of }
 import ./mornings { eventful_morning }
 import ./moves { Id }
 import ./page_helpers { go_to, open_with }
@@ -118,7 +119,10 @@ pub fn check_sheets(tab: BrowserTab, morning: Parade) {
   (calls, absent) = (listed_in(tab, ".calls"), listed_in(tab, ".absent"))
   expect calls.map(group => group.label) == street
   expect calls.map(group => group.name) == names_of(morning, settled.lineup)
-  expect absent.map(group => group.name) == names_of(morning, morning.absent())
+
+  // With nobody on the street there's no sheet, and so no list of absences.
+  missed = if morning.start.is_empty() { List<Id>() } else { morning.absent() }
+  expect absent.map(group => group.name) == names_of(morning, missed)
   expect tab.texts(css(".flag p")) == flagged
   expect flagged.sorted() == flags_due(calls, absent + late_leavers(morning)).sorted()
   expect tab.texts(css(".cue"))
@@ -128,5 +132,11 @@ pub fn check_sheets(tab: BrowserTab, morning: Parade) {
 test "the sheets are right on a saved morning, whatever has happened on it" {
   set_time_limit(2m)
   morning = eventful_morning(each(0..100))
+  check_sheets(open_with(morning), morning)
+}
+
+test "the sheets are right once every group has left the street" {
+  var morning = parade_of("WB", [2])
+  morning.leave(2)
   check_sheets(open_with(morning), morning)
 }
