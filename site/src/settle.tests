@@ -28,6 +28,11 @@ test "of two immovable floats the wrong way round, the one that strayed gives up
   expect settled.blocked == [5] and settled.lineup == [5, 6, 1, 2, 3, 4]
 }
 
+test "the float that gives up its place is the one that lets the most groups stay put" {
+  settled = settle(program_of("WXWBWXWW"), [7, 8, 6, 1, 2, 3, 4, 5], [])
+  expect settled.blocked == [6] and settled.moves.map(move => move.group) == [7, 8]
+}
+
 test "escorts are brought to a float whose place was accepted" {
   settled = settle(program_of("2F2WWW"), [1, 3, 4, 5, 6, 2], [accept(2)])
   expect settled.lineup == [4, 5, 6, 1, 2, 3] and settled.flags.is_empty()
