@@ -1,5 +1,6 @@
 import random
 import ./helpers { program_of }
+import ./mornings { eventful_morning }
 
 fn accept(group: Id) -> Ruling { Ruling { group, verdict: :accepted } }
 
@@ -118,4 +119,38 @@ test "an escort whose move was ordered is still taken along by its float" {
 test "of two swapped neighbors, walkers move before a band, and a band before a float" {
   (letters, mover) = each(("WB", 1), ("BW", 2), ("BF", 1), ("FB", 2))
   expect settle(program_of(letters), [2, 1], []).moves.map(move => move.group) == [mover]
+}
+
+// Tries every set of these groups that's in the printed order, from the place `from` on. The best
+// has the most immovable floats, and then the most others.
+fn most_in_order(printed: Program, line: [Id], from: Int) -> (Int, Int) {
+  first = line.first() else return (0, 0)
+  without = most_in_order(printed, line[1..], from)
+  if printed.place(first) < from { return without }
+  (floats, others) = most_in_order(printed, line[1..], printed.place(first))
+  with_it = if printed.is_immovable(first) { (floats + 1, others) } else { (floats, others + 1) }
+  if with_it > without { with_it } else { without }
+}
+
+test "blocking other floats, and no more of them, wouldn't let more groups stay put" {
+  var blocked_count = 0
+  for seed in 0..3000 {
+    morning = eventful_morning(seed)
+    (printed, street, settled) = (morning.printed, morning.start, morning.settlement())
+    if settled.blocked.is_empty() { continue }
+
+    // The rival moves each group that was sent, and each escort whose float may be out of order.
+    ruled = street.filter(id => morning.verdict(id) is some(:accepted | :sent(_)))
+    line = street.filter(id => {
+      may_follow =
+        printed.float_of(id) is some(float) and (ruled.has(float) or settled.pinned.has(float))
+      not ruled.has(id) and not may_follow
+    })
+
+    (_, staying) = most_in_order(printed, line, 0)
+    expect street.size - settled.moves.size >= settled.pinned.size + staying
+    blocked_count += 1
+  }
+
+  expect blocked_count > 100
 }
