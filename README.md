@@ -50,6 +50,7 @@ These are proved for every program, street and set of decisions. They cover the 
 These are only tested:
 
 - **Where a group that has an excuse ends up.** That a sending is obeyed, that escorts follow their float, and which side of an accepted group the others fall in.
+- That blocking other floats wouldn't let more groups stay put.
 - That adding a group or a late entry, or mending a name or a note, moves nobody. These are the two `tested claim`s.
 - That a decision stands until something overtakes it, how ties are broken, and the other choices below.
 - The moves that a forecast saves, the remedies for flags, a slip's landmarks and count, and which groups get which cue.
@@ -70,13 +71,13 @@ The proofs are about the source, and not the JavaScript that's built from it. St
 - Of two groups that are sent to the same place, the later gets it. If sendings go round in a circle, the oldest gives way.
 - An undecided difference is planned as a correction. The two sheets say so, and a copied message is marked as a draft.
 - If two sets that could stay are equally large, walkers move before bands, and bands before floats.
-- If immovable floats are the wrong way round, the printed order can't be had. As few as possible give up their places, and the order is announced as it is.
+- If immovable floats are the wrong way round, the printed order can't be had. As few as possible give up their places, and the order is announced as it is. They're chosen so that the most groups can stay put, not counting the escorts of immovable floats.
 - When a float gives up its printed place or is sent elsewhere, its escorts go with it, unless they have places of their own.
 - A flag warns and doesn't forbid. It's raised whatever the cause, even an absence or the program itself.
 - Ticking off moves never changes the plan, and nor does mending a name or a note. A new decision or fact may, even for groups that it isn't about. The plan then starts from where the groups stand by then, so hand the sheets out again. If moves were made while a float was blocked, the new plan takes its place as accepted.
 
 ## The code
 
-In site/src, the rules are `moves`, `staying`, `plan`, `program`, `flags`, `rulings`, `placing`, `settle` and `parade`. `printed_order` has the definitions that their claims use, and proofs/ the lemmas. From the rules, `differences`, `remedies`, `slips` and `announcements` work out what to show, and `program_text` reads a pasted list. `desk` has the state, and `sample` the first parade. The other files are views.
+In site/src, the rules are `moves`, `staying`, `plan`, `program`, `flags`, `rulings`, `blocking`, `placing`, `settle` and `parade`. `printed_order` has the definitions that their claims use, and proofs/ the lemmas. From the rules, `differences`, `remedies`, `slips` and `announcements` work out what to show, and `program_text` reads a pasted list. `desk` has the state, and `sample` the first parade. The other files are views.
 
 The page uses Stet's look, icons, tabs, dialogs, toasts, tooltips, shortcuts, sortable lists and undo. It leaves out extra/data_table, since each list here has one right order, and sorting or filtering it would mislead. It leaves out the combobox, since a phone's own picker suits choosing a place in a line.

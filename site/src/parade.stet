@@ -178,8 +178,9 @@ pub fn Parade.rule(edit self, id: Id, verdict: Verdict?) {
   }
 
   // Ordering a proposed move, or reopening it, changes neither the plan nor the ticks.
-  claim if keeps_plan(old @rulings, id, verdict) {
-    @settlement() == (old self).settlement() and @done == old @done
+  claim if keeps_plan(old @rulings, id, verdict) { @done == old @done }
+  claim if (old self).settlement() returns settled {
+    if keeps_plan(old @rulings, id, verdict) { @settlement() == settled }
   }
 
   if not @start.has(id) { return }

@@ -1,4 +1,5 @@
 // Proposes where the groups that are out of place should fall in.
+import ./blocking { floats_to_keep }
 import ./moves { Id, has_no_repeats, place_of }
 import ./printed_order { are_fewest_blocked, is_as_printed }
 import ./program { Program }
@@ -10,21 +11,18 @@ part proofs/placing
 pub type Berth = (Int, Int)
 
 // Two immovable floats can't pass each other, so if they're the wrong way round, one has to give up
-// its printed place. This picks as few as it can, and of those the furthest from where they belong.
-pub fn blocked_floats(printed: Program, street: [Id], accepted: [Id]) -> List<Id> {
+// its printed place. This picks as few as it can, and of those the ones that let most others stay.
+pub fn blocked_floats(printed: Program, street: [Id], accepted: [Id], sent: [Id]) -> List<Id> {
   proved require has_no_repeats(street)
 
   spec stuck = street.filter(id => printed.is_immovable(id) and not accepted.has(id))
   claim are_fewest_blocked(printed, stuck, result)
 
-  wanted = street.sorted_by(id => printed.place(id))
   floats = street.filter(id => printed.is_immovable(id) and not accepted.has(id))
   prove has_no_repeats(floats)
+  favored = floats_to_keep(printed, street, accepted, sent)
   kept = largest_in_order(floats, id => {
-    Spot {
-      rank: printed.place(id),
-      bulk: -(Int(place_of(street, id)) - place_of(wanted, id)).abs(),
-    }
+    Spot { rank: printed.place(id), bulk: if favored.has(id) { 1 } else { 0 } }
   })
 
   blocked = floats.filter(id => not kept.has(id))

@@ -71,10 +71,10 @@ pub fn settle(printed: Program, street: [Id], rulings: [Ruling]) -> Settlement {
 
   accepted = street.filter(id => is_accepted(rulings, id))
   pinned = street.filter(id => printed.is_immovable(id) or accepted.has(id))
-  blocked = blocked_floats(printed, street, accepted)
-  prove stuck == street.filter(id => printed.is_immovable(id) and not accepted.has(id))
   errands = leaders_first(rulings.flat_map(ruling => errands_for(printed, street, rulings, ruling)))
   sent = errands.map(errand => errand.group)
+  blocked = blocked_floats(printed, street, accepted, sent)
+  prove stuck == street.filter(id => printed.is_immovable(id) and not accepted.has(id))
   excused = accepted + blocked
   proposed = berths(printed, street, excused, sent)
   arranged = arrange(street, pinned, proposed)
