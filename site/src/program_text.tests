@@ -29,3 +29,17 @@ test "a program that's written out reads back the same" {
   printed.add(`"Tünnes"; Schäl`, :escort(5))
   expect read_program(printed.title, write_program(printed)) == printed
 }
+
+test "a stray tab, or a line that's typed under a spreadsheet's, costs no group its kind" {
+  text = each(
+    "A; band\t\nB; immovable float",
+    "A; band\nB; immovable float\n\t",
+    "A\tband\nB; immovable float",
+  )
+
+  expect roles(text) == [:band, :float(true)]
+}
+
+test "empty columns aren't read out as a note" {
+  expect read_program("", "A;band;;;\nB;;Loud;;").groups.map(group => group.note) == ["", "Loud"]
+}
