@@ -1,3 +1,4 @@
+import random { Rng }
 import ./sample
 
 fn roles(text: Str) -> List<Role> { read_program("", text).groups.map(group => group.role) }
@@ -42,4 +43,44 @@ test "a stray tab, or a line that's typed under a spreadsheet's, costs no group 
 
 test "empty columns aren't read out as a note" {
   expect read_program("", "A;band;;;\nB;;Loud;;").groups.map(group => group.note) == ["", "Loud"]
+}
+
+const names: List<Text> = ["Pänz", "Rote Funken e.V.", "Tünnes, Schäl & Co", `KG "Alaaf"`]
+const notes: List<Text> = ["", "Sing along!", "Loud; very loud", `Shout "Kamelle" now`]
+const roles_to_draw: List<Role> = [:walkers, :band, :float(false), :float(true), :escort(1)]
+
+fn pick(choices: [Text], edit rng: Rng) -> Text { choices[rng.below(choices.size)] }
+
+fn drawn_program(edit rng: Rng) -> Program {
+  var made = Program("")
+  made.add(pick(names, edit rng), :float(false))
+  for _ in 0..rng.below(6) {
+    role = roles_to_draw[rng.below(roles_to_draw.size)]
+    made.add(pick(names, edit rng), role, note: pick(notes, edit rng))
+  }
+
+  made
+}
+
+// A group as someone might type it or copy it from a spreadsheet, padding and all.
+fn line_for(printed: Program, id: Int, is_typed: Bool, edit rng: Rng) -> Text {
+  group = printed.group(id)
+  cells: List<Text> = [group.name, kind_text(printed, group.role), group.note]
+  if not is_typed { return cells.join("\t") + pick(["", "\t\t"], edit rng) }
+  pick(["", " ", "\t"], edit rng)
+    + cells.join(pick([";", "; ", ";\t", " ; "], edit rng))
+    + pick(["", " ", "\t", ";;"], edit rng)
+}
+
+test "a program reads the same however its lines are separated and padded" {
+  for seed in 0..500 {
+    var rng = random.new(seed), text = ""
+    printed = drawn_program(edit rng)
+    for id in printed.ids() {
+      text += line_for(printed, id, rng.chance(0.5), edit rng)
+      text += pick(["\n", "\r\n", "\n\n", "\n\t\n", "\n;;\n"], edit rng)
+    }
+
+    expect read_program("", text) == printed
+  }
 }
