@@ -5,6 +5,7 @@ import ./program { Program, Role }
 
 pub data Unreadable { reason: Text }
 
+data Row { cells: List<Text>, separator: csv.Separator }
 data Line { name: Text, kind: Text, note: Text }
 
 pub fn read_program(title: Str, text: Str) -> Program fails Unreadable {
@@ -21,17 +22,52 @@ pub fn read_program(title: Str, text: Str) -> Program fails Unreadable {
 }
 
 fn lines_in(text: Str) -> List<Line> fails Unreadable {
-  separator: csv.Separator = if text.has('\t') { '\t' } else { ';' }
-  repaired = csv.repair(text, separator, csv.Leniency { quotes: :allow_bare })
-  rows = csv.rows(repaired, separator) catch problem {
-    fail Unreadable { reason: "Check the quotation marks on line {problem.line}." }
+  lines = text.lines()
+  var found = List<Line>(), start = 0
+  while start < lines.size {
+    (row, line_count) = first_row(lines[start..])
+      else fail Unreadable { reason: "Check the quotation marks on line {start + 1}." }
+
+    if row.line() is some(line) { found.push(line) }
+    start += line_count
   }
 
-  rows.filter(cells => cells.any(cell => not cell.is_blank())).map(cells => Line {
-    name: unicode.trim(cells[0]),
-    kind: unicode.lower(unicode.trim(cells.get(1) else "")),
-    note: unicode.trim(cells[min(2, cells.size)..].join(if separator == ';' { ";" } else { " " })),
-  })
+  found
+}
+
+// A row goes on over the next lines while a quotation is open, so this also says how many it takes.
+fn first_row(lines: [Str]) -> (Row, Size)? {
+  for count in 1..=lines.size {
+    text = lines[..count].join("\n")
+    separator = separator_in(text)
+    repaired = csv.repair(text, separator, csv.Leniency { quotes: :allow_bare })
+    rows = csv.rows(repaired, separator) catch problem {
+      if problem.kind is :unclosed_quote { continue }
+      return none
+    }
+
+    if rows.size > 1 { return none }
+    return (Row { cells: rows.first() else [], separator }, count)
+  }
+
+  none
+}
+
+// Each row has its own, since a pasted list may be added to by hand. A tab that's beside a
+// semicolon, or at an end of a row that has one, is only padding.
+fn separator_in(row: Str) -> csv.Separator {
+  if row.has(';') and row.split(';').all(cell => not cell.trim().has('\t')) { ';' } else { '\t' }
+}
+
+// This is none if the row is blank.
+fn Row.line(self) -> Line? {
+  last = try @cells.find_last_where(cell => not cell.is_blank())
+  rest = @cells[min(2, last + 1)..last + 1]
+  Line {
+    name: unicode.trim(@cells[0]),
+    kind: unicode.lower(unicode.trim(@cells.get(1) else "")),
+    note: unicode.trim(rest.join(if @separator == ';' { ";" } else { " " })),
+  }
 }
 
 table plain_role(kind: Str) -> Role? {

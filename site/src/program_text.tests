@@ -84,3 +84,9 @@ test "a program reads the same however its lines are separated and padded" {
     expect read_program("", text) == printed
   }
 }
+
+test "a spreadsheet's cell may have several lines" {
+  printed = read_program("", "\"Rote\nFunken\"\tband\t\"Loud;\n\nvery loud\"\nB; float")
+  expect printed.groups.map(group => group.role) == [:band, :float(false)]
+  expect printed.groups[0].note == "Loud;\n\nvery loud"
+}
