@@ -90,3 +90,9 @@ test "a spreadsheet's cell may have several lines" {
   expect printed.groups.map(group => group.role) == [:band, :float(false)]
   expect printed.groups[0].note == "Loud;\n\nvery loud"
 }
+
+test "a name or a note may begin with a quotation" {
+  printed = read_program("", "\"Mer sin eins\" e.V.\tband\t\"Alaaf!\" rufen\nB; band; \"Kamelle!\"")
+  expect printed.groups.map(group => group.name) == [`"Mer sin eins" e.V.`, "B"]
+  expect printed.groups.map(group => group.note) == [`"Alaaf!" rufen`, "Kamelle!"]
+}
