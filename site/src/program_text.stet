@@ -5,6 +5,9 @@ import ./program { Program, Role }
 
 pub data Unreadable { reason: Text }
 
+// People put quotation marks anywhere, and a space after each semicolon.
+const leniency = csv.Leniency { quotes: :allow_stray, trim_around_quotes: true }
+
 data Row { cells: List<Text>, separator: csv.Separator }
 data Line { name: Text, kind: Text, note: Text }
 
@@ -40,7 +43,7 @@ fn first_row(lines: [Str]) -> (Row, Size)? {
   for count in 1..=lines.size {
     text = lines[..count].join("\n")
     separator = separator_in(text)
-    repaired = csv.repair(text, separator, csv.Leniency { quotes: :allow_bare })
+    repaired = csv.repair(text, separator, leniency)
     rows = csv.rows(repaired, separator) catch problem {
       if problem.kind is :unclosed_quote { continue }
       return none

@@ -45,8 +45,22 @@ test "empty columns aren't read out as a note" {
   expect read_program("", "A;band;;;\nB;;Loud;;").groups.map(group => group.note) == ["", "Loud"]
 }
 
-const names: List<Text> = ["Pänz", "Rote Funken e.V.", "Tünnes, Schäl & Co", `KG "Alaaf"`]
-const notes: List<Text> = ["", "Sing along!", "Loud; very loud", `Shout "Kamelle" now`]
+const names: List<Text> = [
+  "Pänz",
+  "Rote Funken e.V.",
+  "Tünnes, Schäl & Co",
+  `KG "Alaaf"`,
+  `"Jeck" e.V.`,
+]
+
+const notes: List<Text> = [
+  "",
+  "Sing along!",
+  "Loud; very loud",
+  `Shout "Kamelle" now`,
+  `"Alaaf" twice`,
+]
+
 const roles_to_draw: List<Role> = [:walkers, :band, :float(false), :float(true), :escort(1)]
 
 fn pick(choices: [Text], edit rng: Rng) -> Text { choices[rng.below(choices.size)] }
