@@ -110,3 +110,8 @@ test "a name or a note may begin with a quotation" {
   expect printed.groups.map(group => group.name) == [`"Mer sin eins" e.V.`, "B"]
   expect printed.groups.map(group => group.note) == [`"Alaaf!" rufen`, "Kamelle!"]
 }
+
+test "a quotation that's never closed doesn't swallow the groups after it" {
+  text = "A;band;\"Alaaf\nB;immovable float\nC;float;Ruft „Kamelle\"\nD"
+  expect refusal(text.replace(";", each(";", "\t"))) == "Check the quotation marks on line 1."
+}
