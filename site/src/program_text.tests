@@ -115,3 +115,24 @@ test "a quotation that's never closed doesn't swallow the groups after it" {
   text = "A;band;\"Alaaf\nB;immovable float\nC;float;Ruft „Kamelle\"\nD"
   expect refusal(text.replace(";", each(";", "\t"))) == "Check the quotation marks on line 1."
 }
+
+test "wherever quotation marks stray, each line is a group or the list is refused" {
+  var read_count = 0
+  for seed in 0..3000 {
+    var rng = random.new(seed)
+    printed = drawn_program(edit rng)
+    is_typed = rng.chance(0.5)
+    var chars =
+      printed.ids().map(id => line_for(printed, id, is_typed, edit rng)).join("\n").chars.list()
+    edges = List.filled_by(chars.size + 1, at => Int(at)).filter(at => {
+      [at - 1, at].any(beside => chars.get(beside) is none | some('\n' | '\t' | ';'))
+    })
+
+    for at in reverse rng.sample(edges, 2).sorted() { chars.insert(at, '"') }
+    found = read_program("", chars.map(char => "{char}").join("")) catch _ { continue }
+    expect found.groups.size == printed.groups.size
+    read_count += 1
+  }
+
+  expect read_count > 300
+}
