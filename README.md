@@ -65,7 +65,7 @@ The proofs are about the source, and not the JavaScript that's built from it. St
 
 ## Where the brief is silent
 
-- Each line of a pasted program is read by itself, as typed with semicolons or as a spreadsheet's row. So a row whose name has a semicolon needs a kind or a note too.
+- Each line of a pasted program is read by itself, as typed with semicolons or as a spreadsheet's row. So a row whose name has a semicolon needs a kind or a note too. A name or a note may run over several lines only in a spreadsheet's row of up to three columns, and “Copy the list” puts it on one.
 - A move takes one group out of line and puts it directly behind another, or at the head. The rest close up, so an immovable float may roll along but never passes anyone.
 - A group that isn't tapped in is absent. A late entry has no number, and starts out accepted where it stands.
 - A sending is dropped if the group that it names leaves, or if the float that was sent breaks down. A late entry is then accepted where it stands, and any other group is planned back to its printed place.

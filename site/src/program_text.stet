@@ -49,8 +49,9 @@ fn first_row(lines: [Str]) -> (Row, Size)? {
       return none
     }
 
-    if rows.size > 1 { return none }
-    return (Row { cells: rows.first() else [], separator }, count)
+    row = Row { cells: rows.first() else [], separator }
+    if rows.size > 1 or (count > 1 and not row.may_span_lines()) { return none }
+    return (row, count)
   }
 
   none
@@ -60,6 +61,15 @@ fn first_row(lines: [Str]) -> (Row, Size)? {
 // semicolon, or at an end of a row that has one, is only padding.
 fn separator_in(row: Str) -> csv.Separator {
   if row.has(';') and row.split(';').all(cell => not cell.trim().has('\t')) { ';' } else { '\t' }
+}
+
+// A spreadsheet's name or note may have several lines. Any other row that has, or one with a tab or
+// a column to spare, may have swallowed the next group.
+fn Row.may_span_lines(self) -> Bool {
+  @separator == '\t'
+    and 2 <= @cells.size <= 3
+    and not @cells[1].has('\n')
+    and not @cells.any(cell => cell.has('\t'))
 }
 
 // This is none if the row is blank.
@@ -121,13 +131,15 @@ pub fn write_program(printed: Program) -> Text {
   var writer = csv.Writer.for_programs(';', line_ending: :lf)
   for group in printed.groups {
     if not group.is_late_entry {
-      writer.write_row([group.name, kind_text(printed, group.role), group.note])
+      writer.write_row([flatten(group.name), kind_text(printed, group.role), flatten(group.note)])
     }
   }
 
-  // A tab would be taken for the separator.
-  writer.take_text().replace("\t", " ")
+  writer.take_text()
 }
+
+// A tab would be taken for the separator, and a line break for a quotation that's left open.
+fn flatten(text: Str) -> Text { text.replace("\t", " ").lines().join(" ") }
 
 fn kind_text(printed: Program, role: Role) -> Text {
   match role {

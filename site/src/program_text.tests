@@ -103,6 +103,8 @@ test "a spreadsheet's cell may have several lines" {
   printed = read_program("", "\"Rote\nFunken\"\tband\t\"Loud;\n\nvery loud\"\nB; float")
   expect printed.groups.map(group => group.role) == [:band, :float(false)]
   expect printed.groups[0].note == "Loud;\n\nvery loud"
+  expect read_program("", write_program(printed)).groups.map(group => group.name)
+    == ["Rote Funken", "B"]
 }
 
 test "a name or a note may begin with a quotation" {
