@@ -98,3 +98,14 @@ test "a float that's sent elsewhere takes its escort, and can't be sent behind i
   tab.click("Send it")
   expect numbers_in(tab, ".settled") == "1 2 3 6 7 8 9 10 11 13 4 5 14 15 16"
 }
+
+test "a group can't be sent behind one that has left while the form was open" {
+  (one, other) = (open_tab("/"), open_tab("/"))
+  one.click("Send a group elsewhere…")
+  one.type("Group", "No. 3 Pänz vum Veedel")
+  one.type("Goes", "behind No. 13 Heinzelmännche")
+  expect not one.is_disabled("Send it")
+  go_to(other, "Lineup")
+  other.click("Take {each("Heinzelmännche", "Pänz vum Veedel")} off the street")
+  expect one.is_disabled("Send it")
+}
