@@ -241,3 +241,19 @@ test "escorts go with a float that gives up its place, unless they have places o
 
   expect followed_count > 50
 }
+
+test "however late a decision comes in, no ruling names a group that isn't on the street" {
+  for seed in 0..300 {
+    var rng = random.new(seed), decisions = List<Event>()
+    var morning = random_start(edit rng)
+    for _ in 0..20 {
+      event = random_event(morning, edit rng)
+      if event is :ruled(_, _) { decisions.push(event) } else { apply(edit morning, event) }
+      if rng.choice(decisions) is some(decision) { apply(edit morning, decision) }
+      for ruling in morning.rulings {
+        expect morning.start.has(ruling.group)
+        if ruling.verdict is :sent(some(leader)) { expect morning.start.has(leader) }
+      }
+    }
+  }
+}
