@@ -40,7 +40,7 @@ These are proved for every program, street and set of decisions. They cover the 
 - The street is what the moves that are ticked off have made of it, and ticking never changes the plan. Nor does ordering a proposed move, or reopening that order.
 - A decision leaves every group where it stands by then. So does a breakdown, a change of a group's kind, or reordering the program.
 - A printed group that arrives, or any that leaves, is deleted or is found elsewhere, changes only its own place.
-- A decision about a group on the street is recorded, unless it would move an immovable float.
+- A decision about a group on the street is recorded, unless it would move an immovable float or send the group behind one that isn't there.
 
 **The sheets**
 

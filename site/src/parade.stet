@@ -172,9 +172,13 @@ pub fn Parade.rule(edit self, id: Id, verdict: Verdict?) {
   // A decision moves nobody, however many moves have been ticked off.
   claim @street() == (old self).street()
 
-  // It's recorded, unless it would move an immovable float.
-  claim if @start.has(id) and (verdict is none | some(:accepted) or not @printed.is_immovable(id)) {
+  // It's recorded, unless it would move an immovable float or names a group that isn't there.
+  claim if @start.has(id)
+      and (verdict is none | some(:accepted) or not @printed.is_immovable(id))
+      and (verdict is not some(:sent(some(leader))) or @start.has(leader)) {
     @verdict(id) == verdict
+  } else {
+    identical(self, old self)
   }
 
   // Ordering a proposed move, or reopening it, changes neither the plan nor the ticks.
@@ -185,6 +189,7 @@ pub fn Parade.rule(edit self, id: Id, verdict: Verdict?) {
 
   if not @start.has(id) { return }
   if @printed.is_immovable(id) and verdict is some(:corrected | :sent(_)) { return }
+  if verdict is some(:sent(some(leader))) and not @start.has(leader) { return }
 
   if not keeps_plan(@rulings, id, verdict) { @catch_up() }
   @record(id, verdict)

@@ -6,6 +6,12 @@ pub view SendDialog(on.close) {
   var chosen = ""
   var leader = ""
 
+  // Another tab may take either group off the street, or mark a breakdown, while this is open.
+  live movable = desk.settled.lineup.filter(id => not desk.printed.is_immovable(id))
+  live can_send = @chosen != @leader
+    and @movable.any(id => "{id}" == @chosen)
+    and (@leader.is_empty() or desk.street.any(id => "{id}" == @leader))
+
   fn send() {
     desk.rule(@chosen.to_int() else return, :sent(@leader.to_int()))
     on.close()
@@ -18,10 +24,7 @@ pub view SendDialog(on.close) {
         "Group"
         <select value={edit @chosen}>
           <option value="">"Choose a group"</option>
-          for id in desk.settled.lineup {
-            if desk.printed.is_immovable(id) { continue }
-            <option value="{id}">{desk.printed.label(id)}</option>
-          }
+          for id in @movable { <option value="{id}">{desk.printed.label(id)}</option> }
         </select>
       </label>
       <label>
@@ -33,9 +36,7 @@ pub view SendDialog(on.close) {
       </label>
       <footer>
         <button type="button" on.click={on.close()}>"Cancel"</button>
-        <button class="primary" disabled={@chosen.is_empty() or @chosen == @leader}>
-          "Send it"
-        </button>
+        <button class="primary" disabled={not @can_send}>"Send it"</button>
       </footer>
     </form>
   </dialog.Dialog>
