@@ -203,6 +203,11 @@ fn keeps_plan(given: [Ruling], id: Id, verdict: Verdict?) -> Bool {
 
 // What the plan would be after a ruling.
 pub fn Parade.supposing(self, id: Id, verdict: Verdict?) -> Settlement {
+  // A forecast is made from a plan in which the group really does stay.
+  claim if @start.has(id) and verdict is some(:accepted) {
+    every move in result.moves { move.group != id }
+  }
+
   var changed = copy self
   changed.rule(id, verdict)
   changed.settlement()
