@@ -12,6 +12,13 @@ It opens on a made-up sample. The five tabs are the morning's work:
 
 To run it, use `stet run`, which needs Node 22.15 or later. To check it, use `stet prove --thorough` and `stet test --thorough --scripts`, which needs Chromium.
 
+## Questions for the owner
+
+1. **Should the page say when a sheet that was handed out is out of date?** It doesn't, and a new plan uses the old move numbers again. In the sample, tick off Move 1 and accept the Narrenschiff: Move 2 was the Decke Trumm and is now the Rheinmatrosen, so a runner's “Move 2 is done” would tick off the wrong one. The page could remember what was last copied or printed, and warn once that differs.
+2. **Should the settled lineup be saved once a move is ticked off?** Today any new fact plans it again, even deleting a group that never came. On rare mornings that puts others on the far side of an accepted group, which changes the announcer's list and can raise a flag.
+3. **Must the set that stays put be the largest even where escorts complicate it?** If a float or an escort is accepted, or a float that has escorts is blocked, another lineup can save a move or two. Blocking the other float often does so by parting an escort from its float. Finding the best in every case would mean a slower search.
+4. **Should a replaced parade outlast a reload?** Undo brings it back after “New parade…” or “Clear the street”, but only until the page is reloaded.
+
 ## The rules, and what's proved
 
 These are proved for every program, street and set of decisions. They cover the calls that return, so that planning never panics is only tested. Most of the claims are in [settle.stet](site/src/settle.stet) and [parade.stet](site/src/parade.stet).
@@ -27,19 +34,20 @@ These are proved for every program, street and set of decisions. They cover the 
 - The groups that have no excuse march in the printed order.
 - Only an immovable float that wasn't accepted is ever blocked, and no fewer would leave the rest of those floats in order.
 - If nothing is accepted or sent, and the immovable floats are the right way round, the settled lineup is exactly the program, less the absent groups.
-- No larger set could stay put, given the immovable and accepted groups. That holds for the settled lineup, and against any other plan that restores the printed order with the same floats blocked. Such a plan is taken to move each group that was sent, and each escort that follows its float out of order.
+- No fewer moves would reach the settled lineup, given the immovable and accepted groups.
+- Nor would fewer restore the printed order in some other way, with the same floats blocked. The other way is charged a move for each group that was sent, and for each escort whose float has an excuse, so with those it may really need fewer.
 
 **The flags**
 
 - Any two bands in a row in the settled lineup are flagged. So is any escort that has a group between it and its float, other than a fellow escort, and any escort whose float has come without it.
 - No flag is false.
-- A forecast names just the flags that accepting would add, so a harmless swap adds none.
+- A forecast tries a plan in which the group stays, and names just the flags that this adds. So a harmless swap adds none.
 
 **Partway through**
 
 - The street is what the moves that are ticked off have made of it, and ticking never changes the plan. Nor does ordering a proposed move, or reopening that order.
 - A decision leaves every group where it stands by then. So does a breakdown, a change of a group's kind, or reordering the program.
-- A printed group that arrives, or any that leaves, is deleted or is found elsewhere, changes only its own place.
+- A printed group that arrives, or any that leaves, is deleted or is found elsewhere, changes only its own place on the street. The plan for the others may change.
 - A decision about a group on the street is recorded, unless it would move an immovable float or send the group behind one that isn't there.
 
 **The sheets**
@@ -50,7 +58,7 @@ These are proved for every program, street and set of decisions. They cover the 
 These are only tested:
 
 - **Where a group that has an excuse ends up.** That a sending is obeyed, that escorts follow their float, and which side of an accepted group the others fall in.
-- That blocking other floats wouldn't let more groups stay put.
+- That blocking other floats wouldn't let more groups stay put, escorts aside.
 - That adding a group or a late entry, or mending a name or a note, moves nobody. These are the two `tested claim`s.
 - That a decision stands until something overtakes it, how ties are broken, and the other choices below.
 - The moves that a forecast saves, the remedies for flags, a slip's landmarks and count, and which groups get which cue.
@@ -74,7 +82,7 @@ The proofs are about the source, and not the JavaScript that's built from it. St
 - If two sets that could stay are equally large, walkers move before bands, and bands before floats.
 - If immovable floats are the wrong way round, the printed order can't be had. As few as possible give up their places, and the order is announced as it is. They're chosen so that the most groups can stay put, not counting the escorts of immovable floats.
 - When a float gives up its printed place or is sent elsewhere, its escorts go with it, unless they have places of their own.
-- A flag warns and doesn't forbid. It's raised whatever the cause, even an absence or the program itself.
+- A flag warns and doesn't forbid. It's raised whatever the cause, even an absence or the program itself. It's on the page and the printed sheets, and not in a copied message.
 - Ticking off moves never changes the plan, and nor does mending a name or a note. A new decision or fact may, even for groups that it isn't about. The plan then starts from where the groups stand by then, so hand the sheets out again. If moves were made while a float was blocked, the new plan takes its place as accepted.
 
 ## The code
