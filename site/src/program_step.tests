@@ -70,6 +70,18 @@ test "a pasted program replaces the sample only once it can be read" {
   expect tab.copied() == "Garde;escort of 2;\nBötche;immovable float;\n"
 }
 
+test "the page reads a spreadsheet's rows with typed lines under them" {
+  tab = open_tab("/")
+  tab.click("Start your own…")
+  tab.type("Its groups", "Tuba; band; \"Alaaf\nBötche; float; 40\"")
+  tab.click("Start")
+  expect tab.is_visible("Check the quotation marks on line 1.")
+  tab.type("Its groups", "\"Jeck\" e.V.\tband\t\"Sing\nalong\"\n\t\nBötche; immovable float;;\t")
+  tab.click("Start")
+  tab.click("Copy the list")
+  expect tab.copied() == "\"\"\"Jeck\"\" e.V.\";band;Sing along\nBötche;immovable float;\n"
+}
+
 test "every step copes with a parade that has no groups, and the sample can be had back" {
   tab = open_program()
   tab.click("New parade…")
