@@ -12,8 +12,8 @@ fn Company.worth(self) -> (Int, Int, Int) { (@floats, @others, -@strayed) }
 pub fn floats_to_keep(printed: Program, street: [Id], accepted: [Id], sent: [Id]) -> List<Id> {
   // An immovable float's escorts belong beside it whether it's blocked or not, so they get no say.
   line = street.filter(id => {
-    follows_float = printed.float_of(id) is some(float)
-      and (printed.is_immovable(float) or accepted.has(float))
+    follows_float =
+      printed.float_of(id) is some(float) and (printed.is_immovable(float) or accepted.has(float))
     not (follows_float or accepted.has(id) or sent.has(id))
   })
 

@@ -108,7 +108,7 @@ fn try_event(morning: Parade, edit rng: Rng) -> Event? {
     0 => :arrives(try rng.choice(morning.absent()))
     1 => if morning.absent().is_empty() { none } else { :rest_arrive }
     2 => :leaves(try rng.choice(street))
-    3 => random_shift(street, edit rng).map(((id, place)) => Event.found_at(id, place))
+    3 => random_shift(morning.street(), edit rng).map(((id, place)) => Event.found_at(id, place))
     4 => :added(name, random_role(floats, edit rng), false)
     5 | 6 => :added(name, random_role(floats, edit rng), true)
     7 | 8 => :breaks_down(try rng.choice(movable.filter(id => floats.has(id))))
