@@ -1,5 +1,6 @@
 import test_tabs { css, open_tab }
-import ./page_helpers { go_to, numbers_in }
+import ./helpers { parade_of }
+import ./page_helpers { go_to, numbers_in, open_with }
 
 with test_tabs
 
@@ -34,4 +35,20 @@ test "a late entry is announced as one, and isn't missed if it leaves" {
   tab.click("Take Dudelsäck off the street")
   go_to(tab, "Announcer")
   expect numbers_in(tab, ".absent") == "12"
+}
+
+// The announcer's rows for walking groups that stand like this, with all but the first accepted.
+fn cues_for(street: [Int]) -> List<Text> {
+  var morning = parade_of("W".repeat(street.size), street)
+  for id in street[1..] { morning.rule(id, :accepted) }
+  tab = open_with(morning)
+  go_to(tab, "Announcer")
+  (numbers, cues) = (tab.texts(css(".changed .plate")), tab.texts(css(".cue")))
+  List.filled_by(cues.size, at => "{numbers[at]}: {cues[at]}")
+}
+
+test "a cue compares a group's place in the march with its place in the program" {
+  expect cues_for([4, 3, 2, 1])
+    == ["3: Earlier than printed", "2: Later than printed", "1: Later than printed"]
+  expect cues_for([3, 2, 1]) == ["2: Out of printed order", "1: Later than printed"]
 }
