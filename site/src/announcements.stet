@@ -30,11 +30,35 @@ pub fn calls_for(morning: Parade, settled: Settlement) -> List<Call> {
     }
   }
 
+  // No cue is false.
+  claim if has_no_repeats(settled.lineup) {
+    every at, call in result {
+      if call.change is some(change) { is_true(morning.printed, settled.lineup, at, change) }
+    }
+  }
+
   unchanged = in_printed_order(morning, settled)
   settled.lineup.map(id => Call {
     id,
     change: change_for(morning.printed, settled.lineup, unchanged, id),
   })
+}
+
+// Whether the cue is true of the group at this place. Late entries and absent groups aren't
+// counted.
+spec fn is_true(printed: Program, lineup: [Id], at: Size, change: Change) -> Bool {
+  id = lineup[at]
+  in_march = lineup[..at].count(other => not printed.group(other).is_late_entry)
+  in_program = lineup.count(other => {
+    not printed.group(other).is_late_entry and printed.place(other) < printed.place(id)
+  })
+
+  if printed.group(id).is_late_entry { return change is :late_entry }
+  match change {
+    :earlier => in_march < in_program
+    :later => in_march > in_program
+    :late_entry => false
+  }
 }
 
 // The crowd should hear of as few changes as will explain the order. Of two groups that swapped,
