@@ -54,6 +54,7 @@ These are proved for every program, street and set of decisions. They cover the 
 
 - The runners' slips are those moves in that order. A move counts as undecided just when it's still to be made and has no ruling.
 - The announcer's list is that lineup, and the groups that have no cue on it are in the printed order. The absent groups are exactly the printed ones that aren't on the street.
+- No cue is false. Counting only the printed groups that are present, a group is “Earlier than printed” or “Later than printed” if its place in the march is smaller or larger than in the program, and “Out of printed order” if it's the same.
 
 These are only tested:
 
@@ -61,7 +62,7 @@ These are only tested:
 - That blocking other floats wouldn't let more groups stay put, escorts aside.
 - That adding a group or a late entry, or mending a name or a note, moves nobody. These are the two `tested claim`s.
 - That a decision stands until something overtakes it, how ties are broken, and the other choices below.
-- The moves that a forecast saves, the remedies for flags, a slip's landmarks and count, and which groups get which cue.
+- The moves that a forecast saves, the remedies for flags, a slip's landmarks and count, and that no more groups get a cue than need one.
 - What an edit does to the program, reading a pasted one, saving, undo, and all that the page draws. The largest parade that's tested has 200 groups.
 
 One thing is checked at run time: a saved parade is refused if it has a group twice, or a stranger on the street.

@@ -10,6 +10,7 @@ import ./staying { Spot }
 pub table Change | cue: Str {
   earlier        | "Earlier than printed"
   later          | "Later than printed"
+  out_of_order   | "Out of printed order"
   late_entry     | "Not in the printed program"
 }
 
@@ -57,6 +58,7 @@ spec fn is_true(printed: Program, lineup: [Id], at: Size, change: Change) -> Boo
   match change {
     :earlier => in_march < in_program
     :later => in_march > in_program
+    :out_of_order => in_march == in_program
     :late_entry => false
   }
 }
@@ -76,13 +78,26 @@ fn in_printed_order(morning: Parade, settled: Settlement) -> List<Id> {
 }
 
 fn change_for(printed: Program, lineup: [Id], unchanged: [Id], id: Id) -> Change? {
+  claim (result is none) == unchanged.has(id)
+  claim if lineup.find(id) is some(at) and result is some(change) {
+    is_true(printed, lineup, at, change)
+  }
+
   if unchanged.has(id) { return none }
   if printed.group(id).is_late_entry { return :late_entry }
-  was_overtaken = lineup[..moves.place_of(lineup, id)].any(ahead => {
-    unchanged.has(ahead) and printed.place(ahead) > printed.place(id)
+  (ahead, place) = (lineup[..moves.place_of(lineup, id)], printed.place(id))
+  in_march = ahead.count(other => not printed.group(other).is_late_entry)
+  in_program = lineup.count(other => {
+    not printed.group(other).is_late_entry and printed.place(other) < place
   })
 
-  if was_overtaken { :later } else { :earlier }
+  if in_march < in_program {
+    :earlier
+  } else if in_march > in_program {
+    :later
+  } else {
+    :out_of_order
+  }
 }
 
 pub fn message(printed: Program, calls: [Call], absent: [Id]) -> Text {
