@@ -1,5 +1,6 @@
 import test_tabs { css, open_tab }
-import ./page_helpers { go_to, numbers_in, open_with_street }
+import ./helpers { parade_of }
+import ./page_helpers { go_to, numbers_in, open_with, open_with_street }
 
 with test_tabs
 
@@ -108,4 +109,11 @@ test "a group can't be sent behind one that has left while the form was open" {
   go_to(other, "Lineup")
   other.click("Take {each("Heinzelmännche", "Pänz vum Veedel")} off the street")
   expect one.is_disabled("Send it")
+}
+
+test "a float that's in its place isn't called out of place, though accepting it saves a move" {
+  tab = open_with(parade_of("XW1", [1, 3, 2]))
+  expect not tab.has_text(css(".difference.in_place"), each("out of place", "In the way"))
+  tab.click("Accept Float 1")
+  expect tab.is_visible("0 moves to make, 0 undecided.")
 }
