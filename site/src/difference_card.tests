@@ -1,0 +1,37 @@
+// Reads the cards of immovable floats on random mornings, and checks their words against the
+// street.
+import random
+import test_tabs { css }
+import ./differences { differences_in }
+import ./mornings { eventful_morning }
+import ./page_helpers { open_with }
+import ./parade { Parade }
+
+with test_tabs
+
+// The groups ahead of it on the street aren't those ahead of it in the program, late entries aside.
+fn is_crossed(morning: Parade, float: Int) -> Bool {
+  street = morning.street().filter(id => morning.printed.number(id) is not none)
+  listed = morning.printed.ids().filter(id => street.has(id))
+  at = street.find(float) else return false
+  street[..at].sorted() != listed[..moves.place_of(listed, float)].sorted()
+}
+
+// A morning on which just one float stays put and has a card.
+fn morning_with_card(seed: Int, crossed: Bool) -> (Parade, Int) {
+  var rng = random.new(seed)
+  loop {
+    morning = eventful_morning(rng.below(1_000_000))
+    cards = differences_in(morning, morning.settlement()).filter(it => it.status == :in_place)
+    if cards is [card] and is_crossed(morning, card.id) == crossed { return (morning, card.id) }
+  }
+}
+
+test "a float is called out of place just when a group is on the wrong side of it" {
+  set_time_limit(2m)
+  crossed = each(true, false)
+  (morning, _) = morning_with_card(each(0..10), crossed)
+  tab = open_with(morning)
+  expect tab.has_text(css(".difference.in_place"), "out of place") == crossed
+  expect tab.has_text(css(".difference.in_place"), "In the way") == crossed
+}
