@@ -62,7 +62,7 @@ These are only tested:
 - That blocking other floats wouldn't let more groups stay put, escorts aside.
 - That adding a group or a late entry, or mending a name or a note, moves nobody. These are the two `tested claim`s.
 - That a decision stands until something overtakes it, how ties are broken, and the other choices below.
-- The moves that a forecast saves, the remedies for flags, a slip's landmarks and count, and that no more groups get a cue than need one.
+- The moves that a forecast saves, what a float's card says, the remedies for flags, a slip's landmarks and count, and that no more groups get a cue than need one.
 - What an edit does to the program, reading a pasted one, saving, undo, and all that the page draws. The largest parade that's tested has 200 groups.
 
 One thing is checked at run time: a saved parade is refused if it has a group twice, or a stranger on the street.
@@ -83,6 +83,7 @@ The proofs are about the source, and not the JavaScript that's built from it. St
 - If two sets that could stay are equally large, walkers move before bands, and bands before floats.
 - If immovable floats are the wrong way round, the printed order can't be had. As few as possible give up their places, and the order is announced as it is. They're chosen so that the most groups can stay put, not counting the escorts of immovable floats.
 - When a float gives up its printed place or is sent elsewhere, its escorts go with it, unless they have places of their own.
+- An immovable float has a card if accepting it saves a move. It's called out of place only if a printed group stands on the other side of it than printed. Otherwise the card says what accepting would change, and who then needn't move.
 - A flag warns and doesn't forbid. It's raised whatever the cause, even an absence or the program itself. It's on the page and the printed sheets, and not in a copied message.
 - Ticking off moves never changes the plan, and nor does mending a name or a note. A new decision or fact may, even for groups that it isn't about. The plan then starts from where the groups stand by then, so hand the sheets out again. If moves were made while a float was blocked, the new plan takes its place as accepted.
 

@@ -114,6 +114,21 @@ test "a group can't be sent behind one that has left while the form was open" {
 test "a float that's in its place isn't called out of place, though accepting it saves a move" {
   tab = open_with(parade_of("XW1", [1, 3, 2]))
   expect not tab.has_text(css(".difference.in_place"), each("out of place", "In the way"))
+  expect tab.texts(css(".in_place .situation")) == [
+    "The plan parts it from its escort, No. 3 Escort 3. Accepting it keeps them together, and No. 2 Walking group 2 needn't move.",
+  ]
   tab.click("Accept Float 1")
   expect tab.is_visible("0 moves to make, 0 undecided.")
+}
+
+test "a late entry isn't on the wrong side of a float, since it's printed on neither" {
+  var morning = parade_of("X", [])
+  morning.add_group("Latecomer", :walkers, "", true)
+  morning.arrive(1)
+  morning.rule(2, none)
+  tab = open_with(morning)
+  expect tab.texts(css(".verdict")) == ["To decide", "Stays put"]
+  expect tab.texts(css(".in_place .situation")) == [
+    "Accepting it plans the others again without regard to its place in the program, and Latecomer needn't move.",
+  ]
 }

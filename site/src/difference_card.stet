@@ -1,8 +1,8 @@
 // One difference, with what would come of accepting it and the buttons that decide it.
 import icons { Icon }
 import ./desk
-import ./differences { Difference, Outlook }
-import ./moves { ahead_of }
+import ./differences { Cause, Difference, Outlook }
+import ./moves { Id, ahead_of }
 import ./tags { Tag }
 
 pub view DifferenceCard(difference: Difference) {
@@ -12,7 +12,7 @@ pub view DifferenceCard(difference: Difference) {
     <div class="top">
       <Tag id={id}/>
       <span class="verdict">
-        if status == :in_place { "In the way" } else { {status.label} }
+        if difference.cause is some(:out_of_place) { "In the way" } else { {status.label} }
       </span>
     </div>
     <div class="details">
@@ -29,11 +29,21 @@ fn situation(difference: Difference) -> Text {
   match difference.status {
     :open | :ordered if now == settled => "Stands {now}, and follows it to its new place."
     :open | :ordered => "Stands {now}.\nGoes {settled}."
-    :in_place => "It's out of place and can't move, so others have to go round it."
+    :in_place => explanation(difference.cause else panic("a float's card has a cause"))
     :blocked => "It's on the wrong side of another float that can't move. Marches {settled}."
     :moved | :accepted => "Marches {settled}."
   }
 }
+
+fn explanation(cause: Cause) -> Text {
+  match cause {
+    :out_of_place => "It's out of place and can't move, so others have to go round it."
+    :parted(escort, spared) => "The plan parts it from its escort, {desk.printed.label(escort)}. Accepting it keeps them together, and {labels(spared)} needn't move."
+    :replanned(spared) => "Accepting it plans the others again without regard to its place in the program, and {labels(spared)} needn't move."
+  }
+}
+
+fn labels(ids: [Id]) -> Text { ids.map(id => desk.printed.label(id)).join(" and ") }
 
 view Forecast(outlook: Outlook) {
   is_harmless = outlook.new_flags.is_empty()

@@ -35,3 +35,23 @@ test "a float is called out of place just when a group is on the wrong side of i
   expect tab.has_text(css(".difference.in_place"), "out of place") == crossed
   expect tab.has_text(css(".difference.in_place"), "In the way") == crossed
 }
+
+test "what the card of a float that's in its place promises comes true on accepting it" {
+  set_time_limit(2m)
+  (morning, float) = morning_with_card(each(0..10), false)
+  tab = open_with(morning)
+  (promise, flagged) = (tab.texts(css(".in_place .situation"))[0], tab.texts(css(".flag p")))
+  movers = css(".difference.open .name, .difference.ordered .name")
+  before = tab.texts(movers)
+  tab.click("Accept {morning.printed.group(float).name}")
+  after = tab.texts(movers)
+  spared = promise.cut_text(", and ").1 else panic("nobody is named")
+  expect after.size < before.size
+  for name in before { expect spared.contains("{name} ") == not after.has(name) }
+
+  if promise.strip_prefix("The plan parts it from its escort, ") is some(rest) {
+    escort = rest.cut_text(". Accepting").0
+    flag = "{morning.printed.label(float)} is separated from its escort, {escort}."
+    expect flagged.has(flag) and not tab.texts(css(".flag p")).has(flag)
+  }
+}

@@ -2,6 +2,7 @@
 import ./flags { Flag }
 import ./moves { Id }
 import ./parade { Parade }
+import ./program { Program }
 import ./settle { Settlement }
 
 pub table Status | label: Str       | is_to_move: Bool {
@@ -26,7 +27,19 @@ pub fn status_of(morning: Parade, settled: Settlement, id: Id) -> Status {
 // What would come of accepting a group where it stands.
 pub data Outlook { moves_saved: Int, new_flags: List<Flag> }
 
-pub data Difference { key id: Id, status: Status, if_accepted: Outlook? = none }
+// Why accepting an immovable float saves a move. The `spared` groups would then lose their moves.
+pub type Cause =
+  | out_of_place
+  | parted(escort: Id, spared: List<Id>)  // The plan parts it from an escort that would rejoin it.
+  | replanned(spared: List<Id>)           // The others would fall in differently, as a late entry may.
+
+pub data Difference {
+  key id: Id,
+  status: Status,
+  if_accepted: Outlook? = none,
+  // Only a float that stays put has this.
+  cause: Cause? = none,
+}
 
 // They're in the order of the street, so that deciding one doesn't shuffle the others.
 pub fn differences_in(morning: Parade, settled: Settlement) -> List<Difference> {
@@ -44,7 +57,29 @@ fn difference(morning: Parade, settled: Settlement, id: Id) -> Difference? {
   // An immovable float never has a move of its own, though it may be the cause of many.
   if not morning.printed.is_immovable(id) { return none }
   if_accepted = outlook(morning, settled, id)
-  if if_accepted.moves_saved > 0 { Difference { id, status, if_accepted } } else { none }
+  if if_accepted.moves_saved <= 0 { return none }
+  Difference { id, status, if_accepted, cause: cause_of_saving(morning, settled, id) }
+}
+
+fn cause_of_saving(morning: Parade, settled: Settlement, float: Id) -> Cause {
+  if is_out_of_place(morning.printed, morning.street(), float) { return :out_of_place }
+  supposed = morning.supposing(float, :accepted)
+  spared = settled.moves[morning.done..]
+    .map(move => move.group)
+    .filter(id => not supposed.moves.any(move => move.group == id))
+  rejoining = morning.start.first_where(id => {
+    settled.flags.has(:separated(float, id)) and not supposed.flags.has(:separated(float, id))
+  })
+
+  if rejoining is some(escort) { :parted(escort, spared) } else { :replanned(spared) }
+}
+
+// Some group stands on the other side of it than printed. A late entry is printed on neither.
+fn is_out_of_place(printed: Program, street: [Id], id: Id) -> Bool {
+  numbered = street.filter(other => not printed.group(other).is_late_entry)
+  at = numbered.find(id) else return false
+  numbered[..at].any(ahead => printed.place(ahead) > printed.place(id))
+    or numbered[at..].any(behind => printed.place(behind) < printed.place(id))
 }
 
 fn outlook(morning: Parade, settled: Settlement, id: Id) -> Outlook {
