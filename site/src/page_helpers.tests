@@ -21,6 +21,10 @@ pub fn open_with(morning: Parade) -> BrowserTab {
   tab
 }
 
+pub fn saved_in(tab: BrowserTab) -> Parade {
+  json.decode<Parade>(tab.stored(:unsent, "parade") else panic("nothing is saved"))
+}
+
 // Opens the sample's program, and taps in the groups that have these numbers.
 pub fn open_with_street(street: [Int]) -> BrowserTab {
   tab = open_tab("/")

@@ -1,12 +1,11 @@
 // Plays random mornings with the page's own controls, so that its JavaScript makes every change.
-import json
 import random
 import test_tabs { BrowserTab, css }
 import ./differences { differences_in }
 import ./eventful_page { check_sheets }
 import ./mornings { Event, apply, random_event, random_start }
 import ./moves { place_of }
-import ./page_helpers { go_to, open_with }
+import ./page_helpers { go_to, open_with, saved_in }
 import ./parade { Parade }
 import ./program { Program, Role }
 
@@ -106,10 +105,6 @@ fn save_as(tab: BrowserTab, printed: Program, role: Role) {
   }
 
   tab.click("Save")
-}
-
-fn saved_in(tab: BrowserTab) -> Parade {
-  json.decode<Parade>(tab.stored(:unsent, "parade") else panic("nothing is saved"))
 }
 
 test "the page and the rules agree after every event of a morning" with test_tabs {
