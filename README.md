@@ -17,7 +17,6 @@ To run it, use `stet run`, which needs Node 22.15 or later. To check it, use `st
 1. **Should the page say when a sheet that was handed out is out of date?** It doesn't, and a new plan uses the old move numbers again. In the sample, tick off Move 1 and accept the Narrenschiff: Move 2 was the Decke Trumm and is now the Rheinmatrosen, so a runner's “Move 2 is done” would tick off the wrong one. The page could remember what was last copied or printed, and warn once that differs.
 2. **Should the settled lineup be saved once a move is ticked off?** Today any new fact plans it again, even deleting a group that never came. On rare mornings that puts others on the far side of an accepted group, which changes the announcer's list and can raise a flag.
 3. **Must the set that stays put be the largest even where escorts complicate it?** If a float or an escort is accepted, or a float that has escorts is blocked, another lineup can save a move or two. Blocking the other float often does so by parting an escort from its float. Finding the best in every case would mean a slower search.
-4. **Should a replaced parade outlast a reload?** Undo brings it back after “New parade…” or “Clear the street”, but only until the page is reloaded.
 
 ## The rules, and what's proved
 
@@ -63,7 +62,7 @@ These are only tested:
 - That adding a group or a late entry, or mending a name or a note, moves nobody. These are the two `tested claim`s.
 - That a decision stands until something overtakes it, how ties are broken, and the other choices below.
 - The moves that a forecast saves, what a float's card says, the remedies for flags, a slip's landmarks and count, and that no more groups get a cue than need one.
-- What an edit does to the program, reading a pasted one, saving, undo, and all that the page draws. The largest parade that's tested has 200 groups.
+- What an edit does to the program, reading a pasted one, saving, undo, bringing a parade back, and all that the page draws. The largest parade that's tested has 200 groups.
 
 One thing is checked at run time: a saved parade is refused if it has a group twice, or a stranger on the street.
 
@@ -86,6 +85,7 @@ The proofs are about the source, and not the JavaScript that's built from it. St
 - An immovable float has a card if accepting it saves a move. It's called out of place only if a printed group stands on the other side of it than printed. Otherwise the card says what accepting would change, and who then needn't move.
 - A flag warns and doesn't forbid. It's raised whatever the cause, even an absence or the program itself. It's on the page and the printed sheets, and not in a copied message.
 - Ticking off moves never changes the plan, and nor does mending a name or a note. A new decision or fact may, even for groups that it isn't about. The plan then starts from where the groups stand by then, so hand the sheets out again. If moves were made while a float was blocked, the new plan takes its place as accepted.
+- The parade as it was before the latest “Clear the street” or “New parade…” is kept, through reloads too. The Program and Lineup tabs offer to bring it back, and so does every tab while the street is empty. Bringing it back keeps the one that it replaces in turn, unless that's only the cleared street. Undo also puts back what was kept before.
 
 ## The code
 

@@ -1,8 +1,10 @@
 // A tap that replaces the parade mustn't lose the morning, even if the page is reloaded.
+import json
 import test_tabs { BrowserTab, css, open_tab }
 import ./eventful_page { check_sheets }
 import ./mornings { eventful_morning }
 import ./page_helpers { drawn_street, go_to, open_with, saved_in }
+import ./sample
 
 with test_tabs
 
@@ -41,4 +43,58 @@ test "any morning comes back whole, however it was replaced" {
   tab.click("Bring it back")
   expect saved_in(tab) == morning
   check_sheets(tab, morning)
+}
+
+test "only the latest is kept, and an empty street can't be cleared over it" {
+  tab = open_tab("/")
+  expect not tab.is_visible("Bring it back")
+  suffer(tab, :cleared)
+  expect tab.is_disabled("Clear the street")
+  tab.click("Tap in No. 3 Pänz vum Veedel")
+  suffer(tab, :cleared)
+  go_to(tab, "Decide")
+  expect tab.has_text(css(".kept"), "with 1 group on the street")
+  tab.click("Bring it back")
+  expect drawn_street(tab) == "3"
+}
+
+test "bringing a parade back keeps the one that it replaces" {
+  tab = open_tab("/")
+  suffer(tab, :started_from_list)
+  tab.click("Bring it back")
+  tab.reload()
+  tab.click("Bring it back")
+  expect tab.texts(css(".program .name")) == ["Dudelsäck"]
+}
+
+test "Undo and Redo also put back the parade that was kept" {
+  tab = open_with(eventful_morning(0))
+  suffer(tab, :took_sample)
+  suffer(tab, :cleared)
+  tab.click("Undo")
+  expect tab.has_text(css(".kept"), "Test parade")
+  tab.click("Redo")
+  tab.reload()
+  expect tab.has_text(css(".kept"), sample.title)
+}
+
+test "a tab that has missed another's work keeps that work when it clears the street" {
+  tab = open_tab("/")
+  go_to(tab, "Lineup")
+  morning = eventful_morning(0)
+  tab.store(:unsent, "parade", json.encode(morning), is_heard: false)
+  tab.click("Clear the street")
+  tab.click("Bring it back")
+  expect saved_in(tab) == morning
+}
+
+test "a tab that has missed another's clearing doesn't replace what was kept" {
+  tab = open_tab("/")
+  go_to(tab, "Lineup")
+  morning = eventful_morning(0)
+  tab.store(:unsent, "replaced", json.encode(morning), is_heard: false)
+  tab.store(:unsent, "parade", json.encode(morning.cleared()), is_heard: false)
+  tab.click("Clear the street")
+  tab.click("Bring it back")
+  expect saved_in(tab) == morning
 }

@@ -18,7 +18,10 @@ pub table Step | title: Str {
 
 Step is Json
 
-var history = undo.History<Parade>.new(max_steps: 200)
+// All that Undo can take back.
+data Snapshot { morning: Parade, replaced: Parade? }
+
+var history = undo.History<Snapshot>.new(max_steps: 200)
 
 live saved_step = storage.slot("step", Step.decide, area: :session)
 
@@ -26,8 +29,13 @@ live saved_step = storage.slot("step", Step.decide, area: :session)
 live saved =
   storage.slot("parade", sample.morning(), area: :unsent, on.outside_change: @history.clear())
 
+// The parade as it was before the street was last cleared, or another took its place.
+live saved_replaced =
+  storage.slot<Parade?>("replaced", none, area: :unsent, on.outside_change: @history.clear())
+
 pub live step = @saved_step.value
 pub live morning = @saved.value
+pub live replaced = @saved_replaced.value
 pub live is_unreadable = @saved.is_unreadable
 pub live can_undo = @history.can_undo()
 pub live can_redo = @history.can_redo()
@@ -38,20 +46,56 @@ pub live settled = @morning.settlement()
 pub live moves_left = max(Int(@settled.moves.size) - @morning.done, 0)
 pub live undecided = differences.undecided(@morning, @settled)
 
+fn snapshot() -> Snapshot { Snapshot { morning: @morning, replaced: @replaced } }
+
+// The parade that's replaced is saved first, so that a crash in between can't lose it.
+fn restore(state: Snapshot) {
+  if state.replaced != @replaced { @saved_replaced.set(state.replaced) }
+  @saved.set(state.morning)
+}
+
 pub fn change(make_change: pure fn(edit Parade)) {
-  before = copy @saved.value
+  before = snapshot()
   @saved.change(it => make_change(edit it))
-  if @saved.value != before { @history.record(before) }
+  if @morning != before.morning { @history.record(before) }
+}
+
+// It goes by the newest that's saved, since this tab may have slept through another's work.
+fn replace_with(next_for: fn(Snapshot) -> Snapshot?) {
+  @saved.read_again()
+  @saved_replaced.read_again()
+  before = snapshot()
+  restore(next_for(before) else return)
+  @history.record(before)
+}
+
+pub fn clear_street() {
+  replace_with(now => {
+    if now.morning.start.is_empty() { return none }
+    Snapshot { morning: now.morning.cleared(), replaced: now.morning }
+  })
+}
+
+pub fn start_afresh(fresh: Parade) {
+  replace_with(now => Snapshot { morning: fresh, replaced: now.morning })
+}
+
+// This is one tap too, so it keeps what it replaces, unless that's just the street that was cleared.
+pub fn bring_back() {
+  replace_with(now => {
+    kept = try now.replaced
+    Snapshot { morning: kept, replaced: if now.morning == kept.cleared() { none } else { now.morning } }
+  })
 }
 
 pub fn undo_last() {
-  var current = copy @morning
-  if @history.undo(edit current) { @saved.set(current) }
+  var current = snapshot()
+  if @history.undo(edit current) { restore(current) }
 }
 
 pub fn redo_last() {
-  var current = copy @morning
-  if @history.redo(edit current) { @saved.set(current) }
+  var current = snapshot()
+  if @history.redo(edit current) { restore(current) }
 }
 
 pub fn go_to(next: Step) {

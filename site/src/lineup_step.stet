@@ -17,7 +17,7 @@ pub view LineupStep() {
         "Walk from the head of the parade to its tail, and tap each group as you pass it. Any that you don't tap count as absent."
       </p>
     </hgroup>
-    <button disabled={desk.street.is_empty()} on.click={desk.change(it => it.clear_street())}>
+    <button disabled={desk.street.is_empty()} on.click={desk.clear_street()}>
       "Clear the street"
     </button>
     <button

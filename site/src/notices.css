@@ -13,3 +13,6 @@
 .notice button { max-width: 100%; white-space: normal; }
 .flag button { background: var(--card); }
 .flag { border: 1px solid #e0a312; background: color-mix(in srgb, #f0b323 22%, var(--card)); font-weight: 600; }
+.kept { color: var(--muted-foreground); font-size: 0.875rem; overflow-wrap: anywhere; }
+
+@media print { .kept { display: none; } }

@@ -18,6 +18,18 @@ pub view Welcome() {
   if @is_starting { <NewParadeDialog on.close={@is_starting = false}/> }
 }
 
+pub view BringBack() {
+  kept = desk.replaced else return
+
+  <div class="notice kept">
+    <p>
+      "Cleared or replaced by mistake? “{kept.printed.title}” is kept as it was, "
+      "with {kept.start.size.with_noun("group", "groups")} on the street."
+    </p>
+    <button class="small" on.click={desk.bring_back()}>"Bring it back"</button>
+  </div>
+}
+
 pub view EmptyStreet() {
   <div class="empty">
     <p>"Nobody is on the street yet."</p>

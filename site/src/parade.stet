@@ -165,7 +165,8 @@ pub fn Parade.found_at(edit self, place: Move) {
   @forget_ruling(place.group)
 }
 
-pub fn Parade.clear_street(edit self) { self = Parade(@printed) }
+// The same parade, with nobody on the street and nothing decided.
+pub fn Parade.cleared(self) -> Parade { Parade(@printed) }
 
 // A verdict of none reopens the question.
 pub fn Parade.rule(edit self, id: Id, verdict: Verdict?) {
