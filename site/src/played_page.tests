@@ -12,7 +12,7 @@ import ./program { Program, Role }
 const morning_count = 12
 
 // Accepting, ordering and reopening need a card that has the button.
-fn is_offered(morning: Parade, event: Event) -> Bool {
+pub fn is_offered(morning: Parade, event: Event) -> Bool {
   :ruled(id, verdict) = event else return true
   status = differences_in(morning, morning.settlement()).first_where(it => it.id == id)?.status
   match verdict {
@@ -45,7 +45,7 @@ table step_for(event: Event) -> Str {
   else                               => "Lineup"
 }
 
-fn play(tab: BrowserTab, morning: Parade, event: Event) {
+pub fn play(tab: BrowserTab, morning: Parade, event: Event) {
   printed = morning.printed
   made = morning.done_earlier + morning.done
   go_to(tab, step_for(event))
