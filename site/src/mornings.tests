@@ -4,6 +4,7 @@ import ./moves { Id, move_to }
 import ./parade { Parade }
 import ./program { Group, Program, Role }
 import ./rulings { Verdict }
+import ./slips { Numbered, slips_for }
 
 pub type Event =
   | arrives(id: Id)
@@ -27,7 +28,10 @@ pub fn apply(edit morning: Parade, event: Event) {
     :leaves(id) => morning.leave(id)
     :found_at(id, place) => morning.found_at(move_to(morning.street(), id, place))
     :ruled(id, verdict) => morning.rule(id, verdict)
-    :ticked => morning.set_done(morning.done + 1)
+    :ticked => morning.tick_off(Numbered {
+      number: morning.done_earlier + morning.done + 1,
+      slip: slips_for(morning.start, morning.settlement().moves)[morning.done],
+    })
     :unticked => morning.set_done(morning.done - 1)
     :added(name, role, is_late_entry) => morning.add_group(name, role, "", is_late_entry)
     :breaks_down(id) => apply(edit morning, :edited(id, :float(true)))

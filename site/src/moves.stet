@@ -1,9 +1,12 @@
 // A lineup is a list of ids, with the head of the parade first. This is what a move does to one.
+import json { Json }
 
 pub type Id = Int
 
 // The group pulls out and falls in directly behind another, or at the head if `behind` is none.
 pub data Move { group: Id, behind: Id? }
+
+pub Move is Json
 
 pub spec fn has_no_repeats(lineup: [Id]) -> Bool {
   every j in 0..lineup.size {

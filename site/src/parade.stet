@@ -5,6 +5,7 @@ import ./printed_order { has_excuse, is_as_printed, is_pinned }
 import ./program { Group, Program, Role }
 import ./rulings { Ruling, Verdict, is_accepted, verdict_on }
 import ./settle { Settlement }
+import ./slips { Numbered, slips_for }
 
 // The plan is made from `start`, and ticking off a move only counts it. So the instructions that
 // the runners hold stay true for as long as nothing else changes.
@@ -15,6 +16,9 @@ pub type Parade {
   pub readonly done: Size = 0,
   // The moves that were made under earlier plans.
   pub readonly done_earlier: Size = 0,
+  // The slips that were ticked off under any plan, by how many moves were made before each. A
+  // parade that an older page saved lacks the ones from then.
+  pub readonly ticks: Map<Size, Numbered> = Map(),
 }
   // No group is on the street twice, whatever is tapped.
   // allow(slow-guard): A parade has a few hundred groups at most.
@@ -220,6 +224,26 @@ pub fn Parade.set_done(edit self, count: Size) {
   claim if @settlement() returns settled { @done == min(count, settled.moves.size) }
 
   @done = min(count, @settlement().moves.size)
+  made = @done_earlier + @done
+  @ticks.retain((turn, _) => turn < made)
+}
+
+// Ticks off the next move, if that's still the one on this slip. Another tab may have changed it.
+pub fn Parade.tick_off(edit self, reported: Numbered) {
+  claim @settlement() == (old self).settlement() and @start == old @start
+  claim if @settlement() returns settled {
+    identical(self, old self)
+      or (@done == old @done + 1 and settled.moves.get(old @done) == reported.slip.move)
+  }
+
+  next = slips_for(@start, @settlement().moves).get(@done) else return
+  if next != reported.slip { return }
+  @ticks[@done_earlier + @done] = reported
+  @done += 1
+}
+
+pub fn Parade.has_ticked(self, numbered: Numbered) -> Bool {
+  @ticks.any((_, tick) => tick == numbered)
 }
 
 // A late entry is only added because it has turned up, so it goes on the street too.

@@ -257,3 +257,22 @@ test "however late a decision comes in, no ruling names a group that isn't on th
     }
   }
 }
+
+test "a tick outlasts its plan, until it's taken back" {
+  var morning = parade_of("WWWX", [4, 1, 3])
+  [one, other] = slips_for(morning.start, morning.settlement().moves) else panic("two moves")
+  (first, second) = (Numbered { number: 7, slip: one }, Numbered { number: 8, slip: other })
+  morning.tick_off(first)
+  morning.tick_off(second)
+  morning.set_done(1)
+  morning.arrive(2)
+  expect morning.has_ticked(first) and not morning.has_ticked(second)
+}
+
+test "a tick for a slip that's no longer the next is ignored" {
+  var morning = parade_of("WWWX", [4, 1, 3])
+  stale = Numbered { number: 1, slip: slips_for(morning.start, morning.settlement().moves)[0] }
+  morning.rule(1, :accepted)
+  morning.tick_off(stale)
+  expect morning.done == 0 and morning.settlement().moves.size == 1
+}

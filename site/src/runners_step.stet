@@ -3,7 +3,7 @@ import icons { Icon }
 import ./desk
 import ./handout { Handout }
 import ./notices { EmptyStreet, Flags, Undecided }
-import ./slips { Slip, slips_for }
+import ./slips { Numbered, Slip, slips_for }
 import ./tags { Tag }
 
 pub view RunnersStep() {
@@ -58,9 +58,13 @@ view SlipCard(slip: Slip, at: Size) {
         aria-label="Move {number} is done"
         checked={at < done}
         disabled={at != done and at + 1 != done}
-        on.change={desk.change(it => it.set_done(if checked { at + 1 } else { at }))}
+        on.change={if checked { tick_off(Numbered { number, slip }) } else { untick(at) }}
       />
       "Done"
     </label>
   </li>
 }
+
+fn tick_off(reported: Numbered) { desk.change(it => it.tick_off(reported)) }
+
+fn untick(at: Size) { desk.change(it => it.set_done(at)) }

@@ -1,4 +1,5 @@
 // The runners' instructions. Each describes the street as it will be when that move's turn comes.
+import json { Json }
 import ./moves { Id, Move, after_move, ahead_of, next_after, place_of }
 import ./program { Program }
 
@@ -10,6 +11,12 @@ pub data Slip {
   // How many groups it passes toward the tail, which is negative if it goes forward.
   distance: Int,
 }
+
+// A slip, and the number that the marshal and the runners know it by.
+pub data Numbered { number: Int, slip: Slip }
+
+pub Slip is Json
+pub Numbered is Json
 
 pub fn slips_for(start: [Id], planned: [Move]) -> List<Slip> {
   // There's one slip for each move, in the same order.
