@@ -246,6 +246,17 @@ pub fn Parade.has_ticked(self, numbered: Numbered) -> Bool {
   @ticks.any((_, tick) => tick == numbered)
 }
 
+// The number that this plan's move had when it was ticked off. An older page just counted them.
+pub fn Parade.number_of_made(self, at: Size) -> Int {
+  turn = @done_earlier + at
+  @ticks.get(turn)?.number else turn + 1
+}
+
+// No move that has been made has a higher number.
+pub fn Parade.highest_tick(self) -> Int {
+  max(@done_earlier + @done, @ticks.values().map(tick => tick.number).max() else 0)
+}
+
 // A late entry is only added because it has turned up, so it goes on the street too.
 pub fn Parade.add_group(edit self, name: Str, role: Role, note: Str, is_late_entry: Bool) {
   tested claim @street().filter(id => (old self).printed.has(id)) == (old self).street()

@@ -1,0 +1,95 @@
+// What has been handed out for one parade, and how the present plan compares with it. Nothing
+// that's in other people's hands can be taken back, so this is kept apart from the parade, and from
+// Undo.
+import json { Json }
+import ./moves { followed }
+import ./parade { Parade }
+import ./settle { Settlement }
+import ./slips { Numbered, Slip, slips_for }
+
+// A slip on a sheet, and what the sheet called its group, which may have been deleted since.
+pub data Issued { numbered: Numbered, label: Text }
+
+pub type Ledger {
+  // The move that each number was handed out for, on any sheet.
+  pub readonly meanings: Map<Int, Slip> = Map(),
+  // The moves that were still to be made on the runners' last sheet.
+  pub readonly sheet: List<Issued>? = none,
+}
+  claim if @sheet is some(held) {
+    every issued in held {
+      @meanings.get(issued.numbered.number) == issued.numbered.slip
+    }
+  }
+
+pub Issued is Json
+pub Ledger is Json
+
+pub fn Ledger.new() -> Ledger { Ledger {} }
+
+// A move that was ticked off before it was handed out may have lost its number to another, if it
+// was undone or cleared away for a while.
+pub data Made { number: Int?, slip: Slip }
+
+// The plan's slips, which are `made`, `kept` and `new` in that order, and those that it has
+// dropped.
+pub data Orders { made: List<Made>, kept: List<Numbered>, new: List<Numbered>, void: List<Issued> }
+
+pub fn Orders.left(self) -> List<Numbered> { @kept + @new }
+
+pub fn Ledger.orders(self, morning: Parade, settled: Settlement) -> Orders {
+  all = slips_for(morning.start, settled.moves)
+  done = min(morning.done, all.size)
+  to_make = all[done..]
+  (kept, void) = match_up(@unticked(morning), to_make)
+  made = List.filled_by(done, at => {
+    number = morning.number_of_made(at)
+    is_lost = @meanings.get(number) is some(meaning) and meaning != all[at]
+    Made { number: if is_lost { none } else { number }, slip: all[at] }
+  })
+
+  first = max(@meanings.keys().max() else 0, morning.highest_tick()) + 1
+  new = List.filled_by(to_make.size - kept.size, at => {
+    Numbered { number: first + at, slip: to_make[kept.size + at] }
+  })
+
+  Orders { made, kept, new, void }
+}
+
+// The runners have crossed out the others. If one of those is needed again, it's a new move.
+fn Ledger.unticked(self, morning: Parade) -> List<Issued> {
+  held = @sheet else return []
+  held.filter(issued => not morning.has_ticked(issued.numbered))
+}
+
+// Divides the slips that the runners hold into the ones that the plan begins with, and the rest.
+fn match_up(held: [Issued], to_make: [Slip]) -> (List<Numbered>, List<Issued>) {
+  var kept = List<Numbered>(), void = List<Issued>()
+  for issued in held {
+    if to_make.get(kept.size) == issued.numbered.slip {
+      kept.push(issued.numbered)
+    } else {
+      void.push(issued)
+    }
+  }
+
+  (kept, void)
+}
+
+pub fn Ledger.is_sheet_outdated(self, orders: Orders) -> Bool {
+  @sheet is not none and not (orders.void.is_empty() and orders.new.is_empty())
+}
+
+pub fn Ledger.hand_out_sheet(edit self, morning: Parade, settled: Settlement) {
+  orders = @orders(morning, settled)
+  for it in orders.new { @meanings[it.number] = it.slip }
+
+  // A printed sheet shows these too, struck through.
+  for made in orders.made {
+    if made.number is some(number) and not @meanings.has(number) { @meanings[number] = made.slip }
+  }
+
+  @sheet = orders.left().map(numbered => {
+    Issued { numbered, label: morning.printed.label(numbered.slip.move.group) }
+  })
+}

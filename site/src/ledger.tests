@@ -1,0 +1,156 @@
+import random
+import ./helpers { parade_of }
+import ./mornings { apply, random_event, random_start }
+import ./moves { Move, after_moves }
+import ./sample
+
+fn orders_of(ledger: Ledger, morning: Parade) -> Orders {
+  ledger.orders(morning, morning.settlement())
+}
+
+fn hand_out(edit ledger: Ledger, morning: Parade) {
+  ledger.hand_out_sheet(morning, morning.settlement())
+}
+
+fn tick(ledger: Ledger, edit morning: Parade) {
+  morning.tick_off(orders_of(ledger, morning).left()[0])
+}
+
+fn summary(ledger: Ledger, morning: Parade) -> Text {
+  orders = orders_of(ledger, morning)
+  made = orders.made.map(it => if it.number is some(number) { "{number}" } else { "?" })
+  left = orders.left().map(it => "{it.number}")
+  void = orders.void.map(it => "{it.numbered.number}")
+  "made {made.join(" ")}, left {left.join(" ")}, void {void.join(" ")}"
+}
+
+// The sample, with its five moves handed out.
+fn under_way() -> (Ledger, Parade) {
+  var ledger = Ledger()
+  hand_out(edit ledger, sample.morning())
+  (ledger, sample.morning())
+}
+
+test "ticking off a new move before it's handed out doesn't renumber the next" {
+  var (ledger, morning) = under_way()
+  tick(ledger, edit morning)
+  morning.arrive(12)
+  for _ in 0..4 { tick(ledger, edit morning) }
+  expect summary(ledger, morning) == "made 2 3 4 6, left 7, void 5"
+}
+
+test "a move that was ticked off and has to be made again is new" {
+  var (ledger, morning) = under_way()
+  tick(ledger, edit morning)
+  morning.found_at(Move { group: 3, behind: 1 })
+  expect summary(ledger, morning) == "made , left 6 7 8 9 10, void 2 3 4 5"
+
+  // Once it's made again, the rest of the old sheet is good.
+  tick(ledger, edit morning)
+  expect summary(ledger, morning) == "made 6, left 2 3 4 5, void "
+}
+
+test "a tick that comes back doesn't pass for another move that was handed out under its number" {
+  var ledger = Ledger(), before = parade_of("WWW", [2, 1, 3])
+  tick(ledger, edit before)
+  hand_out(edit ledger, parade_of("WWW", [1, 3, 2]))
+  expect summary(ledger, before) == "made ?, left , void 1"
+}
+
+test "moves that an older page ticked off keep their numbers" {
+  var ledger = Ledger(), morning = sample.morning()
+  morning.set_done(2)
+  hand_out(edit ledger, morning)
+  expect summary(ledger, morning) == "made 1 2, left 3 4 5, void "
+}
+
+// The ticket's rule, as it's worded.
+data Model { sheet: List<Numbered>? = none, ever: List<Numbered> = [] }
+
+// A state that Undo can go back to, with the ticks that led to it.
+data State { morning: Parade, ticked: List<Numbered> = [] }
+
+fn Model.left(self, state: State) -> List<Numbered> {
+  morning = state.morning
+  to_make = slips_for(morning.start, morning.settlement().moves)[morning.done..].map(it => it)
+  var rest = @sheet else List<Numbered>(), found = List<Numbered>()
+  for slip in to_make {
+    at = rest.find_where(it => it.slip == slip and not state.ticked.has(it)) else break
+    found.push(rest[at])
+    rest.remove_range(0, at + 1)
+  }
+
+  var number = morning.done_earlier + morning.done
+  for used in @ever + state.ticked { number = max(number, used.number) }
+
+  for slip in to_make[found.size..] {
+    number += 1
+    found.push(Numbered { number, slip })
+  }
+
+  found
+}
+
+fn check_against(model: Model, ledger: Ledger, state: State) {
+  (morning, left) = (state.morning, model.left(state))
+  orders = orders_of(ledger, morning)
+  unticked = (model.sheet else List<Numbered>()).filter(it => not state.ticked.has(it))
+  expect orders.left() == left
+  expect orders.void.map(it => it.numbered) == unticked.filter(it => not left.has(it))
+  expect ledger.is_sheet_outdated(orders) == (model.sheet is not none and unticked != left)
+
+  // Neither harm happens, and no two slips on the page have the same number.
+  shown =
+    orders.made.filter_map(it => it.number.map(number => Numbered { number, slip: it.slip })) + left
+  expect shown.all(
+    it => (shown + model.ever).all(other => it.number != other.number or it == other)
+  )
+  expect Set.of(shown).size == shown.size
+  if model.sheet is not none and not ledger.is_sheet_outdated(orders) {
+    expect after_moves(morning.street(), unticked.map(it => it.slip.move))
+      == morning.settlement().lineup
+  }
+}
+
+test "the numbers follow the rule, through any events, clearing and going back" {
+  set_time_limit(2m)
+  for seed in 0..300 {
+    var rng = random.new(seed), ledger = Ledger(), model = Model {}
+    var state = State { morning: random_start(edit rng) }
+    var past: List<State> = [state]
+    for _ in 0..40 {
+      match rng.below(20) {
+        0..=3 => {
+          made = orders_of(ledger, state.morning).made
+          left = model.left(state)
+          model.ever += left
+          model.ever += made.filter_map(it => it.number.map(number => Numbered {
+            number,
+            slip: it.slip,
+          }))
+
+          model.sheet = left
+          hand_out(edit ledger, state.morning)
+          expect model.left(state) == left
+        }
+        4..=6 => state = past[rng.below(past.size)]
+        7 => state = State { morning: state.morning.cleared() }
+        else => match random_event(state.morning, edit rng) {
+          :ticked => {
+            state.ticked.push(model.left(state)[0])
+            tick(ledger, edit state.morning)
+          }
+          event => {
+            if event is :unticked { _ = state.ticked.pop() }
+            apply(edit state.morning, event)
+          }
+        }
+      }
+
+      past.push(state)
+      check_against(model, ledger, state)
+    }
+
+    expect json.decode<Ledger>(json.encode(ledger)) == ledger
+  }
+}
