@@ -1,7 +1,7 @@
 // The revised list for the announcer.
 import ./announcements { Call, calls_for }
 import ./desk
-import ./handout { Handout }
+import ./handout { Handout, copy_out, with_warning }
 import ./notices { EmptyStreet, Flags, Undecided }
 import ./tags { Tag }
 
@@ -24,7 +24,7 @@ pub view AnnouncerStep() {
         "The numbers are the printed ones."
       </p>
     </hgroup>
-    <Handout text={announcements.message(desk.printed, @calls, @absent)}/>
+    <Handout on.copy={copy_list(announcements.message(desk.printed, @calls, @absent))}/>
   </header>
   <Flags/>
   <Undecided/>
@@ -37,6 +37,12 @@ pub view AnnouncerStep() {
       for id in @absent { <li><Tag id={id}/></li> }
     </ul>
   }
+}
+
+action copy_list(text: Text) {
+  overlap if running
+
+  await copy_out(with_warning(text))
 }
 
 view CallRow(call: Call) {

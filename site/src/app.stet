@@ -7,7 +7,7 @@ import ./announcer_step { AnnouncerStep }
 import ./decide_step { DecideStep }
 import ./desk { Step }
 import ./lineup_step { LineupStep }
-import ./notices { BringBack, Welcome }
+import ./notices { BringBack, Outdated, Welcome }
 import ./program_step { ProgramStep }
 import ./runners_step { RunnersStep }
 import ./street_scene { StreetScene }
@@ -48,6 +48,7 @@ view Page() {
           "The saved parade couldn't be read, so this is the sample."
         </p>
       }
+      <Outdated/>
       if desk.step is :program | :lineup or desk.street.is_empty() { <BringBack/> }
       if desk.is_sample and desk.step == :decide { <Welcome/> }
       <tabs.Panel id="steps">

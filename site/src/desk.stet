@@ -3,6 +3,7 @@ import json { Json }
 import storage
 import extra/undo
 import ./differences
+import ./ledger { Ledger }
 import ./moves { Id }
 import ./parade { Parade }
 import ./rulings { Verdict }
@@ -33,6 +34,9 @@ live saved =
 live saved_replaced =
   storage.slot<Parade?>("replaced", none, area: :unsent, on.outside_change: @history.clear())
 
+// Each parade's, by its serial. Whichever way a parade comes back, it finds all that was handed out.
+live saved_ledgers = storage.slot("ledgers", Map<Int, Ledger>(), area: :unsent)
+
 pub live step = @saved_step.value
 pub live morning = @saved.value
 pub live replaced = @saved_replaced.value
@@ -45,6 +49,9 @@ pub live street = @morning.street()
 pub live settled = @morning.settlement()
 pub live moves_left = max(Int(@settled.moves.size) - @morning.done, 0)
 pub live undecided = differences.undecided(@morning, @settled)
+pub live handed_out = @saved_ledgers.value.get(@morning.serial) else Ledger()
+pub live orders = @handed_out.orders(@morning, @settled)
+pub live is_sheet_outdated = @handed_out.is_sheet_outdated(@orders)
 
 fn snapshot() -> Snapshot { Snapshot { morning: @morning, replaced: @replaced } }
 
@@ -77,7 +84,23 @@ pub fn clear_street() {
 }
 
 pub fn start_afresh(fresh: Parade) {
-  replace_with(now => Snapshot { morning: fresh, replaced: now.morning })
+  replace_with(now => {
+    var next = copy fresh
+    next.serial = open_ledger(now)
+    Snapshot { morning: next, replaced: now.morning }
+  })
+}
+
+// Gives a new parade's serial, and drops the ledgers of those that can't come back any more.
+fn open_ledger(now: Snapshot) -> Int {
+  (present, kept) = (now.morning.serial, now.replaced?.serial)
+  may_undo = @can_undo
+  @saved_ledgers.change(it => {
+    serial = max(it.keys().max() else 0, present) + 1
+    if not may_undo { it.retain((other, _) => other == present or other == kept) }
+    it[serial] = Ledger()
+    serial
+  })
 }
 
 // This is one tap too, so it keeps what it replaces, unless that's just the street that was cleared.
@@ -96,6 +119,13 @@ pub fn undo_last() {
 pub fn redo_last() {
   var current = snapshot()
   if @history.redo(edit current) { restore(current) }
+}
+
+// `shown` is the parade that the sheet was made from.
+pub fn hand_out_sheet(shown: Parade) {
+  @saved_ledgers.change(it => {
+    it.get_or_insert(shown.serial, Ledger()).hand_out_sheet(shown, shown.settlement())
+  })
 }
 
 pub fn go_to(next: Step) {

@@ -1,6 +1,8 @@
 // What the page does once its sheets are in other people's hands.
 import test_tabs { BrowserTab, css, open_tab }
-import ./page_helpers { go_to }
+import ./desk { Step }
+import ./helpers { parade_of }
+import ./page_helpers { go_to, open_with }
 
 with test_tabs
 
@@ -27,10 +29,157 @@ fn slips_in(tab: BrowserTab) -> Text {
   List.filled_by(stubs.size, at => "{stubs[at].replace("Move ", "")}:{plates[at]}").join(" ")
 }
 
-test "a new plan doesn't give a number that's on the runners' sheet to another group" {
+// What every tab says of the runners' sheet, after the heading. It's empty if there's no notice.
+fn runners_notice(tab: BrowserTab) -> Text {
+  notices = Step.all.map(step => {
+    go_to(tab, step.title)
+    tab.texts(css(".outdated.runners")).join("")
+  })
+
+  expect notices.all(notice => notice == notices[0])
+  notices[0].replace("The runners' sheet is out of date. ", "")
+}
+
+fn open_handed_out() -> BrowserTab {
   tab = open_tab("/")
   copy_sheet(tab, "Runners")
+  copy_sheet(tab, "Announcer")
+  tab
+}
+
+fn open_with_ship_accepted() -> BrowserTab {
+  tab = open_handed_out()
   tick(tab, 1)
   accept(tab, "Narrenschiff")
+  tab
+}
+
+const two_to_five_void = "Void, and not to be made: Move 2 (No. 7 Decke Trumm), Move 3 (No. 8 Lappeclowns), Move 4 (No. 10 Rheinmatrosen), Move 5 (No. 13 Heinzelmännche)."
+
+test "a new plan doesn't give a number that's on the runners' sheet to another group" {
+  tab = open_with_ship_accepted()
+  if each(false, true) { tab.reload() }
+  expect runners_notice(tab) == "{two_to_five_void} New: Move 6, Move 7."
   expect slips_in(tab) == "6:10 7:13"
+  expect tab.texts(css(".go")) == [
+    "Take them forward past 5 groups, to directly behind No. 9 Narrenschiff.",
+    "Take them forward past 1 group, to directly behind No. 11 Samba am Rhing.",
+  ]
+}
+
+test "the next sheet begins with the void slips, and Undo doesn't take it back" {
+  tab = open_with_ship_accepted()
+  message = copy_sheet(tab, "Runners")
+  expect message.starts_with("{two_to_five_void}\n\nDRAFT, with 2 moves")
+  expect message.lines().filter(line => line.starts_with("Move "))
+    == ["Move 6: No. 10 Rheinmatrosen", "Move 7: No. 13 Heinzelmännche"]
+  expect runners_notice(tab) == ""
+  tab.click("Undo")
+  expect runners_notice(tab)
+    == "Void, and not to be made: Move 6 (No. 10 Rheinmatrosen), Move 7 (No. 13 Heinzelmännche). New: Move 8, Move 9, Move 10, Move 11."
+  expect slips_in(tab) == "1:3 8:7 9:8 10:10 11:13"
+}
+
+test "the notices end when the plan returns to what was handed out" {
+  tab = open_handed_out()
+  accept(tab, "Pänz vum Veedel")
+  expect runners_notice(tab) == "Void, and not to be made: Move 1 (No. 3 Pänz vum Veedel)."
+  expect slips_in(tab) == "2:7 3:8 4:10 5:13"
+  go_to(tab, "Decide")
+  tab.click("Reopen Pänz vum Veedel")
+  expect tab.count(css(".outdated")) == 0 and slips_in(tab) == "1:3 2:7 3:8 4:10 5:13"
+}
+
+test "a latecomer leaves the moves before its own as they were" {
+  tab = open_handed_out()
+  tick(tab, 1)
+  go_to(tab, "Lineup")
+  tab.click("Tap in No. 12 Kegelclub Alle Nüng")
+  expect runners_notice(tab)
+    == "Void, and not to be made: Move 5 (No. 13 Heinzelmännche). New: Move 6, Move 7."
+  expect slips_in(tab) == "2:7 3:8 4:10 6:12 7:13"
+  expect tab.texts(css(".go"))[3].ends_with("behind No. 11 Samba am Rhing.")
+  expect tab.texts(css(".go"))[4].ends_with("behind No. 12 Kegelclub Alle Nüng.")
+}
+
+test "ordering, ticking and mending raise no notice, and nor does bringing the street back" {
+  tab = open_handed_out()
+  tab.click("Order all undecided moves")
+  for number in 1..=2 { tick(tab, number) }
+
+  go_to(tab, "Program")
+  tab.click("Edit Lappeclowns")
+  tab.type("Name", "Lappenclowns")
+  tab.type("What the announcer says", "Patches!")
+  tab.click("Save")
+  expect tab.count(css(".outdated")) == 0
+  go_to(tab, "Lineup")
+  tab.click("Clear the street")
+  tab.reload()
+  expect tab.is_visible(css(".outdated.runners"))
+  tab.click("Bring it back")
+  expect tab.count(css(".outdated")) == 0 and slips_in(tab) == "1:3 2:7 3:8 4:10 5:13"
+  expect tab.texts(css(".done .stub")) == ["Move 1", "Move 2"]
+  go_to(tab, "Decide")
+  expect tab.texts(css(".ordered .verdict")).size == 3
+}
+
+test "a message that names the void slips can be copied when no move is left" {
+  tab = open_with(parade_of("WBWW", [1, 3, 2, 4]))
+  copy_sheet(tab, "Runners")
+  accept(tab, "Walking group 3")
+  void = "Void, and not to be made: Move 1 (No. 3 Walking group 3)."
+  expect runners_notice(tab) == void and tab.count(css(".outdated")) == 1
+  expect copy_sheet(tab, "Runners") == "{void}\n\nTest parade: no moves are left to make"
+  expect runners_notice(tab) == ""
+}
+
+test "a sheet that's handed out after the street is cleared still counts once it's brought back" {
+  tab = open_handed_out()
+  go_to(tab, "Lineup")
+  tab.click("Clear the street")
+  expect copy_sheet(tab, "Runners").starts_with("Void, and not to be made: Move 1 (No. 3 ")
+  tab.click("Bring it back")
+  expect runners_notice(tab) == "New: Move 6, Move 7, Move 8, Move 9, Move 10."
+}
+
+fn take_sample(tab: BrowserTab) {
+  go_to(tab, "Program")
+  tab.click("New parade…")
+  tab.click("Use the sample")
+}
+
+test "a new parade starts afresh, and the old one comes back with what was handed out" {
+  tab = open_with_ship_accepted()
+  take_sample(tab)
+  expect tab.count(css(".outdated")) == 0 and slips_in(tab) == "1:3 2:7 3:8 4:10 5:13"
+  copy_sheet(tab, "Runners")
+  if each(false, true) {
+    tab.click("Undo")
+  } else {
+    // The first parade is two back by now, and Undo makes it the one that's kept again.
+    tab.reload()
+    take_sample(tab)
+    tab.click("Undo")
+    tab.click("Bring it back")
+  }
+
+  expect runners_notice(tab) == "{two_to_five_void} New: Move 6, Move 7."
+}
+
+test "a void slip is still named once its group has been deleted" {
+  tab = open_handed_out()
+  go_to(tab, "Program")
+  tab.click("Edit Pänz vum Veedel")
+  tab.click("Delete")
+  expect runners_notice(tab) == "Void, and not to be made: Move 1 (No. 3 Pänz vum Veedel)."
+}
+
+test "two tabs that both hand out sheets share one run of numbers" {
+  (one, other) = (open_with_ship_accepted(), open_tab("/"))
+  copy_sheet(other, "Runners")
+  expect runners_notice(one) == ""
+  one.click("Undo")
+  expect copy_sheet(other, "Runners").starts_with("Void, and not to be made: Move 6 ")
+  expect slips_in(one) == "1:3 8:7 9:8 10:10 11:13" and runners_notice(one) == ""
 }

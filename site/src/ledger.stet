@@ -29,13 +29,25 @@ pub fn Ledger.new() -> Ledger { Ledger {} }
 
 // A move that was ticked off before it was handed out may have lost its number to another, if it
 // was undone or cleared away for a while.
-pub data Made { number: Int?, slip: Slip }
+pub data Card { number: Int?, slip: Slip }
 
 // The plan's slips, which are `made`, `kept` and `new` in that order, and those that it has
 // dropped.
-pub data Orders { made: List<Made>, kept: List<Numbered>, new: List<Numbered>, void: List<Issued> }
+pub data Orders { made: List<Card>, kept: List<Numbered>, new: List<Numbered>, void: List<Issued> }
 
 pub fn Orders.left(self) -> List<Numbered> { @kept + @new }
+
+// All of the plan's slips, as the page lists them.
+pub fn Orders.cards(self) -> List<Card> {
+  @made + @left().map(it => Card { number: it.number, slip: it.slip })
+}
+
+// A sentence that names the void slips, if there are any.
+pub fn Orders.void_warning(self) -> Text? {
+  if @void.is_empty() { return none }
+  named = @void.map(issued => "Move {issued.numbered.number} ({issued.label})")
+  "Void, and not to be made: {named.join(", ")}."
+}
 
 pub fn Ledger.orders(self, morning: Parade, settled: Settlement) -> Orders {
   all = slips_for(morning.start, settled.moves)
@@ -45,7 +57,7 @@ pub fn Ledger.orders(self, morning: Parade, settled: Settlement) -> Orders {
   made = List.filled_by(done, at => {
     number = morning.number_of_made(at)
     is_lost = @meanings.get(number) is some(meaning) and meaning != all[at]
-    Made { number: if is_lost { none } else { number }, slip: all[at] }
+    Card { number: if is_lost { none } else { number }, slip: all[at] }
   })
 
   first = max(@meanings.keys().max() else 0, morning.highest_tick()) + 1

@@ -15,4 +15,8 @@
 .flag { border: 1px solid #e0a312; background: color-mix(in srgb, #f0b323 22%, var(--card)); font-weight: 600; }
 .kept { color: var(--muted-foreground); font-size: 0.875rem; overflow-wrap: anywhere; }
 
-@media print { .kept { display: none; } }
+.outdated { flex-wrap: nowrap; align-items: start; border: 1px solid var(--moves); background: color-mix(in srgb, var(--moves) 10%, var(--card)); }
+.outdated :global(svg) { flex: none; margin-top: 0.2rem; color: var(--moves); }
+.outdated p { overflow-wrap: anywhere; }
+
+@media print { .kept, .outdated { display: none; } }

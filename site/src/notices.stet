@@ -30,6 +30,23 @@ pub view BringBack() {
   </div>
 }
 
+pub view Outdated() {
+  <div role="status">
+    if desk.is_sheet_outdated {
+      <div class="notice outdated runners">
+        <Icon name={icons.triangle_alert}/>
+        <p>
+          <b>"The runners' sheet is out of date."</b>
+          if desk.orders.void_warning() is some(warning) { " {warning}" }
+          if not desk.orders.new.is_empty() {
+            " New: {desk.orders.new.map(it => "Move {it.number}").join(", ")}."
+          }
+        </p>
+      </div>
+    }
+  </div>
+}
+
 pub view EmptyStreet() {
   <div class="empty">
     <p>"Nobody is on the street yet."</p>

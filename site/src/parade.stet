@@ -10,6 +10,8 @@ import ./slips { Numbered, slips_for }
 // The plan is made from `start`, and ticking off a move only counts it. So the instructions that
 // the runners hold stay true for as long as nothing else changes.
 pub type Parade {
+  // Tells this parade from the others that have been started on the device.
+  pub serial: Int = 0,
   pub readonly printed: Program,
   pub readonly start: List<Id> = [],
   pub readonly rulings: List<Ruling> = [],
@@ -170,7 +172,7 @@ pub fn Parade.found_at(edit self, place: Move) {
 }
 
 // The same parade, with nobody on the street and nothing decided.
-pub fn Parade.cleared(self) -> Parade { Parade(@printed) }
+pub fn Parade.cleared(self) -> Parade { Parade { serial: @serial, printed: @printed } }
 
 // A verdict of none reopens the question.
 pub fn Parade.rule(edit self, id: Id, verdict: Verdict?) {

@@ -23,7 +23,7 @@ pub view ProgramStep() {
     <button on.click={@open_form = :new_parade}>"New parade…"</button>
     <button
       data-tip="To paste into a new parade on another device"
-      on.click={handout.copy_out(write_program(desk.printed))}
+      on.click={await handout.copy_out(write_program(desk.printed))}
     >
       "Copy the list"
     </button>

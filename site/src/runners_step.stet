@@ -1,17 +1,15 @@
 // The runners' instructions, which are ticked off in order as the runners report back.
 import icons { Icon }
 import ./desk
-import ./handout { Handout }
+import ./handout { Handout, copy_out, with_warning }
 import ./notices { EmptyStreet, Flags, Undecided }
-import ./slips { Numbered, Slip, slips_for }
+import ./slips { Numbered, Slip }
 import ./tags { Tag }
 
 pub view RunnersStep() {
-  live all = slips_for(desk.morning.start, desk.settled.moves)
-  live left = List<Slip>() + @all[@all.size - desk.moves_left..]
   live made = desk.morning.done_earlier + desk.morning.done
 
-  if desk.street.is_empty() {
+  if desk.street.is_empty() and desk.orders.void.is_empty() {
     <EmptyStreet/>
     return
   }
@@ -23,16 +21,20 @@ pub view RunnersStep() {
         "{@made} done, {desk.moves_left} to go. Each move counts on the ones before it, so keep to the order."
       </p>
     </hgroup>
-    if desk.moves_left > 0 {
-      <Handout text={slips.message(desk.printed, @left, @made + 1)}/>
+    if desk.moves_left > 0 or not desk.orders.void.is_empty() {
+      <Handout on.copy={copy_sheet()}/>
     }
   </header>
   <Flags/>
   <Undecided/>
   <ol class="slips">
-    for at, slip in @all key slip.move.group { <SlipCard slip={slip} at={at}/> }
+    for at, card in desk.orders.cards() key card.slip.move.group {
+      <SlipCard slip={card.slip} number={card.number} at={at}/>
+    }
   </ol>
-  if desk.moves_left == 0 {
+  if desk.street.is_empty() {
+    <EmptyStreet/>
+  } else if desk.moves_left == 0 {
     <div class="ready" role="status">
       <Icon name={icons.party_popper}/>
       <h2>"D'r Zoch kütt!"</h2>
@@ -42,11 +44,31 @@ pub view RunnersStep() {
   }
 }
 
-view SlipCard(slip: Slip, at: Size) {
-  (done, number) = (desk.morning.done, desk.morning.done_earlier + at + 1)
+action copy_sheet() {
+  overlap if running
+
+  shown = copy desk.morning
+  var text = with_warning(slips.message(desk.printed, desk.orders.left()))
+  if desk.orders.void_warning() is some(warning) { text = "{warning}\n\n{text}" }
+  if await copy_out(text) { desk.hand_out_sheet(shown) }
+}
+
+view SlipCard(slip: Slip, number: Int?, at: Size) {
+  done = desk.morning.done
+  name = if number is some(known) {
+    "Move {known}"
+  } else {
+    "The move of {desk.printed.label(slip.move.group)}"
+  }
 
   <li class="slip" class.done={at < done} class.next={at == done}>
-    <span class="stub"><small>"Move "</small>"{number}"</span>
+    <span class="stub">
+      if number is some(known) {
+        <small>"Move "</small>"{known}"
+      } else {
+        <Icon name={icons.check}/>
+      }
+    </span>
     <div class="who"><Tag id={slip.move.group}/></div>
     <div class="errand">
       <p class="find">{slip.where_to_find(desk.printed)}</p>
@@ -55,10 +77,16 @@ view SlipCard(slip: Slip, at: Size) {
     <label class="tick">
       <input
         type="checkbox"
-        aria-label="Move {number} is done"
+        aria-label="{name} is done"
         checked={at < done}
         disabled={at != done and at + 1 != done}
-        on.change={if checked { tick_off(Numbered { number, slip }) } else { untick(at) }}
+        on.change={
+          if checked and number is some(known) {
+            tick_off(Numbered { number: known, slip })
+          } else {
+            untick(at)
+          }
+        }
       />
       "Done"
     </label>

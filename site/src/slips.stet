@@ -55,12 +55,13 @@ pub fn Slip.where_to_go(self, printed: Program) -> Text {
   "Take them {way} past {@distance.abs().with_noun("group", "groups")}, to {goal}."
 }
 
-// The slips as a message, numbered from `first`.
-pub fn message(printed: Program, slips: [Slip], first: Int) -> Text {
+pub fn message(printed: Program, slips: [Numbered]) -> Text {
+  if slips.is_empty() { return "{printed.title}: no moves are left to make" }
+
   var text = "{printed.title}: moves to make, in this order"
-  for at, slip in slips {
-    text += "\n\nMove {first + at}: {printed.label(slip.move.group)}"
-    text += "\n{slip.where_to_find(printed)}\n{slip.where_to_go(printed)}"
+  for it in slips {
+    text += "\n\nMove {it.number}: {printed.label(it.slip.move.group)}"
+    text += "\n{it.slip.where_to_find(printed)}\n{it.slip.where_to_go(printed)}"
   }
 
   text
