@@ -93,7 +93,7 @@ test "a tab that has missed another's clearing doesn't replace what was kept" {
   go_to(tab, "Lineup")
   morning = eventful_morning(0)
   tab.store(:unsent, "replaced", json.encode(morning), is_heard: false)
-  tab.store(:unsent, "parade", json.encode(morning.cleared()), is_heard: false)
+  tab.store(:unsent, "parade", json.encode(morning.cleared([])), is_heard: false)
   tab.click("Clear the street")
   tab.click("Bring it back")
   expect saved_in(tab) == morning

@@ -71,6 +71,7 @@ pub fn change(make_change: pure fn(edit Parade)) {
 fn replace_with(next_for: fn(Snapshot) -> Snapshot?) {
   @saved.read_again()
   @saved_replaced.read_again()
+  @saved_ledgers.read_again()
   before = snapshot()
   restore(next_for(before) else return)
   @history.record(before)
@@ -79,7 +80,7 @@ fn replace_with(next_for: fn(Snapshot) -> Snapshot?) {
 pub fn clear_street() {
   replace_with(now => {
     if now.morning.start.is_empty() { return none }
-    Snapshot { morning: now.morning.cleared(), replaced: now.morning }
+    Snapshot { morning: now.morning.cleared(@handed_out.held()), replaced: now.morning }
   })
 }
 
@@ -107,7 +108,8 @@ fn open_ledger(now: Snapshot) -> Int {
 pub fn bring_back() {
   replace_with(now => {
     kept = try now.replaced
-    Snapshot { morning: kept, replaced: if now.morning == kept.cleared() { none } else { now.morning } }
+    is_just_cleared = now.morning.start.is_empty() and now.morning.printed == kept.printed
+    Snapshot { morning: kept, replaced: if is_just_cleared { none } else { now.morning } }
   })
 }
 

@@ -116,7 +116,7 @@ test "ordering, ticking and mending raise no notice, and nor does bringing the s
   go_to(tab, "Lineup")
   tab.click("Clear the street")
   tab.reload()
-  expect tab.is_visible(css(".outdated.runners"))
+  expect runners_notice(tab).starts_with("Void, and not to be made: Move 3 (No. 8 Lappeclowns), ")
   tab.click("Bring it back")
   expect tab.count(css(".outdated")) == 0 and slips_in(tab) == "1:3 2:7 3:8 4:10 5:13"
   expect tab.texts(css(".done .stub")) == ["Move 1", "Move 2"]

@@ -49,6 +49,11 @@ pub fn Orders.void_warning(self) -> Text? {
   "Void, and not to be made: {named.join(", ")}."
 }
 
+// The slips that the runners hold.
+pub fn Ledger.held(self) -> List<Numbered> {
+  (@sheet else return []).map(issued => issued.numbered)
+}
+
 pub fn Ledger.orders(self, morning: Parade, settled: Settlement) -> Orders {
   all = slips_for(morning.start, settled.moves)
   done = min(morning.done, all.size)

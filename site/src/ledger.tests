@@ -50,6 +50,25 @@ test "a move that was ticked off and has to be made again is new" {
   expect summary(ledger, morning) == "made 6, left 2 3 4 5, void "
 }
 
+test "a slip that was ticked off isn't void because the street is cleared and tapped in again" {
+  var (ledger, morning) = under_way()
+  for _ in 0..2 { tick(ledger, edit morning) }
+  street = morning.street()
+  morning = morning.cleared(ledger.held())
+  expect summary(ledger, morning) == "made , left , void 3 4 5"
+  for id in street { morning.arrive(id) }
+  expect summary(ledger, morning) == "made , left 3 4 5, void "
+}
+
+test "until a sheet is handed out, clearing the street starts the numbers again" {
+  var ledger = Ledger(), morning = sample.morning()
+  tick(ledger, edit morning)
+  morning = morning.cleared(ledger.held())
+  for id in sample.morning().start { morning.arrive(id) }
+  hand_out(edit ledger, morning)
+  expect summary(ledger, morning) == "made , left 1 2 3 4 5, void "
+}
+
 test "a tick that comes back doesn't pass for another move that was handed out under its number" {
   var ledger = Ledger(), before = parade_of("WWW", [2, 1, 3])
   tick(ledger, edit before)
@@ -134,7 +153,10 @@ test "the numbers follow the rule, through any events, clearing and going back" 
           expect model.left(state) == left
         }
         4..=6 => state = past[rng.below(past.size)]
-        7 => state = State { morning: state.morning.cleared() }
+        7 => state = State {
+          morning: state.morning.cleared(ledger.held()),
+          ticked: state.ticked.filter(it => model.sheet?.has(it) else false),
+        }
         else => match random_event(state.morning, edit rng) {
           :ticked => {
             state.ticked.push(model.left(state)[0])

@@ -21,6 +21,8 @@ pub type Parade {
   // The slips that were ticked off under any plan, by how many moves were made before each. A
   // parade that an older page saved lacks the ones from then.
   pub readonly ticks: Map<Size, Numbered> = Map(),
+  // The slips on the runners' sheet that had been ticked off when the street was cleared.
+  pub readonly crossed_out: List<Numbered> = [],
 }
   // No group is on the street twice, whatever is tapped.
   // allow(slow-guard): A parade has a few hundred groups at most.
@@ -171,8 +173,11 @@ pub fn Parade.found_at(edit self, place: Move) {
   @forget_ruling(place.group)
 }
 
-// The same parade, with nobody on the street and nothing decided.
-pub fn Parade.cleared(self) -> Parade { Parade { serial: @serial, printed: @printed } }
+// The same parade, with nobody on the street and nothing decided. What the runners have done of
+// the `sheet` that they hold is still done.
+pub fn Parade.cleared(self, sheet: [Numbered]) -> Parade {
+  Parade { serial: @serial, printed: @printed, crossed_out: sheet.filter(it => @has_ticked(it)) }
+}
 
 // A verdict of none reopens the question.
 pub fn Parade.rule(edit self, id: Id, verdict: Verdict?) {
@@ -245,7 +250,7 @@ pub fn Parade.tick_off(edit self, reported: Numbered) {
 }
 
 pub fn Parade.has_ticked(self, numbered: Numbered) -> Bool {
-  @ticks.any((_, tick) => tick == numbered)
+  @crossed_out.has(numbered) or @ticks.any((_, tick) => tick == numbered)
 }
 
 // The number that this plan's move had when it was ticked off. An older page just counted them.
