@@ -1,4 +1,5 @@
 // The announcer's list: the settled lineup, with a word on whatever the printed program has wrong.
+import json { Json }
 import ./moves { Id, has_no_repeats }
 import ./parade { Parade }
 import ./placing { largest_in_order }
@@ -15,6 +16,17 @@ pub table Change | cue: Str {
 }
 
 pub data Call { key id: Id, change: Change? }
+
+// What the announcer has been told, apart from names and notes.
+pub data Announcement { calls: List<Call>, absent: List<Id> }
+
+pub Change is Json
+pub Call is Json
+pub Announcement is Json
+
+pub fn announcement_for(morning: Parade, settled: Settlement) -> Announcement {
+  Announcement { calls: calls_for(morning, settled), absent: morning.absent().sorted() }
+}
 
 pub fn calls_for(morning: Parade, settled: Settlement) -> List<Call> {
   // The announcer calls exactly the settled lineup.

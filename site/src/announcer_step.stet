@@ -42,7 +42,8 @@ pub view AnnouncerStep() {
 action copy_list(text: Text) {
   overlap if running
 
-  await copy_out(with_warning(text))
+  shown = copy desk.morning
+  if await copy_out(with_warning(text)) { desk.hand_out_list(shown) }
 }
 
 view CallRow(call: Call) {

@@ -52,6 +52,7 @@ pub live undecided = differences.undecided(@morning, @settled)
 pub live handed_out = @saved_ledgers.value.get(@morning.serial) else Ledger()
 pub live orders = @handed_out.orders(@morning, @settled)
 pub live is_sheet_outdated = @handed_out.is_sheet_outdated(@orders)
+pub live is_list_outdated = @handed_out.is_list_outdated(@morning, @settled)
 
 fn snapshot() -> Snapshot { Snapshot { morning: @morning, replaced: @replaced } }
 
@@ -127,6 +128,12 @@ pub fn redo_last() {
 pub fn hand_out_sheet(shown: Parade) {
   @saved_ledgers.change(it => {
     it.get_or_insert(shown.serial, Ledger()).hand_out_sheet(shown, shown.settlement())
+  })
+}
+
+pub fn hand_out_list(shown: Parade) {
+  @saved_ledgers.change(it => {
+    it.get_or_insert(shown.serial, Ledger()).hand_out_list(shown, shown.settlement())
   })
 }
 

@@ -40,6 +40,16 @@ fn runners_notice(tab: BrowserTab) -> Text {
   notices[0].replace("The runners' sheet is out of date. ", "")
 }
 
+fn has_announcers_notice(tab: BrowserTab) -> Bool {
+  shown = Step.all.map(step => {
+    go_to(tab, step.title)
+    tab.is_visible("The announcer's list is out of date.")
+  })
+
+  expect shown.all(it => it == shown[0])
+  shown[0]
+}
+
 fn open_handed_out() -> BrowserTab {
   tab = open_tab("/")
   copy_sheet(tab, "Runners")
@@ -60,7 +70,7 @@ test "a new plan doesn't give a number that's on the runners' sheet to another g
   tab = open_with_ship_accepted()
   if each(false, true) { tab.reload() }
   expect runners_notice(tab) == "{two_to_five_void} New: Move 6, Move 7."
-  expect slips_in(tab) == "6:10 7:13"
+  expect has_announcers_notice(tab) and slips_in(tab) == "6:10 7:13"
   expect tab.texts(css(".go")) == [
     "Take them forward past 5 groups, to directly behind No. 9 Narrenschiff.",
     "Take them forward past 1 group, to directly behind No. 11 Samba am Rhing.",
@@ -73,18 +83,18 @@ test "the next sheet begins with the void slips, and Undo doesn't take it back" 
   expect message.starts_with("{two_to_five_void}\n\nDRAFT, with 2 moves")
   expect message.lines().filter(line => line.starts_with("Move "))
     == ["Move 6: No. 10 Rheinmatrosen", "Move 7: No. 13 Heinzelmännche"]
-  expect runners_notice(tab) == ""
+  expect runners_notice(tab) == "" and has_announcers_notice(tab)
   tab.click("Undo")
   expect runners_notice(tab)
     == "Void, and not to be made: Move 6 (No. 10 Rheinmatrosen), Move 7 (No. 13 Heinzelmännche). New: Move 8, Move 9, Move 10, Move 11."
-  expect slips_in(tab) == "1:3 8:7 9:8 10:10 11:13"
+  expect not has_announcers_notice(tab) and slips_in(tab) == "1:3 8:7 9:8 10:10 11:13"
 }
 
 test "the notices end when the plan returns to what was handed out" {
   tab = open_handed_out()
   accept(tab, "Pänz vum Veedel")
   expect runners_notice(tab) == "Void, and not to be made: Move 1 (No. 3 Pänz vum Veedel)."
-  expect slips_in(tab) == "2:7 3:8 4:10 5:13"
+  expect has_announcers_notice(tab) and slips_in(tab) == "2:7 3:8 4:10 5:13"
   go_to(tab, "Decide")
   tab.click("Reopen Pänz vum Veedel")
   expect tab.count(css(".outdated")) == 0 and slips_in(tab) == "1:3 2:7 3:8 4:10 5:13"
@@ -97,7 +107,7 @@ test "a latecomer leaves the moves before its own as they were" {
   tab.click("Tap in No. 12 Kegelclub Alle Nüng")
   expect runners_notice(tab)
     == "Void, and not to be made: Move 5 (No. 13 Heinzelmännche). New: Move 6, Move 7."
-  expect slips_in(tab) == "2:7 3:8 4:10 6:12 7:13"
+  expect has_announcers_notice(tab) and slips_in(tab) == "2:7 3:8 4:10 6:12 7:13"
   expect tab.texts(css(".go"))[3].ends_with("behind No. 11 Samba am Rhing.")
   expect tab.texts(css(".go"))[4].ends_with("behind No. 12 Kegelclub Alle Nüng.")
 }
@@ -165,6 +175,7 @@ test "a new parade starts afresh, and the old one comes back with what was hande
   }
 
   expect runners_notice(tab) == "{two_to_five_void} New: Move 6, Move 7."
+  expect has_announcers_notice(tab)
 }
 
 test "a void slip is still named once its group has been deleted" {
@@ -182,4 +193,18 @@ test "two tabs that both hand out sheets share one run of numbers" {
   one.click("Undo")
   expect copy_sheet(other, "Runners").starts_with("Void, and not to be made: Move 6 ")
   expect slips_in(one) == "1:3 8:7 9:8 10:10 11:13" and runners_notice(one) == ""
+}
+
+test "handing out the announcer's list again ends its notice, and not the runners'" {
+  tab = open_with_ship_accepted()
+  copy_sheet(tab, "Announcer")
+  expect not has_announcers_notice(tab) and runners_notice(tab) != ""
+}
+
+test "copying the program hands nothing out" {
+  tab = open_tab("/")
+  go_to(tab, "Program")
+  tab.click("Copy the list")
+  accept(tab, "Narrenschiff")
+  expect tab.count(css(".outdated")) == 0 and slips_in(tab) == "1:3 2:10 3:13"
 }

@@ -2,6 +2,7 @@
 // that's in other people's hands can be taken back, so this is kept apart from the parade, and from
 // Undo.
 import json { Json }
+import ./announcements { Announcement, announcement_for }
 import ./moves { followed }
 import ./parade { Parade }
 import ./settle { Settlement }
@@ -15,6 +16,8 @@ pub type Ledger {
   pub readonly meanings: Map<Int, Slip> = Map(),
   // The moves that were still to be made on the runners' last sheet.
   pub readonly sheet: List<Issued>? = none,
+  // The announcer's last list.
+  pub readonly list: Announcement? = none,
 }
   claim if @sheet is some(held) {
     every issued in held {
@@ -109,4 +112,12 @@ pub fn Ledger.hand_out_sheet(edit self, morning: Parade, settled: Settlement) {
   @sheet = orders.left().map(numbered => {
     Issued { numbered, label: morning.printed.label(numbered.slip.move.group) }
   })
+}
+
+pub fn Ledger.is_list_outdated(self, morning: Parade, settled: Settlement) -> Bool {
+  @list is some(held) and held != announcement_for(morning, settled)
+}
+
+pub fn Ledger.hand_out_list(edit self, morning: Parade, settled: Settlement) {
+  @list = announcement_for(morning, settled)
 }

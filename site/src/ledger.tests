@@ -1,6 +1,6 @@
 import random
 import ./helpers { parade_of }
-import ./mornings { apply, random_event, random_start }
+import ./mornings { apply, eventful_morning, random_event, random_start }
 import ./moves { Move, after_moves }
 import ./sample
 
@@ -174,5 +174,34 @@ test "the numbers follow the rule, through any events, clearing and going back" 
     }
 
     expect json.decode<Ledger>(json.encode(ledger)) == ledger
+  }
+}
+
+test "the announcer's list is out of date if only a cue or only an absence differs" {
+  var ledger = Ledger(), morning = parade_of("WWWW", [2, 1])
+  morning.rule(2, :accepted)
+  ledger.hand_out_list(morning, morning.settlement())
+  match each("cue", "absence") {
+    "cue" => morning.reorder_program(Move { group: 2, behind: none })
+    else => morning.remove_group(3)
+  }
+
+  expect morning.settlement().lineup == [2, 1]
+  expect ledger.is_list_outdated(morning, morning.settlement())
+}
+
+test "ticking off, ordering a proposed move and mending a name raise no notice" {
+  for seed in 0..300 {
+    var ledger = Ledger(), morning = eventful_morning(seed), rng = random.new(seed)
+    hand_out(edit ledger, morning)
+    ledger.hand_out_list(morning, morning.settlement())
+    while orders_of(ledger, morning).left().first() is some(next) {
+      id = next.slip.move.group
+      if morning.verdict(id) is none and rng.chance(0.5) { morning.rule(id, :corrected) }
+      morning.reword_group(id, "Mended", "Mended too")
+      morning.tick_off(next)
+      expect not ledger.is_sheet_outdated(orders_of(ledger, morning))
+      expect not ledger.is_list_outdated(morning, morning.settlement())
+    }
   }
 }

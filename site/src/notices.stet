@@ -44,6 +44,12 @@ pub view Outdated() {
         </p>
       </div>
     }
+    if desk.is_list_outdated {
+      <div class="notice outdated announcer">
+        <Icon name={icons.triangle_alert}/>
+        <p><b>"The announcer's list is out of date."</b>" Hand it out again."</p>
+      </div>
+    }
   </div>
 }
 
