@@ -24,7 +24,10 @@ pub view AnnouncerStep() {
         "The numbers are the printed ones."
       </p>
     </hgroup>
-    <Handout on.copy={copy_list(announcements.message(desk.printed, @calls, @absent))}/>
+    <Handout
+      on.copy={copy_list(announcements.message(desk.printed, @calls, @absent))}
+      on.print={desk.hand_out_list(desk.morning)}
+    />
   </header>
   <Flags/>
   <Undecided/>

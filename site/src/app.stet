@@ -56,7 +56,7 @@ view Page() {
           :program => <ProgramStep/>
           :lineup => <LineupStep/>
           :decide => <DecideStep/>
-          :runners => <RunnersStep/>
+          :runners => <RunnersStep key={desk.morning.serial}/>
           :announcer => <AnnouncerStep/>
         }
       </tabs.Panel>

@@ -34,7 +34,8 @@ live saved =
 live saved_replaced =
   storage.slot<Parade?>("replaced", none, area: :unsent, on.outside_change: @history.clear())
 
-// Each parade's, by its serial. Whichever way a parade comes back, it finds all that was handed out.
+// Each parade's, by its serial. Whichever way a parade comes back, it finds all that was handed
+// out.
 live saved_ledgers = storage.slot("ledgers", Map<Int, Ledger>(), area: :unsent)
 
 pub live step = @saved_step.value
@@ -105,7 +106,8 @@ fn open_ledger(now: Snapshot) -> Int {
   })
 }
 
-// This is one tap too, so it keeps what it replaces, unless that's just the street that was cleared.
+// This is one tap too, so it keeps what it replaces, unless that's just the street that was
+// cleared.
 pub fn bring_back() {
   replace_with(now => {
     kept = try now.replaced

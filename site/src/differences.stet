@@ -31,7 +31,7 @@ pub data Outlook { moves_saved: Int, new_flags: List<Flag> }
 pub type Cause =
   | out_of_place
   | parted(escort: Id, spared: List<Id>)  // The plan parts it from an escort that would rejoin it.
-  | replanned(spared: List<Id>)           // The others would fall in differently, as a late entry may.
+  | replanned(spared: List<Id>)  // The others would fall in differently, as a late entry may.
 
 pub data Difference {
   key id: Id,

@@ -208,3 +208,49 @@ test "copying the program hands nothing out" {
   accept(tab, "Narrenschiff")
   expect tab.count(css(".outdated")) == 0 and slips_in(tab) == "1:3 2:10 3:13"
 }
+
+test "printing hands a sheet out, from the button or from the browser's menu" {
+  tab = open_tab("/")
+  uses_button = each(true, false)
+  for step in ["Runners", "Announcer"] {
+    go_to(tab, step)
+    if uses_button {
+      tab.click("Print")
+    } else {
+      tab.set_printing(true)
+      tab.set_printing(false)
+    }
+  }
+
+  accept(tab, "Pänz vum Veedel")
+  expect tab.count(css(".outdated")) == 2
+}
+
+test "a printed sheet begins with the void slips, though printing has ended the notice" {
+  tab = open_with_ship_accepted()
+  go_to(tab, "Runners")
+  if each(true, false) { tab.click("Print") }
+  expect not tab.is_visible(css(".void"))
+  tab.set_printing(true)
+  expect tab.texts(css("main"))[0].starts_with(two_to_five_void)
+  expect not tab.is_visible(css(".outdated"))
+  tab.set_printing(false)
+  expect runners_notice(tab) == "" and has_announcers_notice(tab)
+}
+
+test "the void slips can be printed when nobody is on the street" {
+  tab = open_handed_out()
+  go_to(tab, "Lineup")
+  tab.click("Clear the street")
+  go_to(tab, "Runners")
+  tab.click("Print")
+  tab.set_printing(true)
+  expect tab.texts(css("main"))[0].starts_with("Void, and not to be made: Move 1 (No. 3 ")
+}
+
+test "printing another tab hands nothing out" {
+  tab = open_with_ship_accepted()
+  tab.set_printing(true)
+  tab.set_printing(false)
+  expect tab.count(css(".outdated")) == 2
+}

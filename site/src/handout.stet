@@ -3,9 +3,24 @@ import icons { Icon }
 import widgets/toasts
 import ./desk
 
-pub view Handout(on.copy) {
+// `on.print` runs before each printing, and may run twice for one. The browser's own menu can print
+// the sheet even if the buttons aren't offered.
+pub view Handout(is_offered: Bool = true, on.copy, on.print) {
+  task hear_printing {
+    loop {
+      await Window.wait_for(["beforeprint"])
+      on.print()
+    }
+  }
+
+  fn print() {
+    on.print()
+    Window.print()
+  }
+
+  if not is_offered { return }
   <button on.click={on.copy()}><Icon name={icons.clipboard_copy}/>"Copy as a message"</button>
-  <button on.click={Window.print()}><Icon name={icons.printer}/>"Print"</button>
+  <button on.click={print()}><Icon name={icons.printer}/>"Print"</button>
 }
 
 // Whoever gets the message can't see the page's own notice.

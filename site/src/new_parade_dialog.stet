@@ -31,7 +31,9 @@ pub view NewParadeDialog(on.close) {
   <dialog.AlertDialog aria-label="A new parade" on.close={on.close()}>
     <form on.submit={start()}>
       <h2>"A new parade"</h2>
-      <p>"This takes the place of the present program, lineup and decisions, which you can bring back."</p>
+      <p>
+        "This takes the place of the present program, lineup and decisions, which you can bring back."
+      </p>
       <label>"Its name" <input placeholder="Our parade" value={edit @title}/></label>
       <label>
         "Its groups, one to a line"

@@ -176,7 +176,8 @@ pub fn Parade.found_at(edit self, place: Move) {
 // The same parade, with nobody on the street and nothing decided. What the runners have done of
 // the `sheet` that they hold is still done.
 pub fn Parade.cleared(self, sheet: [Numbered]) -> Parade {
-  Parade { serial: @serial, printed: @printed, crossed_out: sheet.filter(it => @has_ticked(it)) }
+  crossed_out = sheet.filter(it => @has_ticked(it))
+  Parade { ..self, start: [], rulings: [], done: 0, done_earlier: 0, ticks: Map(), crossed_out }
 }
 
 // A verdict of none reopens the question.

@@ -38,7 +38,10 @@
 .ready :global(svg) { width: 3rem; height: 3rem; color: #e0a312; }
 .ready h2 { margin: 0; color: var(--moves); font: italic 700 2.5rem var(--font-heading); }
 
+.void { margin: 0.5rem 0 1rem; padding: 0.5rem 0.85rem; border: 2px solid; font-weight: 700; }
+
 @media screen {
+  .void { display: none; }
   .next .stub { background: var(--moves); color: var(--card); }
   .done .stub { background: var(--done); color: var(--card); }
 }

@@ -7,13 +7,22 @@ import ./slips { Numbered, Slip }
 import ./tags { Tag }
 
 pub view RunnersStep() {
+  // Printing ends the notice, but the browser may lay out the paper after that, or be canceled.
+  var printed_warning: Text? = none
+  live warning = desk.orders.void_warning() else @printed_warning
   live made = desk.morning.done_earlier + desk.morning.done
 
-  if desk.street.is_empty() and desk.orders.void.is_empty() {
+  fn print_sheet() {
+    @printed_warning = @warning
+    desk.hand_out_sheet(desk.morning)
+  }
+
+  if desk.street.is_empty() and @warning is none {
     <EmptyStreet/>
     return
   }
 
+  if @warning is some(warning) { <p class="void">{warning}</p> }
   <header class="step-head">
     <hgroup>
       <h2>"Runners' instructions"</h2>
@@ -21,9 +30,11 @@ pub view RunnersStep() {
         "{@made} done, {desk.moves_left} to go. Each move counts on the ones before it, so keep to the order."
       </p>
     </hgroup>
-    if desk.moves_left > 0 or not desk.orders.void.is_empty() {
-      <Handout on.copy={copy_sheet()}/>
-    }
+    <Handout
+      is_offered={desk.moves_left > 0 or @warning is not none}
+      on.copy={copy_sheet()}
+      on.print={print_sheet()}
+    />
   </header>
   <Flags/>
   <Undecided/>
