@@ -4,6 +4,7 @@ import test_tabs { BrowserTab, css, open_tab }
 import ./eventful_page { check_sheets }
 import ./mornings { eventful_morning }
 import ./page_helpers { drawn_street, go_to, open_with, saved_in }
+import ./parade { Parade }
 import ./sample
 
 with test_tabs
@@ -23,6 +24,14 @@ fn suffer(tab: BrowserTab, mishap: Mishap) {
   tab.click(if mishap is :took_sample { "Use the sample" } else { "Start" })
 }
 
+// It comes back as it was, except that it won't give out the ids of the one that it replaces.
+fn expect_brought_back(tab: BrowserTab, morning: Parade) {
+  var expected = copy morning
+  expected.retire_ids_of(saved_in(tab))
+  tab.click("Bring it back")
+  expect saved_in(tab) == expected
+}
+
 test "a street that was cleared can be brought back after a reload" {
   tab = open_tab("/")
   street = drawn_street(tab)
@@ -40,8 +49,7 @@ test "any morning comes back whole, however it was replaced" {
   suffer(tab, Mishap.all[seed % Mishap.all.size])
   expect saved_in(tab) != morning
   tab.reload()
-  tab.click("Bring it back")
-  expect saved_in(tab) == morning
+  expect_brought_back(tab, morning)
   check_sheets(tab, morning)
 }
 
@@ -84,8 +92,7 @@ test "a tab that has missed another's work keeps that work when it clears the st
   morning = eventful_morning(0)
   tab.store(:unsent, "parade", json.encode(morning), is_heard: false)
   tab.click("Clear the street")
-  tab.click("Bring it back")
-  expect saved_in(tab) == morning
+  expect_brought_back(tab, morning)
 }
 
 test "a tab that has missed another's clearing doesn't replace what was kept" {
@@ -95,6 +102,5 @@ test "a tab that has missed another's clearing doesn't replace what was kept" {
   tab.store(:unsent, "replaced", json.encode(morning), is_heard: false)
   tab.store(:unsent, "parade", json.encode(morning.cleared([])), is_heard: false)
   tab.click("Clear the street")
-  tab.click("Bring it back")
-  expect saved_in(tab) == morning
+  expect_brought_back(tab, morning)
 }

@@ -60,7 +60,9 @@ fn snapshot() -> Snapshot { Snapshot { morning: @morning, replaced: @replaced } 
 // The parade that's replaced is saved first, so that a crash in between can't lose it.
 fn restore(state: Snapshot) {
   if state.replaced != @replaced { @saved_replaced.set(state.replaced) }
-  @saved.set(state.morning)
+  var next = copy state.morning
+  next.retire_ids_of(@morning)
+  @saved.set(next)
 }
 
 pub fn change(make_change: pure fn(edit Parade)) {

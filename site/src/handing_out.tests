@@ -254,3 +254,29 @@ test "printing another tab hands nothing out" {
   tab.set_printing(false)
   expect tab.count(css(".outdated")) == 2
 }
+
+fn add_late_entry(tab: BrowserTab, name: Str) {
+  go_to(tab, "Lineup")
+  tab.click("Add a late entry…")
+  tab.type("Name", name)
+  tab.click("Save")
+}
+
+test "a group that's added in another's place doesn't pass for it on the sheets" {
+  tab = open_with(parade_of("WBF", [2, 3, 1]))
+  add_late_entry(tab, "Dudelsäck")
+  copy_sheet(tab, "Runners")
+  copy_sheet(tab, "Announcer")
+  if each("undone", "deleted") == "undone" {
+    tab.click("Undo")
+  } else {
+    go_to(tab, "Program")
+    tab.click("Edit Dudelsäck")
+    tab.click("Delete")
+  }
+
+  tab.reload()
+  add_late_entry(tab, "Pfeifer")
+  expect has_announcers_notice(tab) and slips_in(tab) == "2:1"
+  expect tab.texts(css(".find")) == ["Find them between No. 3 Float 3 and Pfeifer."]
+}

@@ -23,6 +23,8 @@ pub type Parade {
   pub readonly ticks: Map<Size, Numbered> = Map(),
   // The slips on the runners' sheet that had been ticked off when the street was cleared.
   pub readonly crossed_out: List<Numbered> = [],
+  // No new group gets this id or a lower one, since a sheet may still name a group that had it.
+  pub readonly retired_id: Id = 0,
 }
   // No group is on the street twice, whatever is tapped.
   // allow(slow-guard): A parade has a few hundred groups at most.
@@ -269,7 +271,7 @@ pub fn Parade.highest_tick(self) -> Int {
 pub fn Parade.add_group(edit self, name: Str, role: Role, note: Str, is_late_entry: Bool) {
   tested claim @street().filter(id => (old self).printed.has(id)) == (old self).street()
 
-  id = @printed.add(name, role, note: note, is_late_entry: is_late_entry)
+  id = @printed.add(name, role, note: note, is_late_entry: is_late_entry, above: @retired_id)
   if is_late_entry { @arrive(id) }
 }
 
@@ -277,7 +279,13 @@ pub fn Parade.remove_group(edit self, id: Id) {
   claim @street() == (old self).street().filter(other => other != id)
 
   @leave(id)
+  @retired_id = max(@retired_id, id)
   @printed.remove(id)
+}
+
+// For when this parade takes the other's place, as it does on Undo.
+pub fn Parade.retire_ids_of(edit self, other: Parade) {
+  @retired_id = max(@retired_id, max(other.retired_id, other.printed.ids().max() else 0))
 }
 
 pub fn Parade.reorder_program(edit self, move: Move) {

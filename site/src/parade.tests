@@ -276,3 +276,25 @@ test "a tick for a slip that's no longer the next is ignored" {
   morning.tick_off(stale)
   expect morning.done == 0 and morning.settlement().moves.size == 1
 }
+
+test "no two groups ever have the same id, through deleting and going back" {
+  for seed in 0..300 {
+    var rng = random.new(seed)
+    var morning = random_start(edit rng)
+    var past: List<Parade> = [morning], used = morning.printed.ids()
+    for _ in 0..30 {
+      before = copy morning
+      if rng.chance(0.2) {
+        morning = past[rng.below(past.size)]
+        morning.retire_ids_of(before)
+        continue
+      }
+
+      apply(edit morning, random_event(morning, edit rng))
+      added = morning.printed.ids().filter(id => not before.printed.has(id))
+      expect not added.any(id => used.has(id))
+      used += added
+      past.push(morning)
+    }
+  }
+}

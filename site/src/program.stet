@@ -119,13 +119,14 @@ pub fn Program.add(
   role: Role,
   note: Str = "",
   is_late_entry: Bool = false,
+  above: Id = 0,
 ) -> ignorable Id {
-  claim @has(result)
+  claim @has(result) and result > above
   claim every id: Id {
     if (old self).has(id) { @has(id) }
   }
 
-  id = (@ids().max() else 0) + 1
+  id = max(@ids().max() else 0, above) + 1
   @groups.push(Group { id, name, role, note, is_late_entry })
   id
 }
