@@ -280,3 +280,17 @@ test "a group that's added in another's place doesn't pass for it on the sheets"
   expect has_announcers_notice(tab) and slips_in(tab) == "2:1"
   expect tab.texts(css(".find")) == ["Find them between No. 3 Float 3 and Pfeifer."]
 }
+
+test "a hundred void slips are all named, and leave room for the page on a phone" {
+  set_time_limit(2m)
+  street = List.filled_by(200, at => (Int(at) ^ 1) + 1)
+  tab = open_with(parade_of("BWWFWWWXWW".repeat(20), street))
+  tab.resize(360, 740)
+  copy_sheet(tab, "Runners")
+  copy_sheet(tab, "Announcer")
+  go_to(tab, "Lineup")
+  tab.click("Clear the street")
+  expect tab.texts(css(".outdated.runners"))[0].split_text(" (No. ").list().size == 101
+  expect tab.bounding_box(css(".outdated.runners")).height < 200.0
+  expect not tab.overflows_horizontally(css("html"))
+}

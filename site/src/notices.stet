@@ -35,7 +35,7 @@ pub view Outdated() {
     if desk.is_sheet_outdated {
       <div class="notice outdated runners">
         <Icon name={icons.triangle_alert}/>
-        <p>
+        <p tabindex="0">
           <b>"The runners' sheet is out of date."</b>
           if desk.orders.void_warning() is some(warning) { " {warning}" }
           if not desk.orders.new.is_empty() {
