@@ -3,7 +3,7 @@
 // Undo.
 import json { Json }
 import ./announcements { Announcement, announcement_for }
-import ./moves { followed }
+import ./moves { followed, followed_in_parts }
 import ./parade { Parade }
 import ./settle { Settlement }
 import ./slips { Numbered, Slip, slips_for }
@@ -58,6 +58,21 @@ pub fn Ledger.held(self) -> List<Numbered> {
 }
 
 pub fn Ledger.orders(self, morning: Parade, settled: Settlement) -> Orders {
+  // The slips are the plan's moves, in its order.
+  spec cut = min(morning.done, settled.moves.size)
+  claim result.made.map(card => card.slip.move) == settled.moves[..cut]
+  claim (result.kept + result.new).map(it => it.slip.move) == settled.moves[cut..]
+
+  // A number that was handed out never names a different move.
+  claim every it in result.kept { @meanings.get(it.number) == it.slip }
+  claim every it in result.new { not @meanings.has(it.number) and not morning.has_ticked(it) }
+  claim every card in result.made {
+    if card.number is some(number) and @meanings.has(number) { @meanings[number] == card.slip }
+  }
+
+  // With nothing void, the runners' unticked slips are the ones that were kept.
+  claim if result.void.is_empty() { result.kept == @unticked(morning).map(it => it.numbered) }
+
   all = slips_for(morning.start, settled.moves)
   done = min(morning.done, all.size)
   to_make = all[done..]
@@ -84,6 +99,13 @@ fn Ledger.unticked(self, morning: Parade) -> List<Issued> {
 
 // Divides the slips that the runners hold into the ones that the plan begins with, and the rest.
 fn match_up(held: [Issued], to_make: [Slip]) -> (List<Numbered>, List<Issued>) {
+  claim result.0.size <= to_make.size and result.0.map(it => it.slip) == to_make[..result.0.size]
+  claim every it in result.0 {
+    any issued in held { issued.numbered == it }
+  }
+
+  claim if result.1.is_empty() { result.0 == held.map(issued => issued.numbered) }
+
   var kept = List<Numbered>(), void = List<Issued>()
   for issued in held {
     if to_make.get(kept.size) == issued.numbered.slip {
@@ -100,7 +122,30 @@ pub fn Ledger.is_sheet_outdated(self, orders: Orders) -> Bool {
   @sheet is not none and not (orders.void.is_empty() and orders.new.is_empty())
 }
 
+// While no notice shows, following the unticked slips on the runners' last sheet, in order, gives
+// exactly the settled lineup.
+pub proof fn sheet_is_good(ledger: Ledger, morning: Parade) {
+  claim if ledger.sheet is some(held)
+      and morning.settlement() returns settled
+      and ledger.orders(morning, settled) returns orders
+      and not ledger.is_sheet_outdated(orders) {
+    unticked = held.filter(issued => not morning.has_ticked(issued.numbered))
+    followed(morning.street(), unticked.map(issued => issued.numbered.slip.move)) == settled.lineup
+  }
+
+  if morning.settlement() returns settled {
+    followed_in_parts(morning.start, settled.moves, min(morning.done, settled.moves.size))
+  }
+}
+
 pub fn Ledger.hand_out_sheet(edit self, morning: Parade, settled: Settlement) {
+  // The sheet is what the page showed, and no number loses its meaning.
+  claim if (old self).orders(morning, settled) returns shown {
+    @sheet is some(held) and held.map(issued => issued.numbered) == shown.kept + shown.new
+  }
+
+  claim every number, slip in old @meanings { @meanings.get(number) == slip }
+
   orders = @orders(morning, settled)
   for it in orders.new { @meanings[it.number] = it.slip }
 
@@ -119,5 +164,7 @@ pub fn Ledger.is_list_outdated(self, morning: Parade, settled: Settlement) -> Bo
 }
 
 pub fn Ledger.hand_out_list(edit self, morning: Parade, settled: Settlement) {
+  claim identical(self, Ledger { ..old self, list: @list })
+
   @list = announcement_for(morning, settled)
 }

@@ -264,7 +264,12 @@ pub fn Parade.number_of_made(self, at: Size) -> Int {
 
 // No move that has been made has a higher number.
 pub fn Parade.highest_tick(self) -> Int {
-  max(@done_earlier + @done, @ticks.values().map(tick => tick.number).max() else 0)
+  claim every it: Numbered {
+    if @has_ticked(it) { it.number <= result }
+  }
+
+  numbers = (@crossed_out + @ticks.values()).map(tick => tick.number)
+  max(@done_earlier + @done, numbers.max() else 0)
 }
 
 // A late entry is only added because it has turned up, so it goes on the street too.
