@@ -71,11 +71,15 @@ pub fn change(make_change: pure fn(edit Parade)) {
   if @morning != before.morning { @history.record(before) }
 }
 
-// It goes by the newest that's saved, since this tab may have slept through another's work.
-fn replace_with(next_for: fn(Snapshot) -> Snapshot?) {
+// This tab may have slept through another's work.
+pub fn read_again() {
   @saved.read_again()
   @saved_replaced.read_again()
   @saved_ledgers.read_again()
+}
+
+fn replace_with(next_for: fn(Snapshot) -> Snapshot?) {
+  read_again()
   before = snapshot()
   restore(next_for(before) else return)
   @history.record(before)

@@ -1,8 +1,11 @@
 // What the page does once its sheets are in other people's hands.
+import json
 import test_tabs { BrowserTab, css, open_tab }
 import ./desk { Step }
 import ./helpers { parade_of }
+import ./ledger { Ledger }
 import ./page_helpers { go_to, open_with }
+import ./sample
 
 with test_tabs
 
@@ -293,4 +296,26 @@ test "a hundred void slips are all named, and leave room for the page on a phone
   expect tab.texts(css(".outdated.runners"))[0].split_text(" (No. ").list().size == 101
   expect tab.bounding_box(css(".outdated.runners")).height < 200.0
   expect not tab.overflows_horizontally(css("html"))
+}
+
+test "a tab that has missed another's sheet doesn't copy its numbers again" {
+  tab = open_tab("/")
+  accept(tab, "Narrenschiff")
+  go_to(tab, "Runners")
+  var ledger = Ledger()
+  ledger.hand_out_sheet(sample.morning(), sample.morning().settlement())
+  tab.store(:unsent, "ledgers", json.encode(Map.of([ledger], it => (0, it))), is_heard: false)
+  tab.click("Copy as a message")
+  expect tab.copied()?.contains("Move 6: No. 10 Rheinmatrosen") else false
+}
+
+test "a parade that was saved before sheets were remembered opens with its ticks and numbers" {
+  tab = open_tab("/")
+  groups = [1, 2, 3, 4].map(id => json.fill(`{"id":?,"name":"Old","role":"walkers"}`, id)).join(",")
+  plan = `"start":[2,1,4,3],"rulings":[],"done":1,"done_earlier":2`
+  tab.store(:unsent, "parade", `{"printed":{"title":"Old","groups":[` + groups + `]},` + plan + `}`)
+  numbered = slips_in(tab)
+  copy_sheet(tab, "Runners")
+  expect tab.texts(css(".stub")) == ["Move 3", "Move 4"] and slips_in(tab) == numbered
+  expect tab.is_checked("Move 3 is done") and tab.count(css(".outdated")) == 0
 }

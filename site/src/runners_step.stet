@@ -58,6 +58,7 @@ pub view RunnersStep() {
 action copy_sheet() {
   overlap if running
 
+  desk.read_again()
   shown = copy desk.morning
   var text = with_warning(slips.message(desk.printed, desk.orders.left()))
   if desk.orders.void_warning() is some(warning) { text = "{warning}\n\n{text}" }
