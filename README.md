@@ -12,11 +12,26 @@ It opens on a made-up sample. The five tabs are the morning's work:
 
 To run it, use `stet run`, which needs Node 22.15 or later. To check it, use `stet prove --thorough` and `stet test --thorough --scripts`, which needs Chromium.
 
-## Questions for the owner
+## Sheets that were handed out
 
-1. **Should the page say when a sheet that was handed out is out of date?** It doesn't, and a new plan uses the old move numbers again. In the sample, tick off Move 1 and accept the Narrenschiff: Move 2 was the Decke Trumm and is now the Rheinmatrosen, so a runner's “Move 2 is done” would tick off the wrong one. The page could remember what was last copied or printed, and warn once that differs.
-2. **Should the settled lineup be saved once a move is ticked off?** Today any new fact plans it again, even deleting a group that never came. On rare mornings that puts others on the far side of an accepted group, which changes the announcer's list and can raise a flag.
-3. **Must the set that stays put be the largest even where escorts complicate it?** If a float or an escort is accepted, or a float that has escorts is blocked, another lineup can save a move or two. Blocking the other float often does so by parting an escort from its float. Finding the best in every case would mean a slower search.
+A sheet is *handed out* when it's copied or printed, even as a draft. The page remembers that through reloads, Undo and “Clear the street”, and only a new parade starts afresh.
+
+- Until the runners' sheet is first handed out, moves are numbered from 1. After that, the moves that are left keep their numbers for as long as each matches an unticked slip on the last sheet, after the previous match. A match has the same group, neighbors, count and destination.
+- From the first that doesn't match, the rest are *new*, and are numbered on from the highest number that was ever handed out. A slip that's neither kept nor ticked off is *void*.
+- Every tab names the void slips and the new moves. The next sheet begins with the void slips, even if no move is left, and handing it out ends the notice.
+- Every tab also says when the announcer's order, cues or absences differ from the last list.
+- A notice ends if the plan returns to what was handed out. Ticking off, ordering a proposed move, and mending a name or a note raise none.
+
+Where those rules leave a choice:
+
+- A slip that was ticked off stays so through “Clear the street”, since the runners have crossed it out. If its move has to be made again, that's a new move. Only unticking it or Undo takes the tick back.
+- A new move that's ticked off before it's handed out uses up its number, so the next doesn't take it over. If it's undone or cleared away, and its number is handed out for another move, it comes back without one.
+- A void slip names its group as the sheet did, even if that has been renamed or deleted since.
+
+## Limits
+
+- **The page can't know of moves that are passed on by voice,** nor whether a copied message was sent. It counts a sheet as printed even if the print dialog is canceled, so printing again, without leaving the Runners tab, names the same void slips again.
+- **The set that stays put isn't always the largest where escorts complicate it.** If a float or an escort is accepted, or a float that has escorts is blocked, another lineup can save a move or two, often by parting an escort from its float.
 
 ## The rules, and what's proved
 
@@ -55,6 +70,11 @@ These are proved for every program, street and set of decisions. They cover the 
 - The announcer's list is that lineup, and the groups that have no cue on it are in the printed order. The absent groups are exactly the printed ones that aren't on the street.
 - No cue is false. Counting only the printed groups that are present, a group is “Earlier than printed” or “Later than printed” if its place in the march is smaller or larger than in the program, and “Out of printed order” if it's the same.
 
+**What was handed out**
+
+- A number that was handed out never names a different move, whatever state the parade is in beside that record. Handing out records the slips that the page shows, and changes no number's meaning.
+- While the runners' notice doesn't show, following their last sheet's unticked slips in order gives exactly the settled lineup.
+
 These are only tested:
 
 - **Where a group that has an excuse ends up.** That a sending is obeyed, that escorts follow their float, and which side of an accepted group the others fall in.
@@ -62,14 +82,17 @@ These are only tested:
 - That adding a group or a late entry, or mending a name or a note, moves nobody. These are the two `tested claim`s.
 - That a decision stands until something overtakes it, how ties are broken, and the other choices below.
 - The moves that a forecast saves, what a float's card says, the remedies for flags, a slip's landmarks and count, and that no more groups get a cue than need one.
+- Which moves keep their numbers, which slips are void, that no notice shows without cause, and the announcer's notice. A [slow model](site/src/ledger.tests) checks the numbers.
+- That the page records each copying and printing, and keeps each parade's record through Undo and reloads. That a new group never passes for one that was deleted.
 - What an edit does to the program, reading a pasted one, saving, undo, bringing a parade back, and all that the page draws. The largest parade that's tested has 200 groups.
 
-One thing is checked at run time: a saved parade is refused if it has a group twice, or a stranger on the street.
+One thing is checked at run time: a saved parade is refused if it has a group twice, or a stranger on the street, and so is a saved record of sheets that contradicts itself.
 
 The proofs are about the source, and not the JavaScript that's built from it. Stet 56's browser build gets `verdict == some(:accepted)` wrong, so the code uses `is` there. To catch another such fault, [random mornings](site/src/mornings.tests) are taken to the page. Each has its own program, and among them they have late entries, sendings, ticks, breakdowns and edits.
 
 - [One test](site/src/eventful_page.tests) opens 100 of them. It obeys the words on the slips, compares the outcome with the announcer's list, works out the flags from that list, and compares the page's plan with the rules' own.
 - [Another](site/src/played_page.tests) plays 12 with the page's controls, and after each event compares what the browser saved with what the rules make of that event.
+- [A third](site/src/held_sheets.tests) plays 6 with Undo, clearing and reloads, and checks the page against every message that was copied.
 
 ## Where the brief is silent
 
@@ -84,11 +107,11 @@ The proofs are about the source, and not the JavaScript that's built from it. St
 - When a float gives up its printed place or is sent elsewhere, its escorts go with it, unless they have places of their own.
 - An immovable float has a card if accepting it saves a move. It's called out of place only if a printed group stands on the other side of it than printed. Otherwise the card says what accepting would change, and who then needn't move.
 - A flag warns and doesn't forbid. It's raised whatever the cause, even an absence or the program itself. It's on the page and the printed sheets, and not in a copied message.
-- Ticking off moves never changes the plan, and nor does mending a name or a note. A new decision or fact may, even for groups that it isn't about. The plan then starts from where the groups stand by then, so hand the sheets out again. If moves were made while a float was blocked, the new plan takes its place as accepted.
+- Ticking off moves never changes the plan, and nor does mending a name or a note. A new decision or fact may, even for groups that it isn't about. The plan then starts from where the groups stand by then, and the page says which sheet to hand out again. If moves were made while a float was blocked, the new plan takes its place as accepted.
 - The parade as it was before the latest “Clear the street” or “New parade…” is kept, through reloads too. The Program and Lineup tabs offer to bring it back, and so does every tab while the street is empty. Bringing it back keeps the one that it replaces in turn, unless that's only the cleared street. Undo also puts back what was kept before.
 
 ## The code
 
-In site/src, the rules are `moves`, `staying`, `plan`, `program`, `flags`, `rulings`, `blocking`, `placing`, `settle` and `parade`. `printed_order` has the definitions that their claims use, and proofs/ the lemmas. From the rules, `differences`, `remedies`, `slips` and `announcements` work out what to show, and `program_text` reads a pasted list. `desk` has the state, and `sample` the first parade. The other files are views.
+In site/src, the rules are `moves`, `staying`, `plan`, `program`, `flags`, `rulings`, `blocking`, `placing`, `settle` and `parade`. `printed_order` has the definitions that their claims use, and proofs/ the lemmas. From the rules, `differences`, `remedies`, `slips` and `announcements` work out what to show, `ledger` compares that with what was handed out, and `program_text` reads a pasted list. `desk` has the state, and `sample` the first parade. The other files are views.
 
 The page uses Stet's look, icons, tabs, dialogs, toasts, tooltips, shortcuts, sortable lists and undo. It leaves out extra/data_table, since each list here has one right order, and sorting or filtering it would mislead. It leaves out the combobox, since a phone's own picker suits choosing a place in a line.
