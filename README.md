@@ -7,26 +7,46 @@ It opens on a made-up sample. The five tabs are the morning's work:
 1. **Program.** Paste or enter the printed order: floats, bands, walking groups and escorts.
 2. **Lineup.** Walk down the street and tap each group. Mark the floats that can't move.
 3. **Decide.** See who can stay put. Accept each difference or order its move, knowing beforehand what accepting would do.
-4. **Runners.** Copy or print the numbered moves, and tick them off as they're made.
+4. **Runners.** Name the runners, copy or print each one's jobs, and tick the moves off as they're made.
 5. **Announcer.** Copy or print the revised list, with its changes and absences.
 
 To run it, use `stet run`, which needs Node 22.15 or later. To check it, use `stet prove --thorough` and `stet test --thorough --scripts`, which needs Chromium.
+
+## Jobs and runners
+
+The groups that stay put divide the street into *gaps*, counting one at each end. Two moves *meet* if they use the same gap, or if exactly one of one move's gaps lies between the other's. Moves that meet, directly or through others, form one *job*.
+
+- Jobs are listed in the order of their first moves, and may be done in any order. Any job's next move can be ticked off, and its last tick taken back. The street, and any new plan, follow exactly the ticked moves.
+- A parade starts with “Runner 1”, and has 1 to 12 runners. A blank or repeated name is refused. Runners outlast reloads and “Clear the street”.
+- Each job belongs whole to one runner. Giving it to another changes no other job, and ticking never changes the jobs or who has them.
+- At first the page deals the jobs in unbroken lots, in the runners' order, so that the busiest has as few of the plan's moves as possible. Earlier runners take as many jobs as that allows.
+- The first giving, or the first runner's sheet, fixes that sharing. From then on, a moving group is with the runner who last had it, by that sharing, a giving or a sheet, unless he's been removed. A job goes to the runner of its first group that has one, or else to the runner of the job before it, or else to the first runner.
+
+Where those rules leave a choice:
+
+- Undo takes back adding, renaming or removing a runner, and giving a job. The sharing stays fixed, though, and neither Undo nor Redo takes a job from a runner whose sheet has had it since.
+- “Bring it back” after “Clear the street” keeps the runners and their jobs as they are by then.
+- Names that differ only in case, or in the spaces at their ends, are the same. A runner who's added under a removed one's name is someone else.
+- If the job after the one that's given only had its runner from that one, it's given to that runner, so that it stays with him.
 
 ## Sheets that were handed out
 
 A sheet is *handed out* when it's copied or printed, even as a draft. The page remembers that through reloads, Undo and “Clear the street”, and only a new parade starts afresh.
 
-- Until the runners' sheet is first handed out, moves are numbered from 1. After that, the moves that are left keep their numbers for as long as each matches an unticked slip on the last sheet, after the previous match. A match has the same group, neighbors, count and destination.
-- From the first that doesn't match, the rest are *new*, and are numbered on from the highest number that was ever handed out. A slip that's neither kept nor ticked off is *void*.
-- Every tab names the void slips and the new moves. The next sheet begins with the void slips, even if no move is left, and handing it out ends the notice.
+- Each runner's sheet is copied by itself. Printing gives a page to each runner who has moves or void slips, and hands those out.
+- In each job, the moves that are left keep their numbers for as long as each matches an unticked slip on its own runner's last sheet, after the previous match. A match has the same group, neighbors, count and destination.
+- From the first that doesn't match, the rest of the job is *new*. New moves take, in listed order, the lowest numbers that were never handed out or ticked off. A slip that's neither kept nor ticked off is *void*, as are all of a removed runner's unticked slips.
+- Once any runner's sheet is out, every tab names each runner who has void slips or new moves, and which they are. His next sheet begins with his void slips, even if he has no move left or was removed, and handing it out ends his part of the notice.
 - Every tab also says when the announcer's order, cues or absences differ from the last list.
-- A notice ends if the plan returns to what was handed out. Ticking off, ordering a proposed move, and mending a name or a note raise none.
+- A notice ends if the plan returns to what was handed out. Ticking off, ordering a proposed move, renaming a runner, and mending a name or a note raise none.
 
 Where those rules leave a choice:
 
 - A slip that was ticked off stays so through “Clear the street”, since the runners have crossed it out. If its move has to be made again, that's a new move. Only unticking it or Undo takes the tick back.
 - A new move that's ticked off before it's handed out uses up its number, so the next doesn't take it over. If it's undone or cleared away, and its number is handed out for another move, it comes back without one.
 - A void slip names its group as the sheet did, even if that has been renamed or deleted since.
+- A printed sheet shows its jobs' ticked moves struck through, but leaves out any whose number was handed out to another runner.
+- A parade that was saved before there were runners opens with its ticks, and Runner 1 holds its sheet.
 
 ## Limits
 
