@@ -27,6 +27,9 @@ pub fn parade_of(letters: Str, street: [Int]) -> Parade {
   made
 }
 
+// A parade of walking groups, whose last printed group is on the street.
+pub fn walkers(street: [Int]) -> Parade { parade_of("W".repeat(street.max() else 0), street) }
+
 // A morning on which some groups are missing, the rest are muddled, and a few have been accepted.
 pub fn muddled_parade(seed: u32) -> Parade {
   letters = "BW4X4BW9F9WBX"

@@ -1,5 +1,6 @@
 // Makes mornings at random: any program, any street, and anything that the page lets happen next.
 import random { Rng }
+import ./helpers { walkers }
 import ./moves { Id, move_to }
 import ./parade { Parade }
 import ./program { Group, Program, Role }
@@ -54,6 +55,21 @@ pub fn random_start(edit rng: Rng) -> Parade {
   var made = Parade(printed)
   for id in street { made.arrive(id) }
   made
+}
+
+// A longer street on which most groups have strayed only a little, so that it has several jobs.
+pub fn shuffled_walkers(edit rng: Rng) -> Parade {
+  var street = List.filled_by(rng.between(12, 22), at => Int(at) + 1)
+  for _ in 0..rng.between(3, 8) {
+    from = rng.below(street.size)
+    id = street.remove(from)
+    reach = if rng.chance(0.8) { 2 } else { street.size }
+    if rng.chance(0.9) {
+      street.insert(rng.between(max(from - reach, 0), min(from + reach, street.size)), id)
+    }
+  }
+
+  walkers(street)
 }
 
 // A morning that's well under way.

@@ -1,0 +1,49 @@
+// Divides a plan's moves into jobs, which different runners can work on at the same time.
+import ./moves { Id, Move, place_of }
+
+// The gap that a move leaves and the one that it enters. A gap is known by how many of the groups
+// that stay put are ahead of it.
+data Route { from: Int, to: Int }
+
+fn Route.uses(self, gap: Int) -> Bool { gap == @from or gap == @to }
+
+fn Route.spans(self, gap: Int) -> Bool { @from < gap < @to or @to < gap < @from }
+
+fn Route.meets(self, other: Route) -> Bool {
+  @uses(other.from) or @uses(other.to) or @spans(other.from) != @spans(other.to)
+}
+
+// Gives each move's job, which is known by the place of its first move in the plan.
+pub fn jobs_for(start: [Id], lineup: [Id], planned: [Move]) -> List<Size> {
+  movers = planned.map(move => move.group)
+  (left, entered) = (gaps_in(start, movers), gaps_in(lineup, movers))
+  join_up(List.filled_by(movers.size, at => Route { from: left[at], to: entered[at] }))
+}
+
+// The gap that each of the movers stands in.
+fn gaps_in(lineup: [Id], movers: [Id]) -> List<Int> {
+  stays = lineup.map(id => not movers.has(id))
+  movers.map(id => Int(stays[..place_of(lineup, id)].count(it => it)))
+}
+
+fn join_up(routes: [Route]) -> List<Size> {
+  var jobs = List<Size>()
+  for at, route in routes {
+    var met = List<Size>()
+    for earlier, job in jobs {
+      if routes[earlier].meets(route) and not met.has(job) { met.push(job) }
+    }
+
+    joined = met.min() else at
+    jobs = jobs.map(job => if met.has(job) { joined } else { job })
+    jobs.push(joined)
+  }
+
+  jobs
+}
+
+// The places in the plan of each job's moves, with the jobs in the order of their first moves.
+pub fn listed(jobs: [Size]) -> List<List<Size>> {
+  places = List.filled_by(jobs.size, at => Size(at))
+  places.filter(at => jobs[at] == at).map(job => places.filter(at => jobs[at] == job))
+}
