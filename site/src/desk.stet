@@ -48,7 +48,7 @@ pub live printed = @morning.printed
 pub live is_sample = @printed.title == sample.title
 pub live street = @morning.street()
 pub live settled = @morning.settlement()
-pub live moves_left = max(Int(@settled.moves.size) - @morning.done, 0)
+pub live moves_left = @morning.moves_left(@settled.moves).size
 pub live undecided = differences.undecided(@morning, @settled)
 pub live handed_out = @saved_ledgers.value.get(@morning.serial) else Ledger()
 pub live orders = @handed_out.orders(@morning, @settled)

@@ -17,7 +17,7 @@ pub table Status | label: Str       | is_to_move: Bool {
 pub fn status_of(morning: Parade, settled: Settlement, id: Id) -> Status {
   verdict = morning.verdict(id)
   if settled.moves.find_where(move => move.group == id) is some(at) {
-    return if at < morning.done { :moved } else if verdict is none { :open } else { :ordered }
+    return if morning.made.has(at) { :moved } else if verdict is none { :open } else { :ordered }
   }
 
   if verdict is some(:accepted | :sent(_)) { return :accepted }
@@ -64,7 +64,7 @@ fn difference(morning: Parade, settled: Settlement, id: Id) -> Difference? {
 fn cause_of_saving(morning: Parade, settled: Settlement, float: Id) -> Cause {
   if is_out_of_place(morning.printed, morning.street(), float) { return :out_of_place }
   supposed = morning.supposing(float, :accepted)
-  spared = settled.moves[morning.done..]
+  spared = morning.moves_left(settled.moves)
     .map(move => move.group)
     .filter(id => not supposed.moves.any(move => move.group == id))
   rejoining = morning.start.first_where(id => {
@@ -93,7 +93,7 @@ fn outlook(morning: Parade, settled: Settlement, id: Id) -> Outlook {
 
   supposed = morning.supposing(id, :accepted)
   Outlook {
-    moves_saved: Int(settled.moves.size) - morning.done - supposed.moves.size,
+    moves_saved: Int(morning.moves_left(settled.moves).size) - supposed.moves.size,
     new_flags: supposed.flags.filter(flag => not settled.flags.has(flag)),
   }
 }
@@ -104,7 +104,7 @@ pub fn undecided(morning: Parade, settled: Settlement) -> List<Id> {
     result.has(id)
       == (morning.verdict(id) is none
         and settled.moves.map(move => move.group).find(id) is some(at)
-        and at >= morning.done)
+        and not morning.made.has(at))
   }
 
   morning.start.filter(id => status_of(morning, settled, id) == :open)

@@ -110,7 +110,7 @@ pub fn check_sheets(tab: BrowserTab, morning: Parade) {
   settled = morning.settlement()
 
   go_to(tab, "Runners")
-  expect tab.texts(css(".flag p")) == flagged and tab.count(css(".slip.done")) == morning.done
+  expect tab.texts(css(".flag p")) == flagged and tab.count(css(".slip.done")) == morning.made.size
   expect tab.texts(css(".go"))
     == slips_for(morning.start, settled.moves).map(slip => slip.where_to_go(morning.printed))
   run_slips(tab, edit street)

@@ -21,7 +21,7 @@ fn number_in(heading: Str) -> Int? { (try heading.strip_prefix("Move ")).cut(':'
 
 fn Runners.receive(edit self, message: Str, morning: Parade) {
   numbers = message.lines().filter_map(line => number_in(line))
-  left = slips_of(morning)[morning.done..].map(slip => slip)
+  left = slips_of(morning)[morning.made.size..].map(slip => slip)
   expect numbers.size == left.size
   for at, number in numbers { expect @meanings.get_or_insert(number, left[at]) == left[at] }
 
@@ -33,13 +33,13 @@ fn Runners.check(edit self, tab: BrowserTab, morning: Parade) {
   for at, slip in slips_of(morning) {
     number = numbers[at] else continue
     expect (@meanings.get(number) else slip) == slip
-    if at < morning.done { @reported.add(number) }
+    if at < morning.made.size { @reported.add(number) }
   }
 
   // Undo can take a tick back, so a slip that was reported done may be on the page to make again.
   if tab.is_visible(css(".outdated.runners")) { return }
   sheet = @last_sheet else return
-  unticked = sheet.filter(it => numbers[morning.done..].has(it) or not @reported.has(it))
+  unticked = sheet.filter(it => numbers[morning.made.size..].has(it) or not @reported.has(it))
   expect after_moves(morning.street(), unticked.map(number => @meanings[number].move))
     == morning.settlement().lineup
 }

@@ -1,6 +1,7 @@
 import random
 import ./parade { Parade }
 import ./program { Program, Role }
+import ./slips { Numbered, slips_for }
 
 // Makes a program from one letter for each group, whose ids count up from 1. F is a float, X an
 // immovable float, B a band and W a walking group. A digit is an escort of the float with that id.
@@ -29,6 +30,14 @@ pub fn parade_of(letters: Str, street: [Int]) -> Parade {
 
 // A parade of walking groups, whose last printed group is on the street.
 pub fn walkers(street: [Int]) -> Parade { parade_of("W".repeat(street.max() else 0), street) }
+
+// Ticks off the plan's first moves, numbering them in the order that they're made.
+pub fn tick_first(edit morning: Parade, count: Int) {
+  all = slips_for(morning.start, morning.settlement().moves)
+  for slip in all[..min(count, all.size)] {
+    morning.tick_off(Numbered { number: morning.ticks().size + 1, slip })
+  }
+}
 
 // A morning on which some groups are missing, the rest are muddled, and a few have been accepted.
 pub fn muddled_parade(seed: u32) -> Parade {

@@ -1,5 +1,5 @@
 // Divides a plan's moves into jobs, which different runners can work on at the same time.
-import ./moves { Id, Move, place_of }
+import ./moves { Id, Move, place_of, places_in }
 
 // The gap that a move leaves and the one that it enters. A gap is known by how many of the groups
 // that stay put are ahead of it.
@@ -44,6 +44,6 @@ fn join_up(routes: [Route]) -> List<Size> {
 
 // The places in the plan of each job's moves, with the jobs in the order of their first moves.
 pub fn listed(jobs: [Size]) -> List<List<Size>> {
-  places = List.filled_by(jobs.size, at => Size(at))
+  places = places_in(jobs)
   places.filter(at => jobs[at] == at).map(job => places.filter(at => jobs[at] == job))
 }

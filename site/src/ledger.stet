@@ -59,7 +59,7 @@ pub fn Ledger.held(self) -> List<Numbered> {
 
 pub fn Ledger.orders(self, morning: Parade, settled: Settlement) -> Orders {
   // The slips are the plan's moves, in its order.
-  spec cut = min(morning.done, settled.moves.size)
+  spec cut = min(morning.made.size, settled.moves.size)
   claim result.made.map(card => card.slip.move) == settled.moves[..cut]
   claim (result.kept + result.new).map(it => it.slip.move) == settled.moves[cut..]
 
@@ -74,16 +74,16 @@ pub fn Ledger.orders(self, morning: Parade, settled: Settlement) -> Orders {
   claim if result.void.is_empty() { result.kept == @unticked(morning).map(it => it.numbered) }
 
   all = slips_for(morning.start, settled.moves)
-  done = min(morning.done, all.size)
+  done = min(morning.made.size, all.size)
   to_make = all[done..]
   (kept, void) = match_up(@unticked(morning), to_make)
   made = List.filled_by(done, at => {
-    number = morning.number_of_made(at)
+    number = morning.made[at].number
     is_lost = @meanings.get(number) is some(meaning) and meaning != all[at]
     Card { number: if is_lost { none } else { number }, slip: all[at] }
   })
 
-  first = max(@meanings.keys().max() else 0, morning.highest_tick()) + 1
+  first = max(@meanings.keys().max() else 0, morning.ticks().map(it => it.number).max() else 0) + 1
   new = List.filled_by(to_make.size - kept.size, at => {
     Numbered { number: first + at, slip: to_make[kept.size + at] }
   })
@@ -134,7 +134,7 @@ pub proof fn sheet_is_good(ledger: Ledger, morning: Parade) {
   }
 
   if morning.settlement() returns settled {
-    followed_in_parts(morning.start, settled.moves, min(morning.done, settled.moves.size))
+    followed_in_parts(morning.start, settled.moves, min(morning.made.size, settled.moves.size))
   }
 }
 

@@ -1,5 +1,5 @@
 import random
-import ./helpers { parade_of }
+import ./helpers { parade_of, tick_first }
 import ./mornings { apply, eventful_morning, random_event, random_start }
 import ./moves { Move, after_moves }
 import ./sample
@@ -78,7 +78,7 @@ test "a tick that comes back doesn't pass for another move that was handed out u
 
 test "moves that an older page ticked off keep their numbers" {
   var ledger = Ledger(), morning = sample.morning()
-  morning.set_done(2)
+  tick_first(edit morning, 2)
   hand_out(edit ledger, morning)
   expect summary(ledger, morning) == "made 1 2, left 3 4 5, void "
 }
@@ -91,7 +91,7 @@ data State { morning: Parade, ticked: List<Numbered> = [] }
 
 fn Model.left(self, state: State) -> List<Numbered> {
   morning = state.morning
-  to_make = slips_for(morning.start, morning.settlement().moves)[morning.done..].map(it => it)
+  to_make = slips_for(morning.start, morning.settlement().moves)[morning.made.size..].map(it => it)
   var rest = @sheet else List<Numbered>(), found = List<Numbered>()
   for slip in to_make {
     at = rest.find_where(it => it.slip == slip and not state.ticked.has(it)) else break
@@ -99,7 +99,7 @@ fn Model.left(self, state: State) -> List<Numbered> {
     rest.remove_range(0, at + 1)
   }
 
-  var number = morning.done_earlier + morning.done
+  var number = morning.made_earlier.size + morning.made.size
   for used in @ever + state.ticked { number = max(number, used.number) }
 
   for slip in to_make[found.size..] {

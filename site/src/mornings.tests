@@ -30,10 +30,10 @@ pub fn apply(edit morning: Parade, event: Event) {
     :found_at(id, place) => morning.found_at(move_to(morning.street(), id, place))
     :ruled(id, verdict) => morning.rule(id, verdict)
     :ticked => morning.tick_off(Numbered {
-      number: morning.done_earlier + morning.done + 1,
-      slip: slips_for(morning.start, morning.settlement().moves)[morning.done],
+      number: morning.made_earlier.size + morning.made.size + 1,
+      slip: slips_for(morning.start, morning.settlement().moves)[morning.made.size],
     })
-    :unticked => morning.set_done(morning.done - 1)
+    :unticked => morning.untick(morning.settlement().moves[morning.made.size - 1])
     :added(name, role, is_late_entry) => morning.add_group(name, role, "", is_late_entry)
     :breaks_down(id) => apply(edit morning, :edited(id, :float(true)))
     :edited(id, role) => morning.update_group(Group { ..morning.printed.group(id), role })
@@ -122,7 +122,7 @@ fn try_event(morning: Parade, edit rng: Rng) -> Event? {
   (printed, street) = (morning.printed, morning.start)
   floats = floats_in(printed)
   movable = street.filter(id => not printed.is_immovable(id))
-  to_move = morning.settlement().moves[morning.done..].map(move => move.group)
+  to_move = morning.settlement().moves[morning.made.size..].map(move => move.group)
   name = "Newcomer {rng.below(1_000_000)}"
   match rng.below(28) {
     0 => :arrives(try rng.choice(morning.absent()))
@@ -147,7 +147,7 @@ fn try_event(morning: Parade, edit rng: Rng) -> Event? {
       id = try rng.choice(movable)
       :ruled(id, :sent(move_to(street, id, rng.below(street.size)).behind))
     }
-    20 => if morning.done == 0 { none } else { :unticked }
+    20 => if morning.made.size == 0 { none } else { :unticked }
     21 => :renamed(try rng.choice(printed.ids()), name)
     else => if to_move.is_empty() { none } else { :ticked }
   }

@@ -21,6 +21,8 @@ pub fn ahead_of(lineup: [Id], group: Id) -> Id? { lineup.get(Int(try lineup.find
 
 pub fn next_after(lineup: [Id], group: Id) -> Id? { lineup.get((try lineup.find(group)) + 1) }
 
+pub fn places_in<T>(items: [T]) -> List<Size> { List.filled_by(items.size, at => Size(at)) }
+
 // The move that leaves a group with this many others ahead of it.
 pub fn move_to(lineup: [Id], group: Id, place: Int) -> Move {
   Move { group, behind: lineup.filter(id => id != group).get(place - 1) }

@@ -1,13 +1,16 @@
 // All that the page knows about one parade morning, and the changes that the marshal can make.
 import json { Json }
-import ./moves { Id, Move, after_move, after_moves, followed, has_no_repeats, obeyed }
+import ./moves { Id, Move, after_move, after_moves, followed, has_no_repeats, obeyed, places_in }
 import ./printed_order { has_excuse, is_as_printed, is_pinned }
 import ./program { Group, Program, Role }
 import ./rulings { Ruling, Verdict, is_accepted, verdict_on }
 import ./settle { Settlement }
-import ./slips { Numbered, slips_for }
+import ./slips { Numbered, Slip, slips_for }
 
-// The plan is made from `start`, and ticking off a move only counts it. So the instructions that
+// A move that was ticked off, and the number that it had then. An older page kept no slips.
+pub data Tick { number: Int, slip: Slip? }
+
+// The plan is made from `start`, and ticking off a move only records it. So the instructions that
 // the runners hold stay true for as long as nothing else changes.
 pub type Parade {
   // Tells this parade from the others that have been started on the device.
@@ -15,12 +18,10 @@ pub type Parade {
   pub readonly printed: Program,
   pub readonly start: List<Id> = [],
   pub readonly rulings: List<Ruling> = [],
-  pub readonly done: Size = 0,
+  // This plan's moves that have been ticked off, by their places in it.
+  pub readonly made: Map<Size, Tick> = Map(),
   // The moves that were made under earlier plans.
-  pub readonly done_earlier: Size = 0,
-  // The slips that were ticked off under any plan, by how many moves were made before each. A
-  // parade that an older page saved lacks the ones from then.
-  pub readonly ticks: Map<Size, Numbered> = Map(),
+  pub readonly made_earlier: List<Tick> = [],
   // The slips on the runners' sheet that had been ticked off when the street was cleared.
   pub readonly crossed_out: List<Numbered> = [],
   // No new group gets this id or a lower one, since a sheet may still name a group that had it.
@@ -33,7 +34,56 @@ pub type Parade {
   }
   claim every id in @start { @printed.has(id) }
 
-pub Parade is Json
+pub Tick is Json
+
+pub Parade is Json {
+  is_saved = true
+  version = 2
+
+  fn upgrade(take old: ParadeV1) -> Parade {
+    var made = Map<Size, Tick>()
+    for at in 0..old.done { made[at] = old.tick(old.done_earlier + at) }
+
+    Parade {
+      made,
+      made_earlier: List.filled_by(old.done_earlier, turn => old.tick(turn)),
+      serial: old.serial,
+      printed: old.printed,
+      start: old.start,
+      rulings: old.rulings,
+      crossed_out: old.crossed_out,
+      retired_id: old.retired_id,
+    }
+  }
+}
+
+// A parade as it was saved while moves could only be made in the plan's order.
+type ParadeV1 {
+  serial: Int = 0,
+  printed: Program,
+  start: List<Id> = [],
+  rulings: List<Ruling> = [],
+  done: Size = 0,
+  done_earlier: Size = 0,
+  // By how many moves were made before each. A still older page only counted them.
+  ticks: Map<Size, Numbered> = Map(),
+  crossed_out: List<Numbered> = [],
+  retired_id: Id = 0,
+}
+  // allow(slow-guard): A parade has a few hundred groups at most.
+  claim every j in 0..@start.size {
+    every i in 0..j { @start[i] != @start[j] }
+  }
+  claim every id in @start { @printed.has(id) }
+  // Each tick took a tap, so no page has saved a larger count.
+  claim @done <= 1_000_000 and @done_earlier <= 1_000_000
+
+pub ParadeV1 is Json
+
+fn ParadeV1.tick(self, turn: Size) -> Tick {
+  ticked = @ticks.get(turn) else return Tick { number: turn + 1, slip: none }
+  Tick { number: ticked.number, slip: ticked.slip }
+}
 
 pub fn Parade.new(take printed: Program) -> Parade { Parade { printed } }
 
@@ -60,22 +110,28 @@ fn exceptions(given: [Ruling]) -> List<Ruling> {
   given.filter(ruling => ruling.verdict is not :corrected)
 }
 
+// Those of the planned moves that have been ticked off, in the plan's order.
+pub fn Parade.moves_made(self, planned: [Move]) -> List<Move> {
+  places_in(planned).filter(at => @made.has(at)).map(at => planned[at])
+}
+
+pub fn Parade.moves_left(self, planned: [Move]) -> List<Move> {
+  places_in(planned).filter(at => not @made.has(at)).map(at => planned[at])
+}
+
 // How the groups stand now, after the moves that have been ticked off.
 pub fn Parade.street(self) -> List<Id> {
   claim is_permutation(result, @start)
-  claim if @done == 0 { result == @start }
-  claim if @settlement() returns settled {
-    result == followed(@start, settled.moves[..min(@done, settled.moves.size)])
-  }
+  claim if @made.is_empty() { result == @start }
+  claim if @settlement() returns settled { result == followed(@start, @moves_made(settled.moves)) }
 
   // Once the last move is ticked off, the street is the settled lineup.
   claim if @settlement() returns settled {
-    if @done == settled.moves.size { result == settled.lineup }
+    if every at in 0..settled.moves.size { @made.has(at) } { result == settled.lineup }
   }
 
-  if @done == 0 { return @start }
-  planned = @settlement().moves
-  after_moves(@start, planned[..min(@done, planned.size)])
+  if @made.is_empty() { return @start }
+  after_moves(@start, @moves_made(@settlement().moves))
 }
 
 // The printed groups that aren't on the street.
@@ -92,18 +148,18 @@ pub fn Parade.verdict(self, id: Id) -> Verdict? { verdict_on(@rulings, id) }
 
 // Any change to the facts makes a new plan, which has to start from where the groups stand now.
 fn Parade.catch_up(edit self) {
-  claim @start == (old self).street() and @done == 0 and identical(@printed, old @printed)
+  claim @start == (old self).street() and @made.is_empty() and identical(@printed, old @printed)
 
-  if @done == 0 { return }
+  if @made.is_empty() { return }
   settled = @settlement()
-  made = settled.moves[..min(@done, settled.moves.size)]
+  made = @moves_made(settled.moves)
   @start = after_moves(@start, made)
   @rulings.retain(it => it.verdict != :corrected or not made.any(move => move.group == it.group))
 
   // Groups have already walked on the strength of these floats staying out of order.
   for id in settled.blocked { @record(id, :accepted) }
-  @done_earlier += made.size
-  @done = 0
+  @made_earlier += @made.values()
+  @made.clear()
 }
 
 fn Parade.record(edit self, id: Id, verdict: Verdict?) {
@@ -126,7 +182,7 @@ fn Parade.forget_ruling(edit self, id: Id) {
 // Puts a group at the tail of the street.
 pub fn Parade.arrive(edit self, id: Id) {
   claim if @printed.has(id) and not (old @start).has(id) {
-    @done == 0 and @start == (old self).street() + [id]
+    @made.is_empty() and @start == (old self).street() + [id]
   } else {
     identical(self, old self)
   }
@@ -148,7 +204,7 @@ pub fn Parade.arrive_rest(edit self) {
     invariant if at == 0 {
       identical(self, old self)
     } else {
-      @done == 0 and @start == (old self).street() + missing[..at]
+      @made.is_empty() and @start == (old self).street() + missing[..at]
     }
 
     @arrive(id)
@@ -179,7 +235,7 @@ pub fn Parade.found_at(edit self, place: Move) {
 // the `sheet` that they hold is still done.
 pub fn Parade.cleared(self, sheet: [Numbered]) -> Parade {
   crossed_out = sheet.filter(it => @has_ticked(it))
-  Parade { ..self, start: [], rulings: [], done: 0, done_earlier: 0, ticks: Map(), crossed_out }
+  Parade { ..self, start: [], rulings: [], made: Map(), made_earlier: [], crossed_out }
 }
 
 // A verdict of none reopens the question.
@@ -197,7 +253,7 @@ pub fn Parade.rule(edit self, id: Id, verdict: Verdict?) {
   }
 
   // Ordering a proposed move, or reopening it, changes neither the plan nor the ticks.
-  claim if keeps_plan(old @rulings, id, verdict) { @done == old @done }
+  claim if keeps_plan(old @rulings, id, verdict) { identical(@made, old @made) }
   claim if (old self).settlement() returns settled {
     if keeps_plan(old @rulings, id, verdict) { @settlement() == settled }
   }
@@ -228,48 +284,35 @@ pub fn Parade.supposing(self, id: Id, verdict: Verdict?) -> Settlement {
   changed.settlement()
 }
 
-// Says how many of this plan's moves have been made, counting from its first.
-pub fn Parade.set_done(edit self, count: Size) {
-  claim @settlement() == (old self).settlement() and @start == old @start
-  claim if @settlement() returns settled { @done == min(count, settled.moves.size) }
+pub fn Parade.can_tick(self, at: Size) -> Bool { at == @made.size }
 
-  @done = min(count, @settlement().moves.size)
-  made = @done_earlier + @done
-  @ticks.retain((turn, _) => turn < made)
-}
+pub fn Parade.can_untick(self, at: Size) -> Bool { at + 1 == @made.size }
 
 // Ticks off the next move, if that's still the one on this slip. Another tab may have changed it.
 pub fn Parade.tick_off(edit self, reported: Numbered) {
   claim @settlement() == (old self).settlement() and @start == old @start
-  claim if @settlement() returns settled {
-    identical(self, old self)
-      or (@done == old @done + 1 and settled.moves.get(old @done) == reported.slip.move)
-  }
 
-  next = slips_for(@start, @settlement().moves).get(@done) else return
-  if next != reported.slip { return }
-  @ticks[@done_earlier + @done] = reported
-  @done += 1
+  at = slips_for(@start, @settlement().moves).find(reported.slip) else return
+  if @can_tick(at) {
+    @made[at] = Tick { number: reported.number, slip: reported.slip }
+  }
+}
+
+// Takes back the last tick, if that's still the one for this move.
+pub fn Parade.untick(edit self, move: Move) {
+  claim @settlement() == (old self).settlement() and @start == old @start
+
+  at = @settlement().moves.find(move) else return
+  if @can_untick(at) { @made.swap_remove(at) }
+}
+
+// All that has been ticked off under any plan, or crossed out.
+pub fn Parade.ticks(self) -> List<Tick> {
+  @crossed_out.map(it => Tick { number: it.number, slip: it.slip }) + @made_earlier + @made.values()
 }
 
 pub fn Parade.has_ticked(self, numbered: Numbered) -> Bool {
-  @crossed_out.has(numbered) or @ticks.any((_, tick) => tick == numbered)
-}
-
-// The number that this plan's move had when it was ticked off. An older page just counted them.
-pub fn Parade.number_of_made(self, at: Size) -> Int {
-  turn = @done_earlier + at
-  @ticks.get(turn)?.number else turn + 1
-}
-
-// No move that has been made has a higher number.
-pub fn Parade.highest_tick(self) -> Int {
-  claim every it: Numbered {
-    if @has_ticked(it) { it.number <= result }
-  }
-
-  numbers = (@crossed_out + @ticks.values()).map(tick => tick.number)
-  max(@done_earlier + @done, numbers.max() else 0)
+  @ticks().has(Tick { number: numbered.number, slip: numbered.slip })
 }
 
 // A late entry is only added because it has turned up, so it goes on the street too.

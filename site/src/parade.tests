@@ -1,5 +1,5 @@
 import random
-import ./helpers { muddled_parade, parade_of }
+import ./helpers { muddled_parade, parade_of, tick_first }
 import ./mornings { Event, apply, eventful_morning, random_event, random_start }
 
 test "a group that's tapped twice, or isn't in the program, is ignored" {
@@ -10,16 +10,16 @@ test "a group that's tapped twice, or isn't in the program, is ignored" {
 test "ticking off moves changes the street and not the plan" {
   var morning = parade_of("WWX", [3, 1, 2])
   planned = morning.settlement()
-  morning.set_done(1)
+  tick_first(edit morning, 1)
   morning.rule(2, :corrected)
   expect morning.street() == [1, 3, 2] and morning.settlement() == planned
 }
 
 test "a latecomer is planned from where the groups stand by then" {
   var morning = parade_of("WWWX", [4, 1, 3])
-  morning.set_done(1)
+  tick_first(edit morning, 1)
   morning.arrive(2)
-  expect morning.street() == [1, 4, 3, 2] and morning.done_earlier == 1
+  expect morning.street() == [1, 4, 3, 2] and morning.made_earlier.size == 1
   expect morning.settlement().moves == [Move { group: 2, behind: 1 }, Move { group: 3, behind: 2 }]
 }
 
@@ -44,7 +44,7 @@ test "planning again partway through leaves the same moves to make" {
     planned = fresh.settlement()
     for count in 0..=planned.moves.size {
       var morning = copy fresh
-      morning.set_done(count)
+      tick_first(edit morning, count)
       morning.catch_up()
       expect morning.settlement().lineup == planned.lineup
       expect morning.settlement().moves == planned.moves[count..]
@@ -72,7 +72,7 @@ test "accepting every proposed move leaves the street as it is" (seed: u32) {
 
 test "a float that breaks down after its move stays where it got to" {
   var morning = parade_of("WWFWWW", [3, 1, 2, 6, 4, 5])
-  morning.set_done(1)
+  tick_first(edit morning, 1)
   morning.update_group(Group { id: 3, name: "Broken", role: :float(true) })
   expect morning.street() == [1, 2, 3, 6, 4, 5]
   expect morning.settlement().moves == [Move { group: 6, behind: 5 }]
@@ -89,7 +89,7 @@ test "a group ends up where it was last sent, and stays there once the moves are
       expect moves.ahead_of(without_escorts_of(morning, id, leader), id) == leader
     }
 
-    morning.set_done(street.size)
+    tick_first(edit morning, street.size)
     morning.catch_up()
     expect morning.settlement().moves.is_empty()
   }
@@ -103,7 +103,7 @@ fn without_escorts_of(morning: Parade, float: Id, leader: Id) -> List<Id> {
 test "an order is used up once it has been carried out" {
   var morning = parade_of("WWWW", [3, 1, 2])
   morning.rule(3, :corrected)
-  morning.set_done(1)
+  tick_first(edit morning, 1)
   morning.arrive(4)
   expect morning.verdict(3) is none
 }
@@ -127,9 +127,10 @@ test "only a tick, or news of the street, changes where anyone stands" {
           street.retain(other => other != id)
           street.insert(place, id)
         }
-        :ticked => street = after_move(street, before.settlement().moves[before.done])
+        :ticked => street = after_move(street, before.settlement().moves[before.made.size])
         :unticked => {
-          expect after_move(morning.street(), before.settlement().moves[morning.done]) == street
+          expect after_move(morning.street(), before.settlement().moves[morning.made.size])
+            == street
           street = morning.street()
         }
         else => {}
@@ -178,7 +179,7 @@ fn with_late_float() -> Parade {
   var morning = parade_of("WWW", [1, 2, 3])
   morning.add_group("Latecomer", :float(false), "", true)
   morning.rule(4, :sent(1))
-  morning.set_done(1)
+  tick_first(edit morning, 1)
   morning
 }
 
@@ -216,7 +217,7 @@ test "however groups are sent, planning again after the last move finds no more 
       morning.rule(id, :sent(leader))
     }
 
-    morning.set_done(morning.start.size)
+    tick_first(edit morning, morning.start.size)
     morning.catch_up()
     expect morning.settlement().moves.is_empty()
   }
@@ -264,7 +265,7 @@ test "a tick outlasts its plan, until it's taken back" {
   (first, second) = (Numbered { number: 7, slip: one }, Numbered { number: 8, slip: other })
   morning.tick_off(first)
   morning.tick_off(second)
-  morning.set_done(1)
+  morning.untick(other.move)
   morning.arrive(2)
   expect morning.has_ticked(first) and not morning.has_ticked(second)
 }
@@ -274,7 +275,7 @@ test "a tick for a slip that's no longer the next is ignored" {
   stale = Numbered { number: 1, slip: slips_for(morning.start, morning.settlement().moves)[0] }
   morning.rule(1, :accepted)
   morning.tick_off(stale)
-  expect morning.done == 0 and morning.settlement().moves.size == 1
+  expect morning.made.size == 0 and morning.settlement().moves.size == 1
 }
 
 test "no two groups ever have the same id, through deleting and going back" {

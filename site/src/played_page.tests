@@ -47,7 +47,7 @@ table step_for(event: Event) -> Str {
 
 pub fn play(tab: BrowserTab, morning: Parade, event: Event) {
   printed = morning.printed
-  made = morning.done_earlier + morning.done
+  made = morning.made_earlier.size + morning.made.size
   go_to(tab, step_for(event))
   match event {
     :arrives(id) => tab.click("Tap in {printed.label(id)}")
@@ -129,7 +129,7 @@ test "those mornings have each kind of surprise after a move has been ticked off
     (start, events) = script_for(seed)
     var morning = start
     for event in events {
-      if morning.done > 0 { late.push(event) }
+      if morning.made.size > 0 { late.push(event) }
       apply(edit morning, event)
     }
   }

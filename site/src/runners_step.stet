@@ -2,6 +2,7 @@
 import icons { Icon }
 import ./desk
 import ./handout { Handout, copy_out, with_warning }
+import ./moves { Move }
 import ./notices { EmptyStreet, Flags, Undecided }
 import ./slips { Numbered, Slip }
 import ./tags { Tag }
@@ -10,7 +11,7 @@ pub view RunnersStep() {
   // Printing ends the notice, but the browser may lay out the paper after that, or be canceled.
   var printed_warning: Text? = none
   live warning = desk.orders.void_warning() else @printed_warning
-  live made = desk.morning.done_earlier + desk.morning.done
+  live made = desk.morning.made_earlier.size + desk.morning.made.size
 
   fn print_sheet() {
     @printed_warning = @warning
@@ -66,7 +67,7 @@ action copy_sheet() {
 }
 
 view SlipCard(slip: Slip, number: Int?, at: Size) {
-  done = desk.morning.done
+  done = desk.morning.made.size
   name = if number is some(known) {
     "Move {known}"
   } else {
@@ -96,7 +97,7 @@ view SlipCard(slip: Slip, number: Int?, at: Size) {
           if checked and number is some(known) {
             tick_off(Numbered { number: known, slip })
           } else {
-            untick(at)
+            untick(slip.move)
           }
         }
       />
@@ -107,4 +108,4 @@ view SlipCard(slip: Slip, number: Int?, at: Size) {
 
 fn tick_off(reported: Numbered) { desk.change(it => it.tick_off(reported)) }
 
-fn untick(at: Size) { desk.change(it => it.set_done(at)) }
+fn untick(move: Move) { desk.change(it => it.untick(move)) }

@@ -1,6 +1,6 @@
 // Checks the brief's rules against what the page really shows, on mornings made at random.
 import test_tabs { BrowserTab, css, open_tab }
-import ./helpers { muddled_parade, parade_of }
+import ./helpers { muddled_parade, parade_of, tick_first }
 import ./page_helpers { drawn_street, go_to, numbers_in, open_with }
 
 with test_tabs
@@ -42,7 +42,7 @@ test "mending a note leaves the slips that the runners hold, and their ticks" {
   var morning = parade_of("WBWX4WWW4", [4, 6, 5, 7, 8, 1, 3, 2, 9])
   morning.rule(9, :accepted)
   morning.rule(4, :accepted)
-  morning.set_done(1)
+  tick_first(edit morning, 1)
   tab = open_with(morning)
   go_to(tab, "Runners")
   handed_out = tab.texts(css(".go"))

@@ -1,0 +1,43 @@
+// Parades as the page saved them before there were jobs and runners.
+import json
+import test_tabs { BrowserTab, css, open_tab }
+import ./page_helpers { drawn_street, go_to }
+
+with test_tabs
+
+const one = `{"move":{"group":1},"ahead":2,"behind":4,"distance":-1}`
+const three = `{"move":{"group":3,"behind":2},"ahead":4,"behind":6,"distance":-1}`
+const five = `{"move":{"group":5,"behind":4},"ahead":6,"behind":8,"distance":-1}`
+const seven = `{"move":{"group":7,"behind":6},"ahead":8,"distance":-1}`
+
+fn numbered(number: Int, slip: Str) -> Text { "\{\"number\":{number},\"slip\":{slip}\}" }
+
+// The sheet had Moves 1 to 4. Move 1 was made under an earlier plan, and Move 2 under this one.
+fn open_old() -> BrowserTab {
+  groups = List.filled_by(8, at => json.fill(`{"id":?,"name":"Old","role":"walkers"}`, at + 1))
+  printed = `"serial":3,"printed":{"title":"Old","groups":[` + groups.join(",") + `]}`
+  plan = `"start":[1,2,4,3,6,5,8,7],"rulings":[],"done":1,"done_earlier":1`
+  ticks = "\"ticks\":[[0,{numbered(1, one)}],[1,{numbered(2, three)}]]"
+  meanings = "[[1,{one}],[2,{three}],[3,{five}],[4,{seven}]]"
+  slips = [one, three, five, seven]
+  sheet = List.filled_by(4, at => {
+    "\{\"numbered\":{numbered(at + 1, slips[at])},\"label\":\"No. {2 * at + 1} Old\"\}"
+  })
+
+  tab = open_tab("/")
+  tab.store(:unsent, "parade", "\{{printed},{plan},{ticks},\"crossed_out\":[],\"retired_id\":0\}")
+  tab.store(:unsent, "ledgers", "[[3,\{\"meanings\":{meanings},\"sheet\":[{sheet.join(",")}]\}]]")
+  go_to(tab, "Runners")
+  tab
+}
+
+test "an old parade opens with its ticks and its sheet" {
+  tab = open_old()
+  expect drawn_street(tab) == "1 2 3 4 6 5 8 7" and tab.count(css(".outdated")) == 0
+  expect tab.texts(css(".stub")) == ["Move 2", "Move 3", "Move 4"]
+  expect tab.texts(css(".done .stub")) == ["Move 2"]
+  expect tab.texts(css(".summary"))[0].starts_with("2 done, 2 to go.")
+  tab.click("Move 2 is done")
+  tab.reload()
+  expect drawn_street(tab) == "1 2 4 3 6 5 8 7" and tab.count(css(".outdated")) == 0
+}
