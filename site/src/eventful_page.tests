@@ -4,6 +4,7 @@ import test_tabs { BrowserTab, css }
 import ./announcements { calls_for }
 import ./differences { differences_in }
 import ./helpers { parade_of }
+import ./jobs { model_jobs }
 import ./mornings { eventful_morning }
 import ./moves { Id }
 import ./page_helpers { go_to, open_with }
@@ -111,8 +112,9 @@ pub fn check_sheets(tab: BrowserTab, morning: Parade) {
 
   go_to(tab, "Runners")
   expect tab.texts(css(".flag p")) == flagged and tab.count(css(".slip.done")) == morning.made.size
-  expect tab.texts(css(".go"))
-    == slips_for(morning.start, settled.moves).map(slip => slip.where_to_go(morning.printed))
+  all = slips_for(morning.start, settled.moves)
+  listed = model_jobs(morning).flat_map(job => all.filter(slip => job.has(slip.move)))
+  expect tab.texts(css(".go")) == listed.map(slip => slip.where_to_go(morning.printed))
   run_slips(tab, edit street)
 
   go_to(tab, "Announcer")

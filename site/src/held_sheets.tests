@@ -1,6 +1,7 @@
 // Plays random mornings on the page, with runners who hold on to every sheet that they're sent.
 import random { Rng }
 import test_tabs { BrowserTab, css }
+import ./jobs { model_jobs }
 import ./mornings { random_event, random_start }
 import ./moves { after_moves }
 import ./page_helpers { go_to, open_with, saved_in }
@@ -15,13 +16,20 @@ data Runners {
   reported: Set<Int> = Set(),
 }
 
-fn slips_of(morning: Parade) -> List<Slip> { slips_for(morning.start, morning.settlement().moves) }
+fn listed_slips(morning: Parade) -> List<Slip> {
+  all = slips_for(morning.start, morning.settlement().moves)
+  model_jobs(morning).flat_map(job => all.filter(slip => job.has(slip.move)))
+}
+
+fn is_made(morning: Parade, slip: Slip) -> Bool {
+  morning.moves_made(morning.settlement().moves).has(slip.move)
+}
 
 fn number_in(heading: Str) -> Int? { (try heading.strip_prefix("Move ")).cut(':').0.to_int() }
 
 fn Runners.receive(edit self, message: Str, morning: Parade) {
   numbers = message.lines().filter_map(line => number_in(line))
-  left = slips_of(morning)[morning.made.size..].map(slip => slip)
+  left = listed_slips(morning).filter(slip => not is_made(morning, slip))
   expect numbers.size == left.size
   for at, number in numbers { expect @meanings.get_or_insert(number, left[at]) == left[at] }
 
@@ -30,16 +38,17 @@ fn Runners.receive(edit self, message: Str, morning: Parade) {
 
 fn Runners.check(edit self, tab: BrowserTab, morning: Parade) {
   numbers = tab.texts(css(".stub")).map(stub => number_in(stub))
-  for at, slip in slips_of(morning) {
+  var left = List<Int>()
+  for at, slip in listed_slips(morning) {
     number = numbers[at] else continue
     expect (@meanings.get(number) else slip) == slip
-    if at < morning.made.size { @reported.add(number) }
+    if is_made(morning, slip) { @reported.add(number) } else { left.push(number) }
   }
 
   // Undo can take a tick back, so a slip that was reported done may be on the page to make again.
   if tab.is_visible(css(".outdated.runners")) { return }
   sheet = @last_sheet else return
-  unticked = sheet.filter(it => numbers[morning.made.size..].has(it) or not @reported.has(it))
+  unticked = sheet.filter(it => left.has(it) or not @reported.has(it))
   expect after_moves(morning.street(), unticked.map(number => @meanings[number].move))
     == morning.settlement().lineup
 }
@@ -69,8 +78,6 @@ fn take_turn(tab: BrowserTab, edit runners: Runners, edit rng: Rng) {
       click_if_offered(tab, "Lineup", "Bring it back")
     }
     else => match random_event(morning, edit rng) {
-      :ticked => click_if_offered(tab, "Runners", css(".slip.next input"))
-      :unticked => click_if_offered(tab, "Runners", css(".slip.done input:enabled"))
       event => if is_offered(morning, event) { play(tab, morning, event) }
     }
   }

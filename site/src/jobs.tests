@@ -32,7 +32,7 @@ test "a move that passes over the whole of another is a job of its own" {
 }
 
 // The ticket's rule, as it's worded.
-fn model_jobs(morning: Parade) -> List<List<Move>> {
+pub fn model_jobs(morning: Parade) -> List<List<Move>> {
   settled = morning.settlement()
   var jobs = List<List<Move>>(), rest = copy settled.moves
   while not rest.is_empty() {
@@ -66,7 +66,7 @@ fn model_gaps(morning: Parade, planned: [Move], move: Move) -> List<Int> {
   gaps.sorted()
 }
 
-fn any_morning(seed: Int) -> Parade {
+pub fn any_morning(seed: Int) -> Parade {
   var rng = random.new(seed)
   if seed % 2 == 0 { eventful_morning(seed) } else { shuffled_walkers(edit rng) }
 }

@@ -3,7 +3,8 @@
 // Undo.
 import json { Json }
 import ./announcements { Announcement, announcement_for }
-import ./moves { followed, followed_in_parts }
+import ./jobs { listed }
+import ./moves { places_in }
 import ./parade { Parade }
 import ./settle { Settlement }
 import ./slips { Numbered, Slip, slips_for }
@@ -30,19 +31,37 @@ pub Ledger is Json
 
 pub fn Ledger.new() -> Ledger { Ledger {} }
 
-// A move that was ticked off before it was handed out may have lost its number to another, if it
-// was undone or cleared away for a while.
-pub data Card { number: Int?, slip: Slip }
+// A move's number, and why it has it. One that was ticked off before it was handed out may have
+// lost its number to another, if it was undone or cleared away for a while.
+pub type Standing = made(Int?) | kept(Int) | new(Int)
 
-// The plan's slips, which are `made`, `kept` and `new` in that order, and those that it has
-// dropped.
-pub data Orders { made: List<Card>, kept: List<Numbered>, new: List<Numbered>, void: List<Issued> }
+// `can_toggle` says that it's the next move of its job, or has the job's last tick.
+pub data Card { job: Size, slip: Slip, standing: Standing, can_toggle: Bool }
 
-pub fn Orders.left(self) -> List<Numbered> { @kept + @new }
+pub fn Card.number(self) -> Int? {
+  match @standing {
+    :made(number) => number
+    :kept(number) | :new(number) => number
+  }
+}
 
-// All of the plan's slips, as the page lists them.
-pub fn Orders.cards(self) -> List<Card> {
-  @made + @left().map(it => Card { number: it.number, slip: it.slip })
+pub fn Card.to_make(self) -> Numbered? {
+  if @standing is :kept(number) | :new(number) { Numbered { number, slip: @slip } } else { none }
+}
+
+// A card for each of the plan's moves, in its order, and the slips that it has dropped.
+pub data Orders { cards: List<Card>, void: List<Issued> }
+
+pub fn Orders.jobs(self) -> List<List<Card>> {
+  listed(@cards.map(card => card.job)).map(job => job.map(at => @cards[at]))
+}
+
+pub fn Orders.left(self) -> List<Numbered> {
+  @jobs().flat_map(job => job.filter_map(card => card.to_make()))
+}
+
+pub fn Orders.new_numbers(self) -> List<Int> {
+  @cards.filter_map(card => if card.standing is :new(number) { number } else { none }).sorted()
 }
 
 // A sentence that names the void slips, if there are any.
@@ -58,37 +77,31 @@ pub fn Ledger.held(self) -> List<Numbered> {
 }
 
 pub fn Ledger.orders(self, morning: Parade, settled: Settlement) -> Orders {
-  // The slips are the plan's moves, in its order.
-  spec cut = min(morning.made.size, settled.moves.size)
-  claim result.made.map(card => card.slip.move) == settled.moves[..cut]
-  claim (result.kept + result.new).map(it => it.slip.move) == settled.moves[cut..]
-
-  // A number that was handed out never names a different move.
-  claim every it in result.kept { @meanings.get(it.number) == it.slip }
-  claim every it in result.new { not @meanings.has(it.number) and not morning.has_ticked(it) }
-  claim every card in result.made {
-    if card.number is some(number) and @meanings.has(number) { @meanings[number] == card.slip }
-  }
-
-  // With nothing void, the runners' unticked slips are the ones that were kept.
-  claim if result.void.is_empty() { result.kept == @unticked(morning).map(it => it.numbered) }
-
   all = slips_for(morning.start, settled.moves)
-  done = min(morning.made.size, all.size)
-  to_make = all[done..]
-  (kept, void) = match_up(@unticked(morning), to_make)
-  made = List.filled_by(done, at => {
-    number = morning.made[at].number
-    is_lost = @meanings.get(number) is some(meaning) and meaning != all[at]
-    Card { number: if is_lost { none } else { number }, slip: all[at] }
+  jobs = morning.jobs(settled)
+  held = @unticked(morning)
+  found = all.map(slip => held.find_where(issued => issued.numbered.slip == slip))
+  is_kept = match_up(morning, jobs, found)
+  fresh =
+    listed(jobs).flat_map(job => job.filter(at => not morning.made.has(at) and not is_kept[at]))
+  numbers = lowest_unused(@meanings.keys() + morning.ticks().map(tick => tick.number), fresh.size)
+  cards = places_in(all).map(at => {
+    standing: Standing = if morning.made.get(at) is some(tick) {
+      is_lost = @meanings.get(tick.number) is some(meaning) and meaning != all[at]
+      :made(if is_lost { none } else { tick.number })
+    } else if is_kept[at] and found[at] is some(place) {
+      :kept(held[place].numbered.number)
+    } else {
+      :new(numbers[fresh.find(at) else panic("every move is listed")])
+    }
+
+    can_toggle = morning.can_tick(jobs, at) or morning.can_untick(jobs, at)
+    Card { job: jobs[at], slip: all[at], standing, can_toggle }
   })
 
-  first = max(@meanings.keys().max() else 0, morning.ticks().map(it => it.number).max() else 0) + 1
-  new = List.filled_by(to_make.size - kept.size, at => {
-    Numbered { number: first + at, slip: to_make[kept.size + at] }
-  })
-
-  Orders { made, kept, new, void }
+  void =
+    held.filter(issued => not cards.any(card => card.standing == :kept(issued.numbered.number)))
+  Orders { cards, void }
 }
 
 // The runners have crossed out the others. If one of those is needed again, it's a new move.
@@ -97,61 +110,48 @@ fn Ledger.unticked(self, morning: Parade) -> List<Issued> {
   held.filter(issued => not morning.has_ticked(issued.numbered))
 }
 
-// Divides the slips that the runners hold into the ones that the plan begins with, and the rest.
-fn match_up(held: [Issued], to_make: [Slip]) -> (List<Numbered>, List<Issued>) {
-  claim result.0.size <= to_make.size and result.0.map(it => it.slip) == to_make[..result.0.size]
-  claim every it in result.0 {
-    any issued in held { issued.numbered == it }
+// Says which moves keep their numbers. `found` has each one's place on the sheet, if it's there.
+fn match_up(morning: Parade, jobs: [Size], found: [Int?]) -> List<Bool> {
+  var is_kept = List<Bool>()
+  for at, place in found {
+    earlier = places_in(is_kept).filter(it => jobs[it] == jobs[at] and not morning.made.has(it))
+    is_kept.push(
+      not morning.made.has(at)
+        and place is some(here)
+        and earlier.all(it => is_kept[it] and found[it] is some(there) and there < here)
+    )
   }
 
-  claim if result.1.is_empty() { result.0 == held.map(issued => issued.numbered) }
+  is_kept
+}
 
-  var kept = List<Numbered>(), void = List<Issued>()
-  for issued in held {
-    if to_make.get(kept.size) == issued.numbered.slip {
-      kept.push(issued.numbered)
-    } else {
-      void.push(issued)
-    }
+fn lowest_unused(used: [Int], count: Size) -> List<Int> {
+  taken = Set.of(used)
+  var numbers = List<Int>(), next = 1
+  while numbers.size < count {
+    if not taken.has(next) { numbers.push(next) }
+    next += 1
   }
 
-  (kept, void)
+  numbers
 }
 
 pub fn Ledger.is_sheet_outdated(self, orders: Orders) -> Bool {
-  @sheet is not none and not (orders.void.is_empty() and orders.new.is_empty())
-}
-
-// While no notice shows, following the unticked slips on the runners' last sheet, in order, gives
-// exactly the settled lineup.
-pub proof fn sheet_is_good(ledger: Ledger, morning: Parade) {
-  claim if ledger.sheet is some(held)
-      and morning.settlement() returns settled
-      and ledger.orders(morning, settled) returns orders
-      and not ledger.is_sheet_outdated(orders) {
-    unticked = held.filter(issued => not morning.has_ticked(issued.numbered))
-    followed(morning.street(), unticked.map(issued => issued.numbered.slip.move)) == settled.lineup
-  }
-
-  if morning.settlement() returns settled {
-    followed_in_parts(morning.start, settled.moves, min(morning.made.size, settled.moves.size))
-  }
+  @sheet is not none and not (orders.void.is_empty() and orders.new_numbers().is_empty())
 }
 
 pub fn Ledger.hand_out_sheet(edit self, morning: Parade, settled: Settlement) {
   // The sheet is what the page showed, and no number loses its meaning.
   claim if (old self).orders(morning, settled) returns shown {
-    @sheet is some(held) and held.map(issued => issued.numbered) == shown.kept + shown.new
+    @sheet is some(held) and held.map(issued => issued.numbered) == shown.left()
   }
 
   claim every number, slip in old @meanings { @meanings.get(number) == slip }
 
+  // A printed sheet shows the ticked moves too, struck through.
   orders = @orders(morning, settled)
-  for it in orders.new { @meanings[it.number] = it.slip }
-
-  // A printed sheet shows these too, struck through.
-  for made in orders.made {
-    if made.number is some(number) and not @meanings.has(number) { @meanings[number] = made.slip }
+  for card in orders.cards {
+    if card.number() is some(number) and not @meanings.has(number) { @meanings[number] = card.slip }
   }
 
   @sheet = orders.left().map(numbered => {

@@ -1,6 +1,7 @@
 import random
 import ./helpers { parade_of, tick_first }
-import ./mornings { apply, eventful_morning, random_event, random_start }
+import ./jobs { model_jobs }
+import ./mornings { apply, eventful_morning, random_event, random_start, shuffled_walkers }
 import ./moves { Move, after_moves }
 import ./sample
 
@@ -16,9 +17,13 @@ fn tick(ledger: Ledger, edit morning: Parade) {
   morning.tick_off(orders_of(ledger, morning).left()[0])
 }
 
+fn made_in(orders: Orders) -> List<Card> { orders.cards.filter(card => card.standing is :made(_)) }
+
+fn numbered(card: Card) -> Numbered? { Numbered { number: try card.number(), slip: card.slip } }
+
 fn summary(ledger: Ledger, morning: Parade) -> Text {
   orders = orders_of(ledger, morning)
-  made = orders.made.map(it => if it.number is some(number) { "{number}" } else { "?" })
+  made = made_in(orders).map(it => if it.number() is some(number) { "{number}" } else { "?" })
   left = orders.left().map(it => "{it.number}")
   void = orders.void.map(it => "{it.numbered.number}")
   "made {made.join(" ")}, left {left.join(" ")}, void {void.join(" ")}"
@@ -43,11 +48,18 @@ test "a move that was ticked off and has to be made again is new" {
   var (ledger, morning) = under_way()
   tick(ledger, edit morning)
   morning.found_at(Move { group: 3, behind: 1 })
-  expect summary(ledger, morning) == "made , left 6 7 8 9 10, void 2 3 4 5"
-
-  // Once it's made again, the rest of the old sheet is good.
+  expect summary(ledger, morning) == "made , left 6 2 3 4 5, void "
   tick(ledger, edit morning)
   expect summary(ledger, morning) == "made 6, left 2 3 4 5, void "
+}
+
+test "once a job's first move is made again, the rest of its old slips are good" {
+  var (ledger, morning) = under_way()
+  for _ in 0..2 { tick(ledger, edit morning) }
+  morning.found_at(Move { group: 7, behind: 9 })
+  expect summary(ledger, morning) == "made , left 6 7 8 9, void 3 4 5"
+  tick(ledger, edit morning)
+  expect summary(ledger, morning) == "made 6, left 3 4 5, void "
 }
 
 test "a slip that was ticked off isn't void because the street is cleared and tapped in again" {
@@ -91,20 +103,23 @@ data State { morning: Parade, ticked: List<Numbered> = [] }
 
 fn Model.left(self, state: State) -> List<Numbered> {
   morning = state.morning
-  to_make = slips_for(morning.start, morning.settlement().moves)[morning.made.size..].map(it => it)
-  var rest = @sheet else List<Numbered>(), found = List<Numbered>()
-  for slip in to_make {
-    at = rest.find_where(it => it.slip == slip and not state.ticked.has(it)) else break
-    found.push(rest[at])
-    rest.remove_range(0, at + 1)
-  }
+  planned = morning.settlement().moves
+  all = slips_for(morning.start, planned)
+  var found = List<Numbered>(), number = 0
+  for job in model_jobs(morning) {
+    var rest = @sheet else List<Numbered>()
+    for slip in all.filter(it => job.has(it.move) and morning.moves_left(planned).has(it.move)) {
+      if rest.find_where(it => it.slip == slip and not state.ticked.has(it)) is some(at) {
+        found.push(rest[at])
+        rest.remove_range(0, at + 1)
+        continue
+      }
 
-  var number = morning.made_earlier.size + morning.made.size
-  for used in @ever + state.ticked { number = max(number, used.number) }
-
-  for slip in to_make[found.size..] {
-    number += 1
-    found.push(Numbered { number, slip })
+      rest.clear()
+      number += 1
+      while (@ever + state.ticked).any(it => it.number == number) { number += 1 }
+      found.push(Numbered { number, slip })
+    }
   }
 
   found
@@ -116,11 +131,11 @@ fn check_against(model: Model, ledger: Ledger, state: State) {
   unticked = (model.sheet else List<Numbered>()).filter(it => not state.ticked.has(it))
   expect orders.left() == left
   expect orders.void.map(it => it.numbered) == unticked.filter(it => not left.has(it))
-  expect ledger.is_sheet_outdated(orders) == (model.sheet is not none and unticked != left)
+  expect ledger.is_sheet_outdated(orders)
+    == (model.sheet is not none and Set.of(unticked) != Set.of(left))
 
   // Neither harm happens, and no two slips on the page have the same number.
-  shown =
-    orders.made.filter_map(it => it.number.map(number => Numbered { number, slip: it.slip })) + left
+  shown = orders.cards.filter_map(numbered)
   expect shown.all(
     it => (shown + model.ever).all(other => it.number != other.number or it == other)
   )
@@ -135,19 +150,16 @@ test "the numbers follow the rule, through any events, clearing and going back" 
   set_time_limit(2m)
   for seed in 0..300 {
     var rng = random.new(seed), ledger = Ledger(), model = Model {}
-    var state = State { morning: random_start(edit rng) }
+    var state = State {
+      morning: if seed % 2 == 0 { random_start(edit rng) } else { shuffled_walkers(edit rng) },
+    }
+
     var past: List<State> = [state]
     for _ in 0..40 {
       match rng.below(20) {
         0..=3 => {
-          made = orders_of(ledger, state.morning).made
           left = model.left(state)
-          model.ever += left
-          model.ever += made.filter_map(it => it.number.map(number => Numbered {
-            number,
-            slip: it.slip,
-          }))
-
+          model.ever += left + made_in(orders_of(ledger, state.morning)).filter_map(numbered)
           model.sheet = left
           hand_out(edit ledger, state.morning)
           expect model.left(state) == left
@@ -158,14 +170,20 @@ test "the numbers follow the rule, through any events, clearing and going back" 
           ticked: state.ticked.filter(it => model.sheet?.has(it) else false),
         }
         else => match random_event(state.morning, edit rng) {
-          :ticked => {
-            state.ticked.push(model.left(state)[0])
-            tick(ledger, edit state.morning)
+          :ticked(at) => {
+            move = state.morning.settlement().moves[at]
+            reported =
+              model.left(state).first_where(it => it.slip.move == move) else panic("no slip")
+            state.ticked.push(reported)
+            state.morning.tick_off(reported)
           }
-          event => {
-            if event is :unticked { _ = state.ticked.pop() }
-            apply(edit state.morning, event)
+          :unticked(at) => {
+            move = state.morning.settlement().moves[at]
+            last = state.ticked.find_last_where(it => it.slip.move == move) else panic("no tick")
+            _ = state.ticked.remove(last)
+            state.morning.untick(move)
           }
+          event => apply(edit state.morning, event)
         }
       }
 

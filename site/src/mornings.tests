@@ -1,7 +1,8 @@
 // Makes mornings at random: any program, any street, and anything that the page lets happen next.
 import random { Rng }
 import ./helpers { walkers }
-import ./moves { Id, move_to }
+import ./ledger { Ledger }
+import ./moves { Id, move_to, places_in }
 import ./parade { Parade }
 import ./program { Group, Program, Role }
 import ./rulings { Verdict }
@@ -13,8 +14,8 @@ pub type Event =
   | leaves(id: Id)
   | found_at(id: Id, place: Int)
   | ruled(id: Id, verdict: Verdict?)
-  | ticked
-  | unticked
+  | ticked(at: Size)
+  | unticked(at: Size)
   | added(name: Text, role: Role, is_late_entry: Bool)
   | breaks_down(float: Id)
   | edited(id: Id, role: Role)
@@ -29,11 +30,11 @@ pub fn apply(edit morning: Parade, event: Event) {
     :leaves(id) => morning.leave(id)
     :found_at(id, place) => morning.found_at(move_to(morning.street(), id, place))
     :ruled(id, verdict) => morning.rule(id, verdict)
-    :ticked => morning.tick_off(Numbered {
-      number: morning.made_earlier.size + morning.made.size + 1,
-      slip: slips_for(morning.start, morning.settlement().moves)[morning.made.size],
+    :ticked(at) => morning.tick_off(Numbered {
+      number: Ledger().orders(morning, morning.settlement()).cards[at].number() else panic("lost"),
+      slip: slips_for(morning.start, morning.settlement().moves)[at],
     })
-    :unticked => morning.untick(morning.settlement().moves[morning.made.size - 1])
+    :unticked(at) => morning.untick(morning.settlement().moves[at])
     :added(name, role, is_late_entry) => morning.add_group(name, role, "", is_late_entry)
     :breaks_down(id) => apply(edit morning, :edited(id, :float(true)))
     :edited(id, role) => morning.update_group(Group { ..morning.printed.group(id), role })
@@ -122,7 +123,9 @@ fn try_event(morning: Parade, edit rng: Rng) -> Event? {
   (printed, street) = (morning.printed, morning.start)
   floats = floats_in(printed)
   movable = street.filter(id => not printed.is_immovable(id))
-  to_move = morning.settlement().moves[morning.made.size..].map(move => move.group)
+  settled = morning.settlement()
+  to_move = morning.moves_left(settled.moves).map(move => move.group)
+  jobs = morning.jobs(settled)
   name = "Newcomer {rng.below(1_000_000)}"
   match rng.below(28) {
     0 => :arrives(try rng.choice(morning.absent()))
@@ -147,9 +150,9 @@ fn try_event(morning: Parade, edit rng: Rng) -> Event? {
       id = try rng.choice(movable)
       :ruled(id, :sent(move_to(street, id, rng.below(street.size)).behind))
     }
-    20 => if morning.made.size == 0 { none } else { :unticked }
+    20 => :unticked(try rng.choice(places_in(jobs).filter(at => morning.can_untick(jobs, at))))
     21 => :renamed(try rng.choice(printed.ids()), name)
-    else => if to_move.is_empty() { none } else { :ticked }
+    else => :ticked(try rng.choice(places_in(jobs).filter(at => morning.can_tick(jobs, at))))
   }
 }
 

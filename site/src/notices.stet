@@ -38,8 +38,8 @@ pub view Outdated() {
         <p tabindex="0">
           <b>"The runners' sheet is out of date."</b>
           if desk.orders.void_warning() is some(warning) { " {warning}" }
-          if not desk.orders.new.is_empty() {
-            " New: {desk.orders.new.map(it => "Move {it.number}").join(", ")}."
+          if not desk.orders.new_numbers().is_empty() {
+            " New: {desk.orders.new_numbers().map(number => "Move {number}").join(", ")}."
           }
         </p>
       </div>

@@ -35,6 +35,16 @@ pub fn open_with_street(street: [Int]) -> BrowserTab {
   tab
 }
 
+// Ticks off the plan's move that's in this place, or takes its tick back.
+pub fn toggle_move(tab: BrowserTab, morning: Parade, at: Size) {
+  id = morning.settlement().moves[at].group
+  row = tab.texts(css(".slip .name")).find(morning.printed.group(id).name) else panic("no slip")
+  stub = tab.texts(css(".stub"))[row]
+  tab.click(
+    "{if stub.is_empty() { "The move of {morning.printed.label(id)}" } else { stub }} is done"
+  )
+}
+
 pub fn numbers_in(tab: BrowserTab, selector: Str) -> Text {
   tab.texts(css("{selector} .plate")).join(" ")
 }

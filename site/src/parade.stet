@@ -1,5 +1,6 @@
 // All that the page knows about one parade morning, and the changes that the marshal can make.
 import json { Json }
+import ./jobs { jobs_for }
 import ./moves { Id, Move, after_move, after_moves, followed, has_no_repeats, obeyed, places_in }
 import ./printed_order { has_excuse, is_as_printed, is_pinned }
 import ./program { Group, Program, Role }
@@ -284,26 +285,40 @@ pub fn Parade.supposing(self, id: Id, verdict: Verdict?) -> Settlement {
   changed.settlement()
 }
 
-pub fn Parade.can_tick(self, at: Size) -> Bool { at == @made.size }
+// Each planned move's job.
+pub fn Parade.jobs(self, settled: Settlement) -> List<Size> {
+  jobs_for(@start, settled.lineup, settled.moves)
+}
 
-pub fn Parade.can_untick(self, at: Size) -> Bool { at + 1 == @made.size }
+// Whether this move is the next of its job.
+pub fn Parade.can_tick(self, jobs: [Size], at: Size) -> Bool {
+  not @made.has(at)
+    and places_in(jobs).all(other => other >= at or jobs[other] != jobs[at] or @made.has(other))
+}
 
-// Ticks off the next move, if that's still the one on this slip. Another tab may have changed it.
+// Whether this move has its job's last tick.
+pub fn Parade.can_untick(self, jobs: [Size], at: Size) -> Bool {
+  @made.has(at)
+    and places_in(jobs).all(other => other <= at or jobs[other] != jobs[at] or not @made.has(other))
+}
+
+// Ticks off this slip, if it's still the next of a job. Another tab may have changed that.
 pub fn Parade.tick_off(edit self, reported: Numbered) {
   claim @settlement() == (old self).settlement() and @start == old @start
 
-  at = slips_for(@start, @settlement().moves).find(reported.slip) else return
-  if @can_tick(at) {
-    @made[at] = Tick { number: reported.number, slip: reported.slip }
-  }
+  settled = @settlement()
+  at = slips_for(@start, settled.moves).find(reported.slip) else return
+  if not @can_tick(@jobs(settled), at) { return }
+  @made[at] = Tick { number: reported.number, slip: reported.slip }
 }
 
-// Takes back the last tick, if that's still the one for this move.
+// Takes back this move's tick, if that's still the last of its job.
 pub fn Parade.untick(edit self, move: Move) {
   claim @settlement() == (old self).settlement() and @start == old @start
 
-  at = @settlement().moves.find(move) else return
-  if @can_untick(at) { @made.swap_remove(at) }
+  settled = @settlement()
+  at = settled.moves.find(move) else return
+  if @can_untick(@jobs(settled), at) { @made.swap_remove(at) }
 }
 
 // All that has been ticked off under any plan, or crossed out.

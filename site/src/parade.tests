@@ -1,6 +1,6 @@
 import random
 import ./helpers { muddled_parade, parade_of, tick_first }
-import ./mornings { Event, apply, eventful_morning, random_event, random_start }
+import ./mornings { Event, apply, eventful_morning, random_event, random_start, shuffled_walkers }
 
 test "a group that's tapped twice, or isn't in the program, is ignored" {
   morning = parade_of("WWW", [3, 1, 3, 9])
@@ -127,10 +127,9 @@ test "only a tick, or news of the street, changes where anyone stands" {
           street.retain(other => other != id)
           street.insert(place, id)
         }
-        :ticked => street = after_move(street, before.settlement().moves[before.made.size])
-        :unticked => {
-          expect after_move(morning.street(), before.settlement().moves[morning.made.size])
-            == street
+        :ticked(at) => street = after_move(street, before.settlement().moves[at])
+        :unticked(at) => {
+          expect after_move(morning.street(), before.settlement().moves[at]) == street
           street = morning.street()
         }
         else => {}
@@ -297,5 +296,32 @@ test "no two groups ever have the same id, through deleting and going back" {
       used += added
       past.push(morning)
     }
+  }
+}
+
+test "a tick is ignored out of its job's turn, and so is taking back any but the job's last" {
+  var morning = parade_of("WWWX", [4, 1, 2, 3])
+  all = slips_for(morning.start, morning.settlement().moves)
+  morning.tick_off(Numbered { number: 2, slip: all[1] })
+  expect morning.made.is_empty()
+  tick_first(edit morning, 2)
+  morning.untick(all[0].move)
+  expect morning.street() == [1, 2, 4, 3]
+}
+
+test "planning again after ticks in any jobs leaves the same moves to make" {
+  for seed in 0..400 {
+    var rng = random.new(seed)
+    var morning = if seed % 2 == 0 { muddled_parade(u32(seed)) } else { shuffled_walkers(edit rng) }
+    planned = morning.settlement()
+    for slip in slips_for(morning.start, planned.moves) {
+      if rng.chance(0.6) {
+        morning.tick_off(Numbered { number: morning.made.size + 1, slip })
+      }
+    }
+
+    left = morning.moves_left(planned.moves)
+    morning.catch_up()
+    expect morning.settlement().lineup == planned.lineup and morning.settlement().moves == left
   }
 }

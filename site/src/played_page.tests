@@ -5,11 +5,11 @@ import ./differences { differences_in }
 import ./eventful_page { check_sheets }
 import ./mornings { Event, apply, random_event, random_start }
 import ./moves { place_of }
-import ./page_helpers { go_to, open_with, saved_in }
+import ./page_helpers { go_to, open_with, saved_in, toggle_move }
 import ./parade { Parade }
 import ./program { Program, Role }
 
-const morning_count = 12
+const morning_count = 18
 
 // Accepting, ordering and reopening need a card that has the button.
 pub fn is_offered(morning: Parade, event: Event) -> Bool {
@@ -39,7 +39,7 @@ fn script_for(seed: Int) -> (Parade, List<Event>) {
 
 table step_for(event: Event) -> Str {
   :ruled(_, _)                       => "Decide"
-  :ticked or :unticked               => "Runners"
+  :ticked(_) or :unticked(_)         => "Runners"
   :added(_, _, false) or :deleted(_) => "Program"
   :edited(_, _) or :renamed(_, _) or :reprinted(_, _) => "Program"
   else                               => "Lineup"
@@ -47,7 +47,6 @@ table step_for(event: Event) -> Str {
 
 pub fn play(tab: BrowserTab, morning: Parade, event: Event) {
   printed = morning.printed
-  made = morning.made_earlier.size + morning.made.size
   go_to(tab, step_for(event))
   match event {
     :arrives(id) => tab.click("Tap in {printed.label(id)}")
@@ -56,8 +55,7 @@ pub fn play(tab: BrowserTab, morning: Parade, event: Event) {
     :found_at(id, place) => shift_row(tab, ".street", place_of(morning.street(), id), place)
     :reprinted(id, place) => shift_row(tab, ".program", printed.place(id), place)
     :breaks_down(id) => tab.click("{printed.group(id).name} can't move")
-    :ticked => tab.click("Move {made + 1} is done")
-    :unticked => tab.click("Move {made} is done")
+    :ticked(at) | :unticked(at) => toggle_move(tab, morning, at)
     :ruled(id, none) => tab.click("Reopen {printed.group(id).name}")
     :ruled(id, some(:accepted)) => tab.click("Accept {printed.group(id).name}")
     :ruled(id, some(:corrected)) => tab.click("Order move of {printed.group(id).name}")
@@ -141,5 +139,5 @@ test "those mornings have each kind of surprise after a move has been ticked off
   expect late.any(event => event is :added(_, _, true))
   expect late.any(event => event is :breaks_down(_))
   expect late.any(event => event is :leaves(_))
-  expect late.any(event => event is :unticked)
+  expect late.any(event => event is :unticked(_))
 }

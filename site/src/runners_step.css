@@ -1,4 +1,7 @@
-.slips { display: grid; gap: 0.6rem; margin: 0 0 1rem; padding: 0; list-style: none; }
+.job { margin-bottom: 1rem; padding-inline-start: 0.6rem; border-inline-start: 4px solid var(--stays); }
+.job h4 { margin: 0 0 0.4rem; color: var(--muted-foreground); font: 600 0.85rem var(--font-sans); break-after: avoid; }
+
+.slips { display: grid; gap: 0.6rem; margin: 0; padding: 0; list-style: none; }
 
 .slip {
   display: grid;

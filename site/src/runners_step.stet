@@ -1,10 +1,11 @@
-// The runners' instructions, which are ticked off in order as the runners report back.
+// The runners' instructions, which are ticked off as the runners report back.
 import icons { Icon }
 import ./desk
 import ./handout { Handout, copy_out, with_warning }
+import ./ledger { Card }
 import ./moves { Move }
 import ./notices { EmptyStreet, Flags, Undecided }
-import ./slips { Numbered, Slip }
+import ./slips { Numbered }
 import ./tags { Tag }
 
 pub view RunnersStep() {
@@ -27,9 +28,7 @@ pub view RunnersStep() {
   <header class="step-head">
     <hgroup>
       <h2>"Runners' instructions"</h2>
-      <p class="summary">
-        "{@made} done, {desk.moves_left} to go. Each move counts on the ones before it, so keep to the order."
-      </p>
+      <p class="summary">"{@made} done, {desk.moves_left} to go. {slips.any_order}"</p>
     </hgroup>
     <Handout
       is_offered={desk.moves_left > 0 or @warning is not none}
@@ -39,11 +38,7 @@ pub view RunnersStep() {
   </header>
   <Flags/>
   <Undecided/>
-  <ol class="slips">
-    for at, card in desk.orders.cards() key card.slip.move.group {
-      <SlipCard slip={card.slip} number={card.number} at={at}/>
-    }
-  </ol>
+  for job in desk.orders.jobs() key job[0].slip.move.group { <Job cards={job}/> }
   if desk.street.is_empty() {
     <EmptyStreet/>
   } else if desk.moves_left == 0 {
@@ -61,20 +56,31 @@ action copy_sheet() {
 
   desk.read_again()
   shown = copy desk.morning
-  var text = with_warning(slips.message(desk.printed, desk.orders.left()))
+  jobs = desk.orders.jobs().map(job => job.filter_map(card => card.to_make()))
+  var text = with_warning(slips.message(desk.printed, jobs))
   if desk.orders.void_warning() is some(warning) { text = "{warning}\n\n{text}" }
   if await copy_out(text) { desk.hand_out_sheet(shown) }
 }
 
-view SlipCard(slip: Slip, number: Int?, at: Size) {
-  done = desk.morning.made.size
+view Job(cards: [Card]) {
+  <div class="job">
+    <h4>"A job of {cards.size.with_noun("move", "moves")}"</h4>
+    <ol class="slips">
+      for card in cards key card.slip.move.group { <SlipCard card={card}/> }
+    </ol>
+  </div>
+}
+
+view SlipCard(card: Card) {
+  (slip, number) = (card.slip, card.number())
+  is_done = card.standing is :made(_)
   name = if number is some(known) {
     "Move {known}"
   } else {
     "The move of {desk.printed.label(slip.move.group)}"
   }
 
-  <li class="slip" class.done={at < done} class.next={at == done}>
+  <li class="slip" class.done={is_done} class.next={card.can_toggle and not is_done}>
     <span class="stub">
       if number is some(known) {
         <small>"Move "</small>"{known}"
@@ -91,8 +97,8 @@ view SlipCard(slip: Slip, number: Int?, at: Size) {
       <input
         type="checkbox"
         aria-label="{name} is done"
-        checked={at < done}
-        disabled={at != done and at + 1 != done}
+        checked={is_done}
+        disabled={not card.can_toggle}
         on.change={
           if checked and number is some(known) {
             tick_off(Numbered { number: known, slip })

@@ -23,16 +23,45 @@ test "each slip describes the street as the earlier moves leave it" {
   ]
 }
 
-test "moves are ticked off in order, until the street is the settled lineup" {
+test "a job's moves are ticked off in order, until the street is the settled lineup" {
   tab = open_tab("/")
   go_to(tab, "Runners")
-  expect tab.is_disabled("Move 2 is done")
+  expect tab.is_disabled("Move 3 is done")
   for number in 1..=5 { tab.click("Move {number} is done") }
   expect drawn_street(tab) == "1 2 3 4 5 6 7 8 9 10 11 13 14 15 16"
   expect tab.is_visible("D'r Zoch kütt!") and tab.is_disabled("Move 4 is done")
   tab.click("Move 5 is done")
   expect drawn_street(tab) == "1 2 3 4 5 6 7 8 9 10 11 14 13 15 16"
   expect not tab.is_visible("D'r Zoch kütt!")
+}
+
+test "any job's next move can be ticked off, and the street and a new plan follow the ticks" {
+  tab = open_tab("/")
+  go_to(tab, "Runners")
+  expect tab.texts(css(".job h4")) == ["A job of 1 move", "A job of 4 moves"]
+  tab.click("Copy as a message")
+  tab.click("Move 2 is done")
+  if each(false, true) { tab.reload() }
+  street = "1 3 2 4 5 6 7 9 8 11 14 13 10 15 16"
+  expect drawn_street(tab) == street and tab.texts(css(".next .stub")) == ["Move 1", "Move 3"]
+  expect [1, 2, 3, 4, 5].filter(number => tab.is_disabled("Move {number} is done")) == [4, 5]
+  go_to(tab, "Decide")
+  expect numbers_in(tab, ".difference.moved") == "7"
+  tab.click("Accept Pänz vum Veedel")
+  go_to(tab, "Runners")
+  expect drawn_street(tab) == street and tab.texts(css(".stub")) == ["Move 3", "Move 4", "Move 5"]
+  expect tab.texts(css(".outdated"))[0]
+    .ends_with("Void, and not to be made: Move 1 (No. 3 Pänz vum Veedel).")
+}
+
+test "each job's last tick can be taken back, whichever came later" {
+  tab = open_tab("/")
+  go_to(tab, "Runners")
+  for number in [1, 2, 3] { tab.click("Move {number} is done") }
+  expect tab.is_disabled("Move 2 is done")
+  tab.click("Move 1 is done")
+  expect drawn_street(tab) == "1 3 2 4 5 6 7 8 9 11 14 13 10 15 16"
+  expect tab.texts(css(".done .stub")) == ["Move 2", "Move 3"]
 }
 
 test "a change of mind partway through keeps the moves that were made" {
@@ -69,7 +98,10 @@ test "the message has only the moves that are left, and is a draft until they're
   tab.click("Order all undecided moves")
   tab.click("Copy as a message")
   expect tab.copied() == """
-    Veedelszoch der KG Löstige Dürpel: moves to make, in this order
+    Veedelszoch der KG Löstige Dürpel: moves to make
+    Jobs may be done in any order. Within a job, keep to the order.
+
+    ——— A job of 1 move ———
 
     Move 2: No. 3 Pänz vum Veedel
     Find them between No. 1 Standartenträger and No. 2 Spillmannszoch.
