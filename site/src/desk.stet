@@ -2,6 +2,7 @@
 import json { Json }
 import storage
 import extra/undo
+import ./crew { RunnerId }
 import ./differences
 import ./ledger { Ledger }
 import ./moves { Id }
@@ -45,6 +46,7 @@ pub live is_unreadable = @saved.is_unreadable
 pub live can_undo = @history.can_undo()
 pub live can_redo = @history.can_redo()
 pub live printed = @morning.printed
+pub live crew = @morning.crew
 pub live is_sample = @printed.title == sample.title
 pub live street = @morning.street()
 pub live settled = @morning.settlement()
@@ -116,7 +118,10 @@ fn open_ledger(now: Snapshot) -> Int {
 // cleared.
 pub fn bring_back() {
   replace_with(now => {
-    kept = try now.replaced
+    var kept = try now.replaced
+
+    // The runners outlast the clearing of the street, and so its undoing too.
+    if kept.serial == now.morning.serial { kept.crew = now.morning.crew }
     is_just_cleared = now.morning.start.is_empty() and now.morning.printed == kept.printed
     Snapshot { morning: kept, replaced: if is_just_cleared { none } else { now.morning } }
   })
@@ -151,6 +156,12 @@ pub fn go_to(next: Step) {
 }
 
 pub fn rule(id: Id, verdict: Verdict?) { change(it => it.rule(id, verdict)) }
+
+pub fn add_runner(name: Str) { change(it => it.crew.add(name)) }
+
+pub fn rename_runner(id: RunnerId, name: Str) { change(it => it.crew.rename(id, name)) }
+
+pub fn remove_runner(id: RunnerId) { change(it => it.crew.remove(id)) }
 
 pub fn order_the_rest() {
   ids = copy @undecided

@@ -48,3 +48,29 @@ pub fn toggle_move(tab: BrowserTab, morning: Parade, at: Size) {
 pub fn numbers_in(tab: BrowserTab, selector: Str) -> Text {
   tab.texts(css("{selector} .plate")).join(" ")
 }
+
+pub fn add_runner(tab: BrowserTab, name: Str) {
+  go_to(tab, "Runners")
+  tab.click("Add a runner…")
+  tab.type("Name", name)
+  tab.click("Save")
+}
+
+pub fn rename_runner(tab: BrowserTab, name: Str, new_name: Str) {
+  go_to(tab, "Runners")
+  tab.click("Edit {name}")
+  tab.type("Name", new_name)
+  tab.click("Save")
+}
+
+pub fn remove_runner(tab: BrowserTab, name: Str) {
+  go_to(tab, "Runners")
+  tab.click("Edit {name}")
+  tab.click("Remove")
+}
+
+pub fn with_anna_and_ben(take tab: BrowserTab) -> BrowserTab {
+  rename_runner(tab, "Runner 1", "Anna")
+  add_runner(tab, "Ben")
+  tab
+}

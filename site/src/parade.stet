@@ -1,5 +1,6 @@
 // All that the page knows about one parade morning, and the changes that the marshal can make.
 import json { Json }
+import ./crew { Crew }
 import ./jobs { jobs_for }
 import ./moves { Id, Move, after_move, after_moves, followed, has_no_repeats, obeyed, places_in }
 import ./printed_order { has_excuse, is_as_printed, is_pinned }
@@ -27,6 +28,7 @@ pub type Parade {
   pub readonly crossed_out: List<Numbered> = [],
   // No new group gets this id or a lower one, since a sheet may still name a group that had it.
   pub readonly retired_id: Id = 0,
+  pub crew: Crew = Crew(),
 }
   // No group is on the street twice, whatever is tapped.
   // allow(slow-guard): A parade has a few hundred groups at most.

@@ -1,16 +1,20 @@
 // The runners' instructions, which are ticked off as the runners report back.
 import icons { Icon }
+import ./crew { Runner, max_runners }
 import ./desk
 import ./handout { Handout, copy_out, with_warning }
 import ./ledger { Card }
 import ./moves { Move }
 import ./notices { EmptyStreet, Flags, Undecided }
+import ./runner_dialog { RunnerDialog }
 import ./slips { Numbered }
 import ./tags { Tag }
 
 pub view RunnersStep() {
   // Printing ends the notice, but the browser may lay out the paper after that, or be canceled.
   var printed_warning: Text? = none
+  var is_adding = false
+  var edited: Runner? = none
   live warning = desk.orders.void_warning() else @printed_warning
   live made = desk.morning.made_earlier.size + desk.morning.made.size
 
@@ -19,17 +23,15 @@ pub view RunnersStep() {
     desk.hand_out_sheet(desk.morning)
   }
 
-  if desk.street.is_empty() and @warning is none {
-    <EmptyStreet/>
-    return
-  }
-
   if @warning is some(warning) { <p class="void">{warning}</p> }
   <header class="step-head">
     <hgroup>
       <h2>"Runners' instructions"</h2>
       <p class="summary">"{@made} done, {desk.moves_left} to go. {slips.any_order}"</p>
     </hgroup>
+    <button disabled={desk.crew.runners.size == max_runners} on.click={@is_adding = true}>
+      <Icon name={icons.user_plus}/>"Add a runner…"
+    </button>
     <Handout
       is_offered={desk.moves_left > 0 or @warning is not none}
       on.copy={copy_sheet()}
@@ -38,6 +40,14 @@ pub view RunnersStep() {
   </header>
   <Flags/>
   <Undecided/>
+  for runner in desk.crew.runners {
+    <section class="runner">
+      <h3>{runner.name}</h3>
+      <button class="ghost icon" aria-label="Edit {runner.name}" on.click={@edited = runner}>
+        <Icon name={icons.pencil}/>
+      </button>
+    </section>
+  }
   for job in desk.orders.jobs() key job[0].slip.move.group { <Job cards={job}/> }
   if desk.street.is_empty() {
     <EmptyStreet/>
@@ -48,6 +58,10 @@ pub view RunnersStep() {
       <p>"The street matches the settled lineup. Here comes the parade."</p>
       <button class="primary" on.click={desk.go_to(:announcer)}>"On to the announcer"</button>
     </div>
+  }
+  if @is_adding { <RunnerDialog on.close={@is_adding = false}/> }
+  if @edited is some(runner) {
+    <RunnerDialog key={runner.id} existing={runner} on.close={@edited = none}/>
   }
 }
 

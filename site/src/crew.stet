@@ -1,0 +1,60 @@
+// The marshal's runners.
+import json { Json }
+import unicode
+
+pub const max_runners = 12
+
+pub type RunnerId = Int
+
+pub const first_runner: RunnerId = 1
+
+pub data Runner { key id: RunnerId, name: Text }
+
+pub type Crew {
+  pub readonly runners: List<Runner> = [Runner { id: first_runner, name: "Runner 1" }],
+  // They may still hold sheets.
+  pub readonly removed: List<Runner> = [],
+}
+  claim 1 <= @runners.size <= max_runners
+  // allow(slow-guard): There are 12 runners at most.
+  claim every j in 0..@runners.size {
+    every i in 0..j { @runners[i].id != @runners[j].id }
+  }
+
+pub Runner is Json
+pub Crew is Json
+
+pub fn Crew.new() -> Crew { Crew {} }
+
+pub fn Crew.has(self, id: RunnerId) -> Bool { @runners.any(runner => runner.id == id) }
+
+pub table Objection | sentence: Str {
+  blank             | "A runner needs a name."
+  repeated          | "Another runner has that name."
+}
+
+// What's wrong with this name for a new runner, or for the one who's being renamed.
+pub fn Crew.objection(self, name: Str, renamed: RunnerId? = none) -> Objection? {
+  if unicode.trim(name).is_empty() { return :blank }
+  wanted = unicode.name_key(name)
+  is_taken = @runners.any(it => it.id != renamed and unicode.name_key(it.name) == wanted)
+  if is_taken { :repeated } else { none }
+}
+
+pub fn Crew.add(edit self, name: Str) {
+  if @runners.size == max_runners or @objection(name) is not none { return }
+  highest = (@runners + @removed).map(runner => runner.id).max() else first_runner
+  @runners.push(Runner { id: highest + 1, name: unicode.trim(name) })
+}
+
+pub fn Crew.rename(edit self, id: RunnerId, name: Str) {
+  if @objection(name, renamed: id) is not none { return }
+  at = @runners.find_where(runner => runner.id == id) else return
+  @runners[at].name = unicode.trim(name)
+}
+
+pub fn Crew.remove(edit self, id: RunnerId) {
+  if @runners.size == 1 { return }
+  at = @runners.find_where(runner => runner.id == id) else return
+  @removed.push(@runners.remove(at))
+}
