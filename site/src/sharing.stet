@@ -1,0 +1,80 @@
+// Which runner has each job. Here a job is just the groups that it moves, in order.
+import json { Json }
+import ./crew { Crew, RunnerId }
+import ./moves { Id }
+
+// Like the sheets, this can't be undone.
+pub type Sharing {
+  // The runner who last had each group. It's none until the sharing is fixed.
+  held: Map<Id, RunnerId>? = none,
+}
+
+pub Sharing is Json
+
+pub fn Sharing.new() -> Sharing { Sharing {} }
+
+pub fn Sharing.runners_for(self, crew: Crew, jobs: [List<Id>]) -> List<RunnerId> {
+  // Each job has one runner, who hasn't been removed.
+  claim result.size == jobs.size and every runner in result { crew.has(runner) }
+
+  if @held is none {
+    return deal(jobs.map(job => job.size), crew.runners.size).map(lot => crew.runners[lot].id)
+  }
+
+  var runners = List<RunnerId>()
+  for job in jobs {
+    runners.push(@own_runner(crew, job) else runners.last() else crew.runners[0].id)
+  }
+
+  runners
+}
+
+// The runner of the job's first group that has one.
+fn Sharing.own_runner(self, crew: Crew, job: [Id]) -> RunnerId? {
+  job.filter_map(group => @last_runner(group)).first_where(runner => crew.has(runner))
+}
+
+fn Sharing.last_runner(self, group: Id) -> RunnerId? { (try @held).get(group) }
+
+// Gives each job's lot, counting from 0. No lot has more moves than the busiest has to.
+fn deal(sizes: [Size], lot_count: Size) -> List<Size> {
+  require lot_count > 0
+  claim result.size == sizes.size and every lot in result { lot < lot_count }
+
+  var limit: Int = sizes.max() else 0
+  loop {
+    lots = fill_up(sizes, limit)
+    if lots.all(lot => lot < lot_count) { return lots }
+    limit += 1
+  }
+}
+
+// Each lot takes as many jobs as the limit allows.
+fn fill_up(sizes: [Size], limit: Int) -> List<Size> {
+  var lots = List<Size>(), lot: Size = 0, load = 0
+  for size in sizes {
+    if load + size > limit { (lot, load) = (lot + 1, 0) }
+    load += size
+    lots.push(lot)
+  }
+
+  lots
+}
+
+// Keeps the jobs as they were dealt, unless the sharing is fixed already.
+pub fn Sharing.fix(edit self, crew: Crew, jobs: [List<Id>]) {
+  if @held is not none { return }
+  var held = Map<Id, RunnerId>()
+  for at, runner in @runners_for(crew, jobs) {
+    for group in jobs[at] { held[group] = runner }
+  }
+
+  @held = held
+}
+
+// Records that a runner's sheet has these groups' moves.
+pub fn Sharing.note_sheet(edit self, runner: RunnerId, groups: [Id]) {
+  var held = @held else Map<Id, RunnerId>()
+  for group in groups { held[group] = runner }
+  @held = held
+}
