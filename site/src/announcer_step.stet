@@ -1,7 +1,7 @@
 // The revised list for the announcer.
 import ./announcements { Call, calls_for }
 import ./desk
-import ./handout { Handout, copy_out, with_warning }
+import ./handout { CopyButton, PrintButton, copy_out, with_warning }
 import ./notices { EmptyStreet, Flags, Undecided }
 import ./tags { Tag }
 
@@ -24,10 +24,8 @@ pub view AnnouncerStep() {
         "The numbers are the printed ones."
       </p>
     </hgroup>
-    <Handout
-      on.copy={copy_list(announcements.message(desk.printed, @calls, @absent))}
-      on.print={desk.hand_out_list(desk.morning)}
-    />
+    <CopyButton on.click={copy_list(announcements.message(desk.printed, @calls, @absent))}/>
+    <PrintButton on.print={desk.hand_out_list(desk.morning)}/>
   </header>
   <Flags/>
   <Undecided/>

@@ -70,6 +70,9 @@ test "a printed sheet has the parade's name and the flags, and no controls" {
   go_to(tab, each("Runners", "Announcer"))
   expect tab.is_visible("Print")
   tab.set_printing(true)
-  expect tab.is_visible(css(".masthead p")) and tab.is_visible(css(".flag p"))
+  expect tab.is_visible(css(".masthead p"))
+  expect tab.is_visible(
+    "Two bands play back to back: No. 11 Samba am Rhing and No. 14 Fanfarenzug."
+  )
   expect not tab.is_visible("Print") and not tab.is_visible(css(".steps"))
 }

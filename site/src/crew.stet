@@ -28,6 +28,11 @@ pub fn Crew.new() -> Crew { Crew {} }
 
 pub fn Crew.has(self, id: RunnerId) -> Bool { @runners.any(runner => runner.id == id) }
 
+// A removed runner's name may have gone to someone else.
+pub fn Crew.label(self, runner: Runner) -> Text {
+  if @has(runner.id) { runner.name } else { "{runner.name} (removed)" }
+}
+
 pub table Objection | sentence: Str {
   blank             | "A runner needs a name."
   repeated          | "Another runner has that name."
@@ -41,10 +46,11 @@ pub fn Crew.objection(self, name: Str, renamed: RunnerId? = none) -> Objection? 
   if is_taken { :repeated } else { none }
 }
 
-pub fn Crew.add(edit self, name: Str) {
+// His id is higher than `above`, since a sheet may still name a runner whose adding was undone.
+pub fn Crew.add(edit self, name: Str, above: RunnerId = 0) {
   if @runners.size == max_runners or @objection(name) is not none { return }
   highest = (@runners + @removed).map(runner => runner.id).max() else first_runner
-  @runners.push(Runner { id: highest + 1, name: unicode.trim(name) })
+  @runners.push(Runner { id: max(highest, above) + 1, name: unicode.trim(name) })
 }
 
 pub fn Crew.rename(edit self, id: RunnerId, name: Str) {

@@ -53,8 +53,8 @@ pub live settled = @morning.settlement()
 pub live moves_left = @morning.moves_left(@settled.moves).size
 pub live undecided = differences.undecided(@morning, @settled)
 pub live handed_out = @saved_ledgers.value.get(@morning.serial) else Ledger()
-pub live orders = @handed_out.orders(@morning, @settled)
-pub live is_sheet_outdated = @handed_out.is_sheet_outdated(@orders)
+pub live lots = @handed_out.lots(@morning, @settled)
+pub live outdated = @handed_out.outdated(@lots)
 pub live is_list_outdated = @handed_out.is_list_outdated(@morning, @settled)
 
 fn snapshot() -> Snapshot { Snapshot { morning: @morning, replaced: @replaced } }
@@ -137,10 +137,12 @@ pub fn redo_last() {
   if @history.redo(edit current) { restore(current) }
 }
 
-// `shown` is the parade that the sheet was made from.
-pub fn hand_out_sheet(shown: Parade) {
+// `shown` is the parade that the sheets were made from.
+pub fn hand_out_sheets(shown: Parade, runners: [RunnerId]) {
+  plan = shown.settlement()
   @saved_ledgers.change(it => {
-    it.get_or_insert(shown.serial, Ledger()).hand_out_sheet(shown, shown.settlement())
+    edit ledger = it.get_or_insert(shown.serial, Ledger())
+    for runner in runners { ledger.hand_out_sheet(shown, plan, runner) }
   })
 }
 
@@ -157,7 +159,10 @@ pub fn go_to(next: Step) {
 
 pub fn rule(id: Id, verdict: Verdict?) { change(it => it.rule(id, verdict)) }
 
-pub fn add_runner(name: Str) { change(it => it.crew.add(name)) }
+pub fn add_runner(name: Str) {
+  above = @handed_out.highest_runner()
+  change(it => it.crew.add(name, above: above))
+}
 
 pub fn rename_runner(id: RunnerId, name: Str) { change(it => it.crew.rename(id, name)) }
 

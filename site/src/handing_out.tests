@@ -11,7 +11,7 @@ with test_tabs
 
 fn copy_sheet(tab: BrowserTab, step: Str) -> ignorable Text {
   go_to(tab, step)
-  tab.click("Copy as a message")
+  tab.click(if step == "Runners" { "Copy as a message to Runner 1" } else { "Copy as a message" })
   tab.copied() else panic("nothing was copied")
 }
 
@@ -40,7 +40,7 @@ fn runners_notice(tab: BrowserTab) -> Text {
   })
 
   expect notices.all(notice => notice == notices[0])
-  notices[0].replace("The runners' sheet is out of date. ", "")
+  notices[0].replace("The runners' sheet is out of date. Runner 1: ", "")
 }
 
 fn has_announcers_notice(tab: BrowserTab) -> Bool {
@@ -143,7 +143,7 @@ test "a message that names the void slips can be copied when no move is left" {
   accept(tab, "Walking group 3")
   void = "Void, and not to be made: Move 1 (No. 3 Walking group 3)."
   expect runners_notice(tab) == void and tab.count(css(".outdated")) == 1
-  expect copy_sheet(tab, "Runners") == "{void}\n\nTest parade: no moves are left to make"
+  expect copy_sheet(tab, "Runners") == "{void}\n\nTest parade: no moves are left for Runner 1"
   expect runners_notice(tab) == ""
 }
 
@@ -303,9 +303,9 @@ test "a tab that has missed another's sheet doesn't copy its numbers again" {
   accept(tab, "Narrenschiff")
   go_to(tab, "Runners")
   var ledger = Ledger()
-  ledger.hand_out_sheet(sample.morning(), sample.morning().settlement())
+  ledger.hand_out_sheet(sample.morning(), sample.morning().settlement(), 1)
   tab.store(:unsent, "ledgers", json.encode(Map.of([ledger], it => (0, it))), is_heard: false)
-  tab.click("Copy as a message")
+  tab.click("Copy as a message to Runner 1")
   expect tab.copied()?.contains("Move 6: No. 10 Rheinmatrosen") else false
 }
 

@@ -3,9 +3,13 @@ import icons { Icon }
 import widgets/toasts
 import ./desk
 
+pub view CopyButton(...button) {
+  <button ...><Icon name={icons.clipboard_copy}/>"Copy as a message"</button>
+}
+
 // `on.print` runs before each printing, and may run twice for one. The browser's own menu can print
-// the sheet even if the buttons aren't offered.
-pub view Handout(is_offered: Bool = true, on.copy, on.print) {
+// the sheet even if the button isn't offered.
+pub view PrintButton(is_offered: Bool = true, on.print) {
   task hear_printing {
     loop {
       await Window.wait_for(["beforeprint"])
@@ -19,7 +23,6 @@ pub view Handout(is_offered: Bool = true, on.copy, on.print) {
   }
 
   if not is_offered { return }
-  <button on.click={on.copy()}><Icon name={icons.clipboard_copy}/>"Copy as a message"</button>
   <button on.click={print()}><Icon name={icons.printer}/>"Print"</button>
 }
 

@@ -61,7 +61,7 @@ fn click_if_offered(tab: BrowserTab, step: Str, button: Str) -> ignorable Bool {
 }
 
 fn send_sheet(tab: BrowserTab, edit runners: Runners) {
-  if click_if_offered(tab, "Runners", "Copy as a message") {
+  if click_if_offered(tab, "Runners", "Copy as a message to Runner 1") {
     runners.receive(tab.copied() else "", saved_in(tab))
   }
 }

@@ -13,11 +13,12 @@ fn Route.meets(self, other: Route) -> Bool {
   @uses(other.from) or @uses(other.to) or @spans(other.from) != @spans(other.to)
 }
 
-// Gives each move's job, which is known by the place of its first move in the plan.
+// Gives each move's job. They count from 0, in the order of their first moves.
 pub fn jobs_for(start: [Id], lineup: [Id], planned: [Move]) -> List<Size> {
   movers = planned.map(move => move.group)
   (left, entered) = (gaps_in(start, movers), gaps_in(lineup, movers))
-  join_up(List.filled_by(movers.size, at => Route { from: left[at], to: entered[at] }))
+  firsts = join_up(List.filled_by(movers.size, at => Route { from: left[at], to: entered[at] }))
+  firsts.map(first => places_in(firsts[..first]).count(at => firsts[at] == at))
 }
 
 // The gap that each of the movers stands in.
@@ -26,6 +27,7 @@ fn gaps_in(lineup: [Id], movers: [Id]) -> List<Int> {
   movers.map(id => Int(stays[..place_of(lineup, id)].count(it => it)))
 }
 
+// Gives the first move of each move's job.
 fn join_up(routes: [Route]) -> List<Size> {
   var jobs = List<Size>()
   for at, route in routes {
@@ -42,8 +44,11 @@ fn join_up(routes: [Route]) -> List<Size> {
   jobs
 }
 
-// The places in the plan of each job's moves, with the jobs in the order of their first moves.
+// The places in the plan of each job's moves.
 pub fn listed(jobs: [Size]) -> List<List<Size>> {
   places = places_in(jobs)
-  places.filter(at => jobs[at] == at).map(job => places.filter(at => jobs[at] == job))
+  List.filled_by(
+    if jobs.max() is some(last) { last + 1 } else { 0 },
+    job => places.filter(at => jobs[at] == job),
+  )
 }

@@ -3,22 +3,65 @@
 // Undo.
 import json { Json }
 import ./announcements { Announcement, announcement_for }
-import ./jobs { listed }
+import ./crew { Runner, RunnerId, first_runner }
+import ./lots { Card, Issued, Lot, Standing }
 import ./moves { places_in }
 import ./parade { Parade }
 import ./settle { Settlement }
+import ./sharing { Sharing }
 import ./slips { Numbered, Slip, slips_for }
 
-// A slip on a sheet, and what the sheet called its group, which may have been deleted since.
-pub data Issued { numbered: Numbered, label: Text }
+pub data Meaning { slip: Slip, runner: RunnerId }
+
+// What a sheet called its runner, and the moves that were still to be made on it.
+pub data Sheet { name: Text, slips: List<Issued> }
 
 pub type Ledger {
-  // The move that each number was handed out for, on any sheet.
-  pub readonly meanings: Map<Int, Slip> = Map(),
-  // The moves that were still to be made on the runners' last sheet.
-  pub readonly sheet: List<Issued>? = none,
+  // The move that each number was handed out for, on any sheet, and who got it.
+  pub readonly meanings: Map<Int, Meaning> = Map(),
+  // Each runner's last sheet.
+  pub readonly sheets: Map<RunnerId, Sheet> = Map(),
+  sharing: Sharing = Sharing(),
   // The announcer's last list.
   pub readonly list: Announcement? = none,
+}
+  claim every runner, sheet in @sheets {
+    every issued in sheet.slips {
+      @meanings.get(issued.numbered.number) == Meaning { slip: issued.numbered.slip, runner }
+    }
+  }
+
+pub Meaning is Json
+pub Sheet is Json
+
+pub Ledger is Json {
+  is_saved = true
+  version = 2
+
+  fn upgrade(take old: LedgerV1) -> Ledger {
+    var meanings = Map<Int, Meaning>(), sheets = Map<RunnerId, Sheet>(), sharing = Sharing()
+    for number, slip in old.meanings {
+      invariant every known, it in old.meanings {
+        _rest.has(known) or meanings.get(known) == Meaning { slip: it, runner: first_runner }
+      }
+
+      meanings[number] = Meaning { slip, runner: first_runner }
+    }
+
+    if old.sheet is some(slips) {
+      sheets[first_runner] = Sheet { name: "Runner 1", slips }
+      sharing.note_sheet(first_runner, slips.map(issued => issued.numbered.slip.move.group))
+    }
+
+    Ledger { meanings, sheets, sharing, list: old.list }
+  }
+}
+
+// A ledger as it was saved while the runners shared one sheet.
+type LedgerV1 {
+  meanings: Map<Int, Slip> = Map(),
+  sheet: List<Issued>? = none,
+  list: Announcement? = none,
 }
   claim if @sheet is some(held) {
     every issued in held {
@@ -26,88 +69,78 @@ pub type Ledger {
     }
   }
 
-pub Issued is Json
-pub Ledger is Json
+pub LedgerV1 is Json
 
 pub fn Ledger.new() -> Ledger { Ledger {} }
 
-// A move's number, and why it has it. One that was ticked off before it was handed out may have
-// lost its number to another, if it was undone or cleared away for a while.
-pub type Standing = made(Int?) | kept(Int) | new(Int)
-
-// `can_toggle` says that it's the next move of its job, or has the job's last tick.
-pub data Card { job: Size, slip: Slip, standing: Standing, can_toggle: Bool }
-
-pub fn Card.number(self) -> Int? {
-  match @standing {
-    :made(number) => number
-    :kept(number) | :new(number) => number
-  }
-}
-
-pub fn Card.to_make(self) -> Numbered? {
-  if @standing is :kept(number) | :new(number) { Numbered { number, slip: @slip } } else { none }
-}
-
-// A card for each of the plan's moves, in its order, and the slips that it has dropped.
-pub data Orders { cards: List<Card>, void: List<Issued> }
-
-pub fn Orders.jobs(self) -> List<List<Card>> {
-  listed(@cards.map(card => card.job)).map(job => job.map(at => @cards[at]))
-}
-
-pub fn Orders.left(self) -> List<Numbered> {
-  @jobs().flat_map(job => job.filter_map(card => card.to_make()))
-}
-
-pub fn Orders.new_numbers(self) -> List<Int> {
-  @cards.filter_map(card => if card.standing is :new(number) { number } else { none }).sorted()
-}
-
-// A sentence that names the void slips, if there are any.
-pub fn Orders.void_warning(self) -> Text? {
-  if @void.is_empty() { return none }
-  named = @void.map(issued => "Move {issued.numbered.number} ({issued.label})")
-  "Void, and not to be made: {named.join(", ")}."
-}
-
 // The slips that the runners hold.
 pub fn Ledger.held(self) -> List<Numbered> {
-  (@sheet else return []).map(issued => issued.numbered)
+  @sheets.values().flat_map(sheet => sheet.slips.map(issued => issued.numbered))
 }
 
-pub fn Ledger.orders(self, morning: Parade, settled: Settlement) -> Orders {
+pub fn Ledger.highest_runner(self) -> RunnerId {
+  (@sheets.keys() + @sharing.runners()).max() else 0
+}
+
+// Whether this card has a number that another runner was given, as a move that he has made may.
+pub fn Ledger.is_anothers(self, card: Card) -> Bool {
+  card.number() is some(number) and @meanings.get(number) is some(it) and it.runner != card.runner
+}
+
+// A card for each of the plan's moves, in its order.
+pub fn Ledger.cards(self, morning: Parade, settled: Settlement) -> List<Card> {
   all = slips_for(morning.start, settled.moves)
   jobs = morning.jobs(settled)
-  held = @unticked(morning)
-  found = all.map(slip => held.find_where(issued => issued.numbered.slip == slip))
+  runners = @sharing.runners_for(morning.crew, morning.movers(settled))
+  held = runners.map(runner => @unticked(morning, runner))
+  found = places_in(all).map(at => held[jobs[at]].find_where(it => it.numbered.slip == all[at]))
   is_kept = match_up(morning, jobs, found)
-  fresh =
-    listed(jobs).flat_map(job => job.filter(at => not morning.made.has(at) and not is_kept[at]))
+  fresh = places_in(all)
+    .filter(at => not morning.made.has(at) and not is_kept[at])
+    .sorted_by(at => jobs[at])
   numbers = lowest_unused(@meanings.keys() + morning.ticks().map(tick => tick.number), fresh.size)
-  cards = places_in(all).map(at => {
+  places_in(all).map(at => {
     standing: Standing = if morning.made.get(at) is some(tick) {
-      is_lost = @meanings.get(tick.number) is some(meaning) and meaning != all[at]
+      is_lost = @meanings.get(tick.number) is some(meaning) and meaning.slip != all[at]
       :made(if is_lost { none } else { tick.number })
     } else if is_kept[at] and found[at] is some(place) {
-      :kept(held[place].numbered.number)
+      :kept(held[jobs[at]][place].numbered.number)
     } else {
-      :new(numbers[fresh.find(at) else panic("every move is listed")])
+      :new(numbers[fresh.find(at) else panic("it's neither made nor kept")])
     }
 
     can_toggle = morning.can_tick(jobs, at) or morning.can_untick(jobs, at)
-    Card { job: jobs[at], slip: all[at], standing, can_toggle }
+    Card { job: jobs[at], runner: runners[jobs[at]], slip: all[at], standing, can_toggle }
   })
-
-  void =
-    held.filter(issued => not cards.any(card => card.standing == :kept(issued.numbered.number)))
-  Orders { cards, void }
 }
 
-// The runners have crossed out the others. If one of those is needed again, it's a new move.
-fn Ledger.unticked(self, morning: Parade) -> List<Issued> {
-  held = @sheet else return []
-  held.filter(issued => not morning.has_ticked(issued.numbered))
+// Each runner's lot, and then those of the removed runners who have void slips.
+pub fn Ledger.lots(self, morning: Parade, settled: Settlement) -> List<Lot> {
+  cards = @cards(morning, settled)
+  removed = @sheets.keys().filter(id => not morning.crew.has(id)).map(id => {
+    Runner {
+      id,
+      name: morning.crew.removed.first_where(it => it.id == id)?.name else @sheets[id].name,
+    }
+  })
+
+  morning.crew.runners.map(runner => @lot(morning, cards, runner))
+    + removed.map(runner => @lot(morning, cards, runner)).filter(lot => not lot.void.is_empty())
+}
+
+fn Ledger.lot(self, morning: Parade, cards: [Card], runner: Runner) -> Lot {
+  his = cards.filter(card => card.runner == runner.id)
+  void = @unticked(morning, runner.id).filter(issued => {
+    not his.any(card => card.standing == :kept(issued.numbered.number))
+  })
+
+  Lot { runner, cards: his.sorted_by(card => card.job), void }
+}
+
+// He has crossed out the others. If one of those is needed again, it's a new move.
+fn Ledger.unticked(self, morning: Parade, runner: RunnerId) -> List<Issued> {
+  sheet = @sheets.get(runner) else return []
+  sheet.slips.filter(issued => not morning.has_ticked(issued.numbered))
 }
 
 // Says which moves keep their numbers. `found` has each one's place on the sheet, if it's there.
@@ -136,27 +169,27 @@ fn lowest_unused(used: [Int], count: Size) -> List<Int> {
   numbers
 }
 
-pub fn Ledger.is_sheet_outdated(self, orders: Orders) -> Bool {
-  @sheet is not none and not (orders.void.is_empty() and orders.new_numbers().is_empty())
+// The lots that the runners' notice names.
+pub fn Ledger.outdated(self, lots: [Lot]) -> List<Lot> {
+  if @sheets.is_empty() { [] } else { lots.filter(lot => lot.has_news()) }
 }
 
-pub fn Ledger.hand_out_sheet(edit self, morning: Parade, settled: Settlement) {
-  // The sheet is what the page showed, and no number loses its meaning.
-  claim if (old self).orders(morning, settled) returns shown {
-    @sheet is some(held) and held.map(issued => issued.numbered) == shown.left()
-  }
-
-  claim every number, slip in old @meanings { @meanings.get(number) == slip }
+pub fn Ledger.hand_out_sheet(edit self, morning: Parade, settled: Settlement, runner: RunnerId) {
+  lot = @lots(morning, settled).first_where(it => it.runner.id == runner) else return
+  @sharing.fix(morning.crew, morning.movers(settled))
+  @sharing.note_sheet(runner, lot.left().map(it => it.slip.move.group))
 
   // A printed sheet shows the ticked moves too, struck through.
-  orders = @orders(morning, settled)
-  for card in orders.cards {
-    if card.number() is some(number) and not @meanings.has(number) { @meanings[number] = card.slip }
+  for card in lot.cards {
+    number = card.number() else continue
+    if not @meanings.has(number) { @meanings[number] = Meaning { slip: card.slip, runner } }
   }
 
-  @sheet = orders.left().map(numbered => {
+  slips = lot.left().map(numbered => {
     Issued { numbered, label: morning.printed.label(numbered.slip.move.group) }
   })
+
+  @sheets[runner] = Sheet { name: lot.runner.name, slips }
 }
 
 pub fn Ledger.is_list_outdated(self, morning: Parade, settled: Settlement) -> Bool {

@@ -5,27 +5,30 @@ import ./mornings { apply, eventful_morning, random_event, random_start, shuffle
 import ./moves { Move, after_moves }
 import ./sample
 
-fn orders_of(ledger: Ledger, morning: Parade) -> Orders {
-  ledger.orders(morning, morning.settlement())
+// The first runner's lot.
+fn lot_of(ledger: Ledger, morning: Parade) -> Lot { lots_of(ledger, morning)[0] }
+
+fn lots_of(ledger: Ledger, morning: Parade) -> List<Lot> {
+  ledger.lots(morning, morning.settlement())
 }
 
 fn hand_out(edit ledger: Ledger, morning: Parade) {
-  ledger.hand_out_sheet(morning, morning.settlement())
+  ledger.hand_out_sheet(morning, morning.settlement(), first_runner)
 }
 
 fn tick(ledger: Ledger, edit morning: Parade) {
-  morning.tick_off(orders_of(ledger, morning).left()[0])
+  morning.tick_off(lot_of(ledger, morning).left()[0])
 }
 
-fn made_in(orders: Orders) -> List<Card> { orders.cards.filter(card => card.standing is :made(_)) }
+fn made_in(lot: Lot) -> List<Card> { lot.cards.filter(card => card.standing is :made(_)) }
 
 fn numbered(card: Card) -> Numbered? { Numbered { number: try card.number(), slip: card.slip } }
 
 fn summary(ledger: Ledger, morning: Parade) -> Text {
-  orders = orders_of(ledger, morning)
-  made = made_in(orders).map(it => if it.number() is some(number) { "{number}" } else { "?" })
-  left = orders.left().map(it => "{it.number}")
-  void = orders.void.map(it => "{it.numbered.number}")
+  lot = lot_of(ledger, morning)
+  made = made_in(lot).map(it => if it.number() is some(number) { "{number}" } else { "?" })
+  left = lot.left().map(it => "{it.number}")
+  void = lot.void.map(it => "{it.numbered.number}")
   "made {made.join(" ")}, left {left.join(" ")}, void {void.join(" ")}"
 }
 
@@ -127,12 +130,12 @@ fn Model.left(self, state: State) -> List<Numbered> {
 
 fn check_against(model: Model, ledger: Ledger, state: State) {
   (morning, left) = (state.morning, model.left(state))
-  orders = orders_of(ledger, morning)
+  orders = lot_of(ledger, morning)
+  is_outdated = not ledger.outdated([orders]).is_empty()
   unticked = (model.sheet else List<Numbered>()).filter(it => not state.ticked.has(it))
   expect orders.left() == left
   expect orders.void.map(it => it.numbered) == unticked.filter(it => not left.has(it))
-  expect ledger.is_sheet_outdated(orders)
-    == (model.sheet is not none and Set.of(unticked) != Set.of(left))
+  expect is_outdated == (model.sheet is not none and Set.of(unticked) != Set.of(left))
 
   // Neither harm happens, and no two slips on the page have the same number.
   shown = orders.cards.filter_map(numbered)
@@ -140,7 +143,7 @@ fn check_against(model: Model, ledger: Ledger, state: State) {
     it => (shown + model.ever).all(other => it.number != other.number or it == other)
   )
   expect Set.of(shown).size == shown.size
-  if model.sheet is not none and not ledger.is_sheet_outdated(orders) {
+  if model.sheet is not none and not is_outdated {
     expect after_moves(morning.street(), unticked.map(it => it.slip.move))
       == morning.settlement().lineup
   }
@@ -159,7 +162,7 @@ test "the numbers follow the rule, through any events, clearing and going back" 
       match rng.below(20) {
         0..=3 => {
           left = model.left(state)
-          model.ever += left + made_in(orders_of(ledger, state.morning)).filter_map(numbered)
+          model.ever += left + made_in(lot_of(ledger, state.morning)).filter_map(numbered)
           model.sheet = left
           hand_out(edit ledger, state.morning)
           expect model.left(state) == left
@@ -213,12 +216,12 @@ test "ticking off, ordering a proposed move and mending a name raise no notice" 
     var ledger = Ledger(), morning = eventful_morning(seed), rng = random.new(seed)
     hand_out(edit ledger, morning)
     ledger.hand_out_list(morning, morning.settlement())
-    while orders_of(ledger, morning).left().first() is some(next) {
+    while lot_of(ledger, morning).left().first() is some(next) {
       id = next.slip.move.group
       if morning.verdict(id) is none and rng.chance(0.5) { morning.rule(id, :corrected) }
       morning.reword_group(id, "Mended", "Mended too")
       morning.tick_off(next)
-      expect not ledger.is_sheet_outdated(orders_of(ledger, morning))
+      expect ledger.outdated(lots_of(ledger, morning)).is_empty()
       expect not ledger.is_list_outdated(morning, morning.settlement())
     }
   }

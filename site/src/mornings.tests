@@ -31,7 +31,7 @@ pub fn apply(edit morning: Parade, event: Event) {
     :found_at(id, place) => morning.found_at(move_to(morning.street(), id, place))
     :ruled(id, verdict) => morning.rule(id, verdict)
     :ticked(at) => morning.tick_off(Numbered {
-      number: Ledger().orders(morning, morning.settlement()).cards[at].number() else panic("lost"),
+      number: Ledger().cards(morning, morning.settlement())[at].number() else panic("lost"),
       slip: slips_for(morning.start, morning.settlement().moves)[at],
     })
     :unticked(at) => morning.untick(morning.settlement().moves[at])

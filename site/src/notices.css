@@ -18,5 +18,7 @@
 .outdated { flex-wrap: nowrap; align-items: start; border: 1px solid var(--moves); background: color-mix(in srgb, var(--moves) 10%, var(--card)); }
 .outdated :global(svg) { flex: none; margin-top: 0.2rem; color: var(--moves); }
 .outdated p { max-height: 12em; overflow-y: auto; overflow-wrap: anywhere; }
+.part { display: block; }
 
+@media screen { .on-paper { display: none; } }
 @media print { .kept, .outdated { display: none; } }

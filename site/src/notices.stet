@@ -32,14 +32,19 @@ pub view BringBack() {
 
 pub view Outdated() {
   <div role="status">
-    if desk.is_sheet_outdated {
+    if not desk.outdated.is_empty() {
       <div class="notice outdated runners">
         <Icon name={icons.triangle_alert}/>
         <p tabindex="0">
-          <b>"The runners' sheet is out of date."</b>
-          if desk.orders.void_warning() is some(warning) { " {warning}" }
-          if not desk.orders.new_numbers().is_empty() {
-            " New: {desk.orders.new_numbers().map(number => "Move {number}").join(", ")}."
+          <b>
+            "The runners' {if desk.outdated.size == 1 { "sheet is" } else { "sheets are" }} out of date."
+          </b>
+          for lot in desk.outdated key lot.runner.id {
+            <span class="part">
+              <b>" {desk.crew.label(lot.runner)}:"</b>
+              if lot.void_warning() is some(warning) { " {warning}" }
+              if lot.new_warning() is some(warning) { " {warning}" }
+            </span>
           }
         </p>
       </div>
@@ -80,12 +85,22 @@ fn offer(remedy: Ruling) -> Text {
   "Move {group} after all"
 }
 
+fn undecided_warning() -> Text {
+  "This sheet counts on {desk.undecided.size.with_noun("proposed move", "proposed moves")} that you haven't ordered yet."
+}
+
+// What Flags and Undecided say, for a sheet that has a page to itself.
+pub view PaperWarnings() {
+  for at, flag in desk.settled.flags key at {
+    <p class="notice on-paper">{flag.sentence(desk.printed)}</p>
+  }
+  if not desk.undecided.is_empty() { <p class="notice on-paper">{undecided_warning()}</p> }
+}
+
 pub view Undecided() {
   if desk.undecided.is_empty() { return }
   <div class="notice undecided">
-    <p>
-      "This sheet counts on {desk.undecided.size.with_noun("proposed move", "proposed moves")} that you haven't ordered yet."
-    </p>
+    <p>{undecided_warning()}</p>
     <button on.click={desk.order_the_rest()}>"Order all undecided moves"</button>
   </div>
 }

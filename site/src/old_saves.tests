@@ -1,7 +1,7 @@
 // Parades as the page saved them before there were jobs and runners.
 import json
 import test_tabs { BrowserTab, css, open_tab }
-import ./page_helpers { drawn_street, go_to }
+import ./page_helpers { add_runner, drawn_street, go_to, remove_runner }
 
 with test_tabs
 
@@ -40,4 +40,25 @@ test "an old parade opens with its ticks and its sheet" {
   tab.click("Move 2 is done")
   tab.reload()
   expect drawn_street(tab) == "1 2 4 3 6 5 8 7" and tab.count(css(".outdated")) == 0
+}
+
+test "Runner 1 holds an old parade's sheet, and keeps its jobs" {
+  tab = open_old()
+  add_runner(tab, "Ben")
+  expect tab.texts(css(".runner .left")) == ["2 moves left", "0 moves left"]
+  remove_runner(tab, "Runner 1")
+  expect tab.texts(css(".outdated .part")) == [
+    "Ben: New: Move 5, Move 6.",
+    "Runner 1 (removed): Void, and not to be made: Move 3 (No. 5 Old), Move 4 (No. 7 Old).",
+  ]
+}
+
+test "an old parade that was kept comes back with its ticks" {
+  tab = open_old()
+  old_text = tab.stored(:unsent, "parade") else panic("it was stored")
+  go_to(tab, "Lineup")
+  tab.click("Clear the street")
+  tab.store(:unsent, "replaced", old_text)
+  tab.click("Bring it back")
+  expect drawn_street(tab) == "1 2 3 4 6 5 8 7" and tab.count(css(".outdated")) == 0
 }

@@ -1,7 +1,7 @@
 // All that the page knows about one parade morning, and the changes that the marshal can make.
 import json { Json }
 import ./crew { Crew }
-import ./jobs { jobs_for }
+import ./jobs { jobs_for, listed }
 import ./moves { Id, Move, after_move, after_moves, followed, has_no_repeats, obeyed, places_in }
 import ./printed_order { has_excuse, is_as_printed, is_pinned }
 import ./program { Group, Program, Role }
@@ -24,7 +24,7 @@ pub type Parade {
   pub readonly made: Map<Size, Tick> = Map(),
   // The moves that were made under earlier plans.
   pub readonly made_earlier: List<Tick> = [],
-  // The slips on the runners' sheet that had been ticked off when the street was cleared.
+  // The slips on the runners' sheets that had been ticked off when the street was cleared.
   pub readonly crossed_out: List<Numbered> = [],
   // No new group gets this id or a lower one, since a sheet may still name a group that had it.
   pub readonly retired_id: Id = 0,
@@ -235,9 +235,9 @@ pub fn Parade.found_at(edit self, place: Move) {
 }
 
 // The same parade, with nobody on the street and nothing decided. What the runners have done of
-// the `sheet` that they hold is still done.
-pub fn Parade.cleared(self, sheet: [Numbered]) -> Parade {
-  crossed_out = sheet.filter(it => @has_ticked(it))
+// the slips that they hold is still done.
+pub fn Parade.cleared(self, held: [Numbered]) -> Parade {
+  crossed_out = held.filter(it => @has_ticked(it))
   Parade { ..self, start: [], rulings: [], made: Map(), made_earlier: [], crossed_out }
 }
 
@@ -290,6 +290,11 @@ pub fn Parade.supposing(self, id: Id, verdict: Verdict?) -> Settlement {
 // Each planned move's job.
 pub fn Parade.jobs(self, settled: Settlement) -> List<Size> {
   jobs_for(@start, settled.lineup, settled.moves)
+}
+
+// The groups that each job moves.
+pub fn Parade.movers(self, settled: Settlement) -> List<List<Id>> {
+  listed(@jobs(settled)).map(job => job.map(at => settled.moves[at].group))
 }
 
 // Whether this move is the next of its job.

@@ -1,3 +1,9 @@
+.runner { margin-bottom: 1.5rem; }
+.runner > header { display: flex; flex-wrap: wrap; gap: 0.25rem; align-items: center; justify-content: end; margin-bottom: 0.6rem; }
+.runner hgroup { flex: 1 1 6rem; min-width: 0; }
+.runner h3 { font: 700 1.3rem var(--font-heading); overflow-wrap: anywhere; }
+.parade { display: none; font-size: 0.85rem; }
+
 .job { margin-bottom: 1rem; padding-inline-start: 0.6rem; border-inline-start: 4px solid var(--stays); }
 .job h4 { margin: 0 0 0.4rem; color: var(--muted-foreground); font: 600 0.85rem var(--font-sans); break-after: avoid; }
 
@@ -44,9 +50,15 @@
 .void { margin: 0.5rem 0 1rem; padding: 0.5rem 0.85rem; border: 2px solid; font-weight: 700; }
 
 @media screen {
-  .void { display: none; }
+  .paper-only { display: none; }
   .next .stub { background: var(--moves); color: var(--card); }
   .done .stub { background: var(--done); color: var(--card); }
+}
+
+@media print {
+  .off-paper { display: none; }
+  .page ~ .page { break-before: page; }
+  .page ~ .page .parade { display: block; }
 }
 
 @media (max-width: 54rem) {

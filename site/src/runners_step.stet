@@ -1,79 +1,109 @@
 // The runners' instructions, which are ticked off as the runners report back.
 import icons { Icon }
-import ./crew { Runner, max_runners }
+import ./crew { RunnerId, max_runners }
 import ./desk
-import ./handout { Handout, copy_out, with_warning }
-import ./ledger { Card }
+import ./handout { CopyButton, PrintButton, copy_out, with_warning }
+import ./lots { Card, Lot, any_order, with_void_of }
 import ./moves { Move }
-import ./notices { EmptyStreet, Flags, Undecided }
+import ./notices { EmptyStreet, Flags, PaperWarnings, Undecided }
 import ./runner_dialog { RunnerDialog }
 import ./slips { Numbered }
 import ./tags { Tag }
 
 pub view RunnersStep() {
   // Printing ends the notice, but the browser may lay out the paper after that, or be canceled.
-  var printed_warning: Text? = none
+  var printed: List<Lot> = []
   var is_adding = false
-  var edited: Runner? = none
-  live warning = desk.orders.void_warning() else @printed_warning
+  live lots = with_void_of(desk.lots, @printed)
+  live pages = @lots.filter(lot => lot.needs_sheet())
   live made = desk.morning.made_earlier.size + desk.morning.made.size
 
-  fn print_sheet() {
-    @printed_warning = @warning
-    desk.hand_out_sheet(desk.morning)
+  fn print_sheets() {
+    @printed = @pages
+    desk.hand_out_sheets(desk.morning, @printed.map(lot => lot.runner.id))
   }
 
-  if @warning is some(warning) { <p class="void">{warning}</p> }
-  <header class="step-head">
-    <hgroup>
-      <h2>"Runners' instructions"</h2>
-      <p class="summary">"{@made} done, {desk.moves_left} to go. {slips.any_order}"</p>
-    </hgroup>
-    <button disabled={desk.crew.runners.size == max_runners} on.click={@is_adding = true}>
-      <Icon name={icons.user_plus}/>"Add a runner…"
-    </button>
-    <Handout
-      is_offered={desk.moves_left > 0 or @warning is not none}
-      on.copy={copy_sheet()}
-      on.print={print_sheet()}
-    />
-  </header>
-  <Flags/>
-  <Undecided/>
-  for runner in desk.crew.runners {
-    <section class="runner">
-      <h3>{runner.name}</h3>
-      <button class="ghost icon" aria-label="Edit {runner.name}" on.click={@edited = runner}>
-        <Icon name={icons.pencil}/>
+  <div class.off-paper={not @pages.is_empty()}>
+    <header class="step-head">
+      <hgroup>
+        <h2>"Runners' instructions"</h2>
+        <p class="summary">"{@made} done, {desk.moves_left} to go. {any_order}"</p>
+      </hgroup>
+      <button disabled={desk.crew.runners.size == max_runners} on.click={@is_adding = true}>
+        <Icon name={icons.user_plus}/>"Add a runner…"
       </button>
-    </section>
-  }
-  for job in desk.orders.jobs() key job[0].slip.move.group { <Job cards={job}/> }
-  if desk.street.is_empty() {
-    <EmptyStreet/>
-  } else if desk.moves_left == 0 {
-    <div class="ready" role="status">
-      <Icon name={icons.party_popper}/>
-      <h2>"D'r Zoch kütt!"</h2>
-      <p>"The street matches the settled lineup. Here comes the parade."</p>
-      <button class="primary" on.click={desk.go_to(:announcer)}>"On to the announcer"</button>
-    </div>
-  }
+      <PrintButton is_offered={not @pages.is_empty()} on.print={print_sheets()}/>
+    </header>
+    <Flags/>
+    <Undecided/>
+  </div>
+  for lot in @lots key lot.runner.id { <RunnerSheet lot={lot}/> }
+  <div class.off-paper={not @pages.is_empty()}>
+    if desk.street.is_empty() {
+      <EmptyStreet/>
+    } else if desk.moves_left == 0 {
+      <div class="ready" role="status">
+        <Icon name={icons.party_popper}/>
+        <h2>"D'r Zoch kütt!"</h2>
+        <p>"The street matches the settled lineup. Here comes the parade."</p>
+        <button class="primary" on.click={desk.go_to(:announcer)}>"On to the announcer"</button>
+      </div>
+    }
+  </div>
   if @is_adding { <RunnerDialog on.close={@is_adding = false}/> }
-  if @edited is some(runner) {
-    <RunnerDialog key={runner.id} existing={runner} on.close={@edited = none}/>
+}
+
+view RunnerSheet(lot: Lot) {
+  var is_editing = false
+  live now = desk.lots.first_where(it => it.runner.id == lot.runner.id)
+  live label = desk.crew.label(lot.runner)
+
+  <section
+    class="runner"
+    class.page={lot.needs_sheet()}
+    class.off-paper={not lot.needs_sheet()}
+    class.paper-only={@now is none}
+    aria-label={@label}
+  >
+    <p class="parade paper-only">{desk.printed.title}</p>
+    if lot.void_warning() is some(warning) { <p class="void paper-only">{warning}</p> }
+    <header>
+      <hgroup>
+        <h3>{@label}</h3>
+        <p class="left">"{lot.left().size.with_noun("move", "moves")} left"</p>
+      </hgroup>
+      if @now is some(now) and now.needs_sheet() {
+        <CopyButton
+          aria-label="Copy as a message to {@label}"
+          on.click={copy_sheet(lot.runner.id)}
+        />
+      }
+      if desk.crew.has(lot.runner.id) {
+        <button class="ghost icon" aria-label="Edit {@label}" on.click={@is_editing = true}>
+          <Icon name={icons.pencil}/>
+        </button>
+      }
+    </header>
+    if not lot.left().is_empty() {
+      <p class="paper-only">{any_order}</p>
+      <PaperWarnings/>
+    }
+    for job in lot.jobs() key job[0].slip.move.group { <Job cards={job}/> }
+  </section>
+  if @is_editing {
+    <RunnerDialog key={lot.runner.id} existing={lot.runner} on.close={@is_editing = false}/>
   }
 }
 
-action copy_sheet() {
+action copy_sheet(runner: RunnerId) {
   overlap if running
 
   desk.read_again()
   shown = copy desk.morning
-  jobs = desk.orders.jobs().map(job => job.filter_map(card => card.to_make()))
-  var text = with_warning(slips.message(desk.printed, jobs))
-  if desk.orders.void_warning() is some(warning) { text = "{warning}\n\n{text}" }
-  if await copy_out(text) { desk.hand_out_sheet(shown) }
+  lot = desk.lots.first_where(it => it.runner.id == runner) else return
+  var text = with_warning(lot.message(desk.printed))
+  if lot.void_warning() is some(warning) { text = "{warning}\n\n{text}" }
+  if await copy_out(text) { desk.hand_out_sheets(shown, [runner]) }
 }
 
 view Job(cards: [Card]) {
@@ -94,7 +124,12 @@ view SlipCard(card: Card) {
     "The move of {desk.printed.label(slip.move.group)}"
   }
 
-  <li class="slip" class.done={is_done} class.next={card.can_toggle and not is_done}>
+  <li
+    class="slip"
+    class.off-paper={desk.handed_out.is_anothers(card)}
+    class.done={is_done}
+    class.next={card.can_toggle and not is_done}
+  >
     <span class="stub">
       if number is some(known) {
         <small>"Move "</small>"{known}"

@@ -36,6 +36,8 @@ fn Sharing.own_runner(self, crew: Crew, job: [Id]) -> RunnerId? {
 
 fn Sharing.last_runner(self, group: Id) -> RunnerId? { (try @held).get(group) }
 
+pub fn Sharing.runners(self) -> List<RunnerId> { (@held else return []).values() }
+
 // Gives each job's lot, counting from 0. No lot has more moves than the busiest has to.
 fn deal(sizes: [Size], lot_count: Size) -> List<Size> {
   require lot_count > 0

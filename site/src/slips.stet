@@ -54,22 +54,3 @@ pub fn Slip.where_to_go(self, printed: Program) -> Text {
 
   "Take them {way} past {@distance.abs().with_noun("group", "groups")}, to {goal}."
 }
-
-pub const any_order = "Jobs may be done in any order. Within a job, keep to the order."
-
-// `jobs` has the slips that are left of each job.
-pub fn message(printed: Program, jobs: [List<Numbered>]) -> Text {
-  unfinished = jobs.filter(job => not job.is_empty())
-  if unfinished.is_empty() { return "{printed.title}: no moves are left to make" }
-
-  var text = "{printed.title}: moves to make\n{any_order}"
-  for job in unfinished {
-    text += "\n\n——— A job of {job.size.with_noun("move", "moves")} ———"
-    for it in job {
-      text += "\n\nMove {it.number}: {printed.label(it.slip.move.group)}"
-      text += "\n{it.slip.where_to_find(printed)}\n{it.slip.where_to_go(printed)}"
-    }
-  }
-
-  text
-}

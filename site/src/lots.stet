@@ -1,0 +1,90 @@
+// The moves as one runner gets them: his jobs, with their numbers, and his void slips.
+import json { Json }
+import ./crew { Runner, RunnerId }
+import ./program { Program }
+import ./slips { Numbered, Slip }
+
+// A slip on a sheet, and what the sheet called its group, which may have been deleted since.
+pub data Issued { numbered: Numbered, label: Text }
+
+pub Issued is Json
+
+// A move's number, and why it has it. One that was ticked off before it was handed out may have
+// lost its number to another, if it was undone or cleared away for a while.
+pub type Standing = made(Int?) | kept(Int) | new(Int)
+
+// `can_toggle` says that it's the next move of its job, or has the job's last tick.
+pub data Card { job: Size, runner: RunnerId, slip: Slip, standing: Standing, can_toggle: Bool }
+
+pub fn Card.number(self) -> Int? {
+  match @standing {
+    :made(number) => number
+    :kept(number) | :new(number) => number
+  }
+}
+
+pub fn Card.to_make(self) -> Numbered? {
+  if @standing is :kept(number) | :new(number) { Numbered { number, slip: @slip } } else { none }
+}
+
+// The cards are in listed order, so each job's are together.
+pub data Lot { runner: Runner, cards: List<Card>, void: List<Issued> }
+
+pub fn Lot.jobs(self) -> List<List<Card>> { @cards.group_by(card => card.job).values() }
+
+pub fn Lot.left(self) -> List<Numbered> { @cards.filter_map(card => card.to_make()) }
+
+pub fn Lot.needs_sheet(self) -> Bool { not (@left().is_empty() and @void.is_empty()) }
+
+pub fn Lot.has_news(self) -> Bool {
+  not @void.is_empty() or @cards.any(card => card.standing is :new(_))
+}
+
+// A sentence that names the void slips, if there are any.
+pub fn Lot.void_warning(self) -> Text? {
+  if @void.is_empty() { return none }
+  named = @void.map(issued => "Move {issued.numbered.number} ({issued.label})")
+  "Void, and not to be made: {named.join(", ")}."
+}
+
+// The same for the new moves.
+pub fn Lot.new_warning(self) -> Text? {
+  named =
+    @cards.filter_map(card => if card.standing is :new(number) { "Move {number}" } else { none })
+  if named.is_empty() { none } else { "New: {named.join(", ")}." }
+}
+
+pub const any_order = "Jobs may be done in any order. Within a job, keep to the order."
+
+pub fn Lot.message(self, printed: Program) -> Text {
+  if @left().is_empty() {
+    return "{printed.title}: no moves are left for {@runner.name}"
+  }
+
+  var text = "{printed.title}: moves for {@runner.name}\n{any_order}"
+  for job in @jobs() {
+    left = job.filter_map(card => card.to_make())
+    if left.is_empty() { continue }
+    text += "\n\n——— A job of {left.size.with_noun("move", "moves")} ———"
+    for it in left {
+      text += "\n\nMove {it.number}: {printed.label(it.slip.move.group)}"
+      text += "\n{it.slip.where_to_find(printed)}\n{it.slip.where_to_go(printed)}"
+    }
+  }
+
+  text
+}
+
+// These lots, with the void slips of the `earlier` ones for each runner who has none now.
+pub fn with_void_of(lots: [Lot], earlier: [Lot]) -> List<Lot> {
+  var all: List<Lot> = lots
+  for before in earlier.filter(lot => not lot.void.is_empty()) {
+    if all.find_where(lot => lot.runner.id == before.runner.id) is some(at) {
+      if all[at].void.is_empty() { all[at].void = before.void }
+    } else {
+      all.push(Lot { ..before, cards: [] })
+    }
+  }
+
+  all
+}
