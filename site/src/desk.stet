@@ -168,6 +168,15 @@ pub fn rename_runner(id: RunnerId, name: Str) { change(it => it.crew.rename(id, 
 
 pub fn remove_runner(id: RunnerId) { change(it => it.crew.remove(id)) }
 
+// Gives a runner the job that moves this group.
+pub fn give(group: Id, runner: RunnerId) {
+  read_again()
+  (shown, plan) = (copy @morning, copy @settled)
+  @saved_ledgers.change(it => it.get_or_insert(shown.serial, Ledger()).fix_sharing(shown, plan))
+  ledger = copy @handed_out
+  change(it => ledger.give(edit it, group, runner))
+}
+
 pub fn order_the_rest() {
   ids = copy @undecided
   change(it => for id in ids { it.rule(id, :corrected) })

@@ -5,7 +5,7 @@ import json { Json }
 import ./announcements { Announcement, announcement_for }
 import ./crew { Runner, RunnerId, first_runner }
 import ./lots { Card, Issued, Lot, Standing }
-import ./moves { places_in }
+import ./moves { Id, places_in }
 import ./parade { Parade }
 import ./settle { Settlement }
 import ./sharing { Sharing }
@@ -174,9 +174,19 @@ pub fn Ledger.outdated(self, lots: [Lot]) -> List<Lot> {
   if @sheets.is_empty() { [] } else { lots.filter(lot => lot.has_news()) }
 }
 
+pub fn Ledger.fix_sharing(edit self, morning: Parade, settled: Settlement) {
+  @sharing.fix(morning.crew, morning.movers(settled))
+}
+
+// Gives a runner the job that moves this group. Call `fix_sharing` first.
+pub fn Ledger.give(self, edit morning: Parade, group: Id, runner: RunnerId) {
+  jobs = morning.movers(morning.settlement())
+  @sharing.give(edit morning.crew, jobs, group, runner)
+}
+
 pub fn Ledger.hand_out_sheet(edit self, morning: Parade, settled: Settlement, runner: RunnerId) {
   lot = @lots(morning, settled).first_where(it => it.runner.id == runner) else return
-  @sharing.fix(morning.crew, morning.movers(settled))
+  @fix_sharing(morning, settled)
   @sharing.note_sheet(runner, lot.left().map(it => it.slip.move.group))
 
   // A printed sheet shows the ticked moves too, struck through.

@@ -74,3 +74,10 @@ pub fn with_anna_and_ben(take tab: BrowserTab) -> BrowserTab {
   add_runner(tab, "Ben")
   tab
 }
+
+// Gives away the job whose first move is for this group.
+pub fn give_job(tab: BrowserTab, label: Str, name: Str) {
+  go_to(tab, "Runners")
+  tab.click("Give the job of {label} to…")
+  tab.click(css("[role=menuitem]", text: name))
+}

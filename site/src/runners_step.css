@@ -5,7 +5,8 @@
 .parade { display: none; font-size: 0.85rem; }
 
 .job { margin-bottom: 1rem; padding-inline-start: 0.6rem; border-inline-start: 4px solid var(--stays); }
-.job h4 { margin: 0 0 0.4rem; color: var(--muted-foreground); font: 600 0.85rem var(--font-sans); break-after: avoid; }
+.job > header { display: flex; align-items: center; justify-content: space-between; margin-bottom: 0.3rem; break-after: avoid; }
+.job h4 { margin: 0; color: var(--muted-foreground); font: 600 0.85rem var(--font-sans); }
 
 .slips { display: grid; gap: 0.6rem; margin: 0; padding: 0; list-style: none; }
 

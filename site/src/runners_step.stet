@@ -1,5 +1,6 @@
 // The runners' instructions, which are ticked off as the runners report back.
 import icons { Icon }
+import widgets/menus
 import ./crew { RunnerId, max_runners }
 import ./desk
 import ./handout { CopyButton, PrintButton, copy_out, with_warning }
@@ -107,8 +108,24 @@ action copy_sheet(runner: RunnerId) {
 }
 
 view Job(cards: [Card]) {
+  first = cards.first() else return
+  group = first.slip.move.group
+
   <div class="job">
-    <h4>"A job of {cards.size.with_noun("move", "moves")}"</h4>
+    <header>
+      <h4>"A job of {cards.size.with_noun("move", "moves")}"</h4>
+      if desk.crew.runners.size > 1 {
+        <menus.Menu
+          class="ghost small"
+          aria-label="Give the job of {desk.printed.label(group)} to…"
+        >
+          view label() { "Give to…" }
+          for runner in desk.crew.runners.filter(it => it.id != first.runner) {
+            <menus.MenuItem on.click={desk.give(group, runner.id)}>{runner.name}</menus.MenuItem>
+          }
+        </menus.Menu>
+      }
+    </header>
     <ol class="slips">
       for card in cards key card.slip.move.group { <SlipCard card={card}/> }
     </ol>

@@ -2,7 +2,8 @@
 import test_tabs { BrowserTab, css, open_tab }
 import ./helpers { walkers }
 import ./page_helpers {
-  add_runner, drawn_street, go_to, open_with, remove_runner, rename_runner, with_anna_and_ben,
+  add_runner, drawn_street, give_job, go_to, open_with, remove_runner, rename_runner,
+  with_anna_and_ben,
 }
 
 with test_tabs
@@ -83,6 +84,42 @@ test "a new plan for one runner's job leaves the other's sheet good" {
   go_to(tab, "Decide")
   tab.click("Reopen Narrenschiff")
   expect tab.count(css(".outdated")) == 0
+}
+
+test "a job that's given away is void for one runner and new for the other" {
+  tab = open_handed_out()
+  give_job(tab, "No. 3 Pänz vum Veedel", "Ben")
+  if each(false, true) { tab.reload() }
+  expect notice(tab) == ["Anna: {one_void}", "Ben: New: Move 6."]
+  expect lots_in(tab) == ["Anna", "Ben 6:3 | 2:7 3:8 4:10 5:13"]
+  copy_for(tab, "Ben")
+  expect notice(tab) == ["Anna: {one_void}"]
+  last = copy_for(tab, "Anna")
+  expect last.starts_with(one_void) and moves_on(last).is_empty() and notice(tab).is_empty()
+}
+
+test "a giving fixes the sharing, and can be undone until the job is on a sheet" {
+  tab = with_anna_and_ben(open_tab("/"))
+  give_job(tab, "No. 3 Pänz vum Veedel", "Ben")
+  tab.click("Undo")
+  expect lots_in(tab) == ["Anna 1:3", "Ben 2:7 3:8 4:10 5:13"]
+  give_job(tab, "No. 7 Decke Trumm", "Anna")
+  add_runner(tab, "Cleo")
+  expect lots_in(tab) == ["Anna 1:3 | 2:7 3:8 4:10 5:13", "Ben", "Cleo"]
+  copy_for(tab, "Anna")
+  for _ in 0..2 { tab.click("Undo") }
+  expect lots_in(tab) == ["Anna 1:3 | 2:7 3:8 4:10 5:13", "Ben"] and notice(tab).is_empty()
+}
+
+test "a move that one runner has made isn't printed for another who gets its job" {
+  tab = open_handed_out()
+  for number in 1..=2 { tab.click("Move {number} is done") }
+  give_job(tab, "No. 7 Decke Trumm", "Anna")
+  expect lots_in(tab) == ["Anna 1:3 | 2:7 6:8 7:10 8:13", "Ben"]
+  tab.set_printing(true)
+  expect ["Pänz vum Veedel", "Decke Trumm"].filter(
+    name => tab.is_visible(css(".slip .name", text: name))
+  ) == ["Pänz vum Veedel"]
 }
 
 test "a removed runner's slips are void until he has had a last sheet that says so" {
@@ -182,4 +219,7 @@ test "twelve runners with long names fit a phone" {
   for number in 3..=12 { add_runner(tab, "Runner {number}") }
   remove_runner(tab, "Anna")
   expect notice(tab).size == 2 and not tab.overflows_horizontally(css("html"))
+  tab.click("Give the job of No. 7 Decke Trumm to…")
+  expect not tab.overflows_horizontally(css("html"))
+    and tab.bounding_box(css("[role=menu]")).width <= 360.0
 }

@@ -1,12 +1,14 @@
 // Which runner has each job. Here a job is just the groups that it moves, in order.
 import json { Json }
-import ./crew { Crew, RunnerId }
+import ./crew { Crew, Holding, RunnerId }
 import ./moves { Id }
 
 // Like the sheets, this can't be undone.
 pub type Sharing {
-  // The runner who last had each group. It's none until the sharing is fixed.
-  held: Map<Id, RunnerId>? = none,
+  // Who last had each group, leaving givings aside. It's none until the sharing is fixed.
+  held: Map<Id, Holding>? = none,
+  // How many sheets have been handed out.
+  turn: Int = 0,
 }
 
 pub Sharing is Json
@@ -31,12 +33,18 @@ pub fn Sharing.runners_for(self, crew: Crew, jobs: [List<Id>]) -> List<RunnerId>
 
 // The runner of the job's first group that has one.
 fn Sharing.own_runner(self, crew: Crew, job: [Id]) -> RunnerId? {
-  job.filter_map(group => @last_runner(group)).first_where(runner => crew.has(runner))
+  job.filter_map(group => @last_runner(crew, group)).first_where(runner => crew.has(runner))
 }
 
-fn Sharing.last_runner(self, group: Id) -> RunnerId? { (try @held).get(group) }
+fn Sharing.last_runner(self, crew: Crew, group: Id) -> RunnerId? {
+  given = crew.given.get(group)
+  held = (try @held).get(group) else return given?.runner
+  if given is some(gift) and gift.turn >= held.turn { gift.runner } else { held.runner }
+}
 
-pub fn Sharing.runners(self) -> List<RunnerId> { (@held else return []).values() }
+pub fn Sharing.runners(self) -> List<RunnerId> {
+  (@held else return []).values().map(it => it.runner)
+}
 
 // Gives each job's lot, counting from 0. No lot has more moves than the busiest has to.
 fn deal(sizes: [Size], lot_count: Size) -> List<Size> {
@@ -66,9 +74,9 @@ fn fill_up(sizes: [Size], limit: Int) -> List<Size> {
 // Keeps the jobs as they were dealt, unless the sharing is fixed already.
 pub fn Sharing.fix(edit self, crew: Crew, jobs: [List<Id>]) {
   if @held is not none { return }
-  var held = Map<Id, RunnerId>()
+  var held = Map<Id, Holding>()
   for at, runner in @runners_for(crew, jobs) {
-    for group in jobs[at] { held[group] = runner }
+    for group in jobs[at] { held[group] = Holding { runner, turn: @turn } }
   }
 
   @held = held
@@ -76,7 +84,22 @@ pub fn Sharing.fix(edit self, crew: Crew, jobs: [List<Id>]) {
 
 // Records that a runner's sheet has these groups' moves.
 pub fn Sharing.note_sheet(edit self, runner: RunnerId, groups: [Id]) {
-  var held = @held else Map<Id, RunnerId>()
-  for group in groups { held[group] = runner }
+  @turn += 1
+  var held = @held else Map<Id, Holding>()
+  for group in groups { held[group] = Holding { runner, turn: @turn } }
   @held = held
+}
+
+// Gives a runner the job that moves this group. The sharing has to have been fixed.
+pub fn Sharing.give(self, edit crew: Crew, jobs: [List<Id>], group: Id, runner: RunnerId) {
+  at = jobs.find_where(job => job.has(group)) else return
+  if not crew.has(runner) { return }
+
+  // The next job would go along with this one, if it had no runner of its own.
+  if jobs.get(at + 1) is some(next) and @own_runner(crew, next) is none {
+    former = @runners_for(crew, jobs)[at]
+    for id in next { crew.given[id] = Holding { runner: former, turn: @turn } }
+  }
+
+  for id in jobs[at] { crew.given[id] = Holding { runner, turn: @turn } }
 }

@@ -61,3 +61,20 @@ test "a removed runner's groups have none" {
   crew.remove(1)
   expect sharing.runners_for(crew, [[1], [4, 18], [5]]) == [2, 3, 3]
 }
+
+test "a giving changes no other job, even one that had its runner from that one" {
+  var (sharing, crew) = fixed()
+  jobs: List<List<Id>> = [[7], [10], [11], [15, 1]]
+  sharing.give(edit crew, jobs, 7, 1)
+  expect sharing.runners_for(crew, jobs) == [1, 2, 2, 3]
+  expect sharing.runners_for(crew, [[15], [1]]) == [3, 1]
+}
+
+test "of a giving and a sheet, the later counts" {
+  var (sharing, crew) = fixed()
+  sharing.give(edit crew, five_jobs, 8, 3)
+  sharing.note_sheet(1, [7, 8, 9])
+  expect sharing.runners_for(crew, five_jobs) == [1, 1, 1, 3, 3]
+  sharing.give(edit crew, five_jobs, 9, 2)
+  expect sharing.runners_for(crew, five_jobs) == [1, 1, 2, 3, 3]
+}
