@@ -1,14 +1,13 @@
 import random
 import ./helpers { parade_of, tick_first }
-import ./jobs { model_jobs }
-import ./mornings { apply, eventful_morning, random_event, random_start, shuffled_walkers }
-import ./moves { Move, after_moves }
+import ./mornings { eventful_morning }
+import ./moves { Move }
 import ./sample
 
 // The first runner's lot.
 fn lot_of(ledger: Ledger, morning: Parade) -> Lot { lots_of(ledger, morning)[0] }
 
-fn lots_of(ledger: Ledger, morning: Parade) -> List<Lot> {
+pub fn lots_of(ledger: Ledger, morning: Parade) -> List<Lot> {
   ledger.lots(morning, morning.settlement())
 }
 
@@ -20,13 +19,11 @@ fn tick(ledger: Ledger, edit morning: Parade) {
   morning.tick_off(lot_of(ledger, morning).left()[0])
 }
 
-fn made_in(lot: Lot) -> List<Card> { lot.cards.filter(card => card.standing is :made(_)) }
-
-fn numbered(card: Card) -> Numbered? { Numbered { number: try card.number(), slip: card.slip } }
-
 fn summary(ledger: Ledger, morning: Parade) -> Text {
   lot = lot_of(ledger, morning)
-  made = made_in(lot).map(it => if it.number() is some(number) { "{number}" } else { "?" })
+  made = lot.cards
+    .filter(it => it.standing is :made(_))
+    .map(it => if it.number() is some(number) { "{number}" } else { "?" })
   left = lot.left().map(it => "{it.number}")
   void = lot.void.map(it => "{it.numbered.number}")
   "made {made.join(" ")}, left {left.join(" ")}, void {void.join(" ")}"
@@ -96,106 +93,6 @@ test "moves that an older page ticked off keep their numbers" {
   tick_first(edit morning, 2)
   hand_out(edit ledger, morning)
   expect summary(ledger, morning) == "made 1 2, left 3 4 5, void "
-}
-
-// The ticket's rule, as it's worded.
-data Model { sheet: List<Numbered>? = none, ever: List<Numbered> = [] }
-
-// A state that Undo can go back to, with the ticks that led to it.
-data State { morning: Parade, ticked: List<Numbered> = [] }
-
-fn Model.left(self, state: State) -> List<Numbered> {
-  morning = state.morning
-  planned = morning.settlement().moves
-  all = slips_for(morning.start, planned)
-  var found = List<Numbered>(), number = 0
-  for job in model_jobs(morning) {
-    var rest = @sheet else List<Numbered>()
-    for slip in all.filter(it => job.has(it.move) and morning.moves_left(planned).has(it.move)) {
-      if rest.find_where(it => it.slip == slip and not state.ticked.has(it)) is some(at) {
-        found.push(rest[at])
-        rest.remove_range(0, at + 1)
-        continue
-      }
-
-      rest.clear()
-      number += 1
-      while (@ever + state.ticked).any(it => it.number == number) { number += 1 }
-      found.push(Numbered { number, slip })
-    }
-  }
-
-  found
-}
-
-fn check_against(model: Model, ledger: Ledger, state: State) {
-  (morning, left) = (state.morning, model.left(state))
-  orders = lot_of(ledger, morning)
-  is_outdated = not ledger.outdated([orders]).is_empty()
-  unticked = (model.sheet else List<Numbered>()).filter(it => not state.ticked.has(it))
-  expect orders.left() == left
-  expect orders.void.map(it => it.numbered) == unticked.filter(it => not left.has(it))
-  expect is_outdated == (model.sheet is not none and Set.of(unticked) != Set.of(left))
-
-  // Neither harm happens, and no two slips on the page have the same number.
-  shown = orders.cards.filter_map(numbered)
-  expect shown.all(
-    it => (shown + model.ever).all(other => it.number != other.number or it == other)
-  )
-  expect Set.of(shown).size == shown.size
-  if model.sheet is not none and not is_outdated {
-    expect after_moves(morning.street(), unticked.map(it => it.slip.move))
-      == morning.settlement().lineup
-  }
-}
-
-test "the numbers follow the rule, through any events, clearing and going back" {
-  set_time_limit(2m)
-  for seed in 0..300 {
-    var rng = random.new(seed), ledger = Ledger(), model = Model {}
-    var state = State {
-      morning: if seed % 2 == 0 { random_start(edit rng) } else { shuffled_walkers(edit rng) },
-    }
-
-    var past: List<State> = [state]
-    for _ in 0..40 {
-      match rng.below(20) {
-        0..=3 => {
-          left = model.left(state)
-          model.ever += left + made_in(lot_of(ledger, state.morning)).filter_map(numbered)
-          model.sheet = left
-          hand_out(edit ledger, state.morning)
-          expect model.left(state) == left
-        }
-        4..=6 => state = past[rng.below(past.size)]
-        7 => state = State {
-          morning: state.morning.cleared(ledger.held()),
-          ticked: state.ticked.filter(it => model.sheet?.has(it) else false),
-        }
-        else => match random_event(state.morning, edit rng) {
-          :ticked(at) => {
-            move = state.morning.settlement().moves[at]
-            reported =
-              model.left(state).first_where(it => it.slip.move == move) else panic("no slip")
-            state.ticked.push(reported)
-            state.morning.tick_off(reported)
-          }
-          :unticked(at) => {
-            move = state.morning.settlement().moves[at]
-            last = state.ticked.find_last_where(it => it.slip.move == move) else panic("no tick")
-            _ = state.ticked.remove(last)
-            state.morning.untick(move)
-          }
-          event => apply(edit state.morning, event)
-        }
-      }
-
-      past.push(state)
-      check_against(model, ledger, state)
-    }
-
-    expect json.decode<Ledger>(json.encode(ledger)) == ledger
-  }
 }
 
 test "the announcer's list is out of date if only a cue or only an absence differs" {

@@ -30,13 +30,17 @@ fn busiest(sizes: [Size], lots: [Size]) -> Int {
   loads.values().max() else 0
 }
 
+pub fn best_deal(sizes: [Size], lot_count: Size) -> List<Size> {
+  deals = all_deals(sizes.size, 0, lot_count)
+  deals.min_by(lots => (busiest(sizes, lots), lots)) else panic("there's a deal")
+}
+
 test "of the deals that spare the busiest most, it's the one that favors the earlier runners" {
   for seed in 0..500 {
     var rng = random.new(seed)
     sizes = List.filled_by(rng.below(8), _ => Size(rng.between(1, 6)))
     count = Size(rng.between(1, 5))
-    best = all_deals(sizes.size, 0, count).min_by(lots => (busiest(sizes, lots), lots))
-    expect deal(sizes, count) == best
+    expect deal(sizes, count) == best_deal(sizes, count)
   }
 }
 

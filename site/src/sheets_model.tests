@@ -1,0 +1,240 @@
+// The rules for sharing, numbers and void slips as the tickets word them, on random mornings.
+import json
+import random { Rng }
+import ./crew { RunnerId }
+import ./jobs { model_jobs }
+import ./ledger { Ledger, lots_of }
+import ./lots { Card }
+import ./mornings { apply, random_event, random_start, shuffled_walkers }
+import ./moves { Id, after_move }
+import ./parade { Parade }
+import ./sharing { best_deal }
+import ./slips { Numbered, slips_for }
+
+data Had { group: Id, runner: RunnerId, time: Int }
+
+// A state that Undo can go back to, with the ticks and givings that led to it.
+data State { morning: Parade, ticked: List<Numbered> = [], given: List<Had> = [] }
+
+// The slips that are left of a job.
+data Job { runner: RunnerId, left: List<Numbered> }
+
+// All that can't be undone.
+data Model {
+  is_fixed: Bool = false,
+  had: List<Had> = [],
+  // Each runner's last sheet, with its jobs set apart.
+  sheets: Map<RunnerId, List<List<Numbered>>> = Map(),
+  ever: List<(Numbered, RunnerId)> = [],
+}
+
+fn groups_of(morning: Parade) -> List<List<Id>> {
+  model_jobs(morning).map(job => job.map(move => move.group))
+}
+
+fn Model.own_runner(self, state: State, job: [Id]) -> RunnerId? {
+  for group in job {
+    last = (@had + state.given).filter(it => it.group == group).max_by(it => it.time) else continue
+    if state.morning.crew.has(last.runner) { return last.runner }
+  }
+
+  none
+}
+
+fn Model.runners(self, state: State) -> List<RunnerId> {
+  (jobs, crew) = (groups_of(state.morning), state.morning.crew.runners)
+  if not @is_fixed {
+    return best_deal(jobs.map(it => it.size), crew.size).map(at => crew[at].id)
+  }
+
+  var runners = List<RunnerId>(), before = crew[0].id
+  for job in jobs {
+    before = @own_runner(state, job) else before
+    runners.push(before)
+  }
+
+  runners
+}
+
+fn Model.unticked(self, state: State, runner: RunnerId) -> List<Numbered> {
+  (@sheets.get(runner) else return []).flat_map(job => job.filter(it => not state.ticked.has(it)))
+}
+
+fn Model.jobs(self, state: State) -> List<Job> {
+  (morning, runners) = (state.morning, @runners(state))
+  planned = morning.settlement().moves
+  to_make = slips_for(morning.start, planned).filter(it => morning.moves_left(planned).has(it.move))
+  used = (@ever.map(it => it.0) + state.ticked).map(it => it.number)
+  var jobs = List<Job>(), number = 0
+  for place, job in model_jobs(morning) {
+    var rest = @unticked(state, runners[place]), left = List<Numbered>()
+    for slip in to_make.filter(it => job.has(it.move)) {
+      if rest.find_where(it => it.slip == slip) is some(at) {
+        left.push(rest[at])
+        rest.remove_range(0, at + 1)
+        continue
+      }
+
+      rest.clear()
+      number += 1
+      while used.has(number) { number += 1 }
+      left.push(Numbered { number, slip })
+    }
+
+    jobs.push(Job { runner: runners[place], left })
+  }
+
+  jobs
+}
+
+fn Model.fix(edit self, state: State) {
+  if @is_fixed { return }
+  for at, runner in @runners(state) {
+    @had += groups_of(state.morning)[at].map(group => Had { group, runner, time: -1 })
+  }
+
+  @is_fixed = true
+}
+
+fn numbered(card: Card) -> Numbered? { Numbered { number: try card.number(), slip: card.slip } }
+
+fn hand_out(edit model: Model, edit ledger: Ledger, state: State, time: Int, edit rng: Rng) {
+  before = model.jobs(state)
+  all = lots_of(ledger, state.morning)
+  for lot in if rng.chance(0.5) { all } else { rng.sample(all, 1) } {
+    runner = lot.runner.id
+    jobs = before.filter(job => job.runner == runner).map(job => job.left)
+    model.fix(state)
+    model.sheets[runner] = jobs
+    for job in jobs {
+      model.had += job.map(it => Had { group: it.slip.move.group, runner, time })
+    }
+
+    model.ever += lot.cards
+      .filter(it => not ledger.is_anothers(it))
+      .filter_map(numbered)
+      .map(it => (it, runner))
+    ledger.hand_out_sheet(state.morning, state.morning.settlement(), runner)
+  }
+
+  expect model.jobs(state) == before
+}
+
+fn give(edit model: Model, edit ledger: Ledger, edit state: State, time: Int, edit rng: Rng) {
+  jobs = groups_of(state.morning)
+  if jobs.is_empty() { return }
+  at = rng.below(jobs.size)
+  runner = rng.sample(state.morning.crew.runners, 1)[0].id
+  model.fix(state)
+  var expected = model.runners(state)
+  if jobs.get(at + 1) is some(next) and model.own_runner(state, next) is none {
+    state.given += next.map(group => Had { group, runner: expected[at + 1], time })
+  }
+
+  state.given += jobs[at].map(group => Had { group, runner, time })
+  ledger.fix_sharing(state.morning, state.morning.settlement())
+  ledger.give(edit state.morning, rng.sample(jobs[at], 1)[0], runner)
+  expected[at] = runner
+  expect model.runners(state) == expected
+}
+
+fn meet_event(model: Model, edit state: State, edit rng: Rng) {
+  planned = state.morning.settlement().moves
+  match random_event(state.morning, edit rng) {
+    :ticked(at) => {
+      left = model.jobs(state).flat_map(job => job.left)
+      reported = left.first_where(it => it.slip.move == planned[at]) else panic("no slip")
+      state.ticked.push(reported)
+      state.morning.tick_off(reported)
+    }
+    :unticked(at) => {
+      last = state.ticked.find_last_where(it => it.slip.move == planned[at]) else panic("no tick")
+      _ = state.ticked.remove(last)
+      state.morning.untick(planned[at])
+    }
+    event => apply(edit state.morning, event)
+  }
+}
+
+// The runners have only their sheets, and take up their jobs in any order.
+fn run_sheets(model: Model, state: State, edit rng: Rng) {
+  var jobs =
+    model.sheets.values().flat_map(it => it).map(job => job.filter(it => not state.ticked.has(it)))
+  var street = state.morning.street()
+  loop {
+    jobs.retain(job => not job.is_empty())
+    if jobs.is_empty() { break }
+    slip = jobs[rng.below(jobs.size)].remove(0).slip
+    expect slips_for(street, [slip.move]) == [slip]
+    street = after_move(street, slip.move)
+  }
+
+  expect street == state.morning.settlement().lineup
+}
+
+// Gives true if the sheets of several runners were good, and were run.
+fn check_against(model: Model, ledger: Ledger, state: State, edit rng: Rng) -> Bool {
+  (all, jobs) = (lots_of(ledger, state.morning), model.jobs(state))
+  var named = Set<RunnerId>()
+  for runner in state.morning.crew.runners.map(it => it.id) + model.sheets.keys() {
+    his = jobs.filter(job => job.runner == runner)
+    (left, unticked) = (his.flat_map(job => job.left), model.unticked(state, runner))
+    if not model.sheets.is_empty() and Set.of(left) != Set.of(unticked) { named.add(runner) }
+    lot = all.first_where(it => it.runner.id == runner) else {
+      expect unticked.is_empty() and not state.morning.crew.has(runner)
+      continue
+    }
+
+    expect lot.jobs().map(job => job.filter_map(it => it.to_make())) == his.map(job => job.left)
+    expect lot.void.map(it => it.numbered) == unticked.filter(it => not left.has(it))
+  }
+
+  expect Set.of(ledger.outdated(all).map(lot => lot.runner.id)) == named
+
+  // No number has two moves, on the page or on any sheet, or has gone to two runners.
+  shown = all.flat_map(lot => lot.cards.filter_map(numbered))
+  expect Set.of(shown.map(it => it.number)).size == shown.size
+  for (it, runner) in model.ever {
+    expect shown.all(other => other.number != it.number or other == it)
+    expect model.ever.all(other => other.0.number != it.number or other == (it, runner))
+  }
+
+  if model.sheets.is_empty() or not named.is_empty() { return false }
+  run_sheets(model, state, edit rng)
+  all.count(lot => lot.needs_sheet()) > 1
+}
+
+test "the sheets follow the rules, through any events, runners, clearing and going back" {
+  set_time_limit(3m)
+  var shared_runs = 0
+  for seed in 0..600 {
+    var rng = random.new(seed), ledger = Ledger(), model = Model {}
+    start = if seed % 2 == 0 { random_start(edit rng) } else { shuffled_walkers(edit rng) }
+    var state = State { morning: start }
+    for number in 0..rng.below(4) { state.morning.crew.add("Early {number}") }
+    var past: List<State> = [state]
+    for time in 0..50 {
+      match rng.below(25) {
+        0..=4 => hand_out(edit model, edit ledger, state, time, edit rng)
+        5..=7 => state = past[rng.below(past.size)]
+        8 => {
+          held = model.sheets.keys().flat_map(runner => model.sheets[runner].flat_map(it => it))
+          state.morning = state.morning.cleared(ledger.held())
+          state.ticked.retain(it => held.has(it))
+        }
+        9 | 10 => give(edit model, edit ledger, edit state, time, edit rng)
+        11 => state.morning.crew.add("Late {time}", above: ledger.highest_runner())
+        12 => state.morning.crew.remove(rng.sample(state.morning.crew.runners, 1)[0].id)
+        else => meet_event(model, edit state, edit rng)
+      }
+
+      past.push(state)
+      if check_against(model, ledger, state, edit rng) { shared_runs += 1 }
+    }
+
+    expect json.decode<Ledger>(json.encode(ledger)) == ledger
+    expect json.decode<Parade>(json.encode(state.morning)) == state.morning
+  }
+
+  expect shared_runs > 300
+}
