@@ -1,56 +1,66 @@
 // Plays random mornings on the page, with runners who hold on to every sheet that they're sent.
 import random { Rng }
 import test_tabs { BrowserTab, css }
-import ./jobs { model_jobs }
-import ./mornings { random_event, random_start }
-import ./moves { after_moves }
-import ./page_helpers { go_to, open_with, saved_in }
+import ./mornings { random_event, random_start, shuffled_walkers }
+import ./moves { after_move }
+import ./page_helpers { add_runner, give_job, go_to, open_with, remove_runner, saved_in }
 import ./parade { Parade }
 import ./played_page { is_offered, play }
 import ./slips { Slip, slips_for }
 
 data Runners {
-  // What each number has meant on any sheet.
-  meanings: Map<Int, Slip> = Map(),
-  last_sheet: List<Int>? = none,
+  // What each number has meant on any sheet, and who got it.
+  meanings: Map<Int, (Slip, Text)> = Map(),
+  // The numbers on each runner's last sheet.
+  last_sheets: Map<Text, List<Int>> = Map(),
   reported: Set<Int> = Set(),
 }
 
-fn listed_slips(morning: Parade) -> List<Slip> {
-  all = slips_for(morning.start, morning.settlement().moves)
-  model_jobs(morning).flat_map(job => all.filter(slip => job.has(slip.move)))
-}
-
-fn is_made(morning: Parade, slip: Slip) -> Bool {
-  morning.moves_made(morning.settlement().moves).has(slip.move)
-}
+fn slips_of(morning: Parade) -> List<Slip> { slips_for(morning.start, morning.settlement().moves) }
 
 fn number_in(heading: Str) -> Int? { (try heading.strip_prefix("Move ")).cut(':').0.to_int() }
 
-fn Runners.receive(edit self, message: Str, morning: Parade) {
-  numbers = message.lines().filter_map(line => number_in(line))
-  left = listed_slips(morning).filter(slip => not is_made(morning, slip))
-  expect numbers.size == left.size
-  for at, number in numbers { expect @meanings.get_or_insert(number, left[at]) == left[at] }
+fn Runners.receive(edit self, name: Str, message: Str, morning: Parade) {
+  var numbers = List<Int>()
+  for line in message.lines() {
+    number = number_in(line) else continue
+    slip = slips_of(morning)
+        .first_where(it => line.ends_with(": {morning.printed.label(it.move.group)}"))
+      else panic("the group has no move")
+    expect @meanings.get_or_insert(number, (slip, name)) == (slip, name)
+    numbers.push(number)
+  }
 
-  @last_sheet = numbers
+  @last_sheets[name] = numbers
 }
 
-fn Runners.check(edit self, tab: BrowserTab, morning: Parade) {
-  numbers = tab.texts(css(".stub")).map(stub => number_in(stub))
+// Gives true if there was no notice.
+fn Runners.check(edit self, tab: BrowserTab, morning: Parade, edit rng: Rng) -> Bool {
+  (stubs, names) = (tab.texts(css(".stub")), tab.texts(css(".slip .name")))
+  expect stubs.size == slips_of(morning).size
   var left = List<Int>()
-  for at, slip in listed_slips(morning) {
-    number = numbers[at] else continue
-    expect (@meanings.get(number) else slip) == slip
-    if is_made(morning, slip) { @reported.add(number) } else { left.push(number) }
+  for at, slip in slips_of(morning) {
+    row = names.find(morning.printed.group(slip.move.group).name) else panic("it has no slip")
+    number = number_in(stubs[row]) else continue
+    expect (@meanings.get(number)?.0 else slip) == slip
+    if morning.made.has(at) { @reported.add(number) } else { left.push(number) }
   }
 
   // Undo can take a tick back, so a slip that was reported done may be on the page to make again.
-  if tab.is_visible(css(".outdated.runners")) { return }
-  sheet = @last_sheet else return
-  unticked = sheet.filter(it => left.has(it) or not @reported.has(it))
-  expect after_moves(morning.street(), unticked.map(number => @meanings[number].move))
-    == morning.settlement().lineup
+  if tab.is_visible(css(".outdated.runners")) { return false }
+  var sheets =
+    @last_sheets.values().map(sheet => sheet.filter(it => left.has(it) or not @reported.has(it)))
+  var street = morning.street()
+  loop {
+    sheets.retain(sheet => not sheet.is_empty())
+    if sheets.is_empty() { break }
+    slip = @meanings[sheets[rng.below(sheets.size)].remove(0)].0
+    expect slips_for(street, [slip.move]) == [slip]
+    street = after_move(street, slip.move)
+  }
+
+  expect street == morning.settlement().lineup
+  true
 }
 
 fn click_if_offered(tab: BrowserTab, step: Str, button: Str) -> ignorable Bool {
@@ -60,16 +70,29 @@ fn click_if_offered(tab: BrowserTab, step: Str, button: Str) -> ignorable Bool {
   true
 }
 
-fn send_sheet(tab: BrowserTab, edit runners: Runners) {
-  if click_if_offered(tab, "Runners", "Copy as a message to Runner 1") {
-    runners.receive(tab.copied() else "", saved_in(tab))
+// Each runner gets his by this chance.
+fn send_sheets(tab: BrowserTab, edit runners: Runners, chance: F64, edit rng: Rng) {
+  go_to(tab, "Runners")
+  for label in tab.texts(css(".runner h3")) {
+    if rng.chance(chance) and click_if_offered(tab, "Runners", "Copy as a message to {label}") {
+      runners.receive(label.replace(" (removed)", ""), tab.copied() else "", saved_in(tab))
+    }
   }
+}
+
+fn give_any_job(tab: BrowserTab, morning: Parade, edit rng: Rng) {
+  job = rng.choice(morning.movers(morning.settlement())) else return
+  runner = rng.sample(morning.crew.runners, 1)[0]
+  label = morning.printed.label(job[0])
+  go_to(tab, "Runners")
+  his = tab.texts(css(".runner[aria-label='{runner.name}'] .slip .name"))
+  if not his.has(morning.printed.group(job[0]).name) { give_job(tab, label, runner.name) }
 }
 
 fn take_turn(tab: BrowserTab, edit runners: Runners, edit rng: Rng) {
   morning = saved_in(tab)
-  match rng.below(20) {
-    0..=3 => send_sheet(tab, edit runners)
+  match rng.below(24) {
+    0..=3 => send_sheets(tab, edit runners, 0.8, edit rng)
     4..=6 => click_if_offered(tab, "Runners", "Undo")
     7 => click_if_offered(tab, "Runners", "Redo")
     8 => click_if_offered(tab, "Lineup", "Clear the street")
@@ -77,23 +100,36 @@ fn take_turn(tab: BrowserTab, edit runners: Runners, edit rng: Rng) {
       tab.reload()
       click_if_offered(tab, "Lineup", "Bring it back")
     }
-    else => match random_event(morning, edit rng) {
-      event => if is_offered(morning, event) { play(tab, morning, event) }
+    10 | 11 => give_any_job(tab, morning, edit rng)
+    12 => add_runner(tab, "Helper {rng.below(1_000_000)}")
+    13 => if morning.crew.runners.size > 1 {
+      remove_runner(tab, rng.sample(morning.crew.runners, 1)[0].name)
+    }
+    else => {
+      event = random_event(morning, edit rng)
+      if is_offered(morning, event) { play(tab, morning, event) }
     }
   }
 }
 
-test "a number keeps its meaning, and a sheet that has no notice gives the lineup" with test_tabs {
+test "a number keeps its move and runner, and sheets with no notice give the lineup"
+    with test_tabs {
   set_time_limit(5m)
-  var rng = random.new(each(0..6)), runners = Runners {}
-  var start = random_start(edit rng)
+  seed = each(0..6)
+  var rng = random.new(seed), runners = Runners {}
+  var start = if seed % 2 == 0 { random_start(edit rng) } else { shuffled_walkers(edit rng) }
   while start.settlement().moves.size < 4 { start = random_start(edit rng) }
+  for number in 0..seed % 3 { start.crew.add("Early {number}") }
 
   tab = open_with(start)
-  send_sheet(tab, edit runners)
+  send_sheets(tab, edit runners, 1.0, edit rng)
+  expect runners.check(tab, start, edit rng)
   for _ in 0..30 {
     take_turn(tab, edit runners, edit rng)
     go_to(tab, "Runners")
-    runners.check(tab, saved_in(tab))
+    _ = runners.check(tab, saved_in(tab), edit rng)
   }
+
+  send_sheets(tab, edit runners, 1.0, edit rng)
+  expect runners.check(tab, saved_in(tab), edit rng)
 }

@@ -223,3 +223,16 @@ test "twelve runners with long names fit a phone" {
   expect not tab.overflows_horizontally(css("html"))
     and tab.bounding_box(css("[role=menu]")).width <= 360.0
 }
+
+test "two tabs can tick off different runners' jobs and send their sheets" {
+  one = with_anna_and_ben(open_tab("/"))
+  other = open_tab("/")
+  copy_for(one, "Ben")
+  copy_for(other, "Anna")
+  one.click("Move 2 is done")
+  other.click("Move 1 is done")
+  one.click("Move 3 is done")
+  for tab in [one, other] {
+    expect drawn_street(tab) == "1 2 3 4 5 6 7 8 9 11 14 13 10 15 16" and notice(tab).is_empty()
+  }
+}
