@@ -35,7 +35,7 @@ pub fn walkers(street: [Int]) -> Parade { parade_of("W".repeat(street.max() else
 pub fn tick_first(edit morning: Parade, count: Int) {
   all = slips_for(morning.start, morning.settlement().moves)
   for slip in all[..min(count, all.size)] {
-    morning.tick_off(Numbered { number: morning.ticks().size + 1, slip })
+    morning.tick_off(Numbered { number: morning.ticked_numbers().size + 1, slip })
   }
 }
 

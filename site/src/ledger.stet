@@ -5,11 +5,15 @@ import json { Json }
 import ./announcements { Announcement, announcement_for }
 import ./crew { Runner, RunnerId, first_runner }
 import ./lots { Card, Issued, Lot, Standing }
-import ./moves { Id, places_in }
-import ./parade { Parade }
+import ./moves { Id, Move, followed, has_no_repeats, places_in }
+import ./parade { Parade, are_in_turn, could_follow, jobs_can_interleave }
+import ./plan { moves_differ }
 import ./settle { Settlement }
 import ./sharing { Sharing }
 import ./slips { Numbered, Slip, slips_for }
+
+part good_sheets
+part proofs/ledger
 
 pub data Meaning { slip: Slip, runner: RunnerId }
 
@@ -89,6 +93,30 @@ pub fn Ledger.is_anothers(self, card: Card) -> Bool {
 
 // A card for each of the plan's moves, in its order.
 pub fn Ledger.cards(self, morning: Parade, settled: Settlement) -> List<Card> {
+  claim result.map(card => card.slip.move) == settled.moves
+  claim if slips_for(morning.start, settled.moves) returns all {
+    result.map(card => card.slip) == all
+  }
+
+  claim if morning.jobs(settled) returns jobs { result.map(card => card.job) == jobs }
+  claim every at, card in result { (card.standing is :made(_)) == morning.made.has(at) }
+
+  // Each job belongs whole to one runner, who hasn't been removed.
+  claim every card in result {
+    morning.crew.has(card.runner)
+      and every other in result { other.job != card.job or other.runner == card.runner }
+  }
+
+  // A number that was handed out never names a different move, or goes to a second runner.
+  claim every card in result { @is_fair_to(morning, card) }
+  claim every j, card in result {
+    every i, other in result {
+      if i != j and card.standing is :new(number) { other.number() != number }
+    }
+  }
+
+  claim @has_in_order(morning, result)
+
   all = slips_for(morning.start, settled.moves)
   jobs = morning.jobs(settled)
   runners = @sharing.runners_for(morning.crew, morning.movers(settled))
@@ -98,7 +126,7 @@ pub fn Ledger.cards(self, morning: Parade, settled: Settlement) -> List<Card> {
   fresh = places_in(all)
     .filter(at => not morning.made.has(at) and not is_kept[at])
     .sorted_by(at => jobs[at])
-  numbers = lowest_unused(@meanings.keys() + morning.ticks().map(tick => tick.number), fresh.size)
+  numbers = lowest_unused(@meanings.keys() + morning.ticked_numbers(), fresh.size)
   places_in(all).map(at => {
     standing: Standing = if morning.made.get(at) is some(tick) {
       is_lost = @meanings.get(tick.number) is some(meaning) and meaning.slip != all[at]
@@ -114,21 +142,87 @@ pub fn Ledger.cards(self, morning: Parade, settled: Settlement) -> List<Card> {
   })
 }
 
+pub spec fn Ledger.is_fair_to(self, morning: Parade, card: Card) -> Bool {
+  match card.standing {
+    :kept(number) => @meanings.get(number) == Meaning { slip: card.slip, runner: card.runner }
+    :new(number) =>
+      not @meanings.has(number) and not morning.has_ticked(Numbered { number, slip: card.slip })
+    :made(some(number)) => not @meanings.has(number) or @meanings[number].slip == card.slip
+    :made(none) => true
+  }
+}
+
+// Each move that keeps its number is an unticked slip on its runner's last sheet, and comes after
+// the others that are left of its job.
+pub spec fn Ledger.has_in_order(self, morning: Parade, cards: [Card]) -> Bool {
+  every j, card in cards {
+    if card.standing is :kept(number) {
+      held = @held_by(morning, card.runner)
+      held.find_where(it => it.numbered.slip == card.slip) is some(place)
+        and held[place].numbered.number == number
+        and every i in 0..j {
+          if cards[i].job == card.job and cards[i].standing is not :made(_) {
+            held.find_where(it => it.numbered.slip == cards[i].slip) is some(earlier)
+              and earlier < place
+          }
+        }
+    }
+  }
+}
+
+// The unticked slips on a runner's last sheet.
+pub spec fn Ledger.held_by(self, morning: Parade, runner: RunnerId) -> [Issued] {
+  sheet = @sheets.get(runner) else return []
+  sheet.slips.filter(issued => not morning.has_ticked(issued.numbered))
+}
+
 // Each runner's lot, and then those of the removed runners who have void slips.
 pub fn Ledger.lots(self, morning: Parade, settled: Settlement) -> List<Lot> {
-  cards = @cards(morning, settled)
-  removed = @sheets.keys().filter(id => not morning.crew.has(id)).map(id => {
-    Runner {
-      id,
-      name: morning.crew.removed.first_where(it => it.id == id)?.name else @sheets[id].name,
-    }
-  })
+  @lots_from(morning, @cards(morning, settled))
+}
 
-  morning.crew.runners.map(runner => @lot(morning, cards, runner))
-    + removed.map(runner => @lot(morning, cards, runner)).filter(lot => not lot.void.is_empty())
+fn Ledger.lots_from(self, morning: Parade, cards: [Card]) -> List<Lot> {
+  claim every lot in result { @is_lot_of(morning, cards, lot) }
+
+  // No runner is left out who has a job or a void slip.
+  claim every runner: RunnerId {
+    if morning.crew.has(runner) or not @held_by(morning, runner).is_empty() {
+      any lot in result { lot.runner.id == runner }
+    }
+  }
+
+  var found = morning.crew.runners.map(runner => @lot(morning, cards, runner))
+  for id, sheet in @sheets {
+    invariant every lot in found { @is_lot_of(morning, cards, lot) }
+    invariant every runner: RunnerId {
+      if morning.crew.has(runner)
+          or not (_rest.has(runner) or @held_by(morning, runner).is_empty()) {
+        any lot in found { lot.runner.id == runner }
+      }
+    }
+
+    if morning.crew.has(id) or @unticked(morning, id).is_empty() { continue }
+    name = morning.crew.removed.first_where(it => it.id == id)?.name else sheet.name
+    found.push(@lot(morning, cards, Runner { id, name }))
+  }
+
+  found
+}
+
+// The lot has just its runner's cards, and his unticked slips that none of those keeps are void.
+pub spec fn Ledger.is_lot_of(self, morning: Parade, cards: [Card], lot: Lot) -> Bool {
+  (every card in lot.cards { cards.has(card) and card.runner == lot.runner.id })
+    and (every card in cards { card.runner != lot.runner.id or lot.cards.has(card) })
+    and (every issued in lot.void { @held_by(morning, lot.runner.id).has(issued) })
+    and every issued in @held_by(morning, lot.runner.id) {
+      lot.void.has(issued)
+        != any card in lot.cards { card.standing == :kept(issued.numbered.number) }
+    }
 }
 
 fn Ledger.lot(self, morning: Parade, cards: [Card], runner: Runner) -> Lot {
+  claim result.runner == runner and @is_lot_of(morning, cards, result)
+
   his = cards.filter(card => card.runner == runner.id)
   void = @unticked(morning, runner.id).filter(issued => {
     not his.any(card => card.standing == :kept(issued.numbered.number))
@@ -139,14 +233,21 @@ fn Ledger.lot(self, morning: Parade, cards: [Card], runner: Runner) -> Lot {
 
 // He has crossed out the others. If one of those is needed again, it's a new move.
 fn Ledger.unticked(self, morning: Parade, runner: RunnerId) -> List<Issued> {
+  claim result == @held_by(morning, runner)
+
   sheet = @sheets.get(runner) else return []
   sheet.slips.filter(issued => not morning.has_ticked(issued.numbered))
 }
 
 // Says which moves keep their numbers. `found` has each one's place on the sheet, if it's there.
 fn match_up(morning: Parade, jobs: [Size], found: [Int?]) -> List<Bool> {
+  require jobs.size == found.size
+  claim result.size == found.size and is_matched(morning, jobs, found, result)
+
   var is_kept = List<Bool>()
   for at, place in found {
+    invariant is_kept.size == at and is_matched(morning, jobs, found, is_kept)
+
     earlier = places_in(is_kept).filter(it => jobs[it] == jobs[at] and not morning.made.has(it))
     is_kept.push(
       not morning.made.has(at)
@@ -158,10 +259,29 @@ fn match_up(morning: Parade, jobs: [Size], found: [Int?]) -> List<Bool> {
   is_kept
 }
 
+spec fn is_matched(morning: Parade, jobs: [Size], found: [Int?], is_kept: [Bool]) -> Bool {
+  is_kept.size <= found.size <= jobs.size and every j in 0..is_kept.size {
+    if is_kept[j] {
+      found[j] is some(here) and every i in 0..j {
+        if jobs[i] == jobs[j] and not morning.made.has(i) {
+          found[i] is some(there) and there < here
+        }
+      }
+    }
+  }
+}
+
 fn lowest_unused(used: [Int], count: Size) -> List<Int> {
+  claim result.size == count
+    and has_no_repeats(result)
+    and every number in result { not used.has(number) }
+
   taken = Set.of(used)
   var numbers = List<Int>(), next = 1
   while numbers.size < count {
+    invariant numbers.size <= count and has_no_repeats(numbers)
+    invariant every number in numbers { number < next and not used.has(number) }
+
     if not taken.has(next) { numbers.push(next) }
     next += 1
   }
@@ -171,10 +291,18 @@ fn lowest_unused(used: [Int], count: Size) -> List<Int> {
 
 // The lots that the runners' notice names.
 pub fn Ledger.outdated(self, lots: [Lot]) -> List<Lot> {
+  claim if result.is_empty() and not @sheets.is_empty() {
+    every lot in lots {
+      lot.void.is_empty() and every card in lot.cards { card.standing is not :new(_) }
+    }
+  }
+
   if @sheets.is_empty() { [] } else { lots.filter(lot => lot.has_news()) }
 }
 
 pub fn Ledger.fix_sharing(edit self, morning: Parade, settled: Settlement) {
+  claim identical(self, Ledger { ..old self, sharing: @sharing })
+
   @sharing.fix(morning.crew, morning.movers(settled))
 }
 
@@ -185,17 +313,56 @@ pub fn Ledger.give(self, edit morning: Parade, group: Id, runner: RunnerId) {
 }
 
 pub fn Ledger.hand_out_sheet(edit self, morning: Parade, settled: Settlement, runner: RunnerId) {
-  lot = @lots(morning, settled).first_where(it => it.runner.id == runner) else return
+  // His sheet is what the page showed, and nobody else's changes.
+  claim if (old self).lots(morning, settled) returns shown
+      and shown.first_where(it => it.runner.id == runner) is some(lot)
+      and lot.left() returns left {
+    @sheets.get(runner) is some(sheet) and sheet.slips.map(issued => issued.numbered) == left
+  }
+
+  claim every other: RunnerId {
+    other == runner or @sheets.get(other) == (old @sheets).get(other)
+  }
+
+  // No number changes its move or its runner.
+  claim every number, meaning in old @meanings { @meanings.get(number) == meaning }
+
+  cards = @cards(morning, settled)
+  lot = @lots_from(morning, cards).first_where(it => it.runner.id == runner) else return
+  prove every card in lot.cards { cards.has(card) and @is_fair_to(morning, card) }
   @fix_sharing(morning, settled)
   @sharing.note_sheet(runner, lot.left().map(it => it.slip.move.group))
 
   // A printed sheet shows the ticked moves too, struck through.
-  for card in lot.cards {
+  for at, card in lot.cards {
+    invariant identical(@sheets, old @sheets)
+    invariant every number, meaning in old @meanings { @meanings.get(number) == meaning }
+    invariant every i, it in lot.cards {
+      if it.standing is :new(number) {
+        if i < at {
+          @meanings.get(number) == Meaning { slip: it.slip, runner }
+        } else {
+          not @meanings.has(number) or @meanings.get(number) == Meaning { slip: it.slip, runner }
+        }
+      }
+    }
+
     number = card.number() else continue
     if not @meanings.has(number) { @meanings[number] = Meaning { slip: card.slip, runner } }
   }
 
-  slips = lot.left().map(numbered => {
+  prove every card in lot.cards {
+    if card.to_make() is some(it) {
+      @meanings.get(it.number) == Meaning { slip: it.slip, runner }
+    }
+  }
+
+  left = lot.left()
+  prove every it in left {
+    @meanings.get(it.number) == Meaning { slip: it.slip, runner }
+  }
+
+  slips = left.map(numbered => {
     Issued { numbered, label: morning.printed.label(numbered.slip.move.group) }
   })
 

@@ -32,7 +32,17 @@ pub data Lot { runner: Runner, cards: List<Card>, void: List<Issued> }
 
 pub fn Lot.jobs(self) -> List<List<Card>> { @cards.group_by(card => card.job).values() }
 
-pub fn Lot.left(self) -> List<Numbered> { @cards.filter_map(card => card.to_make()) }
+pub fn Lot.left(self) -> List<Numbered> {
+  claim every it in result {
+    any card in @cards { card.to_make() == it }
+  }
+
+  claim every card in @cards {
+    if card.to_make() is some(it) { result.has(it) }
+  }
+
+  @cards.filter_map(card => card.to_make())
+}
 
 pub fn Lot.needs_sheet(self) -> Bool { not (@left().is_empty() and @void.is_empty()) }
 

@@ -14,6 +14,8 @@ pub spec fn has_no_repeats(lineup: [Id]) -> Bool {
   }
 }
 
+pub spec fn groups_of(moves: [Move]) -> [Id] { moves.map(move => move.group) }
+
 // How many groups are ahead of this one. All of them are ahead of one that isn't there.
 pub fn place_of(lineup: [Id], group: Id) -> Size { lineup.find(group) else lineup.size }
 
@@ -21,7 +23,11 @@ pub fn ahead_of(lineup: [Id], group: Id) -> Id? { lineup.get(Int(try lineup.find
 
 pub fn next_after(lineup: [Id], group: Id) -> Id? { lineup.get((try lineup.find(group)) + 1) }
 
-pub fn places_in<T>(items: [T]) -> List<Size> { List.filled_by(items.size, at => Size(at)) }
+pub fn places_in<T>(items: [T]) -> List<Size> {
+  claim result.size == items.size and every at, place in result { place == at }
+
+  List.filled_by(items.size, at => Size(at))
+}
 
 // The move that leaves a group with this many others ahead of it.
 pub fn move_to(lineup: [Id], group: Id, place: Int) -> Move {
@@ -63,6 +69,8 @@ pub spec fn obeyed(lineup: [Id], move: Move) -> [Id] {
 }
 
 pub spec fn followed(lineup: [Id], moves: [Move]) -> [Id] {
+  claim result.size == lineup.size
+
   last = moves.last() else return lineup
   obeyed(followed(lineup, moves[..moves.size - 1]), last)
 }

@@ -1,13 +1,19 @@
 // All that the page knows about one parade morning, and the changes that the marshal can make.
 import json { Json }
 import ./crew { Crew }
-import ./jobs { jobs_for, listed }
-import ./moves { Id, Move, after_move, after_moves, followed, has_no_repeats, obeyed, places_in }
+import ./interleaving { ends_in_lineup, keeps_job_order, slip_stays_true }
+import ./jobs { are_joined, jobs_for, listed }
+import ./moves {
+  Id, Move, after_move, after_moves, followed, followed_in_parts, has_no_repeats, obeyed, places_in,
+}
+import ./plan { is_head_first, moves_differ }
 import ./printed_order { has_excuse, is_as_printed, is_pinned }
 import ./program { Group, Program, Role }
 import ./rulings { Ruling, Verdict, is_accepted, verdict_on }
 import ./settle { Settlement }
-import ./slips { Numbered, Slip, slips_for }
+import ./slips { Numbered, Slip, is_true, slips_for }
+
+part proofs/parade
 
 // A move that was ticked off, and the number that it had then. An older page kept no slips.
 pub data Tick { number: Int, slip: Slip? }
@@ -99,6 +105,8 @@ pub fn Parade.settlement(self) -> Settlement {
     not has_excuse(@printed, departures, result.blocked, id)
   })
 
+  claim is_head_first(@start, result.lineup, result.moves)
+
   settle.settle(@printed, @start, exceptions(@rulings))
 }
 
@@ -115,7 +123,24 @@ fn exceptions(given: [Ruling]) -> List<Ruling> {
 
 // Those of the planned moves that have been ticked off, in the plan's order.
 pub fn Parade.moves_made(self, planned: [Move]) -> List<Move> {
-  places_in(planned).filter(at => @made.has(at)).map(at => planned[at])
+  claim result == moves_at(planned, @made, planned.size)
+
+  var found = List<Move>()
+  for at, move in planned {
+    invariant found == moves_at(planned, @made, at)
+
+    if @made.has(at) { found.push(move) }
+  }
+
+  found
+}
+
+pub spec fn moves_at(planned: [Move], made: Map<Size, Tick>, end: Size) -> [Move] {
+  decreases end
+  claim if end <= planned.size and every at in 0..end { made.has(at) } { result == planned[..end] }
+
+  if end == 0 or end > planned.size { return [] }
+  moves_at(planned, made, end - 1) + if made.has(end - 1) { [planned[end - 1]] } else { [] }
 }
 
 pub fn Parade.moves_left(self, planned: [Move]) -> List<Move> {
@@ -289,6 +314,8 @@ pub fn Parade.supposing(self, id: Id, verdict: Verdict?) -> Settlement {
 
 // Each planned move's job.
 pub fn Parade.jobs(self, settled: Settlement) -> List<Size> {
+  claim are_joined(@start, settled.lineup, settled.moves, result)
+
   jobs_for(@start, settled.lineup, settled.moves)
 }
 
@@ -299,19 +326,46 @@ pub fn Parade.movers(self, settled: Settlement) -> List<List<Id>> {
 
 // Whether this move is the next of its job.
 pub fn Parade.can_tick(self, jobs: [Size], at: Size) -> Bool {
+  require at < jobs.size
+  claim result
+    == (not @made.has(at) and every i in 0..at {
+      if jobs[i] == jobs[at] { @made.has(i) }
+    })
+
   not @made.has(at)
     and places_in(jobs).all(other => other >= at or jobs[other] != jobs[at] or @made.has(other))
 }
 
 // Whether this move has its job's last tick.
 pub fn Parade.can_untick(self, jobs: [Size], at: Size) -> Bool {
+  require at < jobs.size
+  claim result
+    == (@made.has(at) and every i in at + 1..jobs.size {
+      if jobs[i] == jobs[at] { not @made.has(i) }
+    })
+
   @made.has(at)
     and places_in(jobs).all(other => other <= at or jobs[other] != jobs[at] or not @made.has(other))
 }
 
 // Ticks off this slip, if it's still the next of a job. Another tab may have changed that.
 pub fn Parade.tick_off(edit self, reported: Numbered) {
-  claim @settlement() == (old self).settlement() and @start == old @start
+  // Nothing else changes, so neither do the jobs or who has them.
+  claim identical(self, Parade { ..old self, made: @made })
+  claim @settlement() == (old self).settlement()
+  claim if (old self).settlement() returns settled
+      and (old self).jobs(settled) returns jobs
+      and slips_for(@start, settled.moves) returns all {
+    every at in 0..jobs.size {
+      @made.has(at)
+        == ((old @made).has(at)
+          or (all.find(reported.slip) == at and (old self).can_tick(jobs, at)))
+    }
+  }
+
+  claim if (old self).settlement() returns settled and (old self).jobs(settled) returns jobs {
+    if are_in_turn(old @made, jobs) { are_in_turn(@made, jobs) }
+  }
 
   settled = @settlement()
   at = slips_for(@start, settled.moves).find(reported.slip) else return
@@ -321,20 +375,113 @@ pub fn Parade.tick_off(edit self, reported: Numbered) {
 
 // Takes back this move's tick, if that's still the last of its job.
 pub fn Parade.untick(edit self, move: Move) {
-  claim @settlement() == (old self).settlement() and @start == old @start
+  claim identical(self, Parade { ..old self, made: @made })
+  claim @settlement() == (old self).settlement()
+  claim if (old self).settlement() returns settled and (old self).jobs(settled) returns jobs {
+    every at in 0..jobs.size {
+      @made.has(at)
+        == ((old @made).has(at)
+          and not (settled.moves.find(move) == at and (old self).can_untick(jobs, at)))
+    }
+  }
+
+  claim if (old self).settlement() returns settled and (old self).jobs(settled) returns jobs {
+    if are_in_turn(old @made, jobs) { are_in_turn(@made, jobs) }
+  }
 
   settled = @settlement()
   at = settled.moves.find(move) else return
   if @can_untick(@jobs(settled), at) { @made.swap_remove(at) }
 }
 
-// All that has been ticked off under any plan, or crossed out.
-pub fn Parade.ticks(self) -> List<Tick> {
-  @crossed_out.map(it => Tick { number: it.number, slip: it.slip }) + @made_earlier + @made.values()
+// In each job, the moves that are ticked off come first.
+pub spec fn are_in_turn(made: Map<Size, Tick>, jobs: [Size]) -> Bool {
+  every j in 0..jobs.size {
+    every i in 0..j {
+      if jobs[i] == jobs[j] and made.has(j) { made.has(i) }
+    }
+  }
+}
+
+// These are some of the moves that are left, and each is its job's next when its turn comes.
+pub spec fn could_follow(
+  made: Map<Size, Tick>,
+  planned: [Move],
+  jobs: [Size],
+  rest: [Move],
+) -> Bool {
+  are_in_turn(made, jobs) and every turn, move in rest {
+    planned.find(move) is some(at)
+      and not made.has(at)
+      and not rest[..turn].has(move)
+      and every earlier in 0..at {
+        if jobs[earlier] == jobs[at] { made.has(earlier) or rest[..turn].has(planned[earlier]) }
+      }
+  }
+}
+
+// However the jobs are interleaved from here on, each slip's neighbors and count are true when its
+// turn comes, and the moves give exactly the settled lineup.
+pub proof fn jobs_can_interleave(morning: Parade, rest: [Move]) {
+  claim if morning.settlement() returns settled
+      and morning.jobs(settled) returns jobs
+      and slips_for(morning.start, settled.moves) returns all
+      and morning.street() returns street
+      and could_follow(morning.made, settled.moves, jobs, rest) {
+    (every turn, move in rest {
+      every slip in all {
+        if slip.move == move { is_true(slip, followed(street, rest[..turn])) }
+      }
+    })
+      and if every at, move in settled.moves { morning.made.has(at) or rest.has(move) } {
+        followed(street, rest) == settled.lineup
+      }
+  }
+
+  if morning.settlement() returns settled
+      and morning.jobs(settled) returns jobs
+      and slips_for(morning.start, settled.moves) returns all
+      and morning.street() returns street
+      and could_follow(morning.made, settled.moves, jobs, rest) {
+    (start, planned) = (morning.start, settled.moves)
+    done = moves_at(planned, morning.made, planned.size)
+    prove street == followed(start, done)
+    ticks_keep_job_order(start, settled.lineup, planned, jobs, morning.made, planned.size)
+    rest_keeps_job_order(planned, jobs, morning.made, done, rest)
+    prove every turn in 0..=rest.size {
+      followed(street, rest[..turn]) == followed(start, (done + rest)[..done.size + turn])
+    } by {
+      goes_on_from(start, done, rest, turn)
+    }
+
+    prove every turn, move in rest {
+      every at, slip in all {
+        if slip.move == move { is_true(slip, followed(street, rest[..turn])) }
+      }
+    } by {
+      slip_stays_true(start, settled.lineup, planned, jobs, done + rest, done.size + turn, at, slip)
+    }
+
+    if every at, move in planned { morning.made.has(at) or rest.has(move) } {
+      ends_in_lineup(start, settled.lineup, planned, jobs, done + rest)
+      prove rest[..rest.size] == rest and (done + rest)[..done.size + rest.size] == done + rest
+    }
+  }
+}
+
+// The numbers of all that has been ticked off under any plan, or crossed out.
+pub fn Parade.ticked_numbers(self) -> List<Int> {
+  claim every _, tick in @made { result.has(tick.number) }
+  claim every it: Numbered {
+    if @has_ticked(it) { result.has(it.number) }
+  }
+
+  @crossed_out.map(it => it.number) + (@made_earlier + @made.values()).map(tick => tick.number)
 }
 
 pub fn Parade.has_ticked(self, numbered: Numbered) -> Bool {
-  @ticks().has(Tick { number: numbered.number, slip: numbered.slip })
+  wanted = Tick { number: numbered.number, slip: numbered.slip }
+  @crossed_out.has(numbered) or @made_earlier.has(wanted) or @made.any((_, tick) => tick == wanted)
 }
 
 // A late entry is only added because it has turned up, so it goes on the street too.

@@ -5,7 +5,7 @@ import ./placing {
   Berth, berths, blocked_floats, is_regular, keeps_berth, leavers_are_counted, moves_fewest,
   restores_order,
 }
-import ./plan { could_stay, has_leader, keeps_order, plan_moves }
+import ./plan { could_stay, has_leader, is_head_first, keeps_order, plan_moves }
 import ./printed_order { are_fewest_blocked, has_excuse, is_as_printed, is_pinned, would_do }
 import ./program { Program }
 import ./rulings { Ruling, is_accepted, verdict_on, was_sent }
@@ -28,6 +28,7 @@ pub fn settle(printed: Program, street: [Id], rulings: [Ruling]) -> Settlement {
 
   // Following the moves in order gives exactly the settled lineup.
   claim followed(street, result.moves) == result.lineup
+  claim is_head_first(street, result.lineup, result.moves)
 
   // Every group that's present marches once, and no other does.
   claim is_permutation(result.lineup, street) and has_no_repeats(result.lineup)

@@ -185,6 +185,10 @@ fn check_against(model: Model, ledger: Ledger, state: State, edit rng: Rng) -> B
       continue
     }
 
+    for job in lot.jobs() {
+      expect job == job.sorted_by(card => card.standing is not :made(_))
+    }
+
     expect lot.jobs().map(job => job.filter_map(it => it.to_make())) == his.map(job => job.left)
     expect lot.void.map(it => it.numbered) == unticked.filter(it => not left.has(it))
   }

@@ -1,6 +1,6 @@
 // The runners' instructions. Each describes the street as it will be when that move's turn comes.
 import json { Json }
-import ./moves { Id, Move, after_move, ahead_of, next_after, place_of }
+import ./moves { Id, Move, after_move, ahead_of, followed, next_after, obeyed, place_of }
 import ./program { Program }
 
 pub data Slip {
@@ -18,12 +18,24 @@ pub data Numbered { number: Int, slip: Slip }
 pub Slip is Json
 pub Numbered is Json
 
+// The slip's neighbors and count are right, if its move is made on this street.
+pub spec fn is_true(slip: Slip, street: [Id]) -> Bool {
+  group = slip.move.group
+  slip.ahead == ahead_of(street, group)
+    and slip.behind == next_after(street, group)
+    and place_of(obeyed(street, slip.move), group) == place_of(street, group) + slip.distance
+}
+
 pub fn slips_for(start: [Id], planned: [Move]) -> List<Slip> {
   // There's one slip for each move, in the same order.
   claim result.map(slip => slip.move) == planned
+  claim every at, slip in result { is_true(slip, followed(start, planned[..at])) }
 
   var street: List<Id> = start, found = List<Slip>()
-  for move in planned {
+  for at, move in planned {
+    invariant street == followed(start, planned[..at]) and found.size == at
+    invariant every i, slip in found { is_true(slip, followed(start, planned[..i])) }
+
     next = after_move(street, move)
     found.push(Slip {
       move,
