@@ -45,6 +45,7 @@ pub proof fn slip_stays_true(
     plan_is_fair(start, lineup, planned, k)
   }
 
+  // Either order leaves the street arranged by who has moved, and the slip can't tell them apart.
   fair_order_arranges(start, lineup, movers, order, turn)
   fair_order_arranges(start, lineup, movers, planned, at)
   slips_agree(
@@ -78,6 +79,5 @@ pub proof fn ends_in_lineup(
   }
 
   fair_order_arranges(start, lineup, movers, order, order.size)
-  prove order[..order.size] == order
   all_moved_is_lineup(start, lineup, movers, followed(start, order), groups_of(order))
 }

@@ -193,7 +193,6 @@ fn Ledger.lots_from(self, morning: Parade, cards: [Card]) -> List<Lot> {
 
   var found = morning.crew.runners.map(runner => @lot(morning, cards, runner))
   for id, sheet in @sheets {
-    invariant every lot in found { @is_lot_of(morning, cards, lot) }
     invariant every runner: RunnerId {
       if morning.crew.has(runner)
           or not (_rest.has(runner) or @held_by(morning, runner).is_empty()) {
@@ -279,7 +278,6 @@ fn lowest_unused(used: [Int], count: Size) -> List<Int> {
   taken = Set.of(used)
   var numbers = List<Int>(), next = 1
   while numbers.size < count {
-    invariant numbers.size <= count and has_no_repeats(numbers)
     invariant every number in numbers { number < next and not used.has(number) }
 
     if not taken.has(next) { numbers.push(next) }

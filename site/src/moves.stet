@@ -75,13 +75,6 @@ pub spec fn followed(lineup: [Id], moves: [Move]) -> [Id] {
   obeyed(followed(lineup, moves[..moves.size - 1]), last)
 }
 
-pub proof fn followed_in_parts(lineup: [Id], moves: [Move], cut: Int) {
-  require 0 <= cut <= moves.size
-  claim followed(followed(lineup, moves[..cut]), moves[cut..]) == followed(lineup, moves)
-
-  if cut < moves.size { followed_in_parts(lineup, moves[..moves.size - 1], cut) }
-}
-
 expect after_move([1, 2, 3, 4], Move { group: 1, behind: 3 }) == [2, 3, 1, 4]
 expect after_move([1, 2, 3, 4], Move { group: 4, behind: 1 }) == [1, 4, 2, 3]
 expect after_move([1, 2, 3, 4], Move { group: 3, behind: none }) == [3, 1, 2, 4]

@@ -3,9 +3,7 @@ import json { Json }
 import ./crew { Crew }
 import ./interleaving { ends_in_lineup, keeps_job_order, slip_stays_true }
 import ./jobs { are_joined, jobs_for, listed }
-import ./moves {
-  Id, Move, after_move, after_moves, followed, followed_in_parts, has_no_repeats, obeyed, places_in,
-}
+import ./moves { Id, Move, after_move, after_moves, followed, has_no_repeats, obeyed, places_in }
 import ./plan { is_head_first, moves_differ }
 import ./printed_order { has_excuse, is_as_printed, is_pinned }
 import ./program { Group, Program, Role }
@@ -127,8 +125,6 @@ pub fn Parade.moves_made(self, planned: [Move]) -> List<Move> {
 
   var found = List<Move>()
   for at, move in planned {
-    invariant found == moves_at(planned, @made, at)
-
     if @made.has(at) { found.push(move) }
   }
 
@@ -138,6 +134,7 @@ pub fn Parade.moves_made(self, planned: [Move]) -> List<Move> {
 pub spec fn moves_at(planned: [Move], made: Map<Size, Tick>, end: Size) -> [Move] {
   decreases end
   claim if end <= planned.size and every at in 0..end { made.has(at) } { result == planned[..end] }
+  claim if made.is_empty() { result.size == 0 }
 
   if end == 0 or end > planned.size { return [] }
   moves_at(planned, made, end - 1) + if made.has(end - 1) { [planned[end - 1]] } else { [] }
@@ -450,8 +447,6 @@ pub proof fn jobs_can_interleave(morning: Parade, rest: [Move]) {
     rest_keeps_job_order(planned, jobs, morning.made, done, rest)
     prove every turn in 0..=rest.size {
       followed(street, rest[..turn]) == followed(start, (done + rest)[..done.size + turn])
-    } by {
-      goes_on_from(start, done, rest, turn)
     }
 
     prove every turn, move in rest {
@@ -464,7 +459,6 @@ pub proof fn jobs_can_interleave(morning: Parade, rest: [Move]) {
 
     if every at, move in planned { morning.made.has(at) or rest.has(move) } {
       ends_in_lineup(start, settled.lineup, planned, jobs, done + rest)
-      prove rest[..rest.size] == rest and (done + rest)[..done.size + rest.size] == done + rest
     }
   }
 }

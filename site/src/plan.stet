@@ -126,7 +126,11 @@ fn moves_around(street: [Id], settled: [Id], stays: [Bool]) -> List<Move> {
     if stays[place_of(street, group)] { continue }
     move = Move { group, behind: if at == 0 { none } else { settled[at - 1] } }
     proof move_places_one_more(current, street, settled, stays, at, move)
+    spec before = found
     found.push(move)
+
+    // Without this, the search is a long one.
+    prove groups_of(found) == groups_of(before) + [group]
   }
 
   proof stayers_are_counted(street, settled, stays)

@@ -34,7 +34,6 @@ pub fn slips_for(start: [Id], planned: [Move]) -> List<Slip> {
   var street: List<Id> = start, found = List<Slip>()
   for at, move in planned {
     invariant street == followed(start, planned[..at]) and found.size == at
-    invariant every i, slip in found { is_true(slip, followed(start, planned[..i])) }
 
     next = after_move(street, move)
     found.push(Slip {

@@ -69,20 +69,8 @@ proof fn gap_is_counted(xs: [Id], movers: [Id], at: Int) {
   claim gap_of(xs, movers, xs[at]) == xs[..at].count(id => not movers.has(id))
   claim gap_of(xs, movers, xs[at]) == xs.count(id => not movers.has(id) and place_of(xs, id) < at)
 
-  prove place_of(xs, xs[at]) == at
-
   count_join(xs[..at], xs[at..], id => not movers.has(id) and place_of(xs, id) < at)
   prove xs[..at] + xs[at..] == xs
-  count_same(xs[..at], id => not movers.has(id), id => not movers.has(id) and place_of(xs, id) < at)
-  count_range(xs[at..], id => not movers.has(id) and place_of(xs, id) < at)
-}
-
-proof fn counts_rise(xs: [Id], movers: [Id], i: Int, j: Int) {
-  require 0 <= i < j <= xs.size
-  claim xs[..i].count(id => not movers.has(id)) + Int(not movers.has(xs[i]))
-    <= xs[..j].count(id => not movers.has(id))
-
-  if i + 1 < j { counts_rise(xs, movers, i, j - 1) }
 }
 
 proof fn gaps_do_rise(xs: [Id], movers: [Id]) {
@@ -93,10 +81,6 @@ proof fn gaps_do_rise(xs: [Id], movers: [Id]) {
     every i in 0..j {
       gap_of(xs, movers, xs[i]) + Int(not movers.has(xs[i])) <= gap_of(xs, movers, xs[j])
     }
-  } by {
-    gap_is_counted(xs, movers, i)
-    gap_is_counted(xs, movers, j)
-    counts_rise(xs, movers, i, j)
   }
 }
 
@@ -125,7 +109,6 @@ proof fn plan_is_sound(start: [Id], lineup: [Id], planned: [Move]) {
 
   movers = groups_of(planned)
   gaps_do_rise(start, movers)
-  gaps_do_rise(lineup, movers)
   prove every id in start {
     if not movers.has(id) { gap_of(start, movers, id) == gap_of(lineup, movers, id) }
   } by {
@@ -157,7 +140,6 @@ proof fn job_order_is_fair(
   movers = groups_of(planned)
   at = planned.find(order[turn]) else 0
   prove planned[at] == order[turn]
-  prove every i in 0..planned.size { planned.find(planned[i]) == i }
   prove every i in 0..planned.size {
     groups_of(order[..turn]).has(planned[i].group) == order[..turn].has(planned[i])
   }
@@ -180,9 +162,6 @@ proof fn next_gap(xs: [Id], movers: [Id], at: Int) {
     } else {
       gap_of(xs, movers, xs[at - 1]) + Int(not movers.has(xs[at - 1]))
     }
-
-  gap_is_counted(xs, movers, at)
-  if at > 0 { gap_is_counted(xs, movers, at - 1) }
 }
 
 // A group that has just moved is behind its leader and all that are ahead of that, and no others.
@@ -198,12 +177,10 @@ proof fn falls_in_behind(start: [Id], lineup: [Id], movers: [Id], moved: [Id], m
 
   at = place_of(lineup, move.group)
   next_gap(lineup, movers, at)
-  prove lineup[place_of(lineup, id)] == id and start[place_of(start, id)] == id
   if at > 0 {
     leader = lineup[at - 1]
     prove move.behind == leader and place_of(lineup, leader) == at - 1
     prove start[place_of(start, leader)] == leader
-    prove moved.has(leader) == movers.has(leader)
   }
 }
 
@@ -232,7 +209,6 @@ proof fn move_keeps_arrangement(
   }
 
   cut = if move.behind is some(leader) { place_of(others, leader) + 1 } else { 0 }
-  prove if move.behind is some(leader) { others.has(leader) and others[cut - 1] == leader }
   prove obeyed(street, move) == others[..cut] + [move.group] + others[cut..]
   prove every i in 0..others.size {
     if i < cut {
@@ -243,8 +219,6 @@ proof fn move_keeps_arrangement(
   } by {
     falls_in_behind(start, lineup, movers, moved, move, others[i])
   }
-
-  prove is_permutation(obeyed(street, move), street)
 }
 
 proof fn fair_order_arranges(start: [Id], lineup: [Id], movers: [Id], order: [Move], count: Int) {
@@ -261,7 +235,6 @@ proof fn fair_order_arranges(start: [Id], lineup: [Id], movers: [Id], order: [Mo
   if count > 0 {
     before = order[..count - 1]
     fair_order_arranges(start, lineup, movers, order, count - 1)
-    prove is_turn_of(start, lineup, movers, order, count - 1)
     move_keeps_arrangement(
       start,
       lineup,
@@ -270,8 +243,6 @@ proof fn fair_order_arranges(start: [Id], lineup: [Id], movers: [Id], order: [Mo
       groups_of(before),
       order[count - 1],
     )
-    prove groups_of(order[..count]) == groups_of(before) + [order[count - 1].group]
-    prove followed(start, order[..count]) == obeyed(followed(start, before), order[count - 1])
   }
 }
 
@@ -282,14 +253,6 @@ proof fn all_moved_is_lineup(start: [Id], lineup: [Id], movers: [Id], street: [I
 
   prove every id in street {
     lineup[place_of(lineup, id)] == id and start[place_of(start, id)] == id
-  }
-
-  prove every id in street {
-    gap_now(start, lineup, movers, moved, id) == gap_of(lineup, movers, id)
-  }
-
-  prove every j in 0..street.size {
-    every i in 0..j { place_of(lineup, street[i]) < place_of(lineup, street[j]) }
   }
 
   permutation_sorted(street, lineup, (a, b) => place_of(lineup, a) < place_of(lineup, b))
@@ -328,14 +291,12 @@ proof fn neighbors_share_gap(
 
   (first, second) = (street[at - 1], street[at])
   gap = gap_now(start, lineup, movers, moved, first)
-  prove is_ahead(start, lineup, movers, moved, first, second)
   if gap < gap_now(start, lineup, movers, moved, second) {
-    permutation_filter(lineup, start, id => not movers.has(id))
     prove gap_now(start, lineup, movers, moved, second) <= start.count(id => not movers.has(id))
-    prove start[..start.size] == start
     end = end_of_gap(start, movers, gap, start.size)
     gap_is_counted(start, movers, end)
-    prove start[place_of(start, first)] == first and place_of(start, start[end]) == end
+
+    // That group would stand between the two.
     prove is_ahead(start, lineup, movers, moved, first, start[end])
     prove is_ahead(start, lineup, movers, moved, start[end], second)
     prove street[place_of(street, start[end])] == start[end]
@@ -364,7 +325,6 @@ proof fn place_is_counted(
     street[..end].count(id => is_ahead(start, lineup, movers, moved, id, group)) == min(end, at)
   }
 
-  prove street[..street.size] == street
   permutation_filter(street, start, id => is_ahead(start, lineup, movers, moved, id, group))
 }
 
@@ -412,8 +372,6 @@ proof fn place_gives_order(
   require is_arranged(start, lineup, movers, street, moved) and start.has(one) and start.has(other)
   claim (place_of(street, one) < place_of(street, other))
     == is_ahead(start, lineup, movers, moved, one, other)
-
-  prove street[place_of(street, one)] == one and street[place_of(street, other)] == other
 }
 
 proof fn neighbors_agree(
@@ -432,8 +390,6 @@ proof fn neighbors_agree(
   claim ahead_of(street, group) == ahead_of(other_street, group)
   claim next_after(street, group) == next_after(other_street, group)
 
-  (at, other_at) = (place_of(street, group), place_of(other_street, group))
-  prove street[at] == group and other_street[other_at] == group
   neighbors_are_alike(start, lineup, movers, street, moved, other_street, other_moved, group)
   neighbors_are_alike(start, lineup, movers, other_street, other_moved, street, moved, group)
   prove every one in start {
@@ -450,23 +406,6 @@ proof fn neighbors_agree(
 
   prove every i, id in street { start.has(id) and place_of(street, id) == i }
   prove every i, id in other_street { start.has(id) and place_of(other_street, id) == i }
-  prove if at > 0 { place_of(other_street, street[at - 1]) < other_at }
-  prove if other_at > 0 { place_of(street, other_street[other_at - 1]) < at }
-  prove if at + 1 < street.size {
-    other_at < place_of(other_street, street[at + 1]) < street.size
-  }
-
-  prove if other_at + 1 < street.size {
-    at < place_of(street, other_street[other_at + 1]) < street.size
-  }
-
-  prove if at > 0 {
-    other_at > 0 and street[at - 1] == other_street[other_at - 1]
-  }
-
-  prove if at + 1 < street.size {
-    other_at + 1 < street.size and street[at + 1] == other_street[other_at + 1]
-  }
 }
 
 // A group's neighbors on one street have moved on the other just if they have on that one.
@@ -491,7 +430,6 @@ proof fn neighbors_are_alike(
   }
 
   at = place_of(street, group)
-  prove street[at] == group
   if at > 0 and movers.has(street[at - 1]) {
     neighbors_share_gap(start, lineup, movers, street, moved, at)
   }
@@ -519,7 +457,6 @@ proof fn slips_agree(
   claim is_true(slip, other_street)
 
   group = slip.move.group
-  prove differ_elsewhere(start, lineup, movers, moved, other_moved, group)
   neighbors_agree(start, lineup, movers, street, moved, other_street, other_moved, group)
   move_keeps_arrangement(start, lineup, movers, street, moved, slip.move)
   move_keeps_arrangement(start, lineup, movers, other_street, other_moved, slip.move)

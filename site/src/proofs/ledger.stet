@@ -71,15 +71,4 @@ proof fn sheets_could_follow(
 
   prove every turn, move in order { order.find(move) == turn }
   prove every move in order { planned.find(move) is some(at) and not morning.made.has(at) }
-  prove every at, move in planned {
-    if not morning.made.has(at) {
-      order.find(move) is some(turn) and every earlier in 0..at {
-        if jobs[earlier] == jobs[at] {
-          morning.made.has(earlier) or order[..turn].has(planned[earlier])
-        }
-      }
-    }
-  } by {
-    prove cards[at].standing is :kept(_)
-  }
 }

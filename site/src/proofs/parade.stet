@@ -20,21 +20,7 @@ proof fn ticks_keep_job_order(
 
   if end > 0 {
     ticks_keep_job_order(start, lineup, planned, jobs, made, end - 1)
-    before = moves_at(planned, made, end - 1)
-    if made.has(end - 1) { one_more_keeps_job_order(planned, jobs, before, end - 1) }
   }
-}
-
-proof fn one_more_keeps_job_order(planned: [Move], jobs: [Size], order: [Move], at: Int) {
-  require keeps_job_order(planned, jobs, order) and 0 <= at < planned.size
-  require planned.find(planned[at]) == at and not order.has(planned[at])
-  require every earlier in 0..at {
-    if jobs[earlier] == jobs[at] { order.has(planned[earlier]) }
-  }
-
-  claim keeps_job_order(planned, jobs, order + [planned[at]])
-
-  prove every turn in 0..=order.size { (order + [planned[at]])[..turn] == order[..turn] }
 }
 
 proof fn rest_keeps_job_order(
@@ -50,19 +36,6 @@ proof fn rest_keeps_job_order(
 
   if rest.last() is some(last) {
     before = rest[..rest.size - 1]
-    prove every turn in 0..before.size { before[..turn] == rest[..turn] }
     rest_keeps_job_order(planned, jobs, made, done, before)
-    one_more_keeps_job_order(planned, jobs, done + before, planned.find(last) else 0)
-    prove done + rest == done + before + [last]
   }
-}
-
-proof fn goes_on_from(start: [Id], done: [Move], rest: [Move], turn: Int) {
-  require 0 <= turn <= rest.size
-  claim followed(followed(start, done), rest[..turn])
-    == followed(start, (done + rest)[..done.size + turn])
-
-  all = (done + rest)[..done.size + turn]
-  followed_in_parts(start, all, done.size)
-  prove all[..done.size] == done and all[done.size..] == rest[..turn]
 }
