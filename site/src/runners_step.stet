@@ -111,7 +111,7 @@ view Job(cards: [Card]) {
   first = cards.first() else return
   group = first.slip.move.group
 
-  <div class="job">
+  <div class="job" class.off-paper={cards.all(card => desk.handed_out.is_anothers(card))}>
     <header>
       <h4>"A job of {cards.size.with_noun("move", "moves")}"</h4>
       if desk.crew.runners.size > 1 {

@@ -122,6 +122,15 @@ test "a move that one runner has made isn't printed for another who gets its job
   ) == ["Pänz vum Veedel"]
 }
 
+test "a job that's all another runner's work leaves no trace on paper" {
+  tab = open_handed_out()
+  tab.click("Move 1 is done")
+  give_job(tab, "No. 3 Pänz vum Veedel", "Ben")
+  expect tab.is_visible("A job of 1 move") and notice(tab).is_empty()
+  tab.set_printing(true)
+  expect tab.is_visible("A job of 4 moves") and not tab.is_visible("A job of 1 move")
+}
+
 test "a removed runner's slips are void until he has had a last sheet that says so" {
   tab = open_handed_out()
   remove_runner(tab, "Anna")
