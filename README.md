@@ -24,7 +24,7 @@ The groups that stay put divide the street into *gaps*, counting one at each end
 
 Where those rules leave a choice:
 
-- Undo takes back adding, renaming or removing a runner, and giving a job. The sharing stays fixed, though, and neither Undo nor Redo takes a job from a runner whose sheet has had it since.
+- Undo takes back adding, renaming or removing a runner, and giving a job. A runner whose adding is undone counts as removed. The sharing stays fixed, though, and neither Undo nor Redo takes a job from a runner whose sheet has had it since.
 - “Bring it back” after “Clear the street” keeps the runners and their jobs as they are by then.
 - Names that differ only in case, or in the spaces at their ends, are the same. A runner who's added under a removed one's name is someone else.
 - If the job after the one that's given only had its runner from that one, it's given to that runner, so that it stays with him.
@@ -51,17 +51,24 @@ Where those rules leave a choice:
 ## Limits
 
 - **The page can't know of moves that are passed on by voice,** nor whether a copied message was sent. It counts a sheet as printed even if the print dialog is canceled, so printing again, without leaving the Runners tab, names the same void slips again.
+- **A page from before there were runners can't read what this one saves,** and shows the sample. So reload every tab after an update, and don't roll back in the middle of a morning.
 - **The set that stays put isn't always the largest where escorts complicate it.** If a float or an escort is accepted, or a float that has escorts is blocked, another lineup can save a move or two, often by parting an escort from its float.
 
 ## The rules, and what's proved
 
-These are proved for every program, street and set of decisions. They cover the calls that return, so that planning never panics is only tested. Most of the claims are in [settle.stet](site/src/settle.stet) and [parade.stet](site/src/parade.stet).
+These are proved for every program, street and set of decisions. They cover the calls that return, so that planning never panics is only tested. Most of the claims are in [settle.stet](site/src/settle.stet), [parade.stet](site/src/parade.stet), [ledger.stet](site/src/ledger.stet) and [good_sheets.stet](site/src/good_sheets.stet).
 
 **The moves**
 
 - Following the moves in order gives exactly the settled lineup.
 - Every group that's present is in the settled lineup once, and no other is. No group is lost or doubled along the way, and no move names a group that isn't there.
 - An immovable float is never told to move, and nor is a group whose place was accepted.
+
+**The jobs**
+
+- However the jobs are interleaved, each slip's neighbors and count are true when its turn comes, and the moves give exactly the settled lineup.
+- That takes each job's ticked moves to be its first ones, and ticking keeps them so. Any job's next move can be ticked off and its last tick taken back, and no other.
+- Moves that meet are in one job. Each job belongs whole to one runner, who hasn't been removed. There are 1 to 12 runners.
 
 **The printed order.** A group has an *excuse* if it was accepted, sent elsewhere or blocked by another immovable float, or if the float that it escorts was.
 
@@ -79,21 +86,22 @@ These are proved for every program, street and set of decisions. They cover the 
 
 **Partway through**
 
-- The street is what the moves that are ticked off have made of it, and ticking never changes the plan. Nor does ordering a proposed move, or reopening that order.
+- The street is what the moves that are ticked off have made of it, and ticking changes nothing else: not the plan, the jobs or who has them. Nor does ordering a proposed move, or reopening that order, change the plan.
 - A decision leaves every group where it stands by then. So does a breakdown, a change of a group's kind, or reordering the program.
 - A printed group that arrives, or any that leaves, is deleted or is found elsewhere, changes only its own place on the street. The plan for the others may change.
 - A decision about a group on the street is recorded, unless it would move an immovable float or send the group behind one that isn't there.
 
 **The sheets**
 
-- The runners' slips are those moves in that order. A move counts as undecided just when it's still to be made and has no ruling.
+- There's one slip for each of those moves, and it's in its runner's lot and no other's. A move counts as undecided just when it's still to be made and has no ruling.
 - The announcer's list is that lineup, and the groups that have no cue on it are in the printed order. The absent groups are exactly the printed ones that aren't on the street.
 - No cue is false. Counting only the printed groups that are present, a group is “Earlier than printed” or “Later than printed” if its place in the march is smaller or larger than in the program, and “Out of printed order” if it's the same.
 
 **What was handed out**
 
-- A number that was handed out never names a different move, whatever state the parade is in beside that record. Handing out records the slips that the page shows, and changes no number's meaning.
-- While the runners' notice doesn't show, following their last sheet's unticked slips in order gives exactly the settled lineup.
+- A number that was handed out never names a different move, and is never on a second runner's move to make, whatever state the parade is in beside that record. Handing out records the slips that the page shows for that runner, and changes no other's sheet and no number's meaning.
+- Once a runner's sheet is out, and while no runners' notice shows, each move that's left is on exactly one runner's last sheet, and those sheets have no other unticked slip.
+- Runners who then each work down their unticked slips make exactly the settled lineup, whoever gets on faster. This too takes each job's ticked moves to be its first ones.
 
 These are only tested:
 
@@ -101,18 +109,21 @@ These are only tested:
 - That blocking other floats wouldn't let more groups stay put, escorts aside.
 - That adding a group or a late entry, or mending a name or a note, moves nobody. These are the two `tested claim`s.
 - That a decision stands until something overtakes it, how ties are broken, and the other choices below.
-- The moves that a forecast saves, what a float's card says, the remedies for flags, a slip's landmarks and count, and that no more groups get a cue than need one.
-- Which moves keep their numbers, which slips are void, that no notice shows without cause, and the announcer's notice. A [slow model](site/src/ledger.tests) checks the numbers.
+- The moves that a forecast saves, what a float's card says, the remedies for flags, a slip's wording, and that no more groups get a cue than need one.
+- That jobs are no larger than they have to be, the order that they're listed in, and that no other event leaves a job's ticks out of turn.
+- Which runner gets which job, that a giving changes no other, and which names are refused.
+- Which moves keep their numbers, that new ones take the lowest, that no notice shows without cause, and the announcer's notice. A [slow model](site/src/sheets_model.tests) checks the sharing, the numbers and the void slips, and works the jobs as the sheets set them apart, in a random order.
+- That a printed page leaves out a ticked move whose number is another runner's.
 - That the page records each copying and printing, and keeps each parade's record through Undo and reloads. That a new group never passes for one that was deleted.
-- What an edit does to the program, reading a pasted one, saving, undo, bringing a parade back, and all that the page draws. The largest parade that's tested has 200 groups.
+- What an edit does to the program, reading a pasted one, saving, opening an older page's parade, undo, bringing a parade back, and all that the page draws. The largest parade that's tested has 200 groups.
 
-One thing is checked at run time: a saved parade is refused if it has a group twice, or a stranger on the street, and so is a saved record of sheets that contradicts itself.
+One thing is checked at run time: a saved parade is refused if it has a group twice, or a stranger on the street, and so is a saved record of sheets that contradicts itself, or a parade without 1 to 12 different runners.
 
 The proofs are about the source, and not the JavaScript that's built from it. Stet 56's browser build gets `verdict == some(:accepted)` wrong, so the code uses `is` there. To catch another such fault, [random mornings](site/src/mornings.tests) are taken to the page. Each has its own program, and among them they have late entries, sendings, ticks, breakdowns and edits.
 
 - [One test](site/src/eventful_page.tests) opens 100 of them. It obeys the words on the slips, compares the outcome with the announcer's list, works out the flags from that list, and compares the page's plan with the rules' own.
-- [Another](site/src/played_page.tests) plays 12 with the page's controls, and after each event compares what the browser saved with what the rules make of that event.
-- [A third](site/src/held_sheets.tests) plays 6 with Undo, clearing and reloads, and checks the page against every message that was copied.
+- [Another](site/src/played_page.tests) plays 18 with the page's controls, and after each event compares what the browser saved with what the rules make of that event.
+- [A third](site/src/held_sheets.tests) plays 6 with several runners, givings, Undo, clearing and reloads, and checks the page against every message that was copied.
 
 ## Where the brief is silent
 
@@ -126,12 +137,12 @@ The proofs are about the source, and not the JavaScript that's built from it. St
 - If immovable floats are the wrong way round, the printed order can't be had. As few as possible give up their places, and the order is announced as it is. They're chosen so that the most groups can stay put, not counting the escorts of immovable floats.
 - When a float gives up its printed place or is sent elsewhere, its escorts go with it, unless they have places of their own.
 - An immovable float has a card if accepting it saves a move. It's called out of place only if a printed group stands on the other side of it than printed. Otherwise the card says what accepting would change, and who then needn't move.
-- A flag warns and doesn't forbid. It's raised whatever the cause, even an absence or the program itself. It's on the page and the printed sheets, and not in a copied message.
+- A flag warns and doesn't forbid. It's raised whatever the cause, even an absence or the program itself. It's on the page, the printed list and each printed page that has moves, and not in a copied message.
 - Ticking off moves never changes the plan, and nor does mending a name or a note. A new decision or fact may, even for groups that it isn't about. The plan then starts from where the groups stand by then, and the page says which sheet to hand out again. If moves were made while a float was blocked, the new plan takes its place as accepted.
 - The parade as it was before the latest “Clear the street” or “New parade…” is kept, through reloads too. The Program and Lineup tabs offer to bring it back, and so does every tab while the street is empty. Bringing it back keeps the one that it replaces in turn, unless that's only the cleared street. Undo also puts back what was kept before.
 
 ## The code
 
-In site/src, the rules are `moves`, `staying`, `plan`, `program`, `flags`, `rulings`, `blocking`, `placing`, `settle` and `parade`. `printed_order` has the definitions that their claims use, and proofs/ the lemmas. From the rules, `differences`, `remedies`, `slips` and `announcements` work out what to show, `ledger` compares that with what was handed out, and `program_text` reads a pasted list. `desk` has the state, and `sample` the first parade. The other files are views.
+In site/src, the rules are `moves`, `staying`, `plan`, `program`, `flags`, `rulings`, `blocking`, `placing`, `settle`, `jobs`, `crew` and `parade`. `printed_order` has the definitions that their claims use, `interleaving` says why jobs don't disturb each other, and proofs/ has the lemmas. From the rules, `differences`, `remedies`, `slips` and `announcements` work out what to show, `sharing` says who has each job, `ledger` compares all that with what was handed out and makes each runner's `lots`, and `program_text` reads a pasted list. `desk` has the state, and `sample` the first parade. The other files are views.
 
-The page uses Stet's look, icons, tabs, dialogs, toasts, tooltips, shortcuts, sortable lists and undo. It leaves out extra/data_table, since each list here has one right order, and sorting or filtering it would mislead. It leaves out the combobox, since a phone's own picker suits choosing a place in a line.
+The page uses Stet's look, icons, tabs, dialogs, menus, toasts, tooltips, shortcuts, sortable lists and undo. It leaves out extra/data_table, since each list here has one right order, and sorting or filtering it would mislead. It leaves out the combobox, since a phone's own picker suits choosing a place in a line.
