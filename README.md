@@ -4,13 +4,35 @@ A page for the marshal of a Cologne carnival parade whose groups have queued up 
 
 It opens on a made-up sample. The five tabs are the morning's work:
 
-1. **Program.** Paste or enter the printed order: floats, bands, walking groups and escorts.
+1. **Program.** Paste or enter the printed order: floats, bands, walking groups and escorts. Mark the group that closes the parade.
 2. **Lineup.** Walk down the street and tap each group. Mark the floats that can't move.
 3. **Decide.** See who can stay put. Accept each difference or order its move, knowing beforehand what accepting would do.
 4. **Runners.** Name the runners, copy or print each one's jobs, and tick the moves off as they're made.
 5. **Announcer.** Copy or print the revised list, with its changes and absences.
 
 To run it, use `stet run`, which needs Node 22.15 or later. To check it, use `stet prove --thorough` and `stet test --thorough --scripts`, which needs Chromium.
+
+## The closing group
+
+A printed group's form has the checkbox “It closes the parade”. Marking one group takes the mark from any other, and none has it at first. The Program tab shows the mark, which can be undone, and outlasts reloads and “Clear the street”. Setting or removing it leaves every group where it stands by then.
+
+A late entry is *loose* if it's neither accepted nor sent. While the closing group is on the street:
+
+- A late entry that would march behind it, when added or dragged along the street, starts out loose, unless it's that group's escort.
+- A loose entry goes directly ahead of the closing group and the escorts that lead it. Several keep the Program tab's order. Their moves are like any others.
+- If any group but its own escorts marches behind it, one flag names them, or counts them if there are more than three. A forecast warns if accepting would put another group there.
+- A group can still be accepted behind it or sent there, and earlier decisions stand.
+
+A closing group that isn't printed last keeps its printed place. If it leaves the street or loses the mark, each loose entry is accepted where it stands by then.
+
+Where those rules leave a choice:
+
+- **A late float that can't move is never told to.** The others go round it, so that it ends up directly ahead too. If it would have to change sides with an immovable or accepted group, it stays where it stands, and the flag names it if that's behind.
+- The escorts that lead the closing group are those of its own that march directly ahead of it. Loose entries go ahead of them wherever that is, so if the closing group was sent behind another, they fall in between the two.
+- A group that was sent behind a loose entry follows it there. A loose escort goes there too, and not to its float, and a loose float's printed escort keeps its printed place. Either may raise a flag.
+- Tapping a late entry in again counts as adding it. One whose sending is dropped, or that breaks down, is still accepted where it stands, even behind the closing group.
+- A group loses the mark when another is marked too, or when it's deleted. “Copy the list” leaves the mark out.
+- The flag has no button to mend it, since the cards have those.
 
 ## Jobs and runners
 
@@ -129,7 +151,7 @@ The proofs are about the source, and not the JavaScript that's built from it. St
 
 - Each line of a pasted program is read by itself, as typed with semicolons or as a spreadsheet's row. So a row whose name has a semicolon needs a kind or a note too. A name or a note may run over several lines only in a spreadsheet's row of up to three columns, and “Copy the list” puts it on one.
 - A move takes one group out of line and puts it directly behind another, or at the head. The rest close up, so an immovable float may roll along but never passes anyone.
-- A group that isn't tapped in is absent. A late entry has no number, and starts out accepted where it stands.
+- A group that isn't tapped in is absent. A late entry has no number, and starts out accepted where it stands, unless that's behind the closing group.
 - A sending is dropped if the group that it names leaves, or if the float that was sent breaks down. A late entry is then accepted where it stands, and any other group is planned back to its printed place.
 - Of two groups that are sent to the same place, the later gets it. If sendings go round in a circle, the oldest gives way.
 - An undecided difference is planned as a correction. The two sheets say so, and a copied message is marked as a draft.
