@@ -10,6 +10,9 @@ pub view GroupDialog(existing: Group? = none, is_late_entry: Bool = false, on.cl
   var kind = existing?.role.kind() else Kind.walkers
   var is_immovable = existing?.role is some(:float(true))
   var escorted = if existing?.role is some(:escort(float)) { "{float}" } else { "" }
+  // Another tab may move the mark while this is open, so saving only passes on a change of it.
+  var did_close = existing is some(group) and desk.printed.closer == group.id
+  var closes = @did_close
 
   live floats = desk.printed.groups.filter(it => it.role is :float(_) and it.id != existing?.id)
   live role: Role? = match @kind {
@@ -22,14 +25,18 @@ pub view GroupDialog(existing: Group? = none, is_late_entry: Bool = false, on.cl
   fn save() {
     chosen = copy (@role else return)
     (called, said) = (Text(unicode.trim(@name)), Text(unicode.trim(@note)))
-    if existing is some(group) and group.role == chosen {
-      desk.change(it => it.reword_group(group.id, called, said))
-    } else if existing is some(group) {
-      desk.change(it => it.update_group(Group { ..group, name: called, role: chosen, note: said }))
-    } else {
-      is_late = is_late_entry
-      desk.change(it => it.add_group(called, chosen, said, is_late))
-    }
+    (before, is_late) = (copy existing, is_late_entry)
+    new_mark: Bool? = if @closes == @did_close { none } else { @closes }
+    desk.change(it => {
+      id = if before is some(group) { group.id } else { it.add_group(called, chosen, said, is_late) }
+      if before is some(group) and group.role == chosen {
+        it.reword_group(id, called, said)
+      } else if before is some(group) {
+        it.update_group(Group { ..group, name: called, role: chosen, note: said })
+      }
+
+      if new_mark is some(is_marked) { it.mark(id, is_marked) }
+    })
 
     on.close()
   }
@@ -72,6 +79,9 @@ pub view GroupDialog(existing: Group? = none, is_late_entry: Bool = false, on.cl
             for float in @floats { <option value="{float.id}">{float.name}</option> }
           </select>
         </label>
+      }
+      if not (existing?.is_late_entry else is_late_entry) {
+        <label><input type="checkbox" checked={edit @closes}/>"It closes the parade"</label>
       }
       <label>"What the announcer says" <input value={edit @note}/></label>
       <footer>

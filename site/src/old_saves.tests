@@ -62,3 +62,9 @@ test "an old parade that was kept comes back with its ticks" {
   tab.click("Bring it back")
   expect drawn_street(tab) == "1 2 3 4 6 5 8 7" and tab.count(css(".outdated")) == 0
 }
+
+test "no group closes an old parade" {
+  tab = open_old()
+  go_to(tab, "Program")
+  expect tab.count(css(".program .name")) == 8 and tab.count(css(".closes")) == 0
+}

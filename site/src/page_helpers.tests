@@ -81,3 +81,18 @@ pub fn give_job(tab: BrowserTab, label: Str, name: Str) {
   tab.click("Give the job of {label} to…")
   tab.click(css("[role=menuitem]", text: name))
 }
+
+// Ticks or unticks the checkbox on this group's form.
+pub fn toggle_mark(tab: BrowserTab, name: Str) {
+  go_to(tab, "Program")
+  tab.click("Edit {name}")
+  tab.click("It closes the parade")
+  tab.click("Save")
+}
+
+pub fn add_late_entry(tab: BrowserTab, name: Str) {
+  go_to(tab, "Lineup")
+  tab.click("Add a late entry…")
+  tab.type("Name", name)
+  tab.click("Save")
+}

@@ -479,11 +479,12 @@ pub fn Parade.has_ticked(self, numbered: Numbered) -> Bool {
 }
 
 // A late entry is only added because it has turned up, so it goes on the street too.
-pub fn Parade.add_group(edit self, name: Str, role: Role, note: Str, is_late_entry: Bool) {
+pub fn Parade.add_group(edit self, name: Str, role: Role, note: Str, is_late_entry: Bool) -> ignorable Id {
   tested claim @street().filter(id => (old self).printed.has(id)) == (old self).street()
 
   id = @printed.add(name, role, note: note, is_late_entry: is_late_entry, above: @retired_id)
   if is_late_entry { @arrive(id) }
+  id
 }
 
 pub fn Parade.remove_group(edit self, id: Id) {
@@ -510,6 +511,17 @@ pub fn Parade.set_title(edit self, title: Str) {
   claim @street() == (old self).street()
 
   @printed.title = title
+}
+
+// Gives a printed group the mark that says it closes the parade, or takes the mark from it.
+pub fn Parade.mark(edit self, id: Id, closes: Bool) {
+  // Setting or removing the mark moves nobody, however many moves have been ticked off.
+  claim @street() == (old self).street()
+
+  if not @printed.has(id) or @printed.group(id).is_late_entry { return }
+  if closes == (@printed.closer == id) { return }
+  @catch_up()
+  @printed.closer = if closes { id } else { none }
 }
 
 // Mending a name or a note makes no new plan, since that could differ from the slips that are out.

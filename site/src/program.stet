@@ -31,7 +31,12 @@ pub table Kind.label(self) -> Str {
   :escort  => "Escort"
 }
 
-pub type Program { pub title: Text, pub readonly groups: List<Group> }
+pub type Program {
+  pub title: Text,
+  pub readonly groups: List<Group>,
+  // The group that's marked as closing the parade.
+  pub closer: Id? = none,
+}
   // allow(slow-guard): A parade has a few hundred groups at most.
   claim every j in 0..@groups.size {
     every i in 0..j { @groups[i].id != @groups[j].id }
@@ -147,6 +152,7 @@ pub fn Program.reword(edit self, id: Id, name: Str, note: Str) {
 
 pub fn Program.remove(edit self, id: Id) {
   @groups.retain(group => group.id != id)
+  if @closer == id { @closer = none }
   @dismiss_escorts(id)
 }
 

@@ -46,7 +46,12 @@ pub view ProgramStep() {
   >
     view row(group) {
       <div class="program-row">
-        <Tag id={group.id}/>
+        <div class="group">
+          <Tag id={group.id}/>
+          if desk.printed.closer == group.id {
+            <span class="badge primary closes">"Closes the parade"</span>
+          }
+        </div>
         <span class="note wide-only">{group.note}</span>
         <button
           class="ghost icon"
