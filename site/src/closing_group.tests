@@ -1,8 +1,33 @@
 // The group that closes the parade, as the marshal meets it on the page.
 import test_tabs { BrowserTab, css, open_tab }
-import ./page_helpers { add_late_entry, drawn_street, go_to, numbers_in, toggle_mark }
+import ./helpers { parade_of }
+import ./page_helpers { add_late_entry, drawn_street, go_to, numbers_in, open_with, toggle_mark }
 
 with test_tabs
+
+const behind_prince = "behind No. 16 Prinzenwagen, which closes the parade."
+
+fn flags(tab: BrowserTab) -> List<Text> {
+  go_to(tab, "Decide")
+  tab.texts(css(".flag p"))
+}
+
+// The settled lineup, with a late entry's name in place of a number.
+fn lineup(tab: BrowserTab) -> Text {
+  go_to(tab, "Decide")
+  (plates, names) = (tab.texts(css(".settled .plate")), tab.texts(css(".settled .name")))
+  List
+    .filled_by(plates.size, at => if plates[at] == "+" { names[at] } else { plates[at] })
+    .join(" ")
+}
+
+// Each move as its number, its group and what the runner is to do.
+fn slips(tab: BrowserTab) -> List<Text> {
+  go_to(tab, "Runners")
+  (stubs, names, errands) =
+    (tab.texts(css(".stub")), tab.texts(css(".slip .name")), tab.texts(css(".go")))
+  List.filled_by(stubs.size, at => "{stubs[at]}, {names[at]}: {errands[at]}")
+}
 
 // The numbers of the groups that the Program tab shows as closing the parade.
 fn marked(tab: BrowserTab) -> Text {
@@ -112,4 +137,50 @@ test "case 5: the mark outlasts a reload and clearing, and asks nothing until it
   expect numbers_in(tab, ".settled") == "1 2 + 3 4 5 6 7 8 9 10 11 12 13 14 15 16"
   expect numbers_in(tab, ".settled") == drawn_street(tab) and tab.count(css(".flag")) == 0
   expect tab.is_visible("0 moves to make, 0 undecided.")
+}
+
+test "case 4: a group can be sent behind the closing one, and is flagged until it's reopened" {
+  tab = open_tab("/")
+  toggle_mark(tab, "Prinzenwagen")
+  go_to(tab, "Decide")
+  tab.click("Send a group elsewhere…")
+  tab.type("Group", "No. 6 Tanzmariechen")
+  tab.type("Goes", "behind No. 16 Prinzenwagen")
+  tab.click("Send it")
+  expect lineup(tab).ends_with(" 14 15 16 6")
+  expect flags(tab) == ["No. 6 Tanzmariechen marches {behind_prince}"]
+  expect numbers_in(tab, ".flagged") == "16 6"
+  tab.click("Reopen Tanzmariechen")
+  expect flags(tab).is_empty()
+}
+
+test "case 8: a closing group that isn't printed last keeps its place, and is flagged" {
+  set_time_limit(2m)
+  tab = open_with(parade_of("WWWWWW", [1, 2, 3, 4, 5, 6]))
+  toggle_mark(tab, "Walking group 2")
+  counted = "4 groups march behind No. 2 Walking group 2, which closes the parade."
+  expect slips(tab).is_empty() and flags(tab) == [counted]
+  toggle_mark(tab, "Walking group 5")
+  expect marked(tab) == "5"
+  expect flags(tab)
+    == ["No. 6 Walking group 6 marches behind No. 5 Walking group 5, which closes the parade."]
+  tab.click("Undo")
+  expect marked(tab) == "2" and flags(tab) == [counted]
+  go_to(tab, "Lineup")
+  tab.click("Take Walking group 2 off the street")
+  expect flags(tab).is_empty()
+}
+
+test "a forecast warns of another group behind the closing one, and not of fewer or the same" {
+  // Nos. 5 and 6 are printed behind it.
+  var morning = parade_of("WWWXWW", each([1, 2, 3, 4, 6, 5], [1, 2, 3, 5, 4, 6]))
+  morning.mark(4, true)
+  tab = open_with(morning)
+  expect flags(tab).size == 1 and tab.texts(css(".open .forecast")) == ["Harmless to accept."]
+
+  morning = parade_of("WWWXWW", [1, 2, 4, 3, 5, 6])
+  morning.mark(4, true)
+  expect open_with(morning).texts(css(".open .forecast")) == [
+    "If you accept: No. 3 Walking group 3, No. 5 Walking group 5 and No. 6 Walking group 6 march behind No. 4 Float 4, which closes the parade.",
+  ]
 }

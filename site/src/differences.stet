@@ -87,14 +87,14 @@ fn outlook(morning: Parade, settled: Settlement, id: Id) -> Outlook {
   // none.
   claim if morning.supposing(id, :accepted) returns after {
     every flag: Flag {
-      result.new_flags.has(flag) == (after.flags.has(flag) and not settled.flags.has(flag))
+      result.new_flags.has(flag) == (after.flags.has(flag) and flag.adds_to(settled.flags))
     }
   }
 
   supposed = morning.supposing(id, :accepted)
   Outlook {
     moves_saved: Int(morning.moves_left(settled.moves).size) - supposed.moves.size,
-    new_flags: supposed.flags.filter(flag => not settled.flags.has(flag)),
+    new_flags: supposed.flags.filter(flag => flag.adds_to(settled.flags)),
   }
 }
 

@@ -6,6 +6,7 @@ pub type Flag =
   | bands_together(ahead: Id, behind: Id)
   | separated(float: Id, escort: Id)
   | escort_absent(float: Id, escort: Id)
+  | behind_closer(closer: Id, trailing: List<Id>)
 
 // Some group that isn't another of the float's escorts stands between these two places.
 pub spec fn is_separated(printed: Program, lineup: [Id], float_at: Int, escort_at: Int) -> Bool {
@@ -33,8 +34,19 @@ pub spec fn misses_no_absence(printed: Program, lineup: [Id], found: [Flag]) -> 
   }
 }
 
+// This group marches behind the closing one, and isn't its escort.
+pub spec fn is_trailing(printed: Program, lineup: [Id], id: Id) -> Bool {
+  printed.closer is some(closer)
+    and place_of(lineup, closer) < place_of(lineup, id) < lineup.size
+    and printed.float_of(id) != closer
+}
+
+pub spec fn names_as_trailing(found: [Flag], id: Id) -> Bool {
+  any flag in found { flag is :behind_closer(_, trailing) and trailing.has(id) }
+}
+
 // Every two bands in a row are flagged, and so is every escort that's cut off from its float, or
-// whose float has come without it.
+// whose float has come without it, and every other group that's behind the closing one.
 pub spec fn misses_nothing(printed: Program, lineup: [Id], found: [Flag]) -> Bool {
   (every at in 1..lineup.size {
     if printed.is_band(lineup[at - 1]) and printed.is_band(lineup[at]) {
@@ -49,6 +61,9 @@ pub spec fn misses_nothing(printed: Program, lineup: [Id], found: [Flag]) -> Boo
       }
     })
     and misses_no_absence(printed, lineup, found)
+    and every id in lineup {
+      if is_trailing(printed, lineup, id) { names_as_trailing(found, id) }
+    }
 }
 
 // What the flag says is so.
@@ -60,14 +75,21 @@ pub spec fn is_warranted(printed: Program, lineup: [Id], flag: Flag) -> Bool {
     :separated(float, escort) =>
       is_separated(printed, lineup, place_of(lineup, float), place_of(lineup, escort))
     :escort_absent(float, escort) => lacks_escort(printed, lineup, float, escort)
+    :behind_closer(closer, trailing) => printed.closer == closer
+      and trailing.size > 0
+      and trailing == lineup.filter(id => is_trailing(printed, lineup, id))
   }
 }
 
 pub fn flags_for(printed: Program, lineup: [Id]) -> List<Flag> {
   claim if moves.has_no_repeats(lineup) { misses_nothing(printed, lineup, result) }
   claim every flag in result { is_warranted(printed, lineup, flag) }
+  claim result.count(flag => flag is :behind_closer(_, _)) <= 1
 
-  band_flags(printed, lineup) + separation_flags(printed, lineup) + absence_flags(printed, lineup)
+  band_flags(printed, lineup)
+    + separation_flags(printed, lineup)
+    + absence_flags(printed, lineup)
+    + closing_flags(printed, lineup)
 }
 
 fn band_flags(printed: Program, lineup: [Id]) -> List<Flag> {
@@ -127,12 +149,35 @@ fn absence_flags(printed: Program, lineup: [Id]) -> List<Flag> {
   found
 }
 
-pub fn Flag.groups(self) -> [Id; 2] {
+fn closing_flags(printed: Program, lineup: [Id]) -> List<Flag> {
+  closer = printed.closer else return []
+  closer_at = place_of(lineup, closer)
+  trailing =
+    lineup.filter(id => place_of(lineup, id) > closer_at and printed.float_of(id) != closer)
+  if trailing.is_empty() { [] } else { [:behind_closer(closer, trailing)] }
+}
+
+// Whether it warns of something that these flags don't. Fewer groups behind the closing one, or the
+// same in another order, are nothing new.
+pub fn Flag.adds_to(self, raised: [Flag]) -> Bool {
+  claim result
+    == if self is :behind_closer(_, trailing) {
+      any id in trailing { not names_as_trailing(raised, id) }
+    } else {
+      not raised.has(self)
+    }
+
+  :behind_closer(_, trailing) = self else return not raised.has(self)
+  trailing.any(id => not raised.any(flag => flag is :behind_closer(_, named) and named.has(id)))
+}
+
+pub fn Flag.groups(self) -> List<Id> {
   match self {
     :bands_together(one, other) | :separated(one, other) | :escort_absent(one, other) => [
       one,
       other,
     ]
+    :behind_closer(closer, trailing) => [closer] + trailing
   }
 }
 
@@ -142,5 +187,17 @@ pub fn Flag.sentence(self, printed: Program) -> Text {
     :bands_together(_, _) => "Two bands play back to back: {one} and {other}."
     :separated(_, _) => "{one} is separated from its escort, {other}."
     :escort_absent(_, _) => "{one} is without its escort, {other}, which isn't on the street."
+    :behind_closer(_, trailing) =>
+      "{who_marches(printed, trailing)} behind {one}, which closes the parade."
+  }
+}
+
+fn who_marches(printed: Program, ids: [Id]) -> Text {
+  match ids {
+    [one] => "{printed.label(one)} marches"
+    [one, two] => "{printed.label(one)} and {printed.label(two)} march"
+    [one, two, three] =>
+      "{printed.label(one)}, {printed.label(two)} and {printed.label(three)} march"
+    else => "{ids.size} groups march"
   }
 }

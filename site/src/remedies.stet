@@ -11,14 +11,14 @@ const groups_to_try = 4
 pub fn remedy_for(morning: Parade, settled: Settlement, flag: Flag) -> Ruling? {
   candidates(morning, settled, flag).first_where(ruling => {
     left = morning.supposing(ruling.group, ruling.verdict).flags
-    not left.has(flag) and left.all(other => settled.flags.has(other))
+    not left.has(flag) and not left.any(other => other.adds_to(settled.flags))
   })
 }
 
 // Going back to the printed order is tried first, since it leaves nothing to announce.
 fn candidates(morning: Parade, settled: Settlement, flag: Flag) -> List<Ruling> {
   sendings: List<Ruling> = match flag {
-    :escort_absent(_, _) => return []
+    :escort_absent(_, _) | :behind_closer(_, _) => return []
     :separated(float, escort) => [Ruling { group: escort, verdict: :sent(float) }]
     :bands_together(ahead, _) => {
       walkers = settled.lineup.filter(id => morning.printed.group(id).role is :walkers)

@@ -66,7 +66,8 @@ pub fn settle(printed: Program, street: [Id], rulings: [Ruling]) -> Settlement {
   spec stuck = street.filter(id => printed.is_immovable(id) and not is_accepted(rulings, id))
   claim are_fewest_blocked(printed, stuck, result.blocked)
 
-  // Bands together, separated escorts and absent escorts are always flagged, and no flag is false.
+  // Bands together, separated escorts, absent escorts and groups behind the closing one are always
+  // flagged, and no flag is false.
   claim misses_nothing(printed, result.lineup, result.flags)
   claim every flag in result.flags { is_warranted(printed, result.lineup, flag) }
 
