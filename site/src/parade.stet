@@ -100,7 +100,7 @@ pub fn Parade.settlement(self) -> Settlement {
   // The plan takes account of the marshal's rulings, and of no others.
   claim every move in result.moves { not is_pinned(@printed, @rulings, move.group) }
   claim is_as_printed(@printed, result.lineup, id => {
-    not has_excuse(@printed, departures, result.blocked, id)
+    not has_excuse(@printed, @start, departures, result.blocked, id)
   })
 
   claim is_head_first(@start, result.lineup, result.moves)
@@ -479,7 +479,13 @@ pub fn Parade.has_ticked(self, numbered: Numbered) -> Bool {
 }
 
 // A late entry is only added because it has turned up, so it goes on the street too.
-pub fn Parade.add_group(edit self, name: Str, role: Role, note: Str, is_late_entry: Bool) -> ignorable Id {
+pub fn Parade.add_group(
+  edit self,
+  name: Str,
+  role: Role,
+  note: Str,
+  is_late_entry: Bool,
+) -> ignorable Id {
   tested claim @street().filter(id => (old self).printed.has(id)) == (old self).street()
 
   id = @printed.add(name, role, note: note, is_late_entry: is_late_entry, above: @retired_id)

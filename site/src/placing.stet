@@ -90,7 +90,7 @@ pub fn berths(printed: Program, street: [Id], excused: [Id], sent: [Id]) -> Map<
   proved require is_as_printed(
     printed,
     street,
-    id => printed.is_immovable(id) and not excused.has(id),
+    id => printed.is_immovable(id) and not excused.has(id) and not sent.has(id),
   )
   spec regular = street.filter(id => is_regular(printed, excused, sent, id))
   claim restores_order(printed, street, regular, result)
@@ -252,14 +252,15 @@ fn fill(printed: Program, street: [Id], excused: [Id], gap: Gap) -> List<Berth> 
 
   if gap.movers.is_empty() { return [] }
   (start, end) = (gap.start(street), gap.end(street))
-  guests = street[start + 1..end].filter(id => excused.has(id))
+  guests = street[start + 1..end].filter(id => excused.has(id) or printed.is_immovable(id))
   in_front = count_ahead_of_guests(printed, gap, guests)
   List.filled_by(gap.movers.size, at => {
     if at < in_front { (start, Int(at) + 1) } else { (end, Int(at) - gap.movers.size) }
   })
 }
 
-// Excused groups may be standing in the gap. The movers part around them where it does least harm.
+// Excused groups, or a late float that can't move, may be standing in the gap. The movers part
+// around them where it does least harm.
 fn count_ahead_of_guests(printed: Program, gap: Gap, guests: [Id]) -> Int {
   if guests.is_empty() { return 0 }
   line: List<Id?> = [gap.ahead] + gap.movers.map(id => some(id)) + [gap.behind]

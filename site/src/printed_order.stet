@@ -26,10 +26,27 @@ pub spec fn are_fewest_blocked(printed: Program, floats: [Id], blocked: [Id]) ->
 }
 
 // The only reasons for a group to march out of its printed order: it was accepted, sent elsewhere
-// or blocked, or the float that it escorts was.
-pub spec fn has_excuse(printed: Program, rulings: [Ruling], blocked: [Id], id: Id) -> Bool {
+// or blocked, or the float that it escorts was, or it's due ahead of the closing group.
+pub spec fn has_excuse(printed: Program, street: [Id], rulings: [Ruling], blocked: [Id], id: Id) -> Bool {
   gave_up_place(rulings, blocked, id)
     or (printed.float_of(id) is some(float) and gave_up_place(rulings, blocked, float))
+    or is_due(printed, street, rulings, id)
+}
+
+// It's a late entry on the street that's neither accepted nor sent.
+pub spec fn is_loose(printed: Program, street: [Id], rulings: [Ruling], id: Id) -> Bool {
+  street.has(id)
+    and (any group in printed.groups { group.id == id and group.is_late_entry })
+    and every ruling in rulings { ruling.group != id or ruling.verdict is :corrected }
+}
+
+// It's loose, and the closing group is on the street, so it belongs ahead of that.
+pub spec fn is_due(printed: Program, street: [Id], rulings: [Ruling], id: Id) -> Bool {
+  printed.closer is some(closer) and street.has(closer) and id != closer and is_loose(printed, street, rulings, id)
+}
+
+pub spec fn is_stuck_entry_due(printed: Program, street: [Id], rulings: [Ruling]) -> Bool {
+  any id in street { is_due(printed, street, rulings, id) and printed.is_immovable(id) }
 }
 
 pub spec fn gave_up_place(rulings: [Ruling], blocked: [Id], id: Id) -> Bool {
@@ -50,7 +67,7 @@ pub spec fn would_do(
   are_enough = every id in street {
     movers.has(id)
       or is_pinned(printed, rulings, id)
-      or not has_excuse(printed, rulings, blocked, id)
+      or not has_excuse(printed, street, rulings, blocked, id)
   }
 
   leave_order = is_as_printed(printed, street, id => {

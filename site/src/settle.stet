@@ -1,4 +1,5 @@
 // Brings the program, the street and the marshal's rulings together into one plan.
+import ./closing { bring_ahead, due_ahead }
 import ./flags { Flag, flags_for, is_warranted, misses_nothing }
 import ./moves { Id, Move, after_move, followed, has_no_repeats, place_of }
 import ./placing {
@@ -6,7 +7,9 @@ import ./placing {
   restores_order,
 }
 import ./plan { could_stay, has_leader, is_head_first, keeps_order, plan_moves }
-import ./printed_order { are_fewest_blocked, has_excuse, is_as_printed, is_pinned, would_do }
+import ./printed_order {
+  are_fewest_blocked, has_excuse, is_as_printed, is_due, is_pinned, is_stuck_entry_due, would_do,
+}
 import ./program { Program }
 import ./rulings { Ruling, is_accepted, verdict_on, was_sent }
 
@@ -52,18 +55,24 @@ pub fn settle(printed: Program, street: [Id], rulings: [Ruling]) -> Settlement {
 
   // The groups that have no excuse march in the printed order.
   claim is_as_printed(printed, result.lineup, id => {
-    printed.has(id) and not has_excuse(printed, rulings, result.blocked, id)
+    printed.has(id) and not has_excuse(printed, street, rulings, result.blocked, id)
   })
 
-  // The printed order couldn't be restored by moving fewer groups.
+  // The printed order couldn't be restored by moving fewer groups, unless some have to go round a
+  // late float to let it ahead of the closing group.
   claim every movers: List<Id> {
-    if would_do(printed, street, rulings, result.blocked, movers) {
+    if would_do(printed, street, rulings, result.blocked, movers)
+        and not is_stuck_entry_due(printed, street, rulings) {
       result.moves.size <= street.count(id => movers.has(id))
     }
   }
 
   // A float is only blocked if immovable floats are the wrong way round, and no fewer would do.
-  spec stuck = street.filter(id => printed.is_immovable(id) and not is_accepted(rulings, id))
+  spec stuck = street.filter(
+    id => printed.is_immovable(id)
+      and not is_accepted(rulings, id)
+      and not is_due(printed, street, rulings, id)
+  )
   claim are_fewest_blocked(printed, stuck, result.blocked)
 
   // Bands together, separated escorts, absent escorts and groups behind the closing one are always
@@ -73,23 +82,26 @@ pub fn settle(printed: Program, street: [Id], rulings: [Ruling]) -> Settlement {
 
   accepted = street.filter(id => is_accepted(rulings, id))
   pinned = street.filter(id => printed.is_immovable(id) or accepted.has(id))
-  errands = leaders_first(rulings.flat_map(ruling => errands_for(printed, street, rulings, ruling)))
+  due = due_ahead(printed, street, rulings)
+  others = street.filter(id => not due.has(id))
+  errands = leaders_first(rulings.flat_map(ruling => errands_for(printed, others, rulings, ruling)))
   sent = errands.map(errand => errand.group)
-  blocked = blocked_floats(printed, street, accepted, sent)
-  prove stuck == street.filter(id => printed.is_immovable(id) and not accepted.has(id))
+  blocked = blocked_floats(printed, others, accepted, sent)
+  prove stuck == others.filter(id => printed.is_immovable(id) and not accepted.has(id))
   excused = accepted + blocked
-  proposed = berths(printed, street, excused, sent)
+  proposed = berths(printed, street, excused, sent + due)
   arranged = arrange(street, pinned, proposed)
-  lineup = run_errands(street, arranged, pinned, errands)
+  after_errands = run_errands(street, arranged, pinned, errands)
+  lineup = bring_ahead(printed, rulings, after_errands, pinned, errands, due)
 
   // If it's all the same, the group that the marshal sent is the one to move.
   bulks = street.map(id => if sent.has(id) { 0 } else { printed.bulk(id) })
   moves = plan_moves(street, lineup, pinned, bulks)
 
-  spec regulars = street.filter(id => is_regular(printed, excused, sent, id))
-  prove every id in sent { has_excuse(printed, rulings, blocked, id) }
+  spec regulars = street.filter(id => is_regular(printed, excused, sent + due, id))
+  prove every id in sent + due { has_excuse(printed, street, rulings, blocked, id) }
   prove every id in street {
-    regulars.has(id) or has_excuse(printed, rulings, blocked, id)
+    regulars.has(id) or has_excuse(printed, street, rulings, blocked, id)
   }
 
   prove is_berthed(street, lineup, pinned, regulars, proposed)
@@ -101,11 +113,13 @@ pub fn settle(printed: Program, street: [Id], rulings: [Ruling]) -> Settlement {
 }
 
 // If the marshal lets nothing pass, and the immovable floats are the right way round, the crowd
-// sees the parade just as it was printed, less those that didn't come.
+// sees the parade just as it was printed, less those that didn't come. That leaves aside late
+// entries that are due ahead of the closing group.
 pub proof fn is_put_right(printed: Program, street: [Id], rulings: [Ruling]) {
   require has_no_repeats(street) and every id in street { printed.has(id) }
   require every ruling in rulings { ruling.verdict is :corrected }
   require is_as_printed(printed, street, id => printed.is_immovable(id))
+  require every id in street { not is_due(printed, street, rulings, id) }
 
   spec ids = printed.groups.map(group => group.id)
   claim if settle(printed, street, rulings) returns settled {
@@ -115,11 +129,18 @@ pub proof fn is_put_right(printed: Program, street: [Id], rulings: [Ruling]) {
   if settle(printed, street, rulings) returns settled {
     none_is_blocked(
       printed,
-      street.filter(id => printed.is_immovable(id) and not is_accepted(rulings, id)),
+      street.filter(
+        id => printed.is_immovable(id)
+          and not is_accepted(rulings, id)
+          and not is_due(printed, street, rulings, id)
+      ),
       settled.blocked,
       [],
     )
-    prove every id in street { not has_excuse(printed, rulings, settled.blocked, id) }
+    prove every id in street {
+      not has_excuse(printed, street, rulings, settled.blocked, id)
+    }
+
     printed_order_is_unique(printed, street, settled.lineup, ids)
   }
 }

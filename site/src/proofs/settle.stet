@@ -160,7 +160,7 @@ spec fn are_sorted_out(
       and if regulars.has(id) {
         not is_accepted(rulings, id) and not blocked.has(id)
       } else {
-        has_excuse(printed, rulings, blocked, id)
+        has_excuse(printed, street, rulings, blocked, id)
       }
   }
 }
