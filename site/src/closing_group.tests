@@ -184,3 +184,76 @@ test "a forecast warns of another group behind the closing one, and not of fewer
     "If you accept: No. 3 Walking group 3, No. 5 Walking group 5 and No. 6 Walking group 6 march behind No. 4 Float 4, which closes the parade.",
   ]
 }
+
+test "case 1: a late entry that was accepted before the marking stays so, and is flagged" {
+  set_time_limit(2m)
+  tab = open_tab("/")
+  add_late_entry(tab, "A")
+  expect lineup(tab).ends_with(" 14 15 16 A") and flags(tab).is_empty()
+  before = slips(tab)
+  toggle_mark(tab, "Prinzenwagen")
+  expect before.size == 5 and slips(tab) == before
+  expect flags(tab) == ["A marches {behind_prince}"]
+    and tab.texts(css(".difference.accepted .name")) == ["A"]
+  tab.click("Order move of A")
+  expect flags(tab).is_empty() and lineup(tab).ends_with(" 14 A 15 16")
+}
+
+test "case 2: a late entry behind the closing group is an open question, with a new move" {
+  set_time_limit(2m)
+  tab = open_tab("/")
+  toggle_mark(tab, "Prinzenwagen")
+  before = slips(tab)
+  tab.click("Copy as a message to Runner 1")
+  add_late_entry(tab, "A")
+  expect slips(tab)
+    == before
+      + ["Move 6, A: Take them forward past 2 groups, to directly behind No. 14 Fanfarenzug."]
+  expect tab.texts(css(".find")).last() == "Find them at the tail of the parade."
+  expect tab.texts(css(".outdated .part")) == ["Runner 1: New: Move 6."]
+  expect flags(tab).is_empty() and tab.texts(css(".difference.open .name")).last() == "A"
+  expect tab.texts(css(".forecast")).last() == "If you accept: A marches {behind_prince}"
+  tab.click("Accept A")
+  expect slips(tab) == before and flags(tab) == ["A marches {behind_prince}"]
+}
+
+test "case 3: late entries stay where they got to when the mark is removed" {
+  set_time_limit(2m)
+  tab = open_tab("/")
+  toggle_mark(tab, "Prinzenwagen")
+  add_late_entry(tab, "A")
+  add_late_entry(tab, "B")
+  expect lineup(tab).ends_with(" 14 A B 15 16") and slips(tab).size == 7
+  for number in 1..=7 { tab.click("Move {number} is done") }
+  toggle_mark(tab, "Prinzenwagen")
+  expect slips(tab).is_empty() and lineup(tab).ends_with(" 14 A B 15 16")
+  expect tab.texts(css(".now .name")) == tab.texts(css(".settled .name"))
+  expect tab.texts(css(".difference.accepted .name")) == ["A", "B"]
+}
+
+fn open_marked(letters: Str, closer: Int) -> BrowserTab {
+  var morning = parade_of(letters, [1, 2, 3, 4])
+  morning.mark(closer, true)
+  open_with(morning)
+}
+
+test "case 6: the closing group's escort may march behind it" {
+  set_time_limit(2m)
+  tab = open_marked("WWF3", 3)
+  expect flags(tab).is_empty()
+  add_late_entry(tab, "A")
+  expect slips(tab)
+    == ["Move 1, A: Take them forward past 2 groups, to directly behind No. 2 Walking group 2."]
+  expect lineup(tab) == "1 2 A 3 4"
+}
+
+test "case 7: the closing group goes back itself if that takes fewer moves" {
+  set_time_limit(2m)
+  tab = open_marked("WWWF", 4)
+  add_late_entry(tab, "A")
+  expect slips(tab)
+    == ["Move 1, A: Take them forward past 1 group, to directly behind No. 3 Walking group 3."]
+  add_late_entry(tab, "B")
+  expect slips(tab) == ["Move 1, Float 4: Take them back past 2 groups, to directly behind B."]
+  expect lineup(tab) == "1 2 3 A B 4"
+}

@@ -151,10 +151,16 @@ fn absence_flags(printed: Program, lineup: [Id]) -> List<Flag> {
 
 fn closing_flags(printed: Program, lineup: [Id]) -> List<Flag> {
   closer = printed.closer else return []
-  closer_at = place_of(lineup, closer)
-  trailing =
-    lineup.filter(id => place_of(lineup, id) > closer_at and printed.float_of(id) != closer)
+  trailing = trailing_in(printed, lineup)
   if trailing.is_empty() { [] } else { [:behind_closer(closer, trailing)] }
+}
+
+pub fn trailing_in(printed: Program, lineup: [Id]) -> List<Id> {
+  claim result == lineup.filter(id => is_trailing(printed, lineup, id))
+
+  closer = printed.closer else return []
+  closer_at = place_of(lineup, closer)
+  lineup.filter(id => place_of(lineup, id) > closer_at and printed.float_of(id) != closer)
 }
 
 // Whether it warns of something that these flags don't. Fewer groups behind the closing one, or the

@@ -1,6 +1,8 @@
 // All that the page knows about one parade morning, and the changes that the marshal can make.
 import json { Json }
+import ./closing { loose_entries }
 import ./crew { Crew }
+import ./flags { trailing_in }
 import ./interleaving { ends_in_lineup, keeps_job_order, slip_stays_true }
 import ./jobs { are_joined, jobs_for, listed }
 import ./moves { Id, Move, after_move, after_moves, followed, has_no_repeats, obeyed, places_in }
@@ -204,6 +206,19 @@ fn Parade.forget_ruling(edit self, id: Id) {
   @record(id, if @printed.group(id).is_late_entry { :accepted } else { none })
 }
 
+// A group has just been seen in a new place. A late entry isn't accepted there if it would march
+// behind the closing group, unless it's that group's escort.
+fn Parade.open_ruling(edit self, id: Id) {
+  @forget_ruling(id)
+  if @printed.closer is none or not @printed.group(id).is_late_entry { return }
+  if trailing_in(@printed, @settlement().lineup).has(id) { @record(id, none) }
+}
+
+// With no closing group to go ahead of, they'd be sent back to their places in the program.
+fn Parade.accept_loose_entries(edit self) {
+  for id in loose_entries(@printed, @start, @rulings) { @record(id, :accepted) }
+}
+
 // Puts a group at the tail of the street.
 pub fn Parade.arrive(edit self, id: Id) {
   claim if @printed.has(id) and not (old @start).has(id) {
@@ -217,7 +232,7 @@ pub fn Parade.arrive(edit self, id: Id) {
   if @start.has(id) or not @printed.has(id) { return }
   @catch_up()
   @start.push(id)
-  @forget_ruling(id)
+  @open_ruling(id)
 }
 
 pub fn Parade.arrive_rest(edit self) {
@@ -244,6 +259,7 @@ pub fn Parade.leave(edit self, id: Id) {
   @record(id, none)
   followers = @start.filter(group => @rulings.has(Ruling { group, verdict: :sent(id) }))
   for follower in followers { @forget_ruling(follower) }
+  if @printed.closer == id { @accept_loose_entries() }
 }
 
 // Corrects where a group was tapped in. Its ruling was about the old place, so that goes.
@@ -253,7 +269,7 @@ pub fn Parade.found_at(edit self, place: Move) {
   if not @start.has(place.group) { return }
   @catch_up()
   @start = after_move(@start, place)
-  @forget_ruling(place.group)
+  @open_ruling(place.group)
 }
 
 // The same parade, with nobody on the street and nothing decided. What the runners have done of
@@ -527,6 +543,7 @@ pub fn Parade.mark(edit self, id: Id, closes: Bool) {
   if not @printed.has(id) or @printed.group(id).is_late_entry { return }
   if closes == (@printed.closer == id) { return }
   @catch_up()
+  if @printed.closer is not none { @accept_loose_entries() }
   @printed.closer = if closes { id } else { none }
 }
 

@@ -325,3 +325,58 @@ test "planning again after ticks in any jobs leaves the same moves to make" {
     expect morning.settlement().lineup == planned.lineup and morning.settlement().moves == left
   }
 }
+
+// No. 3 closes the parade, and has a late entry of this kind added behind it as group 4.
+fn with_late_entry(role: Role) -> Parade {
+  var morning = parade_of("WWX", [1, 2, 3])
+  morning.mark(3, true)
+  morning.add_group("Latecomer", role, "", true)
+  morning
+}
+
+test "a late entry is accepted ahead of the closing group, and behind it only as its escort" {
+  expect is_accepted(with_late_entry(:escort(3)).rulings, 4)
+  var morning = with_late_entry(:band)
+  expect morning.verdict(4) is none
+  morning.found_at(Move { group: 4, behind: 1 })
+  expect morning.verdict(4) is some(:accepted)
+  morning.found_at(Move { group: 4, behind: 3 })
+  expect morning.verdict(4) is none
+  morning.leave(4)
+  morning.arrive(4)
+  expect morning.verdict(4) is none and morning.settlement().lineup == [1, 2, 4, 3]
+}
+
+test "what counts is where a late entry would march, and not where the closing group stands" {
+  var morning = parade_of("WWF", [3, 1, 2])
+  morning.mark(3, true)
+  morning.add_group("Latecomer", :walkers, "", true)
+  expect morning.verdict(4) is some(:accepted) and morning.settlement().lineup == [1, 2, 4, 3]
+  morning.rule(3, :sent(none))
+  morning.found_at(Move { group: 4, behind: none })
+  expect morning.verdict(4) is none and morning.settlement().lineup == [4, 3, 1, 2]
+}
+
+test "a loose entry is accepted where it stands once the closing group leaves or loses the mark" {
+  var morning = with_late_entry(:walkers)
+  if each(true, false) { morning.rule(4, :corrected) }
+  tick_first(edit morning, each(0, 1))
+  street = morning.street()
+  match each(0..4) {
+    0 => morning.leave(3)
+    1 => morning.remove_group(3)
+    2 => morning.mark(3, false)
+    else => morning.mark(1, true)
+  }
+
+  expect morning.verdict(4) is some(:accepted)
+  expect morning.settlement().lineup == street.filter(id => morning.start.has(id))
+}
+
+test "a late entry can't be marked, and nor can a group that was deleted" {
+  var morning = with_late_entry(:walkers)
+  morning.remove_group(2)
+  before = copy morning
+  morning.mark(each(2, 4), true)
+  expect morning == before
+}
