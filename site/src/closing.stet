@@ -32,8 +32,14 @@ pub fn bring_ahead(
   if due.is_empty() { return lineup }
   closer = printed.closer else panic("entries are only due ahead of a closing group")
   heads = heads_of_trains(printed, rulings, closer, pinned, errands, due)
+
+  // The trains are about to leave their places, unless the closing group was sent behind one.
   last_other = lineup[..place_of(lineup, closer)].find_last_where(id => {
-    not heads.has(id) and printed.float_of(id) != closer
+    if heads.has(id) {
+      rulings.has(Ruling { group: closer, verdict: :sent(id) })
+    } else {
+      printed.float_of(id) != closer
+    }
   })
 
   var queue = Queue {

@@ -1,4 +1,6 @@
+import random
 import ./helpers { program_of }
+import ./mornings { crowded_morning, entries_due }
 import ./program { Role }
 import ./settle { Settlement, settle }
 
@@ -48,6 +50,11 @@ test "a closing group that was sent behind one loose entry has the others ahead 
   expect plan("W3F", 3, two_walkers, [1, 2, 3, 4, 5], [send(3, 4)]).lineup == [1, 4, 5, 2, 3]
 }
 
+test "that sending is obeyed past an accepted escort, and once the moves are made that's the end" {
+  street = each([1, 2, 3, 4], [1, 2, 4, 3])
+  expect plan("W3F", 3, [:walkers], street, [accept(2), send(3, 4)]).lineup == [1, 2, 4, 3]
+}
+
 test "a loose escort goes ahead of the closing group, and not along with its float" {
   settled = plan("FWX", 3, [:escort(1)], [1, 2, 3, 4], [send(1, none)])
   expect settled.lineup == [1, 2, 4, 3] and settled.flags == [:separated(1, 4)]
@@ -63,4 +70,63 @@ test "late floats that can't pass the closing one are flagged, and hold nobody e
   settled = plan("WX2", 2, [:float(true), :float(true), :walkers], [3, 1, 2, 4, 5, 6])
   expect settled.lineup == [1, 6, 2, 3, 4, 5] and settled.blocked.is_empty()
   expect settled.flags == [:behind_closer(2, [4, 5])]
+}
+
+// A slow model: plan for the others, and then put the entries in.
+test "loose entries fall in directly ahead of the closing group, and change no other's place" {
+  var checked_count = 0
+  for seed in 0..1500 {
+    morning = crowded_morning(seed)
+    (printed, entries) = (morning.printed, entries_due(morning))
+    if morning.rulings.any(it => it.verdict is :sent(some(leader)) and entries.has(leader)) {
+      continue
+    }
+
+    if entries.any(id => printed.is_immovable(id)) { continue }
+
+    others = morning.start.filter(id => not entries.has(id))
+    rest = settle(printed, others, morning.rulings).lineup
+    var at = rest.find_where(id => printed.closer == id) else panic("it's on the street")
+    while at > 0 and printed.float_of(rest[at - 1]) == printed.closer { at -= 1 }
+    expect morning.settlement().lineup == rest[..at] + entries + rest[at..]
+    if entries.size > 1 { checked_count += 1 }
+  }
+
+  expect checked_count > 100
+}
+
+test "an immovable entry gets ahead of the closing group unless a pinned group is in the way" {
+  var checked_count = 0
+  for seed in 0..1500 {
+    morning = crowded_morning(seed)
+    (printed, settled) = (morning.printed, morning.settlement())
+    [float] = entries_due(morning).filter(id => printed.is_immovable(id)) else continue
+    var front = settled.lineup.find_where(id => printed.closer == id) else panic("it's there")
+    place = place_of(settled.lineup, float)
+    if place < front {
+      checked_count += 1
+      continue
+    }
+
+    while front > 0 and printed.float_of(settled.lineup[front - 1]) == printed.closer { front -= 1 }
+    expect settled.lineup[front..place].any(id => settled.pinned.has(id))
+  }
+
+  expect checked_count > 20
+}
+
+test "no loose entry comes between a sent group and its leader, unless it's of the closing party" {
+  var followed_count = 0
+  for seed in 0..1500 {
+    var morning = crowded_morning(seed), rng = random.new(seed)
+    (printed, street) = (copy morning.printed, morning.street())
+    (id, leader) = (street[rng.below(street.size)], street[rng.below(street.size)])
+    if id == leader or printed.group(id).role is :float(_) { continue }
+    if printed.closer == id or printed.closer == printed.float_of(id) { continue }
+    morning.rule(id, :sent(leader))
+    expect moves.ahead_of(morning.settlement().lineup, id) == leader
+    if entries_due(morning).has(leader) { followed_count += 1 }
+  }
+
+  expect followed_count > 50
 }

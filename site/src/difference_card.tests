@@ -18,12 +18,14 @@ fn is_crossed(morning: Parade, float: Int) -> Bool {
 }
 
 // A morning on which just one float stays put and has a card.
-fn morning_with_card(seed: Int, crossed: Bool) -> (Parade, Int) {
+fn morning_with_card(seed: Int, crossed: Bool, must_part: Bool = false) -> (Parade, Int) {
   var rng = random.new(seed)
   loop {
     morning = eventful_morning(rng.below(1_000_000))
     cards = differences_in(morning, morning.settlement()).filter(it => it.status == :in_place)
-    if cards is [card] and is_crossed(morning, card.id) == crossed { return (morning, card.id) }
+    [card] = cards else continue
+    if must_part and card.cause is not some(:parted(_, _)) { continue }
+    if is_crossed(morning, card.id) == crossed { return (morning, card.id) }
   }
 }
 
@@ -38,7 +40,8 @@ test "a float is called out of place just when a group is on the wrong side of i
 
 test "what the card of a float that's in its place promises comes true on accepting it" {
   set_time_limit(2m)
-  (morning, float) = morning_with_card(each(0..10), false)
+  seed = each(0..12)
+  (morning, float) = morning_with_card(seed, false, must_part: seed >= 10)
   tab = open_with(morning)
   (promise, flagged) = (tab.texts(css(".in_place .situation"))[0], tab.texts(css(".flag p")))
   movers = css(".difference.open .name, .difference.ordered .name")

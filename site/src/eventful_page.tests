@@ -76,6 +76,20 @@ fn flags_due(calls: [Listed], absent: [Listed]) -> List<Text> {
   due
 }
 
+// The flag for those that are called after the closing group, if any are.
+fn closing_flag_due(calls: [Listed], closer: Str) -> Text? {
+  after = calls[(try calls.find_where(group => group.label == closer)) + 1..]
+  labels = after.filter(group => group.kind != "Escort of {closer}").map(group => group.label)
+  who = match labels.size {
+    0 => return none
+    1 => "{labels[0]} marches"
+    2 | 3 => "{labels[..labels.size - 1].join(", ")} and {labels[labels.size - 1]} march"
+    else => "{labels.size} groups march"
+  }
+
+  "{who} behind {closer}, which closes the parade."
+}
+
 fn names_of(morning: Parade, ids: [Id]) -> List<Text> {
   ids.map(id => morning.printed.group(id).name)
 }
@@ -126,7 +140,13 @@ pub fn check_sheets(tab: BrowserTab, morning: Parade) {
   missed = if morning.start.is_empty() { List<Id>() } else { morning.absent() }
   expect absent.map(group => group.name) == names_of(morning, missed)
   expect tab.texts(css(".flag p")) == flagged
-  expect flagged.sorted() == flags_due(calls, absent + late_leavers(morning)).sorted()
+  var due = flags_due(calls, absent + late_leavers(morning))
+  if morning.printed.closer is some(closer)
+      and closing_flag_due(calls, morning.printed.label(closer)) is some(flag) {
+    due.push(flag)
+  }
+
+  expect flagged.sorted() == due.sorted()
   expect tab.texts(css(".cue"))
     == calls_for(morning, settled).filter_map(call => call.change).map(change => Text(change.cue))
 }

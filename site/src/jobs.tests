@@ -79,7 +79,7 @@ test "the jobs are those that the rule gives" {
 
 test "however the jobs are interleaved, each slip is true and the end is the settled lineup" {
   var reordered = 0
-  for seed in 0..600 {
+  for seed in 0..800 {
     morning = any_morning(seed)
     settled = morning.settlement()
     var rng = random.new(seed), jobs = jobs_in(morning), order = List<Move>()

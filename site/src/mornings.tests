@@ -22,6 +22,7 @@ pub type Event =
   | renamed(id: Id, name: Text)
   | reprinted(id: Id, place: Int)
   | deleted(id: Id)
+  | marked(id: Id, closes: Bool)
 
 pub fn apply(edit morning: Parade, event: Event) {
   match event {
@@ -41,6 +42,7 @@ pub fn apply(edit morning: Parade, event: Event) {
     :renamed(id, name) => morning.reword_group(id, name, "")
     :reprinted(id, place) => morning.reorder_program(move_to(morning.printed.ids(), id, place))
     :deleted(id) => morning.remove_group(id)
+    :marked(id, closes) => morning.mark(id, closes)
   }
 }
 
@@ -55,6 +57,7 @@ pub fn random_start(edit rng: Rng) -> Parade {
 
   var made = Parade(printed)
   for id in street { made.arrive(id) }
+  if rng.chance(0.3) and random_closer(printed, edit rng) is some(id) { made.mark(id, true) }
   made
 }
 
@@ -81,6 +84,34 @@ pub fn eventful_morning(seed: Int) -> Parade {
   made
 }
 
+// A morning whose closing group is on the street, and on which many late entries have turned up.
+pub fn crowded_morning(seed: Int) -> Parade {
+  var rng = random.new(seed)
+  loop {
+    var morning = random_start(edit rng)
+    for _ in 0..rng.between(3, 20) {
+      var event = random_event(morning, edit rng)
+      while rng.chance(0.8) and event is not :added(_, _, true) {
+        event = random_event(morning, edit rng)
+      }
+
+      apply(edit morning, event)
+    }
+
+    if morning.printed.closer is some(closer) and morning.start.has(closer) { return morning }
+  }
+}
+
+// The late entries that belong ahead of the closing group, in the Program tab's order.
+pub fn entries_due(morning: Parade) -> List<Id> {
+  if not morning.start.any(id => morning.printed.closer == id) { return [] }
+  morning.printed.ids().filter(id => {
+    morning.start.has(id)
+      and morning.printed.group(id).is_late_entry
+      and morning.verdict(id) is none | some(:corrected)
+  })
+}
+
 // The ids aren't in the printed order, so code that takes one for the other is caught.
 fn random_program(edit rng: Rng) -> Program {
   var made = Program("Test parade")
@@ -97,6 +128,11 @@ fn random_program(edit rng: Rng) -> Program {
   }
 
   made
+}
+
+fn random_closer(printed: Program, edit rng: Rng) -> Id? {
+  numbered = printed.ids().filter(id => printed.number(id) is not none)
+  if rng.chance(0.6) { numbered.last() } else { rng.choice(numbered) }
 }
 
 fn floats_in(printed: Program) -> List<Id> {
@@ -127,7 +163,7 @@ fn try_event(morning: Parade, edit rng: Rng) -> Event? {
   to_move = morning.moves_left(settled.moves).map(move => move.group)
   jobs = morning.jobs(settled)
   name = "Newcomer {rng.below(1_000_000)}"
-  match rng.below(28) {
+  match rng.below(31) {
     0 => :arrives(try rng.choice(morning.absent()))
     1 => if morning.absent().is_empty() { none } else { :rest_arrive }
     2 => :leaves(try rng.choice(street))
@@ -152,6 +188,7 @@ fn try_event(morning: Parade, edit rng: Rng) -> Event? {
     }
     20 => :unticked(try rng.choice(places_in(jobs).filter(at => morning.can_untick(jobs, at))))
     21 => :renamed(try rng.choice(printed.ids()), name)
+    22 | 23 => random_closer(printed, edit rng).map(id => Event.marked(id, printed.closer != id))
     else => :ticked(try rng.choice(places_in(jobs).filter(at => morning.can_tick(jobs, at))))
   }
 }

@@ -1,6 +1,9 @@
 import random
 import ./helpers { muddled_parade, parade_of, tick_first }
-import ./mornings { Event, apply, eventful_morning, random_event, random_start, shuffled_walkers }
+import ./mornings {
+  Event, apply, crowded_morning, entries_due, eventful_morning, random_event, random_start,
+  shuffled_walkers,
+}
 
 test "a group that's tapped twice, or isn't in the program, is ignored" {
   morning = parade_of("WWW", [3, 1, 3, 9])
@@ -194,15 +197,38 @@ test "nobody is sent round a late float that breaks down" {
   expect morning.settlement().lineup == [1, 4, 2, 3]
 }
 
-test "only the marshal makes a late entry's place an open question" {
+// Whether the group would march behind the closing one if it were accepted, and isn't its escort.
+fn would_trail(morning: Parade, id: Id) -> Bool {
+  lineup = morning.supposing(id, :accepted).lineup
+  at = lineup.find_where(other => morning.printed.closer == other) else return false
+  lineup[at..].has(id) and morning.printed.group(id).role != :escort(lineup[at])
+}
+
+test "only the marshal, or the closing group, makes a late entry's place an open question" {
   for seed in 0..300 {
     var rng = random.new(seed)
     var morning = random_start(edit rng), reopened = List<Id>()
     for _ in 0..20 {
       event = random_event(morning, edit rng)
+      before = copy morning
       apply(edit morning, event)
       if event is :ruled(id, none | some(:corrected)) { reopened.push(id) }
       late = morning.start.filter(id => morning.printed.group(id).is_late_entry)
+      for id in late {
+        if before.start.has(id) and not (event is :found_at(dragged, _) and dragged == id) {
+          continue
+        }
+
+        expect (morning.verdict(id) is none) == would_trail(morning, id)
+        if morning.verdict(id) is none { reopened.push(id) }
+      }
+
+      if before.printed.closer is some(closer)
+          and (morning.printed.closer != closer or event == :leaves(closer)) {
+        expect late.all(id => morning.verdict(id) is some(:accepted | :sent(_)))
+        reopened.clear()
+      }
+
       expect late.all(id => reopened.has(id) or morning.verdict(id) is not none)
     }
   }
@@ -231,6 +257,16 @@ test "escorts go with a float that gives up its place, unless they have places o
       float = morning.printed.float_of(escort) else continue
       gave_up = morning.verdict(float) is some(:accepted | :sent(_)) or settled.blocked.has(float)
       if not gave_up or morning.verdict(escort) is some(:accepted) { continue }
+
+      // A late escort has a place of its own ahead of the closing group, and if the closing group
+      // is an escort, then late entries may fall in between it and its float.
+      due = entries_due(morning)
+      if due.has(escort) { continue }
+      if not due.is_empty()
+          and morning.printed.closer is some(closer)
+          and morning.printed.float_of(closer) == float {
+        continue
+      }
 
       // Another sending may put a group between them.
       if morning.rulings.any(it => it.verdict is :sent(_) and it.group != float) { continue }
@@ -379,4 +415,28 @@ test "a late entry can't be marked, and nor can a group that was deleted" {
   before = copy morning
   morning.mark(each(2, 4), true)
   expect morning == before
+}
+
+test "planning again on the way to the closing group gives the same lineup, and no more moves" {
+  for seed in 0..1500 {
+    var morning = crowded_morning(seed), rng = random.new(seed)
+    morning.catch_up()
+    planned = morning.settlement()
+
+    // Partway through a sending, or the way round an immovable entry, a new plan may differ.
+    is_finished = seed % 2 == 0
+      or morning.rulings.any(it => it.verdict is :sent(_))
+      or entries_due(morning).any(id => morning.printed.is_immovable(id))
+    share = if is_finished { 1.0 } else { 0.6 }
+    for slip in slips_for(morning.start, planned.moves) {
+      if rng.chance(share) {
+        morning.tick_off(Numbered { number: morning.made.size + 1, slip })
+      }
+    }
+
+    left = morning.moves_left(planned.moves)
+    morning.catch_up()
+    expect morning.settlement().lineup == planned.lineup
+    expect morning.settlement().moves.size == left.size
+  }
 }

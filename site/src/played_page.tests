@@ -3,13 +3,13 @@ import random
 import test_tabs { BrowserTab, css }
 import ./differences { differences_in }
 import ./eventful_page { check_sheets }
-import ./mornings { Event, apply, random_event, random_start }
+import ./mornings { Event, apply, entries_due, random_event, random_start }
 import ./moves { place_of }
-import ./page_helpers { go_to, open_with, saved_in, toggle_move }
+import ./page_helpers { go_to, open_with, saved_in, toggle_mark, toggle_move }
 import ./parade { Parade }
 import ./program { Program, Role }
 
-const morning_count = 18
+const morning_count = 23
 
 // Accepting, ordering and reopening need a card that has the button.
 pub fn is_offered(morning: Parade, event: Event) -> Bool {
@@ -42,6 +42,7 @@ table step_for(event: Event) -> Str {
   :ticked(_) or :unticked(_)         => "Runners"
   :added(_, _, false) or :deleted(_) => "Program"
   :edited(_, _) or :renamed(_, _) or :reprinted(_, _) => "Program"
+  :marked(_, _)                      => "Program"
   else                               => "Lineup"
 }
 
@@ -79,6 +80,7 @@ pub fn play(tab: BrowserTab, morning: Parade, event: Event) {
       tab.type("Name", name)
       tab.click("Save")
     }
+    :marked(id, _) => toggle_mark(tab, printed.group(id).name)
     :deleted(id) => {
       tab.click("Edit {printed.group(id).name}")
       tab.click("Delete")
@@ -122,12 +124,16 @@ test "the page and the rules agree after every event of a morning" with test_tab
 }
 
 test "those mornings have each kind of surprise after a move has been ticked off" {
-  var late = List<Event>()
+  var late = List<Event>(), has_tick_with_entry_due = false
   for seed in 0..morning_count {
     (start, events) = script_for(seed)
     var morning = start
     for event in events {
       if morning.made.size > 0 { late.push(event) }
+      if event is :ticked(_) and not entries_due(morning).is_empty() {
+        has_tick_with_entry_due = true
+      }
+
       apply(edit morning, event)
     }
   }
@@ -140,4 +146,5 @@ test "those mornings have each kind of surprise after a move has been ticked off
   expect late.any(event => event is :breaks_down(_))
   expect late.any(event => event is :leaves(_))
   expect late.any(event => event is :unticked(_))
+  expect late.any(event => event is :marked(_, _)) and has_tick_with_entry_due
 }

@@ -1,6 +1,6 @@
 import random
 import ./helpers { program_of }
-import ./mornings { eventful_morning }
+import ./mornings { entries_due, eventful_morning }
 
 fn accept(group: Id) -> Ruling { Ruling { group, verdict: :accepted } }
 
@@ -139,12 +139,16 @@ test "blocking other floats, and no more of them, wouldn't let more groups stay 
     (printed, street, settled) = (morning.printed, morning.start, morning.settlement())
     if settled.blocked.is_empty() { continue }
 
-    // The rival moves each group that was sent, and each escort whose float may be out of order.
+    // The rival has no way to take the others round a late float that's due ahead of the closer.
+    due = entries_due(morning)
+    if due.any(id => printed.is_immovable(id)) { continue }
+
+    // It moves each group that was sent or is due, and each escort whose float may be out of order.
     ruled = street.filter(id => morning.verdict(id) is some(:accepted | :sent(_)))
     line = street.filter(id => {
       may_follow =
         printed.float_of(id) is some(float) and (ruled.has(float) or settled.pinned.has(float))
-      not ruled.has(id) and not may_follow
+      not ruled.has(id) and not due.has(id) and not may_follow
     })
 
     (_, staying) = most_in_order(printed, line, 0)

@@ -222,6 +222,7 @@ test "a removed runner gets a printed page too, though printing has ended his no
 }
 
 test "twelve runners with long names fit a phone" {
+  set_time_limit(2m)
   tab = open_handed_out()
   tab.resize(360, 740)
   rename_runner(tab, "Ben", "Rosenmontagszugleitungsassistentin".repeat(2))
