@@ -1,11 +1,15 @@
 // Brings late entries ahead of the group that closes the parade.
-import ./moves { Id, Move, place_of }
+import ./moves { Id, Move, has_no_repeats, place_of }
 import ./placing { Berth }
+import ./plan { keeps_order }
+import ./printed_order { is_due, is_loose }
 import ./program { Program }
 import ./rulings { Ruling, verdict_on }
 
 // The late entries on the street that are neither accepted nor sent.
 pub fn loose_entries(printed: Program, street: [Id], rulings: [Ruling]) -> List<Id> {
+  claim every id: Id { result.has(id) == is_loose(printed, street, rulings, id) }
+
   printed.groups
     .filter(group => group.is_late_entry and street.has(group.id))
     .map(group => group.id)
@@ -14,6 +18,8 @@ pub fn loose_entries(printed: Program, street: [Id], rulings: [Ruling]) -> List<
 
 // The loose entries that go ahead of the closing group, which none does unless that's there.
 pub fn due_ahead(printed: Program, street: [Id], rulings: [Ruling]) -> List<Id> {
+  claim every id: Id { result.has(id) == is_due(printed, street, rulings, id) }
+
   closer = printed.closer else return []
   if not street.has(closer) { return [] }
   loose_entries(printed, street, rulings).filter(id => id != closer)
@@ -29,11 +35,52 @@ pub fn bring_ahead(
   errands: [Move],
   due: [Id],
 ) -> List<Id> {
+  proved require has_no_repeats(lineup)
+  proved require every id in due { lineup.has(id) and printed.has(id) and printed.closer != id }
+  claim is_permutation(result, lineup) and keeps_order(lineup, result, pinned)
+  claim keeps_others(lineup, result, pinned, errands, due)
+  claim every id in due {
+    if not pinned.has(id) and printed.closer is some(closer) and lineup.has(closer) {
+      is_queued(printed, result, pinned, errands, due, id, closer)
+    }
+  }
+
   if due.is_empty() { return lineup }
   closer = printed.closer else panic("entries are only due ahead of a closing group")
   heads = heads_of_trains(printed, rulings, closer, pinned, errands, due)
+  front = front_of_party(printed, rulings, lineup, closer, heads)
+  var queue = Queue { front, entries: due.filter(id => not pinned.has(id)), heads }
+  queue.admit(printed, lineup, pinned, due.filter(id => pinned.has(id)))
+  prove queue.berth(printed, lineup, closer) == (place_of(lineup, closer), 0)
+  prove every id in due {
+    if not pinned.has(id) {
+      queue.berth(printed, lineup, id).0 == front and queue.berth(printed, lineup, id).1 < 0
+    }
+  }
 
-  // The trains are about to leave their places, unless the closing group was sent behind one.
+  prove every id in lineup {
+    if is_left_alone(pinned, errands, due, id) {
+      not queue.heads.has(id) and queue.berth(printed, lineup, id) == (place_of(lineup, id), 0)
+    }
+  }
+
+  queue.fall_in(printed, lineup)
+}
+
+// Where the closing group and the escorts that lead it begin. The trains don't count, since they're
+// about to leave their places, unless the closing group was sent behind one.
+fn front_of_party(
+  printed: Program,
+  rulings: [Ruling],
+  lineup: [Id],
+  closer: Id,
+  heads: Map<Id, Id>,
+) -> Int {
+  claim 0 <= result <= place_of(lineup, closer)
+  claim every at in result..place_of(lineup, closer) {
+    heads.has(lineup[at]) or printed.float_of(lineup[at]) == closer
+  }
+
   last_other = lineup[..place_of(lineup, closer)].find_last_where(id => {
     if heads.has(id) {
       rulings.has(Ruling { group: closer, verdict: :sent(id) })
@@ -42,22 +89,55 @@ pub fn bring_ahead(
     }
   })
 
-  var queue = Queue {
-    front: if last_other is some(at) { at + 1 } else { 0 },
-    entries: due.filter(id => not pinned.has(id)),
-    heads,
-  }
+  if last_other is some(at) { at + 1 } else { 0 }
+}
 
-  // The others go round an immovable entry, unless they're pinned too. The nearest is tried first,
-  // since it would be in the way of the rest.
-  for float in due
-      .filter(id => pinned.has(id))
-      .sorted_by(id => (queue.front - place_of(lineup, id)).abs()) {
-    joined = Queue { ..queue, entries: queue.entries + [float] }
-    if joined.passes_none(printed, lineup, pinned, float) { queue = joined }
-  }
+// It isn't due, and hasn't been moved by an errand.
+pub spec fn is_left_alone(pinned: [Id], errands: [Move], due: [Id], id: Id) -> Bool {
+  not due.has(id) and (pinned.has(id) or every errand in errands { errand.group != id })
+}
 
-  lineup.sorted_by(id => queue.berth(printed, lineup, id))
+pub spec fn keeps_others(
+  before: [Id],
+  after: [Id],
+  pinned: [Id],
+  errands: [Move],
+  due: [Id],
+) -> Bool {
+  every one in before {
+    every other in before {
+      if is_left_alone(pinned, errands, due, one)
+          and is_left_alone(pinned, errands, due, other)
+          and place_of(before, one) < place_of(before, other) {
+        place_of(after, one) < place_of(after, other)
+      }
+    }
+  }
+}
+
+// This entry is ahead of the closing group and of the later entries that can move. Of the groups
+// that were left alone, only the closing group's escorts are between the two.
+pub spec fn is_queued(
+  printed: Program,
+  lineup: [Id],
+  pinned: [Id],
+  errands: [Move],
+  due: [Id],
+  id: Id,
+  closer: Id,
+) -> Bool {
+  place_of(lineup, id) < place_of(lineup, closer)
+    and (every other in due {
+      if not pinned.has(other) and printed.place(id) < printed.place(other) {
+        place_of(lineup, id) < place_of(lineup, other)
+      }
+    })
+    and every other in lineup {
+      if is_left_alone(pinned, errands, due, other) and printed.float_of(other) != closer {
+        place_of(lineup, other) < place_of(lineup, id)
+          or place_of(lineup, closer) <= place_of(lineup, other)
+      }
+    }
 }
 
 // A train is an entry and the groups that were sent behind it, or behind those. This gives each
@@ -70,6 +150,13 @@ fn heads_of_trains(
   errands: [Move],
   due: [Id],
 ) -> Map<Id, Id> {
+  claim every id in due { result.get(id) == id }
+  claim every id, head in result {
+    due.has(head)
+      and (due.has(id)
+        or (id != closer and not pinned.has(id) and any errand in errands { errand.group == id }))
+  }
+
   var heads = Map.of(due, id => (id, id))
   for errand in errands {
     id = errand.group
@@ -90,6 +177,54 @@ fn Queue.berth(self, printed: Program, lineup: [Id], id: Id) -> Berth {
   }
 
   (place_of(lineup, id), 0)
+}
+
+fn Queue.fall_in(self, printed: Program, lineup: [Id]) -> List<Id> {
+  claim is_permutation(result, lineup)
+  claim every one in lineup {
+    every other in lineup {
+      if @berth(printed, lineup, one) < @berth(printed, lineup, other) {
+        place_of(result, one) < place_of(result, other)
+      }
+    }
+  }
+
+  lineup.sorted_by(id => @berth(printed, lineup, id))
+}
+
+// The others go round an immovable entry, unless they're pinned too. The nearest is tried first,
+// since it would be in the way of the rest.
+fn Queue.admit(edit self, printed: Program, lineup: [Id], pinned: [Id], floats: [Id]) {
+  proved require @keeps_pins(printed, lineup, pinned)
+  proved require every id in pinned { not @heads.has(id) or @heads.get(id) == id }
+  claim @keeps_pins(printed, lineup, pinned)
+  claim @front == old @front and identical(@heads, old @heads)
+  claim every id in old @entries { @entries.has(id) }
+
+  for float in floats.sorted_by(id => (@front - place_of(lineup, id)).abs()) {
+    invariant @keeps_pins(printed, lineup, pinned)
+    invariant @front == old @front and identical(@heads, old @heads)
+    invariant every id in old @entries { @entries.has(id) }
+
+    spec before = self
+    var joined = copy self
+    joined.entries.push(float)
+    prove every id in pinned {
+      id == float or joined.berth(printed, lineup, id) == before.berth(printed, lineup, id)
+    }
+
+    if joined.passes_none(printed, lineup, pinned, float) { self = joined }
+  }
+}
+
+spec fn Queue.keeps_pins(self, printed: Program, lineup: [Id], pinned: [Id]) -> Bool {
+  every one in pinned {
+    every other in pinned {
+      if place_of(lineup, one) < place_of(lineup, other) {
+        @berth(printed, lineup, one) < @berth(printed, lineup, other)
+      }
+    }
+  }
 }
 
 // Whether this float's berth leaves it on the same side of each other pinned group.

@@ -93,6 +93,7 @@ pub fn flags_for(printed: Program, lineup: [Id]) -> List<Flag> {
 }
 
 fn band_flags(printed: Program, lineup: [Id]) -> List<Flag> {
+  claim every flag in result { flag is :bands_together(_, _) }
   claim every flag in result { is_warranted(printed, lineup, flag) }
   claim every at in 1..lineup.size {
     if printed.is_band(lineup[at - 1]) and printed.is_band(lineup[at]) {
@@ -112,6 +113,7 @@ fn band_flags(printed: Program, lineup: [Id]) -> List<Flag> {
 }
 
 fn separation_flags(printed: Program, lineup: [Id]) -> List<Flag> {
+  claim every flag in result { flag is :separated(_, _) }
   claim every flag in result { is_warranted(printed, lineup, flag) }
   claim if moves.has_no_repeats(lineup) {
     every float_at, float in lineup {
@@ -136,6 +138,7 @@ fn separation(printed: Program, lineup: [Id], escort: Id) -> Flag? {
 
 // A float whose escort never came is as unguarded as one whose escort is elsewhere.
 fn absence_flags(printed: Program, lineup: [Id]) -> List<Flag> {
+  claim every flag in result { flag is :escort_absent(_, _) }
   claim every flag in result { is_warranted(printed, lineup, flag) }
   claim misses_no_absence(printed, lineup, result)
 
@@ -150,6 +153,11 @@ fn absence_flags(printed: Program, lineup: [Id]) -> List<Flag> {
 }
 
 fn closing_flags(printed: Program, lineup: [Id]) -> List<Flag> {
+  claim result.size <= 1 and every flag in result { is_warranted(printed, lineup, flag) }
+  claim every id in lineup {
+    if is_trailing(printed, lineup, id) { names_as_trailing(result, id) }
+  }
+
   closer = printed.closer else return []
   trailing = trailing_in(printed, lineup)
   if trailing.is_empty() { [] } else { [:behind_closer(closer, trailing)] }

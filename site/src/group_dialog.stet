@@ -10,6 +10,7 @@ pub view GroupDialog(existing: Group? = none, is_late_entry: Bool = false, on.cl
   var kind = existing?.role.kind() else Kind.walkers
   var is_immovable = existing?.role is some(:float(true))
   var escorted = if existing?.role is some(:escort(float)) { "{float}" } else { "" }
+
   // Another tab may move the mark while this is open, so saving only passes on a change of it.
   var did_close = existing is some(group) and desk.printed.closer == group.id
   var closes = @did_close
@@ -28,7 +29,12 @@ pub view GroupDialog(existing: Group? = none, is_late_entry: Bool = false, on.cl
     (before, is_late) = (copy existing, is_late_entry)
     new_mark: Bool? = if @closes == @did_close { none } else { @closes }
     desk.change(it => {
-      id = if before is some(group) { group.id } else { it.add_group(called, chosen, said, is_late) }
+      id = if before is some(group) {
+        group.id
+      } else {
+        it.add_group(called, chosen, said, is_late)
+      }
+
       if before is some(group) and group.role == chosen {
         it.reword_group(id, called, said)
       } else if before is some(group) {

@@ -7,7 +7,7 @@ import ./interleaving { ends_in_lineup, keeps_job_order, slip_stays_true }
 import ./jobs { are_joined, jobs_for, listed }
 import ./moves { Id, Move, after_move, after_moves, followed, has_no_repeats, obeyed, places_in }
 import ./plan { is_head_first, moves_differ }
-import ./printed_order { has_excuse, is_as_printed, is_pinned }
+import ./printed_order { has_excuse, is_as_printed, is_loose, is_pinned }
 import ./program { Group, Program, Role }
 import ./rulings { Ruling, Verdict, is_accepted, verdict_on }
 import ./settle { Settlement }
@@ -107,6 +107,15 @@ pub fn Parade.settlement(self) -> Settlement {
 
   claim is_head_first(@start, result.lineup, result.moves)
 
+  // Only its own escorts march behind the closing group, or a flag shows.
+  claim every j in 0..result.lineup.size {
+    every i in 0..j {
+      if @printed.closer == result.lineup[i] {
+        @printed.float_of(result.lineup[j]) == result.lineup[i] or result.flags.size > 0
+      }
+    }
+  }
+
   settle.settle(@printed, @start, exceptions(@rulings))
 }
 
@@ -192,6 +201,7 @@ fn Parade.catch_up(edit self) {
 fn Parade.record(edit self, id: Id, verdict: Verdict?) {
   claim identical(self, Parade { ..old self, rulings: @rulings })
   claim verdict_on(@rulings, id) == verdict
+  claim every ruling in old @rulings { ruling.group == id or @rulings.has(ruling) }
   claim if keeps_plan(old @rulings, id, verdict) {
     exceptions(@rulings) == exceptions(old @rulings)
   }
@@ -209,6 +219,8 @@ fn Parade.forget_ruling(edit self, id: Id) {
 // A group has just been seen in a new place. A late entry isn't accepted there if it would march
 // behind the closing group, unless it's that group's escort.
 fn Parade.open_ruling(edit self, id: Id) {
+  claim identical(self, Parade { ..old self, rulings: @rulings })
+
   @forget_ruling(id)
   if @printed.closer is none or not @printed.group(id).is_late_entry { return }
   if trailing_in(@printed, @settlement().lineup).has(id) { @record(id, none) }
@@ -216,6 +228,9 @@ fn Parade.open_ruling(edit self, id: Id) {
 
 // With no closing group to go ahead of, they'd be sent back to their places in the program.
 fn Parade.accept_loose_entries(edit self) {
+  claim identical(self, Parade { ..old self, rulings: @rulings })
+  claim every id in @start { not is_loose(@printed, @start, @rulings, id) }
+
   for id in loose_entries(@printed, @start, @rulings) { @record(id, :accepted) }
 }
 
@@ -253,6 +268,9 @@ pub fn Parade.arrive_rest(edit self) {
 
 pub fn Parade.leave(edit self, id: Id) {
   claim @street() == (old self).street().filter(other => other != id)
+  claim if @printed.closer == id {
+    every other in @start { not is_loose(@printed, @start, @rulings, other) }
+  }
 
   @catch_up()
   @start.retain(other => other != id)
@@ -539,6 +557,15 @@ pub fn Parade.set_title(edit self, title: Str) {
 pub fn Parade.mark(edit self, id: Id, closes: Bool) {
   // Setting or removing the mark moves nobody, however many moves have been ticked off.
   claim @street() == (old self).street()
+
+  claim if @printed.has(id) and not @printed.group(id).is_late_entry {
+    (@printed.closer == id) == closes
+  }
+
+  // No late entry is left loose by a group that loses the mark.
+  claim if old @printed.closer is some(closer) and @printed.closer != closer {
+    every other in @start { not is_loose(@printed, @start, @rulings, other) }
+  }
 
   if not @printed.has(id) or @printed.group(id).is_late_entry { return }
   if closes == (@printed.closer == id) { return }

@@ -1,5 +1,5 @@
 // What it means for a lineup to keep to the printed order. Only claims use these, and no code does.
-import ./moves { Id }
+import ./moves { Id, place_of }
 import ./program { Program }
 import ./rulings { Ruling, is_accepted, was_sent }
 
@@ -27,7 +27,13 @@ pub spec fn are_fewest_blocked(printed: Program, floats: [Id], blocked: [Id]) ->
 
 // The only reasons for a group to march out of its printed order: it was accepted, sent elsewhere
 // or blocked, or the float that it escorts was, or it's due ahead of the closing group.
-pub spec fn has_excuse(printed: Program, street: [Id], rulings: [Ruling], blocked: [Id], id: Id) -> Bool {
+pub spec fn has_excuse(
+  printed: Program,
+  street: [Id],
+  rulings: [Ruling],
+  blocked: [Id],
+  id: Id,
+) -> Bool {
   gave_up_place(rulings, blocked, id)
     or (printed.float_of(id) is some(float) and gave_up_place(rulings, blocked, float))
     or is_due(printed, street, rulings, id)
@@ -42,11 +48,43 @@ pub spec fn is_loose(printed: Program, street: [Id], rulings: [Ruling], id: Id) 
 
 // It's loose, and the closing group is on the street, so it belongs ahead of that.
 pub spec fn is_due(printed: Program, street: [Id], rulings: [Ruling], id: Id) -> Bool {
-  printed.closer is some(closer) and street.has(closer) and id != closer and is_loose(printed, street, rulings, id)
+  printed.closer is some(closer)
+    and street.has(closer)
+    and id != closer
+    and is_loose(printed, street, rulings, id)
+}
+
+// This entry marches ahead of the closing group, and of the later entries that are due and can
+// move. Between it and the closing group are only those that are due, that group's escorts, and
+// groups that were sent there or taken along.
+pub spec fn is_brought_ahead(
+  printed: Program,
+  street: [Id],
+  rulings: [Ruling],
+  lineup: [Id],
+  id: Id,
+) -> Bool {
+  printed.closer is some(closer)
+    and place_of(lineup, id) < place_of(lineup, closer)
+    and every other in street {
+      if is_due(printed, street, rulings, other) {
+        if not printed.is_immovable(other) and printed.place(id) < printed.place(other) {
+          place_of(lineup, id) < place_of(lineup, other)
+        }
+      } else if place_of(lineup, id) < place_of(lineup, other) < place_of(lineup, closer) {
+        printed.float_of(other) == closer or goes_by_sending(printed, rulings, other)
+      }
+    }
+}
+
+pub spec fn goes_by_sending(printed: Program, rulings: [Ruling], id: Id) -> Bool {
+  was_sent(rulings, id) or (printed.float_of(id) is some(float) and was_sent(rulings, float))
 }
 
 pub spec fn is_stuck_entry_due(printed: Program, street: [Id], rulings: [Ruling]) -> Bool {
-  any id in street { is_due(printed, street, rulings, id) and printed.is_immovable(id) }
+  any id in street {
+    is_due(printed, street, rulings, id) and printed.is_immovable(id)
+  }
 }
 
 pub spec fn gave_up_place(rulings: [Ruling], blocked: [Id], id: Id) -> Bool {

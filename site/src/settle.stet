@@ -1,5 +1,5 @@
 // Brings the program, the street and the marshal's rulings together into one plan.
-import ./closing { bring_ahead, due_ahead }
+import ./closing { bring_ahead, due_ahead, is_left_alone, is_queued, keeps_others }
 import ./flags { Flag, flags_for, is_warranted, misses_nothing }
 import ./moves { Id, Move, after_move, followed, has_no_repeats, place_of }
 import ./placing {
@@ -8,7 +8,8 @@ import ./placing {
 }
 import ./plan { could_stay, has_leader, is_head_first, keeps_order, plan_moves }
 import ./printed_order {
-  are_fewest_blocked, has_excuse, is_as_printed, is_due, is_pinned, is_stuck_entry_due, would_do,
+  are_fewest_blocked, goes_by_sending, has_excuse, is_as_printed, is_brought_ahead, is_due,
+  is_pinned, is_stuck_entry_due, would_do,
 }
 import ./program { Program }
 import ./rulings { Ruling, is_accepted, verdict_on, was_sent }
@@ -67,29 +68,41 @@ pub fn settle(printed: Program, street: [Id], rulings: [Ruling]) -> Settlement {
     }
   }
 
+  // A loose late entry that can move goes directly ahead of the closing group.
+  claim every id in street {
+    if is_due(printed, street, rulings, id) and not printed.is_immovable(id) {
+      is_brought_ahead(printed, street, rulings, result.lineup, id)
+    }
+  }
+
   // A float is only blocked if immovable floats are the wrong way round, and no fewer would do.
-  spec stuck = street.filter(
-    id => printed.is_immovable(id)
-      and not is_accepted(rulings, id)
-      and not is_due(printed, street, rulings, id)
-  )
+  spec in_program = street.filter(id => not is_due(printed, street, rulings, id))
+  spec stuck = in_program.filter(id => printed.is_immovable(id) and not is_accepted(rulings, id))
   claim are_fewest_blocked(printed, stuck, result.blocked)
 
   // Bands together, separated escorts, absent escorts and groups behind the closing one are always
   // flagged, and no flag is false.
   claim misses_nothing(printed, result.lineup, result.flags)
   claim every flag in result.flags { is_warranted(printed, result.lineup, flag) }
+  claim result.flags.count(flag => flag is :behind_closer(_, _)) <= 1
 
   accepted = street.filter(id => is_accepted(rulings, id))
   pinned = street.filter(id => printed.is_immovable(id) or accepted.has(id))
   due = due_ahead(printed, street, rulings)
+  prove every id in due { street.has(id) and not is_accepted(rulings, id) }
+  prove every id in due { pinned.has(id) == printed.is_immovable(id) }
   others = street.filter(id => not due.has(id))
+  prove others == in_program and has_no_repeats(others)
   errands = leaders_first(rulings.flat_map(ruling => errands_for(printed, others, rulings, ruling)))
   sent = errands.map(errand => errand.group)
   blocked = blocked_floats(printed, others, accepted, sent)
   prove stuck == others.filter(id => printed.is_immovable(id) and not accepted.has(id))
   excused = accepted + blocked
-  proposed = berths(printed, street, excused, sent + due)
+  placed_later = sent + due
+  proposed = berths(printed, street, excused, placed_later)
+  spec regulars = street.filter(id => is_regular(printed, excused, placed_later, id))
+  prove regulars == street.filter(id => regulars.has(id))
+  prove every id in regulars { not is_accepted(rulings, id) and not blocked.has(id) }
   arranged = arrange(street, pinned, proposed)
   after_errands = run_errands(street, arranged, pinned, errands)
   lineup = bring_ahead(printed, rulings, after_errands, pinned, errands, due)
@@ -98,16 +111,23 @@ pub fn settle(printed: Program, street: [Id], rulings: [Ruling]) -> Settlement {
   bulks = street.map(id => if sent.has(id) { 0 } else { printed.bulk(id) })
   moves = plan_moves(street, lineup, pinned, bulks)
 
-  spec regulars = street.filter(id => is_regular(printed, excused, sent + due, id))
-  prove every id in sent + due { has_excuse(printed, street, rulings, blocked, id) }
+  prove every errand in errands { goes_by_sending(printed, rulings, errand.group) }
+  prove every id in sent { has_excuse(printed, street, rulings, blocked, id) }
+  prove every id in placed_later { has_excuse(printed, street, rulings, blocked, id) }
+  prove every id in regulars { is_left_alone(pinned, errands, due, id) }
   prove every id in street {
     regulars.has(id) or has_excuse(printed, street, rulings, blocked, id)
   }
 
-  prove is_berthed(street, lineup, pinned, regulars, proposed)
-  proof regulars_are_as_printed(printed, street, lineup, pinned, regulars, proposed)
-  proof only_new_berths_cost_moves(street, lineup, pinned, regulars, proposed, moves.size)
-  prove regulars == street.filter(id => regulars.has(id))
+  prove is_berthed(street, after_errands, pinned, regulars, proposed)
+  proof regulars_are_as_printed(printed, street, after_errands, pinned, regulars, proposed)
+  proof regulars_stay_as_printed(printed, after_errands, lineup, pinned, errands, due, regulars)
+  proof entries_are_brought_ahead(printed, street, rulings, lineup, pinned, errands, due)
+  proof if not is_stuck_entry_due(printed, street, rulings) {
+    berths_are_kept(street, after_errands, lineup, pinned, errands, due, regulars, proposed)
+    only_new_berths_cost_moves(street, lineup, pinned, regulars, proposed, moves.size)
+  }
+
   proof no_plan_moves_fewer(printed, street, rulings, blocked, pinned, regulars, proposed)
   Settlement { moves, flags: flags_for(printed, lineup), lineup, pinned, blocked }
 }
@@ -129,11 +149,9 @@ pub proof fn is_put_right(printed: Program, street: [Id], rulings: [Ruling]) {
   if settle(printed, street, rulings) returns settled {
     none_is_blocked(
       printed,
-      street.filter(
-        id => printed.is_immovable(id)
-          and not is_accepted(rulings, id)
-          and not is_due(printed, street, rulings, id)
-      ),
+      street
+        .filter(id => not is_due(printed, street, rulings, id))
+        .filter(id => printed.is_immovable(id) and not is_accepted(rulings, id)),
       settled.blocked,
       [],
     )

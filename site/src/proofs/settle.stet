@@ -51,6 +51,78 @@ proof fn regulars_are_as_printed(
   claim is_as_printed(printed, lineup, id => printed.has(id) and regulars.has(id))
 }
 
+proof fn regulars_stay_as_printed(
+  printed: Program,
+  before: [Id],
+  after: [Id],
+  pinned: [Id],
+  errands: [Move],
+  due: [Id],
+  regulars: [Id],
+) {
+  require has_no_repeats(before) and is_permutation(after, before)
+  require keeps_others(before, after, pinned, errands, due)
+  require every id in regulars { is_left_alone(pinned, errands, due, id) }
+  require is_as_printed(printed, before, id => printed.has(id) and regulars.has(id))
+  claim is_as_printed(printed, after, id => printed.has(id) and regulars.has(id))
+
+  prove has_no_repeats(after)
+}
+
+proof fn berths_are_kept(
+  street: [Id],
+  before: [Id],
+  after: [Id],
+  pinned: [Id],
+  errands: [Move],
+  due: [Id],
+  regulars: [Id],
+  proposed: Map<Id, Berth>,
+) {
+  require has_no_repeats(before) and is_permutation(after, before)
+  require keeps_others(before, after, pinned, errands, due)
+  require every id in regulars { is_left_alone(pinned, errands, due, id) }
+  require every id in pinned { not due.has(id) }
+  require is_berthed(street, before, pinned, regulars, proposed)
+  claim is_berthed(street, after, pinned, regulars, proposed)
+
+  prove has_no_repeats(after)
+  prove every j in 0..after.size {
+    every i in 0..j {
+      if is_left_alone(pinned, errands, due, after[i])
+          and is_left_alone(pinned, errands, due, after[j]) {
+        place_of(before, after[i]) < place_of(before, after[j])
+      }
+    }
+  }
+}
+
+proof fn entries_are_brought_ahead(
+  printed: Program,
+  street: [Id],
+  rulings: [Ruling],
+  lineup: [Id],
+  pinned: [Id],
+  errands: [Move],
+  due: [Id],
+) {
+  require is_permutation(lineup, street)
+  require every id: Id { due.has(id) == is_due(printed, street, rulings, id) }
+  require every id in due { pinned.has(id) == printed.is_immovable(id) }
+  require every errand in errands { goes_by_sending(printed, rulings, errand.group) }
+  require every id in due {
+    if not pinned.has(id) and printed.closer is some(closer) and lineup.has(closer) {
+      is_queued(printed, lineup, pinned, errands, due, id, closer)
+    }
+  }
+
+  claim every id in street {
+    if is_due(printed, street, rulings, id) and not printed.is_immovable(id) {
+      is_brought_ahead(printed, street, rulings, lineup, id)
+    }
+  }
+}
+
 spec fn stays_in_berth(
   street: [Id],
   pinned: [Id],
