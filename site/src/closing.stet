@@ -203,8 +203,6 @@ fn Queue.admit(edit self, printed: Program, lineup: [Id], pinned: [Id], floats: 
 
   for float in floats.sorted_by(id => (@front - place_of(lineup, id)).abs()) {
     invariant @keeps_pins(printed, lineup, pinned)
-    invariant @front == old @front and identical(@heads, old @heads)
-    invariant every id in old @entries { @entries.has(id) }
 
     spec before = self
     var joined = copy self

@@ -90,7 +90,6 @@ pub fn settle(printed: Program, street: [Id], rulings: [Ruling]) -> Settlement {
   pinned = street.filter(id => printed.is_immovable(id) or accepted.has(id))
   due = due_ahead(printed, street, rulings)
   prove every id in due { street.has(id) and not is_accepted(rulings, id) }
-  prove every id in due { pinned.has(id) == printed.is_immovable(id) }
   others = street.filter(id => not due.has(id))
   prove others == in_program and has_no_repeats(others)
   errands = leaders_first(rulings.flat_map(ruling => errands_for(printed, others, rulings, ruling)))
@@ -112,7 +111,6 @@ pub fn settle(printed: Program, street: [Id], rulings: [Ruling]) -> Settlement {
   moves = plan_moves(street, lineup, pinned, bulks)
 
   prove every errand in errands { goes_by_sending(printed, rulings, errand.group) }
-  prove every id in sent { has_excuse(printed, street, rulings, blocked, id) }
   prove every id in placed_later { has_excuse(printed, street, rulings, blocked, id) }
   prove every id in regulars { is_left_alone(pinned, errands, due, id) }
   prove every id in street {

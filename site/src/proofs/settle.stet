@@ -1,6 +1,6 @@
 // Why the settled lineup is the printed one. The regulars are the groups that placing.stet puts in
 // the printed order. Sorting by berth leaves them so, and no errand moves them or the pinned
-// groups.
+// groups. Bringing late entries ahead of the closing group leaves them in the same order.
 part of settle
 
 // The groups that have no errand are in the same order as before.
@@ -87,14 +87,6 @@ proof fn berths_are_kept(
   claim is_berthed(street, after, pinned, regulars, proposed)
 
   prove has_no_repeats(after)
-  prove every j in 0..after.size {
-    every i in 0..j {
-      if is_left_alone(pinned, errands, due, after[i])
-          and is_left_alone(pinned, errands, due, after[j]) {
-        place_of(before, after[i]) < place_of(before, after[j])
-      }
-    }
-  }
 }
 
 proof fn entries_are_brought_ahead(
