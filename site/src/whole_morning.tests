@@ -70,3 +70,22 @@ test "a parade of 200 groups can be settled" {
   tab.click("Accept Walking group 2")
   expect tab.texts(css("h2")) == ["101 of 200 groups can stay put"]
 }
+
+test "a parade of 200 groups can be settled with 20 late entries ahead of its closing group" {
+  set_time_limit(2m)
+  street = List.filled_by(180, at => (Int(at) ^ 1) + 1)
+  var morning = parade_of("BWWFWWWXWW".repeat(18), street)
+  morning.mark(179, true)
+  for at in 0..20 {
+    morning.add_group("Late {at + 1}", if at % 5 == 0 { :float(true) } else { :walkers }, "", true)
+  }
+
+  tab = open_with(morning)
+  expect tab.texts(css(".settled .name"))[177..]
+    == ["Float 178"]
+      + List.filled_by(20, at => "Late {at + 1}")
+      + ["Walking group 179", "Walking group 180"]
+  expect tab.texts(css(".flag p")) == [
+    "No. 180 Walking group 180 marches behind No. 179 Walking group 179, which closes the parade.",
+  ]
+}
