@@ -27,9 +27,9 @@ A closing group that isn't printed last keeps its printed place. If it leaves th
 
 Where those rules leave a choice:
 
-- **A late float that can't move is never told to.** The others go round it, so that it ends up directly ahead too. If it would have to change sides with an immovable or accepted group, it stays where it stands, and the flag names it if that's behind.
+- **A late float that can't move is never told to.** The others go round it, so that it ends up directly ahead too. If it would have to change sides with an immovable or accepted group, it stays where it stands with no card, and the flag names it if that's behind.
 - The escorts that lead the closing group are those of its own that march directly ahead of it. Loose entries go ahead of them wherever that is, so if the closing group was sent behind another, they fall in between the two.
-- A group that was sent behind a loose entry follows it there. A loose escort goes there too, and not to its float, and a loose float's printed escort keeps its printed place. Either may raise a flag.
+- A group that was sent behind a loose entry follows it there. A loose escort goes there too, and not to its float, and a loose float's printed escort keeps its printed place. If the closing group is itself an escort behind its float, loose entries fall in between the two. Each of those may raise a flag.
 - Tapping a late entry in again counts as adding it. One whose sending is dropped, or that breaks down, is still accepted where it stands, even behind the closing group.
 - A group loses the mark when another is marked too, or when it's deleted. “Copy the list” leaves the mark out.
 - The flag has no button to mend it, since the cards have those.
@@ -74,7 +74,8 @@ Where those rules leave a choice:
 
 - **The page can't know of moves that are passed on by voice,** nor whether a copied message was sent. It counts a sheet as printed even if the print dialog is canceled, so printing again, without leaving the Runners tab, names the same void slips again.
 - **A page from before there were runners can't read what this one saves,** and shows the sample. So reload every tab after an update, and don't roll back in the middle of a morning.
-- **The set that stays put isn't always the largest where escorts complicate it.** If a float or an escort is accepted, or a float that has escorts is blocked, another lineup can save a move or two, often by parting an escort from its float.
+- **A page from before there was a closing group drops the mark** when it saves.
+- **The set that stays put isn't always the largest where escorts complicate it.** If a float or an escort is accepted, or a float that has escorts is blocked, another lineup can save a move or two, often by parting an escort from its float. Nor do loose entries have a say in which side of an accepted group the closing group marches on, though the other side may save a move.
 
 ## The rules, and what's proved
 
@@ -92,19 +93,25 @@ These are proved for every program, street and set of decisions. They cover the 
 - That takes each job's ticked moves to be its first ones, and ticking keeps them so. Any job's next move can be ticked off and its last tick taken back, and no other.
 - Moves that meet are in one job. Each job belongs whole to one runner, who hasn't been removed. There are 1 to 12 runners.
 
-**The printed order.** A group has an *excuse* if it was accepted, sent elsewhere or blocked by another immovable float, or if the float that it escorts was.
+**The printed order.** A group has an *excuse* if it was accepted, sent elsewhere or blocked by another immovable float, or if the float that it escorts was. So has a loose entry while the closing group is on the street, when it's called *due*.
 
 - The groups that have no excuse march in the printed order.
-- Only an immovable float that wasn't accepted is ever blocked, and no fewer would leave the rest of those floats in order.
-- If nothing is accepted or sent, and the immovable floats are the right way round, the settled lineup is exactly the program, less the absent groups.
+- Only an immovable float that's neither accepted nor due is ever blocked, and no fewer would leave the rest of those floats in order.
+- If nothing is accepted, sent or due, and the immovable floats are the right way round, the settled lineup is exactly the program, less the absent groups.
 - No fewer moves would reach the settled lineup, given the immovable and accepted groups.
-- Nor would fewer restore the printed order in some other way, with the same floats blocked. The other way is charged a move for each group that was sent, and for each escort whose float has an excuse, so with those it may really need fewer.
+- Nor would fewer restore the printed order in some other way, with the same floats blocked. The other way is charged a move for each group that was sent or is due, and for each escort whose float has an excuse, so with those it may really need fewer. This isn't claimed while an immovable entry is due.
+
+**The closing group**
+
+- While it's on the street, only its own escorts are behind it in the settled lineup, or a flag shows. That's one flag, and it has exactly the others that are behind it.
+- Due entries that can move march ahead of it, in the Program tab's order. Between them and it are only due entries, its own escorts, and groups that were sent or whose float was.
+- Setting or removing the mark leaves every group where it stands by then. Once the closing group has left or lost the mark, no entry is left loose.
 
 **The flags**
 
 - Any two bands in a row in the settled lineup are flagged. So is any escort that has a group between it and its float, other than a fellow escort, and any escort whose float has come without it.
 - No flag is false.
-- A forecast tries a plan in which the group stays, and names just the flags that this adds. So a harmless swap adds none.
+- A forecast tries a plan in which the group stays, and names just the flags that this adds. So a harmless swap adds none. The closing group's flag counts as added just when it has a group that wasn't behind it already.
 
 **Partway through**
 
@@ -128,6 +135,9 @@ These are proved for every program, street and set of decisions. They cover the 
 These are only tested:
 
 - **Where a group that has an excuse ends up.** That a sending is obeyed, that escorts follow their float, and which side of an accepted group the others fall in.
+- That due entries go ahead of the leading escorts too, where an immovable one ends up, and that groups that were sent behind one follow it. Which late entries start out loose, and that they're accepted where they stand when the closing group goes.
+- That a parade with no mark gives every answer as before. Nothing is due in it, so the claims above say of it what they did, and the older tests' cases stand.
+- Who has the mark after Undo, a reload or clearing, and the words of its flag.
 - That blocking other floats wouldn't let more groups stay put, escorts aside.
 - That adding a group or a late entry, or mending a name or a note, moves nobody. These are the two `tested claim`s.
 - That a decision stands until something overtakes it, how ties are broken, and the other choices below.
@@ -141,10 +151,10 @@ These are only tested:
 
 One thing is checked at run time: a saved parade is refused if it has a group twice, or a stranger on the street, and so is a saved record of sheets that contradicts itself, or a parade without 1 to 12 different runners.
 
-The proofs are about the source, and not the JavaScript that's built from it. Stet 56's browser build gets `verdict == some(:accepted)` wrong, so the code uses `is` there. To catch another such fault, [random mornings](site/src/mornings.tests) are taken to the page. Each has its own program, and among them they have late entries, sendings, ticks, breakdowns and edits.
+The proofs are about the source, and not the JavaScript that's built from it. Stet 56's browser build gets `verdict == some(:accepted)` wrong, so the code uses `is` there. To catch another such fault, [random mornings](site/src/mornings.tests) are taken to the page. Each has its own program, and among them they have late entries, closing groups, sendings, ticks, breakdowns and edits.
 
 - [One test](site/src/eventful_page.tests) opens 100 of them. It obeys the words on the slips, compares the outcome with the announcer's list, works out the flags from that list, and compares the page's plan with the rules' own.
-- [Another](site/src/played_page.tests) plays 18 with the page's controls, and after each event compares what the browser saved with what the rules make of that event.
+- [Another](site/src/played_page.tests) plays 23 with the page's controls, and after each event compares what the browser saved with what the rules make of that event.
 - [A third](site/src/held_sheets.tests) plays 6 with several runners, givings, Undo, clearing and reloads, and checks the page against every message that was copied.
 
 ## Where the brief is silent
@@ -165,6 +175,6 @@ The proofs are about the source, and not the JavaScript that's built from it. St
 
 ## The code
 
-In site/src, the rules are `moves`, `staying`, `plan`, `program`, `flags`, `rulings`, `blocking`, `placing`, `settle`, `jobs`, `crew` and `parade`. `printed_order` has the definitions that their claims use, `interleaving` says why jobs don't disturb each other, and proofs/ has the lemmas. From the rules, `differences`, `remedies`, `slips` and `announcements` work out what to show, `sharing` says who has each job, `ledger` compares all that with what was handed out and makes each runner's `lots`, and `program_text` reads a pasted list. `desk` has the state, and `sample` the first parade. The other files are views.
+In site/src, the rules are `moves`, `staying`, `plan`, `program`, `flags`, `rulings`, `blocking`, `placing`, `closing`, `settle`, `jobs`, `crew` and `parade`. `printed_order` has the definitions that their claims use, `interleaving` says why jobs don't disturb each other, and proofs/ has the lemmas. From the rules, `differences`, `remedies`, `slips` and `announcements` work out what to show, `sharing` says who has each job, `ledger` compares all that with what was handed out and makes each runner's `lots`, and `program_text` reads a pasted list. `desk` has the state, and `sample` the first parade. The other files are views.
 
 The page uses Stet's look, icons, tabs, dialogs, menus, toasts, tooltips, shortcuts, sortable lists and undo. It leaves out extra/data_table, since each list here has one right order, and sorting or filtering it would mislead. It leaves out the combobox, since a phone's own picker suits choosing a place in a line.
