@@ -267,7 +267,7 @@ pub fn Parade.arrive_rest(edit self) {
 }
 
 pub fn Parade.leave(edit self, id: Id) {
-  claim @street() == (old self).street().filter(other => other != id)
+  claim @street() == (old self).street().filter(other => other != id) and not @start.has(id)
   claim if @printed.closer == id {
     every other in @start { not is_loose(@printed, @start, @rulings, other) }
   }

@@ -151,6 +151,8 @@ pub fn Program.reword(edit self, id: Id, name: Str, note: Str) {
 }
 
 pub fn Program.remove(edit self, id: Id) {
+  claim every other: Id { @has(other) == ((old self).has(other) and other != id) }
+
   @groups.retain(group => group.id != id)
   if @closer == id { @closer = none }
   @dismiss_escorts(id)
