@@ -79,7 +79,7 @@ Where those rules leave a choice:
 
 ## The rules, and what's proved
 
-These are proved for every program, street and set of decisions. They cover the calls that return, so that planning never panics is only tested. Most of the claims are in [settle.stet](site/src/settle.stet), [parade.stet](site/src/parade.stet), [ledger.stet](site/src/ledger.stet) and [good_sheets.stet](site/src/good_sheets.stet).
+These are proved for every program, street and set of decisions, except where a line says “only tested”. The proofs cover what the page works out. That it always gets an answer without crashing is only tested, and so is putting that answer on the screen, on paper and in a copied message. Most of the claims are in [settle.stet](site/src/settle.stet), [parade.stet](site/src/parade.stet), [ledger.stet](site/src/ledger.stet) and [good_sheets.stet](site/src/good_sheets.stet).
 
 **The moves**
 
@@ -89,67 +89,71 @@ These are proved for every program, street and set of decisions. They cover the 
 
 **The jobs**
 
-- However the jobs are interleaved, each slip's neighbors and count are true when its turn comes, and the moves give exactly the settled lineup.
-- That takes each job's ticked moves to be its first ones, and ticking keeps them so. Any job's next move can be ticked off and its last tick taken back, and no other.
+- The jobs can be worked on at the same time, each in its own order. Each slip's neighbors and count are then true when its turn comes, and the moves give exactly the settled lineup.
+- Any job's next move can be ticked off and its last tick taken back, and no other. So ticking keeps a job's ticks in turn, which the rules about working through jobs and sheets rely on. That other events do too is only tested.
 - Moves that meet are in one job. Each job belongs whole to one runner, who hasn't been removed. There are 1 to 12 runners.
 
-**The printed order.** A group has an *excuse* if it was accepted, sent elsewhere or blocked by another immovable float, or if the float that it escorts was. So has a loose entry while the closing group is on the street, when it's called *due*.
+**The printed order.** A late entry is *due* if it's neither accepted nor sent, and the closing group is on the street. An immovable float is *blocked* if another keeps it from its printed place. A group has an *excuse* if it's due, if it was accepted, sent or blocked, or if it escorts a float that was.
 
 - The groups that have no excuse march in the printed order.
-- Only an immovable float that's neither accepted nor due is ever blocked, and no fewer would leave the rest of those floats in order.
+- As few floats as possible are blocked, and none that's accepted or due.
 - If nothing is accepted, sent or due, and the immovable floats are the right way round, the settled lineup is exactly the program, less the absent groups.
 - No fewer moves would reach the settled lineup, given the immovable and accepted groups.
-- Nor would fewer restore the printed order in some other way, with the same floats blocked. The other way is charged a move for each group that was sent or is due, and for each escort whose float has an excuse, so with those it may really need fewer. This isn't claimed while an immovable entry is due.
+- No other plan would restore the printed order in fewer moves, with the same groups accepted and blocked. That may not hold once a group is sent or due, or an escort's float has an excuse.
 
 **The closing group**
 
-- While it's on the street, only its own escorts are behind it in the settled lineup, or a flag shows. That's one flag, and it has exactly the others that are behind it.
-- Due entries that can move march ahead of it, in the Program tab's order. Between them and it are only due entries, its own escorts, and groups that were sent or whose float was.
-- Setting or removing the mark leaves every group where it stands by then. Once the closing group has left or lost the mark, no entry is left loose.
+- If any group but its own escorts is behind it in the settled lineup, there's one flag for exactly those groups.
+- Due entries that can move march ahead of it, in the Program tab's order. Between them and it are only due entries, its own escorts, and groups that were sent or whose float was. That a late entry which turns up behind it starts out due, and not accepted, is only tested.
+- Setting or removing the mark leaves every group where it stands by then.
+- Unmarking it, marking another or taking it off the street leaves no late entry loose at that moment. That they're accepted where they stand, and that deleting it does the same, is only tested.
 
 **The flags**
 
 - Any two bands in a row in the settled lineup are flagged. So is any escort that has a group between it and its float, other than a fellow escort, and any escort whose float has come without it.
 - No flag is false.
-- A forecast tries a plan in which the group stays, and names just the flags that this adds. So a harmless swap adds none. The closing group's flag counts as added just when it has a group that wasn't behind it already.
+- A forecast comes from a trial plan in which the group stays, and names just the flags that this adds. The closing group's flag counts as added if another group would be behind it. That accepting really gives the trial plan, so that “Harmless to accept” comes true, is only tested.
 
 **Partway through**
 
-- The street is what the moves that are ticked off have made of it, and ticking changes nothing else: not the plan, the jobs or who has them. Nor does ordering a proposed move, or reopening that order, change the plan.
+- The street is what the moves that are ticked off have made of it, and ticking changes nothing else: not the plan, the jobs or who has them.
+- Ordering a proposed move, or reopening that order, leaves the plan and the ticks alone. That the page tells these two decisions from all others is only tested.
 - A decision leaves every group where it stands by then. So does a breakdown, a change of a group's kind, or reordering the program.
 - A printed group that arrives, or any that leaves, is deleted or is found elsewhere, changes only its own place on the street. The plan for the others may change.
 - A decision about a group on the street is recorded, unless it would move an immovable float or send the group behind one that isn't there.
 
 **The sheets**
 
-- There's one slip for each of those moves, and it's in its runner's lot and no other's. A move counts as undecided just when it's still to be made and has no ruling.
-- The announcer's list is that lineup, and the groups that have no cue on it are in the printed order. The absent groups are exactly the printed ones that aren't on the street.
+- Each planned move has one slip, which goes to its job's runner and no other.
+- A move counts as undecided just when it's still to be made and the marshal hasn't decided about its group.
+- The announcer's list is the settled lineup, and the groups that have no cue on it are in the printed order. The absent groups are exactly the printed ones that aren't on the street.
 - No cue is false. Counting only the printed groups that are present, a group is “Earlier than printed” or “Later than printed” if its place in the march is smaller or larger than in the program, and “Out of printed order” if it's the same.
 
-**What was handed out**
+**What was handed out.** These go by the page's record of the sheets, and of which slips were ticked off. It's only tested that each copying and printing is recorded, and that the record stays right through new plans, clearing, Undo and reloads.
 
-- A number that was handed out never names a different move, and is never on a second runner's move to make, whatever state the parade is in beside that record. Handing out records the slips that the page shows for that runner, and changes no other's sheet and no number's meaning.
+- A number that was handed out never names a different move, and is never given to a second runner to make.
+- Handing out a runner's sheet records just the moves that he has left. It changes no other runner's sheet, and no number's meaning.
 - Once a runner's sheet is out, and while no runners' notice shows, each move that's left is on exactly one runner's last sheet, and those sheets have no other unticked slip.
-- Runners who then each work down their unticked slips make exactly the settled lineup, whoever gets on faster. This too takes each job's ticked moves to be its first ones.
+- Runners who then each work down their unticked slips make exactly the settled lineup, whoever gets on faster.
 
-These are only tested:
+These too are only tested:
 
 - **Where a group that has an excuse ends up.** That a sending is obeyed, that escorts follow their float, and which side of an accepted group the others fall in.
-- That due entries go ahead of the leading escorts too, where an immovable one ends up, and that groups that were sent behind one follow it. Which late entries start out loose, and that they're accepted where they stand when the closing group goes.
+- That due entries go ahead of the leading escorts too, where an immovable one ends up, and that groups that were sent behind one follow it.
 - That a parade with no mark gives every answer as before. Nothing is due in it, so the claims above say of it what they did, and the older tests' cases stand.
 - Who has the mark after Undo, a reload or clearing, and the words of its flag.
 - That blocking other floats wouldn't let more groups stay put, escorts aside.
 - That adding a group or a late entry, or mending a name or a note, moves nobody. These are the two `tested claim`s.
 - That a decision stands until something overtakes it, how ties are broken, and the other choices below.
 - The moves that a forecast saves, what a float's card says, the remedies for flags, a slip's wording, and that no more groups get a cue than need one.
-- That jobs are no larger than they have to be, the order that they're listed in, and that no other event leaves a job's ticks out of turn.
+- That jobs are no larger than they have to be, and the order that they're listed in.
 - Which runner gets which job, that a giving changes no other, and which names are refused.
 - Which moves keep their numbers, that new ones take the lowest, that no notice shows without cause, and the announcer's notice. A [slow model](site/src/sheets_model.tests) checks the sharing, the numbers and the void slips, and works the jobs as the sheets set them apart, in a random order.
 - That a printed page leaves out a ticked move whose number is another runner's.
-- That the page records each copying and printing, and keeps each parade's record through Undo and reloads. That a new group never passes for one that was deleted.
-- What an edit does to the program, reading a pasted one, saving, opening an older page's parade, undo, bringing a parade back, and all that the page draws. The largest parade that's tested has 200 groups.
+- That a new group never passes for one that was deleted.
+- What an edit does to the program, reading a pasted one, saving, opening an older page's parade, undo, and bringing a parade back. The largest parade that's tested has 200 groups.
 
-One thing is checked at run time: a saved parade is refused if it has a group twice, or a stranger on the street, and so is a saved record of sheets that contradicts itself, or a parade without 1 to 12 different runners.
+What's saved is checked each time that it's read. A parade is refused if it has a group twice, has a stranger on the street, or doesn't have 1 to 12 different runners. The page then says so, and shows the sample. A record of sheets that's damaged or contradicts itself is refused **without a warning**, and its numbers may then go to other moves.
 
 The proofs are about the source, and not the JavaScript that's built from it. Stet 56's browser build gets `verdict == some(:accepted)` wrong, so the code uses `is` there. To catch another such fault, [random mornings](site/src/mornings.tests) are taken to the page. Each has its own program, and among them they have late entries, closing groups, sendings, ticks, breakdowns and edits.
 
