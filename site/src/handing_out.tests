@@ -4,7 +4,7 @@ import test_tabs { BrowserTab, css, open_tab }
 import ./desk { Step }
 import ./helpers { parade_of }
 import ./ledger { Ledger }
-import ./page_helpers { go_to, open_with }
+import ./page_helpers { accept, go_to, open_with }
 import ./sample
 
 with test_tabs
@@ -13,11 +13,6 @@ fn copy_sheet(tab: BrowserTab, step: Str) -> ignorable Text {
   go_to(tab, step)
   tab.click(if step == "Runners" { "Copy as a message to Runner 1" } else { "Copy as a message" })
   tab.copied() else panic("nothing was copied")
-}
-
-fn accept(tab: BrowserTab, name: Str) {
-  go_to(tab, "Decide")
-  tab.click("Accept {name}")
 }
 
 fn tick(tab: BrowserTab, number: Int) {

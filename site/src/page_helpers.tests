@@ -96,3 +96,40 @@ pub fn add_late_entry(tab: BrowserTab, name: Str) {
   tab.type("Name", name)
   tab.click("Save")
 }
+
+// Each runner's jobs, with each slip as its move's number and its group's: "Anna 1:3 | 2:7 3:8".
+pub fn lots_in(tab: BrowserTab) -> List<Text> {
+  go_to(tab, "Runners")
+  names = tab.texts(css(".runner h3"))
+  List.filled_by(names.size, place => {
+    section = ".runner:nth-of-type({place + 1})"
+    jobs = List.filled_by(tab.count(css("{section} .job")), job => {
+      slips_in(tab, "{section} .job:nth-of-type({job + 1})")
+    })
+
+    Text("{names[place]} {jobs.join(" | ")}".trim())
+  })
+}
+
+fn slips_in(tab: BrowserTab, job: Str) -> Text {
+  (stubs, plates) = (tab.texts(css("{job} .stub")), tab.texts(css("{job} .plate")))
+  List.filled_by(stubs.size, at => "{stubs[at].replace("Move ", "")}:{plates[at]}").join(" ")
+}
+
+pub fn notice(tab: BrowserTab) -> List<Text> { tab.texts(css(".outdated.runners .part")) }
+
+pub fn copy_for(tab: BrowserTab, name: Str) -> ignorable Text {
+  go_to(tab, "Runners")
+  tab.click("Copy as a message to {name}")
+  tab.copied() else panic("nothing was copied")
+}
+
+pub fn print(tab: BrowserTab) {
+  go_to(tab, "Runners")
+  tab.click("Print")
+}
+
+pub fn accept(tab: BrowserTab, name: Str) {
+  go_to(tab, "Decide")
+  tab.click("Accept {name}")
+}

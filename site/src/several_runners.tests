@@ -2,43 +2,11 @@
 import test_tabs { BrowserTab, css, open_tab }
 import ./helpers { walkers }
 import ./page_helpers {
-  add_runner, drawn_street, give_job, go_to, open_with, remove_runner, rename_runner,
-  with_anna_and_ben,
+  add_runner, copy_for, drawn_street, give_job, go_to, lots_in, notice, open_with, print,
+  remove_runner, rename_runner, with_anna_and_ben,
 }
 
 with test_tabs
-
-// Each runner's jobs, with each slip as its move's number and its group's: "Anna 1:3 | 2:7 3:8".
-fn lots_in(tab: BrowserTab) -> List<Text> {
-  go_to(tab, "Runners")
-  names = tab.texts(css(".runner h3"))
-  List.filled_by(names.size, place => {
-    section = ".runner:nth-of-type({place + 1})"
-    jobs = List.filled_by(tab.count(css("{section} .job")), job => {
-      slips_in(tab, "{section} .job:nth-of-type({job + 1})")
-    })
-
-    Text("{names[place]} {jobs.join(" | ")}".trim())
-  })
-}
-
-fn slips_in(tab: BrowserTab, job: Str) -> Text {
-  (stubs, plates) = (tab.texts(css("{job} .stub")), tab.texts(css("{job} .plate")))
-  List.filled_by(stubs.size, at => "{stubs[at].replace("Move ", "")}:{plates[at]}").join(" ")
-}
-
-fn notice(tab: BrowserTab) -> List<Text> { tab.texts(css(".outdated.runners .part")) }
-
-fn copy_for(tab: BrowserTab, name: Str) -> ignorable Text {
-  go_to(tab, "Runners")
-  tab.click("Copy as a message to {name}")
-  tab.copied() else panic("nothing was copied")
-}
-
-fn print(tab: BrowserTab) {
-  go_to(tab, "Runners")
-  tab.click("Print")
-}
 
 fn tap_in(tab: BrowserTab, number: Int) {
   go_to(tab, "Lineup")
