@@ -63,7 +63,7 @@ fn Runners.check(edit self, tab: BrowserTab, morning: Parade, edit rng: Rng) -> 
   true
 }
 
-fn click_if_offered(tab: BrowserTab, step: Str, button: Str) -> ignorable Bool {
+pub fn click_if_offered(tab: BrowserTab, step: Str, button: Str) -> ignorable Bool {
   go_to(tab, step)
   if not tab.is_visible(button) or tab.is_disabled(button) { return false }
   tab.click(button)
@@ -80,7 +80,7 @@ fn send_sheets(tab: BrowserTab, edit runners: Runners, chance: F64, edit rng: Rn
   }
 }
 
-fn give_any_job(tab: BrowserTab, morning: Parade, edit rng: Rng) {
+pub fn give_any_job(tab: BrowserTab, morning: Parade, edit rng: Rng) {
   job = rng.choice(morning.movers(morning.settlement())) else return
   runner = rng.sample(morning.crew.runners, 1)[0]
   label = morning.printed.label(job[0])

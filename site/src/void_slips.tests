@@ -1,8 +1,11 @@
 // A print may be canceled, and a copy overwritten, so a runner's next sheet has to tell him again.
-import test_tabs { BrowserTab, css, open_tab }
+import random { Rng }
+import test_tabs { BrowserTab, css, open_tab, wait }
+import ./held_sheets { click_if_offered, give_any_job }
+import ./mornings { shuffled_walkers }
 import ./page_helpers {
-  accept, add_runner, copy_for, give_job, go_to, lots_in, notice, print, remove_runner,
-  rename_runner,
+  accept, add_runner, copy_for, give_job, go_to, lots_in, notice, open_with, print, remove_runner,
+  rename_runner, saved_in, toggle_move,
 }
 
 with test_tabs
@@ -85,4 +88,81 @@ test "void slips stay with their own parade, if another comes and goes during th
   expect copied_void(tab, "Runner 1").is_empty()
   other.click("Bring it back")
   expect copied_void(tab, "Runner 1") == [one_void]
+}
+
+// The numbers of the slips that this text calls void, as it gives them.
+fn void_in(text: Str) -> List<Int> {
+  named = (text.cut_text("Void, and not to be made: ").1 else return []).cut_text(").").0
+  named.split_text("Move ").list().filter_map(it => it.cut(' ').0.to_int())
+}
+
+// What the sheets of this visit have called void, by the name of their runner.
+type Told = Map<Text, List<Int>>
+
+// Each runner's next sheet has to name what his earlier ones did, and what the notice adds.
+fn void_due(tab: BrowserTab, told: Told) -> Told {
+  var due = told
+  for part in notice(tab) {
+    name = Text(part.cut(':').0.replace(" (removed)", ""))
+    due[name] = Set.of((told.get(name) else []) + void_in(part)).keys().sorted()
+  }
+
+  due.retain((_, numbers) => not numbers.is_empty())
+  due
+}
+
+fn print_all(tab: BrowserTab, edit told: Told) {
+  told = void_due(tab, told)
+  tab.set_printing(true)
+  (names, pages) = (tab.texts(css(".page h3")), tab.texts(css(".page")))
+  var printed: Told = Map()
+  for at, name in names { printed[name.replace(" (removed)", "")] = void_in(pages[at]) }
+  printed.retain((_, numbers) => not numbers.is_empty())
+  expect printed == told
+  tab.set_printing(false)
+}
+
+fn copy_any(tab: BrowserTab, edit told: Told, edit rng: Rng) {
+  due = void_due(tab, told)
+  labels = tab.texts(css(".runner h3"))
+  for name, _ in due { expect labels.has(name) or labels.has("{name} (removed)") }
+  label = rng.sample(labels, 1)[0]
+  name = label.replace(" (removed)", "")
+  numbers = due.get(name) else []
+  if numbers.is_empty() and not tab.is_visible("Copy as a message to {label}") { return }
+  expect void_in(copy_for(tab, label)) == numbers
+  told[name] = numbers
+
+  // The toast may cover the next control.
+  wait(10s)
+}
+
+test "in one visit, each sheet names just the earlier ones' void slips and the newer ones" {
+  set_time_limit(5m)
+  var rng = random.new(each(0..4)), told: Told = Map()
+  var start = shuffled_walkers(edit rng)
+  for name in ["Ben", "Cleo"] { start.crew.add(name) }
+  tab = open_with(start)
+  print_all(tab, edit told)
+  for turn in 0..30 {
+    morning = saved_in(tab)
+    match rng.below(20) {
+      0..=4 => copy_any(tab, edit told, edit rng)
+      5..=7 => print_all(tab, edit told)
+      8..=12 => give_any_job(tab, morning, edit rng)
+      13 | 14 => click_if_offered(tab, "Runners", "Undo")
+      15 => click_if_offered(tab, "Runners", "Redo")
+      16 => add_runner(tab, "Helper {turn}")
+      17 => if morning.crew.runners.size > 1 {
+        remove_runner(tab, rng.sample(morning.crew.runners, 1)[0].name)
+      }
+      18 => toggle_move(tab, morning, 0)
+      else => {
+        go_to(tab, "Decide")
+        told.clear()
+      }
+    }
+  }
+
+  print_all(tab, edit told)
 }
