@@ -59,6 +59,7 @@ A sheet is *handed out* when it's copied or printed, even as a draft. The page r
 - In each job, the moves that are left keep their numbers for as long as each matches an unticked slip on its own runner's last sheet, after the previous match. A match has the same group, neighbors, count and destination.
 - From the first that doesn't match, the rest of the job is *new*. New moves take, in listed order, the lowest numbers that were never handed out or ticked off. A slip that's neither kept nor ticked off is *void*, as are all of a removed runner's unticked slips.
 - Once any runner's sheet is out, every tab names each runner who has void slips or new moves, and which they are. His next sheet begins with his void slips, even if he has no move left or was removed, and handing it out ends his part of the notice.
+- Until the marshal leaves the Runners tab or reloads, each copy or print of a runner's sheet names the void slips that his earlier ones in that time named, and any newer ones, once each and in order of number. For that long it can be copied again, even if he has no move left or was removed.
 - Every tab also says when the announcer's order, cues or absences differ from the last list.
 - A notice ends if the plan returns to what was handed out. Ticking off, ordering a proposed move, renaming a runner, and mending a name or a note raise none.
 
@@ -72,7 +73,7 @@ Where those rules leave a choice:
 
 ## Limits
 
-- **The page can't know of moves that are passed on by voice,** nor whether a copied message was sent. It counts a sheet as printed even if the print dialog is canceled, so printing again, without leaving the Runners tab, names the same void slips again.
+- **The page can't know of moves that are passed on by voice,** nor whether a copied message was sent. It counts a sheet as printed even if the print dialog is canceled. Its void slips are then only named again during that visit to the Runners tab.
 - **A page from before there were runners can't read what this one saves,** and shows the sample. So reload every tab after an update, and don't roll back in the middle of a morning.
 - **A page from before there was a closing group drops the mark** when it saves.
 - **The set that stays put isn't always the largest where escorts complicate it.** If a float or an escort is accepted, or a float that has escorts is blocked, another lineup can save a move or two, often by parting an escort from its float. Nor do loose entries have a say in which side of an accepted group the closing group marches on, though the other side may save a move.

@@ -5,6 +5,7 @@ import extra/undo
 import ./crew { RunnerId }
 import ./differences
 import ./ledger { Ledger }
+import ./lots { Issued, Lot }
 import ./moves { Id }
 import ./parade { Parade }
 import ./rulings { Verdict }
@@ -24,6 +25,10 @@ Step is Json
 data Snapshot { morning: Parade, replaced: Parade? }
 
 var history = undo.History<Snapshot>.new(max_steps: 200)
+
+// The void slips that sheets have named in this visit to the Runners tab, by serial and runner.
+// Handing a sheet out ends the notice, but its print may be canceled or its copy overwritten.
+var named_void = Map<(Int, RunnerId), List<Issued>>()
 
 live saved_step = storage.slot("step", Step.decide, area: :session)
 
@@ -53,9 +58,18 @@ pub live settled = @morning.settlement()
 pub live moves_left = @morning.moves_left(@settled.moves).size
 pub live undecided = differences.undecided(@morning, @settled)
 pub live handed_out = @saved_ledgers.value.get(@morning.serial) else Ledger()
-pub live lots = @handed_out.lots(@morning, @settled)
-pub live outdated = @handed_out.outdated(@lots)
+live all_lots = @handed_out.lots(@morning, @settled)
+pub live outdated = @handed_out.outdated(@all_lots)
 pub live is_list_outdated = @handed_out.is_list_outdated(@morning, @settled)
+
+// What each runner would be handed now. One who was removed only gets his void slips.
+pub live sheets = @all_lots
+  .map(lot => with_named_void(@morning, lot))
+  .filter(lot => @crew.has(lot.runner.id) or lot.needs_sheet())
+
+fn with_named_void(shown: Parade, lot: Lot) -> Lot {
+  lot.repeating(@named_void.get((shown.serial, lot.runner.id)) else [])
+}
 
 fn snapshot() -> Snapshot { Snapshot { morning: @morning, replaced: @replaced } }
 
@@ -138,12 +152,18 @@ pub fn redo_last() {
 }
 
 // `shown` is the parade that the sheets were made from.
-pub fn hand_out_sheets(shown: Parade, runners: [RunnerId]) {
+pub fn hand_out_sheets(shown: Parade, handed: [Lot]) {
   plan = shown.settlement()
   @saved_ledgers.change(it => {
     edit ledger = it.get_or_insert(shown.serial, Ledger())
-    for runner in runners { ledger.hand_out_sheet(shown, plan, runner) }
+    for lot in handed { ledger.hand_out_sheet(shown, plan, lot.runner.id) }
   })
+
+  // The marshal may have left while a copy was being made.
+  if @step != :runners { return }
+  for lot in handed {
+    @named_void[(shown.serial, lot.runner.id)] = with_named_void(shown, lot).void
+  }
 }
 
 pub fn hand_out_list(shown: Parade) {
@@ -153,6 +173,7 @@ pub fn hand_out_list(shown: Parade) {
 }
 
 pub fn go_to(next: Step) {
+  if next != :runners { @named_void.clear() }
   @saved_step.set(next)
   Window.scroll_to("masthead")
 }

@@ -189,7 +189,10 @@ test "two tabs that both hand out sheets share one run of numbers" {
   copy_sheet(other, "Runners")
   expect runners_notice(one) == ""
   one.click("Undo")
-  expect copy_sheet(other, "Runners").starts_with("Void, and not to be made: Move 6 ")
+  expect copy_sheet(other, "Runners").lines()[0] == two_to_five_void.replace(
+    ").",
+    "), Move 6 (No. 10 Rheinmatrosen), Move 7 (No. 13 Heinzelmännche).",
+  )
   expect slips_in(one) == "1:3 8:7 9:8 10:10 11:13" and runners_notice(one) == ""
 }
 

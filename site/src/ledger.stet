@@ -176,7 +176,7 @@ pub spec fn Ledger.held_by(self, morning: Parade, runner: RunnerId) -> [Issued] 
   sheet.slips.filter(issued => not morning.has_ticked(issued.numbered))
 }
 
-// Each runner's lot, and then those of the removed runners who have void slips.
+// Each runner's lot, and then those of the removed runners who have had a sheet.
 pub fn Ledger.lots(self, morning: Parade, settled: Settlement) -> List<Lot> {
   @lots_from(morning, @cards(morning, settled))
 }
@@ -200,7 +200,7 @@ fn Ledger.lots_from(self, morning: Parade, cards: [Card]) -> List<Lot> {
       }
     }
 
-    if morning.crew.has(id) or @unticked(morning, id).is_empty() { continue }
+    if morning.crew.has(id) { continue }
     name = morning.crew.removed.first_where(it => it.id == id)?.name else sheet.name
     found.push(@lot(morning, cards, Runner { id, name }))
   }

@@ -85,16 +85,30 @@ pub fn Lot.message(self, printed: Program) -> Text {
   text
 }
 
-// These lots, with the void slips of the `earlier` ones for each runner who has none now.
-pub fn with_void_of(lots: [Lot], earlier: [Lot]) -> List<Lot> {
-  var all: List<Lot> = lots
-  for before in earlier.filter(lot => not lot.void.is_empty()) {
-    if all.find_where(lot => lot.runner.id == before.runner.id) is some(at) {
-      if all[at].void.is_empty() { all[at].void = before.void }
-    } else {
-      all.push(Lot { ..before, cards: [] })
-    }
+// This lot as its runner's next sheet has it, if his earlier ones have `named` these void slips.
+pub fn Lot.repeating(self, named: [Issued]) -> Lot {
+  claim result.runner == @runner and result.cards == @cards
+
+  // No void slip is dropped or made up.
+  claim every issued in named + @void {
+    any it in result.void { it.numbered.number == issued.numbered.number }
   }
 
-  all
+  claim every issued in result.void { named.has(issued) or @void.has(issued) }
+
+  // Each is named once, in order of number.
+  claim every j in 0..result.void.size {
+    every i in 0..j { result.void[i].numbered.number < result.void[j].numbered.number }
+  }
+
+  var void = List<Issued>()
+  for issued in named + @void {
+    invariant every j in 0..void.size {
+      every i in 0..j { void[i].numbered.number != void[j].numbered.number }
+    }
+
+    if not void.any(it => it.numbered.number == issued.numbered.number) { void.push(issued) }
+  }
+
+  Lot { ..self, void: void.sorted_by(issued => issued.numbered.number) }
 }

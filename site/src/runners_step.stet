@@ -4,7 +4,7 @@ import widgets/menus
 import ./crew { RunnerId, max_runners }
 import ./desk
 import ./handout { CopyButton, PrintButton, copy_out, with_warning }
-import ./lots { Card, Lot, any_order, with_void_of }
+import ./lots { Card, Lot, any_order }
 import ./moves { Move }
 import ./notices { EmptyStreet, Flags, PaperWarnings, Undecided }
 import ./runner_dialog { RunnerDialog }
@@ -12,17 +12,9 @@ import ./slips { Numbered }
 import ./tags { Tag }
 
 pub view RunnersStep() {
-  // Printing ends the notice, but the browser may lay out the paper after that, or be canceled.
-  var printed: List<Lot> = []
   var is_adding = false
-  live lots = with_void_of(desk.lots, @printed)
-  live pages = @lots.filter(lot => lot.needs_sheet())
+  live pages = desk.sheets.filter(lot => lot.needs_sheet())
   live made = desk.morning.made_earlier.size + desk.morning.made.size
-
-  fn print_sheets() {
-    @printed = @pages
-    desk.hand_out_sheets(desk.morning, @printed.map(lot => lot.runner.id))
-  }
 
   <div class.off-paper={not @pages.is_empty()}>
     <header class="step-head">
@@ -33,12 +25,15 @@ pub view RunnersStep() {
       <button disabled={desk.crew.runners.size == max_runners} on.click={@is_adding = true}>
         <Icon name={icons.user_plus}/>"Add a runner…"
       </button>
-      <PrintButton is_offered={not @pages.is_empty()} on.print={print_sheets()}/>
+      <PrintButton
+        is_offered={not @pages.is_empty()}
+        on.print={desk.hand_out_sheets(desk.morning, @pages)}
+      />
     </header>
     <Flags/>
     <Undecided/>
   </div>
-  for lot in @lots key lot.runner.id { <RunnerSheet lot={lot}/> }
+  for lot in desk.sheets key lot.runner.id { <RunnerSheet lot={lot}/> }
   <div class.off-paper={not @pages.is_empty()}>
     if desk.street.is_empty() {
       <EmptyStreet/>
@@ -56,14 +51,12 @@ pub view RunnersStep() {
 
 view RunnerSheet(lot: Lot) {
   var is_editing = false
-  live now = desk.lots.first_where(it => it.runner.id == lot.runner.id)
   live label = desk.crew.label(lot.runner)
 
   <section
     class="runner"
     class.page={lot.needs_sheet()}
     class.off-paper={not lot.needs_sheet()}
-    class.paper-only={@now is none}
     aria-label={@label}
   >
     <p class="parade paper-only">{desk.printed.title}</p>
@@ -73,7 +66,7 @@ view RunnerSheet(lot: Lot) {
         <h3>{@label}</h3>
         <p class="left">"{lot.left().size.with_noun("move", "moves")} left"</p>
       </hgroup>
-      if @now is some(now) and now.needs_sheet() {
+      if lot.needs_sheet() {
         <CopyButton
           aria-label="Copy as a message to {@label}"
           on.click={copy_sheet(lot.runner.id)}
@@ -101,10 +94,10 @@ action copy_sheet(runner: RunnerId) {
 
   desk.read_again()
   shown = copy desk.morning
-  lot = desk.lots.first_where(it => it.runner.id == runner) else return
+  lot = desk.sheets.first_where(it => it.runner.id == runner) else return
   var text = with_warning(lot.message(desk.printed))
   if lot.void_warning() is some(warning) { text = "{warning}\n\n{text}" }
-  if await copy_out(text) { desk.hand_out_sheets(shown, [runner]) }
+  if await copy_out(text) { desk.hand_out_sheets(shown, [lot]) }
 }
 
 view Job(cards: [Card]) {

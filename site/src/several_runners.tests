@@ -111,7 +111,10 @@ test "a removed runner's slips are void until he has had a last sheet that says 
   expect notice(tab) == ["Anna (removed): {one_void}"]
   last = copy_for(tab, "Anna (removed)")
   expect last.starts_with(one_void) and last.ends_with("no moves are left for Anna")
-  expect notice(tab).is_empty() and lots_in(tab) == ["Ben 6:3 | 2:7 3:8 4:10 5:13"]
+  expect notice(tab).is_empty()
+  expect lots_in(tab) == ["Ben 6:3 | 2:7 3:8 4:10 5:13", "Anna (removed)"]
+  go_to(tab, "Decide")
+  expect lots_in(tab) == ["Ben 6:3 | 2:7 3:8 4:10 5:13"]
 }
 
 test "a runner who's removed goes by his latest name, and Undo makes his sheet good again" {
@@ -183,7 +186,7 @@ test "a removed runner gets a printed page too, though printing has ended his no
   tab = open_handed_out()
   remove_runner(tab, "Anna")
   print(tab)
-  expect notice(tab).is_empty() and not tab.is_visible("Anna (removed)")
+  expect notice(tab).is_empty() and tab.is_visible("Copy as a message to Anna (removed)")
   tab.set_printing(true)
   page = tab.texts(css(".page"))[1]
   expect page.contains(one_void) and page.contains("Anna (removed)")

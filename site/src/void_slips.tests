@@ -143,6 +143,7 @@ test "in one visit, each sheet names just the earlier ones' void slips and the n
   var start = shuffled_walkers(edit rng)
   for name in ["Ben", "Cleo"] { start.crew.add(name) }
   tab = open_with(start)
+  go_to(tab, "Runners")
   print_all(tab, edit told)
   for turn in 0..30 {
     morning = saved_in(tab)
@@ -158,7 +159,7 @@ test "in one visit, each sheet names just the earlier ones' void slips and the n
       }
       18 => toggle_move(tab, morning, 0)
       else => {
-        go_to(tab, "Decide")
+        for step in ["Decide", "Runners"] { go_to(tab, step) }
         told.clear()
       }
     }
