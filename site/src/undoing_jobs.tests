@@ -1,9 +1,15 @@
 // Undo and Redo can't call a sheet back, so they leave each job with the runner who was sent it.
+import random { Rng }
 import test_tabs { BrowserTab, css, open_tab }
+import ./held_sheets { click_if_offered }
 import ./helpers { walkers }
+import ./mornings { shuffled_walkers }
+import ./moves { Id, places_in }
 import ./page_helpers {
   accept, add_runner, copy_for, give_job, go_to, lots_in, notice, open_with, remove_runner,
+  saved_in, toggle_move,
 }
+import ./parade { Parade }
 
 with test_tabs
 
@@ -86,4 +92,83 @@ test "a job that another runner has finished is on no sheet, so Undo gives it ba
   copy_for(tab, "Ben")
   for _ in 0..2 { tab.click("Undo") }
   expect lots_in(tab) == ["Runner 1 1:3", "Ben 2:7 3:8 4:10 5:13"] and notice(tab).is_empty()
+}
+
+// The groups that each runner was told to move, and those that had been moved by then.
+data Sent { groups: Map<Text, List<Id>>, moved: List<Id> }
+
+fn moved_in(morning: Parade) -> List<Id> {
+  (morning.made_earlier + morning.made.values()).filter_map(tick => tick.slip?.move.group)
+}
+
+fn send_all(tab: BrowserTab) -> Sent {
+  morning = saved_in(tab)
+  var groups = Map<Text, List<Id>>()
+  for runner in morning.crew.runners {
+    if not click_if_offered(tab, "Runners", "Copy as a message to {runner.name}") { continue }
+    headings = (tab.copied() else "").lines().filter(line => line.starts_with("Move "))
+    groups[runner.name] =
+      morning.start.filter(id => headings.any(it => it.ends_with(morning.printed.label(id))))
+  }
+
+  Sent { groups, moved: moved_in(morning) }
+}
+
+fn has_job(tab: BrowserTab, morning: Parade, name: Str, group: Id) -> Bool {
+  tab.texts(css(".runner[aria-label='{name}'] .slip .name")).has(morning.printed.group(group).name)
+}
+
+// A job is the one that a runner was sent if it differs only in what's ticked off, then or now. He
+// does lose it if Redo removes him.
+fn expect_jobs_kept(tab: BrowserTab, sent: Sent) {
+  morning = saved_in(tab)
+  for runner in morning.crew.runners {
+    his = sent.groups.get(runner.name) else continue
+    for job in morning.movers(morning.settlement()) {
+      left = job.filter(id => not moved_in(morning).has(id))
+      if left.any(id => his.has(id)) and left.all(id => his.has(id) or sent.moved.has(id)) {
+        expect has_job(tab, morning, runner.name, job[0])
+      }
+    }
+  }
+}
+
+// Most changes are to the longest job, so that several of them meet there.
+fn change_something(tab: BrowserTab, edit rng: Rng) {
+  morning = saved_in(tab)
+  settled = morning.settlement()
+  jobs = morning.jobs(settled)
+  next = places_in(jobs).filter(at => morning.can_tick(jobs, at))
+  at = next.max_by(it => jobs.count(job => job == jobs[it])) else return
+  runner = rng.sample(morning.crew.runners, 1)[0]
+  go_to(tab, "Runners")
+  match rng.below(9) {
+    0..=2 => toggle_move(tab, morning, at)
+    3 | 4 => accept(tab, morning.printed.group(settled.moves[rng.sample(next, 1)[0]].group).name)
+    5 if morning.crew.runners.size > 1 => remove_runner(tab, runner.name)
+    else => {
+      first = morning.movers(settled)[jobs[at]][0]
+      if not has_job(tab, morning, runner.name, first) {
+        give_job(tab, morning.printed.label(first), runner.name)
+      }
+    }
+  }
+}
+
+test "no Undo or Redo takes a job from a runner who was sent it since" {
+  set_time_limit(5m)
+  var rng = random.new(each(0..16))
+  var start = shuffled_walkers(edit rng)
+  while not start.movers(start.settlement()).any(job => job.size > 3) {
+    start = shuffled_walkers(edit rng)
+  }
+
+  for name in ["Ben", "Cleo"] { start.crew.add(name) }
+  tab = open_with(start)
+  if rng.chance(0.7) { _ = send_all(tab) }
+  for _ in 0..6 { change_something(tab, edit rng) }
+  for button in ["Undo", "Redo"] {
+    sent = send_all(tab)
+    while click_if_offered(tab, "Runners", button) { expect_jobs_kept(tab, sent) }
+  }
 }
