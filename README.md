@@ -46,7 +46,8 @@ The groups that stay put divide the street into *gaps*, counting one at each end
 
 Where those rules leave a choice:
 
-- Undo takes back adding, renaming or removing a runner, and giving a job. A runner whose adding is undone counts as removed. The sharing stays fixed, though, and neither Undo nor Redo takes a job from a runner whose sheet has had it since.
+- Undo takes back adding, renaming or removing a runner, and giving a job. A runner whose adding is undone counts as removed. The sharing stays fixed, though, and neither Undo nor Redo takes a job from a runner whose sheet has had it since, whatever is ticked off, unless it removes him.
+- A sheet has each of its runner's jobs whole, with the ticked moves, unless those are all that the job has and were handed out to others. If Undo or Redo brings back another plan, a job is still the one that he was sent if it differs only by moves that are ticked off, or were then. One that gains other runners' moves goes by its first group, as any job does.
 - “Bring it back” after “Clear the street” keeps the runners and their jobs as they are by then.
 - Names that differ only in case, or in the spaces at their ends, are the same. A runner who's added under a removed one's name is someone else.
 - If the job after the one that's given only had its runner from that one, it's given to that runner, so that it stays with him.

@@ -24,7 +24,10 @@ Step is Json
 // All that Undo can take back.
 data Snapshot { morning: Parade, replaced: Parade? }
 
-var history = undo.History<Snapshot>.new(max_steps: 200)
+// A snapshot, and how many sheets of its parade had been handed out when the marshal left it.
+data Past { state: Snapshot, sheet_count: Int }
+
+var history = undo.History<Past>.new(max_steps: 200)
 
 // The void slips that sheets have named in this visit to the Runners tab, by serial and runner.
 // Handing a sheet out ends the notice, but its print may be canceled or its copy overwritten.
@@ -71,7 +74,12 @@ fn with_named_void(shown: Parade, lot: Lot) -> Lot {
   lot.repeating(@named_void.get((shown.serial, lot.runner.id)) else [])
 }
 
-fn snapshot() -> Snapshot { Snapshot { morning: @morning, replaced: @replaced } }
+fn snapshot() -> Past {
+  Past {
+    state: Snapshot { morning: @morning, replaced: @replaced },
+    sheet_count: @handed_out.sheet_count(),
+  }
+}
 
 // The parade that's replaced is saved first, so that a crash in between can't lose it.
 fn restore(state: Snapshot) {
@@ -84,7 +92,7 @@ fn restore(state: Snapshot) {
 pub fn change(make_change: pure fn(edit Parade)) {
   before = snapshot()
   @saved.change(it => make_change(edit it))
-  if @morning != before.morning { @history.record(before) }
+  if @morning != before.state.morning { @history.record(before) }
 }
 
 // This tab may have slept through another's work.
@@ -97,7 +105,7 @@ pub fn read_again() {
 fn replace_with(next_for: fn(Snapshot) -> Snapshot?) {
   read_again()
   before = snapshot()
-  restore(next_for(before) else return)
+  restore(next_for(before.state) else return)
   @history.record(before)
 }
 
@@ -143,12 +151,21 @@ pub fn bring_back() {
 
 pub fn undo_last() {
   var current = snapshot()
-  if @history.undo(edit current) { restore(current) }
+  if @history.undo(edit current) { go_back_to(current) }
 }
 
 pub fn redo_last() {
   var current = snapshot()
-  if @history.redo(edit current) { restore(current) }
+  if @history.redo(edit current) { go_back_to(current) }
+}
+
+fn go_back_to(past: Past) {
+  var state = copy past.state
+  if state.morning.serial == @morning.serial {
+    @handed_out.keep_jobs(edit state.morning, @crew, past.sheet_count)
+  }
+
+  restore(state)
 }
 
 // `shown` is the parade that the sheets were made from.

@@ -3,7 +3,7 @@
 // Undo.
 import json { Json }
 import ./announcements { Announcement, announcement_for }
-import ./crew { Runner, RunnerId, first_runner }
+import ./crew { Crew, Runner, RunnerId, first_runner }
 import ./lots { Card, Issued, Lot, Standing }
 import ./moves { Id, Move, followed, has_no_repeats, places_in }
 import ./parade { Parade, are_in_turn, could_follow, jobs_can_interleave }
@@ -82,6 +82,8 @@ pub fn Ledger.held(self) -> List<Numbered> {
   @sheets.values().flat_map(sheet => sheet.slips.map(issued => issued.numbered))
 }
 
+pub fn Ledger.sheet_count(self) -> Int { @sharing.turn }
+
 pub fn Ledger.highest_runner(self) -> RunnerId {
   (@sheets.keys() + @sharing.runners()).max() else 0
 }
@@ -90,6 +92,10 @@ pub fn Ledger.highest_runner(self) -> RunnerId {
 pub fn Ledger.is_anothers(self, card: Card) -> Bool {
   card.number() is some(number) and @meanings.get(number) is some(it) and it.runner != card.runner
 }
+
+// A sheet has each of its runner's jobs whole, whatever is ticked off, unless others have done it
+// all.
+pub fn Ledger.is_all_anothers(self, job: [Card]) -> Bool { job.all(card => @is_anothers(card)) }
 
 // A card for each of the plan's moves, in its order.
 pub fn Ledger.cards(self, morning: Parade, settled: Settlement) -> List<Card> {
@@ -310,6 +316,19 @@ pub fn Ledger.give(self, edit morning: Parade, group: Id, runner: RunnerId) {
   @sharing.give(edit morning.crew, jobs, group, runner)
 }
 
+// For a parade that Undo or Redo brings back, from when `since` sheets had been handed out. Each
+// job that a later sheet has had stays with that sheet's runner.
+pub fn Ledger.keep_jobs(self, edit morning: Parade, present: Crew, since: Int) {
+  if since == @sheet_count() { return }
+  settled = morning.settlement()
+  to_move = morning.moves_left(settled.moves).map(move => move.group)
+  jobs = morning.movers(settled)
+  for job in jobs {
+    left = job.filter(id => to_move.has(id))
+    @sharing.keep_with_sheet(edit morning.crew, present, since, job, left)
+  }
+}
+
 pub fn Ledger.hand_out_sheet(edit self, morning: Parade, settled: Settlement, runner: RunnerId) {
   // His sheet is what the page showed, and nobody else's changes.
   claim if (old self).lots(morning, settled) returns shown
@@ -329,7 +348,8 @@ pub fn Ledger.hand_out_sheet(edit self, morning: Parade, settled: Settlement, ru
   lot = @lots_from(morning, cards).first_where(it => it.runner.id == runner) else return
   prove every card in lot.cards { cards.has(card) and @is_fair_to(morning, card) }
   @fix_sharing(morning, settled)
-  @sharing.note_sheet(runner, lot.left().map(it => it.slip.move.group))
+  on_sheet = lot.jobs().filter(job => not @is_all_anothers(job)).flat_map(job => job)
+  @sharing.note_sheet(runner, on_sheet.map(card => card.slip.move.group))
 
   // A printed sheet shows the ticked moves too, struck through.
   for at, card in lot.cards {

@@ -104,7 +104,7 @@ view Job(cards: [Card]) {
   first = cards.first() else return
   group = first.slip.move.group
 
-  <div class="job" class.off-paper={cards.all(card => desk.handed_out.is_anothers(card))}>
+  <div class="job" class.off-paper={desk.handed_out.is_all_anothers(cards)}>
     <header>
       <h4>"A job of {cards.size.with_noun("move", "moves")}"</h4>
       if desk.crew.runners.size > 1 {

@@ -8,7 +8,7 @@ pub type Sharing {
   // Who last had each group, leaving givings aside. It's none until the sharing is fixed.
   held: Map<Id, Holding>? = none,
   // How many sheets have been handed out.
-  turn: Int = 0,
+  pub readonly turn: Int = 0,
 }
 
 pub Sharing is Json
@@ -102,4 +102,23 @@ pub fn Sharing.give(self, edit crew: Crew, jobs: [List<Id>], group: Id, runner: 
   }
 
   for id in jobs[at] { crew.given[id] = Holding { runner, turn: @turn } }
+}
+
+// Undo or Redo brings back `crew` in place of `present`, from when `since` sheets had been handed
+// out. A later sheet may have had this job under another plan, without the moves that were made by
+// then. If its runner has all the groups that are `left`, the whole job is given to him.
+pub fn Sharing.keep_with_sheet(
+  self,
+  edit crew: Crew,
+  present: Crew,
+  since: Int,
+  job: [Id],
+  left: [Id],
+) {
+  held = @held else return
+  runner =
+    left.filter_map(id => held.get(id)).first_where(it => it.turn > since)?.runner else return
+  if crew.has(runner) and left.all(id => @last_runner(present, id) == runner) {
+    for id in job { crew.given[id] = Holding { runner, turn: @turn } }
+  }
 }

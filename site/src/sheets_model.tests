@@ -16,6 +16,8 @@ data Had { group: Id, runner: RunnerId, time: Int }
 // A state that Undo can go back to, with the ticks and givings that led to it.
 data State { morning: Parade, ticked: List<Numbered> = [], given: List<Had> = [] }
 
+data Past { state: State, time: Int, sheet_count: Int }
+
 // The slips that are left of a job.
 data Job { runner: RunnerId, left: List<Numbered> }
 
@@ -32,9 +34,13 @@ fn groups_of(morning: Parade) -> List<List<Id>> {
   model_jobs(morning).map(job => job.map(move => move.group))
 }
 
+fn latest(all: [Had], group: Id) -> Had? {
+  all.filter(it => it.group == group).max_by(it => it.time)
+}
+
 fn Model.own_runner(self, state: State, job: [Id]) -> RunnerId? {
   for group in job {
-    last = (@had + state.given).filter(it => it.group == group).max_by(it => it.time) else continue
+    last = latest(@had + state.given, group) else continue
     if state.morning.crew.has(last.runner) { return last.runner }
   }
 
@@ -106,7 +112,7 @@ fn hand_out(edit model: Model, edit ledger: Ledger, state: State, time: Int, edi
     jobs = before.filter(job => job.runner == runner).map(job => job.left)
     model.fix(state)
     model.sheets[runner] = jobs
-    for job in jobs {
+    for job in lot.jobs().filter(cards => cards.any(it => not ledger.is_anothers(it))) {
       model.had += job.map(it => Had { group: it.slip.move.group, runner, time })
     }
 
@@ -136,6 +142,25 @@ fn give(edit model: Model, edit ledger: Ledger, edit state: State, time: Int, ed
   ledger.give(edit state.morning, rng.sample(jobs[at], 1)[0], runner)
   expected[at] = runner
   expect model.runners(state) == expected
+}
+
+// A job stays with the runner who has all that's left of it, if his sheet has had some of that
+// since the state was left.
+fn go_back(model: Model, ledger: Ledger, edit state: State, past: Past, time: Int) {
+  var next = copy past.state
+  to_move = next.morning.moves_left(next.morning.settlement().moves).map(move => move.group)
+  for job in groups_of(past.state.morning) {
+    left = job.filter(group => to_move.has(group))
+    sent = left.filter_map(group => latest(model.had, group)).first_where(it => it.time > past.time)
+      else continue
+    is_his = left.all(group => latest(model.had + state.given, group)?.runner == sent.runner)
+    if is_his and next.morning.crew.has(sent.runner) {
+      next.given += job.map(group => Had { group, runner: sent.runner, time })
+    }
+  }
+
+  ledger.keep_jobs(edit next.morning, state.morning.crew, past.sheet_count)
+  state = next
 }
 
 fn meet_event(model: Model, edit state: State, edit rng: Rng) {
@@ -216,11 +241,11 @@ test "the sheets follow the rules, through any events, runners, clearing and goi
     start = if seed % 2 == 0 { random_start(edit rng) } else { shuffled_walkers(edit rng) }
     var state = State { morning: start }
     for number in 0..rng.below(4) { state.morning.crew.add("Early {number}") }
-    var past: List<State> = [state]
+    var past: List<Past> = [Past { state, time: -1, sheet_count: 0 }]
     for time in 0..50 {
       match rng.below(25) {
         0..=4 => hand_out(edit model, edit ledger, state, time, edit rng)
-        5..=7 => state = past[rng.below(past.size)]
+        5..=7 => go_back(model, ledger, edit state, past[rng.below(past.size)], time)
         8 => {
           held = model.sheets.keys().flat_map(runner => model.sheets[runner].flat_map(it => it))
           state.morning = state.morning.cleared(ledger.held())
@@ -232,7 +257,7 @@ test "the sheets follow the rules, through any events, runners, clearing and goi
         else => meet_event(model, edit state, edit rng)
       }
 
-      past.push(state)
+      past.push(Past { state, time, sheet_count: ledger.sheet_count() })
       if check_against(model, ledger, state, edit rng) { shared_runs += 1 }
     }
 
