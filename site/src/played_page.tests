@@ -88,7 +88,7 @@ pub fn play(tab: BrowserTab, morning: Parade, event: Event) {
   }
 }
 
-fn shift_row(tab: BrowserTab, list: Str, from: Int, to: Int) {
+pub fn shift_row(tab: BrowserTab, list: Str, from: Int, to: Int) {
   tab.press_in(css("{list} > li:nth-child({from + 1}) > button"), "space")
   for _ in 0..(to - from).abs() {
     tab.press(if to < from { "up" } else { "down" })
