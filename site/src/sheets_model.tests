@@ -1,6 +1,8 @@
-// The rules for sharing, numbers and void slips as the tickets word them, on random mornings.
+// The rules for sharing, numbers, void slips and notices as the tickets word them, on random
+// mornings.
 import json
 import random { Rng }
+import ./announcements { Call, calls_for }
 import ./crew { RunnerId }
 import ./jobs { model_jobs }
 import ./ledger { Ledger, lots_of }
@@ -8,8 +10,9 @@ import ./lots { Card }
 import ./mornings { apply, random_event, random_start, shuffled_walkers }
 import ./moves { Id, after_move }
 import ./parade { Parade }
+import ./program { Program }
 import ./sharing { best_deal }
-import ./slips { Numbered, slips_for }
+import ./slips { Numbered, Slip, slips_for }
 
 data Had { group: Id, runner: RunnerId, time: Int }
 
@@ -21,6 +24,8 @@ data Past { state: State, time: Int, sheet_count: Int }
 // The slips that are left of a job.
 data Job { runner: RunnerId, left: List<Numbered> }
 
+data HeldList { calls: List<Call>, absent: List<Id>, printed: Program }
+
 // All that can't be undone.
 data Model {
   is_fixed: Bool = false,
@@ -28,6 +33,9 @@ data Model {
   // Each runner's last sheet, with its jobs set apart.
   sheets: Map<RunnerId, List<List<Numbered>>> = Map(),
   ever: List<(Numbered, RunnerId)> = [],
+  // The program that each runner's last sheet was worded from.
+  programs: Map<RunnerId, Program> = Map(),
+  list: HeldList? = none,
 }
 
 fn groups_of(morning: Parade) -> List<List<Id>> {
@@ -102,6 +110,39 @@ fn Model.fix(edit self, state: State) {
   @is_fixed = true
 }
 
+// Whether these words give a number for a group that has another one now.
+fn gives_old_number(words: Str, then: Program, now: Program) -> Bool {
+  then.ids().any(id => {
+    then.number(id) is some(number)
+      and words.contains("No. {number} ")
+      and now.has(id)
+      and now.number(id) != number
+  })
+}
+
+fn Model.has_old_number(self, state: State, runner: RunnerId) -> Bool {
+  then = @programs.get(runner) else return false
+  words = @unticked(state, runner).map(it => wording(it.slip, then))
+  gives_old_number(words.join(" "), then, state.morning.printed)
+}
+
+fn wording(slip: Slip, printed: Program) -> Text {
+  "{printed.label(slip.move.group)} {slip.where_to_find(printed)} {slip.where_to_go(printed)}"
+}
+
+fn list_of(morning: Parade) -> HeldList {
+  calls = calls_for(morning, morning.settlement())
+  HeldList { calls, absent: morning.absent().sorted(), printed: morning.printed }
+}
+
+fn Model.is_list_outdated(self, morning: Parade) -> Bool {
+  (held, now) = (@list else return false, list_of(morning))
+  words = announcements.message(held.printed, held.calls, held.absent)
+  held.calls != now.calls
+    or held.absent != now.absent
+    or gives_old_number(words, held.printed, now.printed)
+}
+
 fn numbered(card: Card) -> Numbered? { Numbered { number: try card.number(), slip: card.slip } }
 
 fn hand_out(edit model: Model, edit ledger: Ledger, state: State, time: Int, edit rng: Rng) {
@@ -112,6 +153,7 @@ fn hand_out(edit model: Model, edit ledger: Ledger, state: State, time: Int, edi
     jobs = before.filter(job => job.runner == runner).map(job => job.left)
     model.fix(state)
     model.sheets[runner] = jobs
+    model.programs[runner] = state.morning.printed
     for job in lot.jobs().filter(cards => cards.any(it => not ledger.is_anothers(it))) {
       model.had += job.map(it => Had { group: it.slip.move.group, runner, time })
     }
@@ -124,6 +166,8 @@ fn hand_out(edit model: Model, edit ledger: Ledger, state: State, time: Int, edi
   }
 
   expect model.jobs(state) == before
+  model.list = list_of(state.morning)
+  ledger.hand_out_list(state.morning, state.morning.settlement())
 }
 
 fn give(edit model: Model, edit ledger: Ledger, edit state: State, time: Int, edit rng: Rng) {
@@ -205,6 +249,7 @@ fn check_against(model: Model, ledger: Ledger, state: State, edit rng: Rng) -> B
     his = jobs.filter(job => job.runner == runner)
     (left, unticked) = (his.flat_map(job => job.left), model.unticked(state, runner))
     if not model.sheets.is_empty() and Set.of(left) != Set.of(unticked) { named.add(runner) }
+    if model.has_old_number(state, runner) { named.add(runner) }
     lot = all.first_where(it => it.runner.id == runner) else {
       expect unticked.is_empty() and not state.morning.crew.has(runner)
       continue
@@ -219,6 +264,8 @@ fn check_against(model: Model, ledger: Ledger, state: State, edit rng: Rng) -> B
   }
 
   expect Set.of(ledger.outdated(all).map(lot => lot.runner.id)) == named
+  expect ledger.is_list_outdated(state.morning, state.morning.settlement())
+    == model.is_list_outdated(state.morning)
 
   // No number has two moves, on the page or on any sheet, or has gone to two runners.
   shown = all.flat_map(lot => lot.cards.filter_map(numbered))
