@@ -61,13 +61,15 @@ A sheet is *handed out* when it's copied or printed, even as a draft. The page r
 - From the first that doesn't match, the rest of the job is *new*. New moves take, in listed order, the lowest numbers that were never handed out or ticked off. A slip that's neither kept nor ticked off is *void*, as are all of a removed runner's unticked slips.
 - Once any runner's sheet is out, every tab names each runner who has void slips or new moves, and which they are. His next sheet begins with his void slips, even if he has no move left or was removed, and handing it out ends his part of the notice.
 - Until the marshal leaves the Runners tab or reloads, each copy or print of a runner's sheet names the void slips that his earlier ones in that time named, and any newer ones, once each and in order of number. For that long it can be copied again, even if he has no move left or was removed.
-- Every tab also says when the announcer's order, cues or absences differ from the last list.
+- A runner's sheet is also out of date when an unticked slip gives a changed number for its group, a neighbor or its destination. The notice then names him, and says that groups were renumbered. That alone voids no slip, and changes no move's number. It ends when he gets a fresh sheet, or no unticked slip of his has a changed number.
+- Every tab also says when the announcer's order, cues or absences differ from the last list, or any group's number on it has changed.
 - A notice ends if the plan returns to what was handed out. Ticking off, ordering a proposed move, renaming a runner, and mending a name or a note raise none.
 
 Where those rules leave a choice:
 
 - A slip that was ticked off stays so through “Clear the street”, since the runners have crossed it out. If its move has to be made again, that's a new move. Only unticking it or Undo takes the tick back.
 - A new move that's ticked off before it's handed out uses up its number, so the next doesn't take it over. If it's undone or cleared away, and its number is handed out for another move, it comes back without one.
+- Only the numbers that a slip gives count, even if it's void. One that says “at the head” or “at the tail” gives no neighbor's. On paper, an escort's slip gives its float's too. A deleted group isn't renumbered, and the flags on a printed page aren't slips.
 - A void slip names its group as the sheet did, even if that has been renamed or deleted since.
 - A printed sheet shows its jobs' ticked moves struck through, but leaves out any whose number was handed out to another runner.
 - A parade that was saved before there were runners opens with its ticks, and Runner 1 holds its sheet.
@@ -77,6 +79,7 @@ Where those rules leave a choice:
 - **The page can't know of moves that are passed on by voice,** nor whether a copied message was sent. It counts a sheet as printed even if the print dialog is canceled. Its void slips are then only named again during that visit to the Runners tab.
 - **A page from before there were runners can't read what this one saves,** and shows the sample. So reload every tab after an update, and don't roll back in the middle of a morning.
 - **A page from before there was a closing group drops the mark** when it saves.
+- **A page from before there were notices of renumbering keeps no group numbers,** and drops them when it saves. Its sheets are taken to have the program's numbers as this page finds them, except that each slip's own group has the one that it was called by.
 - **The set that stays put isn't always the largest where escorts complicate it.** If a float or an escort is accepted, or a float that has escorts is blocked, another lineup can save a move or two, often by parting an escort from its float. Nor do loose entries have a say in which side of an accepted group the closing group marches on, though the other side may save a move.
 
 ## The rules, and what's proved

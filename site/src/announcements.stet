@@ -18,14 +18,23 @@ pub table Change | cue: Str {
 pub data Call { key id: Id, change: Change? }
 
 // What the announcer has been told, apart from names and notes.
-pub data Announcement { calls: List<Call>, absent: List<Id> }
+pub data Announcement { calls: List<Call>, absent: List<Id>, group_numbers: Map<Id, Int> = Map() }
 
 pub Change is Json
 pub Call is Json
 pub Announcement is Json
 
 pub fn announcement_for(morning: Parade, settled: Settlement) -> Announcement {
-  Announcement { calls: calls_for(morning, settled), absent: morning.absent().sorted() }
+  Announcement {
+    calls: calls_for(morning, settled),
+    absent: morning.absent().sorted(),
+  }.numbered_by(morning.printed)
+}
+
+pub fn Announcement.groups(self) -> List<Id> { @calls.map(call => call.id) + @absent }
+
+pub fn Announcement.numbered_by(self, printed: Program) -> Announcement {
+  Announcement { ..self, group_numbers: printed.numbers(@groups()) }
 }
 
 pub fn calls_for(morning: Parade, settled: Settlement) -> List<Call> {

@@ -60,7 +60,8 @@ pub live street = @morning.street()
 pub live settled = @morning.settlement()
 pub live moves_left = @morning.moves_left(@settled.moves).size
 pub live undecided = differences.undecided(@morning, @settled)
-pub live handed_out = @saved_ledgers.value.get(@morning.serial) else Ledger()
+live saved_ledger = @saved_ledgers.value.get(@morning.serial) else Ledger()
+pub live handed_out = @saved_ledger.with_group_numbers(@printed)
 live all_lots = @handed_out.lots(@morning, @settled)
 pub live outdated = @handed_out.outdated(@all_lots)
 pub live is_list_outdated = @handed_out.is_list_outdated(@morning, @settled)
@@ -81,8 +82,20 @@ fn snapshot() -> Past {
   }
 }
 
+// The numbers that an older page's sheets are taken to have must be saved before they can change.
+fn save_group_numbers() {
+  if @handed_out == @saved_ledger { return }
+  shown = copy @morning
+  @saved_ledgers.change(it => {
+    if it.get(shown.serial) is some(ledger) {
+      it[shown.serial] = ledger.with_group_numbers(shown.printed)
+    }
+  })
+}
+
 // The parade that's replaced is saved first, so that a crash in between can't lose it.
 fn restore(state: Snapshot) {
+  save_group_numbers()
   if state.replaced != @replaced { @saved_replaced.set(state.replaced) }
   var next = copy state.morning
   next.retire_ids_of(@morning)
@@ -90,6 +103,7 @@ fn restore(state: Snapshot) {
 }
 
 pub fn change(make_change: pure fn(edit Parade)) {
+  save_group_numbers()
   before = snapshot()
   @saved.change(it => make_change(edit it))
   if @morning != before.state.morning { @history.record(before) }
@@ -169,11 +183,13 @@ fn go_back_to(past: Past) {
 }
 
 // `shown` is the parade that the sheets were made from.
-pub fn hand_out_sheets(shown: Parade, handed: [Lot]) {
+pub fn hand_out_sheets(shown: Parade, handed: [Lot], is_on_paper: Bool) {
   plan = shown.settlement()
   @saved_ledgers.change(it => {
     edit ledger = it.get_or_insert(shown.serial, Ledger())
-    for lot in handed { ledger.hand_out_sheet(shown, plan, lot.runner.id) }
+    for lot in handed {
+      ledger.hand_out_sheet(shown, plan, lot.runner.id, is_on_paper: is_on_paper)
+    }
   })
 
   // The marshal may have left while a copy was being made.

@@ -24,6 +24,17 @@ pub proof fn sheets_are_complete(ledger: Ledger, morning: Parade) {
   }
 }
 
+// While no notice shows, the group numbers on every runner's unticked slips are the page's.
+pub proof fn numbers_are_current(ledger: Ledger, morning: Parade, runner: RunnerId) {
+  claim if morning.settlement() returns settled
+      and ledger.cards(morning, settled) returns cards
+      and ledger.lots_from(morning, cards) returns all
+      and ledger.outdated(all) returns named
+      and named.is_empty() {
+    ledger.has_present_numbers(morning, runner)
+  }
+}
+
 pub spec fn Ledger.has_just(self, morning: Parade, cards: [Card]) -> Bool {
   (every at, card in cards { morning.made.has(at) or card.standing is :kept(_) })
     and every runner: RunnerId {

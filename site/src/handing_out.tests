@@ -181,7 +181,8 @@ test "a void slip is still named once its group has been deleted" {
   go_to(tab, "Program")
   tab.click("Edit Pänz vum Veedel")
   tab.click("Delete")
-  expect runners_notice(tab) == "Void, and not to be made: Move 1 (No. 3 Pänz vum Veedel)."
+  expect runners_notice(tab)
+    == "Void, and not to be made: Move 1 (No. 3 Pänz vum Veedel). Groups were renumbered."
 }
 
 test "two tabs that both hand out sheets share one run of numbers" {

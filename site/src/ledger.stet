@@ -8,6 +8,7 @@ import ./lots { Card, Issued, Lot, Standing }
 import ./moves { Id, Move, followed, has_no_repeats, places_in }
 import ./parade { Parade, are_in_turn, could_follow, jobs_can_interleave }
 import ./plan { moves_differ }
+import ./program { Program }
 import ./settle { Settlement }
 import ./sharing { Sharing }
 import ./slips { Numbered, Slip, slips_for }
@@ -76,6 +77,28 @@ type LedgerV1 {
 pub LedgerV1 is Json
 
 pub fn Ledger.new() -> Ledger { Ledger {} }
+
+// An older page didn't record the groups' numbers, so they're taken to be this program's.
+pub fn Ledger.with_group_numbers(self, printed: Program) -> Ledger {
+  var filled = copy self
+  for runner, sheet in @sheets {
+    slips = sheet.slips.map(it => {
+      if it.group_numbers.is_empty() {
+        Issued { ..it, group_numbers: it.assumed_numbers(printed) }
+      } else {
+        it
+      }
+    })
+
+    filled.sheets[runner] = Sheet { name: sheet.name, slips }
+  }
+
+  if @list is some(held) and held.group_numbers.is_empty() {
+    filled.list = held.numbered_by(printed)
+  }
+
+  filled
+}
 
 // The slips that the runners hold.
 pub fn Ledger.held(self) -> List<Numbered> {
@@ -189,6 +212,9 @@ pub fn Ledger.lots(self, morning: Parade, settled: Settlement) -> List<Lot> {
 
 fn Ledger.lots_from(self, morning: Parade, cards: [Card]) -> List<Lot> {
   claim every lot in result { @is_lot_of(morning, cards, lot) }
+  claim every lot in result {
+    lot.is_renumbered != @has_present_numbers(morning, lot.runner.id)
+  }
 
   // No runner is left out who has a job or a void slip.
   claim every runner: RunnerId {
@@ -225,15 +251,27 @@ pub spec fn Ledger.is_lot_of(self, morning: Parade, cards: [Card], lot: Lot) -> 
     }
 }
 
+// Each number that's on one of his unticked slips is its group's now, unless that was deleted.
+pub spec fn Ledger.has_present_numbers(self, morning: Parade, runner: RunnerId) -> Bool {
+  every issued in @held_by(morning, runner) {
+    every id, number in issued.group_numbers {
+      if morning.printed.has(id) { morning.printed.number(id) == number }
+    }
+  }
+}
+
 fn Ledger.lot(self, morning: Parade, cards: [Card], runner: Runner) -> Lot {
   claim result.runner == runner and @is_lot_of(morning, cards, result)
+  claim result.is_renumbered != @has_present_numbers(morning, runner.id)
 
   his = cards.filter(card => card.runner == runner.id)
-  void = @unticked(morning, runner.id).filter(issued => {
+  held = @unticked(morning, runner.id)
+  void = held.filter(issued => {
     not his.any(card => card.standing == :kept(issued.numbered.number))
   })
 
-  Lot { runner, cards: his.sorted_by(card => card.job), void }
+  is_renumbered = held.any(issued => morning.printed.has_renumbered(issued.group_numbers))
+  Lot { runner, cards: his.sorted_by(card => card.job), void, is_renumbered }
 }
 
 // He has crossed out the others. If one of those is needed again, it's a new move.
@@ -297,7 +335,9 @@ fn lowest_unused(used: [Int], count: Size) -> List<Int> {
 pub fn Ledger.outdated(self, lots: [Lot]) -> List<Lot> {
   claim if result.is_empty() and not @sheets.is_empty() {
     every lot in lots {
-      lot.void.is_empty() and every card in lot.cards { card.standing is not :new(_) }
+      not lot.is_renumbered
+        and lot.void.is_empty()
+        and every card in lot.cards { card.standing is not :new(_) }
     }
   }
 
@@ -329,7 +369,13 @@ pub fn Ledger.keep_jobs(self, edit morning: Parade, present: Crew, since: Int) {
   }
 }
 
-pub fn Ledger.hand_out_sheet(edit self, morning: Parade, settled: Settlement, runner: RunnerId) {
+pub fn Ledger.hand_out_sheet(
+  edit self,
+  morning: Parade,
+  settled: Settlement,
+  runner: RunnerId,
+  is_on_paper: Bool = false,
+) {
   // His sheet is what the page showed, and nobody else's changes.
   claim if (old self).lots(morning, settled) returns shown
       and shown.first_where(it => it.runner.id == runner) is some(lot)
@@ -381,18 +427,34 @@ pub fn Ledger.hand_out_sheet(edit self, morning: Parade, settled: Settlement, ru
   }
 
   slips = left.map(numbered => {
-    Issued { numbered, label: morning.printed.label(numbered.slip.move.group) }
+    Issued {
+      numbered,
+      label: morning.printed.label(numbered.slip.move.group),
+      group_numbers: morning.printed.numbers(
+        numbered.slip.groups_named(morning.printed, is_on_paper)
+      ),
+    }
   })
 
   @sheets[runner] = Sheet { name: lot.runner.name, slips }
 }
 
 pub fn Ledger.is_list_outdated(self, morning: Parade, settled: Settlement) -> Bool {
+  // While no notice shows, each number on the last list is its group's now.
+  claim if not result and @list is some(held) {
+    every id, number in held.group_numbers { morning.printed.number(id) == number }
+  }
+
   @list is some(held) and held != announcement_for(morning, settled)
 }
 
 pub fn Ledger.hand_out_list(edit self, morning: Parade, settled: Settlement) {
   claim identical(self, Ledger { ..old self, list: @list })
+
+  // It records the number of every printed group, present or absent.
+  claim @list is some(held) and every id in settled.lineup + morning.absent() {
+    if morning.printed.has(id) { held.group_numbers.get(id) == morning.printed.number(id) }
+  }
 
   @list = announcement_for(morning, settled)
 }

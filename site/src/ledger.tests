@@ -99,8 +99,13 @@ test "the announcer's list is out of date if only a cue or only an absence diffe
   var ledger = Ledger(), morning = parade_of("WWWW", [2, 1])
   morning.rule(2, :accepted)
   ledger.hand_out_list(morning, morning.settlement())
-  match each("cue", "absence") {
-    "cue" => morning.reorder_program(Move { group: 2, behind: none })
+  match each("cue", "cue and number", "absence", "absence and number") {
+    "cue" => {
+      morning.rule(2, none)
+      morning.rule(1, :sent(2))
+    }
+    "cue and number" => morning.reorder_program(Move { group: 2, behind: none })
+    "absence" => morning.remove_group(4)
     else => morning.remove_group(3)
   }
 

@@ -1,13 +1,33 @@
 // The moves as one runner gets them: his jobs, with their numbers, and his void slips.
 import json { Json }
 import ./crew { Runner, RunnerId }
+import ./moves { Id }
 import ./program { Program }
 import ./slips { Numbered, Slip }
 
-// A slip on a sheet, and what the sheet called its group, which may have been deleted since.
-pub data Issued { numbered: Numbered, label: Text }
+// A slip on a sheet.
+pub data Issued {
+  numbered: Numbered,
+  // What the sheet called its group, which may have been deleted since.
+  label: Text,
+  // The number that it gave for each printed group that it names.
+  group_numbers: Map<Id, Int> = Map(),
+}
 
 pub Issued is Json
+
+// For a slip of an older page, which only recorded the number that's in its label.
+pub fn Issued.assumed_numbers(self, printed: Program) -> Map<Id, Int> {
+  slip = @numbered.slip
+  var numbers = printed.numbers(slip.groups_named(printed, false))
+  if numbers.has(slip.move.group)
+      and @label.strip_prefix("No. ") is some(rest)
+      and rest.cut(' ').0.to_int() is some(number) {
+    numbers[slip.move.group] = number
+  }
+
+  numbers
+}
 
 // A move's number, and why it has it. One that was ticked off before it was handed out may have
 // lost its number to another, if it was undone or cleared away for a while.
@@ -27,8 +47,14 @@ pub fn Card.to_make(self) -> Numbered? {
   if @standing is :kept(number) | :new(number) { Numbered { number, slip: @slip } } else { none }
 }
 
-// The cards are in listed order, so each job's are together.
-pub data Lot { runner: Runner, cards: List<Card>, void: List<Issued> }
+pub data Lot {
+  runner: Runner,
+  // They're in listed order, so each job's are together.
+  cards: List<Card>,
+  void: List<Issued>,
+  // An unticked slip on his last sheet gives a number that has changed.
+  is_renumbered: Bool,
+}
 
 pub fn Lot.jobs(self) -> List<List<Card>> { @cards.group_by(card => card.job).values() }
 
@@ -47,7 +73,7 @@ pub fn Lot.left(self) -> List<Numbered> {
 pub fn Lot.needs_sheet(self) -> Bool { not (@left().is_empty() and @void.is_empty()) }
 
 pub fn Lot.has_news(self) -> Bool {
-  not @void.is_empty() or @cards.any(card => card.standing is :new(_))
+  @is_renumbered or not @void.is_empty() or @cards.any(card => card.standing is :new(_))
 }
 
 // A sentence that names the void slips, if there are any.
@@ -98,7 +124,9 @@ pub fn Lot.repeating(self, named: [Issued]) -> Lot {
 
   // Each is named once, in order of number.
   claim every j in 0..result.void.size {
-    every i in 0..j { result.void[i].numbered.number < result.void[j].numbered.number }
+    every i in 0..j {
+      result.void[i].numbered.number < result.void[j].numbered.number
+    }
   }
 
   var void = List<Issued>()

@@ -44,6 +44,7 @@ pub view Outdated() {
               <b>" {desk.crew.label(lot.runner)}:"</b>
               if lot.void_warning() is some(warning) { " {warning}" }
               if lot.new_warning() is some(warning) { " {warning}" }
+              if lot.is_renumbered { " Groups were renumbered." }
             </span>
           }
         </p>

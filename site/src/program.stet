@@ -66,6 +66,25 @@ pub fn Program.number(self, id: Id) -> Int? {
   @groups[..@place(id)].count(group => not group.is_late_entry) + 1
 }
 
+// The numbers that a sheet gives for these groups.
+pub fn Program.numbers(self, ids: [Id]) -> Map<Id, Int> {
+  claim every id: Id {
+    result.get(id) == if ids.has(id) and @has(id) { @number(id) } else { none }
+  }
+
+  var found = Map<Id, Int>()
+  for id in ids {
+    if @has(id) and @number(id) is some(number) { found[id] = number }
+  }
+
+  found
+}
+
+// A group that has been deleted since has no number to differ.
+pub fn Program.has_renumbered(self, given: Map<Id, Int>) -> Bool {
+  given.any((id, number) => @has(id) and @number(id) != number)
+}
+
 // How the page refers to a group, as in "No. 4 Wagenengel".
 pub fn Program.label(self, id: Id) -> Text {
   name = @group(id).name

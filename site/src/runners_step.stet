@@ -27,7 +27,7 @@ pub view RunnersStep() {
       </button>
       <PrintButton
         is_offered={not @pages.is_empty()}
-        on.print={desk.hand_out_sheets(desk.morning, @pages)}
+        on.print={desk.hand_out_sheets(desk.morning, @pages, is_on_paper: true)}
       />
     </header>
     <Flags/>
@@ -97,7 +97,7 @@ action copy_sheet(runner: RunnerId) {
   lot = desk.sheets.first_where(it => it.runner.id == runner) else return
   var text = with_warning(lot.message(desk.printed))
   if lot.void_warning() is some(warning) { text = "{warning}\n\n{text}" }
-  if await copy_out(text) { desk.hand_out_sheets(shown, [lot]) }
+  if await copy_out(text) { desk.hand_out_sheets(shown, [lot], is_on_paper: false) }
 }
 
 view Job(cards: [Card]) {

@@ -33,8 +33,8 @@ data Model {
   // Each runner's last sheet, with its jobs set apart.
   sheets: Map<RunnerId, List<List<Numbered>>> = Map(),
   ever: List<(Numbered, RunnerId)> = [],
-  // The program that each runner's last sheet was worded from.
-  programs: Map<RunnerId, Program> = Map(),
+  // The program that each runner's last sheet was worded from, and whether it's on paper.
+  programs: Map<RunnerId, (Program, Bool)> = Map(),
   list: HeldList? = none,
 }
 
@@ -121,13 +121,14 @@ fn gives_old_number(words: Str, then: Program, now: Program) -> Bool {
 }
 
 fn Model.has_old_number(self, state: State, runner: RunnerId) -> Bool {
-  then = @programs.get(runner) else return false
-  words = @unticked(state, runner).map(it => wording(it.slip, then))
+  (then, is_on_paper) = @programs.get(runner) else return false
+  words = @unticked(state, runner).map(it => wording(it.slip, then, is_on_paper))
   gives_old_number(words.join(" "), then, state.morning.printed)
 }
 
-fn wording(slip: Slip, printed: Program) -> Text {
-  "{printed.label(slip.move.group)} {slip.where_to_find(printed)} {slip.where_to_go(printed)}"
+fn wording(slip: Slip, printed: Program, is_on_paper: Bool) -> Text {
+  kind = if is_on_paper { printed.description(slip.move.group) } else { "" }
+  "{printed.label(slip.move.group)} {kind} {slip.where_to_find(printed)} {slip.where_to_go(printed)}"
 }
 
 fn list_of(morning: Parade) -> HeldList {
@@ -148,12 +149,13 @@ fn numbered(card: Card) -> Numbered? { Numbered { number: try card.number(), sli
 fn hand_out(edit model: Model, edit ledger: Ledger, state: State, time: Int, edit rng: Rng) {
   before = model.jobs(state)
   all = lots_of(ledger, state.morning)
-  for lot in if rng.chance(0.5) { all } else { rng.sample(all, 1) } {
+  is_on_paper = rng.chance(0.5)
+  for lot in if is_on_paper { all } else { rng.sample(all, 1) } {
     runner = lot.runner.id
     jobs = before.filter(job => job.runner == runner).map(job => job.left)
     model.fix(state)
     model.sheets[runner] = jobs
-    model.programs[runner] = state.morning.printed
+    model.programs[runner] = (state.morning.printed, is_on_paper)
     for job in lot.jobs().filter(cards => cards.any(it => not ledger.is_anothers(it))) {
       model.had += job.map(it => Had { group: it.slip.move.group, runner, time })
     }
@@ -162,7 +164,12 @@ fn hand_out(edit model: Model, edit ledger: Ledger, state: State, time: Int, edi
       .filter(it => not ledger.is_anothers(it))
       .filter_map(numbered)
       .map(it => (it, runner))
-    ledger.hand_out_sheet(state.morning, state.morning.settlement(), runner)
+    ledger.hand_out_sheet(
+      state.morning,
+      state.morning.settlement(),
+      runner,
+      is_on_paper: is_on_paper,
+    )
   }
 
   expect model.jobs(state) == before

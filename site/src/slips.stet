@@ -49,6 +49,16 @@ pub fn slips_for(start: [Id], planned: [Move]) -> List<Slip> {
   found
 }
 
+// The groups that the slip names. At either end of the street it names no neighbor, and on paper an
+// escort's tag names its float.
+pub fn Slip.groups_named(self, printed: Program, is_on_paper: Bool) -> List<Id> {
+  var named: List<Id> = [@move.group]
+  if (@ahead, @behind) is (some(ahead), some(behind)) { named += [ahead, behind] }
+  if @move.behind is some(leader) { named.push(leader) }
+  if is_on_paper and printed.float_of(@move.group) is some(float) { named.push(float) }
+  named
+}
+
 pub fn Slip.where_to_find(self, printed: Program) -> Text {
   ahead = @ahead else return "Find them at the head of the parade."
   behind = @behind else return "Find them at the tail of the parade."
