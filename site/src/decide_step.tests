@@ -1,4 +1,4 @@
-import test_tabs { css, open_tab }
+import test_tabs { BrowserTab, css, open_tab }
 import ./helpers { parade_of }
 import ./page_helpers { go_to, numbers_in, open_with, open_with_street }
 
@@ -131,4 +131,35 @@ test "a late entry isn't on the wrong side of a float, since it's printed on nei
   expect tab.texts(css(".in_place .situation")) == [
     "Accepting it plans the others again without regard to its place in the program, and Latecomer needn't move.",
   ]
+}
+
+// Nos. 1 and 2 are walking groups, and 3 is Z, a late band that's accepted where it stands.
+fn open_with_late_band(street: [Int]) -> BrowserTab {
+  var morning = parade_of("WW", [])
+  for id in street {
+    if id == 3 { morning.add_group("Z", :band, "", true) } else { morning.arrive(id) }
+  }
+
+  open_with(morning)
+}
+
+test "a card doesn't offer to order a move that its group wouldn't have" {
+  tab = open_with_late_band(each([1, 3, 2], [1, 2, 3]))
+  expect tab.is_visible("Reopen Z") and not tab.is_visible("Order move of Z")
+}
+
+test "reopening a late entry may give another group the move" {
+  tab = open_with_late_band([1, 3, 2])
+  tab.click("Reopen Z")
+  expect tab.texts(css(".difference .name")) == ["Walking group 2"]
+  expect tab.is_visible("1 move to make, 1 undecided.")
+}
+
+test "an accepted group that would have a move can be ordered to make it" {
+  tab = open_with_late_band([3, 1, 2])
+  tab.click("Order move of Z")
+  go_to(tab, "Runners")
+  expect tab.texts(css(".slip .name")) == ["Z"]
+  expect tab.texts(css(".go"))
+    == ["Take them back past 2 groups, to directly behind No. 2 Walking group 2."]
 }
