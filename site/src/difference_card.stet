@@ -77,7 +77,7 @@ view Choices(difference: Difference) {
     >
       "Accept"
     </button>
-    if not desk.printed.is_immovable(id) {
+    if difference.can_order {
       <button
         class="order"
         aria-label="Order move of {name}"

@@ -36,6 +36,8 @@ pub type Cause =
 pub data Difference {
   key id: Id,
   status: Status,
+  // Whether its card offers "Order move".
+  can_order: Bool = false,
   if_accepted: Outlook? = none,
   // Only a float that stays put has this.
   cause: Cause? = none,
@@ -47,9 +49,25 @@ pub fn differences_in(morning: Parade, settled: Settlement) -> List<Difference> 
 }
 
 fn difference(morning: Parade, settled: Settlement, id: Id) -> Difference? {
+  // A card offers to order a move just if its group would then have one of its own. Once that's
+  // ordered, the button only says so.
+  claim if morning.settlement() returns plan and plan == settled and result is some(card) {
+    if card.status is :open | :accepted and morning.supposing(id, :corrected) returns after {
+      card.can_order == any move in after.moves { move.group == id }
+    }
+  }
+
+  claim if result is some(card) and card.status is not :open | :accepted {
+    card.can_order == (card.status is :ordered)
+  }
+
   status = status_of(morning, settled, id)
   if status.is_to_move {
-    return Difference { id, status, if_accepted: outlook(morning, settled, id) }
+    return Difference { id, status, can_order: true, if_accepted: outlook(morning, settled, id) }
+  }
+
+  if status == :accepted {
+    return Difference { id, status, can_order: not morning.printed.is_immovable(id) }
   }
 
   if status != :in_place { return Difference { id, status } }

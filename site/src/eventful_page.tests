@@ -110,6 +110,13 @@ fn check_decisions(tab: BrowserTab, morning: Parade) {
       == names_of(morning, found.filter(it => it.status == status).map(it => it.id))
   }
 
+  for card in found.filter(it => it.status is :open | :accepted) {
+    var ordered = copy morning
+    ordered.rule(card.id, :corrected)
+    expect tab.is_visible("Order move of {morning.printed.group(card.id).name}")
+      == ordered.moves_left(ordered.settlement().moves).any(move => move.group == card.id)
+  }
+
   expect tab.texts(css(".forecast")).map(text => text.starts_with("Harmless"))
     == found.filter_map(it => it.if_accepted).map(outlook => outlook.new_flags.is_empty())
   expect tab.count(css(".flag button"))
