@@ -174,6 +174,7 @@ The proofs are about the source, and not the JavaScript that's built from it. St
 - A sending is dropped if the group that it names leaves, or if the float that was sent breaks down. A late entry is then accepted where it stands, and any other group is planned back to its printed place.
 - Of two groups that are sent to the same place, the later gets it. If sendings go round in a circle, the oldest gives way.
 - An undecided difference is planned as a correction. The two sheets say so, and a copied message is marked as a draft.
+- A card offers “Order move” only if its group would then have a move of its own. “Reopen” is always there for an accepted group, and may give the move to another.
 - If two sets that could stay are equally large, walkers move before bands, and bands before floats.
 - If immovable floats are the wrong way round, the printed order can't be had. As few as possible give up their places, and the order is announced as it is. They're chosen so that the most groups can stay put, not counting the escorts of immovable floats.
 - When a float gives up its printed place or is sent elsewhere, its escorts go with it, unless they have places of their own.

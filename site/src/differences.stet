@@ -66,8 +66,9 @@ fn difference(morning: Parade, settled: Settlement, id: Id) -> Difference? {
     return Difference { id, status, can_order: true, if_accepted: outlook(morning, settled, id) }
   }
 
-  if status == :accepted {
-    return Difference { id, status, can_order: not morning.printed.is_immovable(id) }
+  if status == :accepted and not morning.printed.is_immovable(id) {
+    can_order = morning.supposing(id, :corrected).moves.any(move => move.group == id)
+    return Difference { id, status, can_order }
   }
 
   if status != :in_place { return Difference { id, status } }
