@@ -181,6 +181,7 @@ The proofs are about the source, and not the JavaScript that's built from it. St
 - An immovable float has a card if accepting it saves a move. It's called out of place only if a printed group stands on the other side of it than printed. Otherwise the card says what accepting would change, and who then needn't move.
 - A flag warns and doesn't forbid. It's raised whatever the cause, even an absence or the program itself. It's on the page, the printed list and each printed page that has moves, and not in a copied message.
 - Ticking off moves never changes the plan, and nor does mending a name or a note. A new decision or fact may, even for groups that it isn't about. The plan then starts from where the groups stand by then, and the page says which sheet to hand out again. If moves were made while a float was blocked, the new plan takes its place as accepted.
+- A form for a group, a runner or a sending closes unsaved when another parade replaces its own, as another tab may make it. If its tab hasn't heard of that yet, saving it changes nothing.
 - The parade as it was before the latest “Clear the street” or “New parade…” is kept, through reloads too. The Program and Lineup tabs offer to bring it back, and so does every tab while the street is empty. Bringing it back keeps the one that it replaces in turn, unless that's only the cleared street. Undo also puts back what was kept before.
 
 ## The code

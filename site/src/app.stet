@@ -52,10 +52,11 @@ view Page() {
       if desk.step is :program | :lineup or desk.street.is_empty() { <BringBack/> }
       if desk.is_sample and desk.step == :decide { <Welcome/> }
       <tabs.Panel id="steps">
+        // A step starts over with each parade, which closes its forms. ProgramStep sees to its own.
         match desk.step {
           :program => <ProgramStep/>
-          :lineup => <LineupStep/>
-          :decide => <DecideStep/>
+          :lineup => <LineupStep key={desk.morning.serial}/>
+          :decide => <DecideStep key={desk.morning.serial}/>
           :runners => <RunnersStep key={desk.morning.serial}/>
           :announcer => <AnnouncerStep/>
         }

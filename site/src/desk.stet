@@ -102,11 +102,13 @@ fn restore(state: Snapshot) {
   @saved.set(next)
 }
 
+// The change is meant for the parade that's shown, which another tab may have replaced unheard.
 pub fn change(make_change: pure fn(edit Parade)) {
   save_group_numbers()
   before = snapshot()
-  @saved.change(it => make_change(edit it))
-  if @morning != before.state.morning { @history.record(before) }
+  shown = before.state.morning
+  @saved.change(it => if it.serial == shown.serial { make_change(edit it) })
+  if @morning.serial == shown.serial and @morning != shown { @history.record(before) }
 }
 
 // This tab may have slept through another's work.
@@ -224,7 +226,9 @@ pub fn remove_runner(id: RunnerId) { change(it => it.crew.remove(id)) }
 
 // Gives a runner the job that moves this group.
 pub fn give(group: Id, runner: RunnerId) {
+  serial = @morning.serial
   read_again()
+  if @morning.serial != serial { return }
   (shown, plan) = (copy @morning, copy @settled)
   @saved_ledgers.change(it => it.get_or_insert(shown.serial, Ledger()).fix_sharing(shown, plan))
   ledger = copy @handed_out

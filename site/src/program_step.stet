@@ -15,6 +15,13 @@ type Form = adding | editing(Group) | new_parade
 pub view ProgramStep() {
   var open_form: Form? = none
 
+  // The form for a new parade belongs to none, so it can stay.
+  task close_group_form {
+    restart on desk.morning.serial
+
+    if @open_form is some(:adding | :editing(_)) { @open_form = none }
+  }
+
   <header class="step-head">
     <hgroup>
       <h2>"The printed program"</h2>
