@@ -67,7 +67,7 @@ A sheet is *handed out* when it's copied or printed, even as a draft. The page r
 
 Where those rules leave a choice:
 
-- A slip that was ticked off stays so through “Clear the street”, since the runners have crossed it out. If its move has to be made again, that's a new move. Only unticking it or Undo takes the tick back.
+- A slip that was ticked off stays so through “Clear the street”, since the runners have crossed it out. If its move has to be made again, that's a new move. Only unticking it or Undo takes the tick back, or “Bring it back” if it was made since the clearing.
 - A new move that's ticked off before it's handed out uses up its number, so the next doesn't take it over. If it's undone or cleared away, and its number is handed out for another move, it comes back without one.
 - Only the numbers that a slip gives count, even if it's void. One that says “at the head” or “at the tail” gives no neighbor's. On paper, an escort's slip gives its float's too. A deleted group isn't renumbered, and the flags on a printed page aren't slips.
 - A void slip names its group as the sheet did, even if that has been renamed or deleted since.
@@ -125,6 +125,7 @@ These are proved for every program, street and set of decisions, except where a 
 - Ordering a proposed move, or reopening that order, leaves the plan and the ticks alone. That the page tells these two decisions from all others is only tested.
 - A decision leaves every group where it stands by then. So does a breakdown, a change of a group's kind, or reordering the program.
 - A printed group that arrives, or any that leaves, is deleted or is found elsewhere, changes only its own place on the street. The plan for the others may change.
+- An open or accepted group's card offers “Order move” just if the plan would then move that group. No other card does, except to show that its move was ordered.
 - A decision about a group on the street is recorded, unless it would move an immovable float or send the group behind one that isn't there.
 
 **The sheets**
@@ -140,6 +141,8 @@ These are proved for every program, street and set of decisions, except where a 
 - Handing out a runner's sheet records just the moves that he has left. It changes no other runner's sheet, and no number's meaning.
 - Once a runner's sheet is out, and while no runners' notice shows, each move that's left is on exactly one runner's last sheet, and those sheets have no other unticked slip.
 - Runners who then each work down their unticked slips make exactly the settled lineup, whoever gets on faster.
+- While no notice shows, the group numbers that were recorded for the last list and for every unticked slip are the page's, leaving aside a group that was deleted. That those are all the numbers in a sheet's words is only tested.
+- Adding the void slips of earlier sheets to a runner's next one drops none and makes none up, and names each once, in order of number. That they're remembered through a visit to the Runners tab is only tested.
 
 These too are only tested:
 
@@ -152,10 +155,10 @@ These too are only tested:
 - That a decision stands until something overtakes it, how ties are broken, and the other choices below.
 - The moves that a forecast saves, what a float's card says, the remedies for flags, a slip's wording, and that no more groups get a cue than need one.
 - That jobs are no larger than they have to be, and the order that they're listed in.
-- Which runner gets which job, that a giving changes no other, and which names are refused.
-- Which moves keep their numbers, that new ones take the lowest, that no notice shows without cause, and the announcer's notice. A [slow model](site/src/sheets_model.tests) checks the sharing, the numbers and the void slips, and works the jobs as the sheets set them apart, in a random order.
+- Which runner gets which job, that a giving changes no other, that Undo and Redo leave a runner the jobs that he was sent, and which names are refused.
+- Which moves keep their numbers, that new ones take the lowest, that no notice shows without cause, and the rest of the announcer's notice. A [slow model](site/src/sheets_model.tests) checks the sharing, the numbers, the void slips and both notices, and works the jobs as the sheets set them apart, in a random order.
 - That a printed page leaves out a ticked move whose number is another runner's.
-- That a new group never passes for one that was deleted.
+- That a new group never passes for one that was deleted, and that no form changes another parade.
 - What an edit does to the program, reading a pasted one, saving, opening an older page's parade, undo, and bringing a parade back. The largest parade that's tested has 200 groups.
 
 What's saved is checked each time that it's read. A parade is refused if it has a group twice, has a stranger on the street, or doesn't have 1 to 12 different runners. The page then says so, and shows the sample. A record of sheets that's damaged or contradicts itself is refused **without a warning**, and its numbers may then go to other moves.
@@ -165,6 +168,7 @@ The proofs are about the source, and not the JavaScript that's built from it. St
 - [One test](site/src/eventful_page.tests) opens 100 of them. It obeys the words on the slips, compares the outcome with the announcer's list, works out the flags from that list, and compares the page's plan with the rules' own.
 - [Another](site/src/played_page.tests) plays 23 with the page's controls, and after each event compares what the browser saved with what the rules make of that event.
 - [A third](site/src/held_sheets.tests) plays 6 with several runners, givings, Undo, clearing and reloads, and checks the page against every message that was copied.
+- Two more play [4 visits to the Runners tab](site/src/void_slips.tests), reading the void slips off each copy and print, and [16 mornings that are undone and redone](site/src/undoing_jobs.tests) after the sheets went out.
 
 ## Where the brief is silent
 
@@ -183,6 +187,8 @@ The proofs are about the source, and not the JavaScript that's built from it. St
 - Ticking off moves never changes the plan, and nor does mending a name or a note. A new decision or fact may, even for groups that it isn't about. The plan then starts from where the groups stand by then, and the page says which sheet to hand out again. If moves were made while a float was blocked, the new plan takes its place as accepted.
 - A form for a group, a runner or a sending closes unsaved when another parade replaces its own, as another tab may make it. If its tab hasn't heard of that yet, saving it changes nothing.
 - The parade as it was before the latest “Clear the street” or “New parade…” is kept, through reloads too. The Program and Lineup tabs offer to bring it back, and so does every tab while the street is empty. Bringing it back keeps the one that it replaces in turn, unless that's only the cleared street. Undo also puts back what was kept before.
+- “Bring it back” drops the ticks and marks that were made since the clearing. A move that was ticked off in that time is to be made again, under its old number.
+- Changing a float's kind makes its escorts walking groups, and changing it back doesn't restore them.
 
 ## The code
 
