@@ -125,7 +125,7 @@ These are proved for every program, street and set of decisions, except where a 
 - Ordering a proposed move, or reopening that order, leaves the plan and the ticks alone. That the page tells these two decisions from all others is only tested.
 - A decision leaves every group where it stands by then. So does a breakdown, a change of a group's kind, or reordering the program.
 - A printed group that arrives, or any that leaves, is deleted or is found elsewhere, changes only its own place on the street. The plan for the others may change.
-- An open or accepted group's card offers “Order move” just if the plan would then move that group. No other card does, except to show that its move was ordered.
+- An open or accepted group's card offers “Order move” just if a trial plan with that order moves the group. No other card does, except to show that its move was ordered. That pressing it gives the trial plan is only tested.
 - A decision about a group on the street is recorded, unless it would move an immovable float or send the group behind one that isn't there.
 
 **The sheets**
@@ -187,7 +187,7 @@ The proofs are about the source, and not the JavaScript that's built from it. St
 - Ticking off moves never changes the plan, and nor does mending a name or a note. A new decision or fact may, even for groups that it isn't about. The plan then starts from where the groups stand by then, and the page says which sheet to hand out again. If moves were made while a float was blocked, the new plan takes its place as accepted.
 - A form for a group, a runner or a sending closes unsaved when another parade replaces its own, as another tab may make it. If its tab hasn't heard of that yet, saving it changes nothing.
 - The parade as it was before the latest “Clear the street” or “New parade…” is kept, through reloads too. The Program and Lineup tabs offer to bring it back, and so does every tab while the street is empty. Bringing it back keeps the one that it replaces in turn, unless that's only the cleared street. Undo also puts back what was kept before.
-- “Bring it back” drops the ticks and marks that were made since the clearing. A move that was ticked off in that time is to be made again, under its old number.
+- “Bring it back” drops the ticks and marks that were made since the clearing. A move that was ticked off in that time is then to be made again.
 - Changing a float's kind makes its escorts walking groups, and changing it back doesn't restore them.
 
 ## The code

@@ -30,6 +30,8 @@ The likeliest to hurt come first. I saw each on the page.
 
 **I found three bugs,** each in Chromium with the page as it's committed. None is in the planning of moves. The questions of the review above still stand.
 
+*Since then,* all three have been fixed, and so have question 3 below and question 1 above. On the other questions, the owner has kept the page as it is.
+
 ### Bugs
 
 **1. Printing again can drop a void slip, and its runner is never told.**
