@@ -3,7 +3,7 @@ import json
 import test_tabs { BrowserTab, css, open_tab }
 import ./eventful_page { check_sheets }
 import ./mornings { eventful_morning }
-import ./page_helpers { drawn_street, go_to, open_with, saved_in }
+import ./page_helpers { copy_for, drawn_street, go_to, lots_in, open_with, saved_in, toggle_mark }
 import ./parade { Parade }
 import ./sample
 
@@ -64,6 +64,23 @@ test "only the latest is kept, and an empty street can't be cleared over it" {
   expect tab.has_text(css(".kept"), "with 1 group on the street")
   tab.click("Bring it back")
   expect drawn_street(tab) == "3"
+}
+
+test "bringing a street back drops the mark and the ticks that were made since it was cleared" {
+  tab = open_tab("/")
+  copy_for(tab, "Runner 1")
+  suffer(tab, :cleared)
+  morning = sample.morning()
+  for id in morning.start { tab.click("Tap in {morning.printed.label(id)}") }
+  toggle_mark(tab, "Prinzenwagen")
+  expect tab.count(css(".closes")) == 1
+  go_to(tab, "Runners")
+  for number in 1..=2 { tab.click("Move {number} is done") }
+  expect tab.count(css(".slip.done")) == 2
+  go_to(tab, "Program")
+  tab.click("Bring it back")
+  expect tab.count(css(".closes")) == 0 and lots_in(tab) == ["Runner 1 1:3 | 2:7 3:8 4:10 5:13"]
+  expect tab.count(css(".slip.done")) == 0 and tab.count(css(".outdated")) == 0
 }
 
 test "bringing a parade back keeps the one that it replaces" {

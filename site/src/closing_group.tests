@@ -257,3 +257,19 @@ test "case 7: the closing group goes back itself if that takes fewer moves" {
   expect slips(tab) == ["Move 1, Float 4: Take them back past 2 groups, to directly behind B."]
   expect lineup(tab) == "1 2 3 A B 4"
 }
+
+test "accepting a closing group that would go back gives the moves to the late entries" {
+  var morning = parade_of("WF", [1, 2])
+  morning.mark(2, true)
+  tab = open_with(morning)
+  for name in ["A", "B"] { add_late_entry(tab, name) }
+  expect slips(tab) == ["Move 1, Float 2: Take them back past 2 groups, to directly behind B."]
+  go_to(tab, "Decide")
+  expect tab.texts(css(".forecast")) == ["Harmless to accept. Others would have to move instead."]
+  tab.click("Accept Float 2")
+  expect slips(tab) == [
+    "Move 1, A: Take them forward past 1 group, to directly behind No. 1 Walking group 1.",
+    "Move 2, B: Take them forward past 1 group, to directly behind A.",
+  ]
+  expect flags(tab).is_empty()
+}

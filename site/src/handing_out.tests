@@ -308,6 +308,17 @@ test "a tab that has missed another's sheet doesn't copy its numbers again" {
   expect tab.copied()?.contains("Move 6: No. 10 Rheinmatrosen") else false
 }
 
+test "a record of sheets that's cut short is dropped without a warning, and the ticks are kept" {
+  tab = open_tab("/")
+  copy_sheet(tab, "Runners")
+  tick(tab, 1)
+  record = tab.stored(:unsent, "ledgers") else panic("a sheet was handed out")
+  tab.store(:unsent, "ledgers", record.first_bytes(record.size / 2), is_heard: false)
+  tab.reload()
+  expect slips_in(tab) == "1:3 2:7 3:8 4:10 5:13" and tab.texts(css(".done .stub")) == ["Move 1"]
+  expect tab.count(css(".alert")) == 0 and tab.count(css(".outdated")) == 0
+}
+
 test "a parade that was saved before sheets were remembered opens with its ticks and numbers" {
   tab = open_tab("/")
   groups = [1, 2, 3, 4].map(id => json.fill(`{"id":?,"name":"Old","role":"walkers"}`, id)).join(",")

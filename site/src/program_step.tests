@@ -41,6 +41,21 @@ test "a deleted float leaves the street, and its escort just walks" {
   expect tab.texts(css(".program .kind"))[14..] == ["Walking group"]
 }
 
+test "a float that changes its kind loses its escort, and only Undo restores that" {
+  tab = open_program()
+  for kind in ["Band", "Float"] {
+    tab.click("Edit Narrenschiff")
+    tab.type("Kind", kind)
+    tab.click("Save")
+    expect tab.texts(css(".program .kind"))[8].starts_with(kind)
+    expect tab.texts(css(".program .kind"))[9] == "Walking group"
+  }
+
+  for _ in 0..2 { tab.click("Undo") }
+  expect tab.texts(css(".program .kind"))[8..10]
+    == ["Float that can't move", "Escort of No. 9 Narrenschiff"]
+}
+
 test "reordering the program renumbers the groups where they stand" {
   tab = open_program()
   tab.press_in(css(".program > li:nth-child(3) > button"), "space")

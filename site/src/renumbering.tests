@@ -61,6 +61,20 @@ test "a runner's notice ends once the slips that have an old number are ticked o
   expect tab.count(css(".outdated")) == 0 and tab.texts(css(".runner .left")) == ["1 move left"]
 }
 
+test "deleting a slip's neighbor voids the slip, and doesn't count as renumbering" {
+  tab = open_with(parade_of("WWWW", [1, 3, 2, 4]))
+  expect copy_for(tab, "Runner 1").contains(
+    "Move 1: No. 2 Walking group 2\nFind them between No. 3 Walking group 3 and No. 4 Walking group 4."
+  )
+  go_to(tab, "Program")
+  tab.click("Edit Walking group 4")
+  tab.click("Delete")
+  expect notice(tab)
+    == ["Runner 1: Void, and not to be made: Move 1 (No. 2 Walking group 2). New: Move 2."]
+  expect lots_in(tab) == ["Runner 1 2:2"]
+  expect tab.texts(css(".find")) == ["Find them at the tail of the parade."]
+}
+
 // Each group has an absent one printed behind it, so that it can be renumbered by itself.
 test "a slip is out of date for just the numbers that it gives" {
   set_time_limit(2m)

@@ -32,6 +32,21 @@ test "undoing a giving leaves the job with the runner who has its sheet, whateve
   expect tab.count(css(".slip.done")) == ticks
 }
 
+test "Ctrl+Z ends the notice that a giving raised, and Ctrl+Shift+Z brings it back" {
+  tab = open_tab("/")
+  copy_for(tab, "Runner 1")
+  add_runner(tab, "Ben")
+  give_job(tab, "No. 3 Pänz vum Veedel", "Ben")
+  raised: List<Text> = [
+    "The runners' sheets are out of date. Runner 1: Void, and not to be made: Move 1 (No. 3 Pänz vum Veedel). Ben: New: Move 6.",
+  ]
+  expect tab.texts(css(".outdated")) == raised
+  tab.press("ctrl+z")
+  expect tab.count(css(".outdated")) == 0 and lots_in(tab) == [all_with_first, "Ben"]
+  tab.press("ctrl+shift+z")
+  expect tab.texts(css(".outdated")) == raised
+}
+
 test "so does undoing a runner's removal" {
   tab = open_with_ben()
   copy_for(tab, "Runner 1")
