@@ -61,7 +61,7 @@ pub live settled = @morning.settlement()
 pub live moves_left = @morning.moves_left(@settled.moves).size
 pub live undecided = differences.undecided(@morning, @settled)
 live saved_ledger = @saved_ledgers.value.get(@morning.serial) else Ledger()
-pub live handed_out = @saved_ledger.with_group_numbers(@printed)
+pub live handed_out = @saved_ledger.with_assumed_numbers(@printed)
 live all_lots = @handed_out.lots(@morning, @settled)
 pub live outdated = @handed_out.outdated(@all_lots)
 pub live is_list_outdated = @handed_out.is_list_outdated(@morning, @settled)
@@ -88,7 +88,7 @@ fn save_group_numbers() {
   shown = copy @morning
   @saved_ledgers.change(it => {
     if it.get(shown.serial) is some(ledger) {
-      it[shown.serial] = ledger.with_group_numbers(shown.printed)
+      it[shown.serial] = ledger.with_assumed_numbers(shown.printed)
     }
   })
 }

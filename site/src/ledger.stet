@@ -14,6 +14,7 @@ import ./sharing { Sharing }
 import ./slips { Numbered, Slip, slips_for }
 
 part good_sheets
+part older/ledger
 part proofs/ledger
 
 pub data Meaning { slip: Slip, runner: RunnerId }
@@ -39,66 +40,9 @@ pub type Ledger {
 pub Meaning is Json
 pub Sheet is Json
 
-pub Ledger is Json {
-  is_saved = true
-  version = 2
-
-  fn upgrade(take old: LedgerV1) -> Ledger {
-    var meanings = Map<Int, Meaning>(), sheets = Map<RunnerId, Sheet>(), sharing = Sharing()
-    for number, slip in old.meanings {
-      invariant every known, it in old.meanings {
-        _rest.has(known) or meanings.get(known) == Meaning { slip: it, runner: first_runner }
-      }
-
-      meanings[number] = Meaning { slip, runner: first_runner }
-    }
-
-    if old.sheet is some(slips) {
-      sheets[first_runner] = Sheet { name: "Runner 1", slips }
-      sharing.note_sheet(first_runner, slips.map(issued => issued.numbered.slip.move.group))
-    }
-
-    Ledger { meanings, sheets, sharing, list: old.list }
-  }
-}
-
-// A ledger as it was saved while the runners shared one sheet.
-type LedgerV1 {
-  meanings: Map<Int, Slip> = Map(),
-  sheet: List<Issued>? = none,
-  list: Announcement? = none,
-}
-  claim if @sheet is some(held) {
-    every issued in held {
-      @meanings.get(issued.numbered.number) == issued.numbered.slip
-    }
-  }
-
-pub LedgerV1 is Json
+// The line that saves a Ledger is in older/ledger.stet, beside the formats that it has to read.
 
 pub fn Ledger.new() -> Ledger { Ledger {} }
-
-// An older page didn't record the groups' numbers, so they're taken to be this program's.
-pub fn Ledger.with_group_numbers(self, printed: Program) -> Ledger {
-  var filled = copy self
-  for runner, sheet in @sheets {
-    slips = sheet.slips.map(it => {
-      if it.group_numbers.is_empty() {
-        Issued { ..it, group_numbers: it.assumed_numbers(printed) }
-      } else {
-        it
-      }
-    })
-
-    filled.sheets[runner] = Sheet { name: sheet.name, slips }
-  }
-
-  if @list is some(held) and held.group_numbers.is_empty() {
-    filled.list = held.numbered_by(printed)
-  }
-
-  filled
-}
 
 // The slips that the runners hold.
 pub fn Ledger.held(self) -> List<Numbered> {

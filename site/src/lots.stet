@@ -16,19 +16,6 @@ pub data Issued {
 
 pub Issued is Json
 
-// For a slip of an older page, which only recorded the number that's in its label.
-pub fn Issued.assumed_numbers(self, printed: Program) -> Map<Id, Int> {
-  slip = @numbered.slip
-  var numbers = printed.numbers(slip.groups_named(printed, false))
-  if numbers.has(slip.move.group)
-      and @label.strip_prefix("No. ") is some(rest)
-      and rest.cut(' ').0.to_int() is some(number) {
-    numbers[slip.move.group] = number
-  }
-
-  numbers
-}
-
 // A move's number, and why it has it. One that was ticked off before it was handed out may have
 // lost its number to another, if it was undone or cleared away for a while.
 pub type Standing = made(Int?) | kept(Int) | new(Int)
