@@ -12,14 +12,14 @@ pub const first_runner: RunnerId = 1
 pub data Runner { key id: RunnerId, name: Text }
 
 // Who got a group, and how many sheets had been handed out by then.
-pub data Holding { runner: RunnerId, turn: Int }
+pub data Assignment { runner: RunnerId, sheet_count: Int }
 
 pub type Crew {
   pub readonly runners: List<Runner> = [Runner { id: first_runner, name: "Runner 1" }],
   // They may still hold sheets.
   pub readonly removed: List<Runner> = [],
-  // The last giving of each group. Unlike a sheet, that can be undone.
-  pub given: Map<Id, Holding> = Map(),
+  // The last giving of each group. Unlike a sheet, that can be undone. sharing.stet keeps this.
+  pub given: Map<Id, Assignment> = Map(),
 }
   claim 1 <= @runners.size <= max_runners
   // allow(slow-guard): There are 12 runners at most.
@@ -28,7 +28,7 @@ pub type Crew {
   }
 
 pub Runner is Json
-pub Holding is Json
+pub Assignment is Json { sheet_count as "turn" }
 pub Crew is Json
 
 pub fn Crew.new() -> Crew { Crew {} }

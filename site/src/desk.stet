@@ -78,7 +78,7 @@ fn with_named_void(shown: Parade, lot: Lot) -> Lot {
 fn snapshot() -> Past {
   Past {
     state: Snapshot { morning: @morning, replaced: @replaced },
-    sheet_count: @handed_out.sheet_count(),
+    sheet_count: @handed_out.sharing.sheet_count,
   }
 }
 
@@ -102,13 +102,17 @@ fn restore(state: Snapshot) {
   @saved.set(next)
 }
 
-// The change is meant for the parade that's shown, which another tab may have replaced unheard.
-pub fn change(make_change: pure fn(edit Parade)) {
+pub fn change(make_change: pure fn(edit Parade)) { change_parade(@morning.serial, make_change) }
+
+// The change is meant for the parade that has this serial. Another tab may have replaced that one
+// unheard, and then this changes nothing and gives false.
+fn change_parade(serial: Int, make_change: pure fn(edit Parade)) -> ignorable Bool {
   save_group_numbers()
   before = snapshot()
-  shown = before.state.morning
-  @saved.change(it => if it.serial == shown.serial { make_change(edit it) })
-  if @morning.serial == shown.serial and @morning != shown { @history.record(before) }
+  @saved.change(it => if it.serial == serial { make_change(edit it) })
+  if @morning.serial != serial { return false }
+  if @morning != before.state.morning { @history.record(before) }
+  true
 }
 
 // This tab may have slept through another's work.
@@ -178,7 +182,7 @@ pub fn redo_last() {
 fn go_back_to(past: Past) {
   var state = copy past.state
   if state.morning.serial == @morning.serial {
-    @handed_out.keep_jobs(edit state.morning, @crew, past.sheet_count)
+    @handed_out.sharing.keep_sent_jobs(edit state.morning, @crew, past.sheet_count)
   }
 
   restore(state)
@@ -228,11 +232,11 @@ pub fn remove_runner(id: RunnerId) { change(it => it.crew.remove(id)) }
 pub fn give(group: Id, runner: RunnerId) {
   serial = @morning.serial
   read_again()
-  if @morning.serial != serial { return }
-  (shown, plan) = (copy @morning, copy @settled)
-  @saved_ledgers.change(it => it.get_or_insert(shown.serial, Ledger()).fix_sharing(shown, plan))
-  ledger = copy @handed_out
-  change(it => ledger.give(edit it, group, runner))
+  var given_sharing = @handed_out.sharing, given_crew = @crew
+  given_sharing.give(edit given_crew, @morning.movers(@settled), group, runner)
+  if change_parade(serial, it => it.crew = given_crew) {
+    @saved_ledgers.change(it => it.get_or_insert(serial, Ledger()).sharing = given_sharing)
+  }
 }
 
 pub fn order_the_rest() {

@@ -3,7 +3,7 @@
 // Undo.
 import json { Json }
 import ./announcements { Announcement, announcement_for }
-import ./crew { Crew, Runner, RunnerId, first_runner }
+import ./crew { Runner, RunnerId, first_runner }
 import ./lots { Card, Issued, Lot, Standing }
 import ./moves { Id, Move, followed, has_no_repeats, places_in }
 import ./parade { Parade, are_in_turn, could_follow, jobs_can_interleave }
@@ -27,7 +27,8 @@ pub type Ledger {
   pub readonly meanings: Map<Int, Meaning> = Map(),
   // Each runner's last sheet.
   pub readonly sheets: Map<RunnerId, Sheet> = Map(),
-  sharing: Sharing = Sharing(),
+  // Who has each job.
+  pub sharing: Sharing = Sharing(),
   // The announcer's last list.
   pub readonly list: Announcement? = none,
 }
@@ -48,8 +49,6 @@ pub fn Ledger.new() -> Ledger { Ledger {} }
 pub fn Ledger.held(self) -> List<Numbered> {
   @sheets.values().flat_map(sheet => sheet.slips.map(issued => issued.numbered))
 }
-
-pub fn Ledger.sheet_count(self) -> Int { @sharing.turn }
 
 pub fn Ledger.highest_runner(self) -> RunnerId {
   (@sheets.keys() + @sharing.runners()).max() else 0
@@ -288,31 +287,6 @@ pub fn Ledger.outdated(self, lots: [Lot]) -> List<Lot> {
   if @sheets.is_empty() { [] } else { lots.filter(lot => lot.has_news()) }
 }
 
-pub fn Ledger.fix_sharing(edit self, morning: Parade, settled: Settlement) {
-  claim identical(self, Ledger { ..old self, sharing: @sharing })
-
-  @sharing.fix(morning.crew, morning.movers(settled))
-}
-
-// Gives a runner the job that moves this group. Call `fix_sharing` first.
-pub fn Ledger.give(self, edit morning: Parade, group: Id, runner: RunnerId) {
-  jobs = morning.movers(morning.settlement())
-  @sharing.give(edit morning.crew, jobs, group, runner)
-}
-
-// For a parade that Undo or Redo brings back, from when `since` sheets had been handed out. Each
-// job that a later sheet has had stays with that sheet's runner.
-pub fn Ledger.keep_jobs(self, edit morning: Parade, present: Crew, since: Int) {
-  if since == @sheet_count() { return }
-  settled = morning.settlement()
-  to_move = morning.moves_left(settled.moves).map(move => move.group)
-  jobs = morning.movers(settled)
-  for job in jobs {
-    left = job.filter(id => to_move.has(id))
-    @sharing.keep_with_sheet(edit morning.crew, present, since, job, left)
-  }
-}
-
 pub fn Ledger.hand_out_sheet(
   edit self,
   morning: Parade,
@@ -337,7 +311,7 @@ pub fn Ledger.hand_out_sheet(
   cards = @cards(morning, settled)
   lot = @lots_from(morning, cards).first_where(it => it.runner.id == runner) else return
   prove every card in lot.cards { cards.has(card) and @is_fair_to(morning, card) }
-  @fix_sharing(morning, settled)
+  @sharing.fix(morning.crew, morning.movers(settled))
   on_sheet = lot.jobs().filter(job => not @is_all_anothers(job)).flat_map(job => job)
   @sharing.note_sheet(runner, on_sheet.map(card => card.slip.move.group))
 

@@ -2,6 +2,8 @@
 import json
 import test_tabs { BrowserTab, css, open_tab }
 import ./page_helpers { add_runner, drawn_street, go_to, remove_runner }
+import ./sharing { Sharing }
+import ./crew { Crew }
 
 with test_tabs
 
@@ -67,4 +69,15 @@ test "no group closes an old parade" {
   tab = open_old()
   go_to(tab, "Program")
   expect tab.count(css(".program .name")) == 8 and tab.count(css(".closes")) == 0
+}
+
+// Both jobs were on the second sheet, Ben's. Group 1 was given to Runner 1 before that, and group 4
+// after it.
+test "givings and the sharing are still read and saved as 'held' and 'turn'" {
+  saved_sharing = `{"held":[[1,{"runner":2,"turn":2}],[4,{"runner":2,"turn":2}]],"turn":2}`
+  runners = `"runners":[{"id":1,"name":"Runner 1"},{"id":2,"name":"Ben"}],"removed":[]`
+  saved_crew = `{` + runners + `,"given":[[1,{"runner":1,"turn":1}],[4,{"runner":1,"turn":2}]]}`
+  (shared, team) = (json.decode<Sharing>(saved_sharing), json.decode<Crew>(saved_crew))
+  expect shared.runners_for(team, [[1], [4]]) == [2, 1]
+  expect json.encode(shared) == saved_sharing and json.encode(team) == saved_crew
 }

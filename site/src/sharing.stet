@@ -1,17 +1,23 @@
-// Which runner has each job. Here a job is just the groups that it moves, in order.
+// Who has each job. That follows from who last got each of its groups: by the first deal or by a
+// sheet, which are recorded here, or by a giving, which is in `Crew.given` so that Undo can take it
+// back. Here a job is just the groups that it moves, in order.
 import json { Json }
-import ./crew { Crew, Holding, RunnerId }
+import ./crew { Assignment, Crew, RunnerId }
 import ./moves { Id }
+import ./parade { Parade }
 
 // Like the sheets, this can't be undone.
 pub type Sharing {
-  // Who last had each group, leaving givings aside. It's none until the sharing is fixed.
-  held: Map<Id, Holding>? = none,
-  // How many sheets have been handed out.
-  pub readonly turn: Int = 0,
+  // Who last got each group, leaving givings aside. It's none until the sharing is fixed.
+  assigned: Map<Id, Assignment>? = none,
+  // How many runners' sheets have been handed out. It tells which of two assignments came later.
+  pub readonly sheet_count: Int = 0,
 }
 
-pub Sharing is Json
+pub Sharing is Json {
+  assigned as "held"
+  sheet_count as "turn"
+}
 
 pub fn Sharing.new() -> Sharing { Sharing {} }
 
@@ -19,7 +25,7 @@ pub fn Sharing.runners_for(self, crew: Crew, jobs: [List<Id>]) -> List<RunnerId>
   // Each job has one runner, who hasn't been removed.
   claim result.size == jobs.size and every runner in result { crew.has(runner) }
 
-  if @held is none {
+  if @assigned is none {
     return deal(jobs.map(job => job.size), crew.runners.size).map(lot => crew.runners[lot].id)
   }
 
@@ -38,12 +44,13 @@ fn Sharing.own_runner(self, crew: Crew, job: [Id]) -> RunnerId? {
 
 fn Sharing.last_runner(self, crew: Crew, group: Id) -> RunnerId? {
   given = crew.given.get(group)
-  held = (try @held).get(group) else return given?.runner
-  if given is some(gift) and gift.turn >= held.turn { gift.runner } else { held.runner }
+  assigned = (try @assigned).get(group) else return given?.runner
+  if given is some(gift) and gift.sheet_count >= assigned.sheet_count { return gift.runner }
+  assigned.runner
 }
 
 pub fn Sharing.runners(self) -> List<RunnerId> {
-  (@held else return []).values().map(it => it.runner)
+  (@assigned else return []).values().map(it => it.runner)
 }
 
 // Gives each job's lot, counting from 0. No lot has more moves than the busiest has to.
@@ -73,52 +80,64 @@ fn fill_up(sizes: [Size], limit: Int) -> List<Size> {
 
 // Keeps the jobs as they were dealt, unless the sharing is fixed already.
 pub fn Sharing.fix(edit self, crew: Crew, jobs: [List<Id>]) {
-  if @held is not none { return }
-  var held = Map<Id, Holding>()
+  if @assigned is not none { return }
+  var assigned = Map<Id, Assignment>()
   for at, runner in @runners_for(crew, jobs) {
-    for group in jobs[at] { held[group] = Holding { runner, turn: @turn } }
+    assign(edit assigned, jobs[at], runner, @sheet_count)
   }
 
-  @held = held
+  @assigned = assigned
 }
 
 // Records that a runner's sheet has these groups' moves.
 pub fn Sharing.note_sheet(edit self, runner: RunnerId, groups: [Id]) {
-  @turn += 1
-  var held = @held else Map<Id, Holding>()
-  for group in groups { held[group] = Holding { runner, turn: @turn } }
-  @held = held
+  @sheet_count += 1
+  var assigned = @assigned else Map<Id, Assignment>()
+  assign(edit assigned, groups, runner, @sheet_count)
+  @assigned = assigned
 }
 
-// Gives a runner the job that moves this group. The sharing has to have been fixed.
-pub fn Sharing.give(self, edit crew: Crew, jobs: [List<Id>], group: Id, runner: RunnerId) {
+// Gives a runner the job that moves this group. That fixes the sharing, and changes no other job.
+pub fn Sharing.give(edit self, edit crew: Crew, jobs: [List<Id>], group: Id, runner: RunnerId) {
+  @fix(crew, jobs)
   at = jobs.find_where(job => job.has(group)) else return
   if not crew.has(runner) { return }
 
   // The next job would go along with this one, if it had no runner of its own.
   if jobs.get(at + 1) is some(next) and @own_runner(crew, next) is none {
     former = @runners_for(crew, jobs)[at]
-    for id in next { crew.given[id] = Holding { runner: former, turn: @turn } }
+    assign(edit crew.given, next, former, @sheet_count)
   }
 
-  for id in jobs[at] { crew.given[id] = Holding { runner, turn: @turn } }
+  assign(edit crew.given, jobs[at], runner, @sheet_count)
 }
 
-// Undo or Redo brings back `crew` in place of `present`, from when `since` sheets had been handed
-// out. A later sheet may have had this job under another plan, without the moves that were made by
-// then. If its runner has all the groups that are `left`, the whole job is given to him.
-pub fn Sharing.keep_with_sheet(
-  self,
-  edit crew: Crew,
-  present: Crew,
-  since: Int,
-  job: [Id],
-  left: [Id],
-) {
-  held = @held else return
-  runner =
-    left.filter_map(id => held.get(id)).first_where(it => it.turn > since)?.runner else return
-  if crew.has(runner) and left.all(id => @last_runner(present, id) == runner) {
-    for id in job { crew.given[id] = Holding { runner, turn: @turn } }
+// Undo and Redo can't call a sheet back. So in the parade that they've `restored`, this gives each
+// job to the runner who was sent it in the meantime. `sheet_count` is from when that parade was
+// left, and `present` is the crew that it's about to replace.
+pub fn Sharing.keep_sent_jobs(self, edit restored: Parade, present: Crew, sheet_count: Int) {
+  // With no sheet since then, there's no need to work out the plan.
+  if sheet_count == @sheet_count { return }
+  settled = restored.settlement()
+  to_move = restored.moves_left(settled.moves).map(move => move.group)
+  jobs = restored.movers(settled)
+  for job in jobs {
+    // His sheet may be from another plan, whose job lacked the moves that had been made.
+    left = job.filter(group => to_move.has(group))
+    runner = @runner_sent_after(sheet_count, left) else continue
+    has_them_all = left.all(group => @last_runner(present, group) == runner)
+    if has_them_all and restored.crew.has(runner) {
+      assign(edit restored.crew.given, job, runner, @sheet_count)
+    }
   }
+}
+
+// Who was sent the first of these groups that has been on a later sheet than that.
+fn Sharing.runner_sent_after(self, sheet_count: Int, groups: [Id]) -> RunnerId? {
+  assigned = try @assigned
+  groups.filter_map(id => assigned.get(id)).first_where(it => it.sheet_count > sheet_count)?.runner
+}
+
+fn assign(edit record: Map<Id, Assignment>, groups: [Id], runner: RunnerId, sheet_count: Int) {
+  for group in groups { record[group] = Assignment { runner, sheet_count } }
 }

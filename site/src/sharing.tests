@@ -74,6 +74,13 @@ test "a giving changes no other job, even one that had its runner from that one"
   expect sharing.runners_for(crew, [[15], [1]]) == [3, 1]
 }
 
+test "the first giving fixes the sharing, so a new runner is dealt nothing" {
+  var sharing = Sharing(), crew = crew_of(2)
+  sharing.give(edit crew, five_jobs, 4, 2)
+  crew.add("Newcomer")
+  expect sharing.runners_for(crew, five_jobs) == [1, 2, 1, 2, 2]
+}
+
 test "of a giving and a sheet, the later counts" {
   var (sharing, crew) = fixed()
   sharing.give(edit crew, five_jobs, 8, 3)

@@ -189,8 +189,8 @@ fn give(edit model: Model, edit ledger: Ledger, edit state: State, time: Int, ed
   }
 
   state.given += jobs[at].map(group => Had { group, runner, time })
-  ledger.fix_sharing(state.morning, state.morning.settlement())
-  ledger.give(edit state.morning, rng.sample(jobs[at], 1)[0], runner)
+  movers = state.morning.movers(state.morning.settlement())
+  ledger.sharing.give(edit state.morning.crew, movers, rng.sample(jobs[at], 1)[0], runner)
   expected[at] = runner
   expect model.runners(state) == expected
 }
@@ -210,7 +210,7 @@ fn go_back(model: Model, ledger: Ledger, edit state: State, past: Past, time: In
     }
   }
 
-  ledger.keep_jobs(edit next.morning, state.morning.crew, past.sheet_count)
+  ledger.sharing.keep_sent_jobs(edit next.morning, state.morning.crew, past.sheet_count)
   state = next
 }
 
@@ -311,7 +311,7 @@ test "the sheets follow the rules, through any events, runners, clearing and goi
         else => meet_event(model, edit state, edit rng)
       }
 
-      past.push(Past { state, time, sheet_count: ledger.sheet_count() })
+      past.push(Past { state, time, sheet_count: ledger.sharing.sheet_count })
       if check_against(model, ledger, state, edit rng) { shared_runs += 1 }
     }
 
