@@ -4,9 +4,10 @@ import storage
 import extra/undo
 import ./crew { RunnerId }
 import ./differences
-import ./ledger { Ledger }
-import ./lots { Issued, Lot }
+import ./ledger { Issued, Ledger }
+import ./lots { Lot, lots_for }
 import ./moves { Id }
+import ./outdated { outdated_lots }
 import ./parade { Parade }
 import ./rulings { Verdict }
 import ./sample
@@ -62,9 +63,9 @@ pub live moves_left = @morning.moves_left(@settled.moves).size
 pub live undecided = differences.undecided(@morning, @settled)
 live saved_ledger = @saved_ledgers.value.get(@morning.serial) else Ledger()
 pub live handed_out = @saved_ledger.with_assumed_numbers(@printed)
-live all_lots = @handed_out.lots(@morning, @settled)
-pub live outdated = @handed_out.outdated(@all_lots)
-pub live is_list_outdated = @handed_out.is_list_outdated(@morning, @settled)
+live all_lots = lots_for(@handed_out, @morning, @settled)
+pub live outdated_sheets = outdated_lots(@handed_out, @all_lots)
+pub live is_list_outdated = outdated.is_list_outdated(@handed_out, @morning, @settled)
 
 // What each runner would be handed now. One who was removed only gets his void slips.
 pub live sheets = @all_lots
@@ -132,7 +133,7 @@ fn replace_with(next_for: fn(Snapshot) -> Snapshot?) {
 pub fn clear_street() {
   replace_with(now => {
     if now.morning.start.is_empty() { return none }
-    Snapshot { morning: now.morning.cleared(@handed_out.held()), replaced: now.morning }
+    Snapshot { morning: now.morning.cleared(@handed_out.issued_slips()), replaced: now.morning }
   })
 }
 

@@ -1,22 +1,22 @@
 // What the marshal can rely on while no runners' notice shows.
-part of ledger
+part of outdated
 
 // Once a sheet is out, and while no notice shows, each move that's left is on exactly one runner's
 // last sheet, and those sheets have no other unticked slip.
 pub proof fn sheets_are_complete(ledger: Ledger, morning: Parade) {
   claim if morning.settlement() returns settled
-      and ledger.cards(morning, settled) returns cards
-      and ledger.lots_from(morning, cards) returns all
-      and ledger.outdated(all) returns named
+      and cards_for(ledger, morning, settled) returns cards
+      and lots_from(ledger, morning, cards) returns all
+      and outdated_lots(ledger, all) returns named
       and named.is_empty()
       and not ledger.sheets.is_empty() {
-    ledger.has_just(morning, cards)
+    has_just(ledger, morning, cards)
   }
 
   if morning.settlement() returns settled
-      and ledger.cards(morning, settled) returns cards
-      and ledger.lots_from(morning, cards) returns all
-      and ledger.outdated(all) returns named
+      and cards_for(ledger, morning, settled) returns cards
+      and lots_from(ledger, morning, cards) returns all
+      and outdated_lots(ledger, all) returns named
       and named.is_empty()
       and not ledger.sheets.is_empty() {
     moves_differ(morning.start, settled.lineup, settled.moves)
@@ -27,40 +27,40 @@ pub proof fn sheets_are_complete(ledger: Ledger, morning: Parade) {
 // While no notice shows, the group numbers on every runner's unticked slips are the page's.
 pub proof fn numbers_are_current(ledger: Ledger, morning: Parade, runner: RunnerId) {
   claim if morning.settlement() returns settled
-      and ledger.cards(morning, settled) returns cards
-      and ledger.lots_from(morning, cards) returns all
-      and ledger.outdated(all) returns named
+      and cards_for(ledger, morning, settled) returns cards
+      and lots_from(ledger, morning, cards) returns all
+      and outdated_lots(ledger, all) returns named
       and named.is_empty() {
-    ledger.has_present_numbers(morning, runner)
+    has_present_numbers(ledger, morning, runner)
   }
 }
 
-pub spec fn Ledger.has_just(self, morning: Parade, cards: [Card]) -> Bool {
+pub spec fn has_just(ledger: Ledger, morning: Parade, cards: [Card]) -> Bool {
   (every at, card in cards { morning.made.has(at) or card.standing is :kept(_) })
     and every runner: RunnerId {
-      held = @held_by(morning, runner)
+      unticked = ledger.outstanding(morning, runner)
       (every at, card in cards {
-        (any issued in held { issued.numbered.slip == card.slip })
+        (any issued in unticked { issued.numbered.slip == card.slip })
           == (runner == card.runner and not morning.made.has(at))
       })
-        and every issued in held {
+        and every issued in unticked {
           any card in cards { card.slip == issued.numbered.slip }
         }
     }
 }
 
 // These are the moves on the unticked slips, each once, and each sheet's are in its order.
-pub spec fn Ledger.is_worked_through(self, morning: Parade, order: [Move]) -> Bool {
+pub spec fn is_worked_through(ledger: Ledger, morning: Parade, order: [Move]) -> Bool {
   (every turn, move in order {
     not order[..turn].has(move) and any runner: RunnerId {
-      any issued in @held_by(morning, runner) { issued.numbered.slip.move == move }
+      any issued in ledger.outstanding(morning, runner) { issued.numbered.slip.move == move }
     }
   })
     and every runner: RunnerId {
-      held = @held_by(morning, runner)
-      every j, issued in held {
+      unticked = ledger.outstanding(morning, runner)
+      every j, issued in unticked {
         order.find(issued.numbered.slip.move) is some(turn)
-          and every i in 0..j { order[..turn].has(held[i].numbered.slip.move) }
+          and every i in 0..j { order[..turn].has(unticked[i].numbered.slip.move) }
       }
     }
 }
@@ -69,27 +69,27 @@ pub spec fn Ledger.is_worked_through(self, morning: Parade, order: [Move]) -> Bo
 // lineup, whoever gets on faster.
 pub proof fn sheets_are_good(ledger: Ledger, morning: Parade, order: [Move]) {
   claim if morning.settlement() returns settled
-      and ledger.cards(morning, settled) returns cards
-      and ledger.lots_from(morning, cards) returns all
-      and ledger.outdated(all) returns named
+      and cards_for(ledger, morning, settled) returns cards
+      and lots_from(ledger, morning, cards) returns all
+      and outdated_lots(ledger, all) returns named
       and named.is_empty()
       and not ledger.sheets.is_empty()
       and morning.street() returns street
       and morning.jobs(settled) returns jobs
       and are_in_turn(morning.made, jobs)
-      and ledger.is_worked_through(morning, order) {
+      and is_worked_through(ledger, morning, order) {
     followed(street, order) == settled.lineup
   }
 
   if morning.settlement() returns settled
-      and ledger.cards(morning, settled) returns cards
-      and ledger.lots_from(morning, cards) returns all
-      and ledger.outdated(all) returns named
+      and cards_for(ledger, morning, settled) returns cards
+      and lots_from(ledger, morning, cards) returns all
+      and outdated_lots(ledger, all) returns named
       and named.is_empty()
       and not ledger.sheets.is_empty()
       and morning.jobs(settled) returns jobs
       and are_in_turn(morning.made, jobs)
-      and ledger.is_worked_through(morning, order) {
+      and is_worked_through(ledger, morning, order) {
     moves_differ(morning.start, settled.lineup, settled.moves)
     sheets_are_complete(ledger, morning)
     sheets_could_follow(ledger, morning, cards, settled.moves, jobs, order)

@@ -1,14 +1,16 @@
 import random
 import ./helpers { parade_of, tick_first }
+import ./lots { Lot }
 import ./mornings { eventful_morning }
 import ./moves { Move }
+import ./outdated { is_list_outdated, outdated_lots }
 import ./sample
 
 // The first runner's lot.
 fn lot_of(ledger: Ledger, morning: Parade) -> Lot { lots_of(ledger, morning)[0] }
 
 pub fn lots_of(ledger: Ledger, morning: Parade) -> List<Lot> {
-  ledger.lots(morning, morning.settlement())
+  lots_for(ledger, morning, morning.settlement())
 }
 
 fn hand_out(edit ledger: Ledger, morning: Parade) {
@@ -66,7 +68,7 @@ test "a slip that was ticked off isn't void because the street is cleared and ta
   var (ledger, morning) = under_way()
   for _ in 0..2 { tick(ledger, edit morning) }
   street = morning.street()
-  morning = morning.cleared(ledger.held())
+  morning = morning.cleared(ledger.issued_slips())
   expect summary(ledger, morning) == "made , left , void 3 4 5"
   for id in street { morning.arrive(id) }
   expect summary(ledger, morning) == "made , left 3 4 5, void "
@@ -75,7 +77,7 @@ test "a slip that was ticked off isn't void because the street is cleared and ta
 test "until a sheet is handed out, clearing the street starts the numbers again" {
   var ledger = Ledger(), morning = sample.morning()
   tick(ledger, edit morning)
-  morning = morning.cleared(ledger.held())
+  morning = morning.cleared(ledger.issued_slips())
   for id in sample.morning().start { morning.arrive(id) }
   hand_out(edit ledger, morning)
   expect summary(ledger, morning) == "made , left 1 2 3 4 5, void "
@@ -110,7 +112,7 @@ test "the announcer's list is out of date if only a cue or only an absence diffe
   }
 
   expect morning.settlement().lineup == [2, 1]
-  expect ledger.is_list_outdated(morning, morning.settlement())
+  expect is_list_outdated(ledger, morning, morning.settlement())
 }
 
 test "ticking off, ordering a proposed move and mending a name raise no notice" {
@@ -123,8 +125,8 @@ test "ticking off, ordering a proposed move and mending a name raise no notice" 
       if morning.verdict(id) is none and rng.chance(0.5) { morning.rule(id, :corrected) }
       morning.reword_group(id, "Mended", "Mended too")
       morning.tick_off(next)
-      expect ledger.outdated(lots_of(ledger, morning)).is_empty()
-      expect not ledger.is_list_outdated(morning, morning.settlement())
+      expect outdated_lots(ledger, lots_of(ledger, morning)).is_empty()
+      expect not is_list_outdated(ledger, morning, morning.settlement())
     }
   }
 }

@@ -1,38 +1,11 @@
 // The moves as one runner gets them: his jobs, with their numbers, and his void slips.
-import json { Json }
 import ./crew { Runner, RunnerId }
-import ./moves { Id }
+import ./ledger { Issued, Ledger }
+import ./numbering { Card, cards_for }
+import ./parade { Parade }
 import ./program { Program }
-import ./slips { Numbered, Slip }
-
-// A slip on a sheet.
-pub data Issued {
-  numbered: Numbered,
-  // What the sheet called its group, which may have been deleted since.
-  label: Text,
-  // The number that it gave for each printed group that it names.
-  group_numbers: Map<Id, Int> = Map(),
-}
-
-pub Issued is Json
-
-// A move's number, and why it has it. One that was ticked off before it was handed out may have
-// lost its number to another, if it was undone or cleared away for a while.
-pub type Standing = made(Int?) | kept(Int) | new(Int)
-
-// `can_toggle` says that it's the next move of its job, or has the job's last tick.
-pub data Card { job: Size, runner: RunnerId, slip: Slip, standing: Standing, can_toggle: Bool }
-
-pub fn Card.number(self) -> Int? {
-  match @standing {
-    :made(number) => number
-    :kept(number) | :new(number) => number
-  }
-}
-
-pub fn Card.to_make(self) -> Numbered? {
-  if @standing is :kept(number) | :new(number) { Numbered { number, slip: @slip } } else { none }
-}
+import ./settle { Settlement }
+import ./slips { Numbered }
 
 pub data Lot {
   runner: Runner,
@@ -41,6 +14,75 @@ pub data Lot {
   void: List<Issued>,
   // An unticked slip on his last sheet gives a number that has changed.
   is_renumbered: Bool,
+}
+
+// Each runner's lot, and then those of the removed runners who have had a sheet.
+pub fn lots_for(ledger: Ledger, morning: Parade, settled: Settlement) -> List<Lot> {
+  lots_from(ledger, morning, cards_for(ledger, morning, settled))
+}
+
+pub fn lots_from(ledger: Ledger, morning: Parade, cards: [Card]) -> List<Lot> {
+  claim every lot in result { is_lot_of(ledger, morning, cards, lot) }
+  claim every lot in result {
+    lot.is_renumbered != has_present_numbers(ledger, morning, lot.runner.id)
+  }
+
+  // No runner is left out who has a job or a void slip.
+  claim every runner: RunnerId {
+    if morning.crew.has(runner) or not ledger.outstanding(morning, runner).is_empty() {
+      any lot in result { lot.runner.id == runner }
+    }
+  }
+
+  var found = morning.crew.runners.map(runner => lot_for(ledger, morning, cards, runner))
+  for id, sheet in ledger.sheets {
+    invariant every runner: RunnerId {
+      if morning.crew.has(runner)
+          or not (_rest.has(runner) or ledger.outstanding(morning, runner).is_empty()) {
+        any lot in found { lot.runner.id == runner }
+      }
+    }
+
+    if morning.crew.has(id) { continue }
+    name = morning.crew.removed.first_where(it => it.id == id)?.name else sheet.name
+    found.push(lot_for(ledger, morning, cards, Runner { id, name }))
+  }
+
+  found
+}
+
+// The lot has just its runner's cards, and his unticked slips that none of those keeps are void.
+pub spec fn is_lot_of(ledger: Ledger, morning: Parade, cards: [Card], lot: Lot) -> Bool {
+  (every card in lot.cards { cards.has(card) and card.runner == lot.runner.id })
+    and (every card in cards { card.runner != lot.runner.id or lot.cards.has(card) })
+    and (every issued in lot.void { ledger.outstanding(morning, lot.runner.id).has(issued) })
+    and every issued in ledger.outstanding(morning, lot.runner.id) {
+      lot.void.has(issued)
+        != any card in lot.cards { card.standing == :kept(issued.numbered.number) }
+    }
+}
+
+// Each number that's on one of his unticked slips is its group's now, unless that was deleted.
+pub spec fn has_present_numbers(ledger: Ledger, morning: Parade, runner: RunnerId) -> Bool {
+  every issued in ledger.outstanding(morning, runner) {
+    every id, number in issued.group_numbers {
+      if morning.printed.has(id) { morning.printed.number(id) == number }
+    }
+  }
+}
+
+fn lot_for(ledger: Ledger, morning: Parade, cards: [Card], runner: Runner) -> Lot {
+  claim result.runner == runner and is_lot_of(ledger, morning, cards, result)
+  claim result.is_renumbered != has_present_numbers(ledger, morning, runner.id)
+
+  his = cards.filter(card => card.runner == runner.id)
+  unticked = ledger.unticked(morning, runner.id)
+  void = unticked.filter(issued => {
+    not his.any(card => card.standing == :kept(issued.numbered.number))
+  })
+
+  is_renumbered = unticked.any(issued => morning.printed.has_renumbered(issued.group_numbers))
+  Lot { runner, cards: his.sorted_by(card => card.job), void, is_renumbered }
 }
 
 pub fn Lot.jobs(self) -> List<List<Card>> { @cards.group_by(card => card.job).values() }

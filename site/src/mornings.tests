@@ -3,6 +3,7 @@ import random { Rng }
 import ./helpers { walkers }
 import ./ledger { Ledger }
 import ./moves { Id, move_to, places_in }
+import ./numbering { cards_for }
 import ./parade { Parade }
 import ./program { Group, Program, Role }
 import ./rulings { Verdict }
@@ -32,7 +33,7 @@ pub fn apply(edit morning: Parade, event: Event) {
     :found_at(id, place) => morning.found_at(move_to(morning.street(), id, place))
     :ruled(id, verdict) => morning.rule(id, verdict)
     :ticked(at) => morning.tick_off(Numbered {
-      number: Ledger().cards(morning, morning.settlement())[at].number() else panic("lost"),
+      number: cards_for(Ledger(), morning, morning.settlement())[at].number() else panic("lost"),
       slip: slips_for(morning.start, morning.settlement().moves)[at],
     })
     :unticked(at) => morning.untick(morning.settlement().moves[at])

@@ -32,14 +32,14 @@ pub view BringBack() {
 
 pub view Outdated() {
   <div role="status">
-    if not desk.outdated.is_empty() {
+    if not desk.outdated_sheets.is_empty() {
       <div class="notice outdated runners">
         <Icon name={icons.triangle_alert}/>
         <p tabindex="0">
           <b>
-            "The runners' {if desk.outdated.size == 1 { "sheet is" } else { "sheets are" }} out of date."
+            "The runners' {if desk.outdated_sheets.size == 1 { "sheet is" } else { "sheets are" }} out of date."
           </b>
-          for lot in desk.outdated key lot.runner.id {
+          for lot in desk.outdated_sheets key lot.runner.id {
             <span class="part">
               <b>" {desk.crew.label(lot.runner)}:"</b>
               if lot.void_warning() is some(warning) { " {warning}" }

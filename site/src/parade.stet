@@ -292,8 +292,8 @@ pub fn Parade.found_at(edit self, place: Move) {
 
 // The same parade, with nobody on the street and nothing decided. What the runners have done of
 // the slips that they hold is still done.
-pub fn Parade.cleared(self, held: [Numbered]) -> Parade {
-  crossed_out = held.filter(it => @has_ticked(it))
+pub fn Parade.cleared(self, issued: [Numbered]) -> Parade {
+  crossed_out = issued.filter(it => @has_ticked(it))
   Parade { ..self, start: [], rulings: [], made: Map(), made_earlier: [], crossed_out }
 }
 

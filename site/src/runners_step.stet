@@ -4,9 +4,10 @@ import widgets/menus
 import ./crew { RunnerId, max_runners }
 import ./desk
 import ./handout { CopyButton, PrintButton, copy_out, with_warning }
-import ./lots { Card, Lot, any_order }
+import ./lots { Lot, any_order }
 import ./moves { Move }
 import ./notices { EmptyStreet, Flags, PaperWarnings, Undecided }
+import ./numbering { Card }
 import ./runner_dialog { RunnerDialog }
 import ./slips { Numbered }
 import ./tags { Tag }

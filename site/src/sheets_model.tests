@@ -6,9 +6,10 @@ import ./announcements { Call, calls_for }
 import ./crew { RunnerId }
 import ./jobs { model_jobs }
 import ./ledger { Ledger, lots_of }
-import ./lots { Card }
 import ./mornings { apply, random_event, random_start, shuffled_walkers }
 import ./moves { Id, after_move }
+import ./numbering { Card }
+import ./outdated { is_list_outdated, outdated_lots }
 import ./parade { Parade }
 import ./program { Program }
 import ./sharing { best_deal }
@@ -270,8 +271,8 @@ fn check_against(model: Model, ledger: Ledger, state: State, edit rng: Rng) -> B
     expect lot.void.map(it => it.numbered) == unticked.filter(it => not left.has(it))
   }
 
-  expect Set.of(ledger.outdated(all).map(lot => lot.runner.id)) == named
-  expect ledger.is_list_outdated(state.morning, state.morning.settlement())
+  expect Set.of(outdated_lots(ledger, all).map(lot => lot.runner.id)) == named
+  expect is_list_outdated(ledger, state.morning, state.morning.settlement())
     == model.is_list_outdated(state.morning)
 
   // No number has two moves, on the page or on any sheet, or has gone to two runners.
@@ -302,7 +303,7 @@ test "the sheets follow the rules, through any events, runners, clearing and goi
         5..=7 => go_back(model, ledger, edit state, past[rng.below(past.size)], time)
         8 => {
           held = model.sheets.keys().flat_map(runner => model.sheets[runner].flat_map(it => it))
-          state.morning = state.morning.cleared(ledger.held())
+          state.morning = state.morning.cleared(ledger.issued_slips())
           state.ticked.retain(it => held.has(it))
         }
         9 | 10 => give(edit model, edit ledger, edit state, time, edit rng)

@@ -1,5 +1,5 @@
 // With nothing new and nothing void, the cards that are left and the unticked slips pair off.
-part of ledger
+part of outdated
 
 proof fn no_news_is_complete(ledger: Ledger, morning: Parade, cards: [Card], all: [Lot]) {
   require every i, card in cards {
@@ -8,39 +8,39 @@ proof fn no_news_is_complete(ledger: Ledger, morning: Parade, cards: [Card], all
 
   require every at, card in cards { (card.standing is :made(_)) == morning.made.has(at) }
   require every card in cards {
-    morning.crew.has(card.runner) and ledger.is_fair_to(morning, card)
+    morning.crew.has(card.runner) and is_fair_to(ledger, morning, card)
   }
 
-  require ledger.has_in_order(morning, cards)
+  require has_in_order(ledger, morning, cards)
   require every lot in all {
-    ledger.is_lot_of(morning, cards, lot)
+    is_lot_of(ledger, morning, cards, lot)
       and lot.void.is_empty()
       and every card in lot.cards { card.standing is not :new(_) }
   }
 
   require every runner: RunnerId {
-    if morning.crew.has(runner) or not ledger.held_by(morning, runner).is_empty() {
+    if morning.crew.has(runner) or not ledger.outstanding(morning, runner).is_empty() {
       any lot in all { lot.runner.id == runner }
     }
   }
 
-  claim ledger.has_just(morning, cards)
+  claim has_just(ledger, morning, cards)
 
   prove every card in cards { card.standing is not :new(_) }
   prove every card in cards {
     if card.standing is :kept(_) {
-      any issued in ledger.held_by(morning, card.runner) { issued.numbered.slip == card.slip }
+      any issued in ledger.outstanding(morning, card.runner) { issued.numbered.slip == card.slip }
     }
   }
 
   prove every runner: RunnerId {
-    every issued in ledger.held_by(morning, runner) {
+    every issued in ledger.outstanding(morning, runner) {
       ledger.meanings.get(issued.numbered.number) == Meaning { slip: issued.numbered.slip, runner }
     }
   }
 
   prove every runner: RunnerId {
-    every issued in ledger.held_by(morning, runner) {
+    every issued in ledger.outstanding(morning, runner) {
       any card in cards {
         card.runner == runner
           and card.standing == :kept(issued.numbered.number)
@@ -64,8 +64,8 @@ proof fn sheets_could_follow(
   }
 
   require every at, card in cards { (card.standing is :made(_)) == morning.made.has(at) }
-  require ledger.has_in_order(morning, cards) and ledger.has_just(morning, cards)
-  require are_in_turn(morning.made, jobs) and ledger.is_worked_through(morning, order)
+  require has_in_order(ledger, morning, cards) and has_just(ledger, morning, cards)
+  require are_in_turn(morning.made, jobs) and is_worked_through(ledger, morning, order)
   claim could_follow(morning.made, planned, jobs, order)
   claim every at, move in planned { morning.made.has(at) or order.has(move) }
 
