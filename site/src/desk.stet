@@ -4,7 +4,8 @@ import storage
 import extra/undo
 import ./crew { RunnerId }
 import ./differences
-import ./ledger { Issued, Ledger }
+import ./drawer { drawer }
+import ./ledger { Issued }
 import ./lots { Lot, lots_for }
 import ./moves { Id }
 import ./outdated { outdated_lots }
@@ -37,32 +38,22 @@ var named_void = Map<(Int, RunnerId), List<Issued>>()
 live saved_step = storage.slot("step", Step.decide, area: :session)
 
 // Undo mustn't erase what was done in another tab.
-live saved =
-  storage.slot("parade", sample.morning(), area: :unsent, on.outside_change: @history.clear())
-
-// The parade as it was before the street was last cleared, or another took its place.
-live saved_replaced =
-  storage.slot<Parade?>("replaced", none, area: :unsent, on.outside_change: @history.clear())
-
-// Each parade's, by its serial. Whichever way a parade comes back, it finds all that was handed
-// out.
-live saved_ledgers = storage.slot("ledgers", Map<Int, Ledger>(), area: :unsent)
+live saved = drawer(on.outside_change: @history.clear())
 
 pub live step = @saved_step.value
-pub live morning = @saved.value
-pub live replaced = @saved_replaced.value
+pub live morning = @saved.morning
+pub live replaced = @saved.replaced
 pub live is_unreadable = @saved.is_unreadable
 pub live can_undo = @history.can_undo()
 pub live can_redo = @history.can_redo()
-pub live printed = @morning.printed
+pub live printed = @saved.printed
 pub live crew = @morning.crew
 pub live is_sample = @printed.title == sample.title
 pub live street = @morning.street()
 pub live settled = @morning.settlement()
 pub live moves_left = @morning.moves_left(@settled.moves).size
 pub live undecided = differences.undecided(@morning, @settled)
-live saved_ledger = @saved_ledgers.value.get(@morning.serial) else Ledger()
-pub live handed_out = @saved_ledger.with_assumed_numbers(@printed)
+pub live handed_out = @saved.ledger
 live all_lots = lots_for(@handed_out, @morning, @settled)
 pub live outdated_sheets = outdated_lots(@handed_out, @all_lots)
 pub live is_list_outdated = outdated.is_list_outdated(@handed_out, @morning, @settled)
@@ -83,45 +74,23 @@ fn snapshot() -> Past {
   }
 }
 
-// The numbers that an older page's sheets are taken to have must be saved before they can change.
-fn save_group_numbers() {
-  if @handed_out == @saved_ledger { return }
-  shown = copy @morning
-  @saved_ledgers.change(it => {
-    if it.get(shown.serial) is some(ledger) {
-      it[shown.serial] = ledger.with_assumed_numbers(shown.printed)
-    }
-  })
-}
-
-// The parade that's replaced is saved first, so that a crash in between can't lose it.
 fn restore(state: Snapshot) {
-  save_group_numbers()
-  if state.replaced != @replaced { @saved_replaced.set(state.replaced) }
   var next = copy state.morning
   next.retire_ids_of(@morning)
-  @saved.set(next)
+  @saved.replace_parade(next, state.replaced)
 }
 
-pub fn change(make_change: pure fn(edit Parade)) { change_parade(@morning.serial, make_change) }
+pub fn change(make_change: pure fn(edit Parade)) { take_step(@morning.serial, make_change) }
 
-// The change is meant for the parade that has this serial. Another tab may have replaced that one
-// unheard, and then this changes nothing and gives false.
-fn change_parade(serial: Int, make_change: pure fn(edit Parade)) -> ignorable Bool {
-  save_group_numbers()
+// Changes the parade that has this serial, as one step for Undo. Gives false if it's been replaced.
+fn take_step(serial: Int, make_change: pure fn(edit Parade)) -> ignorable Bool {
   before = snapshot()
-  @saved.change(it => if it.serial == serial { make_change(edit it) })
-  if @morning.serial != serial { return false }
+  if not @saved.change_parade(serial, make_change) { return false }
   if @morning != before.state.morning { @history.record(before) }
   true
 }
 
-// This tab may have slept through another's work.
-pub fn read_again() {
-  @saved.read_again()
-  @saved_replaced.read_again()
-  @saved_ledgers.read_again()
-}
+pub fn read_again() { @saved.read_again() }
 
 fn replace_with(next_for: fn(Snapshot) -> Snapshot?) {
   read_again()
@@ -140,20 +109,8 @@ pub fn clear_street() {
 pub fn start_afresh(fresh: Parade) {
   replace_with(now => {
     var next = copy fresh
-    next.serial = open_ledger(now)
+    next.serial = @saved.open_ledger(@can_undo)
     Snapshot { morning: next, replaced: now.morning }
-  })
-}
-
-// Gives a new parade's serial, and drops the ledgers of those that can't come back any more.
-fn open_ledger(now: Snapshot) -> Int {
-  (present, kept) = (now.morning.serial, now.replaced?.serial)
-  may_undo = @can_undo
-  @saved_ledgers.change(it => {
-    serial = max(it.keys().max() else 0, present) + 1
-    if not may_undo { it.retain((other, _) => other == present or other == kept) }
-    it[serial] = Ledger()
-    serial
   })
 }
 
@@ -192,8 +149,7 @@ fn go_back_to(past: Past) {
 // `shown` is the parade that the sheets were made from.
 pub fn hand_out_sheets(shown: Parade, handed: [Lot], is_on_paper: Bool) {
   plan = shown.settlement()
-  @saved_ledgers.change(it => {
-    edit ledger = it.get_or_insert(shown.serial, Ledger())
+  @saved.change_ledger(shown.serial, ledger => {
     for lot in handed {
       ledger.hand_out_sheet(shown, plan, lot.runner.id, is_on_paper: is_on_paper)
     }
@@ -207,9 +163,7 @@ pub fn hand_out_sheets(shown: Parade, handed: [Lot], is_on_paper: Bool) {
 }
 
 pub fn hand_out_list(shown: Parade) {
-  @saved_ledgers.change(it => {
-    it.get_or_insert(shown.serial, Ledger()).hand_out_list(shown, shown.settlement())
-  })
+  @saved.change_ledger(shown.serial, ledger => ledger.hand_out_list(shown, shown.settlement()))
 }
 
 pub fn go_to(next: Step) {
@@ -233,10 +187,12 @@ pub fn remove_runner(id: RunnerId) { change(it => it.crew.remove(id)) }
 pub fn give(group: Id, runner: RunnerId) {
   serial = @morning.serial
   read_again()
-  var given_sharing = @handed_out.sharing, given_crew = @crew
-  given_sharing.give(edit given_crew, @morning.movers(@settled), group, runner)
-  if change_parade(serial, it => it.crew = given_crew) {
-    @saved_ledgers.change(it => it.get_or_insert(serial, Ledger()).sharing = given_sharing)
+  var next_sharing = @handed_out.sharing, next_crew = @crew
+  next_sharing.give(edit next_crew, @morning.movers(@settled), group, runner)
+
+  // Undo takes back the giving, which is in the crew, but leaves the sharing fixed.
+  if take_step(serial, it => it.crew = next_crew) {
+    @saved.change_ledger(serial, ledger => ledger.sharing = next_sharing)
   }
 }
 

@@ -39,7 +39,7 @@ type LedgerV1 {
 pub LedgerV1 is Json
 
 // A page from before there were notices of renumbering recorded no group numbers. Its sheets and
-// its list are taken to have those of this program.
+// its list are taken to have those of this program, which drawer.stet saves before they can change.
 pub fn Ledger.with_assumed_numbers(self, printed: Program) -> Ledger {
   var filled = copy self
   for runner, sheet in @sheets {
