@@ -120,19 +120,3 @@ fn change_for(printed: Program, lineup: [Id], unchanged: [Id], id: Id) -> Change
     :out_of_order
   }
 }
-
-pub fn message(printed: Program, calls: [Call], absent: [Id]) -> Text {
-  var text = "{printed.title}: order of march\n"
-  for call in calls {
-    text += "\n{printed.label(call.id)}"
-    if call.change is some(change) { text += " [{change.cue}]" }
-    note = printed.group(call.id).note
-    if not note.is_empty() { text += ": {note}" }
-  }
-
-  if not absent.is_empty() {
-    text += "\n\nNot with us today: {absent.map(id => printed.label(id)).join(", ")}"
-  }
-
-  text
-}

@@ -1,7 +1,8 @@
 // The revised list for the announcer.
 import ./announcements { Call, calls_for }
 import ./desk
-import ./handout { CopyButton, PrintButton, copy_out, with_warning }
+import ./handout { CopyButton, PrintButton, copy_out }
+import ./messages { announcers_message }
 import ./notices { EmptyStreet, Flags, Undecided }
 import ./tags { Tag }
 
@@ -24,7 +25,9 @@ pub view AnnouncerStep() {
         "The numbers are the printed ones."
       </p>
     </hgroup>
-    <CopyButton on.click={copy_list(announcements.message(desk.printed, @calls, @absent))}/>
+    <CopyButton
+      on.click={copy_list(announcers_message(desk.printed, @calls, @absent, desk.undecided.size))}
+    />
     <PrintButton on.print={desk.hand_out_list(desk.morning)}/>
   </header>
   <Flags/>
@@ -44,7 +47,7 @@ action copy_list(text: Text) {
   overlap if running
 
   shown = copy desk.morning
-  if await copy_out(with_warning(text)) { desk.hand_out_list(shown) }
+  if await copy_out(text) { desk.hand_out_list(shown) }
 }
 
 view CallRow(call: Call) {

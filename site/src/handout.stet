@@ -1,7 +1,6 @@
 // The buttons that get a sheet to the people who need it.
 import icons { Icon }
 import widgets/toasts
-import ./desk
 
 pub view CopyButton(...button) {
   <button ...><Icon name={icons.clipboard_copy}/>"Copy as a message"</button>
@@ -24,12 +23,6 @@ pub view PrintButton(is_offered: Bool = true, on.print) {
 
   if not is_offered { return }
   <button on.click={print()}><Icon name={icons.printer}/>"Print"</button>
-}
-
-// Whoever gets the message can't see the page's own notice.
-pub fn with_warning(text: Str) -> Text {
-  if desk.undecided.is_empty() { return text }
-  "DRAFT, with {desk.undecided.size.with_noun("move", "moves")} not yet ordered. {text}"
 }
 
 // Gives false if the browser refused.

@@ -3,7 +3,6 @@ import ./crew { Runner, RunnerId }
 import ./ledger { Issued, Ledger }
 import ./numbering { Card, cards_for }
 import ./parade { Parade }
-import ./program { Program }
 import ./settle { Settlement }
 import ./slips { Numbered }
 
@@ -117,27 +116,6 @@ pub fn Lot.new_warning(self) -> Text? {
   named =
     @cards.filter_map(card => if card.standing is :new(number) { "Move {number}" } else { none })
   if named.is_empty() { none } else { "New: {named.join(", ")}." }
-}
-
-pub const any_order = "Jobs may be done in any order. Within a job, keep to the order."
-
-pub fn Lot.message(self, printed: Program) -> Text {
-  if @left().is_empty() {
-    return "{printed.title}: no moves are left for {@runner.name}"
-  }
-
-  var text = "{printed.title}: moves for {@runner.name}\n{any_order}"
-  for job in @jobs() {
-    left = job.filter_map(card => card.to_make())
-    if left.is_empty() { continue }
-    text += "\n\n——— A job of {left.size.with_noun("move", "moves")} ———"
-    for it in left {
-      text += "\n\nMove {it.number}: {printed.label(it.slip.move.group)}"
-      text += "\n{it.slip.where_to_find(printed)}\n{it.slip.where_to_go(printed)}"
-    }
-  }
-
-  text
 }
 
 // This lot as its runner's next sheet has it, if his earlier ones have `named` these void slips.

@@ -3,8 +3,9 @@ import icons { Icon }
 import widgets/menus
 import ./crew { RunnerId, max_runners }
 import ./desk
-import ./handout { CopyButton, PrintButton, copy_out, with_warning }
-import ./lots { Lot, any_order }
+import ./handout { CopyButton, PrintButton, copy_out }
+import ./lots { Lot }
+import ./messages { any_order, runners_message }
 import ./moves { Move }
 import ./notices { EmptyStreet, Flags, PaperWarnings, Undecided }
 import ./numbering { Card }
@@ -96,8 +97,7 @@ action copy_sheet(runner: RunnerId) {
   desk.read_again()
   shown = copy desk.morning
   lot = desk.sheets.first_where(it => it.runner.id == runner) else return
-  var text = with_warning(lot.message(desk.printed))
-  if lot.void_warning() is some(warning) { text = "{warning}\n\n{text}" }
+  text = runners_message(desk.printed, lot, desk.undecided.size)
   if await copy_out(text) { desk.hand_out_sheets(shown, [lot], is_on_paper: false) }
 }
 

@@ -6,6 +6,7 @@ import ./announcements { Call, calls_for }
 import ./crew { RunnerId }
 import ./jobs { model_jobs }
 import ./ledger { Ledger, lots_of }
+import ./messages { announcers_message }
 import ./mornings { apply, random_event, random_start, shuffled_walkers }
 import ./moves { Id, after_move }
 import ./numbering { Card }
@@ -139,7 +140,7 @@ fn list_of(morning: Parade) -> HeldList {
 
 fn Model.is_list_outdated(self, morning: Parade) -> Bool {
   (held, now) = (@list else return false, list_of(morning))
-  words = announcements.message(held.printed, held.calls, held.absent)
+  words = announcers_message(held.printed, held.calls, held.absent, 0)
   held.calls != now.calls
     or held.absent != now.absent
     or gives_old_number(words, held.printed, now.printed)
