@@ -79,7 +79,7 @@ h3 { margin: 0; font-family: var(--font-sans); font-size: 0.95rem; }
 
 .step-head { display: flex; flex-wrap: wrap; gap: 0.5rem; align-items: center; margin-bottom: 1.25rem; }
 .step-head hgroup { flex: 1 1 24rem; }
-.step-head h2 { font-family: var(--font-heading); font-size: 1.7rem; }
+.step-head hgroup h2 { font-family: var(--font-heading); font-size: 1.7rem; }
 
 .rows { display: grid; gap: 0.35rem; margin: 0; padding: 0; list-style: none; }
 
@@ -100,7 +100,7 @@ h3 { margin: 0; font-family: var(--font-sans); font-size: 0.95rem; }
   .steps [role="tab"] { position: relative; flex: 1; flex-direction: column; gap: 0.1rem; min-height: 3.5rem; font-size: 0.72rem; }
   .steps [role="tab"] > svg { width: 1.15rem; height: 1.15rem; }
   .steps .badge { position: absolute; top: 0.3rem; left: calc(50% + 0.7rem); gap: 0; padding-inline: 0.25rem; }
-  .step-head button { flex: 1 1 auto; }
+  .step-head > button { flex: 1 1 auto; }
 }
 
 @media print {

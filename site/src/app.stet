@@ -52,7 +52,7 @@ view Page() {
       if desk.step is :program | :lineup or desk.street.is_empty() { <BringBack/> }
       if desk.is_sample and desk.step == :decide { <Welcome/> }
       <tabs.Panel id="steps">
-        // A step starts over with each parade, which closes its forms. ProgramStep sees to its own.
+        // A view that's keyed by the serial starts over with each parade, which closes its forms.
         match desk.step {
           :program => <ProgramStep/>
           :lineup => <LineupStep key={desk.morning.serial}/>

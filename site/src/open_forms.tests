@@ -48,6 +48,12 @@ test "the form for a new parade keeps its lines, since it belongs to none" {
   expect one.value("Its groups") == "Dudelsäck"
 }
 
+test "the focus goes back to the button that started a new parade" {
+  tab = open_tab("/")
+  start_new_parade(tab)
+  expect tab.is_focused("New parade…")
+}
+
 table Form   | step: Step | opener: Str               | field: Str | entry: Str        | button: Str {
   new_group  | :program   | "Add a group…"            | "Name"     | "Stray"           | "Save"
   group      | :program   | "Edit Et Dömche"          | "Name"     | "Stray"           | "Save"

@@ -10,36 +10,43 @@ import ./program { Group }
 import ./program_text { write_program }
 import ./tags { Tag }
 
-type Form = adding | editing(Group) | new_parade
-
+// The form for a new parade belongs to no parade and stays open, so only the parts of this step
+// that have a group's form start over with each.
 pub view ProgramStep() {
-  var open_form: Form? = none
-
-  // The form for a new parade belongs to none, so it can stay.
-  task close_group_form {
-    restart on desk.morning.serial
-
-    if @open_form is some(:adding | :editing(_)) { @open_form = none }
-  }
+  var is_starting = false
 
   <header class="step-head">
     <hgroup>
       <h2>"The printed program"</h2>
       <p>"The order that everyone was promised. Drag a group to change its number."</p>
     </hgroup>
-    <button on.click={@open_form = :new_parade}>"New parade…"</button>
+    <button on.click={@is_starting = true}>"New parade…"</button>
     <button
       data-tip="To paste into a new parade on another device"
       on.click={await handout.copy_out(write_program(desk.printed))}
     >
       "Copy the list"
     </button>
-    <button class="primary" on.click={@open_form = :adding}>"Add a group…"</button>
+    <AddGroup key={desk.morning.serial}/>
   </header>
   <label class="parade-name">
     "Name of the parade"
     <input value={desk.printed.title} on.change={desk.change(it => it.set_title(value))}/>
   </label>
+  <GroupList key={desk.morning.serial}/>
+  if @is_starting { <NewParadeDialog on.close={@is_starting = false}/> }
+}
+
+view AddGroup() {
+  var is_adding = false
+
+  <button class="primary" on.click={@is_adding = true}>"Add a group…"</button>
+  if @is_adding { <GroupDialog on.close={@is_adding = false}/> }
+}
+
+view GroupList() {
+  var edited: Group? = none
+
   if desk.printed.groups.is_empty() {
     <p class="empty">"There are no groups yet. Add the one that leads."</p>
   }
@@ -60,22 +67,14 @@ pub view ProgramStep() {
           }
         </div>
         <span class="note wide-only">{group.note}</span>
-        <button
-          class="ghost icon"
-          aria-label="Edit {group.name}"
-          on.click={@open_form = :editing(group)}
-        >
+        <button class="ghost icon" aria-label="Edit {group.name}" on.click={@edited = group}>
           <Icon name={icons.pencil}/>
         </button>
       </div>
     }
   </Sortable>
-  if @open_form is some(shown) {
-    match shown {
-      :new_parade => <NewParadeDialog on.close={@open_form = none}/>
-      :adding => <GroupDialog on.close={@open_form = none}/>
-      :editing(group) => <GroupDialog key={group.id} existing={group} on.close={@open_form = none}/>
-    }
+  if @edited is some(group) {
+    <GroupDialog key={group.id} existing={group} on.close={@edited = none}/>
   }
 }
 
