@@ -1,6 +1,6 @@
 import test_tabs { css, open_tab }
 import ./helpers { parade_of }
-import ./page_helpers { go_to, numbers_in, open_with }
+import ./page_helpers { add_late_entry, copy_list, go_to, numbers_in, open_with }
 
 with test_tabs
 
@@ -15,8 +15,7 @@ test "the list is the settled lineup, with accepted changes and absences marked"
   expect numbers_in(tab, ".absent") == "12" and tab.count(css(".flag")) == 1
   expect tab.texts(css(".summary"))[0].starts_with("15 groups in order of march, with 2 changes")
 
-  tab.click("Copy as a message")
-  copied = tab.copied() else ""
+  copied = copy_list(tab)
   lines = copied.lines()
   expect lines.size == 19 and lines[18] == "Not with us today: No. 12 Kegelclub Alle Nüng"
   expect lines[3]
@@ -25,10 +24,7 @@ test "the list is the settled lineup, with accepted changes and absences marked"
 
 test "a late entry is announced as one, and isn't missed if it leaves" {
   tab = open_tab("/")
-  go_to(tab, "Lineup")
-  tab.click("Add a late entry…")
-  tab.type("Name", "Dudelsäck")
-  tab.click("Save")
+  add_late_entry(tab, "Dudelsäck")
   go_to(tab, "Announcer")
   expect tab.texts(css(".cue")) == ["Not in the printed program"]
   go_to(tab, "Lineup")

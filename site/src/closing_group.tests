@@ -1,7 +1,10 @@
 // The group that closes the parade, as the marshal meets it on the page.
 import test_tabs { BrowserTab, css, open_tab }
 import ./helpers { parade_of }
-import ./page_helpers { add_late_entry, drawn_street, go_to, numbers_in, open_with, toggle_mark }
+import ./page_helpers {
+  add_late_entry, copy_for, copy_program, drawn_street, go_to, numbers_in, open_with, saved_in,
+  start_new_parade, toggle_mark,
+}
 
 with test_tabs
 
@@ -63,7 +66,7 @@ test "a new printed group can be marked in the same step, and its mark goes with
   expect marked(tab) == "16" and tab.count(css(".program .name")) == 16
   tab.click("Edit Prinzenwagen")
   tab.click("Delete")
-  expect page_helpers.saved_in(tab).printed.closer is none
+  expect saved_in(tab).printed.closer is none
 }
 
 test "a late entry's form has no such checkbox" {
@@ -112,10 +115,7 @@ test "a pasted list has no mark, even if it was copied from a parade that had on
   set_time_limit(2m)
   tab = open_tab("/")
   toggle_mark(tab, "Prinzenwagen")
-  tab.click("Copy the list")
-  tab.click("New parade…")
-  tab.type("Its groups", tab.copied() else panic("nothing was copied"))
-  tab.click("Start")
+  start_new_parade(tab, copy_program(tab))
   expect marked(tab) == "" and tab.count(css(".program .name")) == 16
 }
 
@@ -204,7 +204,7 @@ test "case 2: a late entry behind the closing group is an open question, with a 
   tab = open_tab("/")
   toggle_mark(tab, "Prinzenwagen")
   before = slips(tab)
-  tab.click("Copy as a message to Runner 1")
+  copy_for(tab, "Runner 1")
   add_late_entry(tab, "A")
   expect slips(tab)
     == before

@@ -3,7 +3,10 @@ import random { Rng }
 import test_tabs { BrowserTab, css }
 import ./mornings { random_event, random_start, shuffled_walkers }
 import ./moves { after_move }
-import ./page_helpers { add_runner, give_job, go_to, open_with, remove_runner, saved_in }
+import ./page_helpers {
+  add_runner, click_if_offered, copy_if_offered, give_any_job, go_to, open_with, remove_runner,
+  saved_in,
+}
 import ./parade { Parade }
 import ./played_page { is_offered, play }
 import ./slips { Slip, slips_for }
@@ -63,30 +66,14 @@ fn Runners.check(edit self, tab: BrowserTab, morning: Parade, edit rng: Rng) -> 
   true
 }
 
-pub fn click_if_offered(tab: BrowserTab, step: Str, button: Str) -> ignorable Bool {
-  go_to(tab, step)
-  if not tab.is_visible(button) or tab.is_disabled(button) { return false }
-  tab.click(button)
-  true
-}
-
 // Each runner gets his by this chance.
 fn send_sheets(tab: BrowserTab, edit runners: Runners, chance: F64, edit rng: Rng) {
   go_to(tab, "Runners")
   for label in tab.texts(css(".runner h3")) {
-    if rng.chance(chance) and click_if_offered(tab, "Runners", "Copy as a message to {label}") {
-      runners.receive(label.replace(" (removed)", ""), tab.copied() else "", saved_in(tab))
+    if rng.chance(chance) and copy_if_offered(tab, label) is some(message) {
+      runners.receive(label.replace(" (removed)", ""), message, saved_in(tab))
     }
   }
-}
-
-pub fn give_any_job(tab: BrowserTab, morning: Parade, edit rng: Rng) {
-  job = rng.choice(morning.movers(morning.settlement())) else return
-  runner = rng.sample(morning.crew.runners, 1)[0]
-  label = morning.printed.label(job[0])
-  go_to(tab, "Runners")
-  his = tab.texts(css(".runner[aria-label='{runner.name}'] .slip .name"))
-  if not his.has(morning.printed.group(job[0]).name) { give_job(tab, label, runner.name) }
 }
 
 fn take_turn(tab: BrowserTab, edit runners: Runners, edit rng: Rng) {

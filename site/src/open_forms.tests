@@ -2,23 +2,18 @@
 import json
 import test_tabs { BrowserTab, css, open_tab }
 import ./desk { Step }
-import ./page_helpers { accept, add_runner, go_to, saved_in }
+import ./page_helpers { accept, add_runner, go_to, saved_in, start_new_parade, take_sample }
 import ./parade { Parade }
 
 with test_tabs
 
-fn start_new_parade(tab: BrowserTab) {
-  go_to(tab, "Program")
-  tab.click("New parade…")
-  tab.type("Its groups", "A\nB\nC\nD\nE; band\nF")
-  tab.click("Start")
-}
+const six_groups = "A\nB\nC\nD\nE; band\nF"
 
 test "a group's form closes unsaved when another tab starts a new parade" {
   (one, other) = (open_tab("/"), open_tab("/"))
   go_to(one, "Program")
   one.click("Edit Et Dömche")
-  start_new_parade(other)
+  start_new_parade(other, six_groups)
   expect not one.is_visible("Edit the group")
   for tab in [one, other] {
     expect tab.texts(css(".program .name")) == ["A", "B", "C", "D", "E", "F"]
@@ -44,13 +39,13 @@ test "the form for a new parade keeps its lines, since it belongs to none" {
   go_to(one, "Program")
   one.click("New parade…")
   one.type("Its groups", "Dudelsäck")
-  start_new_parade(other)
+  start_new_parade(other, six_groups)
   expect one.value("Its groups") == "Dudelsäck"
 }
 
 test "the focus goes back to the button that started a new parade" {
   tab = open_tab("/")
-  start_new_parade(tab)
+  start_new_parade(tab, six_groups)
   expect tab.is_focused("New parade…")
 }
 
@@ -69,12 +64,6 @@ fn fill_in(tab: BrowserTab, form: Form) {
   go_to(tab, form.step.title)
   tab.click(form.opener)
   tab.type(form.field, form.entry)
-}
-
-fn take_sample(tab: BrowserTab) {
-  go_to(tab, "Program")
-  tab.click("New parade…")
-  tab.click("Use the sample")
 }
 
 // The two parades look alike, so that nothing else could close the form.

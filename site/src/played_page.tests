@@ -5,7 +5,7 @@ import ./differences { differences_in }
 import ./eventful_page { check_sheets }
 import ./mornings { Event, apply, entries_due, random_event, random_start }
 import ./moves { place_of }
-import ./page_helpers { go_to, open_with, saved_in, toggle_mark, toggle_move }
+import ./page_helpers { go_to, open_with, saved_in, shift_row, toggle_mark, toggle_move }
 import ./parade { Parade }
 import ./program { Program, Role }
 
@@ -86,15 +86,6 @@ pub fn play(tab: BrowserTab, morning: Parade, event: Event) {
       tab.click("Delete")
     }
   }
-}
-
-pub fn shift_row(tab: BrowserTab, list: Str, from: Int, to: Int) {
-  tab.press_in(css("{list} > li:nth-child({from + 1}) > button"), "space")
-  for _ in 0..(to - from).abs() {
-    tab.press(if to < from { "up" } else { "down" })
-  }
-
-  tab.press("space")
 }
 
 fn save_as(tab: BrowserTab, printed: Program, role: Role) {

@@ -1,5 +1,5 @@
 import test_tabs { BrowserTab, css, open_tab }
-import ./page_helpers { drawn_street, go_to }
+import ./page_helpers { copy_program, drawn_street, go_to, take_sample }
 
 with test_tabs
 
@@ -81,8 +81,7 @@ test "a pasted program replaces the sample only once it can be read" {
   tab.click("Start")
   expect tab.texts(css(".program .kind")) == ["Escort of No. 2 Bötche", "Float that can't move"]
   expect drawn_street(tab) == ""
-  tab.click("Copy the list")
-  expect tab.copied() == "Garde;escort of 2;\nBötche;immovable float;\n"
+  expect copy_program(tab) == "Garde;escort of 2;\nBötche;immovable float;\n"
 }
 
 test "the page reads a spreadsheet's rows with typed lines under them" {
@@ -93,8 +92,7 @@ test "the page reads a spreadsheet's rows with typed lines under them" {
   expect tab.is_visible("Check the quotation marks on line 1.")
   tab.type("Its groups", "\"Jeck\" e.V.\tband\t\"Sing\nalong\"\n\t\nBötche; immovable float;;\t")
   tab.click("Start")
-  tab.click("Copy the list")
-  expect tab.copied() == "\"\"\"Jeck\"\" e.V.\";band;Sing along\nBötche;immovable float;\n"
+  expect copy_program(tab) == "\"\"\"Jeck\"\" e.V.\";band;Sing along\nBötche;immovable float;\n"
 }
 
 test "every step copes with a parade that has no groups, and the sample can be had back" {
@@ -108,8 +106,6 @@ test "every step copes with a parade that has no groups, and the sample can be h
 
   go_to(tab, "Lineup")
   expect tab.is_visible("Enter the program first.")
-  go_to(tab, "Program")
-  tab.click("New parade…")
-  tab.click("Use the sample")
+  take_sample(tab)
   expect tab.count(css(".program .name")) == 16
 }

@@ -1,15 +1,12 @@
 // The example in README.md, as a newcomer would follow it. Change the two together.
 import test_tabs { css, open_tab }
-import ./page_helpers { copy_for, go_to }
+import ./page_helpers { copy_for, copy_list, go_to, start_new_parade }
 
 with test_tabs
 
 test "README.md's example runs as shown, from a pasted program to the announcer's list" {
   tab = open_tab("/")
-  go_to(tab, "Program")
-  tab.click("New parade…")
-  tab.type("Its groups", "Tuba; band\nClowns\nDrums; band\nShip; immovable float")
-  tab.click("Start")
+  start_new_parade(tab, "Tuba; band\nClowns\nDrums; band\nShip; immovable float")
   expect tab.texts(css(".masthead p")) == ["Our parade"]
 
   go_to(tab, "Lineup")
@@ -38,8 +35,7 @@ test "README.md's example runs as shown, from a pasted program to the announcer'
   tab.click("Move 1 is done")
 
   tab.click("On to the announcer")
-  tab.click("Copy as a message")
-  expect tab.copied() == """
+  expect copy_list(tab) == """
     Our parade: order of march
 
     No. 1 Tuba

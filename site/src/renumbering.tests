@@ -1,21 +1,14 @@
 // People go by the numbers on their sheets, so a change of the program can put those out of date.
 import test_tabs { BrowserTab, css, open_tab }
 import ./helpers { parade_of }
-import ./page_helpers { add_runner, copy_for, go_to, lots_in, notice, open_with, print }
-import ./played_page { shift_row }
+import ./page_helpers {
+  add_runner, copy_for, copy_list, go_to, has_list_notice, lots_in, notice, open_with, print,
+  shift_row,
+}
 
 with test_tabs
 
 const renumbered = "Groups were renumbered."
-
-fn copy_list(tab: BrowserTab) {
-  go_to(tab, "Announcer")
-  tab.click("Copy as a message")
-}
-
-fn has_list_notice(tab: BrowserTab) -> Bool {
-  tab.is_visible("The announcer's list is out of date.")
-}
 
 fn renumber(tab: BrowserTab, from: Int, to: Int) {
   go_to(tab, "Program")

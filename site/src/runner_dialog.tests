@@ -1,5 +1,7 @@
 import test_tabs { BrowserTab, css, open_tab }
-import ./page_helpers { add_runner, go_to, remove_runner, rename_runner, with_anna_and_ben }
+import ./page_helpers {
+  add_runner, go_to, remove_runner, rename_runner, take_sample, with_anna_and_ben,
+}
 
 with test_tabs
 
@@ -43,9 +45,7 @@ test "runners outlast a reload, clearing the street and bringing it back" {
 
 test "a new parade has one runner, and the old one comes back with its own" {
   tab = with_anna_and_ben(open_tab("/"))
-  go_to(tab, "Program")
-  tab.click("New parade…")
-  tab.click("Use the sample")
+  take_sample(tab)
   expect runners_in(tab) == "Runner 1"
   go_to(tab, "Program")
   tab.click("Bring it back")

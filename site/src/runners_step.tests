@@ -1,5 +1,5 @@
 import test_tabs { css, open_tab }
-import ./page_helpers { drawn_street, go_to, numbers_in, open_with_street }
+import ./page_helpers { copy_for, drawn_street, go_to, numbers_in, open_with_street }
 
 with test_tabs
 
@@ -39,7 +39,7 @@ test "any job's next move can be ticked off, and the street and a new plan follo
   tab = open_tab("/")
   go_to(tab, "Runners")
   expect tab.texts(css(".job h4")) == ["A job of 1 move", "A job of 4 moves"]
-  tab.click("Copy as a message to Runner 1")
+  copy_for(tab, "Runner 1")
   tab.click("Move 2 is done")
   if each(false, true) { tab.reload() }
   street = "1 3 2 4 5 6 7 9 8 11 14 13 10 15 16"
@@ -93,11 +93,9 @@ test "the message has only the moves that are left, and is a draft until they're
   expect tab.texts(css(".find"))[0] == "Find them at the tail of the parade."
   expect tab.texts(css(".go"))[0] == "Take them forward past 3 groups, to the very front."
   tab.click("Move 1 is done")
-  tab.click("Copy as a message to Runner 1")
-  expect tab.copied()?.starts_with("DRAFT, with 1 move not yet ordered. Veedelszoch") else false
+  expect copy_for(tab, "Runner 1").starts_with("DRAFT, with 1 move not yet ordered. Veedelszoch")
   tab.click("Order all undecided moves")
-  tab.click("Copy as a message to Runner 1")
-  expect tab.copied() == """
+  expect copy_for(tab, "Runner 1") == """
     Veedelszoch der KG Löstige Dürpel: moves for Runner 1
     Jobs may be done in any order. Within a job, keep to the order.
 

@@ -2,7 +2,7 @@
 import test_tabs { BrowserTab, css, open_tab }
 import ./helpers { walkers }
 import ./page_helpers {
-  add_runner, copy_for, drawn_street, give_job, go_to, lots_in, notice, open_with, print,
+  add_runner, copy_for, drawn_street, give_job, go_to, lots_in, notice, one_void, open_with, print,
   remove_runner, rename_runner, with_anna_and_ben,
 }
 
@@ -18,13 +18,11 @@ fn moves_on(message: Str) -> List<Text> {
 }
 
 // The sample, with Anna's and Ben's sheets out.
-fn open_handed_out() -> BrowserTab {
+fn open_with_both_sheets_out() -> BrowserTab {
   tab = with_anna_and_ben(open_tab("/"))
   for name in ["Ben", "Anna"] { copy_for(tab, name) }
   tab
 }
-
-const one_void = "Void, and not to be made: Move 1 (No. 3 Pänz vum Veedel)."
 
 test "each runner's sheet is copied by itself, and the notice names whoever lacks his" {
   tab = with_anna_and_ben(open_tab("/"))
@@ -42,7 +40,7 @@ test "each runner's sheet is copied by itself, and the notice names whoever lack
 }
 
 test "a new plan for one runner's job leaves the other's sheet good" {
-  tab = open_handed_out()
+  tab = open_with_both_sheets_out()
   go_to(tab, "Decide")
   tab.click("Accept Narrenschiff")
   expect notice(tab) == [
@@ -55,7 +53,7 @@ test "a new plan for one runner's job leaves the other's sheet good" {
 }
 
 test "a job that's given away is void for one runner and new for the other" {
-  tab = open_handed_out()
+  tab = open_with_both_sheets_out()
   give_job(tab, "No. 3 Pänz vum Veedel", "Ben")
   if each(false, true) { tab.reload() }
   expect notice(tab) == ["Anna: {one_void}", "Ben: New: Move 6."]
@@ -80,7 +78,7 @@ test "a giving fixes the sharing, and can be undone until the job is on a sheet"
 }
 
 test "a move that one runner has made isn't printed for another who gets its job" {
-  tab = open_handed_out()
+  tab = open_with_both_sheets_out()
   for number in 1..=2 { tab.click("Move {number} is done") }
   give_job(tab, "No. 7 Decke Trumm", "Anna")
   expect lots_in(tab) == ["Anna 1:3 | 2:7 6:8 7:10 8:13", "Ben"]
@@ -91,7 +89,7 @@ test "a move that one runner has made isn't printed for another who gets its job
 }
 
 test "a job that's all another runner's work leaves no trace on paper" {
-  tab = open_handed_out()
+  tab = open_with_both_sheets_out()
   tab.click("Move 1 is done")
   give_job(tab, "No. 3 Pänz vum Veedel", "Ben")
   expect tab.is_visible("A job of 1 move") and notice(tab).is_empty()
@@ -100,7 +98,7 @@ test "a job that's all another runner's work leaves no trace on paper" {
 }
 
 test "a removed runner's slips are void until he has had a last sheet that says so" {
-  tab = open_handed_out()
+  tab = open_with_both_sheets_out()
   remove_runner(tab, "Anna")
   if each(false, true) { tab.reload() }
   expect notice(tab) == ["Ben: New: Move 6.", "Anna (removed): {one_void}"]
@@ -118,7 +116,7 @@ test "a removed runner's slips are void until he has had a last sheet that says 
 }
 
 test "a runner who's removed goes by his latest name, and Undo makes his sheet good again" {
-  tab = open_handed_out()
+  tab = open_with_both_sheets_out()
   rename_runner(tab, "Anna", "Anne")
   remove_runner(tab, "Anne")
   expect notice(tab)[1] == "Anne (removed): {one_void}"
@@ -127,7 +125,7 @@ test "a runner who's removed goes by his latest name, and Undo makes his sheet g
 }
 
 test "a runner who's added after another was undone doesn't pass for him" {
-  tab = open_handed_out()
+  tab = open_with_both_sheets_out()
   tab.click("Undo")
   add_runner(tab, "Cleo")
   expect lots_in(tab) == ["Anna 1:3 | 6:7 7:8 8:10 9:13", "Cleo", "Ben (removed)"]
@@ -183,7 +181,7 @@ test "moves that cross are one runner's, and are ticked off in order" {
 }
 
 test "a removed runner gets a printed page too, though printing has ended his notice" {
-  tab = open_handed_out()
+  tab = open_with_both_sheets_out()
   remove_runner(tab, "Anna")
   print(tab)
   expect notice(tab).is_empty() and tab.is_visible("Copy as a message to Anna (removed)")
@@ -194,7 +192,7 @@ test "a removed runner gets a printed page too, though printing has ended his no
 
 test "twelve runners with long names fit a phone" {
   set_time_limit(2m)
-  tab = open_handed_out()
+  tab = open_with_both_sheets_out()
   tab.resize(360, 740)
   rename_runner(tab, "Ben", "Rosenmontagszugleitungsassistentin".repeat(2))
   for number in 3..=12 { add_runner(tab, "Runner {number}") }

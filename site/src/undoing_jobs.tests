@@ -1,13 +1,12 @@
 // Undo and Redo can't call a sheet back, so they leave each job with the runner who was sent it.
 import random { Rng }
 import test_tabs { BrowserTab, css, open_tab }
-import ./held_sheets { click_if_offered }
 import ./helpers { walkers }
 import ./mornings { shuffled_walkers }
 import ./moves { Id, places_in }
 import ./page_helpers {
-  accept, add_runner, copy_for, give_job, go_to, lots_in, notice, open_with, remove_runner,
-  saved_in, toggle_move,
+  accept, add_runner, click_if_offered, copy_for, copy_if_offered, give_job, go_to, has_job,
+  lots_in, notice, open_with, remove_runner, saved_in, toggle_move,
 }
 import ./parade { Parade }
 
@@ -120,17 +119,13 @@ fn send_all(tab: BrowserTab) -> Sent {
   morning = saved_in(tab)
   var groups = Map<Text, List<Id>>()
   for runner in morning.crew.runners {
-    if not click_if_offered(tab, "Runners", "Copy as a message to {runner.name}") { continue }
-    headings = (tab.copied() else "").lines().filter(line => line.starts_with("Move "))
+    message = copy_if_offered(tab, runner.name) else continue
+    headings = message.lines().filter(line => line.starts_with("Move "))
     groups[runner.name] =
       morning.start.filter(id => headings.any(it => it.ends_with(morning.printed.label(id))))
   }
 
   Sent { groups, moved: moved_in(morning) }
-}
-
-fn has_job(tab: BrowserTab, morning: Parade, name: Str, group: Id) -> Bool {
-  tab.texts(css(".runner[aria-label='{name}'] .slip .name")).has(morning.printed.group(group).name)
 }
 
 // A job is the one that a runner was sent if it differs only in what's ticked off, then or now. He

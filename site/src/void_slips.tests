@@ -1,16 +1,14 @@
 // A print may be canceled, and a copy overwritten, so a runner's next sheet has to tell him again.
 import random { Rng }
-import test_tabs { BrowserTab, css, open_tab, wait }
-import ./held_sheets { click_if_offered, give_any_job }
+import test_tabs { BrowserTab, css, open_tab }
 import ./mornings { shuffled_walkers }
 import ./page_helpers {
-  accept, add_runner, copy_for, give_job, go_to, lots_in, notice, open_with, print, remove_runner,
-  rename_runner, saved_in, toggle_move,
+  accept, add_runner, click_if_offered, copy_for, give_any_job, give_job, go_to, lots_in, notice,
+  one_void, open_with, print, remove_runner, rename_runner, saved_in, take_sample, toggle_move,
 }
 
 with test_tabs
 
-const one_void = "Void, and not to be made: Move 1 (No. 3 Pänz vum Veedel)."
 const all_void = "Void, and not to be made: Move 1 (No. 3 Pänz vum Veedel), Move 2 (No. 7 Decke Trumm), Move 3 (No. 8 Lappeclowns), Move 4 (No. 10 Rheinmatrosen), Move 5 (No. 13 Heinzelmännche)."
 
 // The sample, where Runner 1 holds a slip for No. 3, which has been accepted since.
@@ -82,9 +80,7 @@ test "void slips stay with their own parade, if another comes and goes during th
   tab = open_with_one_void()
   copy_for(tab, "Runner 1")
   other = open_tab("/")
-  go_to(other, "Program")
-  other.click("New parade…")
-  other.click("Use the sample")
+  take_sample(other)
   expect copied_void(tab, "Runner 1").is_empty()
   other.click("Bring it back")
   expect copied_void(tab, "Runner 1") == [one_void]
@@ -132,9 +128,6 @@ fn copy_any(tab: BrowserTab, edit told: Told, edit rng: Rng) {
   if numbers.is_empty() and not tab.is_visible("Copy as a message to {label}") { return }
   expect void_in(copy_for(tab, label)) == numbers
   told[name] = numbers
-
-  // The toast may cover the next control.
-  wait(10s)
 }
 
 test "in one visit, each sheet names just the earlier ones' void slips and the newer ones" {
