@@ -295,14 +295,3 @@ test "a record of sheets that's cut short is dropped without a warning, and the 
     and tab.texts(css(".done .stub")) == ["Move 1"]
   expect tab.count(css(".alert")) == 0 and tab.count(css(".outdated")) == 0
 }
-
-test "a parade that was saved before sheets were remembered opens with its ticks and numbers" {
-  tab = open_tab("/")
-  groups = [1, 2, 3, 4].map(id => json.fill(`{"id":?,"name":"Old","role":"walkers"}`, id)).join(",")
-  plan = `"start":[2,1,4,3],"rulings":[],"done":1,"done_earlier":2`
-  tab.store(:unsent, "parade", `{"printed":{"title":"Old","groups":[` + groups + `]},` + plan + `}`)
-  numbered = lots_in(tab)
-  copy_for(tab, "Runner 1")
-  expect tab.texts(css(".stub")) == ["Move 3", "Move 4"] and lots_in(tab) == numbered
-  expect tab.is_checked("Move 3 is done") and tab.count(css(".outdated")) == 0
-}

@@ -1,11 +1,26 @@
-// Parades as the page saved them before there were jobs and runners.
+// What older pages saved, from the oldest to the newest. The text is written out as they wrote it.
 import json
 import test_tabs { BrowserTab, css, open_tab }
-import ./page_helpers { add_runner, drawn_street, go_to, remove_runner }
-import ./sharing { Sharing }
 import ./crew { Crew }
+import ./helpers { parade_of }
+import ./page_helpers {
+  add_runner, copy_for, drawn_street, go_to, has_list_notice, lots_in, notice, open_with,
+  remove_runner, renumber,
+}
+import ./sharing { Sharing }
 
 with test_tabs
+
+test "a parade that was saved before sheets were remembered opens with its ticks and numbers" {
+  tab = open_tab("/")
+  groups = [1, 2, 3, 4].map(id => json.fill(`{"id":?,"name":"Old","role":"walkers"}`, id)).join(",")
+  plan = `"start":[2,1,4,3],"rulings":[],"done":1,"done_earlier":2`
+  tab.store(:unsent, "parade", `{"printed":{"title":"Old","groups":[` + groups + `]},` + plan + `}`)
+  numbered = lots_in(tab)
+  copy_for(tab, "Runner 1")
+  expect tab.texts(css(".stub")) == ["Move 3", "Move 4"] and lots_in(tab) == numbered
+  expect tab.is_checked("Move 3 is done") and tab.count(css(".outdated")) == 0
+}
 
 const one = `{"move":{"group":1},"ahead":2,"behind":4,"distance":-1}`
 const three = `{"move":{"group":3,"behind":2},"ahead":4,"behind":6,"distance":-1}`
@@ -15,7 +30,7 @@ const seven = `{"move":{"group":7,"behind":6},"ahead":8,"distance":-1}`
 fn numbered(number: Int, slip: Str) -> Text { "\{\"number\":{number},\"slip\":{slip}\}" }
 
 // The sheet had Moves 1 to 4. Move 1 was made under an earlier plan, and Move 2 under this one.
-fn open_old() -> BrowserTab {
+fn open_from_before_runners() -> BrowserTab {
   groups = List.filled_by(8, at => json.fill(`{"id":?,"name":"Old","role":"walkers"}`, at + 1))
   printed = `"serial":3,"printed":{"title":"Old","groups":[` + groups.join(",") + `]}`
   plan = `"start":[1,2,4,3,6,5,8,7],"rulings":[],"done":1,"done_earlier":1`
@@ -33,8 +48,8 @@ fn open_old() -> BrowserTab {
   tab
 }
 
-test "an old parade opens with its ticks and its sheet" {
-  tab = open_old()
+test "a parade from before there were runners opens with its ticks and its sheet" {
+  tab = open_from_before_runners()
   expect drawn_street(tab) == "1 2 3 4 6 5 8 7" and tab.count(css(".outdated")) == 0
   expect tab.texts(css(".stub")) == ["Move 2", "Move 3", "Move 4"]
   expect tab.texts(css(".done .stub")) == ["Move 2"]
@@ -45,7 +60,7 @@ test "an old parade opens with its ticks and its sheet" {
 }
 
 test "Runner 1 holds an old parade's sheet, and keeps its jobs" {
-  tab = open_old()
+  tab = open_from_before_runners()
   add_runner(tab, "Ben")
   expect tab.texts(css(".runner .left")) == ["2 moves left", "0 moves left"]
   remove_runner(tab, "Runner 1")
@@ -56,7 +71,7 @@ test "Runner 1 holds an old parade's sheet, and keeps its jobs" {
 }
 
 test "an old parade that was kept comes back with its ticks" {
-  tab = open_old()
+  tab = open_from_before_runners()
   old_text = tab.stored(:unsent, "parade") else panic("it was stored")
   go_to(tab, "Lineup")
   tab.click("Clear the street")
@@ -66,9 +81,39 @@ test "an old parade that was kept comes back with its ticks" {
 }
 
 test "no group closes an old parade" {
-  tab = open_old()
+  tab = open_from_before_runners()
   go_to(tab, "Program")
   expect tab.count(css(".program .name")) == 8 and tab.count(css(".closes")) == 0
+}
+
+// Walking groups stand 1 3 2 4, and Nos. 5 and 6 are absent. The sheet and the list are out, and
+// were saved by a page that didn't record their numbers.
+fn open_from_before_renumbering(label: Str) -> BrowserTab {
+  slip = `{"move":{"group":2,"behind":1},"ahead":3,"behind":4,"distance":-1}`
+  issued = `{"numbered":{"number":1,"slip":` + slip + `},"label":"` + label + `"}`
+  meanings = `"meanings":[[1,{"slip":` + slip + `,"runner":1}]]`
+  sheets = `"sheets":[[1,{"name":"Runner 1","slips":[` + issued + `]}]]`
+  sharing = `"sharing":{"held":[[2,{"runner":1,"turn":1}]],"turn":1}`
+  list = `"list":{"calls":[{"id":1},{"id":2},{"id":3},{"id":4}],"absent":[5,6]}`
+  tab = open_with(parade_of("WWWWWW", [1, 3, 2, 4]))
+  fields = [meanings, sheets, sharing, list].join(",")
+  tab.store(:unsent, "ledgers", `[[0,{"stet_version":2,` + fields + `}]]`)
+  tab
+}
+
+test "an older page's sheets are taken to have the numbers that its program had" {
+  tab = open_from_before_renumbering("No. 2 Walking group 2")
+  expect tab.count(css(".outdated")) == 0
+  renumber(tab, 5, 6)
+  expect has_list_notice(tab) and notice(tab).is_empty()
+  renumber(tab, 4, 5)
+  tab.reload()
+  expect notice(tab) == ["Runner 1: Groups were renumbered."]
+}
+
+test "an older page's slip is out of date if its own group was renumbered already" {
+  expect notice(open_from_before_renumbering("No. 3 Walking group 2"))
+    == ["Runner 1: Groups were renumbered."]
 }
 
 // Both jobs were on the second sheet, Ben's. Group 1 was given to Runner 1 before that, and group 4

@@ -71,6 +71,12 @@ pub fn shift_row(tab: BrowserTab, list: Str, from: Int, to: Int) {
   tab.press("space")
 }
 
+// Moves a group to another printed number.
+pub fn renumber(tab: BrowserTab, from: Int, to: Int) {
+  go_to(tab, "Program")
+  shift_row(tab, ".program", from - 1, to - 1)
+}
+
 // Ticks off the plan's move that's in this place, or takes its tick back.
 pub fn toggle_move(tab: BrowserTab, morning: Parade, at: Size) {
   id = morning.settlement().moves[at].group

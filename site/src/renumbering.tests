@@ -1,19 +1,14 @@
 // People go by the numbers on their sheets, so a change of the program can put those out of date.
-import test_tabs { BrowserTab, css, open_tab }
+import test_tabs { css, open_tab }
 import ./helpers { parade_of }
 import ./page_helpers {
   add_runner, copy_for, copy_list, go_to, has_list_notice, lots_in, notice, open_with, print,
-  shift_row,
+  renumber,
 }
 
 with test_tabs
 
 const renumbered = "Groups were renumbered."
-
-fn renumber(tab: BrowserTab, from: Int, to: Int) {
-  go_to(tab, "Program")
-  shift_row(tab, ".program", from - 1, to - 1)
-}
 
 test "renumbering dates the list, and the sheet of each runner whose slips it touches" {
   tab = open_tab("/")
@@ -99,33 +94,4 @@ test "the list is out of date if only absent groups are renumbered" {
   copy_list(tab)
   renumber(tab, 3, 4)
   expect has_list_notice(tab)
-}
-
-// Walking groups stand 1 3 2 4, and Nos. 5 and 6 are absent. The sheet and the list are out, and
-// were saved by a page that didn't record their numbers.
-fn open_old(label: Str) -> BrowserTab {
-  slip = `{"move":{"group":2,"behind":1},"ahead":3,"behind":4,"distance":-1}`
-  issued = `{"numbered":{"number":1,"slip":` + slip + `},"label":"` + label + `"}`
-  meanings = `"meanings":[[1,{"slip":` + slip + `,"runner":1}]]`
-  sheets = `"sheets":[[1,{"name":"Runner 1","slips":[` + issued + `]}]]`
-  sharing = `"sharing":{"held":[[2,{"runner":1,"turn":1}]],"turn":1}`
-  list = `"list":{"calls":[{"id":1},{"id":2},{"id":3},{"id":4}],"absent":[5,6]}`
-  tab = open_with(parade_of("WWWWWW", [1, 3, 2, 4]))
-  fields = [meanings, sheets, sharing, list].join(",")
-  tab.store(:unsent, "ledgers", `[[0,{"stet_version":2,` + fields + `}]]`)
-  tab
-}
-
-test "an older page's sheets are taken to have the numbers that its program had" {
-  tab = open_old("No. 2 Walking group 2")
-  expect tab.count(css(".outdated")) == 0
-  renumber(tab, 5, 6)
-  expect has_list_notice(tab) and notice(tab).is_empty()
-  renumber(tab, 4, 5)
-  tab.reload()
-  expect notice(tab) == ["Runner 1: {renumbered}"]
-}
-
-test "an older page's slip is out of date if its own group was renumbered already" {
-  expect notice(open_old("No. 3 Walking group 2")) == ["Runner 1: {renumbered}"]
 }
