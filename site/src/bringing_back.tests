@@ -1,8 +1,8 @@
 // A tap that replaces the parade mustn't lose the morning, even if the page is reloaded.
 import json
 import test_tabs { BrowserTab, css, open_tab }
-import ./eventful_page { check_sheets }
 import ./mornings { eventful_morning }
+import ./page_checks { check_sheets }
 import ./page_helpers { copy_for, drawn_street, go_to, lots_in, open_with, saved_in, toggle_mark }
 import ./parade { Parade }
 import ./sample

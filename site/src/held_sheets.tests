@@ -3,12 +3,12 @@ import random { Rng }
 import test_tabs { BrowserTab, css }
 import ./mornings { random_event, random_start, shuffled_walkers }
 import ./moves { after_move }
+import ./page_events { is_offered, play }
 import ./page_helpers {
   add_runner, click_if_offered, copy_if_offered, give_any_job, go_to, open_with, remove_runner,
   saved_in,
 }
 import ./parade { Parade }
-import ./played_page { is_offered, play }
 import ./slips { Slip, slips_for }
 
 data Runners {

@@ -9,7 +9,7 @@ import ./sample
 // The first runner's lot.
 fn lot_of(ledger: Ledger, morning: Parade) -> Lot { lots_of(ledger, morning)[0] }
 
-pub fn lots_of(ledger: Ledger, morning: Parade) -> List<Lot> {
+fn lots_of(ledger: Ledger, morning: Parade) -> List<Lot> {
   lots_for(ledger, morning, morning.settlement())
 }
 

@@ -5,7 +5,8 @@ import random { Rng }
 import ./announcements { Call, calls_for }
 import ./crew { RunnerId }
 import ./jobs { model_jobs }
-import ./ledger { Ledger, lots_of }
+import ./ledger { Ledger }
+import ./lots { lots_for }
 import ./messages { announcers_message }
 import ./mornings { apply, random_event, random_start, shuffled_walkers }
 import ./moves { Id, after_move }
@@ -150,7 +151,7 @@ fn numbered(card: Card) -> Numbered? { Numbered { number: try card.number(), sli
 
 fn hand_out(edit model: Model, edit ledger: Ledger, state: State, time: Int, edit rng: Rng) {
   before = model.jobs(state)
-  all = lots_of(ledger, state.morning)
+  all = lots_for(ledger, state.morning, state.morning.settlement())
   is_on_paper = rng.chance(0.5)
   for lot in if is_on_paper { all } else { rng.sample(all, 1) } {
     runner = lot.runner.id
@@ -252,7 +253,7 @@ fn run_sheets(model: Model, state: State, edit rng: Rng) {
 
 // Gives true if the sheets of several runners were good, and were run.
 fn check_against(model: Model, ledger: Ledger, state: State, edit rng: Rng) -> Bool {
-  (all, jobs) = (lots_of(ledger, state.morning), model.jobs(state))
+  (all, jobs) = (lots_for(ledger, state.morning, state.morning.settlement()), model.jobs(state))
   var named = Set<RunnerId>()
   for runner in state.morning.crew.runners.map(it => it.id) + model.sheets.keys() {
     his = jobs.filter(job => job.runner == runner)
