@@ -53,7 +53,7 @@ test "any morning comes back whole, however it was replaced" {
   check_sheets(tab, morning)
 }
 
-test "only the latest is kept, and an empty street can't be cleared over it" {
+test "only the latest parade is kept, and an empty street can't be cleared over it" {
   tab = open_tab("/")
   expect not tab.is_visible("Bring it back")
   suffer(tab, :cleared)

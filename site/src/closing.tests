@@ -28,7 +28,7 @@ test "an escort that's elsewhere doesn't lead the closing group" {
   expect plan("W3X", 3, [:walkers], [2, 1, 3, 4], [accept(2)]).lineup == [2, 1, 4, 3]
 }
 
-test "they go directly ahead of it wherever it marches" {
+test "loose entries go directly ahead of the closing group wherever it marches" {
   street = [1, 2, 3, 4, 5]
   expect plan("WFWW", 2, [:walkers], street).lineup == [1, 5, 2, 3, 4]
   expect plan("WW4F", 4, [:walkers], street, [send(4, 1)]).lineup == [1, 5, 3, 4, 2]
@@ -50,7 +50,7 @@ test "a closing group that was sent behind one loose entry has the others ahead 
   expect plan("W3F", 3, two_walkers, [1, 2, 3, 4, 5], [send(3, 4)]).lineup == [1, 4, 5, 2, 3]
 }
 
-test "that sending is obeyed past an accepted escort, and once the moves are made that's the end" {
+test "a closing group is sent behind a loose entry past an accepted escort, and then stays there" {
   street = each([1, 2, 3, 4], [1, 2, 4, 3])
   expect plan("W3F", 3, [:walkers], street, [accept(2), send(3, 4)]).lineup == [1, 2, 4, 3]
 }
@@ -60,7 +60,7 @@ test "a loose escort goes ahead of the closing group, and not along with its flo
   expect settled.lineup == [1, 2, 4, 3] and settled.flags == [:separated(1, 4)]
 }
 
-test "the others go round late floats that can't move" {
+test "the closing group and its escort go round late floats that can't move" {
   settled = plan("W3F", 3, [:float(true), :walkers, :float(true)], [1, 2, 3, 4, 5, 6])
   expect settled.lineup == [1, 4, 5, 6, 2, 3] and settled.moves.map(it => it.group) == [2, 3]
   expect plan("WF", 2, [:float(true), :float(true)], [3, 4, 1, 2]).lineup == [1, 3, 4, 2]

@@ -119,7 +119,7 @@ test "a pasted list has no mark, even if it was copied from a parade that had on
   expect marked(tab) == "" and tab.count(css(".program .name")) == 16
 }
 
-test "case 5: the mark outlasts a reload and clearing, and asks nothing until its group is there" {
+test "the mark outlasts a reload and clearing, and asks nothing until its group is there" {
   set_time_limit(2m)
   tab = open_tab("/")
   toggle_mark(tab, "Prinzenwagen")
@@ -139,7 +139,7 @@ test "case 5: the mark outlasts a reload and clearing, and asks nothing until it
   expect tab.is_visible("0 moves to make, 0 undecided.")
 }
 
-test "case 4: a group can be sent behind the closing one, and is flagged until it's reopened" {
+test "a group can be sent behind the closing one, and is flagged until it's reopened" {
   tab = open_tab("/")
   toggle_mark(tab, "Prinzenwagen")
   go_to(tab, "Decide")
@@ -154,7 +154,7 @@ test "case 4: a group can be sent behind the closing one, and is flagged until i
   expect flags(tab).is_empty()
 }
 
-test "case 8: a closing group that isn't printed last keeps its place, and is flagged" {
+test "a closing group that isn't printed last keeps its place, and is flagged" {
   set_time_limit(2m)
   tab = open_with(parade_of("WWWWWW", [1, 2, 3, 4, 5, 6]))
   toggle_mark(tab, "Walking group 2")
@@ -185,7 +185,7 @@ test "a forecast warns of another group behind the closing one, and not of fewer
   ]
 }
 
-test "case 1: a late entry that was accepted before the marking stays so, and is flagged" {
+test "a late entry that was accepted before the marking stays so, and is flagged" {
   set_time_limit(2m)
   tab = open_tab("/")
   add_late_entry(tab, "A")
@@ -199,7 +199,7 @@ test "case 1: a late entry that was accepted before the marking stays so, and is
   expect flags(tab).is_empty() and lineup(tab).ends_with(" 14 A 15 16")
 }
 
-test "case 2: a late entry behind the closing group is an open question, with a new move" {
+test "a late entry behind the closing group is an open question, with a new move" {
   set_time_limit(2m)
   tab = open_tab("/")
   toggle_mark(tab, "Prinzenwagen")
@@ -217,7 +217,7 @@ test "case 2: a late entry behind the closing group is an open question, with a 
   expect slips(tab) == before and flags(tab) == ["A marches {behind_prince}"]
 }
 
-test "case 3: late entries stay where they got to when the mark is removed" {
+test "late entries stay where they got to when the mark is removed" {
   set_time_limit(2m)
   tab = open_tab("/")
   toggle_mark(tab, "Prinzenwagen")
@@ -237,7 +237,7 @@ fn open_marked(letters: Str, closer: Int) -> BrowserTab {
   open_with(morning)
 }
 
-test "case 6: the closing group's escort may march behind it" {
+test "the closing group's escort may march behind it" {
   set_time_limit(2m)
   tab = open_marked("WWF3", 3)
   expect flags(tab).is_empty()
@@ -247,7 +247,7 @@ test "case 6: the closing group's escort may march behind it" {
   expect lineup(tab) == "1 2 A 3 4"
 }
 
-test "case 7: the closing group goes back itself if that takes fewer moves" {
+test "the closing group goes back itself if that takes fewer moves" {
   set_time_limit(2m)
   tab = open_marked("WWWF", 4)
   add_late_entry(tab, "A")

@@ -31,7 +31,7 @@ test "a move that passes over the whole of another is a job of its own" {
   expect summary(walkers([1, 3, 4, 6, 5, 7, 8, 10, 9, 11, 12, 2])) == "2 | 5 | 9"
 }
 
-// The ticket's rule, as it's worded.
+// The rule for jobs, as README.md words it.
 pub fn model_jobs(morning: Parade) -> List<List<Move>> {
   settled = morning.settlement()
   var jobs = List<List<Move>>(), rest = copy settled.moves
@@ -71,7 +71,7 @@ pub fn any_morning(seed: Int) -> Parade {
   if seed % 2 == 0 { eventful_morning(seed) } else { shuffled_walkers(edit rng) }
 }
 
-test "the jobs are those that the rule gives" {
+test "moves are in one job just if they meet, directly or through others" {
   for seed in 0..400 {
     expect jobs_in(any_morning(seed)) == model_jobs(any_morning(seed))
   }

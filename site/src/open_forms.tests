@@ -102,7 +102,7 @@ test "no form changes a parade that its tab hasn't heard of yet" {
   expect saved_in(tab) == twin and tab.count(css("dialog")) == 0 and tab.is_disabled("Undo")
 }
 
-test "nor does giving a job" {
+test "giving a job doesn't change a parade that its tab hasn't heard of yet" {
   tab = open_tab("/")
   add_runner(tab, "Ben")
   tab.click("Give the job of No. 7 Decke Trumm to…")

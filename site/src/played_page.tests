@@ -39,7 +39,7 @@ test "the page and the rules agree after every event of a morning" with test_tab
   }
 }
 
-test "those mornings have each kind of surprise after a move has been ticked off" {
+test "the mornings that are played have each kind of surprise after a move has been ticked off" {
   var late = List<Event>(), has_tick_with_entry_due = false
   for seed in 0..morning_count {
     (start, events) = script_for(seed)

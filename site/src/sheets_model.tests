@@ -1,5 +1,5 @@
-// The rules for sharing, numbers, void slips and notices as the tickets word them, on random
-// mornings.
+// A slow model of the rules for sharing, numbers, void slips and notices, as README.md words them.
+// It's compared with the ledger on random mornings.
 import json
 import random { Rng }
 import ./announcements { Call, calls_for }

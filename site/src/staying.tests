@@ -30,7 +30,7 @@ fn score(spots: [Spot], stays: [Bool]) -> (Int, Int)? {
   (kept.size, kept.sum(spot => spot.bulk))
 }
 
-test "it does as well as trying every set" (drawn: List<(u8, u8)>) {
+test "the set that stays put is as good as the best of all sets" (drawn: List<(u8, u8)>) {
   spots = drawn[..min(drawn.size, 8)].map(((rank, more)) => {
     Spot { rank, is_pinned: more % 7 == 6, bulk: more % 3 }
   })

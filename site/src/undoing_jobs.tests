@@ -46,7 +46,7 @@ test "Ctrl+Z ends the notice that a giving raised, and Ctrl+Shift+Z brings it ba
   expect tab.texts(css(".outdated")) == raised
 }
 
-test "so does undoing a runner's removal" {
+test "undoing another runner's removal leaves the job with the runner who has its sheet" {
   tab = open_with_ben()
   copy_for(tab, "Runner 1")
   tab.click("Move 2 is done")
@@ -57,7 +57,7 @@ test "so does undoing a runner's removal" {
   expect tab.texts(css(".done .stub")) == ["Move 2"]
 }
 
-test "so does redoing a giving" {
+test "redoing a giving leaves the job with the runner who has its sheet" {
   tab = open_with_ben()
   tab.click("Move 2 is done")
   give_job(tab, "No. 7 Decke Trumm", "Runner 1")
@@ -68,7 +68,7 @@ test "so does redoing a giving" {
   expect tab.texts(css(".done .stub")) == ["Move 2"]
 }
 
-test "so does going back to a plan that still has the job's ticked move" {
+test "a runner keeps his job when Undo brings back a plan that still has its ticked move" {
   tab = open_with_ben()
   for name in ["Runner 1", "Ben"] { copy_for(tab, name) }
   tab.click("Move 2 is done")
