@@ -1,11 +1,12 @@
 // Whether what was handed out is out of date, which the two notices on every tab then say.
 import ./announcements { announcement_for }
 import ./crew { RunnerId }
+import ./good_jobs { could_follow, jobs_can_interleave }
 import ./ledger { Ledger, Meaning }
 import ./lots { Lot, has_present_numbers, is_lot_of, lots_from }
 import ./moves { Move, followed }
 import ./numbering { Card, cards_for, has_in_order, is_fair_to }
-import ./parade { Parade, are_in_turn, could_follow, jobs_can_interleave }
+import ./parade { Parade, are_in_turn }
 import ./plan { moves_differ }
 import ./settle { Settlement }
 

@@ -3,16 +3,16 @@ import json { Json }
 import ./closing { loose_entries }
 import ./crew { Crew }
 import ./flags { trailing_in }
-import ./interleaving { ends_in_lineup, keeps_job_order, slip_stays_true }
 import ./jobs { are_joined, jobs_for, listed }
 import ./moves { Id, Move, after_move, after_moves, followed, has_no_repeats, obeyed, places_in }
-import ./plan { is_head_first, moves_differ }
+import ./plan { is_head_first }
 import ./printed_order { has_excuse, is_as_printed, is_loose, is_pinned }
 import ./program { Group, Program, Role }
 import ./rulings { Ruling, Verdict, is_accepted, verdict_on }
 import ./settle { Settlement }
-import ./slips { Numbered, Slip, is_true, slips_for }
+import ./slips { Numbered, Slip, slips_for }
 
+part older/parade
 part proofs/parade
 
 // A move that was ticked off, and the number that it had then. An older page kept no slips.
@@ -45,54 +45,7 @@ pub type Parade {
 
 pub Tick is Json
 
-pub Parade is Json {
-  is_saved = true
-  version = 2
-
-  fn upgrade(take old: ParadeV1) -> Parade {
-    var made = Map<Size, Tick>()
-    for at in 0..old.done { made[at] = old.tick(old.done_earlier + at) }
-
-    Parade {
-      made,
-      made_earlier: List.filled_by(old.done_earlier, turn => old.tick(turn)),
-      serial: old.serial,
-      printed: old.printed,
-      start: old.start,
-      rulings: old.rulings,
-      crossed_out: old.crossed_out,
-      retired_id: old.retired_id,
-    }
-  }
-}
-
-// A parade as it was saved while moves could only be made in the plan's order.
-type ParadeV1 {
-  serial: Int = 0,
-  printed: Program,
-  start: List<Id> = [],
-  rulings: List<Ruling> = [],
-  done: Size = 0,
-  done_earlier: Size = 0,
-  // By how many moves were made before each. A still older page only counted them.
-  ticks: Map<Size, Numbered> = Map(),
-  crossed_out: List<Numbered> = [],
-  retired_id: Id = 0,
-}
-  // allow(slow-guard): A parade has a few hundred groups at most.
-  claim every j in 0..@start.size {
-    every i in 0..j { @start[i] != @start[j] }
-  }
-  claim every id in @start { @printed.has(id) }
-  // Each tick took a tap, so no page has saved a larger count.
-  claim @done <= 1_000_000 and @done_earlier <= 1_000_000
-
-pub ParadeV1 is Json
-
-fn ParadeV1.tick(self, turn: Size) -> Tick {
-  ticked = @ticks.get(turn) else return Tick { number: turn + 1, slip: none }
-  Tick { number: ticked.number, slip: ticked.slip }
-}
+// The line that saves a Parade is in older/parade.stet, beside the format that it has to read.
 
 pub fn Parade.new(take printed: Program) -> Parade { Parade { printed } }
 
@@ -434,69 +387,6 @@ pub spec fn are_in_turn(made: Map<Size, Tick>, jobs: [Size]) -> Bool {
   }
 }
 
-// These are some of the moves that are left, and each is its job's next when its turn comes.
-pub spec fn could_follow(
-  made: Map<Size, Tick>,
-  planned: [Move],
-  jobs: [Size],
-  rest: [Move],
-) -> Bool {
-  are_in_turn(made, jobs) and every turn, move in rest {
-    planned.find(move) is some(at)
-      and not made.has(at)
-      and not rest[..turn].has(move)
-      and every earlier in 0..at {
-        if jobs[earlier] == jobs[at] { made.has(earlier) or rest[..turn].has(planned[earlier]) }
-      }
-  }
-}
-
-// However the jobs are interleaved from here on, each slip's neighbors and count are true when its
-// turn comes, and the moves give exactly the settled lineup.
-pub proof fn jobs_can_interleave(morning: Parade, rest: [Move]) {
-  claim if morning.settlement() returns settled
-      and morning.jobs(settled) returns jobs
-      and slips_for(morning.start, settled.moves) returns all
-      and morning.street() returns street
-      and could_follow(morning.made, settled.moves, jobs, rest) {
-    (every turn, move in rest {
-      every slip in all {
-        if slip.move == move { is_true(slip, followed(street, rest[..turn])) }
-      }
-    })
-      and if every at, move in settled.moves { morning.made.has(at) or rest.has(move) } {
-        followed(street, rest) == settled.lineup
-      }
-  }
-
-  if morning.settlement() returns settled
-      and morning.jobs(settled) returns jobs
-      and slips_for(morning.start, settled.moves) returns all
-      and morning.street() returns street
-      and could_follow(morning.made, settled.moves, jobs, rest) {
-    (start, planned) = (morning.start, settled.moves)
-    done = moves_at(planned, morning.made, planned.size)
-    prove street == followed(start, done)
-    ticks_keep_job_order(start, settled.lineup, planned, jobs, morning.made, planned.size)
-    rest_keeps_job_order(planned, jobs, morning.made, done, rest)
-    prove every turn in 0..=rest.size {
-      followed(street, rest[..turn]) == followed(start, (done + rest)[..done.size + turn])
-    }
-
-    prove every turn, move in rest {
-      every at, slip in all {
-        if slip.move == move { is_true(slip, followed(street, rest[..turn])) }
-      }
-    } by {
-      slip_stays_true(start, settled.lineup, planned, jobs, done + rest, done.size + turn, at, slip)
-    }
-
-    if every at, move in planned { morning.made.has(at) or rest.has(move) } {
-      ends_in_lineup(start, settled.lineup, planned, jobs, done + rest)
-    }
-  }
-}
-
 // The numbers of all that has been ticked off under any plan, or crossed out.
 pub fn Parade.ticked_numbers(self) -> List<Int> {
   claim every _, tick in @made { result.has(tick.number) }
@@ -592,12 +482,5 @@ pub fn Parade.update_group(edit self, group: Group) {
       and @printed.is_immovable(group.id)
       and not is_accepted(@rulings, group.id) {
     @forget_ruling(group.id)
-  }
-}
-
-proof fn exceptions_are_kept(given: [Ruling], id: Id) {
-  claim if every ruling in given { ruling.group != id or ruling.verdict is :corrected } {
-    given.filter(ruling => ruling.group != id).filter(ruling => ruling.verdict is not :corrected)
-      == given.filter(ruling => ruling.verdict is not :corrected)
   }
 }
