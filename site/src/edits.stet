@@ -22,11 +22,11 @@ fn Parade.record(edit self, id: Id, verdict: Verdict?) {
   claim verdict_on(@rulings, id) == verdict
   claim every ruling in old @rulings { ruling.group == id or @rulings.has(ruling) }
   claim if keeps_plan(old @rulings, id, verdict) {
-    exceptions(@rulings) == exceptions(old @rulings)
+    departures_in(@rulings) == departures_in(old @rulings)
   }
 
   @rulings.retain(ruling => ruling.group != id)
-  proof exceptions_are_kept(old @rulings, id)
+  proof departures_are_kept(old @rulings, id)
   if verdict is some(given) { @rulings.push(Ruling { group: id, verdict: given }) }
 }
 

@@ -2,7 +2,7 @@
 import json { Json }
 import ./closing { loose_entries }
 import ./crew { Crew }
-import ./flags { trailing_in }
+import ./flags { names_as_trailing, trailing_in }
 import ./jobs { are_joined, jobs_for, listed }
 import ./moves { Id, Move, after_move, after_moves, followed, has_no_repeats, obeyed, places_in }
 import ./plan { is_head_first }
@@ -62,21 +62,22 @@ pub fn Parade.settlement(self) -> Settlement {
 
   claim is_head_first(@start, result.lineup, result.moves)
 
-  // Only its own escorts march behind the closing group, or a flag shows.
+  // Only its own escorts march behind the closing group, except for groups that its flag names.
   claim every j in 0..result.lineup.size {
     every i in 0..j {
       if @printed.closer == result.lineup[i] {
-        @printed.float_of(result.lineup[j]) == result.lineup[i] or result.flags.size > 0
+        @printed.float_of(result.lineup[j]) == result.lineup[i]
+          or names_as_trailing(result.flags, result.lineup[j])
       }
     }
   }
 
-  settle.settle(@printed, @start, exceptions(@rulings))
+  settle.settle(@printed, @start, departures_in(@rulings))
 }
 
 // The rulings that depart from the program. An open difference is already planned as a correction,
 // so the plan is made from these alone, and ordering a move can't change it.
-fn exceptions(given: [Ruling]) -> List<Ruling> {
+fn departures_in(given: [Ruling]) -> List<Ruling> {
   claim result == given.filter(ruling => ruling.verdict is not :corrected)
   claim every id: Id {
     if is_accepted(given, id) { is_accepted(result, id) }
