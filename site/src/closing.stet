@@ -1,8 +1,8 @@
 // Brings late entries ahead of the group that closes the parade.
+import ./late_entries { is_due, is_loose }
 import ./moves { Id, Move, has_no_repeats, place_of }
 import ./placing { Berth }
 import ./plan { keeps_order }
-import ./printed_order { is_due, is_loose }
 import ./program { Program }
 import ./rulings { Ruling, verdict_on }
 

@@ -4,11 +4,12 @@ import ./closing { loose_entries }
 import ./crew { Crew }
 import ./flags { names_as_trailing, trailing_in }
 import ./jobs { are_joined, jobs_for, listed }
+import ./late_entries { is_loose }
 import ./moves { Id, Move, after_move, after_moves, followed, has_no_repeats, obeyed, places_in }
 import ./plan { is_head_first }
-import ./printed_order { has_excuse, is_as_printed, is_loose, is_pinned }
+import ./printed_order { has_excuse, is_as_printed }
 import ./program { Group, Program, Role }
-import ./rulings { Ruling, Verdict, is_accepted, verdict_on }
+import ./rulings { Ruling, Verdict, is_accepted, is_pinned, verdict_on }
 import ./settle { Settlement }
 import ./slips { Numbered, Slip, slips_for }
 

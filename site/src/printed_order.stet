@@ -1,7 +1,8 @@
 // What it means for a lineup to keep to the printed order. Only claims use these, and no code does.
-import ./moves { Id, place_of }
+import ./late_entries { is_due }
+import ./moves { Id }
 import ./program { Program }
-import ./rulings { Ruling, is_accepted, was_sent }
+import ./rulings { Ruling, is_accepted, is_pinned, was_sent }
 
 // Each two of the chosen groups in this lineup stand the way round that they were printed.
 pub spec fn is_as_printed(printed: Program, lineup: [Id], is_chosen: fn(Id) -> Bool) -> Bool {
@@ -39,54 +40,6 @@ pub spec fn has_excuse(
     or is_due(printed, street, rulings, id)
 }
 
-// It's a late entry on the street that's neither accepted nor sent.
-pub spec fn is_loose(printed: Program, street: [Id], rulings: [Ruling], id: Id) -> Bool {
-  street.has(id)
-    and (any group in printed.groups { group.id == id and group.is_late_entry })
-    and every ruling in rulings { ruling.group != id or ruling.verdict is :corrected }
-}
-
-// It's loose, and the closing group is on the street, so it belongs ahead of that.
-pub spec fn is_due(printed: Program, street: [Id], rulings: [Ruling], id: Id) -> Bool {
-  printed.closer is some(closer)
-    and street.has(closer)
-    and id != closer
-    and is_loose(printed, street, rulings, id)
-}
-
-// This entry marches ahead of the closing group, and of the later entries that are due and can
-// move. Between it and the closing group are only those that are due, that group's escorts, and
-// groups that were sent there or taken along.
-pub spec fn is_brought_ahead(
-  printed: Program,
-  street: [Id],
-  rulings: [Ruling],
-  lineup: [Id],
-  id: Id,
-) -> Bool {
-  printed.closer is some(closer)
-    and place_of(lineup, id) < place_of(lineup, closer)
-    and every other in street {
-      if is_due(printed, street, rulings, other) {
-        if not printed.is_immovable(other) and printed.place(id) < printed.place(other) {
-          place_of(lineup, id) < place_of(lineup, other)
-        }
-      } else if place_of(lineup, id) < place_of(lineup, other) < place_of(lineup, closer) {
-        printed.float_of(other) == closer or goes_by_sending(printed, rulings, other)
-      }
-    }
-}
-
-pub spec fn goes_by_sending(printed: Program, rulings: [Ruling], id: Id) -> Bool {
-  was_sent(rulings, id) or (printed.float_of(id) is some(float) and was_sent(rulings, float))
-}
-
-pub spec fn is_stuck_entry_due(printed: Program, street: [Id], rulings: [Ruling]) -> Bool {
-  any id in street {
-    is_due(printed, street, rulings, id) and printed.is_immovable(id)
-  }
-}
-
 pub spec fn gave_up_place(rulings: [Ruling], blocked: [Id], id: Id) -> Bool {
   is_accepted(rulings, id) or was_sent(rulings, id) or blocked.has(id)
 }
@@ -113,8 +66,4 @@ pub spec fn would_do(
   })
 
   are_free and are_enough and leave_order
-}
-
-pub spec fn is_pinned(printed: Program, rulings: [Ruling], id: Id) -> Bool {
-  printed.is_immovable(id) or is_accepted(rulings, id)
 }

@@ -1,6 +1,7 @@
 // What the marshal has decided about the groups that are out of place.
 import json { Json }
 import ./moves { Id }
+import ./program { Program }
 
 pub type Verdict =
   | accepted           // It marches where it stands.
@@ -31,4 +32,14 @@ pub fn is_accepted(rulings: [Ruling], group: Id) -> Bool {
 
 pub spec fn was_sent(rulings: [Ruling], group: Id) -> Bool {
   any ruling in rulings { ruling.group == group and ruling.verdict is :sent(_) }
+}
+
+// It was sent, or the float that it escorts was.
+pub spec fn goes_by_sending(printed: Program, rulings: [Ruling], id: Id) -> Bool {
+  was_sent(rulings, id) or (printed.float_of(id) is some(float) and was_sent(rulings, float))
+}
+
+// It may not be told to move.
+pub spec fn is_pinned(printed: Program, rulings: [Ruling], id: Id) -> Bool {
+  printed.is_immovable(id) or is_accepted(rulings, id)
 }

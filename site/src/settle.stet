@@ -1,18 +1,16 @@
 // Brings the program, the street and the marshal's rulings together into one plan.
 import ./closing { bring_ahead, due_ahead, is_left_alone, is_queued, keeps_others }
 import ./flags { Flag, flags_for, is_warranted, misses_nothing }
+import ./late_entries { is_brought_ahead, is_due, is_stuck_entry_due }
 import ./moves { Id, Move, after_move, followed, has_no_repeats, place_of }
 import ./placing {
   Berth, berths, blocked_floats, is_regular, keeps_berth, leavers_are_counted, moves_fewest,
   restores_order,
 }
 import ./plan { could_stay, has_leader, is_head_first, keeps_order, plan_moves }
-import ./printed_order {
-  are_fewest_blocked, goes_by_sending, has_excuse, is_as_printed, is_brought_ahead, is_due,
-  is_pinned, is_stuck_entry_due, would_do,
-}
+import ./printed_order { are_fewest_blocked, has_excuse, is_as_printed, would_do }
 import ./program { Program }
-import ./rulings { Ruling, is_accepted, verdict_on, was_sent }
+import ./rulings { Ruling, goes_by_sending, is_accepted, is_pinned, verdict_on, was_sent }
 
 part proofs/settle
 
