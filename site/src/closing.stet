@@ -171,8 +171,11 @@ fn heads_of_trains(
 // These entries fall in with their trains, directly ahead of the place `front` in the lineup.
 data Queue { front: Int, entries: List<Id>, heads: Map<Id, Id> }
 
+// A train's groups share a berth, so sorting keeps them together and in their order.
 fn Queue.berth(self, printed: Program, lineup: [Id], id: Id) -> Berth {
   if @heads.get(id) is some(head) and @entries.has(head) {
+    // The offset has to be below 0 to be ahead of `front`, and rise with the entry's place in the
+    // program. No place is larger than the number of groups, so taking off one more does both.
     return (@front, Int(printed.place(head)) - printed.groups.size - 1)
   }
 

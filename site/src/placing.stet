@@ -77,30 +77,31 @@ pub fn largest_in_order(lineup: [Id], spot: fn(Id) -> Spot) -> List<Id> {
 }
 
 // This group has no reason to be anywhere but in its printed place.
-pub spec fn is_regular(printed: Program, excused: [Id], sent: [Id], id: Id) -> Bool {
+pub spec fn is_regular(printed: Program, excused: [Id], placed_later: [Id], id: Id) -> Bool {
   not excused.has(id)
-    and not sent.has(id)
+    and not placed_later.has(id)
     and not (printed.float_of(id) is some(float) and excused.has(float))
 }
 
 // The `excused` groups have given up their printed places, and their escorts go with them. The
-// `sent` ones are left for the caller to place, and all the others are put in the printed order.
-pub fn berths(printed: Program, street: [Id], excused: [Id], sent: [Id]) -> Map<Id, Berth> {
+// caller places those that were sent or are due ahead of the closing group, which are
+// `placed_later`. All the others are put in the printed order.
+pub fn berths(printed: Program, street: [Id], excused: [Id], placed_later: [Id]) -> Map<Id, Berth> {
   proved require has_no_repeats(street)
   proved require is_as_printed(
     printed,
     street,
-    id => printed.is_immovable(id) and not excused.has(id) and not sent.has(id),
+    id => printed.is_immovable(id) and not excused.has(id) and not placed_later.has(id),
   )
-  spec regular = street.filter(id => is_regular(printed, excused, sent, id))
+  spec regular = street.filter(id => is_regular(printed, excused, placed_later, id))
   claim restores_order(printed, street, regular, result)
   claim moves_fewest(printed, street, regular, result)
 
   var found = Map<Id, Berth>(), regulars = List<Id>()
   for at, id in street {
-    invariant regulars == street[..at].filter(it => is_regular(printed, excused, sent, it))
+    invariant regulars == street[..at].filter(it => is_regular(printed, excused, placed_later, it))
 
-    if excused.has(id) or sent.has(id) { continue }
+    if excused.has(id) or placed_later.has(id) { continue }
     if printed.float_of(id) is some(float) and excused.has(float) {
       found[id] = (place_of(street, float), Int(printed.place(id)) - printed.place(float))
     } else {

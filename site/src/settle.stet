@@ -84,47 +84,59 @@ pub fn settle(printed: Program, street: [Id], rulings: [Ruling]) -> Settlement {
   claim every flag in result.flags { is_warranted(printed, result.lineup, flag) }
   claim result.flags.count(flag => flag is :behind_closer(_, _)) <= 1
 
+  // First find the groups that needn't go back to their printed places.
   accepted = street.filter(id => is_accepted(rulings, id))
   pinned = street.filter(id => printed.is_immovable(id) or accepted.has(id))
   due = due_ahead(printed, street, rulings)
-  prove every id in due { street.has(id) and not is_accepted(rulings, id) }
   others = street.filter(id => not due.has(id))
-  prove others == in_program and has_no_repeats(others)
-  errands = leaders_first(rulings.flat_map(ruling => errands_for(printed, others, rulings, ruling)))
+  errands = all_errands(printed, others, rulings)
   sent = errands.map(errand => errand.group)
   blocked = blocked_floats(printed, others, accepted, sent)
-  prove stuck == others.filter(id => printed.is_immovable(id) and not accepted.has(id))
-  excused = accepted + blocked
+
+  // Put the rest in the printed order, around those that were accepted or blocked.
+  excused = copy accepted + blocked
   placed_later = sent + due
   proposed = berths(printed, street, excused, placed_later)
-  spec regulars = street.filter(id => is_regular(printed, excused, placed_later, id))
-  prove regulars == street.filter(id => regulars.has(id))
-  prove every id in regulars { not is_accepted(rulings, id) and not blocked.has(id) }
   arranged = arrange(street, pinned, proposed)
+
+  // Take each group that was sent to its leader, and then the due entries to the closing group.
   after_errands = run_errands(street, arranged, pinned, errands)
   lineup = bring_ahead(printed, rulings, after_errands, pinned, errands, due)
 
-  // If it's all the same, the group that the marshal sent is the one to move.
+  // Find the fewest moves to that lineup. If it's all the same, a group that was sent is the one to
+  // move.
   bulks = street.map(id => if sent.has(id) { 0 } else { printed.bulk(id) })
   moves = plan_moves(street, lineup, pinned, bulks)
 
-  prove every errand in errands { goes_by_sending(printed, rulings, errand.group) }
+  // The plan is made, and the rest is its proof. The floats that may be blocked are the stuck ones.
+  prove every id in due { street.has(id) and not is_accepted(rulings, id) }
+  prove others == in_program and has_no_repeats(others)
+  prove stuck == others.filter(id => printed.is_immovable(id) and not accepted.has(id))
+
+  // Each group either has an excuse or is a regular, which only `berths` places.
+  spec regulars = street.filter(id => is_regular(printed, excused, placed_later, id))
+  prove regulars == street.filter(id => regulars.has(id))
+  prove every id in regulars { not is_accepted(rulings, id) and not blocked.has(id) }
   prove every id in placed_later { has_excuse(printed, street, rulings, blocked, id) }
   prove every id in regulars { is_left_alone(pinned, errands, due, id) }
   prove every id in street {
     regulars.has(id) or has_excuse(printed, street, rulings, blocked, id)
   }
 
+  // The regulars march as printed, and the due entries ahead of the closing group.
   prove is_berthed(street, after_errands, pinned, regulars, proposed)
   proof regulars_are_as_printed(printed, street, after_errands, pinned, regulars, proposed)
   proof regulars_stay_as_printed(printed, after_errands, lineup, pinned, errands, due, regulars)
   proof entries_are_brought_ahead(printed, street, rulings, lineup, pinned, errands, due)
+
+  // Only a group whose berth is new has to move, and no other plan has fewer of those.
   proof if not is_stuck_entry_due(printed, street, rulings) {
     berths_are_kept(street, after_errands, lineup, pinned, errands, due, regulars, proposed)
     only_new_berths_cost_moves(street, lineup, pinned, regulars, proposed, moves.size)
   }
 
   proof no_plan_moves_fewer(printed, street, rulings, blocked, pinned, regulars, proposed)
+
   Settlement { moves, flags: flags_for(printed, lineup), lineup, pinned, blocked }
 }
 
@@ -174,6 +186,13 @@ fn arrange(street: [Id], pinned: [Id], proposed: Map<Id, Berth>) -> List<Id> {
 fn berth_of(street: [Id], pinned: [Id], proposed: Map<Id, Berth>, id: Id) -> Berth {
   if not pinned.has(id) and proposed.get(id) is some(berth) { return berth }
   (place_of(street, id), 0)
+}
+
+// The moves that carry out the marshal's sendings, in the order that they have to be made.
+fn all_errands(printed: Program, street: [Id], rulings: [Ruling]) -> List<Move> {
+  claim every errand in result { goes_by_sending(printed, rulings, errand.group) }
+
+  leaders_first(rulings.flat_map(ruling => errands_for(printed, street, rulings, ruling)))
 }
 
 // Where a ruling sends its group. A float takes along the escorts that have no place of their own.
