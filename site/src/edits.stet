@@ -212,7 +212,18 @@ pub fn Parade.mark(edit self, id: Id, closes: Bool) {
   @printed.closer = if closes { id } else { none }
 }
 
-// Mending a name or a note makes no new plan, since that could differ from the slips that are out.
+// Saves a form that was opened on the group as it was `before`. Mending just its name or its note
+// makes no new plan, since that could differ from the slips that are out.
+pub fn Parade.edit_group(edit self, before: Group, name: Str, role: Role, note: Str) {
+  claim if role == before.role { identical(self, Parade { ..old self, printed: @printed }) }
+
+  if role == before.role {
+    @reword_group(before.id, name, note)
+  } else {
+    @update_group(Group { ..before, name, role, note })
+  }
+}
+
 pub fn Parade.reword_group(edit self, id: Id, name: Str, note: Str) {
   tested claim @settlement() == (old self).settlement() and @street() == (old self).street()
 

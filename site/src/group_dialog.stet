@@ -30,15 +30,10 @@ pub view GroupDialog(existing: Group? = none, is_late_entry: Bool = false, on.cl
     new_mark: Bool? = if @closes == @did_close { none } else { @closes }
     desk.change(it => {
       id = if before is some(group) {
+        it.edit_group(group, called, chosen, said)
         group.id
       } else {
         it.add_group(called, chosen, said, is_late)
-      }
-
-      if before is some(group) and group.role == chosen {
-        it.reword_group(id, called, said)
-      } else if before is some(group) {
-        it.update_group(Group { ..group, name: called, role: chosen, note: said })
       }
 
       if new_mark is some(is_marked) { it.mark(id, is_marked) }
