@@ -5,13 +5,13 @@ import ./parade { Parade }
 import ./program { Program }
 import ./settle { Settlement }
 
-pub table Status | label: Str       | is_to_move: Bool {
-  in_place       | "Stays put"      | false
-  open           | "To decide"      | true
-  ordered        | "Move ordered"   | true
-  moved          | "Moved"          | false
-  accepted       | "Accepted"       | false
-  blocked        | "Can't be fixed" | false
+pub table Status | label: Str {
+  in_place       | "Stays put"
+  open           | "To decide"
+  ordered        | "Move ordered"
+  moved          | "Moved"
+  accepted       | "Accepted"
+  blocked        | "Can't be fixed"
 }
 
 pub fn status_of(morning: Parade, settled: Settlement, id: Id) -> Status {
@@ -62,22 +62,27 @@ fn difference(morning: Parade, settled: Settlement, id: Id) -> Difference? {
   }
 
   status = status_of(morning, settled, id)
-  if status.is_to_move {
-    return Difference { id, status, can_order: true, if_accepted: outlook(morning, settled, id) }
+  match status {
+    :open | :ordered =>
+      Difference { id, status, can_order: true, if_accepted: outlook(morning, settled, id) }
+    :accepted => Difference { id, status, can_order: would_move_if_ordered(morning, id) }
+    :moved | :blocked => Difference { id, status }
+    :in_place if morning.printed.is_immovable(id) => float_card(morning, settled, id)
+    :in_place => none
   }
+}
 
-  if status == :accepted and not morning.printed.is_immovable(id) {
-    can_order = morning.supposing(id, :corrected).moves.any(move => move.group == id)
-    return Difference { id, status, can_order }
-  }
+fn would_move_if_ordered(morning: Parade, id: Id) -> Bool {
+  not morning.printed.is_immovable(id)
+    and morning.supposing(id, :corrected).moves.any(move => move.group == id)
+}
 
-  if status != :in_place { return Difference { id, status } }
-
-  // An immovable float never has a move of its own, though it may be the cause of many.
-  if not morning.printed.is_immovable(id) { return none }
+// An immovable float never has a move of its own, though it may be the cause of many. It has a card
+// if accepting it saves any.
+fn float_card(morning: Parade, settled: Settlement, id: Id) -> Difference? {
   if_accepted = outlook(morning, settled, id)
   if if_accepted.moves_saved <= 0 { return none }
-  Difference { id, status, if_accepted, cause: cause_of_saving(morning, settled, id) }
+  Difference { id, status: :in_place, if_accepted, cause: cause_of_saving(morning, settled, id) }
 }
 
 fn cause_of_saving(morning: Parade, settled: Settlement, float: Id) -> Cause {
