@@ -63,8 +63,12 @@ fn difference(morning: Parade, settled: Settlement, id: Id) -> Difference? {
 
   status = status_of(morning, settled, id)
   match status {
-    :open | :ordered =>
-      Difference { id, status, can_order: true, if_accepted: outlook(morning, settled, id) }
+    :open | :ordered => Difference {
+      id,
+      status,
+      can_order: true,
+      if_accepted: outlook(morning, settled, id),
+    }
     :accepted => Difference { id, status, can_order: would_move_if_ordered(morning, id) }
     :moved | :blocked => Difference { id, status }
     :in_place if morning.printed.is_immovable(id) => float_card(morning, settled, id)
