@@ -141,6 +141,7 @@ pub fn Parade.rule(edit self, id: Id, verdict: Verdict?) {
   if verdict is some(:sent(some(leader))) and not @start.has(leader) { return }
 
   if not keeps_plan(@rulings, id, verdict) { @catch_up() }
+  prove @start.has(id) and every other in old @start { @start.has(other) }
   @record(id, verdict)
 }
 
